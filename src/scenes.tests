@@ -1,0 +1,13 @@
+// Helpers for the tests that run the real server on a simulated network, disk and clock. Each scene
+// begins on 2027-03-01, just after 09:00 UTC.
+import server/scenarios { TestClient, anonymous, as_user }
+import ./main
+
+const first_manager = ["MANAGER_NAME=meg", "MANAGER_PASSWORD=meg password"]
+
+pub fn with_server(scene: fn()) { scenarios.run(main.main, settings: first_manager, scene) }
+
+pub fn log_in(name: Str) -> TestClient {
+  as_user(name)
+    .with_login(anonymous().post("/login", "name={name}&password={name}+password", :form))
+}

@@ -1,0 +1,31 @@
+// These tests break each rule in `State.rules` on purpose. The routes never do, so nothing else
+// would notice if a rule were weakened or removed.
+
+const cuprox = Product { name: "Cuprox", ingredients: ["copper"] }
+
+fn sample() -> State {
+  var state = State {}
+  state.draft_products.put("cuprox", cuprox)
+  state
+}
+
+// Returns whether the rules let this person make this edit to the sample.
+fn is_allowed(user_id: Str, role: Role, make_edit: fn(edit State)) -> Bool {
+  before = sample()
+  var after = copy before, tx = saved_state.fake_tx(user_id, Moment.epoch(), role.rank)
+  make_edit(edit after)
+  saved_state.run_rules(before, after, edit tx)
+  tx.broken_rule is none
+}
+
+test "only staff edit the draft" {
+  expect is_allowed("tom", :technician, state => state.draft_products.put("other", cuprox))
+  expect not is_allowed("ann", :grower, state => state.draft_products.put("other", cuprox))
+}
+
+test "there are at most 1,000 products" {
+  total = each(1_000, 1_001)
+  expect (total == 1_000) == is_allowed("tom", :technician, state => {
+    for i in 1..total { state.draft_products.put("p{i}", cuprox) }
+  })
+}
