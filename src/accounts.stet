@@ -1,6 +1,9 @@
-// Logging in and out.
+// Accepting an invitation, and logging in and out.
+import json { Json }
+import server/account
 import server/http { Anyone, NoLimit, Request, Response, SignedIn }
 import server/members
+import server/password_reset
 import server/verbs { Verbs }
 import ./state { database }
 
@@ -8,7 +11,17 @@ pub fn add_routes(edit router: http.Router<Text>) {
   router.write("POST /logout", log_out)
 
   // These hash a password, so they get a longer time limit.
-  router.with(members.slow, group => { group.write("POST /login", log_in) })
+  router.with(members.slow, group => {
+    group.write("POST /accept", accept)
+    group.write("POST /login", log_in)
+  })
+}
+
+data Acceptance is Json { code: Text, password: account.Password }
+
+// server/password_reset limits attempts itself.
+fn accept(_: Anyone<NoLimit>, request: Request, body: Acceptance) -> Response {
+  password_reset.finish(request, body.code, body.password, database, (_, _) => http.empty(204))
 }
 
 // server/members limits guessing itself.

@@ -10,11 +10,13 @@ import server/members
 import server/saved_state
 import ./accounts
 import ./draft
+import ./people
 import ./roles { Role }
 import ./state { database }
 
 fn add_routes(edit router: http.Router<Text>) {
   accounts.add_routes(edit router)
+  people.add_routes(edit router)
   draft.add_routes(edit router)
   router.health("/healthz", () => true)
 }

@@ -11,3 +11,7 @@ pub table Role | rank: Int {
 }
 
 pub Role is Json
+
+pub fn Role.of_rank(rank: Int) -> Role {
+  Role.all.first_where(role => role.rank == rank) else panic("every saved rank is a role's")
+}

@@ -1,0 +1,73 @@
+import tasks
+import server/scenarios { anonymous, day, wait }
+import ./scenes { accept, id_of, log_in, new_person, with_server }
+
+with scenarios
+
+test "an invitation works once" {
+  with_server(() => {
+    meg = log_in("meg")
+    invited = meg.post("/people", `{"name":"ann"}`)
+    expect accept(invited, "ann").status() == 204
+    expect accept(invited, "ann").status() == 403
+    expect meg.post("/people", `{"name":"ann"}`).status() == 409
+    expect log_in("ann").post("/logout", "").status() == 204
+  })
+}
+
+test "an invitation lapses after a week, and can be made again" {
+  with_server(() => {
+    meg = log_in("meg")
+    invited = meg.post("/people", `{"name":"ann"}`)
+    wait(day * 8)
+    expect accept(invited, "ann").status() == 403
+    expect accept(meg.post("/people", `{"name":"ann"}`), "ann").status() == 204
+  })
+}
+
+test "nobody gets a staff role before they accept" {
+  with_server(() => {
+    meg = log_in("meg")
+    id = meg.post("/people", `{"name":"ann"}`).text_at("id")
+    expect meg.put("/people/{id}", `{"role":"manager","disabled":false}`).status() == 409
+  })
+}
+
+test "only managers manage people, and someone who is disabled is shut out" {
+  with_server(() => {
+    tom = new_person("tom", :technician)
+    path = "/people/{id_of("tom")}"
+    expect tom.get("/people").status() == 403
+    expect tom.post("/people", `{"name":"ann"}`).status() == 403
+    expect tom.put(path, `{"role":"manager","disabled":false}`).status() == 403
+    expect tom.post("/people/{id_of("meg")}/reset", "").status() == 403
+    expect log_in("meg").put(path, `{"role":"technician","disabled":true}`).status() == 200
+    expect tom.get("/people").status() == 401
+  })
+}
+
+test "a manager is always left, even if two dismiss each other at once" {
+  with_server(() => {
+    managers = [log_in("meg"), new_person("max", :manager)]
+    paths = ["/people/{id_of("meg")}", "/people/{id_of("max")}"]
+    dismissed = `{"role":"grower","disabled":true}`
+    expect managers[0].put(paths[0], dismissed).status() == 403
+    statuses = simulate(only: [], () => {
+      tasks.map_index(2, i => managers[i].put(paths[1 - i], dismissed).status())
+    })
+
+    expect statuses.count(status => status == 200) == 1
+  })
+}
+
+test "a reset ends the old password and lets its owner choose another" {
+  with_server(() => {
+    ann = new_person("ann", :grower)
+    invited = log_in("meg").post("/people/{id_of("ann")}/reset", "")
+    expect ann.post("/logout", "").status() == 401
+    expect accept(invited, "another").status() == 204
+    expect anonymous().post("/login", `{"name":"ann","password":"ann password"}`).status() == 401
+    expect anonymous().post("/login", `{"name":"ann","password":"another password"}`).status()
+      == 200
+  })
+}
