@@ -2,22 +2,28 @@
 import server/saved_state { Tx }
 import server/store
 import ./roles { Role }
-import ./rulebook { Product }
+import ./rulebook { Buyer, Product, Rulebook }
 
 pub type State {
   pub draft_products: store.Table<Text, Product> = store.Table(),  // by code
+  pub draft_buyers: store.Table<Text, Buyer> = store.Table(),      // by code
 }
 
 pub State is store.Tables
 
 pub const database = saved_state.Database<State>.new()
 
+// What the next edition would say if it were released now.
+pub fn State.draft(self) -> Rulebook {
+  Rulebook { products: @draft_products.all().to_map(), buyers: @draft_buyers.all().to_map() }
+}
+
 pub State is saved_state.Stored {
   keeps_members = true
 
   fn rules(before: State, after: State, edit tx: Tx) {
     // A new table won't compile until it's listed here. Give it a rule.
-    State { draft_products: _ } = after
+    State { draft_products: _, draft_buyers: _ } = after
 
     guard_draft(before, after, edit tx)
   }
@@ -25,6 +31,7 @@ pub State is saved_state.Stored {
 
 fn State.has_same_draft(self, before: State) -> Bool {
   @draft_products.all_changes(before.draft_products, (_, _, _) => false)
+    and @draft_buyers.all_changes(before.draft_buyers, (_, _, _) => false)
 }
 
 fn guard_draft(before: State, after: State, edit tx: Tx) {
@@ -35,5 +42,11 @@ fn guard_draft(before: State, after: State, edit tx: Tx) {
     "there are at most 1,000 products",
     after.draft_products.size() <= 1_000,
     message: "The draft has too many products.",
+  )
+
+  tx.guard_rule(
+    "there are at most 100 buyers",
+    after.draft_buyers.size() <= 100,
+    message: "The draft has too many buyers.",
   )
 }

@@ -2,6 +2,7 @@
 // would notice if a rule were weakened or removed.
 
 const cuprox = Product { name: "Cuprox", ingredients: ["copper"] }
+const nordic = Buyer { name: "Nordic", limits: Map() }
 
 fn sample() -> State {
   var state = State {}
@@ -21,11 +22,19 @@ fn is_allowed(user_id: Str, role: Role, make_edit: fn(edit State)) -> Bool {
 test "only staff edit the draft" {
   expect is_allowed("tom", :technician, state => state.draft_products.put("other", cuprox))
   expect not is_allowed("ann", :grower, state => state.draft_products.put("other", cuprox))
+  expect not is_allowed("ann", :grower, state => state.draft_buyers.put("nordic", nordic))
 }
 
 test "there are at most 1,000 products" {
   total = each(1_000, 1_001)
   expect (total == 1_000) == is_allowed("tom", :technician, state => {
     for i in 1..total { state.draft_products.put("p{i}", cuprox) }
+  })
+}
+
+test "there are at most 100 buyers" {
+  total = each(100, 101)
+  expect (total == 100) == is_allowed("tom", :technician, state => {
+    for i in 0..total { state.draft_buyers.put("b{i}", nordic) }
   })
 }
