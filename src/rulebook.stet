@@ -1,5 +1,6 @@
 // What an edition says: which products there are, and what each buyer allows.
 import json { Json }
+import ./meaning
 
 // Names a product, an active ingredient or a buyer. It has only one spelling, so that "Copper" and
 // "copper" can't be counted apart.
@@ -26,4 +27,45 @@ pub type Limits = Map<Code, Limit> where it.size <= 1_000, "must have at most 1,
 
 pub data Buyer is Json { name: Name, limits: Limits }
 
-pub data Rulebook is Json { products: Map<Text, Product>, buyers: Map<Text, Buyer> }
+pub data Rulebook is Json { products: Map<Code, Product>, buyers: Map<Code, Buyer> }
+
+pub fn Rulebook.limit(self, buyer: Code, ingredient: Code) -> Limit? {
+  listed = try @buyers.get(buyer)
+  listed.limits.get(ingredient)
+}
+
+// The fewest applications and the longest wait, which may be different buyers'. Returns none if
+// there are no buyers, or one of them has no rule for the ingredient.
+pub fn Rulebook.strictest_limit(self, buyers: [Code], ingredient: Code) -> Limit? {
+  claim (result is not none)
+    == (buyers.size > 0
+      and every buyer in buyers { meaning.rule(self, buyer, ingredient) is not none })
+  claim if result is some(strictest) {
+    every buyer in buyers {
+      meaning.rule(self, buyer, ingredient) is some(limit)
+        and strictest.max_applications <= limit.max_applications
+        and strictest.waiting_days >= limit.waiting_days
+    }
+  }
+
+  claim if result is some(strictest) {
+    any buyer in buyers {
+      meaning.rule(self, buyer, ingredient)?.max_applications == strictest.max_applications
+    }
+  }
+
+  claim if result is some(strictest) {
+    any buyer in buyers {
+      meaning.rule(self, buyer, ingredient)?.waiting_days == strictest.waiting_days
+    }
+  }
+
+  var so_far = try @limit(try buyers.first(), ingredient)
+  for buyer in buyers {
+    limit = try @limit(buyer, ingredient)
+    so_far.max_applications = min(so_far.max_applications, limit.max_applications)
+    so_far.waiting_days = max(so_far.waiting_days, limit.waiting_days)
+  }
+
+  so_far
+}

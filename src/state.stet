@@ -2,11 +2,11 @@
 import server/saved_state { Tx }
 import server/store
 import ./roles { Role }
-import ./rulebook { Buyer, Product, Rulebook }
+import ./rulebook { Buyer, Code, Product, Rulebook }
 
 pub type State {
-  pub draft_products: store.Table<Text, Product> = store.Table(),  // by code
-  pub draft_buyers: store.Table<Text, Buyer> = store.Table(),      // by code
+  pub draft_products: store.Table<Code, Product> = store.Table(),
+  pub draft_buyers: store.Table<Code, Buyer> = store.Table(),
 }
 
 pub State is store.Tables

@@ -1,0 +1,40 @@
+// A small rulebook and crops, for the tests that need no server.
+import json
+import time
+import ./crop { Crop, Day, Spray }
+import ./rulebook { Code, Rulebook }
+
+// Nordic allows fewer copper sprays, and Pacific wants the longer wait. Only Nordic lists spinosad.
+pub fn rules() -> Rulebook {
+  json.decode<Rulebook>(`
+    {
+      "products": {
+        "cuprox": {"name": "Cuprox", "ingredients": ["copper"]},
+        "duo": {"name": "Duo", "ingredients": ["copper", "mancozeb"]},
+        "spino": {"name": "Spino", "ingredients": ["spinosad"]}
+      },
+      "buyers": {
+        "nordic": {"name": "Nordic", "limits": {
+          "copper": {"max_applications": 2, "waiting_days": 7},
+          "mancozeb": {"max_applications": 1, "waiting_days": 30},
+          "spinosad": {"max_applications": 3, "waiting_days": 0}
+        }},
+        "pacific": {"name": "Pacific", "limits": {
+          "copper": {"max_applications": 4, "waiting_days": 21},
+          "mancozeb": {"max_applications": 0, "waiting_days": 0}
+        }}
+      }
+    }
+    `)
+}
+
+pub fn day(text: Str) -> Day { time.Date.parse(text) else panic("that's a date") }
+
+// A crop that's picked on 2027-06-30. Each spray is a product and a date.
+pub fn crop_for(buyers: [Code], sprays: [(Code, Str)] = []) -> Crop {
+  Crop {
+    buyers,
+    harvest_date: day("2027-06-30"),
+    sprays: sprays.map(((product, on)) => Spray { product, on: day(on) }),
+  }
+}
