@@ -1,19 +1,29 @@
 // One crop set against one rulebook, with its sprays added up by active ingredient.
-import ./crop { Crop }
+import ./crop { Crop, Day, Spray }
 import ./meaning
 import ./rulebook { Code, Rulebook }
 
 pub type Assessment {
   pub readonly rules: read Rulebook,
   pub readonly crop: read Crop,
-  counts: Map<Code, Int>,
+  pub readonly last_applied: Map<Code, Day>,  // by ingredient, in any season
+  pub readonly unlisted_products: Set<Code>,  // sprayed this season, and not in the rulebook
+  pub readonly counts: Map<Code, Int>,        // by ingredient, this season
 }
+  claim are_last_days(@last_applied, @rules, @crop.sprays)
+  claim are_unlisted(@unlisted_products, @rules, @crop)
   claim every ingredient: Code {
     (@counts.get(ingredient) else 0) == meaning.applications(@rules, @crop, ingredient)
   }
 
 pub fn Assessment.new(rules: Rulebook, crop: Crop) -> Assessment {
-  Assessment { rules, crop, counts: count_applications(rules, crop) }
+  Assessment {
+    rules,
+    crop,
+    last_applied: find_last_days(rules, crop.sprays),
+    unlisted_products: find_unlisted(rules, crop),
+    counts: count_applications(rules, crop),
+  }
 }
 
 // How many times the ingredient has been applied this season, in any product.
@@ -50,4 +60,75 @@ fn count_applications(rules: Rulebook, crop: Crop) -> Map<Code, Int> {
   }
 
   counts
+}
+
+spec fn are_last_days(days: Map<Code, Day>, rules: Rulebook, sprays: [Spray]) -> Bool {
+  cover_every_spray(days, rules, sprays) and are_spray_days(days, rules, sprays)
+}
+
+spec fn cover_every_spray(days: Map<Code, Day>, rules: Rulebook, sprays: [Spray]) -> Bool {
+  every spray in sprays {
+    every ingredient: Code {
+      if meaning.contains(rules, spray.product, ingredient) {
+        days.get(ingredient) is some(last) and spray.on.day_number() <= last.day_number()
+      }
+    }
+  }
+}
+
+spec fn are_spray_days(days: Map<Code, Day>, rules: Rulebook, sprays: [Spray]) -> Bool {
+  every ingredient, last in days {
+    any spray in sprays {
+      spray.on == last and meaning.contains(rules, spray.product, ingredient)
+    }
+  }
+}
+
+fn find_last_days(rules: Rulebook, sprays: [Spray]) -> Map<Code, Day> {
+  claim are_last_days(result, rules, sprays)
+
+  var days = Map<Code, Day>()
+  for done, spray in sprays {
+    invariant cover_every_spray(days, rules, sprays[..done])
+    invariant are_spray_days(days, rules, sprays)
+
+    product = rules.products.get(spray.product) else continue
+    for at, ingredient in product.ingredients {
+      invariant cover_every_spray(days, rules, sprays[..done])
+      invariant are_spray_days(days, rules, sprays)
+      invariant every code in product.ingredients[..at] {
+        days.get(code) is some(last) and spray.on.day_number() <= last.day_number()
+      }
+
+      if days.get(ingredient) is some(last) and spray.on.day_number() <= last.day_number() {
+        continue
+      }
+
+      days[ingredient] = spray.on
+    }
+  }
+
+  days
+}
+
+spec fn are_unlisted(products: Set<Code>, rules: Rulebook, crop: Crop) -> Bool {
+  every product: Code {
+    products.has(product)
+      == (not rules.products.has(product) and any spray in crop.sprays {
+        spray.product == product and meaning.in_season(crop, spray.on)
+      })
+  }
+}
+
+fn find_unlisted(rules: Rulebook, crop: Crop) -> Set<Code> {
+  claim are_unlisted(result, rules, crop)
+
+  var products = Set<Code>()
+  for spray in crop.sprays {
+    if crop.is_in_season(spray.on) and not rules.products.has(spray.product) {
+      products.add(spray.product)
+    }
+  }
+
+  products
 }

@@ -48,3 +48,33 @@ pub spec fn may_spray(rules: Rulebook, crop: Crop, product: Code, day: Day) -> B
     }
   }
 }
+
+// The buyer has a rule for all that was sprayed this season, and no ingredient is over its limit.
+pub spec fn is_within_limits(rules: Rulebook, crop: Crop, buyer: Code) -> Bool {
+  rules.buyers.has(buyer)
+    and (every spray in crop.sprays {
+      if in_season(crop, spray.on) { rules.products.has(spray.product) }
+    })
+    and every ingredient: Code {
+      applications(rules, crop, ingredient)
+        <= (rule(rules, buyer, ingredient)?.max_applications else 0)
+    }
+}
+
+// All of the buyer's waiting times have run out by this day, whichever season they began in.
+pub spec fn has_waited(rules: Rulebook, crop: Crop, buyer: Code, day_number: Int) -> Bool {
+  every spray in crop.sprays {
+    every ingredient: Code {
+      if contains(rules, spray.product, ingredient)
+          and rule(rules, buyer, ingredient) is some(limit) {
+        spray.on.day_number() + limit.waiting_days <= day_number
+      }
+    }
+  }
+}
+
+// The buyer would take the fruit if it were picked on its harvest date.
+pub spec fn can_sell(rules: Rulebook, crop: Crop, buyer: Code) -> Bool {
+  is_within_limits(rules, crop, buyer)
+    and has_waited(rules, crop, buyer, crop.harvest_date.day_number())
+}
