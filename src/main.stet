@@ -10,6 +10,7 @@ import server/members
 import server/saved_state
 import ./accounts
 import ./draft
+import ./editions
 import ./people
 import ./roles { Role }
 import ./state { database }
@@ -18,6 +19,7 @@ fn add_routes(edit router: http.Router<Text>) {
   accounts.add_routes(edit router)
   people.add_routes(edit router)
   draft.add_routes(edit router)
+  editions.add_routes(edit router)
   router.health("/healthz", () => true)
 }
 

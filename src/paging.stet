@@ -1,6 +1,7 @@
 // How every list is asked for and sent.
 import json { Json }
 import server/http
+import server/store
 
 pub type PageSize = Int where 1 <= it <= 200
 
@@ -9,3 +10,7 @@ pub data Wanted is http.Query { from: Text = "", limit: PageSize = 50 }
 
 pub data Page<T> { items: List<T>, next: Text? }
 pub Page<T: Json> is Json { writes_null = true }
+
+pub fn of<T: Owned>(take page: store.Page<T>) -> Page<T> {
+  Page { items: page.items, next: page.next }
+}

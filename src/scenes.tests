@@ -4,6 +4,8 @@ import json
 import server/scenarios { Reply, TestClient, anonymous, as_user }
 import ./main
 import ./roles { Role }
+import ./rulebook { Buyer, Code, Limit }
+import ./samples
 
 const first_manager = ["MANAGER_NAME=meg", "MANAGER_PASSWORD=meg password"]
 
@@ -30,4 +32,33 @@ pub fn new_person(name: Str, role: Role) -> TestClient {
   body = json.object().put("role", role.name).put("disabled", false).finish()
   expect meg.put("/people/{invitation.text_at("id")}", body).status() == 200
   log_in(name)
+}
+
+pub fn release(manager: TestClient) -> Reply { manager.post("/editions", "\{}") }
+
+// Releases the sample rulebook as edition 1, and returns the manager.
+pub fn first_edition() -> TestClient {
+  (meg, rules) = (log_in("meg"), samples.rules())
+  for code, product in rules.products {
+    expect meg.put("/draft/products/{code}", json.encode(product)).status() == 200
+  }
+
+  for code, buyer in rules.buyers {
+    expect meg.put("/draft/buyers/{code}", json.encode(buyer)).status() == 200
+  }
+
+  expect release(meg).status() == 201
+  meg
+}
+
+pub fn draft_limit(
+  staff: TestClient,
+  buyer: Code,
+  ingredient: Code,
+  max_applications: Int,
+  waiting_days: Int,
+) {
+  var drafted = json.decode<Buyer>(staff.get("/draft").json_at("buyers.{buyer}"))
+  drafted.limits[ingredient] = Limit { max_applications, waiting_days }
+  expect staff.put("/draft/buyers/{buyer}", json.encode(drafted)).status() == 200
 }

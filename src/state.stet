@@ -4,7 +4,12 @@ import server/store
 import ./roles { Role }
 import ./rulebook { Buyer, Code, Product, Rulebook }
 
+pub type Remark = Text where it.size <= 2_000, "must have at most 2,000 bytes"
+
+pub data Edition { rules: Frozen<Rulebook>, note: Remark, released_at: Moment, released_by: Text }
+
 pub type State {
+  pub editions: store.Table<Int, Edition> = store.Table(),  // numbered from 1
   pub draft_products: store.Table<Code, Product> = store.Table(),
   pub draft_buyers: store.Table<Code, Buyer> = store.Table(),
 }
@@ -18,14 +23,29 @@ pub fn State.draft(self) -> Rulebook {
   Rulebook { products: @draft_products.all().to_map(), buyers: @draft_buyers.all().to_map() }
 }
 
+// The number of the edition that's in force, which is 0 before the first release.
+pub fn State.current_edition(self) -> Int { @editions.size() }
+
+// Before the first edition there are no rules, so nothing is permitted.
+pub fn State.rules_of(self, edition: Int) -> Frozen<Rulebook> {
+  if edition == 0 {
+    return Frozen.of(Rulebook { products: Map(), buyers: Map() })
+  }
+
+  (@editions.get(edition) else panic("editions are numbered without gaps")).rules
+}
+
+pub fn State.current_rules(self) -> Frozen<Rulebook> { @rules_of(@current_edition()) }
+
 pub State is saved_state.Stored {
   keeps_members = true
 
   fn rules(before: State, after: State, edit tx: Tx) {
     // A new table won't compile until it's listed here. Give it a rule.
-    State { draft_products: _, draft_buyers: _ } = after
+    State { editions: _, draft_products: _, draft_buyers: _ } = after
 
     guard_draft(before, after, edit tx)
+    guard_editions(before, after, edit tx)
   }
 }
 
@@ -38,6 +58,17 @@ fn guard_draft(before: State, after: State, edit tx: Tx) {
   by_staff = tx.role >= Role.technician.rank or after.has_same_draft(before)
   tx.guard_rule("only staff edit the draft", by_staff)
 
+  // Without its product, a treatment would stop counting toward its ingredients' limits.
+  keeps_products = after.draft_products.all_changes(before.draft_products, (code, _, product) => {
+    product is not none or not after.current_rules().products.has(code)
+  })
+
+  tx.guard_rule(
+    "a released product stays listed",
+    keeps_products,
+    message: "A released product can't be removed, since its treatments still have to count.",
+  )
+
   tx.guard_rule(
     "there are at most 1,000 products",
     after.draft_products.size() <= 1_000,
@@ -49,4 +80,15 @@ fn guard_draft(before: State, after: State, edit tx: Tx) {
     after.draft_buyers.size() <= 100,
     message: "The draft has too many buyers.",
   )
+}
+
+fn guard_editions(before: State, after: State, edit tx: Tx) {
+  are_fixed = after.editions.all_old_rows(before.editions, _ => false)
+  tx.guard_rule("a released edition never changes", are_fixed)
+
+  by_manager = after.editions.all_changes(before.editions, (number, _, _) => {
+    tx.role >= Role.manager.rank and number == before.current_edition() + 1
+  })
+
+  tx.guard_rule("only a manager releases, and only the next edition", by_manager)
 }

@@ -4,9 +4,19 @@
 const cuprox = Product { name: "Cuprox", ingredients: ["copper"] }
 const nordic = Buyer { name: "Nordic", limits: Map() }
 
+fn edition_of(state: State) -> Edition {
+  Edition {
+    rules: Frozen.of(state.draft()),
+    note: "",
+    released_at: Moment.epoch(),
+    released_by: "meg",
+  }
+}
+
 fn sample() -> State {
   var state = State {}
   state.draft_products.put("cuprox", cuprox)
+  state.editions.put(1, edition_of(state))
   state
 }
 
@@ -37,4 +47,15 @@ test "there are at most 100 buyers" {
   expect (total == 100) == is_allowed("tom", :technician, state => {
     for i in 0..total { state.draft_buyers.put("b{i}", nordic) }
   })
+}
+
+test "only a manager releases, and only the next edition" {
+  expect is_allowed("meg", :manager, state => state.editions.put(2, edition_of(state)))
+  expect not is_allowed("meg", :manager, state => state.editions.put(3, edition_of(state)))
+  expect not is_allowed("tom", :technician, state => state.editions.put(2, edition_of(state)))
+}
+
+test "a released edition never changes" {
+  expect not is_allowed("meg", :manager, state => state.editions.remove(1))
+  expect not is_allowed("meg", :manager, state => state.editions.put(1, edition_of(State {})))
 }
