@@ -1,10 +1,13 @@
-// Who may do what.
+// Who may do what. Handlers look inside a grower's rows only through these functions.
 import error
 import server/http
 import server/members
+import server/private_rows { Private }
 import server/saved_state { Tx }
 import server/verbs
+import ./records { Orchard }
 import ./roles { Role, technician_rank }
+import ./state { State }
 
 // A technician or a manager.
 pub type Technical = verbs.HasRole<Text, technician_rank>
@@ -19,4 +22,48 @@ pub fn permission_over(tx: Tx, member_id: Str) -> members.Permission {
   }
 
   members.allowed_by_app()
+}
+
+// Who is asking. The fields are private, so that a handler can't make one up.
+pub check Viewer { id: Text, is_staff: Bool }
+
+pub fn viewer_for(caller: http.SignedIn<Text>) -> Viewer {
+  claim result.id == caller.id and result.is_staff == (caller.role > Role.grower.rank)
+
+  Viewer { id: caller.id, is_staff: caller.role >= technician_rank }
+}
+
+// The person whom a change is made for.
+pub fn writer_for(tx: Tx) -> Viewer {
+  claim result.id == tx.user_id and result.is_staff == (tx.role > Role.grower.rank)
+
+  Viewer { id: tx.user_id, is_staff: tx.role >= technician_rank }
+}
+
+// Growers see their own rows, and staff see everyone's.
+pub fn Viewer.open<T: Copy>(self, stored: Private<T>) -> T? {
+  claim (result is not none) == (@is_staff or stored.owner == @id)
+
+  stored.read(private_rows.read_as(if @is_staff { stored.owner } else { @id }))
+}
+
+// The one grower whose rows a list should walk, or none for everyone's.
+pub fn Viewer.only_grower(self) -> Str? {
+  if @is_staff { none } else { @id }
+}
+
+// Another grower's orchard gets 404, as if it didn't exist.
+pub fn orchard(state: State, viewer: Viewer, id: Str) -> Orchard {
+  error.found(viewer.open(error.found(state.orchards.get(id))))
+}
+
+// For a change to an orchard or its records, which not even staff may make for a grower.
+pub fn own_orchard(state: State, tx: Tx, id: Str) -> Orchard {
+  stored = error.found(state.orchards.get(id))
+  found = error.found(writer_for(tx).open(stored))
+  if stored.owner != tx.user_id {
+    fail error.forbidden("only its grower can change an orchard")
+  }
+
+  found
 }

@@ -7,19 +7,27 @@ import server/auth
 import server/config
 import server/http
 import server/members
+import server/private_rows
 import server/saved_state
+import ./access
 import ./accounts
 import ./draft
 import ./editions
+import ./orchards
 import ./people
 import ./roles { Role }
 import ./state { database }
+
+// A grower's rows can only be opened for that grower or for staff. That takes this claim and those
+// in access.stet.
+claim never uses private_rows.read_as except [access.Viewer.open]
 
 fn add_routes(edit router: http.Router<Text>) {
   accounts.add_routes(edit router)
   people.add_routes(edit router)
   draft.add_routes(edit router)
   editions.add_routes(edit router)
+  orchards.add_routes(edit router)
   router.health("/healthz", () => true)
 }
 

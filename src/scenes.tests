@@ -62,3 +62,12 @@ pub fn draft_limit(
   drafted.limits[ingredient] = Limit { max_applications, waiting_days }
   expect staff.put("/draft/buyers/{buyer}", json.encode(drafted)).status() == 200
 }
+
+pub fn plan(buyers: List<Text>, harvest_date: Str = "2027-06-30", name: Str = "Block") -> Text {
+  json.object().put("name", name).put("buyers", buyers).put("harvest_date", harvest_date).finish()
+}
+
+// Returns the new orchard's path.
+pub fn add_orchard(grower: TestClient, buyers: List<Text>, name: Str = "Block") -> Text {
+  "/orchards/{grower.post("/orchards", plan(buyers, name: name)).text_at("id")}"
+}

@@ -1,6 +1,8 @@
 // The stored data, and the rules that every change to it has to pass.
+import server/private_rows { Private }
 import server/saved_state { Tx }
 import server/store
+import ./records { Orchard }
 import ./roles { Role }
 import ./rulebook { Buyer, Code, Product, Rulebook }
 
@@ -8,10 +10,18 @@ pub type Remark = Text where it.size <= 2_000, "must have at most 2,000 bytes"
 
 pub data Edition { rules: Frozen<Rulebook>, note: Remark, released_at: Moment, released_by: Text }
 
+pub data OrchardIndexes { grower: store.Index<Text> }
+
+pub OrchardIndexes is store.Indexes<Text, Private<Orchard>> {
+  fn add_keys(edit self, _id: Text, orchard: Private<Orchard>) { @grower.add(orchard.owner) }
+}
+
+// A `Private` row's owner is the grower. Only access.stet can look inside one.
 pub type State {
   pub editions: store.Table<Int, Edition> = store.Table(),  // numbered from 1
   pub draft_products: store.Table<Code, Product> = store.Table(),
   pub draft_buyers: store.Table<Code, Buyer> = store.Table(),
+  pub orchards: store.Table<Text, Private<Orchard>, store.InMemory, OrchardIndexes> = store.Table(),
 }
 
 pub State is store.Tables
@@ -42,10 +52,11 @@ pub State is saved_state.Stored {
 
   fn rules(before: State, after: State, edit tx: Tx) {
     // A new table won't compile until it's listed here. Give it a rule.
-    State { editions: _, draft_products: _, draft_buyers: _ } = after
+    State { editions: _, draft_products: _, draft_buyers: _, orchards: _ } = after
 
     guard_draft(before, after, edit tx)
     guard_editions(before, after, edit tx)
+    guard_orchards(before, after, edit tx)
   }
 }
 
@@ -91,4 +102,16 @@ fn guard_editions(before: State, after: State, edit tx: Tx) {
   })
 
   tx.guard_rule("only a manager releases, and only the next edition", by_manager)
+}
+
+fn guard_orchards(before: State, after: State, edit tx: Tx) {
+  by_grower = after.orchards.all_old_rows(before.orchards, row => row.owner == tx.user_id)
+    and after.orchards.all_new_values(before.orchards, row => row.owner, id => id == tx.user_id)
+  tx.guard_rule("only its grower changes an orchard", by_grower)
+
+  tx.guard_rule(
+    "a grower has at most 1,000 orchards",
+    after.orchards.count_by(it => it.grower, tx.user_id) <= 1_000,
+    message: "You have too many orchards.",
+  )
 }

@@ -1,5 +1,6 @@
 // These tests break each rule in `State.rules` on purpose. The routes never do, so nothing else
 // would notice if a rule were weakened or removed.
+import ./samples { day }
 
 const cuprox = Product { name: "Cuprox", ingredients: ["copper"] }
 const nordic = Buyer { name: "Nordic", limits: Map() }
@@ -13,10 +14,15 @@ fn edition_of(state: State) -> Edition {
   }
 }
 
+fn orchard_of(grower: Str) -> Private<Orchard> {
+  Private(grower, Orchard { name: "Block", buyers: [], harvest_date: day("2027-06-30") })
+}
+
 fn sample() -> State {
   var state = State {}
   state.draft_products.put("cuprox", cuprox)
   state.editions.put(1, edition_of(state))
+  state.orchards.put("east", orchard_of("ann"))
   state
 }
 
@@ -58,4 +64,18 @@ test "only a manager releases, and only the next edition" {
 test "a released edition never changes" {
   expect not is_allowed("meg", :manager, state => state.editions.remove(1))
   expect not is_allowed("meg", :manager, state => state.editions.put(1, edition_of(State {})))
+}
+
+test "only its grower changes an orchard" {
+  expect is_allowed("bo", :grower, state => state.orchards.put("west", orchard_of("bo")))
+  expect not is_allowed("bo", :grower, state => state.orchards.put("west", orchard_of("ann")))
+  expect not is_allowed("bo", :grower, state => state.orchards.put("east", orchard_of("bo")))
+  expect not is_allowed("meg", :manager, state => state.orchards.remove("east"))
+}
+
+test "a grower has at most 1,000 orchards" {
+  total = each(1_000, 1_001)
+  expect (total == 1_000) == is_allowed("ann", :grower, state => {
+    for i in 1..total { state.orchards.put("{i}", orchard_of("ann")) }
+  })
 }
