@@ -5,6 +5,7 @@ import server/members
 import server/private_rows { Private }
 import server/saved_state { Tx }
 import server/verbs
+import ./crop { Crop, Spray }
 import ./records { Orchard }
 import ./roles { Role, technician_rank }
 import ./state { State }
@@ -52,9 +53,18 @@ pub fn Viewer.only_grower(self) -> Str? {
   if @is_staff { none } else { @id }
 }
 
-// Another grower's orchard gets 404, as if it didn't exist.
-pub fn orchard(state: State, viewer: Viewer, id: Str) -> Orchard {
-  error.found(viewer.open(error.found(state.orchards.get(id))))
+// An orchard's plan, with every treatment that counts. Another grower's orchard gets 404, as if it
+// didn't exist.
+pub fn crop_of(state: State, viewer: Viewer, id: Str) -> Crop {
+  Orchard { buyers, harvest_date, .. } =
+    error.found(viewer.open(error.found(state.orchards.get(id))))
+  var sprays = List<Spray>()
+  for row in state.treatments.all().under(id) {
+    treatment = viewer.open(row.value()) else panic("a treatment belongs to its orchard's grower")
+    if treatment.voided is none { sprays.push(treatment.spray()) }
+  }
+
+  Crop { buyers, harvest_date, sprays }
 }
 
 // For a change to an orchard or its records, which not even staff may make for a grower.

@@ -2,7 +2,7 @@
 import json { Json }
 import time
 import ./assessment { Assessment }
-import ./crop { Day }
+import ./crop { Day, Spray }
 import ./meaning
 import ./rulebook { Code, WaitingDays }
 
@@ -82,4 +82,26 @@ pub fn status(assessment: Assessment, product: Code, day: Day) -> Status {
   allowed = allowance(assessment, product) else return :no_rule
   if allowed.remaining_applications == 0 { return :none_left }
   if day.day_number() > allowed.last_permitted_day.day_number() { :too_late } else { :permitted }
+}
+
+pub type Verdict = permitted | no_rule | over_limit | too_late | earlier_season
+
+// Judges one of the crop's sprays. Once an ingredient is over its limit, so is every spray of it.
+pub fn verdict(assessment: Assessment, spray: Spray) -> Verdict {
+  claim (result is :permitted) == meaning.was_permitted(assessment.rules, assessment.crop, spray)
+
+  if not assessment.crop.is_in_season(spray.on) { return :earlier_season }
+  allowed = allowance(assessment, spray.product) else return :no_rule
+  ingredients = assessment.rules.products[spray.product].ingredients
+  if ingredients.any(ingredient => is_over_limit(assessment, ingredient)) { return :over_limit }
+  if spray.on.day_number() > allowed.last_permitted_day.day_number() {
+    :too_late
+  } else {
+    :permitted
+  }
+}
+
+fn is_over_limit(assessment: Assessment, ingredient: Code) -> Bool {
+  assessment.rules.strictest_limit(assessment.crop.buyers, ingredient) is some(limit)
+    and assessment.applications(ingredient) > limit.max_applications
 }

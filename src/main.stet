@@ -11,12 +11,14 @@ import server/private_rows
 import server/saved_state
 import ./access
 import ./accounts
+import ./calendar
 import ./draft
 import ./editions
 import ./orchards
 import ./people
 import ./roles { Role }
 import ./state { database }
+import ./treatments
 
 // A grower's rows can only be opened for that grower or for staff. That takes this claim and those
 // in access.stet.
@@ -28,6 +30,7 @@ fn add_routes(edit router: http.Router<Text>) {
   draft.add_routes(edit router)
   editions.add_routes(edit router)
   orchards.add_routes(edit router)
+  treatments.add_routes(edit router)
   router.health("/healthz", () => true)
 }
 
@@ -39,13 +42,14 @@ pub fn main() {
   system.private_file_modes()  // so that this machine's other users can't read what it saves
   host = settings.host("HOST") else "127.0.0.1"
   port = settings.port("PORT") else 8080
+  time_zone = calendar.zone_from_settings()
 
   // The largest body is a buyer with 1,000 limits.
   http_config = http.Config { max_body: 262_144, staff_role: Role.manager.rank }
 
   // Check the settings first, since opening the data may upgrade it, and that can't be undone.
   http_config.validate(host)
-  with saved_state.Store = database.open() {
+  with saved_state.Store = database.open(), settings.Given = settings.give(time_zone) {
     members.add_admin_from_env("MANAGER_NAME", "MANAGER_PASSWORD", database, Role.manager.rank)
     cores.each(config.core_count(port), _ => {
       http.serve(

@@ -49,6 +49,18 @@ pub spec fn may_spray(rules: Rulebook, crop: Crop, product: Code, day: Day) -> B
   }
 }
 
+// The same of a spray that has been made, and so is among the applications already.
+pub spec fn was_permitted(rules: Rulebook, crop: Crop, spray: Spray) -> Bool {
+  listed = rules.products.get(spray.product) else return false
+  in_season(crop, spray.on) and crop.buyers.size > 0 and every ingredient in listed.ingredients {
+    every buyer in crop.buyers {
+      rule(rules, buyer, ingredient) is some(limit)
+        and applications(rules, crop, ingredient) <= limit.max_applications
+        and spray.on.day_number() + limit.waiting_days <= crop.harvest_date.day_number()
+    }
+  }
+}
+
 // The buyer has a rule for all that was sprayed this season, and no ingredient is over its limit.
 pub spec fn is_within_limits(rules: Rulebook, crop: Crop, buyer: Code) -> Bool {
   rules.buyers.has(buyer)

@@ -7,9 +7,14 @@ import ./roles { Role }
 import ./rulebook { Buyer, Code, Limit }
 import ./samples
 
-const first_manager = ["MANAGER_NAME=meg", "MANAGER_PASSWORD=meg password"]
+// The packhouse is two hours ahead of UTC.
+const environment = [
+  "MANAGER_NAME=meg",
+  "MANAGER_PASSWORD=meg password",
+  "TIME_ZONE=Africa/Johannesburg",
+]
 
-pub fn with_server(scene: fn()) { scenarios.run(main.main, settings: first_manager, scene) }
+pub fn with_server(scene: fn()) { scenarios.run(main.main, settings: environment, scene) }
 
 pub fn log_in(name: Str) -> TestClient {
   as_user(name)
@@ -70,4 +75,9 @@ pub fn plan(buyers: List<Text>, harvest_date: Str = "2027-06-30", name: Str = "B
 // Returns the new orchard's path.
 pub fn add_orchard(grower: TestClient, buyers: List<Text>, name: Str = "Block") -> Text {
   "/orchards/{grower.post("/orchards", plan(buyers, name: name)).text_at("id")}"
+}
+
+pub fn spray(grower: TestClient, orchard: Str, product: Str, on: Str = "2027-03-01") -> Reply {
+  body = json.object().put("product", product).put("applied_on", on).finish()
+  grower.post("{orchard}/treatments", body)
 }

@@ -2,7 +2,8 @@
 import server/private_rows { Private }
 import server/saved_state { Tx }
 import server/store
-import ./records { Orchard }
+import ./access
+import ./records { Orchard, Treatment }
 import ./roles { Role }
 import ./rulebook { Buyer, Code, Product, Rulebook }
 
@@ -22,6 +23,7 @@ pub type State {
   pub draft_products: store.Table<Code, Product> = store.Table(),
   pub draft_buyers: store.Table<Code, Buyer> = store.Table(),
   pub orchards: store.Table<Text, Private<Orchard>, store.InMemory, OrchardIndexes> = store.Table(),
+  pub treatments: store.Table<(Text, Text), Private<Treatment>> = store.Table(),  // orchard, id
 }
 
 pub State is store.Tables
@@ -52,11 +54,12 @@ pub State is saved_state.Stored {
 
   fn rules(before: State, after: State, edit tx: Tx) {
     // A new table won't compile until it's listed here. Give it a rule.
-    State { editions: _, draft_products: _, draft_buyers: _, orchards: _ } = after
+    State { editions: _, draft_products: _, draft_buyers: _, orchards: _, treatments: _ } = after
 
     guard_draft(before, after, edit tx)
     guard_editions(before, after, edit tx)
     guard_orchards(before, after, edit tx)
+    guard_treatments(before, after, edit tx)
   }
 }
 
@@ -113,5 +116,30 @@ fn guard_orchards(before: State, after: State, edit tx: Tx) {
     "a grower has at most 1,000 orchards",
     after.orchards.count_by(it => it.grower, tx.user_id) <= 1_000,
     message: "You have too many orchards.",
+  )
+}
+
+fn guard_treatments(before: State, after: State, edit tx: Tx) {
+  by_grower = after.treatments.all_changes(before.treatments, ((orchard, _), _, row) => {
+    row?.owner == tx.user_id and after.orchards.get(orchard)?.owner == tx.user_id
+  })
+
+  tx.guard_rule("only its grower records an orchard's treatments", by_grower)
+
+  writer = access.writer_for(tx)
+  are_kept = after.treatments.all_changes(before.treatments, (_, old_row, new_row) => {
+    was = writer.open(old_row else return true) else return false
+    now = writer.open(new_row else return false) else return false
+    was == Treatment { ..now, voided: none }
+  })
+
+  tx.guard_rule("a treatment is never erased or edited, except to void it", are_kept)
+
+  tx.guard_rule(
+    "an orchard has at most 10,000 treatments",
+    after.treatments.all_changes(before.treatments, ((orchard, _), _, _) => {
+      after.treatments.count_under(orchard) <= 10_000
+    }),
+    message: "The orchard has too many treatments.",
   )
 }

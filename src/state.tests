@@ -18,11 +18,22 @@ fn orchard_of(grower: Str) -> Private<Orchard> {
   Private(grower, Orchard { name: "Block", buyers: [], harvest_date: day("2027-06-30") })
 }
 
+fn treatment_of(
+  grower: Str,
+  product: Code = "cuprox",
+  voided_for: records.Reason? = none,
+) -> Private<Treatment> {
+  voided = voided_for.map(reason => records.Voiding { at: Moment.epoch(), reason })
+  applied_on = day("2027-01-01")
+  Private(grower, Treatment { product, applied_on, recorded_at: Moment.epoch(), voided })
+}
+
 fn sample() -> State {
   var state = State {}
   state.draft_products.put("cuprox", cuprox)
   state.editions.put(1, edition_of(state))
   state.orchards.put("east", orchard_of("ann"))
+  state.treatments.put(("east", "0"), treatment_of("ann"))
   state
 }
 
@@ -77,5 +88,29 @@ test "a grower has at most 1,000 orchards" {
   total = each(1_000, 1_001)
   expect (total == 1_000) == is_allowed("ann", :grower, state => {
     for i in 1..total { state.orchards.put("{i}", orchard_of("ann")) }
+  })
+}
+
+fn may_put_treatment(user_id: Str, id: Str, row: Private<Treatment>) -> Bool {
+  is_allowed(user_id, :grower, state => state.treatments.put(("east", id), row))
+}
+
+test "only its grower records an orchard's treatments" {
+  expect may_put_treatment("ann", "1", treatment_of("ann"))
+  expect not may_put_treatment("ann", "1", treatment_of("bo"))
+  expect not may_put_treatment("bo", "1", treatment_of(each("ann", "bo")))
+}
+
+test "a treatment is never erased or edited, except to void it" {
+  expect may_put_treatment("ann", "0", treatment_of("ann", voided_for: "mistake"))
+  expect not may_put_treatment("ann", "0", treatment_of("ann", "duo", voided_for: "mistake"))
+  expect not may_put_treatment("ann", "0", treatment_of("ann", "duo"))
+  expect not is_allowed("ann", :grower, state => state.treatments.remove(("east", "0")))
+}
+
+test "an orchard has at most 10,000 treatments" {
+  total = each(10_000, 10_001)
+  expect (total == 10_000) == is_allowed("ann", :grower, state => {
+    for i in 1..total { state.treatments.put(("east", "{i}"), treatment_of("ann")) }
   })
 }

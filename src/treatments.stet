@@ -1,0 +1,96 @@
+// The routes by which growers record what they have sprayed.
+import error
+import json { Json }
+import server/http { Created, Reply, Request, Response, SignedIn }
+import server/private_rows { Private }
+import server/saved_state { Tx }
+import server/verbs { Verbs }
+import ./access
+import ./assessment { Assessment }
+import ./calendar
+import ./crop { Day }
+import ./guide
+import ./paging { Page, Wanted }
+import ./records { Reason, Treatment, Voiding }
+import ./rulebook { Code }
+import ./state { database, State }
+
+pub fn add_routes(edit router: http.Router<Text>) {
+  router.read("GET /orchards/:id/treatments", list)
+  router.write("POST /orchards/:id/treatments", record)
+  router.write("POST /orchards/:id/treatments/:treatment_id/void", void)
+}
+
+data TreatmentView is Json {
+  id: Text,
+  product: Code,
+  applied_on: Day,
+  status: Text,
+  recorded_at: Moment,
+  voided: Voiding?,
+}
+
+fn view(assessment: Assessment, id: Str, treatment: Treatment) -> TreatmentView {
+  Treatment { product, applied_on, recorded_at, voided } = treatment
+  status = if voided is none { guide.verdict(assessment, treatment.spray()).name } else { "voided" }
+  TreatmentView { id, product, applied_on, status, recorded_at, voided }
+}
+
+fn list(caller: SignedIn<Text>, request: Request, id: Str, wanted: Wanted) -> Page<TreatmentView> {
+  database.read(request, state => {
+    viewer = access.viewer_for(caller)
+    (rules, crop) = (state.current_rules(), access.crop_of(state, viewer, id))
+    assessment = Assessment(rules, crop)
+    rows = state.treatments.all().under(id).reversed()
+    page = rows.page(wanted.from, wanted.limit, ((_, treatment_id), stored) => {
+      view(assessment, treatment_id, try viewer.open(stored))
+    })
+
+    paging.of(page)
+  })
+}
+
+data NewTreatment is Json { product: Code, applied_on: Day }
+
+// A treatment that breaks a limit or has no rule is recorded too, since it's on the fruit anyway.
+fn record(caller: SignedIn<Text>, request: Request, id: Str, new: NewTreatment) -> Response {
+  today = calendar.today()
+  database.write(request, caller, (state, tx) => {
+    _ = access.own_orchard(state, tx, id)
+    error.check(new.applied_on <= today, "that day hasn't come yet", code: "future_date")
+    treatment_id = tx.new_id()
+    treatment = Treatment { product: new.product, applied_on: new.applied_on, recorded_at: tx.now }
+    Created(save(edit state, tx, id, treatment_id, treatment)).respond()
+  })
+}
+
+data Mistake is Json { reason: Reason }
+
+fn void(
+  caller: SignedIn<Text>,
+  request: Request,
+  id: Str,
+  treatment_id: Str,
+  mistake: Mistake,
+) -> Response {
+  database.write(request, caller, (state, tx) => {
+    _ = access.own_orchard(state, tx, id)
+    stored = error.found(state.treatments.get((id, treatment_id)))
+    var treatment = error.found(access.writer_for(tx).open(stored))
+    if treatment.voided is not none { fail error.conflict(code: "already_voided") }
+    treatment.voided = Voiding { at: tx.now, reason: mistake.reason }
+    http.json_of(200, save(edit state, tx, id, treatment_id, treatment))
+  })
+}
+
+fn save(
+  edit state: State,
+  tx: Tx,
+  orchard_id: Str,
+  id: Str,
+  treatment: Treatment,
+) -> TreatmentView {
+  state.treatments.put((orchard_id, id), Private(tx.user_id, treatment))
+  (rules, crop) = (state.current_rules(), access.crop_of(state, access.writer_for(tx), orchard_id))
+  view(Assessment(rules, crop), id, treatment)
+}

@@ -1,0 +1,78 @@
+import tasks
+import server/scenarios { wait }
+import ./scenes { add_orchard, first_edition, new_person, plan, spray, with_server }
+
+with scenarios
+
+test "every treatment is recorded, and only one that's within the rules is shown as permitted" {
+  with_server(() => {
+    (_, ann) = (first_edition(), new_person("ann", :grower))
+    orchard = add_orchard(ann, ["nordic", "pacific"])
+    expect spray(ann, orchard, "cuprox").text_at("status") == "permitted"
+    expect spray(ann, orchard, "duo").text_at("status") == "over_limit"
+    expect spray(ann, orchard, "spino").text_at("status") == "no_rule"
+    expect spray(ann, orchard, "home-brew").text_at("status") == "no_rule"
+
+    // The list is newest first, and judges by the plan as it is now.
+    for (changed, status) in [
+      (plan(["pacific"], "2027-03-22"), "permitted"),
+      (plan(["pacific"], "2027-03-21"), "too_late"),
+      (plan([]), "no_rule"),
+    ] {
+      expect ann.put(orchard, changed).status() == 200
+      expect ann.get("{orchard}/treatments").text_at("items.3.status") == status
+    }
+  })
+}
+
+test "a treatment can't be dated after today at the packhouse" {
+  with_server(() => {
+    ann = new_person("ann", :grower)
+    orchard = add_orchard(ann, [])
+    wait(12h)
+    expect spray(ann, orchard, "cuprox", "2027-03-02").text_at("error") == "future_date"
+    wait(1h)
+    expect spray(ann, orchard, "cuprox", "2027-03-02").status() == 201
+  })
+}
+
+test "a voided treatment stays on record, and no longer counts" {
+  with_server(() => {
+    (meg, ann) = (first_edition(), new_person("ann", :grower))
+    orchard = add_orchard(ann, ["nordic"])
+    path = "{orchard}/treatments/{spray(ann, orchard, "duo").text_at("id")}/void"
+    expect spray(meg, orchard, "duo").status() == 403
+    expect meg.post(path, `{"reason":"wrong block"}`).status() == 403
+    expect ann.post(path, `{"reason":"wrong block"}`).text_at("status") == "voided"
+    expect ann.post(path, `{"reason":"again"}`).status() == 409
+    expect spray(ann, orchard, "duo").text_at("status") == "permitted"
+    expect meg.get("{orchard}/treatments").text_at("items.1.voided.reason") == "wrong block"
+  })
+}
+
+test "of three treatments recorded at once against a limit of two, one is told that it's over" {
+  with_server(() => {
+    (_, ann) = (first_edition(), new_person("ann", :grower))
+    orchard = add_orchard(ann, ["nordic"])
+    statuses = simulate(only: [], () => {
+      tasks.map_index(3, _ => spray(ann, orchard, "cuprox").text_at("status"))
+    })
+
+    expect statuses.sorted() == ["over_limit", "permitted", "permitted"]
+  })
+}
+
+test "whatever fails, an acknowledged treatment is kept and a retry doesn't count it twice" {
+  with_server(() => {
+    ann = new_person("ann", :grower)
+    orchard = add_orchard(ann, [])
+    sender = ann.with_header("idempotency-key", "k")
+    reply = simulate(() => spray(sender, orchard, "cuprox"))
+    if reply.end is :status(201) {
+      expect ann.get("{orchard}/treatments").contains(reply.text_at("id"))
+    }
+
+    expect spray(sender, orchard, "cuprox").status() == 201
+    expect ann.get("{orchard}/treatments").int_at("items.size") == 1
+  })
+}
