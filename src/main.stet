@@ -14,6 +14,7 @@ import ./accounts
 import ./calendar
 import ./draft
 import ./editions
+import ./guide_page
 import ./orchards
 import ./people
 import ./roles { Role }
@@ -31,6 +32,7 @@ fn add_routes(edit router: http.Router<Text>) {
   editions.add_routes(edit router)
   orchards.add_routes(edit router)
   treatments.add_routes(edit router)
+  guide_page.add_routes(edit router)
   router.health("/healthz", () => true)
 }
 
