@@ -56,15 +56,15 @@ pub fn Viewer.only_grower(self) -> Str? {
 // An orchard's plan, with every treatment that counts. Another grower's orchard gets 404, as if it
 // didn't exist.
 pub fn crop_of(state: State, viewer: Viewer, id: Str) -> Crop {
-  Orchard { buyers, harvest_date, .. } =
-    error.found(viewer.open(error.found(state.orchards.get(id))))
+  orchard = error.found(viewer.open(error.found(state.orchards.get(id))))
   var sprays = List<Spray>()
   for row in state.treatments.all().under(id) {
     treatment = viewer.open(row.value()) else panic("a treatment belongs to its orchard's grower")
     if treatment.voided is none { sprays.push(treatment.spray()) }
   }
 
-  Crop { buyers, harvest_date, sprays }
+  Orchard { buyers, harvest_date, .. } = orchard
+  Crop { buyers, harvest_date, last_season_end: orchard.last_season_end(), sprays }
 }
 
 // For a change to an orchard or its records, which not even staff may make for a grower.

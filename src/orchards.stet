@@ -6,9 +6,10 @@ import server/private_rows { Private }
 import server/saved_state { Tx }
 import server/verbs { Verbs }
 import ./access { Viewer }
+import ./calendar
 import ./crop { Day }
 import ./paging { Page, Wanted }
-import ./records { Buyers, Orchard }
+import ./records { Buyers, Orchard, Season }
 import ./rulebook { Code, Name }
 import ./state { database, State }
 
@@ -17,13 +18,22 @@ pub fn add_routes(edit router: http.Router<Text>) {
   router.read("GET /orchards/:id", show)
   router.write("POST /orchards", create)
   router.write("PUT /orchards/:id", update)
+  router.write("POST /orchards/:id/seasons", close_season)
+  router.write("DELETE /orchards/:id/seasons/:last_picked", reopen_season)
 }
 
-data OrchardView is Json { id: Text, grower: Text, name: Text, buyers: Buyers, harvest_date: Day }
+data OrchardView is Json {
+  id: Text,
+  grower: Text,
+  name: Text,
+  buyers: Buyers,
+  harvest_date: Day,
+  past_seasons: List<Season>,
+}
 
 fn view(id: Str, grower: Str, orchard: Orchard) -> OrchardView {
-  Orchard { name, buyers, harvest_date } = orchard
-  OrchardView { id, grower, name, buyers, harvest_date }
+  Orchard { name, buyers, harvest_date, past_seasons } = orchard
+  OrchardView { id, grower, name, buyers, harvest_date, past_seasons }
 }
 
 fn view_stored(viewer: Viewer, id: Str, stored: Private<Orchard>) -> OrchardView? {
@@ -60,11 +70,54 @@ fn update(caller: SignedIn<Text>, request: Request, id: Str, plan: Plan) -> Resp
   database.write(request, caller, (state, tx) => {
     var orchard = access.own_orchard(state, tx, id)
     check_buyers(state, plan.buyers, already_intended: orchard.buyers)
+    check_open(orchard, plan.harvest_date)
     orchard.name = plan.name
     orchard.buyers = plan.buyers
     orchard.harvest_date = plan.harvest_date
     save(edit state, tx, id, orchard)
   })
+}
+
+data Closing is Json { last_picked: Day, next_harvest_date: Day }
+
+// Starts the counts again from the day after `last_picked`. That day has to have come, so that a
+// spray which today's guide permits always counts toward that guide.
+fn close_season(caller: SignedIn<Text>, request: Request, id: Str, closing: Closing) -> Response {
+  today = calendar.today()
+  Closing { last_picked, next_harvest_date } = closing
+  database.write(request, caller, (state, tx) => {
+    var orchard = access.own_orchard(state, tx, id)
+    if not (orchard.harvest_date <= last_picked < today) {
+      fail error.conflict(
+        "picking has to end from the harvest date to yesterday",
+        code: "not_picked",
+      )
+    }
+
+    Orchard { buyers, harvest_date, .. } = orchard
+    orchard.past_seasons.push(Season { buyers, harvest_date, last_picked })
+    check_open(orchard, next_harvest_date)
+    orchard.harvest_date = next_harvest_date
+    save(edit state, tx, id, orchard)
+  })
+}
+
+// Undoes the latest closing. The path names its date, so that a repeated request can't undo two.
+fn reopen_season(caller: SignedIn<Text>, request: Request, id: Str, last_picked: Day) -> Response {
+  database.write(request, caller, (state, tx) => {
+    var orchard = access.own_orchard(state, tx, id)
+    season = error.found(orchard.past_seasons.pop())
+    if season.last_picked != last_picked { fail error.not_found("that isn't the latest season") }
+    orchard.buyers = season.buyers
+    orchard.harvest_date = season.harvest_date
+    save(edit state, tx, id, orchard)
+  })
+}
+
+pub fn check_open(orchard: Orchard, day: Day) {
+  if orchard.is_closed_on(day) {
+    fail error.conflict("that day is in a season that has been closed", code: "season_closed")
+  }
 }
 
 fn save(edit state: State, tx: Tx, id: Str, orchard: Orchard) -> Response {

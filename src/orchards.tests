@@ -1,5 +1,5 @@
 import server/scenarios
-import ./scenes { add_orchard, first_edition, new_person, plan, release, with_server }
+import ./scenes { add_orchard, first_edition, new_person, plan, release, spray, with_server }
 
 with scenarios
 
@@ -39,5 +39,45 @@ test "staff see every orchard, growers see their own, and only its grower change
     expect bo.get(orchard).status() == 404
     expect meg.put(orchard, plan([])).status() == 403
     expect bo.put(orchard, plan([])).status() == 404
+  })
+}
+
+fn closing(last_picked: Str, next_harvest_date: Str = "2028-02-01") -> Text {
+  json.object().put("last_picked", last_picked).put("next_harvest_date", next_harvest_date).finish()
+}
+
+const copper_left = "products.0.allowance.remaining_applications"
+
+test "closing a season starts the counts again, and reopening it brings them back" {
+  with_server(() => {
+    (_, ann) = (first_edition(), new_person("ann", :grower))
+    orchard = add_orchard(ann, [])
+    open = ann.put(orchard, plan(["nordic"], "2027-02-01")).body
+    for on in ["2027-01-05", "2027-02-11"] { _ = spray(ann, orchard, "cuprox", on) }
+    expect ann.get("{orchard}/guide").int_at(copper_left) == 0
+
+    expect ann.post("{orchard}/seasons", closing("2027-02-10")).status() == 200
+    expect ann.get("{orchard}/guide").int_at(copper_left) == 1
+    expect ann.get("{orchard}/guide").text_at("harvest_date") == "2028-02-01"
+    expect ann.get("{orchard}/treatments").text_at("items.1.status") == "earlier_season"
+    expect spray(ann, orchard, "cuprox", "2027-02-10").text_at("error") == "season_closed"
+    expect ann.put(orchard, plan([], "2027-02-10")).text_at("error") == "season_closed"
+
+    expect ann.delete("{orchard}/seasons/2027-02-09").status() == 404
+    expect ann.delete("{orchard}/seasons/2027-02-10").body == open
+    expect ann.get("{orchard}/guide").int_at(copper_left) == 0
+  })
+}
+
+test "a season can't be closed until the day after its picking" {
+  with_server(() => {
+    ann = new_person("ann", :grower)
+    orchard = add_orchard(ann, [])
+    expect ann.put(orchard, plan([], "2027-02-28")).status() == 200
+    path = "{orchard}/seasons"
+    expect ann.post(path, closing("2027-02-27")).text_at("error") == "not_picked"
+    expect ann.post(path, closing("2027-03-01")).text_at("error") == "not_picked"
+    expect ann.post(path, closing("2027-02-28", "2027-02-28")).text_at("error") == "season_closed"
+    expect ann.post(path, closing("2027-02-28")).int_at("past_seasons.size") == 1
   })
 }

@@ -10,6 +10,7 @@ import ./assessment { Assessment }
 import ./calendar
 import ./crop { Day }
 import ./guide
+import ./orchards
 import ./paging { Page, Wanted }
 import ./records { Reason, Treatment, Voiding }
 import ./rulebook { Code }
@@ -56,7 +57,7 @@ data NewTreatment is Json { product: Code, applied_on: Day }
 fn record(caller: SignedIn<Text>, request: Request, id: Str, new: NewTreatment) -> Response {
   today = calendar.today()
   database.write(request, caller, (state, tx) => {
-    _ = access.own_orchard(state, tx, id)
+    orchards.check_open(access.own_orchard(state, tx, id), new.applied_on)
     error.check(new.applied_on <= today, "that day hasn't come yet", code: "future_date")
     treatment_id = tx.new_id()
     treatment = Treatment { product: new.product, applied_on: new.applied_on, recorded_at: tx.now }
