@@ -2,7 +2,7 @@
 import json
 import time
 import ./crop { Crop, Day, Spray }
-import ./rulebook { Code, Rulebook }
+import ./rulebook { Code, Limit, Rulebook }
 
 // Nordic allows fewer copper sprays, and Pacific wants the longer wait. Only Nordic lists spinosad.
 pub fn rules() -> Rulebook {
@@ -26,6 +26,13 @@ pub fn rules() -> Rulebook {
       }
     }
     `)
+}
+
+// The sample rules, with another limit on copper for Nordic.
+pub fn revised(max_applications: Int, waiting_days: Int) -> Rulebook {
+  var changed = rules()
+  changed.buyers["nordic"].limits["copper"] = Limit { max_applications, waiting_days }
+  changed
 }
 
 pub fn day(text: Str) -> Day { time.Date.parse(text) else panic("that's a date") }

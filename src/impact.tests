@@ -1,0 +1,36 @@
+import ./samples { crop_for, revised }
+
+// The second spray is ten days before the harvest.
+fn twice_sprayed() -> Crop {
+  crop_for(["nordic"], [("cuprox", "2027-01-05"), ("cuprox", "2027-06-20")])
+}
+
+fn effect(before: Rulebook, after: Rulebook) -> Effect? {
+  (try of(before, after, twice_sprayed())).markets[0].effect
+}
+
+test "each move between open, later and shut out has its effect" {
+  (open, later, latest, shut) = (revised(2, 10), revised(2, 11), revised(2, 12), revised(1, 0))
+  expect effect(samples.rules(), open) is none
+  expect effect(open, later) == :delayed and effect(later, latest) == :delayed
+  expect effect(open, shut) == :shut_out and effect(later, shut) == :shut_out
+  expect effect(later, open) == :eased and effect(latest, later) == :eased
+  expect effect(shut, open) == :eased and effect(shut, later) == :eased
+  expect effect(later, later) == :unchanged and effect(shut, revised(0, 0)) == :unchanged
+}
+
+test "dropping a buyer or a rule shuts fruit out, and so can correcting a product" {
+  var no_buyer = samples.rules(), no_rule = samples.rules(), corrected = samples.rules()
+  _ = no_buyer.buyers.swap_remove("nordic")
+  _ = no_rule.buyers["nordic"].limits.swap_remove("copper")
+  corrected.products["cuprox"].ingredients = ["copper", "mancozeb"]
+  for after in [no_buyer, no_rule, corrected] { expect effect(samples.rules(), after) == :shut_out }
+}
+
+test "another buyer is offered only if they would take the fruit, and with their own wait" {
+  offered = try of(samples.rules(), revised(0, 0), twice_sprayed())
+  expect json.encode(offered.other_buyers)
+    == `[{"buyer":"pacific","standing":{"status":"pick_later","earliest_harvest":"2027-07-11"}}]`
+  banned = try of(samples.rules(), revised(0, 0), crop_for(["nordic"], [("duo", "2027-01-05")]))
+  expect banned.other_buyers.is_empty()
+}
