@@ -53,10 +53,14 @@ pub fn Viewer.only_grower(self) -> Str? {
   if @is_staff { none } else { @id }
 }
 
-// An orchard's plan, with every treatment that counts. Another grower's orchard gets 404, as if it
-// didn't exist.
+// Another grower's orchard gets 404, as if it didn't exist.
+pub fn find_orchard(state: State, viewer: Viewer, id: Str) -> Orchard {
+  error.found(viewer.open(error.found(state.orchards.get(id))))
+}
+
+// An orchard's plan, with every treatment that hasn't been voided.
 pub fn crop_of(state: State, viewer: Viewer, id: Str) -> Crop {
-  orchard = error.found(viewer.open(error.found(state.orchards.get(id))))
+  orchard = find_orchard(state, viewer, id)
   var sprays = List<Spray>()
   for row in state.treatments.all().under(id) {
     treatment = viewer.open(row.value()) else panic("a treatment belongs to its orchard's grower")

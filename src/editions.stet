@@ -5,6 +5,7 @@ import server/http { Created, Reply, Request, Response, SignedIn }
 import server/verbs { Verbs }
 import ./access { Manager }
 import ./paging { Page, Wanted }
+import ./preview
 import ./rulebook { Rulebook }
 import ./state { database, Edition, Remark }
 
@@ -42,13 +43,30 @@ fn show(_: SignedIn<Text>, request: Request, number: Int) -> WholeEdition {
   })
 }
 
-data Release is Json { note: Remark = "" }
+data Release is Json { fingerprint: Text, note: Remark = "" }
 
 fn release(manager: Manager, request: Request, body: Release) -> Response {
+  // A preview reads every orchard, so it's built before the change, where it holds up no writer.
+  // The change builds it again only if something was saved in between.
+  (revision, fingerprint) = database.read(request, state => {
+    viewer = access.viewer_for(http.caller_of_staff(manager))
+    (state.revision, preview.build(state, viewer).fingerprint)
+  })
+
   database.write(request, manager, (state, tx) => {
     rules = state.draft()
     if rules == state.current_rules().value {
       fail error.conflict("the draft is the same as the current edition", code: "no_changes")
+    }
+
+    latest = if state.revision == revision {
+      fingerprint
+    } else {
+      preview.build(state, access.writer_for(tx)).fingerprint
+    }
+
+    if body.fingerprint != latest {
+      fail error.conflict("the preview has changed, so look at it again", code: "stale_preview")
     }
 
     number = state.current_edition() + 1

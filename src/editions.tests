@@ -23,7 +23,7 @@ test "an edition keeps what the draft said when it was released" {
 
 test "a technician can't release" {
   with_server(() => {
-    expect new_person("tom", :technician).post("/editions", "\{}").status() == 403
+    expect scenes.release(new_person("tom", :technician)).status() == 403
   })
 }
 

@@ -17,6 +17,7 @@ import ./editions
 import ./guide_page
 import ./orchards
 import ./people
+import ./preview
 import ./roles { Role }
 import ./state { database }
 import ./treatments
@@ -29,6 +30,7 @@ fn add_routes(edit router: http.Router<Text>) {
   accounts.add_routes(edit router)
   people.add_routes(edit router)
   draft.add_routes(edit router)
+  preview.add_routes(edit router)
   editions.add_routes(edit router)
   orchards.add_routes(edit router)
   treatments.add_routes(edit router)

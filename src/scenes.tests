@@ -39,7 +39,17 @@ pub fn new_person(name: Str, role: Role) -> TestClient {
   log_in(name)
 }
 
-pub fn release(manager: TestClient) -> Reply { manager.post("/editions", "\{}") }
+// The body that releases the draft which this preview showed.
+pub fn approval(preview: Reply) -> Text {
+  json.object()
+    .put("fingerprint", preview.text_at("fingerprint"))
+    .put("note", "New limits")
+    .finish()
+}
+
+pub fn release(manager: TestClient) -> Reply {
+  manager.post("/editions", approval(manager.get("/draft/preview")))
+}
 
 // Releases the sample rulebook as edition 1, and returns the manager.
 pub fn first_edition() -> TestClient {

@@ -24,6 +24,7 @@ pub type State {
   pub draft_buyers: store.Table<Code, Buyer> = store.Table(),
   pub orchards: store.Table<Text, Private<Orchard>, store.InMemory, OrchardIndexes> = store.Table(),
   pub treatments: store.Table<(Text, Text), Private<Treatment>> = store.Table(),  // orchard, id
+  pub readonly revision: Int = 0,  // goes up with every change that could alter a preview
 }
 
 pub State is store.Tables
@@ -52,9 +53,25 @@ pub fn State.current_rules(self) -> Frozen<Rulebook> { @rules_of(@current_editio
 pub State is saved_state.Stored {
   keeps_members = true
 
+  fn add_to_change(before: State, edit after: State, edit _tx: Tx) {
+    is_same = after.has_same_draft(before)
+      and after.current_edition() == before.current_edition()
+      and after.orchards.all_changes(before.orchards, (_, _, _) => false)
+      and after.treatments.all_changes(before.treatments, (_, _, _) => false)
+    if not is_same { after.revision += 1 }
+  }
+
   fn rules(before: State, after: State, edit tx: Tx) {
-    // A new table won't compile until it's listed here. Give it a rule.
-    State { editions: _, draft_products: _, draft_buyers: _, orchards: _, treatments: _ } = after
+    // A new table won't compile until it's listed here. Give it a rule, and if a preview reads it,
+    // add it to `add_to_change`.
+    State {
+      editions: _,
+      draft_products: _,
+      draft_buyers: _,
+      orchards: _,
+      treatments: _,
+      revision: _,
+    } = after
 
     guard_draft(before, after, edit tx)
     guard_editions(before, after, edit tx)

@@ -1,0 +1,68 @@
+import tasks
+import server/scenarios
+import ./scenes {
+  add_orchard, approval, draft_limit, first_edition, new_person, spray, with_server,
+}
+
+with scenarios
+
+test "a preview shows which fruit needs later picking, and which needs another buyer" {
+  with_server(() => {
+    (meg, ann) = (first_edition(), new_person("ann", :grower))
+    (once, twice) = (add_orchard(ann, ["nordic"], "Once"), add_orchard(ann, ["nordic"], "Twice"))
+    _ = add_orchard(ann, ["nordic"], "Never")
+    for orchard in [once, twice, twice] { _ = spray(ann, orchard, "cuprox") }
+    expect meg.get("/draft/preview").int_at("orchards.size") == 0
+
+    draft_limit(meg, "nordic", "copper", max_applications: 1, waiting_days: 130)
+    shown = meg.get("/draft/preview")
+    expect shown.int_at("orchards.size") == 2
+    expect shown.int_at("orchards_delayed") == 1 and shown.int_at("orchards_shut_out") == 1
+    expect shown.text_at("orchards.0.name") == "Once"
+    expect shown.text_at("orchards.0.markets.0.after.earliest_harvest") == "2027-07-09"
+    expect shown.text_at("orchards.1.markets.0.after.objections.0.reason") == "over_limit"
+    expect shown.json_at("orchards.1.other_buyers")
+      == `[{"buyer":"pacific","standing":{"status":"open"}}]`
+    expect ann.get("/draft/preview").status() == 403
+  })
+}
+
+test "a release is refused if the draft or its effects have changed since the preview" {
+  with_server(() => {
+    (meg, ann) = (first_edition(), new_person("ann", :grower))
+    orchard = add_orchard(ann, ["nordic"])
+    draft_limit(meg, "nordic", "copper", max_applications: 1, waiting_days: 7)
+    before_ban = approval(meg.get("/draft/preview"))
+    draft_limit(meg, "nordic", "copper", max_applications: 0, waiting_days: 7)
+    expect meg.post("/editions", before_ban).text_at("error") == "stale_preview"
+
+    before_spray = approval(meg.get("/draft/preview"))
+    _ = spray(ann, orchard, "cuprox")
+    expect meg.post("/editions", before_spray).text_at("error") == "stale_preview"
+
+    // This one takes away Pacific, whom the manager was shown as another buyer.
+    with_other_buyer = approval(meg.get("/draft/preview"))
+    _ = spray(ann, orchard, "spino")
+    expect meg.post("/editions", with_other_buyer).text_at("error") == "stale_preview"
+
+    // A treatment that makes no difference doesn't hold the release up.
+    latest = approval(meg.get("/draft/preview"))
+    _ = spray(ann, add_orchard(ann, ["nordic"]), "spino")
+    expect meg.post("/editions", latest).status() == 201
+  })
+}
+
+test "a treatment that races a release is never shut out unseen" {
+  with_server(() => {
+    (meg, ann) = (first_edition(), new_person("ann", :grower))
+    orchard = add_orchard(ann, ["nordic"])
+    draft_limit(meg, "nordic", "copper", max_applications: 0, waiting_days: 7)
+    approved = approval(meg.get("/draft/preview"))
+    replies = simulate(only: [], () => tasks.map_index(2, i => {
+      if i == 0 { spray(ann, orchard, "cuprox") } else { meg.post("/editions", approved) }
+    }))
+
+    expect (replies[0].text_at("status"), replies[1].status()) is ("permitted", 409)
+      | ("over_limit", 201)
+  })
+}
