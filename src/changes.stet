@@ -1,0 +1,49 @@
+// What a new edition changes for one crop, which is all that its grower is told.
+import json { Json }
+import ./assessment { Assessment }
+import ./crop { Crop }
+import ./guide { Allowance }
+import ./impact { Alternative, Impact, MarketChange }
+import ./rulebook { Code, Rulebook }
+
+// An allowance is none where there's no rule on record, and so the product isn't permitted.
+pub data ProductChange { product: Code, name: Text, before: Allowance?, after: Allowance? }
+pub ProductChange is Json { writes_null = true }
+
+pub data Changes is Json {
+  products: List<ProductChange>,
+  markets: List<MarketChange>,
+  other_buyers: List<Alternative>,
+}
+
+// Returns none if the edition leaves the crop's allowances and intended markets as they were.
+pub fn between(before: Rulebook, after: Rulebook, crop: Crop) -> Changes? {
+  var changes = Changes {
+    products: product_changes(before, after, crop),
+    markets: [],
+    other_buyers: [],
+  }
+
+  if impact.of(before, after, crop) is some(Impact { markets, other_buyers }) {
+    changes.markets = markets.filter(change => change.before != change.after)
+    if changes.markets.any(change => change.after is not :open) {
+      changes.other_buyers = other_buyers
+    }
+  }
+
+  if changes.products.is_empty() and changes.markets.is_empty() { none } else { changes }
+}
+
+// A released product is never removed, so the later edition lists them all.
+fn product_changes(earlier: Rulebook, later: Rulebook, crop: Crop) -> List<ProductChange> {
+  (was, now) = (Assessment(earlier, crop), Assessment(later, crop))
+  var changes = List<ProductChange>()
+  for product, listed in later.products {
+    (before, after) = (guide.allowance(was, product), guide.allowance(now, product))
+    if before != after {
+      changes.push(ProductChange { product, name: listed.name, before, after })
+    }
+  }
+
+  changes
+}

@@ -1,0 +1,34 @@
+import ./samples { crop_for, revised }
+
+test "a change that doesn't reach a crop's guide gives no notice" {
+  expect between(samples.rules(), revised(0, 90), crop_for(["pacific"])) is none
+  expect between(samples.rules(), revised(0, 90), crop_for([])) is none
+
+  // Pacific's wait of 21 days is still the longer.
+  expect between(samples.rules(), revised(2, 14), crop_for(["nordic", "pacific"])) is none
+}
+
+test "only the products whose allowance moved are listed" {
+  changes = try between(samples.rules(), revised(1, 14), crop_for(["nordic"]))
+  expect changes.products.map(change => change.product) == ["cuprox"]
+  expect changes.products[0].before?.remaining_applications == 2
+  expect changes.products[0].after?.remaining_applications == 1
+  expect changes.markets.is_empty() and changes.other_buyers.is_empty()
+}
+
+test "a product that gains or loses its rule is listed" {
+  var without = samples.rules()
+  _ = without.buyers["nordic"].limits.swap_remove("spinosad")
+  lost = try between(samples.rules(), without, crop_for(["nordic"]))
+  expect lost.products is [ProductChange { product: "spino", before: some(_), after: none, .. }]
+  gained = try between(without, samples.rules(), crop_for(["nordic"]))
+  expect gained.products is [ProductChange { product: "spino", before: none, after: some(_), .. }]
+}
+
+test "a lost market is reported even if no allowance moved" {
+  used_up = crop_for(["nordic"], [("cuprox", "2027-01-05"), ("cuprox", "2027-01-06")])
+  changes = try between(samples.rules(), revised(1, 7), used_up)
+  expect changes.products.is_empty()
+  expect changes.markets is [MarketChange { buyer: "nordic", effect: :shut_out, .. }]
+  expect changes.other_buyers == [Alternative { buyer: "pacific", standing: :open }]
+}
