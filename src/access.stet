@@ -41,6 +41,9 @@ pub fn writer_for(tx: Tx) -> Viewer {
   Viewer { id: tx.user_id, is_staff: tx.role >= technician_rank }
 }
 
+// For the job that writes notices, which has no caller. main.stet keeps other code from using it.
+pub fn notice_writer() -> Viewer { Viewer { id: "", is_staff: true } }
+
 // Growers see their own rows, and staff see everyone's.
 pub fn Viewer.open<T: Copy>(self, stored: Private<T>) -> T? {
   claim (result is not none) == (@is_staff or stored.owner == @id)

@@ -4,6 +4,7 @@ import json { Json }
 import server/http { Created, Reply, Request, Response, SignedIn }
 import server/verbs { Verbs }
 import ./access { Manager }
+import ./notices
 import ./paging { Page, Wanted }
 import ./preview
 import ./rulebook { Rulebook }
@@ -78,6 +79,7 @@ fn release(manager: Manager, request: Request, body: Release) -> Response {
     }
 
     state.editions.insert(number, edition)
+    notices.schedule(edit state, tx, number)
     Created(heading(number, edition)).respond()
   })
 }

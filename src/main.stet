@@ -15,6 +15,7 @@ import ./calendar
 import ./draft
 import ./editions
 import ./guide_page
+import ./notices
 import ./orchards
 import ./people
 import ./preview
@@ -22,9 +23,10 @@ import ./roles { Role }
 import ./state { database }
 import ./treatments
 
-// A grower's rows can only be opened for that grower or for staff. That takes this claim and those
-// in access.stet.
+// A grower's rows can only be opened for that grower, for staff, or to write their notices. That
+// takes these claims and those in access.stet.
 claim never uses private_rows.read_as except [access.Viewer.open]
+claim never uses access.notice_writer except [notices.write_batch]
 
 fn add_routes(edit router: http.Router<Text>) {
   accounts.add_routes(edit router)
@@ -35,6 +37,7 @@ fn add_routes(edit router: http.Router<Text>) {
   orchards.add_routes(edit router)
   treatments.add_routes(edit router)
   guide_page.add_routes(edit router)
+  notices.add_routes(edit router)
   router.health("/healthz", () => true)
 }
 

@@ -3,6 +3,8 @@ import server/private_rows { Private }
 import server/saved_state { Tx }
 import server/store
 import ./access
+import ./changes { Changes }
+import ./crop { Day }
 import ./records { Orchard, Treatment }
 import ./roles { Role }
 import ./rulebook { Buyer, Code, Product, Rulebook }
@@ -17,6 +19,22 @@ pub OrchardIndexes is store.Indexes<Text, Private<Orchard>> {
   fn add_keys(edit self, _id: Text, orchard: Private<Orchard>) { @grower.add(orchard.owner) }
 }
 
+pub data Notice { orchard_name: Text, harvest_date: Day, issued_at: Moment, changes: Changes }
+pub data NoticeIndexes { grower: store.Index<Text> }
+
+pub NoticeIndexes is store.Indexes<(Int, Text), Private<Notice>> {
+  fn add_keys(edit self, _key: (Int, Text), notice: Private<Notice>) { @grower.add(notice.owner) }
+}
+
+// The notices that an edition still owes: for the orchards after `done_through`, up to the last one
+// that there was at its release.
+pub data NoticeRun { due: Moment, done_through: Text = "", last_orchard: Text }
+pub data RunIndexes { due: store.Due }
+
+pub RunIndexes is store.Indexes<Int, NoticeRun> {
+  fn add_keys(edit self, _edition: Int, run: NoticeRun) { @due.add(run.due) }
+}
+
 // A `Private` row's owner is the grower. Only access.stet can look inside one.
 pub type State {
   pub editions: store.Table<Int, Edition> = store.Table(),  // numbered from 1
@@ -24,6 +42,10 @@ pub type State {
   pub draft_buyers: store.Table<Code, Buyer> = store.Table(),
   pub orchards: store.Table<Text, Private<Orchard>, store.InMemory, OrchardIndexes> = store.Table(),
   pub treatments: store.Table<(Text, Text), Private<Treatment>> = store.Table(),  // orchard, id
+  // By edition and orchard, so an orchard can't get two notices of one edition.
+  pub notices: store.Table<(Int, Text), Private<Notice>, store.InMemory, NoticeIndexes> =
+    store.Table(),
+  pub notice_runs: store.Table<Int, NoticeRun, store.InMemory, RunIndexes> = store.Table(),
   pub readonly revision: Int = 0,  // goes up with every change that could alter a preview
 }
 
@@ -70,6 +92,8 @@ pub State is saved_state.Stored {
       draft_buyers: _,
       orchards: _,
       treatments: _,
+      notices: _,
+      notice_runs: _,
       revision: _,
     } = after
 
@@ -77,6 +101,7 @@ pub State is saved_state.Stored {
     guard_editions(before, after, edit tx)
     guard_orchards(before, after, edit tx)
     guard_treatments(before, after, edit tx)
+    guard_notices(before, after, edit tx)
   }
 }
 
@@ -159,4 +184,14 @@ fn guard_treatments(before: State, after: State, edit tx: Tx) {
     }),
     message: "The orchard has too many treatments.",
   )
+}
+
+fn guard_notices(before: State, after: State, edit tx: Tx) {
+  tx.guard_rule("a notice never changes", after.notices.all_old_rows(before.notices, _ => false))
+
+  to_grower = after.notices.all_changes(before.notices, ((_, orchard), _, notice) => {
+    notice?.owner == after.orchards.get(orchard)?.owner
+  })
+
+  tx.guard_rule("a notice goes to its orchard's grower", to_grower)
 }

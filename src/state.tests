@@ -28,12 +28,19 @@ fn treatment_of(
   Private(grower, Treatment { product, applied_on, recorded_at: Moment.epoch(), voided })
 }
 
+fn notice_for(grower: Str, orchard_name: Str = "Block") -> Private<Notice> {
+  changes = Changes { products: [], markets: [], other_buyers: [] }
+  harvest_date = day("2027-06-30")
+  Private(grower, Notice { orchard_name, harvest_date, issued_at: Moment.epoch(), changes })
+}
+
 fn sample() -> State {
   var state = State {}
   state.draft_products.put("cuprox", cuprox)
   state.editions.put(1, edition_of(state))
   state.orchards.put("east", orchard_of("ann"))
   state.treatments.put(("east", "0"), treatment_of("ann"))
+  state.notices.put((1, "east"), notice_for("ann"))
   state
 }
 
@@ -113,4 +120,14 @@ test "an orchard has at most 10,000 treatments" {
   expect (total == 10_000) == is_allowed("ann", :grower, state => {
     for i in 1..total { state.treatments.put(("east", "{i}"), treatment_of("ann")) }
   })
+}
+
+test "a notice goes to its orchard's grower, and never changes" {
+  expect is_allowed("", :grower, state => state.notices.put((2, "east"), notice_for("ann")))
+  expect not is_allowed("", :grower, state => state.notices.put((2, "east"), notice_for("bo")))
+  expect not is_allowed(
+    "",
+    :grower,
+    state => state.notices.put((1, "east"), notice_for("ann", "New")),
+  )
 }

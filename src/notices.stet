@@ -1,0 +1,97 @@
+// Writes growers' change notices after a release, and shows them.
+import error
+import json { Json }
+import server/http { Request, SignedIn }
+import server/jobs
+import server/private_rows { Private }
+import server/saved_state { Tx }
+import server/verbs { Verbs }
+import ./access { Technical, Viewer }
+import ./changes { Changes }
+import ./crop { Day }
+import ./paging { Page, Wanted }
+import ./state { database, Notice, NoticeRun, State }
+
+// Other writers wait for each batch, and the largest orchard's notice takes about 0.1 s.
+const orchards_per_batch = 4
+
+pub fn add_routes(edit router: http.Router<Text>) {
+  router.read("GET /notices", inbox)
+  router.read("GET /editions/:number/notices", list_for_edition)
+  router.background(
+    () => jobs.when_due(database, state => state.notice_runs.times(it => it.due), write_batch)
+  )
+}
+
+// Call this in the change that releases the edition, so that no crash can lose its notices.
+pub fn schedule(edit state: State, tx: Tx, edition: Int) {
+  [last_orchard] = state.orchards.all().reversed().limit(1).keys() else return
+  state.notice_runs.insert(edition, NoticeRun { due: tx.now, last_orchard })
+}
+
+pub fn write_batch(edit state: State, edit tx: Tx, edition: Int) {
+  run = state.notice_runs.get(edition) else panic("a run that's due is there")
+  batch = state.orchards.all()
+    .after(run.done_through)
+    .through(run.last_orchard)
+    .limit(orchards_per_batch)
+    .to_list()
+  (before, after) = (state.rules_of(edition - 1), state.rules_of(edition))
+  writer = access.notice_writer()
+  for (id, stored) in batch {
+    crop = access.crop_of(state, writer, id)
+    notice = Notice {
+      changes: changes.between(before, after, crop) else continue,
+      orchard_name: access.find_orchard(state, writer, id).name,
+      harvest_date: crop.harvest_date,
+      issued_at: tx.now,
+    }
+
+    state.notices.insert((edition, id), Private(stored.owner, notice))
+  }
+
+  if batch.last() is some((done_through, _)) {
+    state.notice_runs.put(edition, NoticeRun { ..run, done_through, due: run.due + 1ms })
+  } else {
+    state.notice_runs.remove(edition)
+  }
+}
+
+data NoticeView is Json {
+  edition: Int,
+  note: Text,
+  orchard: Text,
+  orchard_name: Text,
+  harvest_date: Day,
+  issued_at: Moment,
+  changes: Changes,
+}
+
+fn view(state: State, viewer: Viewer, key: (Int, Text), stored: Private<Notice>) -> NoticeView? {
+  (edition, orchard) = key
+  Notice { orchard_name, harvest_date, issued_at, changes } = try viewer.open(stored)
+  note = (state.editions.get(edition) else panic("editions are never removed")).note
+  NoticeView { edition, note, orchard, orchard_name, harvest_date, issued_at, changes }
+}
+
+fn inbox(caller: SignedIn<Text>, request: Request, wanted: Wanted) -> Page<NoticeView> {
+  database.read(request, state => {
+    viewer = access.viewer_for(caller)
+    rows = state.notices.all_with_key(it => it.grower, caller.id).reversed()
+    paging.of(rows.page(wanted.from, wanted.limit, (key, row) => view(state, viewer, key, row)))
+  })
+}
+
+fn list_for_edition(
+  staff: Technical,
+  request: Request,
+  number: Int,
+  wanted: Wanted,
+) -> Page<NoticeView> {
+  database.read(request, state => {
+    if not state.editions.has(number) { fail error.not_found() }
+    viewer = access.viewer_for(staff.caller)
+    rows = state.notices.all().under(number)
+    paging.of(rows.page(wanted.from, wanted.limit, (key, row) => view(state, viewer, key, row)))
+  })
+}

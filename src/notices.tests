@@ -1,0 +1,69 @@
+import server/scenarios { becomes_true, wait }
+import ./scenes {
+  add_orchard, approval, draft_limit, first_edition, new_person, release, spray, with_server,
+}
+
+with scenarios
+
+test "after a release, each grower is told just what changed for their orchards" {
+  with_server(() => {
+    (meg, ann, bo) = (first_edition(), new_person("ann", :grower), new_person("bo", :grower))
+    _ = spray(ann, add_orchard(ann, ["nordic"], "East"), "cuprox")
+    _ = spray(bo, add_orchard(bo, ["pacific"]), "cuprox")
+    draft_limit(meg, "nordic", "copper", max_applications: 2, waiting_days: 130)
+    wait(5s)
+    expect ann.get("/notices").int_at("items.size") == 0
+
+    expect release(meg).status() == 201
+    wait(5s)
+    told = ann.get("/notices")
+    expect told.int_at("items.size") == 1 and told.int_at("items.0.edition") == 2
+    expect told.text_at("items.0.orchard_name") == "East"
+    expect told.text_at("items.0.note") == "New limits"
+    expect told.text_at("items.0.changes.products.0.before.last_permitted_day") == "2027-06-23"
+    expect told.text_at("items.0.changes.products.0.after.last_permitted_day") == "2027-02-20"
+    expect told.text_at("items.0.changes.markets.0.after.earliest_harvest") == "2027-07-09"
+    expect told.text_at("items.0.changes.other_buyers.0.buyer") == "pacific"
+
+    expect bo.get("/notices").int_at("items.size") == 0
+    expect bo.get("/editions/2/notices").status() == 403
+    expect meg.get("/editions/2/notices").body == told.body
+  })
+}
+
+test "two releases in quick succession each give a notice, and a later orchard gets neither" {
+  with_server(() => {
+    (meg, ann) = (first_edition(), new_person("ann", :grower))
+    _ = add_orchard(ann, ["nordic"])
+    for max_applications in [5, 2] {
+      draft_limit(meg, "nordic", "copper", max_applications, waiting_days: 7)
+      expect release(meg).status() == 201
+    }
+
+    _ = add_orchard(ann, ["nordic"])
+    wait(5s)
+    told = ann.get("/notices")
+    expect told.int_at("items.size") == 2
+    expect told.int_at("items.0.changes.products.0.after.remaining_applications") == 2
+    expect told.int_at("items.1.changes.products.0.after.remaining_applications") == 5
+  })
+}
+
+test "whatever fails, a release happens once and every orchard gets one notice" {
+  set_time_limit(5m)
+  with_server(() => {
+    (meg, ann) = (first_edition(), new_person("ann", :grower))
+    orchard_count = orchards_per_batch + 1
+    for _ in 0..orchard_count { _ = add_orchard(ann, ["nordic"]) }
+    draft_limit(meg, "nordic", "copper", max_applications: 0, waiting_days: 7)
+    (sender, approved) =
+      (meg.with_header("idempotency-key", "k"), approval(meg.get("/draft/preview")))
+    simulate(() => {
+      _ = sender.post("/editions", approved)
+      wait(5s)
+    })
+
+    expect sender.post("/editions", approved).int_at("number") == 2
+    expect becomes_true(5m, () => ann.get("/notices").int_at("items.size") == orchard_count)
+  })
+}
