@@ -1,9 +1,10 @@
 // What a new edition changes for one crop, which is all that its grower is told.
 import json { Json }
 import ./assessment { Assessment }
-import ./crop { Crop }
+import ./crop { Crop, Day }
 import ./guide { Allowance }
 import ./impact { Alternative, Impact, MarketChange }
+import ./meaning
 import ./rulebook { Code, Rulebook }
 
 // An allowance is none where there's no rule on record, and so the product isn't permitted.
@@ -18,6 +19,17 @@ pub data Changes is Json {
 
 // Returns none if the edition leaves the crop's allowances and intended markets as they were.
 pub fn between(before: Rulebook, after: Rulebook, crop: Crop) -> Changes? {
+  // A grower who hears nothing can go on with the old guide, and still has their buyers.
+  claim if result is none {
+    every product, _ in after.products { permits_the_same(before, after, crop, product) }
+  }
+
+  claim if result is none {
+    every buyer in crop.buyers {
+      meaning.can_sell(before, crop, buyer) == meaning.can_sell(after, crop, buyer)
+    }
+  }
+
   var changes = Changes {
     products: product_changes(before, after, crop),
     markets: [],
@@ -34,11 +46,27 @@ pub fn between(before: Rulebook, after: Rulebook, crop: Crop) -> Changes? {
   if changes.products.is_empty() and changes.markets.is_empty() { none } else { changes }
 }
 
+spec fn permits_the_same(before: Rulebook, after: Rulebook, crop: Crop, product: Code) -> Bool {
+  every day: Day {
+    meaning.may_spray(before, crop, product, day) == meaning.may_spray(after, crop, product, day)
+  }
+}
+
 // A released product is never removed, so the later edition lists them all.
 fn product_changes(earlier: Rulebook, later: Rulebook, crop: Crop) -> List<ProductChange> {
+  claim if result.is_empty() {
+    every product, _ in later.products { permits_the_same(earlier, later, crop, product) }
+  }
+
   (was, now) = (Assessment(earlier, crop), Assessment(later, crop))
   var changes = List<ProductChange>()
   for product, listed in later.products {
+    invariant if changes.is_empty() {
+      every code, _ in later.products {
+        _rest.has(code) or permits_the_same(earlier, later, crop, code)
+      }
+    }
+
     (before, after) = (guide.allowance(was, product), guide.allowance(now, product))
     if before != after {
       changes.push(ProductChange { product, name: listed.name, before, after })
