@@ -84,3 +84,16 @@ pub fn own_orchard(state: State, tx: Tx, id: Str) -> Orchard {
 
   found
 }
+
+// A manager who has been dismissed may have kept a code, so their invitations end with their role.
+pub fn use_invitation(edit state: State, tx: Tx, member_id: Str) {
+  inviter = state.inviters.get(member_id) else panic("every code is saved with its inviter")
+  is_manager = tx.members.get(inviter) is some(member)
+    and member.role >= Role.manager.rank
+    and not member.disabled
+  if not is_manager {
+    fail error.forbidden("the invitation has been withdrawn", code: "bad_code")
+  }
+
+  state.inviters.remove(member_id)
+}

@@ -4,7 +4,9 @@ import server/account
 import server/http { Anyone, NoLimit, Request, Response, SignedIn }
 import server/members
 import server/password_reset
+import server/saved_state { Draft }
 import server/verbs { Verbs }
+import ./access
 import ./state { database }
 
 pub fn add_routes(edit router: http.Router<Text>) {
@@ -21,7 +23,16 @@ data Acceptance is Json { code: Text, password: account.Password }
 
 // server/password_reset limits attempts itself.
 fn accept(_: Anyone<NoLimit>, request: Request, body: Acceptance) -> Response {
-  password_reset.finish(request, body.code, body.password, database, (_, _) => http.empty(204))
+  password_reset.finish(
+    request,
+    body.code,
+    body.password,
+    database,
+    (Draft { state, tx }, member) => {
+      access.use_invitation(edit state, tx, member.id)
+      http.empty(204)
+    },
+  )
 }
 
 // server/members limits guessing itself.

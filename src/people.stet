@@ -10,7 +10,7 @@ import server/verbs { Verbs }
 import ./access { Manager }
 import ./paging { Page, Wanted }
 import ./roles { Role }
-import ./state { database }
+import ./state { database, State }
 
 pub fn add_routes(edit router: http.Router<Text>) {
   router.read("GET /people", list)
@@ -35,12 +35,17 @@ data Invitee is Json { name: Text }
 data Invitation is Json { id: Text }
 
 fn invite(manager: Manager, request: Request, invitee: Invitee) -> Response {
-  database.write(request, manager, (_, tx) => invitation(edit tx, manager, invitee.name))
+  database.write(
+    request,
+    manager,
+    (state, tx) => invitation(edit state, edit tx, manager, invitee.name),
+  )
 }
 
-fn invitation(edit tx: Tx, manager: Manager, name: Str) -> Response {
+fn invitation(edit state: State, edit tx: Tx, manager: Manager, name: Str) -> Response {
   code = auth.new_token()
   member = password_reset.invite_by_hand(edit tx, name, code, members.as_staff(manager), database)
+  state.inviters.put(member.id, tx.user_id)
   tx.mark_response_secret()
   Created(Invitation { id: member.id }).respond().with_token("code", code)
 }
@@ -70,11 +75,11 @@ fn set_access(manager: Manager, request: Request, id: Str, body: Access) -> Resp
 // Invites someone again who has forgotten their password. They keep their orchards, and like any
 // invitee they're a grower until they have accepted.
 fn reset(manager: Manager, request: Request, id: Str) -> Response {
-  database.write(request, manager, (_, tx) => {
+  database.write(request, manager, (state, tx) => {
     permission = access.permission_over(tx, id)
     member = error.found(tx.members.get(id))
     members.set_role(edit tx, id, Role.grower.rank, permission, database)
     members.set_password(edit tx, id, members.no_password(), permission, database)
-    invitation(edit tx, manager, member.name)
+    invitation(edit state, edit tx, manager, member.name)
   })
 }

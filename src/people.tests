@@ -71,3 +71,12 @@ test "a reset ends the old password and lets its owner choose another" {
       == 200
   })
 }
+
+test "an invitation ends when its manager is demoted or disabled" {
+  dismissal = each(`{"role":"technician","disabled":false}`, `{"role":"manager","disabled":true}`)
+  with_server(() => {
+    invited = new_person("max", :manager).post("/people", `{"name":"ann"}`)
+    expect log_in("meg").put("/people/{id_of("max")}", dismissal).status() == 200
+    expect accept(invited, "ann").status() == 403
+  })
+}

@@ -37,6 +37,7 @@ pub RunIndexes is store.Indexes<Int, NoticeRun> {
 
 // A `Private` row's owner is the grower. Only access.stet can look inside one.
 pub type State {
+  pub inviters: store.Table<Text, Text> = store.Table(),  // the manager behind each open invitation
   pub editions: store.Table<Int, Edition> = store.Table(),  // numbered from 1
   pub draft_products: store.Table<Code, Product> = store.Table(),
   pub draft_buyers: store.Table<Code, Buyer> = store.Table(),
@@ -87,6 +88,7 @@ pub State is saved_state.Stored {
     // A new table won't compile until it's listed here. Give it a rule, and if a preview reads it,
     // add it to `add_to_change`.
     State {
+      inviters: _,
       editions: _,
       draft_products: _,
       draft_buyers: _,
