@@ -1,4 +1,4 @@
-// Accepting an invitation, and logging in and out.
+// Accepting an invitation, logging in and out, and changing a password.
 import json { Json }
 import server/account
 import server/http { Anyone, NoLimit, Request, Response, SignedIn }
@@ -16,6 +16,7 @@ pub fn add_routes(edit router: http.Router<Text>) {
   router.with(members.slow, group => {
     group.write("POST /accept", accept)
     group.write("POST /login", log_in)
+    group.write("POST /password", change_password)
   })
 }
 
@@ -42,4 +43,19 @@ fn log_in(_: Anyone<NoLimit>, request: Request) -> Response {
 
 fn log_out(caller: SignedIn<Text>, request: Request) -> Response {
   members.log_out(request, caller, database)
+}
+
+data Passwords is Json { old_password: account.Password, new_password: account.Password }
+
+// This ends the caller's sessions, and replies with a new one.
+fn change_password(caller: SignedIn<Text>, request: Request, body: Passwords) -> Response {
+  Passwords { old_password, new_password } = body
+  members.new_password(
+    request,
+    caller,
+    old_password,
+    new_password,
+    database,
+    (_, member) => member.to_response(),
+  )
 }

@@ -80,3 +80,14 @@ test "an invitation ends when its manager is demoted or disabled" {
     expect accept(invited, "ann").status() == 403
   })
 }
+
+test "changing a password needs the old one, and ends the old sessions" {
+  with_server(() => {
+    meg = log_in("meg")
+    body = `{"old_password":"meg password","new_password":"a better password"}`
+    expect meg.post("/password", body.replace("meg", "wrong")).status() == 403
+    changed = meg.post("/password", body)
+    expect meg.get("/people").status() == 401
+    expect meg.with_login(changed).get("/people").status() == 200
+  })
+}
