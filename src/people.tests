@@ -91,3 +91,14 @@ test "changing a password needs the old one, and ends the old sessions" {
     expect meg.with_login(changed).get("/people").status() == 200
   })
 }
+
+test "no code lets in someone who is disabled" {
+  with_server(() => {
+    meg = log_in("meg")
+    invited = meg.post("/people", `{"name":"ann"}`)
+    path = "/people/{invited.text_at("id")}"
+    expect meg.put(path, `{"role":"grower","disabled":true}`).status() == 200
+    expect accept(invited, "ann").status() == 403
+    expect meg.post("{path}/reset", "").status() == 409
+  })
+}

@@ -6,7 +6,7 @@ import ./rulebook { Code, Limit, Rulebook }
 
 // Nordic allows fewer copper sprays, and Pacific wants the longer wait. Only Nordic lists spinosad.
 pub fn rules() -> Rulebook {
-  json.decode<Rulebook>(`
+  json.try_decode<Rulebook>(`
     {
       "products": {
         "cuprox": {"name": "Cuprox", "ingredients": ["copper"]},
@@ -26,6 +26,7 @@ pub fn rules() -> Rulebook {
       }
     }
     `)
+    else panic("that's a rulebook")
 }
 
 // The sample rules, with another limit on copper for Nordic.

@@ -73,7 +73,8 @@ pub fn draft_limit(
   max_applications: Int,
   waiting_days: Int,
 ) {
-  var drafted = json.decode<Buyer>(staff.get("/draft").json_at("buyers.{buyer}"))
+  var drafted = json.try_decode<Buyer>(staff.get("/draft").json_at("buyers.{buyer}"))
+    else panic("that's a buyer")
   drafted.limits[ingredient] = Limit { max_applications, waiting_days }
   expect staff.put("/draft/buyers/{buyer}", json.encode(drafted)).status() == 200
 }
