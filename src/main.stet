@@ -26,7 +26,7 @@ import ./treatments
 // A grower's rows can only be opened for that grower, for staff, or to write their notices. That
 // takes these claims and those in access.stet.
 claim never uses private_rows.read_as except [access.Viewer.open]
-claim never uses access.notice_writer except [notices.write_batch]
+claim never uses access.notice_writer except [notices.write_next]
 
 fn add_routes(edit router: http.Router<Text>) {
   accounts.add_routes(edit router)

@@ -12,14 +12,11 @@ import ./crop { Day }
 import ./paging { Page, Wanted }
 import ./state { database, Notice, NoticeRun, State }
 
-// Other writers wait for each batch, and the largest orchard's notice takes about 0.1 s.
-const orchards_per_batch = 4
-
 pub fn add_routes(edit router: http.Router<Text>) {
   router.read("GET /notices", inbox)
   router.read("GET /editions/:number/notices", list_for_edition)
   router.background(
-    () => jobs.when_due(database, state => state.notice_runs.times(it => it.due), write_batch)
+    () => jobs.when_due(database, state => state.notice_runs.times(it => it.due), write_next)
   )
 }
 
@@ -29,32 +26,24 @@ pub fn schedule(edit state: State, tx: Tx, edition: Int) {
   state.notice_runs.insert(edition, NoticeRun { due: tx.now, last_orchard })
 }
 
-pub fn write_batch(edit state: State, edit tx: Tx, edition: Int) {
+// This does one orchard at a time, since other writers wait for it and the largest takes a second.
+pub fn write_next(edit state: State, edit tx: Tx, edition: Int) {
   run = state.notice_runs.get(edition) else panic("a run that's due is there")
-  batch = state.orchards.all()
-    .after(run.done_through)
-    .through(run.last_orchard)
-    .limit(orchards_per_batch)
-    .to_list()
-  (before, after) = (state.rules_of(edition - 1), state.rules_of(edition))
+  next = state.orchards.all().after(run.done_through).through(run.last_orchard).limit(1).to_list()
+  [(id, stored)] = next else return state.notice_runs.remove(edition)
+  state.notice_runs.put(edition, NoticeRun { ..run, done_through: id, due: run.due + 1ms })
+
   writer = access.notice_writer()
-  for (id, stored) in batch {
-    crop = access.crop_of(state, writer, id)
-    notice = Notice {
-      changes: changes.between(before, after, crop) else continue,
-      orchard_name: access.find_orchard(state, writer, id).name,
-      harvest_date: crop.harvest_date,
-      issued_at: tx.now,
-    }
-
-    state.notices.insert((edition, id), Private(stored.owner, notice))
+  crop = access.crop_of(state, writer, id)
+  found = changes.between(state.rules_of(edition - 1), state.rules_of(edition), crop) else return
+  notice = Notice {
+    orchard_name: access.find_orchard(state, writer, id).name,
+    harvest_date: crop.harvest_date,
+    issued_at: tx.now,
+    changes: found,
   }
 
-  if batch.last() is some((done_through, _)) {
-    state.notice_runs.put(edition, NoticeRun { ..run, done_through, due: run.due + 1ms })
-  } else {
-    state.notice_runs.remove(edition)
-  }
+  state.notices.insert((edition, id), Private(stored.owner, notice))
 }
 
 data NoticeView is Json {

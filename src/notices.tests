@@ -53,7 +53,7 @@ test "whatever fails, a release happens once and every orchard gets one notice" 
   set_time_limit(5m)
   with_server(() => {
     (meg, ann) = (first_edition(), new_person("ann", :grower))
-    orchard_count = orchards_per_batch + 1
+    orchard_count = 5
     for _ in 0..orchard_count { _ = add_orchard(ann, ["nordic"]) }
     draft_limit(meg, "nordic", "copper", max_applications: 0, waiting_days: 7)
     (sender, approved) =
