@@ -27,8 +27,9 @@ fn with_packhouse(scene: fn()) {
 // Gives a grower another orchard, with a past season and a treatment.
 fn set_up_grower(name: Str) -> Customer {
   (meg, grower) = (log_in("meg"), log_in(name))
-  orchard = add_orchard(grower, ["nordic"], "{name} block")
-  expect grower.put(orchard, plan(["nordic"], "2027-02-01", "{name} block")).status() == 200
+  orchard = add_orchard(grower, ["nordic", "pacific"], "{name} block")
+  picked = plan(["nordic", "pacific"], "2027-02-01", "{name} block")
+  expect grower.put(orchard, picked).status() == 200
   closing = `{"last_picked":"2027-02-10","next_harvest_date":"2028-02-01"}`
   expect grower.post("{orchard}/seasons", closing).status() == 200
   expect grower.delete("{orchard}/seasons/2027-02-10").status() == 200
@@ -49,8 +50,11 @@ test "each route keeps growers apart" {
   access_test.run(with_packhouse, set_up_grower, [
     :shared("GET /editions"),
     :shared("GET /editions/:number"),
-    // A code needs no session. people.tests tries what ends one.
-    :outlives_removal("POST /accept"),
+    // A request to one of these works only once, so this test can't repeat it. They have scenes in
+    // people.tests, editions.tests and preview.tests.
+    :untested("POST /accept"),
+    :untested("POST /password"),
+    :untested("POST /editions"),
   ])
 }
 
