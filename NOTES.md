@@ -8,6 +8,8 @@ The spec leaves these open. Each says what the service does today.
 - **Do two products in one tank count once or twice toward an ingredient that they share?** Twice. Each recorded treatment is one application.
 - **Does a new edition apply to treatments that were already made?** Yes, from the moment of its release. That is how a revision can shut an orchard out.
 - **How do growers receive notices?** They fetch them from the service, which sends no mail.
+- **What happens when someone forgets their password?** A manager hands them a new invitation code. So a manager could use that code and act as the grower, who would find that their password no longer works. That is the one way round rule 7.
+- **Can an orchard pass to another grower?** No. Nor can it be removed, but one with no intended buyers is left out of previews and notices.
 
 ## Rules that must always hold
 1. My guide always uses the strictest limit among my orchard's intended buyers.
@@ -17,3 +19,23 @@ The spec leaves these open. Each says what the service does today.
 5. No edition is released until a manager has been shown which fruit it would delay or shut out, and a released edition never changes.
 6. When an edition changes my guide or my markets, I get one notice of it for that orchard.
 7. No other grower sees my records, nobody else changes them, and no treatment is ever erased.
+
+## Other rules
+- Products, ingredients and buyers are named by codes of up to 64 lower-case letters, digits and hyphens.
+- There is one draft, which all staff share and which carries on from each release. The latest edit to a buyer or a product wins.
+- A limit of no applications is a ban, which a guide shows as `none_left`.
+- A released product can be corrected but not removed. A buyer can be removed, which shuts out the orchards meant for them. They can then stay in a plan, but can't be added to one.
+- A draft that's the same as the current edition can't be released.
+- An orchard with no intended buyers has no rules, so nothing is permitted.
+- A harvest date is the first day of picking. After a spray on the 1st with a wait of 7 days, fruit may be picked on the 8th.
+- A treatment is recorded even if it breaks a limit or names an unlisted product. An unlisted product counts toward no ingredient, and shuts the fruit out of every market until an edition lists it.
+- A treatment can't be dated after today or in a closed season. Dates are in the years 2000 to 2999.
+- A treatment's status follows the current edition and plan. Once an ingredient is over its limit, all of the season's treatments with it are `over_limit`.
+- A season can be closed from the day after its last picking, which can't be before its harvest date. Reopening it brings back its buyers and harvest date.
+- A closed season's treatments no longer count or need a rule, but their waiting times still run.
+- A preview lists every orchard with an intended market that isn't open, before or after, even if its harvest date has passed. Its two totals count only the orchards that the revision makes worse.
+- A release is refused if the draft, or anything that its preview showed, has changed since.
+- Notices are written in the seconds after a release, from each orchard's records at that time.
+- An invitation lasts a week, and works only while whoever made it is a manager. Anyone who is invited or reset is a grower until they have accepted and been given another role.
+- Managers can't change their own role, or disable or reset themselves.
+- There may be 1,000 products of 8 ingredients each, 100 buyers of 1,000 limits each, 1,000 orchards for a grower and 10,000 treatments for an orchard. A limit's two numbers go up to 999.
