@@ -25,17 +25,49 @@ pub data UnlistedProduct { product: Code }
 pub data NoRule { ingredient: Code }
 pub data OverLimit { ingredient: Code, applications: Int, max_applications: Int }
 
+// `shown` is the whole truth about whether, and when, the buyer would take the fruit.
+pub spec fn is_standing(shown: Standing, rules: Rulebook, crop: Crop, buyer: Code) -> Bool {
+  match shown {
+    :open => meaning.can_sell(rules, crop, buyer)
+    :pick_later(delay) => {
+      first_day = delay.earliest_harvest.day_number()
+      first_day > crop.harvest_date.day_number()
+        and meaning.can_sell_on(rules, crop, buyer, first_day)
+        and not meaning.can_sell_on(rules, crop, buyer, first_day - 1)
+    }
+    :shut_out(refusal) => not meaning.is_within_limits(rules, crop, buyer)
+      and every objection: Objection {
+        refusal.objections.has(objection) == applies(objection, rules, crop, buyer)
+      }
+  }
+}
+
+// The buyer has this objection, and its numbers are right. One who isn't listed has no others.
+pub spec fn applies(objection: Objection, rules: Rulebook, crop: Crop, buyer: Code) -> Bool {
+  if not rules.buyers.has(buyer) { return objection is :unlisted_buyer }
+  match objection {
+    :unlisted_buyer => false
+    :unlisted_product(UnlistedProduct { product }) => not rules.products.has(product)
+      and any spray in crop.sprays {
+        spray.product == product and meaning.in_season(crop, spray.on)
+      }
+    :no_rule(NoRule { ingredient }) => meaning.rule(rules, buyer, ingredient) is none
+      and meaning.applications(rules, crop, ingredient) > 0
+    :over_limit(OverLimit { ingredient, applications, max_applications }) => meaning.rule(
+      rules, buyer, ingredient,
+    ) is some(limit)
+      and max_applications == limit.max_applications
+      and applications == meaning.applications(rules, crop, ingredient)
+      and applications > max_applications
+  }
+}
+
 pub fn standing(assessment: Assessment, buyer: Code) -> Standing {
   spec rules = assessment.rules
   spec crop = assessment.crop
+  claim is_standing(result, rules, crop, buyer)
   claim (result is :open) == meaning.can_sell(rules, crop, buyer)
   claim (result is :shut_out(_)) == not meaning.is_within_limits(rules, crop, buyer)
-
-  // The later date is the first that will do.
-  claim if result is :pick_later(delay) {
-    meaning.has_waited(rules, crop, buyer, delay.earliest_harvest.day_number())
-      and not meaning.has_waited(rules, crop, buyer, delay.earliest_harvest.day_number() - 1)
-  }
 
   objections = objections_of(assessment, buyer)
   if not objections.is_empty() { return :shut_out(Refusal { objections }) }
@@ -46,6 +78,9 @@ pub fn standing(assessment: Assessment, buyer: Code) -> Standing {
 
 fn objections_of(assessment: Assessment, buyer: Code) -> List<Objection> {
   claim result.is_empty() == meaning.is_within_limits(assessment.rules, assessment.crop, buyer)
+  claim every objection: Objection {
+    result.has(objection) == applies(objection, assessment.rules, assessment.crop, buyer)
+  }
 
   limits = (assessment.rules.buyers.get(buyer) else return [:unlisted_buyer]).limits
   var objections = assessment.unlisted_products.map(
@@ -56,6 +91,15 @@ fn objections_of(assessment: Assessment, buyer: Code) -> List<Objection> {
       == (assessment.unlisted_products.is_empty() and every code, count in assessment.counts {
         _rest.has(code) or count <= (limits.get(code)?.max_applications else 0)
       })
+
+    invariant every objection: Objection {
+      objections.has(objection)
+        == (applies(objection, assessment.rules, assessment.crop, buyer) and match objection {
+          :no_rule(NoRule { ingredient }) | :over_limit(OverLimit { ingredient, .. }) =>
+            not _rest.has(ingredient)
+          :unlisted_buyer | :unlisted_product(_) => true
+        })
+    }
 
     limit = limits.get(ingredient)
     max_applications = limit?.max_applications else 0
@@ -97,19 +141,20 @@ fn first_day_ready(assessment: Assessment, buyer: Code) -> time.DayNumber {
   ready
 }
 
-// A spray that the guide permits costs the grower none of their intended buyers, and no delay.
-// `guide.status` is proved to permit just what `may_spray` does, and `standing` to be open just
-// when `can_sell` holds.
+// A spray that the guide permits costs the grower none of their intended buyers, and no delay, even
+// where the fruit already has to wait. `guide.status` is proved to permit just what `may_spray`
+// does, and `standing` to give the first day for which `can_sell_on` holds.
 pub proof fn following_the_guide_is_safe(
   rules: Rulebook,
   before: Crop,
   spray: Spray,
   after: Crop,
   buyer: Code,
+  picking_day: Int,
 ) {
-  require before.buyers.has(buyer), meaning.can_sell(rules, before, buyer)
+  require before.buyers.has(buyer), meaning.can_sell_on(rules, before, buyer, picking_day)
   require meaning.may_spray(rules, before, spray.product, spray.on)
   require after.sprays == before.sprays + [spray]
   require after.harvest_date == before.harvest_date, after.last_season_end == before.last_season_end
-  claim meaning.can_sell(rules, after, buyer)
+  claim meaning.can_sell_on(rules, after, buyer, picking_day)
 }

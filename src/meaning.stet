@@ -90,3 +90,11 @@ pub spec fn can_sell(rules: Rulebook, crop: Crop, buyer: Code) -> Bool {
   is_within_limits(rules, crop, buyer)
     and has_waited(rules, crop, buyer, crop.harvest_date.day_number())
 }
+
+// The buyer would take the fruit if it were picked on this day, which isn't before its harvest
+// date.
+pub spec fn can_sell_on(rules: Rulebook, crop: Crop, buyer: Code, day_number: Int) -> Bool {
+  day_number >= crop.harvest_date.day_number()
+    and is_within_limits(rules, crop, buyer)
+    and has_waited(rules, crop, buyer, day_number)
+}
