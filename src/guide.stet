@@ -2,9 +2,9 @@
 import json { Json }
 import time
 import ./assessment { Assessment }
-import ./crop { Day, Spray }
+import ./crop { Crop, Day, Spray }
 import ./meaning
-import ./rulebook { Code, WaitingDays }
+import ./rulebook { Code, Rulebook, WaitingDays }
 
 pub data Allowance is Json {
   remaining_applications: Int,
@@ -12,48 +12,59 @@ pub data Allowance is Json {
   last_permitted_day: time.Date,
 }
 
-// What the strictest limits on a product's ingredients leave of it, or none if a rule is missing.
+// `shown` is what the strictest limits on the product's ingredients leave of it, or none if a rule
+// is missing.
+pub spec fn is_allowance(shown: Allowance?, rules: Rulebook, crop: Crop, product: Code) -> Bool {
+  allowed = shown else return not meaning.has_rules(rules, crop, product)
+  listed = rules.products.get(product) else return false
+  is_within_every_limit = every ingredient in listed.ingredients {
+    every buyer in crop.buyers {
+      meaning.rule(rules, buyer, ingredient) is some(limit)
+        and allowed.remaining_applications <= meaning.left(rules, crop, ingredient, limit)
+        and allowed.waiting_days >= limit.waiting_days
+    }
+  }
+
+  // It's no stricter than it has to be.
+  is_within_every_limit
+    and is_a_buyers_count(allowed.remaining_applications, rules, crop, listed.ingredients)
+    and is_a_buyers_wait(allowed.waiting_days, rules, crop, listed.ingredients)
+    and allowed.last_permitted_day.day_number() + allowed.waiting_days
+      == crop.harvest_date.day_number()
+}
+
+spec fn is_a_buyers_count(
+  remaining: Int,
+  rules: Rulebook,
+  crop: Crop,
+  ingredients: [Code],
+) -> Bool {
+  any ingredient in ingredients {
+    any buyer in crop.buyers {
+      meaning.rule(rules, buyer, ingredient) is some(limit)
+        and remaining == meaning.left(rules, crop, ingredient, limit)
+    }
+  }
+}
+
+spec fn is_a_buyers_wait(days: Int, rules: Rulebook, crop: Crop, ingredients: [Code]) -> Bool {
+  any ingredient in ingredients {
+    any buyer in crop.buyers {
+      meaning.rule(rules, buyer, ingredient) is some(limit) and limit.waiting_days == days
+    }
+  }
+}
+
 pub fn allowance(assessment: Assessment, product: Code) -> Allowance? {
-  spec rules = assessment.rules
-  spec crop = assessment.crop
-  claim (result is not none) == meaning.has_rules(rules, crop, product)
-
-  // It's within each buyer's limit on each ingredient.
-  claim if result is some(allowed) {
-    every ingredient in rules.products[product].ingredients {
-      every buyer in crop.buyers {
-        meaning.rule(rules, buyer, ingredient) is some(limit)
-          and allowed.remaining_applications <= meaning.left(rules, crop, ingredient, limit)
-          and allowed.waiting_days >= limit.waiting_days
-      }
-    }
-  }
-
-  // And it's no stricter than it has to be.
-  claim if result is some(allowed) {
-    any ingredient in rules.products[product].ingredients {
-      any buyer in crop.buyers {
-        meaning.rule(rules, buyer, ingredient) is some(limit)
-          and allowed.remaining_applications == meaning.left(rules, crop, ingredient, limit)
-      }
-    }
-  }
-
-  claim if result is some(allowed) {
-    any ingredient in rules.products[product].ingredients {
-      any buyer in crop.buyers {
-        meaning.rule(rules, buyer, ingredient)?.waiting_days == allowed.waiting_days
-      }
-    }
-  }
-
-  claim if result is some(allowed) {
-    allowed.last_permitted_day.day_number() + allowed.waiting_days == crop.harvest_date.day_number()
-  }
+  claim (result is not none) == meaning.has_rules(assessment.rules, assessment.crop, product)
+  claim is_allowance(result, assessment.rules, assessment.crop, product)
 
   ingredients = (try assessment.rules.products.get(product)).ingredients
   var (remaining, waiting_days) = try room_for(assessment, ingredients[0])
   for ingredient in ingredients {
+    invariant is_a_buyers_count(remaining, assessment.rules, assessment.crop, ingredients)
+    invariant is_a_buyers_wait(waiting_days, assessment.rules, assessment.crop, ingredients)
+
     (left, wait) = try room_for(assessment, ingredient)
     remaining = min(remaining, left)
     waiting_days = max(waiting_days, wait)
@@ -74,10 +85,18 @@ fn room_for(assessment: Assessment, ingredient: Code) -> (Int, WaitingDays)? {
 pub type Status = permitted | no_rule | none_left | too_late
 pub Status is Json
 
-// Whether the product may be sprayed on `day`.
+// `shown` says whether the product may be sprayed on `day`. That leaves `too_late` for a product
+// that has rules and applications left, and still may not be.
+pub spec fn is_status(shown: Status, rules: Rulebook, crop: Crop, product: Code, day: Day) -> Bool {
+  has_rules = meaning.has_rules(rules, crop, product)
+  (shown is :permitted) == meaning.may_spray(rules, crop, product, day)
+    and (shown is :no_rule) == not has_rules
+    and (shown is :none_left)
+      == (has_rules and meaning.exceeds_a_limit(rules, crop, product, extra: 1))
+}
+
 pub fn status(assessment: Assessment, product: Code, day: Day) -> Status {
-  claim (result is :permitted) == meaning.may_spray(assessment.rules, assessment.crop, product, day)
-  claim (result is :no_rule) == not meaning.has_rules(assessment.rules, assessment.crop, product)
+  claim is_status(result, assessment.rules, assessment.crop, product, day)
 
   allowed = allowance(assessment, product) else return :no_rule
   if allowed.remaining_applications == 0 { return :none_left }

@@ -43,11 +43,52 @@ fn show(caller: SignedIn<Text>, request: Request, id: Str) -> Guide {
   })
 }
 
-fn build(edition: Int, rules: Rulebook, crop: Crop, today: Day) -> Guide {
-  claim every line in result.products {
-    (line.status is :permitted) == meaning.may_spray(rules, crop, line.product, today)
-      and (line.allowance is not none) == meaning.has_rules(rules, crop, line.product)
+// Each of the edition's products has one line, with its true status and allowance.
+spec fn are_product_lines(lines: [ProductLine], rules: Rulebook, crop: Crop, today: Day) -> Bool {
+  lines.map(line => line.product) == rules.products.keys() and every line in lines {
+    rules.products.get(line.product) is some(listed)
+      and line.name == listed.name
+      and line.ingredients == listed.ingredients
+      and guide.is_status(line.status, rules, crop, line.product, today)
+      and guide.is_allowance(line.allowance, rules, crop, line.product)
   }
+}
+
+// The ingredients of those products have lines, with their counts and strictest limits.
+spec fn are_ingredient_lines(lines: [IngredientLine], rules: Rulebook, crop: Crop) -> Bool {
+  has_just_those = every ingredient: Code {
+    (any line in lines { line.ingredient == ingredient }) == is_in_a_product(rules, ingredient)
+  }
+
+  has_just_those and every line in lines {
+    line.applications == meaning.applications(rules, crop, line.ingredient)
+      and meaning.is_strictest(line.strictest_limit, rules, crop.buyers, line.ingredient)
+  }
+}
+
+spec fn is_in_a_product(rules: Rulebook, ingredient: Code) -> Bool {
+  any _, product in rules.products { product.ingredients.has(ingredient) }
+}
+
+// The buyers who are intended or listed have lines, with their true standings.
+spec fn are_market_lines(lines: [MarketLine], rules: Rulebook, crop: Crop) -> Bool {
+  has_just_those = every buyer: Code {
+    (any line in lines { line.buyer == buyer })
+      == (crop.buyers.has(buyer) or rules.buyers.has(buyer))
+  }
+
+  has_just_those and every line in lines {
+    line.intended == crop.buyers.has(line.buyer)
+      and market.is_standing(line.standing, rules, crop, line.buyer)
+  }
+}
+
+fn build(edition: Int, rules: Rulebook, crop: Crop, today: Day) -> Guide {
+  claim result.edition == edition and result.date == today
+  claim result.harvest_date == crop.harvest_date
+  claim are_product_lines(result.products, rules, crop, today)
+  claim are_ingredient_lines(result.ingredients, rules, crop)
+  claim are_market_lines(result.markets, rules, crop)
 
   assessment = Assessment(rules, crop)
   Guide {
@@ -72,17 +113,36 @@ fn product_line(assessment: Assessment, product: Code, today: Day) -> ProductLin
 }
 
 fn ingredient_lines(assessment: Assessment) -> List<IngredientLine> {
-  var ingredients = Set<Code>()
-  for _, product in assessment.rules.products { ingredients.extend(product.ingredients) }
-  ingredients.keys().sorted().map(ingredient => IngredientLine {
+  claim are_ingredient_lines(result, assessment.rules, assessment.crop)
+
+  listed_ingredients(assessment.rules).map(ingredient => IngredientLine {
     ingredient,
     applications: assessment.applications(ingredient),
     strictest_limit: assessment.rules.strictest_limit(assessment.crop.buyers, ingredient),
   })
 }
 
+fn listed_ingredients(rules: Rulebook) -> List<Code> {
+  claim every ingredient: Code { result.has(ingredient) == is_in_a_product(rules, ingredient) }
+
+  var ingredients = Set<Code>()
+  for _, product in rules.products {
+    invariant every ingredient: Code {
+      ingredients.has(ingredient) == any code, listed in rules.products {
+        not _rest.has(code) and listed.ingredients.has(ingredient)
+      }
+    }
+
+    ingredients.extend(product.ingredients)
+  }
+
+  ingredients.keys().sorted()
+}
+
 // The intended buyers come first, and the others show where else the fruit could go.
 fn market_lines(assessment: Assessment) -> List<MarketLine> {
+  claim are_market_lines(result, assessment.rules, assessment.crop)
+
   intended = assessment.crop.buyers
   others = assessment.rules.buyers.keys().filter(buyer => not intended.has(buyer))
   (intended + others).map(buyer => MarketLine {

@@ -7,6 +7,29 @@ pub spec fn rule(rules: Rulebook, buyer: Code, ingredient: Code) -> Limit? {
   (try rules.buyers.get(buyer)).limits.get(ingredient)
 }
 
+// `shown` has the fewest applications and the longest wait among the buyers' rules. It's none just
+// when there are no buyers, or one of them has no rule for the ingredient.
+pub spec fn is_strictest(shown: Limit?, rules: Rulebook, buyers: [Code], ingredient: Code) -> Bool {
+  strictest = shown
+    else return buyers.size == 0 or any buyer in buyers { rule(rules, buyer, ingredient) is none }
+
+  is_within_every_limit = every buyer in buyers {
+    rule(rules, buyer, ingredient) is some(limit)
+      and strictest.max_applications <= limit.max_applications
+      and strictest.waiting_days >= limit.waiting_days
+  }
+
+  is_a_buyers_count = any buyer in buyers {
+    rule(rules, buyer, ingredient)?.max_applications == strictest.max_applications
+  }
+
+  is_a_buyers_wait = any buyer in buyers {
+    rule(rules, buyer, ingredient)?.waiting_days == strictest.waiting_days
+  }
+
+  is_within_every_limit and is_a_buyers_count and is_a_buyers_wait
+}
+
 pub spec fn contains(rules: Rulebook, product: Code, ingredient: Code) -> Bool {
   rules.products.get(product) is some(listed) and listed.ingredients.has(ingredient)
 }
@@ -34,6 +57,18 @@ pub spec fn has_rules(rules: Rulebook, crop: Crop, product: Code) -> Bool {
   listed = rules.products.get(product) else return false
   crop.buyers.size > 0 and every ingredient in listed.ingredients {
     every buyer in crop.buyers { rule(rules, buyer, ingredient) is not none }
+  }
+}
+
+// With `extra` more applications, one of the product's ingredients is over an intended buyer's
+// limit.
+pub spec fn exceeds_a_limit(rules: Rulebook, crop: Crop, product: Code, extra: Int) -> Bool {
+  listed = rules.products.get(product) else return false
+  any ingredient in listed.ingredients {
+    any buyer in crop.buyers {
+      rule(rules, buyer, ingredient) is some(limit)
+        and applications(rules, crop, ingredient) + extra > limit.max_applications
+    }
   }
 }
 

@@ -37,31 +37,12 @@ pub fn Rulebook.limit(self, buyer: Code, ingredient: Code) -> Limit? {
 // The fewest applications and the longest wait, which may be different buyers'. Returns none if
 // there are no buyers, or one of them has no rule for the ingredient.
 pub fn Rulebook.strictest_limit(self, buyers: [Code], ingredient: Code) -> Limit? {
-  claim (result is not none)
-    == (buyers.size > 0
-      and every buyer in buyers { meaning.rule(self, buyer, ingredient) is not none })
-  claim if result is some(strictest) {
-    every buyer in buyers {
-      meaning.rule(self, buyer, ingredient) is some(limit)
-        and strictest.max_applications <= limit.max_applications
-        and strictest.waiting_days >= limit.waiting_days
-    }
-  }
-
-  claim if result is some(strictest) {
-    any buyer in buyers {
-      meaning.rule(self, buyer, ingredient)?.max_applications == strictest.max_applications
-    }
-  }
-
-  claim if result is some(strictest) {
-    any buyer in buyers {
-      meaning.rule(self, buyer, ingredient)?.waiting_days == strictest.waiting_days
-    }
-  }
+  claim meaning.is_strictest(result, self, buyers, ingredient)
 
   var so_far = try @limit(try buyers.first(), ingredient)
-  for buyer in buyers {
+  for done, buyer in buyers {
+    invariant meaning.is_strictest(so_far, self, buyers[..max(done, 1)], ingredient)
+
     limit = try @limit(buyer, ingredient)
     so_far.max_applications = min(so_far.max_applications, limit.max_applications)
     so_far.waiting_days = max(so_far.waiting_days, limit.waiting_days)
