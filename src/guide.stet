@@ -105,9 +105,21 @@ pub fn status(assessment: Assessment, product: Code, day: Day) -> Status {
 
 pub type Verdict = permitted | no_rule | over_limit | too_late | earlier_season
 
-// Judges one of the crop's sprays. Once an ingredient is over its limit, so is every spray of it.
+// The verdict on one of the crop's sprays. Once an ingredient is over its limit, so is every spray
+// of it.
+pub spec fn true_verdict(rules: Rulebook, crop: Crop, spray: Spray) -> Verdict {
+  if meaning.was_permitted(rules, crop, spray) { return :permitted }
+  if not meaning.in_season(crop, spray.on) { return :earlier_season }
+  if not meaning.has_rules(rules, crop, spray.product) { return :no_rule }
+  if meaning.exceeds_a_limit(rules, crop, spray.product, extra: 0) {
+    :over_limit
+  } else {
+    :too_late
+  }
+}
+
 pub fn verdict(assessment: Assessment, spray: Spray) -> Verdict {
-  claim (result is :permitted) == meaning.was_permitted(assessment.rules, assessment.crop, spray)
+  claim result == true_verdict(assessment.rules, assessment.crop, spray)
 
   if not assessment.crop.is_in_season(spray.on) { return :earlier_season }
   allowed = allowance(assessment, spray.product) else return :no_rule

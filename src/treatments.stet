@@ -8,8 +8,9 @@ import server/verbs { Verbs }
 import ./access
 import ./assessment { Assessment }
 import ./calendar
-import ./crop { Day }
+import ./crop { Day, Spray }
 import ./guide
+import ./meaning
 import ./orchards
 import ./paging { Page, Wanted }
 import ./records { Reason, Treatment, Voiding }
@@ -32,6 +33,21 @@ data TreatmentView is Json {
 }
 
 fn view(assessment: Assessment, id: Str, treatment: Treatment) -> TreatmentView {
+  spec rules = assessment.rules
+  spec crop = assessment.crop
+  spec spray = Spray { product: treatment.product, on: treatment.applied_on }
+  claim result.id == id and result.product == treatment.product
+  claim result.applied_on == treatment.applied_on and result.recorded_at == treatment.recorded_at
+  claim result.voided == treatment.voided
+  claim if treatment.voided is none {
+    result.status == guide.true_verdict(rules, crop, spray).name
+  } else {
+    result.status == "voided"
+  }
+
+  // A treatment with no rule on record is never shown as permitted.
+  claim if result.status == "permitted" { meaning.has_rules(rules, crop, result.product) }
+
   Treatment { product, applied_on, recorded_at, voided } = treatment
   status = if voided is none { guide.verdict(assessment, treatment.spray()).name } else { "voided" }
   TreatmentView { id, product, applied_on, status, recorded_at, voided }
