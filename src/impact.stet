@@ -16,15 +16,10 @@ pub data Impact { markets: List<MarketChange>, other_buyers: List<Alternative> }
 
 // Returns none if every intended buyer would take the fruit, both before and after.
 pub fn of(before: Rulebook, after: Rulebook, crop: Crop) -> Impact? {
-  claim (result is none) == every buyer in crop.buyers {
-    meaning.can_sell(before, crop, buyer) and meaning.can_sell(after, crop, buyer)
-  }
-
-  // No market is lost without being marked.
+  claim (result is none) == meaning.is_clear(before, after, crop)
   claim if result is some(impact) {
-    impact.markets.size == crop.buyers.size and every at, buyer in crop.buyers {
-      impact.markets[at].buyer == buyer and is_marked(impact.markets[at], before, after, crop)
-    }
+    are_markets(impact.markets, before, after, crop)
+      and are_alternatives(impact.other_buyers, after, crop)
   }
 
   (was, now) = (Assessment(before, crop), Assessment(after, crop))
@@ -33,16 +28,40 @@ pub fn of(before: Rulebook, after: Rulebook, crop: Crop) -> Impact? {
   Impact { markets, other_buyers: alternatives(now) }
 }
 
-spec fn is_marked(change: MarketChange, before: Rulebook, after: Rulebook, crop: Crop) -> Bool {
-  buyer = change.buyer
-  is_lost = meaning.is_within_limits(before, crop, buyer)
-    and not meaning.is_within_limits(after, crop, buyer)
-  is_harmed = meaning.can_sell(before, crop, buyer) and not meaning.can_sell(after, crop, buyer)
-  (change.effect is :shut_out) == is_lost
-    and (not is_harmed or change.effect is :shut_out | :delayed)
+pub spec fn are_markets(
+  markets: [MarketChange],
+  before: Rulebook,
+  after: Rulebook,
+  crop: Crop,
+) -> Bool {
+  markets.size == crop.buyers.size and every at, buyer in crop.buyers {
+    markets[at].buyer == buyer and is_true(markets[at], before, after, crop)
+  }
+}
+
+pub spec fn is_true(change: MarketChange, before: Rulebook, after: Rulebook, crop: Crop) -> Bool {
+  market.is_standing(change.before, before, crop, change.buyer)
+    and market.is_standing(change.after, after, crop, change.buyer)
+    and is_effect(change.effect, before, after, crop, change.buyer)
+}
+
+// This leaves `unchanged` for a buyer who would take the fruit on just the same days.
+spec fn is_effect(
+  shown: Effect,
+  before: Rulebook,
+  after: Rulebook,
+  crop: Crop,
+  buyer: Code,
+) -> Bool {
+  (shown is :shut_out) == meaning.loses_market(before, after, crop, buyer)
+    and (shown is :delayed) == meaning.is_delayed(before, after, crop, buyer)
+    and (shown is :eased) == meaning.loses_a_day(after, before, crop, buyer)
 }
 
 fn market_change(was: Assessment, now: Assessment, buyer: Code) -> MarketChange {
+  claim result.buyer == buyer
+  claim if was.crop == now.crop { is_true(result, was.rules, now.rules, now.crop) }
+
   (before, after) = (market.standing(was, buyer), market.standing(now, buyer))
   MarketChange { buyer, effect: effect_of(before, after), before, after }
 }
@@ -58,16 +77,29 @@ fn effect_of(before: Standing, after: Standing) -> Effect {
   }
 }
 
-// The buyers who aren't intended, and would take the fruit on its harvest date or after a wait.
-fn alternatives(assessment: Assessment) -> List<Alternative> {
-  claim every other in result {
-    meaning.is_within_limits(assessment.rules, assessment.crop, other.buyer)
-      and (other.standing is :open)
-        == meaning.can_sell(assessment.rules, assessment.crop, other.buyer)
+// All the buyers who aren't intended, and would take the fruit on its harvest date or after a wait.
+pub spec fn are_alternatives(others: [Alternative], rules: Rulebook, crop: Crop) -> Bool {
+  has_just_those = every buyer: Code {
+    (any other in others { other.buyer == buyer })
+      == (not crop.buyers.has(buyer) and meaning.is_within_limits(rules, crop, buyer))
   }
+
+  has_just_those
+    and every other in others { market.is_standing(other.standing, rules, crop, other.buyer) }
+}
+
+fn alternatives(assessment: Assessment) -> List<Alternative> {
+  claim are_alternatives(result, assessment.rules, assessment.crop)
 
   var others = List<Alternative>()
   for buyer, _ in assessment.rules.buyers {
+    invariant every code: Code {
+      (any other in others { other.buyer == code })
+        == (not _rest.has(code)
+          and not assessment.crop.buyers.has(code)
+          and meaning.is_within_limits(assessment.rules, assessment.crop, code))
+    }
+
     if assessment.crop.buyers.has(buyer) { continue }
     standing = market.standing(assessment, buyer)
     if standing is not :shut_out(_) { others.push(Alternative { buyer, standing }) }

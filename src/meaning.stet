@@ -133,3 +133,27 @@ pub spec fn can_sell_on(rules: Rulebook, crop: Crop, buyer: Code, day_number: In
     and is_within_limits(rules, crop, buyer)
     and has_waited(rules, crop, buyer, day_number)
 }
+
+// There's a picking day on which the buyer would take the fruit under `before`, but not under
+// `after`.
+pub spec fn loses_a_day(before: Rulebook, after: Rulebook, crop: Crop, buyer: Code) -> Bool {
+  any day: Int {
+    can_sell_on(before, crop, buyer, day) and not can_sell_on(after, crop, buyer, day)
+  }
+}
+
+pub spec fn loses_market(before: Rulebook, after: Rulebook, crop: Crop, buyer: Code) -> Bool {
+  is_within_limits(before, crop, buyer) and not is_within_limits(after, crop, buyer)
+}
+
+// The buyer would still take the fruit, but not as soon, whether or not it already had to wait.
+pub spec fn is_delayed(before: Rulebook, after: Rulebook, crop: Crop, buyer: Code) -> Bool {
+  is_within_limits(after, crop, buyer) and loses_a_day(before, after, crop, buyer)
+}
+
+// Every intended buyer would take the fruit on its harvest date, under either rulebook.
+pub spec fn is_clear(before: Rulebook, after: Rulebook, crop: Crop) -> Bool {
+  every buyer in crop.buyers {
+    can_sell(before, crop, buyer) and can_sell(after, crop, buyer)
+  }
+}
