@@ -37,7 +37,7 @@ pub fn between(before: Rulebook, after: Rulebook, crop: Crop) -> Changes? {
   }
 
   if impact.of(before, after, crop) is some(Impact { markets, other_buyers }) {
-    changes.markets = markets.filter(change => change.before != change.after)
+    changes.markets = markets.filter(change => not change.before.says_the_same(change.after))
     if changes.markets.any(change => change.after is not :open) {
       changes.other_buyers = other_buyers
     }

@@ -32,3 +32,11 @@ test "a lost market is reported even if no allowance moved" {
   expect changes.markets is [MarketChange { buyer: "nordic", effect: :shut_out, .. }]
   expect changes.other_buyers == [Alternative { buyer: "pacific", standing: :open }]
 }
+
+test "listing a product's ingredients in another order gives no notice" {
+  var reordered = samples.rules()
+  reordered.products["duo"].ingredients = ["mancozeb", "copper"]
+  over_both =
+    crop_for(["nordic"], [("duo", "2027-01-05"), ("duo", "2027-01-06"), ("duo", "2027-01-07")])
+  expect between(samples.rules(), reordered, over_both) is none
+}

@@ -25,6 +25,15 @@ pub data UnlistedProduct { product: Code }
 pub data NoRule { ingredient: Code }
 pub data OverLimit { ingredient: Code, applications: Int, max_applications: Int }
 
+// Unlike `==`, this ignores the order of the objections, which follows that of a product's
+// ingredients.
+pub fn Standing.says_the_same(self, other: Standing) -> Bool {
+  if self == other { return true }
+  self is :shut_out(mine)
+    and other is :shut_out(theirs)
+    and Set.of(mine.objections) == Set.of(theirs.objections)
+}
+
 // `shown` is the whole truth about whether, and when, the buyer would take the fruit.
 pub spec fn is_standing(shown: Standing, rules: Rulebook, crop: Crop, buyer: Code) -> Bool {
   match shown {
