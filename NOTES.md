@@ -7,6 +7,7 @@ The spec leaves these open. Each says what the service does today.
 - **What is a season?** One orchard's crop. Its grower closes it after picking, and until then every treatment counts, however old it is.
 - **Do two products in one tank count once or twice toward an ingredient that they share?** Twice. Each recorded treatment is one application.
 - **Does a new edition apply to treatments that were already made?** Yes, from the moment of its release. That is how a revision can shut an orchard out.
+- **Which changes to a guide deserve a notice?** Those that bear on what may be sprayed, or on an intended buyer. A new name, a new product with no rule, or a change in which other buyers would take the fruit shows in the guide without one.
 - **How do growers receive notices?** They fetch them from the service, which sends no mail.
 - **What happens when someone forgets their password?** A manager hands them a new invitation code. So a manager could use that code and act as the grower, who would find that their password no longer works. That is the one way round rule 7.
 - **Can an orchard pass to another grower?** No. Nor can it be removed, but one with no intended buyers is left out of previews and notices.
@@ -35,6 +36,7 @@ The spec leaves these open. Each says what the service does today.
 - A closed season's treatments no longer count or need a rule, but their waiting times still run.
 - A preview lists every orchard with an intended market that isn't open, before or after, even if its harvest date has passed. Its two totals count only the orchards that the revision makes worse.
 - A release is refused if the draft, or anything that its preview showed, has changed since.
+- A notice lists each change to a product's allowance, to an ingredient's strictest limit, to the ingredients of a product that counts toward one of those limits, and to the fruit's standing with an intended buyer.
 - Notices are written in the seconds after a release, from each orchard's records at that time.
 - An invitation lasts a week, and works only while whoever made it is a manager. Anyone who is invited or reset is a grower until they have accepted and been given another role.
 - Managers can't change their own role, or disable or reset themselves.

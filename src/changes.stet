@@ -5,19 +5,28 @@ import ./crop { Crop, Day }
 import ./guide { Allowance }
 import ./impact { Alternative, Impact, MarketChange }
 import ./meaning
-import ./rulebook { Code, Rulebook }
+import ./rulebook { Code, Limit, Rulebook }
 
 // An allowance is none where there's no rule on record, and so the product isn't permitted.
 pub data ProductChange { product: Code, name: Text, before: Allowance?, after: Allowance? }
 pub ProductChange is Json { writes_null = true }
 
+// These two can matter even if no allowance moves, since products that share an ingredient also
+// share its limit. The first has an ingredient's strictest limits, and the second has a product's
+// ingredients.
+pub data LimitChange { ingredient: Code, before: Limit?, after: Limit? }
+pub LimitChange is Json { writes_null = true }
+pub data Correction is Json { product: Code, before: List<Code>, after: List<Code> }
+
 pub data Changes is Json {
   products: List<ProductChange>,
+  strictest_limits: List<LimitChange> = [],
+  corrected_ingredients: List<Correction> = [],
   markets: List<MarketChange>,
   other_buyers: List<Alternative>,
 }
 
-// Returns none if the edition leaves the crop's allowances and intended markets as they were.
+// Returns none if the edition leaves the crop's products, limits and intended markets as they were.
 pub fn between(before: Rulebook, after: Rulebook, crop: Crop) -> Changes? {
   // A grower who hears nothing can go on with the old guide, and still has their buyers.
   claim if result is none {
@@ -32,6 +41,8 @@ pub fn between(before: Rulebook, after: Rulebook, crop: Crop) -> Changes? {
 
   var changes = Changes {
     products: product_changes(before, after, crop),
+    strictest_limits: limit_changes(before, after, crop),
+    corrected_ingredients: corrections(before, after, crop),
     markets: [],
     other_buyers: [],
   }
@@ -43,7 +54,14 @@ pub fn between(before: Rulebook, after: Rulebook, crop: Crop) -> Changes? {
     }
   }
 
-  if changes.products.is_empty() and changes.markets.is_empty() { none } else { changes }
+  if changes.is_empty() { none } else { changes }
+}
+
+fn Changes.is_empty(self) -> Bool {
+  @products.is_empty()
+    and @strictest_limits.is_empty()
+    and @corrected_ingredients.is_empty()
+    and @markets.is_empty()
 }
 
 spec fn permits_the_same(before: Rulebook, after: Rulebook, crop: Crop, product: Code) -> Bool {
@@ -74,4 +92,32 @@ fn product_changes(earlier: Rulebook, later: Rulebook, crop: Crop) -> List<Produ
   }
 
   changes
+}
+
+fn limit_changes(earlier: Rulebook, later: Rulebook, crop: Crop) -> List<LimitChange> {
+  var changes = List<LimitChange>()
+  for ingredient in later.ingredients() {
+    before = earlier.strictest_limit(crop.buyers, ingredient)
+    after = later.strictest_limit(crop.buyers, ingredient)
+    if before != after { changes.push(LimitChange { ingredient, before, after }) }
+  }
+
+  changes
+}
+
+// This leaves out a product that counts toward none of the crop's limits, before or after.
+fn corrections(earlier: Rulebook, later: Rulebook, crop: Crop) -> List<Correction> {
+  var corrected = List<Correction>()
+  for product, listed in later.products {
+    (before, after) =
+      ((earlier.products.get(product) else continue).ingredients, listed.ingredients)
+    if Set.of(before) != Set.of(after)
+        and (before + after).any(
+          ingredient => later.strictest_limit(crop.buyers, ingredient) is not none
+        ) {
+      corrected.push(Correction { product, before, after })
+    }
+  }
+
+  corrected
 }

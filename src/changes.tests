@@ -40,3 +40,36 @@ test "listing a product's ingredients in another order gives no notice" {
     crop_for(["nordic"], [("duo", "2027-01-05"), ("duo", "2027-01-06"), ("duo", "2027-01-07")])
   expect between(samples.rules(), reordered, over_both) is none
 }
+
+// Cuprox and Spino each have two applications left, by their own ingredients, and share an oil.
+fn with_oil(max_applications: Int) -> Rulebook {
+  var rules = samples.rules()
+  for product in ["cuprox", "spino"] { rules.products[product].ingredients += ["oil"] }
+  rules.buyers["nordic"].limits["spinosad"].max_applications = 2
+  rules.buyers["nordic"].limits["oil"] = Limit { max_applications, waiting_days: 0 }
+  rules
+}
+
+test "a tighter limit that products share is reported even if no allowance moved" {
+  changes = try between(with_oil(4), with_oil(2), crop_for(["nordic"]))
+  expect changes.products.is_empty()
+  expect changes.strictest_limits.map(change => change.ingredient) == ["oil"]
+  expect changes.strictest_limits[0].before?.max_applications == 4
+  expect changes.strictest_limits[0].after?.max_applications == 2
+}
+
+test "products that now count together are reported even if no allowance moved" {
+  var corrected = revised(3, 0)
+  corrected.products["spino"].ingredients = ["spinosad", "copper"]
+  changes = try between(revised(3, 0), corrected, crop_for(["nordic"]))
+  expect changes.products.is_empty()
+  expect json.encode(changes.corrected_ingredients)
+    == `[{"product":"spino","before":["spinosad"],"after":["spinosad","copper"]}]`
+}
+
+test "a correction that touches none of a crop's limits gives no notice" {
+  var corrected = samples.rules()
+  corrected.products["spino"].ingredients = ["spinosad", "oil"]
+  expect between(samples.rules(), corrected, crop_for(["pacific"])) is none
+  expect between(samples.rules(), corrected, crop_for([])) is none
+}

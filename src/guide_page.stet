@@ -57,17 +57,14 @@ spec fn are_product_lines(lines: [ProductLine], rules: Rulebook, crop: Crop, tod
 // The ingredients of those products have lines, with their counts and strictest limits.
 spec fn are_ingredient_lines(lines: [IngredientLine], rules: Rulebook, crop: Crop) -> Bool {
   has_just_those = every ingredient: Code {
-    (any line in lines { line.ingredient == ingredient }) == is_in_a_product(rules, ingredient)
+    (any line in lines { line.ingredient == ingredient })
+      == meaning.is_in_a_product(rules, ingredient)
   }
 
   has_just_those and every line in lines {
     line.applications == meaning.applications(rules, crop, line.ingredient)
       and meaning.is_strictest(line.strictest_limit, rules, crop.buyers, line.ingredient)
   }
-}
-
-spec fn is_in_a_product(rules: Rulebook, ingredient: Code) -> Bool {
-  any _, product in rules.products { product.ingredients.has(ingredient) }
 }
 
 // The buyers who are intended or listed have lines, with their true standings.
@@ -115,28 +112,11 @@ fn product_line(assessment: Assessment, product: Code, today: Day) -> ProductLin
 fn ingredient_lines(assessment: Assessment) -> List<IngredientLine> {
   claim are_ingredient_lines(result, assessment.rules, assessment.crop)
 
-  listed_ingredients(assessment.rules).map(ingredient => IngredientLine {
+  assessment.rules.ingredients().map(ingredient => IngredientLine {
     ingredient,
     applications: assessment.applications(ingredient),
     strictest_limit: assessment.rules.strictest_limit(assessment.crop.buyers, ingredient),
   })
-}
-
-fn listed_ingredients(rules: Rulebook) -> List<Code> {
-  claim every ingredient: Code { result.has(ingredient) == is_in_a_product(rules, ingredient) }
-
-  var ingredients = Set<Code>()
-  for _, product in rules.products {
-    invariant every ingredient: Code {
-      ingredients.has(ingredient) == any code, listed in rules.products {
-        not _rest.has(code) and listed.ingredients.has(ingredient)
-      }
-    }
-
-    ingredients.extend(product.ingredients)
-  }
-
-  ingredients.keys().sorted()
 }
 
 // The intended buyers come first, and the others show where else the fruit could go.

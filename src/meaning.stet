@@ -34,6 +34,10 @@ pub spec fn contains(rules: Rulebook, product: Code, ingredient: Code) -> Bool {
   rules.products.get(product) is some(listed) and listed.ingredients.has(ingredient)
 }
 
+pub spec fn is_in_a_product(rules: Rulebook, ingredient: Code) -> Bool {
+  any _, product in rules.products { product.ingredients.has(ingredient) }
+}
+
 pub spec fn in_season(crop: Crop, day: Day) -> Bool {
   if crop.last_season_end is some(end) { end.day_number() < day.day_number() } else { true }
 }

@@ -22,6 +22,7 @@ test "after a release, each grower is told just what changed for their orchards"
     expect told.text_at("items.0.note") == "New limits"
     expect told.text_at("items.0.changes.products.0.before.last_permitted_day") == "2027-06-23"
     expect told.text_at("items.0.changes.products.0.after.last_permitted_day") == "2027-02-20"
+    expect told.int_at("items.0.changes.strictest_limits.0.after.waiting_days") == 130
     expect told.text_at("items.0.changes.markets.0.after.earliest_harvest") == "2027-07-09"
     expect told.text_at("items.0.changes.other_buyers.0.buyer") == "pacific"
 

@@ -29,6 +29,26 @@ pub data Buyer is Json { name: Name, limits: Limits }
 
 pub data Rulebook is Json { products: Map<Code, Product>, buyers: Map<Code, Buyer> }
 
+// The ingredients of all the products, in alphabetical order.
+pub fn Rulebook.ingredients(self) -> List<Code> {
+  claim every ingredient: Code {
+    result.has(ingredient) == meaning.is_in_a_product(self, ingredient)
+  }
+
+  var found = Set<Code>()
+  for _, product in @products {
+    invariant every ingredient: Code {
+      found.has(ingredient) == any code, listed in @products {
+        not _rest.has(code) and listed.ingredients.has(ingredient)
+      }
+    }
+
+    found.extend(product.ingredients)
+  }
+
+  found.keys().sorted()
+}
+
 pub fn Rulebook.limit(self, buyer: Code, ingredient: Code) -> Limit? {
   listed = try @buyers.get(buyer)
   listed.limits.get(ingredient)
