@@ -1,9 +1,12 @@
 // What a new edition changes for one crop, which is all that its grower is told.
+part changes_meaning
+
 import json { Json }
 import ./assessment { Assessment }
 import ./crop { Crop, Day }
 import ./guide { Allowance }
 import ./impact { Alternative, Impact, MarketChange }
+import ./market
 import ./meaning
 import ./rulebook { Code, Limit, Rulebook }
 
@@ -28,6 +31,8 @@ pub data Changes is Json {
 
 // Returns none if the edition leaves the crop's products, limits and intended markets as they were.
 pub fn between(before: Rulebook, after: Rulebook, crop: Crop) -> Changes? {
+  claim are_changes(result, before, after, crop)
+
   // A grower who hears nothing can go on with the old guide, and still has their buyers.
   claim if result is none {
     every product, _ in after.products { permits_the_same(before, after, crop, product) }
@@ -48,12 +53,26 @@ pub fn between(before: Rulebook, after: Rulebook, crop: Crop) -> Changes? {
   }
 
   if impact.of(before, after, crop) is some(Impact { markets, other_buyers }) {
+    prove every change in markets {
+      market.agree(change.before, change.after)
+        == market.is_unmoved(before, after, crop, change.buyer)
+    } by {
+      market.same_standing_is_unmoved(
+        change.before, change.after, before, after, crop, change.buyer,
+      )
+    }
+
     changes.markets = markets.filter(change => not change.before.says_the_same(change.after))
     if changes.markets.any(change => change.after is not :open) {
       changes.other_buyers = other_buyers
     }
+  } else {
+    prove every buyer in crop.buyers { market.is_unmoved(before, after, crop, buyer) } by {
+      market.same_standing_is_unmoved(:open, :open, before, after, crop, buyer)
+    }
   }
 
+  prove are_market_changes(changes.markets, before, after, crop)
   if changes.is_empty() { none } else { changes }
 }
 
@@ -64,14 +83,9 @@ fn Changes.is_empty(self) -> Bool {
     and @markets.is_empty()
 }
 
-spec fn permits_the_same(before: Rulebook, after: Rulebook, crop: Crop, product: Code) -> Bool {
-  every day: Day {
-    meaning.may_spray(before, crop, product, day) == meaning.may_spray(after, crop, product, day)
-  }
-}
-
 // A released product is never removed, so the later edition lists them all.
 fn product_changes(earlier: Rulebook, later: Rulebook, crop: Crop) -> List<ProductChange> {
+  claim are_product_changes(result, earlier, later, crop)
   claim if result.is_empty() {
     every product, _ in later.products { permits_the_same(earlier, later, crop, product) }
   }
@@ -79,6 +93,12 @@ fn product_changes(earlier: Rulebook, later: Rulebook, crop: Crop) -> List<Produ
   (was, now) = (Assessment(earlier, crop), Assessment(later, crop))
   var changes = List<ProductChange>()
   for product, listed in later.products {
+    invariant every code, _ in later.products {
+      _rest.has(code)
+        or keeps_allowance(earlier, later, crop, code)
+        or any change in changes { change.product == code }
+    }
+
     invariant if changes.is_empty() {
       every code, _ in later.products {
         _rest.has(code) or permits_the_same(earlier, later, crop, code)
@@ -95,6 +115,8 @@ fn product_changes(earlier: Rulebook, later: Rulebook, crop: Crop) -> List<Produ
 }
 
 fn limit_changes(earlier: Rulebook, later: Rulebook, crop: Crop) -> List<LimitChange> {
+  claim are_limit_changes(result, earlier, later, crop)
+
   var changes = List<LimitChange>()
   for ingredient in later.ingredients() {
     before = earlier.strictest_limit(crop.buyers, ingredient)
@@ -105,19 +127,29 @@ fn limit_changes(earlier: Rulebook, later: Rulebook, crop: Crop) -> List<LimitCh
   changes
 }
 
-// This leaves out a product that counts toward none of the crop's limits, before or after.
 fn corrections(earlier: Rulebook, later: Rulebook, crop: Crop) -> List<Correction> {
+  claim are_corrections(result, earlier, later, crop)
+
   var corrected = List<Correction>()
-  for product, listed in later.products {
-    (before, after) =
-      ((earlier.products.get(product) else continue).ingredients, listed.ingredients)
-    if Set.of(before) != Set.of(after)
-        and (before + after).any(
-          ingredient => later.strictest_limit(crop.buyers, ingredient) is not none
-        ) {
-      corrected.push(Correction { product, before, after })
+  for product, _ in later.products {
+    invariant every code: Code {
+      (any correction in corrected { correction.product == code })
+        == (not _rest.has(code) and is_corrected(earlier, later, crop, code))
     }
+
+    corrected.push(correction_of(earlier, later, crop, product) else continue)
   }
 
   corrected
+}
+
+fn correction_of(earlier: Rulebook, later: Rulebook, crop: Crop, product: Code) -> Correction? {
+  claim (result is not none) == is_corrected(earlier, later, crop, product)
+  claim if result is some(correction) { correction.product == product }
+
+  before = (try earlier.products.get(product)).ingredients
+  after = (try later.products.get(product)).ingredients
+  if Set.of(before) == Set.of(after) { return none }
+  is_limited = (before + after).any(code => later.strictest_limit(crop.buyers, code) is not none)
+  if is_limited { Correction { product, before, after } } else { none }
 }

@@ -55,6 +55,18 @@ spec fn is_a_buyers_wait(days: Int, rules: Rulebook, crop: Crop, ingredients: [C
   }
 }
 
+// `is_allowance` leaves no slack, so two true allowances differ only if something has changed.
+pub proof fn only_one_allowance_is_true(
+  one: Allowance?,
+  other: Allowance?,
+  rules: Rulebook,
+  crop: Crop,
+  product: Code,
+) {
+  require is_allowance(one, rules, crop, product), is_allowance(other, rules, crop, product)
+  claim one == other
+}
+
 pub fn allowance(assessment: Assessment, product: Code) -> Allowance? {
   claim (result is not none) == meaning.has_rules(assessment.rules, assessment.crop, product)
   claim is_allowance(result, assessment.rules, assessment.crop, product)

@@ -28,10 +28,22 @@ pub data OverLimit { ingredient: Code, applications: Int, max_applications: Int 
 // Unlike `==`, this ignores the order of the objections, which follows that of a product's
 // ingredients.
 pub fn Standing.says_the_same(self, other: Standing) -> Bool {
+  claim result == agree(self, other)
+
   if self == other { return true }
   self is :shut_out(mine)
     and other is :shut_out(theirs)
     and Set.of(mine.objections) == Set.of(theirs.objections)
+}
+
+pub spec fn agree(one: Standing, other: Standing) -> Bool {
+  if one is :shut_out(first) and other is :shut_out(second) {
+    every objection: Objection {
+      first.objections.has(objection) == second.objections.has(objection)
+    }
+  } else {
+    one == other
+  }
 }
 
 // `shown` is the whole truth about whether, and when, the buyer would take the fruit.
@@ -166,4 +178,25 @@ pub proof fn following_the_guide_is_safe(
   require after.sprays == before.sprays + [spray]
   require after.harvest_date == before.harvest_date, after.last_season_end == before.last_season_end
   claim meaning.can_sell_on(rules, after, buyer, picking_day)
+}
+
+// The buyer would take the fruit on the same days under both, or refuse it for the same reasons.
+pub spec fn is_unmoved(before: Rulebook, after: Rulebook, crop: Crop, buyer: Code) -> Bool {
+  not meaning.loses_a_day(before, after, crop, buyer)
+    and not meaning.loses_a_day(after, before, crop, buyer)
+    and every objection: Objection {
+      applies(objection, before, crop, buyer) == applies(objection, after, crop, buyer)
+    }
+}
+
+pub proof fn same_standing_is_unmoved(
+  was: Standing,
+  now: Standing,
+  before: Rulebook,
+  after: Rulebook,
+  crop: Crop,
+  buyer: Code,
+) {
+  require is_standing(was, before, crop, buyer), is_standing(now, after, crop, buyer)
+  claim agree(was, now) == is_unmoved(before, after, crop, buyer)
 }
