@@ -6,6 +6,7 @@ import server/private_rows { Private }
 import server/saved_state { Tx }
 import server/verbs
 import ./crop { Crop, Spray }
+import ./on_record
 import ./records { Orchard }
 import ./roles { Role, technician_rank }
 import ./state { State }
@@ -63,13 +64,29 @@ pub fn find_orchard(state: State, viewer: Viewer, id: Str) -> Orchard {
 
 // An orchard's plan, with every treatment that hasn't been voided.
 pub fn crop_of(state: State, viewer: Viewer, id: Str) -> Crop {
+  claim succeeds
+    == (state.orchards.row(id) is some(row) and (viewer.is_staff or row.owner == viewer.id))
+  claim if succeeds { on_record.is_crop(result, state, id) }
+
   orchard = find_orchard(state, viewer, id)
   var sprays = List<Spray>()
+  spec var ids: List<Text> = []
   for row in state.treatments.all().under(id) {
+    invariant on_record.come_from(sprays, ids, state, id)
+    invariant every other: Text {
+      ids.has(other)
+        == (on_record.spray(state, id, other) is not none
+          and _rest.rows_left().get((id, other)) is none)
+    }
+
     treatment = viewer.open(row.value()) else panic("a treatment belongs to its orchard's grower")
-    if treatment.voided is none { sprays.push(treatment.spray()) }
+    if treatment.voided is none {
+      sprays.push(treatment.spray())
+      spec ids = ids + [row.key().1]
+    }
   }
 
+  prove on_record.miss_none(ids, state, id)
   Orchard { buyers, harvest_date, .. } = orchard
   Crop { buyers, harvest_date, last_season_end: orchard.last_season_end(), sprays }
 }

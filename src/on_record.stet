@@ -1,0 +1,41 @@
+// What the stored rows say, for claims to use. Like meaning.stet, nothing here runs, and it calls
+// none of the code that it judges.
+import server/private_rows { Private }
+import ./crop { Crop, Spray }
+import ./records { Orchard, Treatment }
+import ./state { State }
+
+pub spec fn orchard(state: State, id: Str) -> Orchard? {
+  row = try state.orchards.row(id)
+  row.read(private_rows.read_as(row.owner))
+}
+
+// Returns none if there's no such treatment, or it has been voided.
+pub spec fn spray(state: State, orchard_id: Str, id: Str) -> Spray? {
+  row = try state.treatments.row((orchard_id, id))
+  treatment = try row.read(private_rows.read_as(row.owner))
+  if treatment.voided is not none { return none }
+  Spray { product: treatment.product, on: treatment.applied_on }
+}
+
+// Each spray is that of a different treatment of the orchard, and `ids` says which.
+pub spec fn come_from(sprays: [Spray], ids: [Text], state: State, orchard_id: Str) -> Bool {
+  ids.size == sprays.size and every at, id in ids {
+    spray(state, orchard_id, id) == sprays[at] and not ids[..at].has(id)
+  }
+}
+
+pub spec fn miss_none(ids: [Text], state: State, orchard_id: Str) -> Bool {
+  every id: Text { ids.has(id) or spray(state, orchard_id, id) is none }
+}
+
+// `crop` has the orchard's plan, and one spray for each of its treatments that hasn't been voided.
+pub spec fn is_crop(crop: Crop, state: State, id: Str) -> Bool {
+  plan = orchard(state, id) else return false
+  crop.buyers == plan.buyers
+    and crop.harvest_date == plan.harvest_date
+    and crop.last_season_end == plan.past_seasons.last()?.last_picked
+    and any ids: List<Text> {
+      come_from(crop.sprays, ids, state, id) and miss_none(ids, state, id)
+    }
+}
