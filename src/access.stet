@@ -26,8 +26,8 @@ pub fn permission_over(tx: Tx, member_id: Str) -> members.Permission {
   members.allowed_by_app()
 }
 
-// Who is asking. The fields are private, so that a handler can't make one up.
-pub check Viewer { id: Text, is_staff: Bool }
+// Who is asking. Only this module can set the fields, so that a handler can't make one up.
+pub check Viewer { id: Text, pub readonly is_staff: Bool }
 
 pub fn viewer_for(caller: http.SignedIn<Text>) -> Viewer {
   claim result.id == caller.id and result.is_staff == (caller.role > Role.grower.rank)

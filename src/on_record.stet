@@ -3,7 +3,21 @@
 import server/private_rows { Private }
 import ./crop { Crop, Spray }
 import ./records { Orchard, Treatment }
+import ./rulebook { Code, Rulebook }
 import ./state { State }
+
+pub spec fn is_draft(rules: Rulebook, state: State) -> Bool {
+  every code: Code {
+    rules.products.get(code) == state.draft_products.row(code)
+      and rules.buyers.get(code) == state.draft_buyers.row(code)
+  }
+}
+
+// Edition 0 stands for the time before the first release.
+pub spec fn is_edition(rules: Rulebook, state: State, number: Int) -> Bool {
+  if number == 0 { return rules.products.is_empty() and rules.buyers.is_empty() }
+  state.editions.row(number) is some(edition) and identical(rules, edition.rules.value)
+}
 
 pub spec fn orchard(state: State, id: Str) -> Orchard? {
   row = try state.orchards.row(id)
@@ -31,6 +45,7 @@ pub spec fn miss_none(ids: [Text], state: State, orchard_id: Str) -> Bool {
 
 // `crop` has the orchard's plan, and one spray for each of its treatments that hasn't been voided.
 pub spec fn is_crop(crop: Crop, state: State, id: Str) -> Bool {
+  opaque
   plan = orchard(state, id) else return false
   crop.buyers == plan.buyers
     and crop.harvest_date == plan.harvest_date

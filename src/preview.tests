@@ -1,5 +1,6 @@
 import tasks
 import server/scenarios
+import ./samples { crop_for, day, revised }
 import ./scenes {
   add_orchard, approval, draft_limit, first_edition, new_person, spray, with_server,
 }
@@ -25,6 +26,43 @@ test "a preview shows which fruit needs later picking, and which needs another b
       == `[{"buyer":"pacific","standing":{"status":"open"}}]`
     expect ann.get("/draft/preview").status() == 403
   })
+}
+
+test "the fingerprint changes with the edition, the draft and each part of an orchard's line" {
+  (draft, fruit) = (revised(0, 7), crop_for(["nordic"], [("cuprox", "2027-01-05")]))
+  Impact { markets, other_buyers } = try impact.of(samples.rules(), draft, fruit)
+  line = Affected {
+    orchard: "1",
+    name: "East",
+    grower: "ann",
+    harvest_date: fruit.harvest_date,
+    markets,
+    other_buyers,
+  }
+
+  var corrected = copy draft
+  corrected.products["spino"].ingredients = ["oil"]
+
+  var fingerprints: List<Text> = [
+    fingerprint_of(2, draft, []),
+    fingerprint_of(3, draft, []),
+    fingerprint_of(2, revised(0, 8), []),
+    fingerprint_of(2, corrected, []),
+  ]
+
+  for second in [
+    line,
+    Affected { ..line, orchard: "2" },
+    Affected { ..line, name: "West" },
+    Affected { ..line, grower: "bo" },
+    Affected { ..line, harvest_date: day("2027-07-01") },
+    Affected { ..line, markets: [] },
+    Affected { ..line, other_buyers: [] },
+  ] {
+    fingerprints.push(fingerprint_of(2, draft, [line, second]))
+  }
+
+  expect Set.of(fingerprints).size == fingerprints.size
 }
 
 test "a release is refused if the draft or its effects have changed since the preview" {

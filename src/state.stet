@@ -5,6 +5,7 @@ import server/store
 import ./access
 import ./changes { Changes }
 import ./crop { Day }
+import ./on_record
 import ./records { Orchard, Treatment }
 import ./roles { Role }
 import ./rulebook { Buyer, Code, Product, Rulebook }
@@ -56,6 +57,8 @@ pub const database = saved_state.Database<State>.new()
 
 // What the next edition would say if it were released now.
 pub fn State.draft(self) -> Rulebook {
+  claim on_record.is_draft(result, self)
+
   Rulebook { products: @draft_products.all().to_map(), buyers: @draft_buyers.all().to_map() }
 }
 
@@ -64,6 +67,8 @@ pub fn State.current_edition(self) -> Int { @editions.size() }
 
 // Before the first edition there are no rules, so nothing is permitted.
 pub fn State.rules_of(self, edition: Int) -> Frozen<Rulebook> {
+  claim on_record.is_edition(result, self, edition)
+
   if edition == 0 {
     return Frozen.of(Rulebook { products: Map(), buyers: Map() })
   }
@@ -71,7 +76,11 @@ pub fn State.rules_of(self, edition: Int) -> Frozen<Rulebook> {
   (@editions.get(edition) else panic("editions are numbered without gaps")).rules
 }
 
-pub fn State.current_rules(self) -> Frozen<Rulebook> { @rules_of(@current_edition()) }
+pub fn State.current_rules(self) -> Frozen<Rulebook> {
+  claim on_record.is_edition(result, self, @editions.count_in(:all))
+
+  @rules_of(@current_edition())
+}
 
 pub State is saved_state.Stored {
   keeps_members = true
