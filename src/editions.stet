@@ -2,13 +2,16 @@
 import error
 import json { Json }
 import server/http { Created, Reply, Request, Response, SignedIn }
+import server/saved_state { Tx }
 import server/verbs { Verbs }
-import ./access { Manager }
+import ./access { Manager, Viewer }
 import ./notices
+import ./on_record
 import ./paging { Page, Wanted }
 import ./preview
+import ./roles { Role }
 import ./rulebook { Rulebook }
-import ./state { database, Edition, Remark }
+import ./state { database, Edition, Remark, State }
 
 pub fn add_routes(edit router: http.Router<Text>) {
   router.read("GET /editions", list)
@@ -46,40 +49,76 @@ fn show(_: SignedIn<Text>, request: Request, number: Int) -> WholeEdition {
 
 data Release is Json { fingerprint: Text, note: Remark = "" }
 
+// A preview reads every orchard, so it's built before the change, where it holds up no writer. The
+// change builds it again only if something was saved in between.
 fn release(manager: Manager, request: Request, body: Release) -> Response {
-  // A preview reads every orchard, so it's built before the change, where it holds up no writer.
-  // The change builds it again only if something was saved in between.
-  (revision, fingerprint) = database.read(request, state => {
-    viewer = access.viewer_for(http.caller_of_staff(manager))
-    (state.revision, preview.build(state, viewer).fingerprint)
-  })
+  earlier = database.read(
+    request,
+    state => fingerprint_now(state, access.viewer_for(http.caller_of_staff(manager))),
+  )
+  database.write(
+    request,
+    manager,
+    (state, tx) => Created(publish(edit state, tx, body, earlier)).respond(),
+  )
+}
 
-  database.write(request, manager, (state, tx) => {
-    rules = state.draft()
-    if rules == state.current_rules().value {
-      fail error.conflict("the draft is the same as the current edition", code: "no_changes")
-    }
+// The fingerprint that a preview had at one revision of the data.
+type KnownFingerprint { revision: Int, fingerprint: Text }
 
-    latest = if state.revision == revision {
-      fingerprint
-    } else {
-      preview.build(state, access.writer_for(tx)).fingerprint
-    }
+// It's either right, or from another revision and so ignored.
+spec fn KnownFingerprint.is_safe(self, state: State, true_fingerprint: Str) -> Bool {
+  @revision != state.revision or @fingerprint == true_fingerprint
+}
 
-    if body.fingerprint != latest {
-      fail error.conflict("the preview has changed, so look at it again", code: "stale_preview")
-    }
+fn fingerprint_now(state: State, staff: Viewer) -> KnownFingerprint {
+  KnownFingerprint {
+    revision: state.revision,
+    fingerprint: preview.build(state, staff).fingerprint,
+  }
+}
 
-    number = state.current_edition() + 1
-    edition = Edition {
-      rules: Frozen.of(rules),
-      note: body.note,
-      released_at: tx.now,
-      released_by: tx.user_id,
-    }
+fn publish(edit state: State, tx: Tx, body: Release, earlier: KnownFingerprint) -> Heading {
+  // The new edition is the draft.
+  claim if succeeds {
+    result.number == (old state).current_edition() + 1
+      and state.editions.row(result.number) is some(edition)
+      and on_record.is_draft(edition.rules, old state)
+  }
 
-    state.editions.insert(number, edition)
-    notices.schedule(edit state, tx, number)
-    Created(heading(number, edition)).respond()
-  })
+  // A manager's release of a new draft succeeds just when it quotes the preview as it is now.
+  claim if tx.role >= Role.manager.rank
+      and preview.build(old state, access.writer_for(tx)) returns shown
+      and earlier.is_safe(old state, shown.fingerprint) {
+    succeeds
+      == (body.fingerprint == shown.fingerprint
+        and (old state).draft() != (old state).current_rules().value)
+  }
+
+  rules = state.draft()
+  if rules == state.current_rules().value {
+    fail error.conflict("the draft is the same as the current edition", code: "no_changes")
+  }
+
+  latest = if state.revision == earlier.revision {
+    earlier
+  } else {
+    fingerprint_now(state, access.writer_for(tx))
+  }
+
+  if body.fingerprint != latest.fingerprint {
+    fail error.conflict("the preview has changed, so look at it again", code: "stale_preview")
+  }
+
+  number = state.current_edition() + 1
+  edition = Edition {
+    rules: Frozen.of(rules),
+    note: body.note,
+    released_at: tx.now,
+    released_by: tx.user_id,
+  }
+
+  state.editions.insert(number, edition)
+  notices.schedule(edit state, tx, number)
+  heading(number, edition)
 }

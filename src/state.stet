@@ -85,17 +85,11 @@ pub fn State.current_rules(self) -> Frozen<Rulebook> {
 pub State is saved_state.Stored {
   keeps_members = true
 
-  fn add_to_change(before: State, edit after: State, edit _tx: Tx) {
-    is_same = after.has_same_draft(before)
-      and after.current_edition() == before.current_edition()
-      and after.orchards.all_changes(before.orchards, (_, _, _) => false)
-      and after.treatments.all_changes(before.treatments, (_, _, _) => false)
-    if not is_same { after.revision += 1 }
-  }
+  fn add_to_change(before: State, edit after: State, edit _tx: Tx) { after.count_revision(before) }
 
   fn rules(before: State, after: State, edit tx: Tx) {
     // A new table won't compile until it's listed here. Give it a rule, and if a preview reads it,
-    // add it to `add_to_change`.
+    // add it to `count_revision`.
     State {
       inviters: _,
       editions: _,
@@ -114,6 +108,15 @@ pub State is saved_state.Stored {
     guard_treatments(before, after, edit tx)
     guard_notices(before, after, edit tx)
   }
+}
+
+// A release trusts a fingerprint for as long as the revision stays the same.
+fn State.count_revision(edit self, before: State) {
+  is_same = @has_same_draft(before)
+    and @current_edition() == before.current_edition()
+    and @orchards.all_changes(before.orchards, (_, _, _) => false)
+    and @treatments.all_changes(before.treatments, (_, _, _) => false)
+  if not is_same { @revision += 1 }
 }
 
 fn State.has_same_draft(self, before: State) -> Bool {

@@ -131,3 +131,20 @@ test "a notice goes to its orchard's grower, and never changes" {
     state => state.notices.put((1, "east"), notice_for("ann", "New")),
   )
 }
+
+fn revision_after(make_edit: fn(edit State)) -> Int {
+  before = sample()
+  var after = copy before
+  make_edit(edit after)
+  after.count_revision(before)
+  after.revision
+}
+
+test "each change that could alter a preview starts a new revision" {
+  expect revision_after(state => state.draft_products.put("other", cuprox)) == 1
+  expect revision_after(state => state.draft_buyers.put("nordic", nordic)) == 1
+  expect revision_after(state => state.editions.put(2, edition_of(state))) == 1
+  expect revision_after(state => state.orchards.put("west", orchard_of("ann"))) == 1
+  expect revision_after(state => state.treatments.put(("east", "1"), treatment_of("ann"))) == 1
+  expect revision_after(state => state.notices.put((2, "east"), notice_for("ann"))) == 0
+}
