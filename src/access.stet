@@ -17,6 +17,11 @@ pub type Technical = verbs.HasRole<Text, technician_rank>
 // main makes the library's staff role the manager's.
 pub type Manager = http.Staff<Text>
 
+// A route's caller has been tested already, but only a test inside the change counts for a proof.
+pub fn check_role(tx: Tx, role: Role) {
+  if tx.role < role.rank { fail error.forbidden() }
+}
+
 // A manager may change any account but their own, so the packhouse always has one manager left.
 pub fn permission_over(tx: Tx, member_id: Str) -> members.Permission {
   if tx.role < Role.manager.rank or member_id == tx.user_id {

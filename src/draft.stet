@@ -23,14 +23,16 @@ fn show(_: Technical, request: Request) -> Rulebook {
 }
 
 fn put_product(staff: Technical, request: Request, product: Code, body: Product) -> Response {
-  database.write(request, staff.caller, (state, _) => {
+  database.write(request, staff.caller, (state, tx) => {
+    access.check_role(tx, :technician)
     state.draft_products.put(product, body)
     http.json_of(200, body)
   })
 }
 
 fn remove_product(staff: Technical, request: Request, product: Code) -> Response {
-  database.write(request, staff.caller, (state, _) => {
+  database.write(request, staff.caller, (state, tx) => {
+    access.check_role(tx, :technician)
     if not state.draft_products.has(product) { fail error.not_found() }
     state.draft_products.remove(product)
     http.empty(204)
@@ -40,14 +42,16 @@ fn remove_product(staff: Technical, request: Request, product: Code) -> Response
 // A buyer's limits are replaced as a whole. So a misspelled ingredient leaves the real one with no
 // rule, which the preview shows, and not with the looser limit that it had before.
 fn put_buyer(staff: Technical, request: Request, buyer: Code, body: Buyer) -> Response {
-  database.write(request, staff.caller, (state, _) => {
+  database.write(request, staff.caller, (state, tx) => {
+    access.check_role(tx, :technician)
     state.draft_buyers.put(buyer, body)
     http.json_of(200, body)
   })
 }
 
 fn remove_buyer(staff: Technical, request: Request, buyer: Code) -> Response {
-  database.write(request, staff.caller, (state, _) => {
+  database.write(request, staff.caller, (state, tx) => {
+    access.check_role(tx, :technician)
     if not state.draft_buyers.has(buyer) { fail error.not_found() }
     state.draft_buyers.remove(buyer)
     http.empty(204)

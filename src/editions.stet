@@ -95,6 +95,7 @@ fn publish(edit state: State, tx: Tx, body: Release, earlier: KnownFingerprint) 
         and (old state).draft() != (old state).current_rules().value)
   }
 
+  access.check_role(tx, :manager)
   rules = state.draft()
   if rules == state.current_rules().value {
     fail error.conflict("the draft is the same as the current edition", code: "no_changes")

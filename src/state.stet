@@ -102,11 +102,60 @@ pub State is saved_state.Stored {
       revision: _,
     } = after
 
-    guard_draft(before, after, edit tx)
-    guard_editions(before, after, edit tx)
-    guard_orchards(before, after, edit tx)
-    guard_treatments(before, after, edit tx)
-    guard_notices(before, after, edit tx)
+    writer = access.writer_for(tx)
+    guard_requests(before, after, edit tx)
+
+    kept_draft = tx.keeps_rule(
+      "only staff edit the draft",
+      tx.role >= Role.technician.rank or after.has_same_draft(before),
+    )
+    proved require kept_draft
+
+    kept_editions = tx.keeps_rule(
+      "a released edition never changes",
+      after.editions.all_old_rows(before.editions, _ => false),
+    )
+    proved require kept_editions
+
+    kept_release = tx.keeps_rule(
+      "only a manager releases, and only the next edition",
+      may_release(before, after, tx.role),
+    )
+    proved require kept_release
+
+    kept_orchard_owners = tx.keeps_rule(
+      "only its grower changes an orchard",
+      changes_own_orchards(before, after, tx.user_id),
+    )
+    proved require kept_orchard_owners
+
+    kept_orchards = tx.keeps_rule(
+      "an orchard is never removed",
+      after.orchards.all_changes(before.orchards, (_, _, row) => row is not none),
+    )
+    proved require kept_orchards
+
+    kept_treatment_owners = tx.keeps_rule(
+      "only its grower records an orchard's treatments",
+      changes_own_treatments(before, after, tx.user_id),
+    )
+    proved require kept_treatment_owners
+
+    kept_treatments = tx.keeps_rule(
+      "a treatment is never erased or edited, except to void it",
+      keeps_treatments(before, after, writer),
+    )
+    proved require kept_treatments
+
+    kept_notices = tx.keeps_rule(
+      "a notice never changes",
+      after.notices.all_old_rows(before.notices, _ => false),
+    )
+    proved require kept_notices
+
+    kept_notice_owners =
+      tx.keeps_rule("a notice goes to its orchard's grower", notifies_growers(before, after))
+    proved require kept_notice_owners
   }
 }
 
@@ -124,10 +173,8 @@ fn State.has_same_draft(self, before: State) -> Bool {
     and @draft_buyers.all_changes(before.draft_buyers, (_, _, _) => false)
 }
 
-fn guard_draft(before: State, after: State, edit tx: Tx) {
-  by_staff = tx.role >= Role.technician.rank or after.has_same_draft(before)
-  tx.guard_rule("only staff edit the draft", by_staff)
-
+// The routes leave these refusals to the store, which replies 409 with the message.
+fn guard_requests(before: State, after: State, edit tx: Tx) {
   // Without its product, a treatment would stop counting toward its ingredients' limits.
   keeps_products = after.draft_products.all_changes(before.draft_products, (code, _, product) => {
     product is not none or not after.current_rules().products.has(code)
@@ -150,46 +197,12 @@ fn guard_draft(before: State, after: State, edit tx: Tx) {
     after.draft_buyers.size() <= 100,
     message: "The draft has too many buyers.",
   )
-}
-
-fn guard_editions(before: State, after: State, edit tx: Tx) {
-  are_fixed = after.editions.all_old_rows(before.editions, _ => false)
-  tx.guard_rule("a released edition never changes", are_fixed)
-
-  by_manager = after.editions.all_changes(before.editions, (number, _, _) => {
-    tx.role >= Role.manager.rank and number == before.current_edition() + 1
-  })
-
-  tx.guard_rule("only a manager releases, and only the next edition", by_manager)
-}
-
-fn guard_orchards(before: State, after: State, edit tx: Tx) {
-  by_grower = after.orchards.all_old_rows(before.orchards, row => row.owner == tx.user_id)
-    and after.orchards.all_new_values(before.orchards, row => row.owner, id => id == tx.user_id)
-  tx.guard_rule("only its grower changes an orchard", by_grower)
 
   tx.guard_rule(
     "a grower has at most 1,000 orchards",
     after.orchards.count_by(it => it.grower, tx.user_id) <= 1_000,
     message: "You have too many orchards.",
   )
-}
-
-fn guard_treatments(before: State, after: State, edit tx: Tx) {
-  by_grower = after.treatments.all_changes(before.treatments, ((orchard, _), _, row) => {
-    row?.owner == tx.user_id and after.orchards.get(orchard)?.owner == tx.user_id
-  })
-
-  tx.guard_rule("only its grower records an orchard's treatments", by_grower)
-
-  writer = access.writer_for(tx)
-  are_kept = after.treatments.all_changes(before.treatments, (_, old_row, new_row) => {
-    was = writer.open(old_row else return true) else return false
-    now = writer.open(new_row else return false) else return false
-    was == Treatment { ..now, voided: none }
-  })
-
-  tx.guard_rule("a treatment is never erased or edited, except to void it", are_kept)
 
   tx.guard_rule(
     "an orchard has at most 10,000 treatments",
@@ -200,12 +213,33 @@ fn guard_treatments(before: State, after: State, edit tx: Tx) {
   )
 }
 
-fn guard_notices(before: State, after: State, edit tx: Tx) {
-  tx.guard_rule("a notice never changes", after.notices.all_old_rows(before.notices, _ => false))
+fn may_release(before: State, after: State, role: Int) -> Bool {
+  after.editions.all_changes(before.editions, (number, _, _) => {
+    role >= Role.manager.rank and number == before.current_edition() + 1
+  })
+}
 
-  to_grower = after.notices.all_changes(before.notices, ((_, orchard), _, notice) => {
+fn changes_own_orchards(before: State, after: State, user_id: Str) -> Bool {
+  after.orchards.all_old_rows(before.orchards, row => row.owner == user_id)
+    and after.orchards.all_new_values(before.orchards, row => row.owner, id => id == user_id)
+}
+
+fn changes_own_treatments(before: State, after: State, user_id: Str) -> Bool {
+  after.treatments.all_changes(before.treatments, ((orchard, _), _, row) => {
+    row?.owner == user_id and after.orchards.get(orchard)?.owner == user_id
+  })
+}
+
+fn keeps_treatments(before: State, after: State, writer: access.Viewer) -> Bool {
+  after.treatments.all_changes(before.treatments, (_, old_row, new_row) => {
+    was = writer.open(old_row else return true) else return false
+    now = writer.open(new_row else return false) else return false
+    was == Treatment { ..now, voided: none }
+  })
+}
+
+fn notifies_growers(before: State, after: State) -> Bool {
+  after.notices.all_changes(before.notices, ((_, orchard), _, notice) => {
     notice?.owner == after.orchards.get(orchard)?.owner
   })
-
-  tx.guard_rule("a notice goes to its orchard's grower", to_grower)
 }

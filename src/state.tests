@@ -59,6 +59,10 @@ test "only staff edit the draft" {
   expect not is_allowed("ann", :grower, state => state.draft_buyers.put("nordic", nordic))
 }
 
+test "a released product stays listed" {
+  expect not is_allowed("meg", :manager, state => state.draft_products.remove("cuprox"))
+}
+
 test "there are at most 1,000 products" {
   total = each(1_000, 1_001)
   expect (total == 1_000) == is_allowed("tom", :technician, state => {
@@ -89,6 +93,10 @@ test "only its grower changes an orchard" {
   expect not is_allowed("bo", :grower, state => state.orchards.put("west", orchard_of("ann")))
   expect not is_allowed("bo", :grower, state => state.orchards.put("east", orchard_of("bo")))
   expect not is_allowed("meg", :manager, state => state.orchards.remove("east"))
+}
+
+test "an orchard is never removed, even by its grower" {
+  expect not is_allowed("ann", :grower, state => state.orchards.remove("east"))
 }
 
 test "a grower has at most 1,000 orchards" {

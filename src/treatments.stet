@@ -77,7 +77,8 @@ fn record(caller: SignedIn<Text>, request: Request, id: Str, new: NewTreatment) 
     error.check(new.applied_on <= today, "that day hasn't come yet", code: "future_date")
     treatment_id = tx.new_id()
     treatment = Treatment { product: new.product, applied_on: new.applied_on, recorded_at: tx.now }
-    Created(save(edit state, tx, id, treatment_id, treatment)).respond()
+    state.treatments.insert((id, treatment_id), Private(tx.user_id, treatment))
+    Created(view_saved(state, tx, id, treatment_id, treatment)).respond()
   })
 }
 
@@ -96,18 +97,18 @@ fn void(
     var treatment = error.found(access.writer_for(tx).open(stored))
     if treatment.voided is not none { fail error.conflict(code: "already_voided") }
     treatment.voided = Voiding { at: tx.now, reason: mistake.reason }
-    http.json_of(200, save(edit state, tx, id, treatment_id, treatment))
+    state.treatments.put((id, treatment_id), Private(tx.user_id, treatment))
+    http.json_of(200, view_saved(state, tx, id, treatment_id, treatment))
   })
 }
 
-fn save(
-  edit state: State,
+fn view_saved(
+  state: State,
   tx: Tx,
   orchard_id: Str,
   id: Str,
   treatment: Treatment,
 ) -> TreatmentView {
-  state.treatments.put((orchard_id, id), Private(tx.user_id, treatment))
   (rules, crop) = (state.current_rules(), access.crop_of(state, access.writer_for(tx), orchard_id))
   view(Assessment(rules, crop), id, treatment)
 }
