@@ -3,6 +3,7 @@ part of changes
 
 // `told` lists all that changed for the crop and nothing else, and is none just when nothing did.
 pub spec fn are_changes(told: Changes?, before: Rulebook, after: Rulebook, crop: Crop) -> Bool {
+  opaque
   listed = told else Changes { products: [], markets: [], other_buyers: [] }
   Changes { products, strictest_limits, corrected_ingredients, markets, other_buyers } = listed
   line_count = products.size + strictest_limits.size + corrected_ingredients.size + markets.size

@@ -9,7 +9,9 @@ import server/verbs { Verbs }
 import ./access { Technical, Viewer }
 import ./changes { Changes }
 import ./crop { Day }
+import ./on_record
 import ./paging { Page, Wanted }
+import ./release_rules
 import ./state { database, Notice, NoticeRun, State }
 
 pub fn add_routes(edit router: http.Router<Text>) {
@@ -28,22 +30,48 @@ pub fn schedule(edit state: State, tx: Tx, edition: Int) {
 
 // This does one orchard at a time, since other writers wait for it and the largest takes a second.
 pub fn write_next(edit state: State, edit tx: Tx, edition: Int) {
+  claim succeeds and release_rules.settles_notices(old state, state)
+
+  // Each step takes an orchard off the queue, or else ends the run.
+  claim state.notice_runs.row(edition) is none or any id: Text {
+    release_rules.is_queued(old state, edition, id)
+      and not release_rules.is_queued(state, edition, id)
+  }
+
   run = state.notice_runs.get(edition) else panic("a run that's due is there")
   next = state.orchards.all().after(run.done_through).through(run.last_orchard).limit(1).to_list()
   [(id, stored)] = next else return state.notice_runs.remove(edition)
+  notice = notice_for(state, access.notice_writer(), edition, id, tx.now)
   state.notice_runs.put(edition, NoticeRun { ..run, done_through: id, due: run.due + 1ms })
-
-  writer = access.notice_writer()
-  crop = access.crop_of(state, writer, id)
-  found = changes.between(state.rules_of(edition - 1), state.rules_of(edition), crop) else return
-  notice = Notice {
-    orchard_name: access.find_orchard(state, writer, id).name,
-    harvest_date: crop.harvest_date,
-    issued_at: tx.now,
-    changes: found,
+  if notice is some(owed) {
+    state.notices.insert((edition, id), Private(stored.owner, owed))
+    prove on_record.notice(state, edition, id) == notice
+    prove identical(on_record.notice(state, edition, id), notice)
+    prove release_rules.is_owed(notice, old state, edition, id)
+    prove release_rules.is_owed(on_record.notice(state, edition, id), old state, edition, id)
   }
 
-  state.notices.insert((edition, id), Private(stored.owner, notice))
+  prove every number: Int {
+    every other: Text {
+      if release_rules.is_queued(old state, number, other)
+          and not release_rules.is_queued(state, number, other) {
+        number == edition and other == id
+      }
+    }
+  }
+}
+
+fn notice_for(state: State, writer: Viewer, edition: Int, id: Str, now: Moment) -> Notice? {
+  claim if succeeds { release_rules.is_owed(result, state, edition, id) }
+
+  crop = access.crop_of(state, writer, id)
+  found = try changes.between(state.rules_of(edition - 1), state.rules_of(edition), crop)
+  Notice {
+    orchard_name: access.find_orchard(state, writer, id).name,
+    harvest_date: crop.harvest_date,
+    issued_at: now,
+    changes: found,
+  }
 }
 
 data NoticeView is Json {

@@ -4,7 +4,7 @@ import server/private_rows { Private }
 import ./crop { Crop, Spray }
 import ./records { Orchard, Treatment }
 import ./rulebook { Code, Rulebook }
-import ./state { State }
+import ./state { Notice, State }
 
 pub spec fn is_draft(rules: Rulebook, state: State) -> Bool {
   every code: Code {
@@ -53,4 +53,9 @@ pub spec fn is_crop(crop: Crop, state: State, id: Str) -> Bool {
     and any ids: List<Text> {
       come_from(crop.sprays, ids, state, id) and miss_none(ids, state, id)
     }
+}
+
+pub spec fn notice(state: State, edition: Int, orchard_id: Str) -> Notice? {
+  row = try state.notices.row((edition, orchard_id))
+  row.read(private_rows.read_as(row.owner))
 }

@@ -7,6 +7,7 @@ import ./changes { Changes }
 import ./crop { Day }
 import ./on_record
 import ./records { Orchard, Treatment }
+import ./release_rules
 import ./roles { Role }
 import ./rulebook { Buyer, Code, Product, Rulebook }
 
@@ -156,6 +157,14 @@ pub State is saved_state.Stored {
     kept_notice_owners =
       tx.keeps_rule("a notice goes to its orchard's grower", notifies_growers(before, after))
     proved require kept_notice_owners
+
+    // Only the tests that break rules on purpose skip these. package.stet lets no route do so.
+    if not tx.skips_proof {
+      proved require release_rules.releases_only_the_draft(before, after)
+      proved require release_rules.counts_revisions(before, after)
+      proved require release_rules.queues_every_orchard(before, after)
+      proved require release_rules.settles_notices(before, after)
+    }
   }
 }
 

@@ -1,0 +1,97 @@
+// What every change has to do about releases and their notices. `State.rules` has these proved for
+// each route and job. They never run, since they read whole tables.
+import ./changes
+import ./crop { Crop }
+import ./on_record
+import ./rulebook { Code, Rulebook }
+import ./state { Notice, State }
+
+spec fn releases(before: State, after: State, edition: Int) -> Bool {
+  before.editions.row(edition) is none and after.editions.row(edition) is not none
+}
+
+pub spec fn releases_only_the_draft(before: State, after: State) -> Bool {
+  every number: Int {
+    if before.editions.row(number) is none and after.editions.row(number) is some(edition) {
+      on_record.is_draft(edition.rules, before)
+    }
+  }
+}
+
+// A release trusts a fingerprint while the revision stays the same. So that never goes back, and
+// moves on with any change to a row that a preview reads.
+pub spec fn counts_revisions(before: State, after: State) -> Bool {
+  has_same_draft = every code: Code {
+    after.draft_products.row(code) == before.draft_products.row(code)
+      and after.draft_buyers.row(code) == before.draft_buyers.row(code)
+  }
+
+  has_same_editions = every number: Int {
+    after.editions.row(number) == before.editions.row(number)
+  }
+
+  has_same_orchards = every id: Text { after.orchards.row(id) == before.orchards.row(id) }
+  has_same_treatments = every key: (Text, Text) {
+    after.treatments.row(key) == before.treatments.row(key)
+  }
+
+  if has_same_draft and has_same_editions and has_same_orchards and has_same_treatments {
+    after.revision >= before.revision
+  } else {
+    after.revision > before.revision
+  }
+}
+
+// The job has yet to look at this orchard for this edition.
+pub spec fn is_queued(state: State, edition: Int, orchard: Str) -> Bool {
+  run = state.notice_runs.row(edition) else return false
+  state.orchards.row(orchard) is not none and run.done_through < orchard <= run.last_orchard
+}
+
+// No orchard's id is empty, but a proof doesn't know that.
+pub spec fn has_queued_all(state: State, edition: Int) -> Bool {
+  every id: Text {
+    if id != "" and state.orchards.row(id) is not none { is_queued(state, edition, id) }
+  }
+}
+
+pub spec fn queues_every_orchard(before: State, after: State) -> Bool {
+  every edition: Int {
+    if releases(before, after, edition) { has_queued_all(after, edition) }
+  }
+}
+
+// An orchard leaves the queue only with the notice that it's owed, and gets one in no other way.
+pub spec fn settles_notices(before: State, after: State) -> Bool {
+  every edition: Int {
+    every id: Text {
+      if before.notices.row((edition, id)) is none {
+        if is_queued(before, edition, id) and not is_queued(after, edition, id) {
+          is_owed(on_record.notice(after, edition, id), before, edition, id)
+        } else {
+          after.notices.row((edition, id)) is none
+        }
+      }
+    }
+  }
+}
+
+// `notice` says what the edition changes for the orchard, and is none just when that's nothing.
+pub spec fn is_owed(notice: Notice?, state: State, edition: Int, id: Str) -> Bool {
+  opaque
+  orchard = on_record.orchard(state, id) else return false
+  has_true_heading = if notice is some(sent) {
+    sent.orchard_name == orchard.name and sent.harvest_date == orchard.harvest_date
+  } else {
+    true
+  }
+
+  has_true_heading and any crop: Crop {
+    on_record.is_crop(crop, state, id) and any was: Rulebook {
+      on_record.is_edition(was, state, edition - 1) and any now: Rulebook {
+        on_record.is_edition(now, state, edition)
+          and changes.are_changes(notice?.changes, was, now, crop)
+      }
+    }
+  }
+}
