@@ -67,10 +67,13 @@ pub fn find_orchard(state: State, viewer: Viewer, id: Str) -> Orchard {
   error.found(viewer.open(error.found(state.orchards.get(id))))
 }
 
+pub spec fn Viewer.may_see(self, state: State, orchard_id: Str) -> Bool {
+  state.orchards.row(orchard_id) is some(row) and (@is_staff or row.owner == @id)
+}
+
 // An orchard's plan, with every treatment that hasn't been voided.
 pub fn crop_of(state: State, viewer: Viewer, id: Str) -> Crop {
-  claim succeeds
-    == (state.orchards.row(id) is some(row) and (viewer.is_staff or row.owner == viewer.id))
+  claim succeeds == viewer.may_see(state, id)
   claim if succeeds { on_record.is_crop(result, state, id) }
 
   orchard = find_orchard(state, viewer, id)

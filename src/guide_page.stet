@@ -3,15 +3,16 @@
 import json { Json }
 import server/http { Request, SignedIn }
 import server/verbs { Verbs }
-import ./access
+import ./access { Viewer }
 import ./assessment { Assessment }
 import ./calendar
 import ./crop { Crop, Day }
 import ./guide { Allowance, Status }
 import ./market { Standing }
 import ./meaning
+import ./on_record
 import ./rulebook { Code, Limit, Product, Rulebook }
-import ./state { database }
+import ./state { database, State }
 
 pub fn add_routes(edit router: http.Router<Text>) { router.read("GET /orchards/:id/guide", show) }
 
@@ -37,10 +38,28 @@ data MarketLine { buyer: Code, intended: Bool, standing: Standing }
 
 fn show(caller: SignedIn<Text>, request: Request, id: Str) -> Guide {
   today = calendar.today()
-  database.read(request, state => {
-    crop = access.crop_of(state, access.viewer_for(caller), id)
-    build(state.current_edition(), state.current_rules(), crop, today)
-  })
+  database.read(request, state => for_orchard(state, access.viewer_for(caller), id, today))
+}
+
+fn for_orchard(state: State, viewer: Viewer, id: Str, today: Day) -> Guide {
+  claim succeeds == viewer.may_see(state, id)
+  claim if succeeds {
+    result.edition == state.editions.count_in(:all) and any crop: Crop {
+      on_record.is_crop(crop, state, id) and is_guide(result, state.current_rules(), crop, today)
+    }
+  }
+
+  crop = access.crop_of(state, viewer, id)
+  build(state.current_edition(), state.current_rules(), crop, today)
+}
+
+spec fn is_guide(shown: Guide, rules: Rulebook, crop: Crop, today: Day) -> Bool {
+  opaque
+  shown.date == today
+    and shown.harvest_date == crop.harvest_date
+    and are_product_lines(shown.products, rules, crop, today)
+    and are_ingredient_lines(shown.ingredients, rules, crop)
+    and are_market_lines(shown.markets, rules, crop)
 }
 
 // Each of the edition's products has one line, with its true status and allowance.
@@ -81,11 +100,7 @@ spec fn are_market_lines(lines: [MarketLine], rules: Rulebook, crop: Crop) -> Bo
 }
 
 fn build(edition: Int, rules: Rulebook, crop: Crop, today: Day) -> Guide {
-  claim result.edition == edition and result.date == today
-  claim result.harvest_date == crop.harvest_date
-  claim are_product_lines(result.products, rules, crop, today)
-  claim are_ingredient_lines(result.ingredients, rules, crop)
-  claim are_market_lines(result.markets, rules, crop)
+  claim result.edition == edition and is_guide(result, rules, crop, today)
 
   assessment = Assessment(rules, crop)
   Guide {

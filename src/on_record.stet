@@ -24,12 +24,16 @@ pub spec fn orchard(state: State, id: Str) -> Orchard? {
   row.read(private_rows.read_as(row.owner))
 }
 
+pub spec fn treatment(state: State, orchard_id: Str, id: Str) -> Treatment? {
+  row = try state.treatments.row((orchard_id, id))
+  row.read(private_rows.read_as(row.owner))
+}
+
 // Returns none if there's no such treatment, or it has been voided.
 pub spec fn spray(state: State, orchard_id: Str, id: Str) -> Spray? {
-  row = try state.treatments.row((orchard_id, id))
-  treatment = try row.read(private_rows.read_as(row.owner))
-  if treatment.voided is not none { return none }
-  Spray { product: treatment.product, on: treatment.applied_on }
+  recorded = try treatment(state, orchard_id, id)
+  if recorded.voided is not none { return none }
+  Spray { product: recorded.product, on: recorded.applied_on }
 }
 
 // Each spray is that of a different treatment of the orchard, and `ids` says which.

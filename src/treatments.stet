@@ -5,16 +5,17 @@ import server/http { Created, Reply, Request, Response, SignedIn }
 import server/private_rows { Private }
 import server/saved_state { Tx }
 import server/verbs { Verbs }
-import ./access
+import ./access { Viewer }
 import ./assessment { Assessment }
 import ./calendar
-import ./crop { Day, Spray }
+import ./crop { Crop, Day, Spray }
 import ./guide
 import ./meaning
+import ./on_record
 import ./orchards
 import ./paging { Page, Wanted }
 import ./records { Reason, Treatment, Voiding }
-import ./rulebook { Code }
+import ./rulebook { Code, Rulebook }
 import ./state { database, State }
 
 pub fn add_routes(edit router: http.Router<Text>) {
@@ -32,21 +33,36 @@ data TreatmentView is Json {
   voided: Voiding?,
 }
 
-fn view(assessment: Assessment, id: Str, treatment: Treatment) -> TreatmentView {
-  spec rules = assessment.rules
-  spec crop = assessment.crop
-  spec spray = Spray { product: treatment.product, on: treatment.applied_on }
-  claim result.id == id and result.product == treatment.product
-  claim result.applied_on == treatment.applied_on and result.recorded_at == treatment.recorded_at
-  claim result.voided == treatment.voided
-  claim if treatment.voided is none {
-    result.status == guide.true_verdict(rules, crop, spray).name
-  } else {
-    result.status == "voided"
+spec fn shows(shown: TreatmentView, treatment: Treatment, rules: Rulebook, crop: Crop) -> Bool {
+  opaque
+  verdict =
+    guide.true_verdict(rules, crop, Spray { product: treatment.product, on: treatment.applied_on })
+  shown.product == treatment.product
+    and shown.applied_on == treatment.applied_on
+    and shown.recorded_at == treatment.recorded_at
+    and shown.voided == treatment.voided
+    and if treatment.voided is none {
+      shown.status == verdict.name
+    } else {
+      shown.status == "voided"
+    }
+}
+
+// `shown` is one of the orchard's stored treatments, judged along with all of the others.
+spec fn is_on_record(shown: TreatmentView, state: State, rules: Rulebook, orchard_id: Str) -> Bool {
+  treatment = on_record.treatment(state, orchard_id, shown.id) else return false
+  any crop: Crop {
+    on_record.is_crop(crop, state, orchard_id) and shows(shown, treatment, rules, crop)
   }
+}
+
+fn view(assessment: Assessment, id: Str, treatment: Treatment) -> TreatmentView {
+  claim result.id == id and shows(result, treatment, assessment.rules, assessment.crop)
 
   // A treatment with no rule on record is never shown as permitted.
-  claim if result.status == "permitted" { meaning.has_rules(rules, crop, result.product) }
+  claim if result.status == "permitted" {
+    meaning.has_rules(assessment.rules, assessment.crop, result.product)
+  }
 
   Treatment { product, applied_on, recorded_at, voided } = treatment
   status = if voided is none { guide.verdict(assessment, treatment.spray()).name } else { "voided" }
@@ -54,17 +70,45 @@ fn view(assessment: Assessment, id: Str, treatment: Treatment) -> TreatmentView 
 }
 
 fn list(caller: SignedIn<Text>, request: Request, id: Str, wanted: Wanted) -> Page<TreatmentView> {
-  database.read(request, state => {
-    viewer = access.viewer_for(caller)
-    (rules, crop) = (state.current_rules(), access.crop_of(state, viewer, id))
-    assessment = Assessment(rules, crop)
-    rows = state.treatments.all().under(id).reversed()
-    page = rows.page(wanted.from, wanted.limit, ((_, treatment_id), stored) => {
-      view(assessment, treatment_id, try viewer.open(stored))
-    })
+  database.read(request, state => page_of(state, access.viewer_for(caller), id, wanted))
+}
 
-    paging.of(page)
-  })
+fn page_of(state: State, viewer: Viewer, id: Str, wanted: Wanted) -> Page<TreatmentView> {
+  claim succeeds == viewer.may_see(state, id)
+  claim if succeeds {
+    every item in result.items { is_on_record(item, state, state.current_rules(), id) }
+  }
+
+  (rules, crop) = (state.current_rules(), access.crop_of(state, viewer, id))
+  assessment = Assessment(rules, crop)
+  rows = state.treatments.all().under(id).reversed()
+  page = rows.page(
+    wanted.from,
+    wanted.limit,
+    (key, stored) => view_stored(assessment, viewer, key.1, stored),
+  )
+  prove every item in page.items {
+    any key: (Text, Text) {
+      state.treatments.row(key) is some(stored)
+        and identical(view_stored(assessment, viewer, key.1, stored), some(item))
+    }
+  }
+
+  prove every item in page.items {
+    on_record.treatment(state, id, item.id) is some(treatment)
+      and shows(item, treatment, rules, crop)
+  }
+
+  paging.of(page)
+}
+
+fn view_stored(
+  assessment: Assessment,
+  viewer: Viewer,
+  id: Str,
+  stored: Private<Treatment>,
+) -> TreatmentView? {
+  view(assessment, id, try viewer.open(stored))
 }
 
 data NewTreatment is Json { product: Code, applied_on: Day }
@@ -109,6 +153,11 @@ fn view_saved(
   id: Str,
   treatment: Treatment,
 ) -> TreatmentView {
+  proved require on_record.treatment(state, orchard_id, id) == treatment
+  claim if succeeds {
+    is_on_record(result, state, state.current_rules(), orchard_id)
+  }
+
   (rules, crop) = (state.current_rules(), access.crop_of(state, access.writer_for(tx), orchard_id))
   view(Assessment(rules, crop), id, treatment)
 }
