@@ -45,20 +45,50 @@ fn set_up_grower(name: Str) -> Customer {
   }
 }
 
-test "each route keeps growers apart" {
-  set_time_limit(10m)
-  access_test.run(with_packhouse, set_up_grower, [
+// Also shows the tests how a manager releases an edition and gives each staff role. No product has
+// oil in it, so these editions give no notices.
+fn set_up_with_staff(name: Str) -> Customer {
+  customer = set_up_grower(name)
+  _ = new_person("{name}-technician", :technician)
+  _ = new_person("{name}-manager", :manager)
+
+  meg = customer.staff[0]
+  draft_limit(meg, "nordic", "copper", max_applications: 2, waiting_days: 14)
+  for max_applications in [1, 2] {
+    draft_limit(meg, "pacific", "oil", max_applications, waiting_days: 0)
+    expect release(meg).status() == 201
+  }
+
+  wait(5s)
+  draft_limit(meg, "nordic", "copper", max_applications: 0, waiting_days: 14)
+  customer
+}
+
+fn usual_exceptions() -> List<access_test.Exception> {
+  [
     :shared("GET /editions"),
     :shared("GET /editions/:number"),
-    // A request to one of these works only once, so this test can't repeat it. They have scenes in
-    // people.tests, editions.tests and preview.tests.
+    // A request to one of these works only once, so the test can't repeat it. They have scenes in
+    // people.tests.
     :untested("POST /accept"),
     :untested("POST /password"),
-    :untested("POST /editions"),
-  ])
+  ]
+}
+
+// The next test has POST /editions. It can't be in this one, since a release changes the edition's
+// number in every guide, and this one makes sure that no number there depends on another grower.
+test "each route keeps growers apart" {
+  set_time_limit(10m)
+  access_test.run(with_packhouse, set_up_grower, usual_exceptions() + [:untested("POST /editions")])
+}
+
+test "no grower can release an edition or give a role, and growers stay apart" {
+  set_time_limit(10m)
+  exceptions = usual_exceptions() + [:shared_reply("GET /orchards/:id/guide")]
+  access_test.run(with_packhouse, set_up_with_staff, exceptions)
 }
 
 test "no sequence of requests breaks a rule or causes a panic" (seed: request_search.Seed) {
   set_time_limit(10m)
-  request_search.run(with_packhouse, seed, set_up_grower)
+  request_search.run(with_packhouse, seed, set_up_with_staff)
 }

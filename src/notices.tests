@@ -1,3 +1,4 @@
+import sim
 import server/scenarios { becomes_true, wait }
 import ./scenes {
   add_orchard, approval, draft_limit, first_edition, new_person, release, spray, with_server,
@@ -50,21 +51,37 @@ test "two releases in quick succession each give a notice, and a later orchard g
   })
 }
 
-test "whatever fails, a release happens once and every orchard gets one notice" {
-  set_time_limit(5m)
+fn release_despite(faults: [sim.FaultKind] = sim.FaultKind.all, except: [sim.FaultKind] = []) {
   with_server(() => {
     (meg, ann) = (first_edition(), new_person("ann", :grower))
-    orchard_count = 5
-    for _ in 0..orchard_count { _ = add_orchard(ann, ["nordic"]) }
+    var orchards = List<Text>()
+    for _ in 0..5 { orchards.push(add_orchard(ann, ["nordic"])) }
     draft_limit(meg, "nordic", "copper", max_applications: 0, waiting_days: 7)
     (sender, approved) =
       (meg.with_header("idempotency-key", "k"), approval(meg.get("/draft/preview")))
-    simulate(() => {
+    simulate(only: faults, except: except, () => {
       _ = sender.post("/editions", approved)
       wait(5s)
     })
 
     expect sender.post("/editions", approved).int_at("number") == 2
-    expect becomes_true(5m, () => ann.get("/notices").int_at("items.size") == orchard_count)
+    expect becomes_true(5m, () => ann.get("/notices").int_at("items.size") == orchards.size)
+    told = meg.get("/editions/2/notices")
+    for at, orchard in orchards {
+      expect orchard == "/orchards/{told.text_at("items.{at}.orchard")}"
+    }
   })
+}
+
+// There are too many faults for one test to try them all, so these two share them.
+const stops: List<sim.FaultKind> = [:crash, :power_loss]
+
+test "through any crash, a release happens once and every orchard gets one notice" {
+  set_time_limit(5m)
+  release_despite(stops)
+}
+
+test "whatever else fails, a release happens once and every orchard gets one notice" {
+  set_time_limit(5m)
+  release_despite(except: stops)
 }
