@@ -25,6 +25,27 @@ test "every treatment is recorded, and only one that's within the rules is shown
   })
 }
 
+test "the pages of a list have each of the orchard's treatments once, as it was sent" {
+  with_server(() => {
+    ann = new_person("ann", :grower)
+    (earlier, orchard, later) = (add_orchard(ann, []), add_orchard(ann, []), add_orchard(ann, []))
+    sent = [("cuprox", "2027-02-01"), ("duo", "2027-01-01"), ("cuprox", "2027-02-01")]
+    var ids = List<Text>()
+    for (product, on) in sent {
+      ids.push(spray(ann, orchard, product, on).text_at("id"))
+      for other in [earlier, later] { _ = spray(ann, other, "spino") }
+    }
+
+    var cursor = ""
+    for at, (product, on) in reverse sent {
+      page = ann.get("{orchard}/treatments?limit=1&from={cursor}")
+      expect page.text_at("items.0.id") == ids[at]
+      expect page.text_at("items.0.product") == product and page.text_at("items.0.applied_on") == on
+      if at == 0 { expect page.json_at("next") == "null" } else { cursor = page.text_at("next") }
+    }
+  })
+}
+
 test "a treatment can't be dated after today at the packhouse" {
   with_server(() => {
     ann = new_person("ann", :grower)
