@@ -132,6 +132,7 @@ fn corrections(earlier: Rulebook, later: Rulebook, crop: Crop) -> List<Correctio
 
   var corrected = List<Correction>()
   for product, _ in later.products {
+    invariant every correction in corrected { has_true_lists(correction, earlier, later) }
     invariant every code: Code {
       (any correction in corrected { correction.product == code })
         == (not _rest.has(code) and is_corrected(earlier, later, crop, code))
@@ -145,7 +146,9 @@ fn corrections(earlier: Rulebook, later: Rulebook, crop: Crop) -> List<Correctio
 
 fn correction_of(earlier: Rulebook, later: Rulebook, crop: Crop, product: Code) -> Correction? {
   claim (result is not none) == is_corrected(earlier, later, crop, product)
-  claim if result is some(correction) { correction.product == product }
+  claim if result is some(correction) {
+    correction.product == product and has_true_lists(correction, earlier, later)
+  }
 
   before = (try earlier.products.get(product)).ingredients
   after = (try later.products.get(product)).ingredients

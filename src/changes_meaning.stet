@@ -106,12 +106,14 @@ spec fn are_corrections(
       == is_corrected(before, after, crop, product)
   }
 
-  has_just_those and every correction in corrected {
-    before.products.get(correction.product) is some(was)
-      and correction.before == was.ingredients
-      and after.products.get(correction.product) is some(now)
-      and correction.after == now.ingredients
-  }
+  has_just_those and every correction in corrected { has_true_lists(correction, before, after) }
+}
+
+spec fn has_true_lists(correction: Correction, before: Rulebook, after: Rulebook) -> Bool {
+  opaque
+  was = before.products.get(correction.product) else return false
+  now = after.products.get(correction.product) else return false
+  correction.before == was.ingredients and correction.after == now.ingredients
 }
 
 // The product has other ingredients, and one of the old or the new ones is limited for this crop.

@@ -72,6 +72,11 @@ spec fn KnownFingerprint.is_safe(self, state: State, true_fingerprint: Str) -> B
 }
 
 fn fingerprint_now(state: State, staff: Viewer) -> KnownFingerprint {
+  // `publish` trusts that these two belong together.
+  claim if preview.build(state, staff) returns shown {
+    succeeds and result.revision == state.revision and result.fingerprint == shown.fingerprint
+  }
+
   KnownFingerprint {
     revision: state.revision,
     fingerprint: preview.build(state, staff).fingerprint,
