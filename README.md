@@ -67,6 +67,8 @@ A technician may also do what a grower may, and a manager what a technician may.
 | | `PUT /people/:id` | `role`, `disabled` |
 | | `POST /people/:id/reset`, for a forgotten password | |
 
+A notice's `changes` has the lists `products`, `strictest_limits`, `corrected_ingredients` and `markets`, whose lines each have a `before` and an `after`, and `other_buyers`.
+
 A list is `{"items": […], "next": …}`. Pass `next` as `?from=`, and a `limit` of up to 200. An error is `{"error": code, "message": …}`.
 
 | The status of | is one of |
@@ -78,22 +80,45 @@ A list is `{"items": […], "next": …}`. Pass `next` as `?from=`, and a `limit
 
 ## What's proved, and what isn't
 
-**Proved,** for any rules, buyers, dates and treatments:
-- A product's remaining applications and last permitted day come from the strictest limits among the orchard's intended buyers, and are no stricter than those.
-- Products that share an active ingredient count together toward its seasonal limit.
-- Neither a guide's product nor a recorded treatment is judged permitted unless every intended buyer has a rule for each of its ingredients. In the current season, it's permitted just when it's within all of those rules.
-- If an intended buyer would take the fruit on its harvest date, they still would after a spray that the guide permits.
-- Fruit is shut out just when its buyer isn't listed, or a treatment this season has no rule or is over a limit. A later picking date is the first on which all of the buyer's waits have run out.
-- Comparing two editions for an orchard marks every intended market that it would lose, and every open one for which it would have to pick later. Any other buyer that it suggests would take the fruit, at once or after a wait.
-- If that comparison finds nothing to tell a grower, the new edition's products are permitted on the same days as before, and the same intended buyers would take the fruit on its harvest date.
-- A grower's stored records can be opened only for that grower, for staff, or by the job that writes notices. That trusts sign-in.
+Each of the rules in NOTES.md is below, with where its proof stops. The proofs hold for any rules, buyers, dates and stored rows. They say nothing of a request that panics or runs out of time or memory, and they trust the library's store and sign-in. They end at a reply's values: passing on the caller, the orchard's id and today's date, and writing the reply as JSON, are only tested.
 
-**Checked on every change,** which saves nothing if it fails: only staff edit the draft, only a manager releases, editions and notices never change, only its grower changes an orchard or its treatments, and a treatment can only be voided, never edited or erased.
+**Guides and treatments (rules 1 to 3).** Proved:
+- A guide, a treatment's status, a preview and a notice each use the orchard's stored plan, and every unvoided treatment of that orchard once, with no others. The first two use the current edition.
+- A guide lists each of the edition's products. Its remaining applications and last permitted day come from the strictest limits among the intended buyers, and are no stricter than those. Products that share an active ingredient count together.
+- A guide has the count and the strictest limit of every ingredient in those products, and the fruit's standing with every intended or listed buyer.
+- Fruit is shut out just when its buyer isn't listed, or a treatment this season has no rule or is over a limit, and the objections given are true and complete. A later picking date is the first on which all of the buyer's waits have run out.
+- Neither a product nor a recorded treatment is shown as permitted unless every intended buyer has a rule for each of its ingredients. Unless it's voided or in a closed season, it's permitted just when it's within all of those rules, and otherwise its status gives the true reason.
 
-**Only tested:** gathering an orchard's treatments, the current edition and today's date for those calculations, and putting their answers in a reply; that the preview visits every orchard; that a release needs an up-to-date preview; that each affected orchard gets one notice, through crashes and disk faults, and what a notice lists; closing seasons; and accounts and roles.
+Only tested: that a plan, a treatment or a drafted limit is saved as it was sent, that a list's pages leave nothing out, and closing and reopening seasons.
+
+**Following the guide (rule 4).** Proved: if an intended buyer would take the fruit on its harvest date, or on some later day, they still would on that day after a spray that the guide permits. That's for one spray at a time, by an up-to-date guide.
+
+**Previews and releases (rule 5).** Proved:
+- A preview has one line for each orchard with an intended market that isn't open before or after, and no others. Its two totals count the orchards that have a market marked `shut_out`, and those that have one marked `delayed`.
+- A market is marked `shut_out` just when it's lost, `delayed` just when the fruit has to wait longer than it did, and `eased` just when it's regained or the fruit can go sooner. The other buyers shown are all those who would take the fruit, at once or after a wait.
+- A manager's release of a changed draft goes ahead just when it quotes the fingerprint that a preview would have at that moment. This takes on trust that a fingerprint worked out just before, at the same revision of the data, is still right. It's proved separately that every change to what a preview reads moves the revision.
+- No route or job releases anything but the draft, as the next edition and for a manager, or changes a released edition. None lets a grower edit the draft.
+
+Only tested: that a different draft or preview has a different fingerprint. Nothing can show that the manager read the preview, and a second route that released editions would need its own check of the fingerprint.
+
+**Notices (rule 6).** Proved:
+- A notice lists each change of the kinds that NOTES.md names, with true values for before and after, and lists nothing else. There's no notice just when there's no such change. It offers the other buyers just when a market that it lists isn't open. This covers the new edition's products, so it relies on the check below that none is dropped.
+- If there's no notice, the new edition's products are permitted on the same days as before, and the same intended buyers would take the fruit on its harvest date.
+- Every release queues every orchard, given that no id is empty. No route or job takes one off the queue without the notice that it's owed, writes a notice in any other way, changes one, or addresses one to another grower. Each step of the job takes an orchard off the queue or ends it.
+
+Only tested: that the job runs to its end, through each single crash or fault that the simulation can cause, and that growers can then fetch their notices.
+
+**Growers' records (rule 7).** Proved:
+- A grower's stored records can be opened only for that grower, for staff, or by the job that writes notices. An orchard's guide and treatments are refused to everyone else.
+- No route or job lets anyone but its grower change an orchard or its treatments, removes an orchard, or erases or edits a treatment except to void it.
+
+Only tested: that another grower learns nothing from a count, a cursor or a refusal, by playing scenes with and without a record and comparing the replies. Accounts and roles are only tested too. The generated access tests leave out `POST /accept` and `POST /password`, which have scenes of their own.
+
+**Checked on every change,** which saves nothing if it fails: a released product stays listed, and the numbers of products, buyers, orchards and treatments stay within their limits.
 
 ## Where things are
 
-- src/meaning.stet defines the requirements for the claims. rulebook, crop, assessment, guide, market, impact and changes do the calculations, in that order, with no server.
+- src/rulebook.stet, crop, assessment, guide, market, impact and changes do the calculations, in that order, with no server.
 - src/state.stet and records.stet have the stored data, and access.stet says who may do what. Most other modules each have one group of routes.
+- Four files only define terms for the claims: meaning.stet for the buyers' requirements, on_record.stet for what the stored rows say, changes_meaning.stet for what a notice lists, and release_rules.stet for what every change has to do about releases.
 - The .tests files are beside what they test, and test/run.stet runs the built server.
