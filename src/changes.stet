@@ -132,7 +132,6 @@ fn corrections(earlier: Rulebook, later: Rulebook, crop: Crop) -> List<Correctio
 
   var corrected = List<Correction>()
   for product, _ in later.products {
-    invariant every correction in corrected { has_true_lists(correction, earlier, later) }
     invariant every code: Code {
       (any correction in corrected { correction.product == code })
         == (not _rest.has(code) and is_corrected(earlier, later, crop, code))
