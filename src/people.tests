@@ -1,6 +1,6 @@
 import tasks
 import server/scenarios { anonymous, day, wait }
-import ./scenes { accept, id_of, log_in, new_person, with_server }
+import ./scenes { accept, add_orchard, id_of, log_in, new_person, with_server }
 
 with scenarios
 
@@ -100,5 +100,16 @@ test "no code lets in someone who is disabled" {
     expect meg.put(path, `{"role":"grower","disabled":true}`).status() == 200
     expect accept(invited, "ann").status() == 403
     expect meg.post("{path}/reset", "").status() == 409
+  })
+}
+
+test "a newcomer isn't given the orchards of a namesake who is waiting to reset their password" {
+  with_server(() => {
+    (meg, ann) = (log_in("meg"), new_person("ann", :grower))
+    orchard = add_orchard(ann, [])
+    invited = meg.post("/people/{id_of("ann")}/reset", "")
+    expect meg.post("/people", `{"name":"Ann"}`).status() == 409
+    expect accept(invited, "ann").status() == 204
+    expect log_in("ann").get(orchard).status() == 200
   })
 }
