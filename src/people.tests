@@ -113,3 +113,49 @@ test "a newcomer isn't given the orchards of a namesake who is waiting to reset 
     expect log_in("ann").get(orchard).status() == 200
   })
 }
+
+// Bo has never been invited, and Ann begins with an orchard.
+type Who = ann | bo
+type Step = invite(Who) | reset(Who) | use_code(Who) | disable(Who) | enable(Who) | week_passes
+type Steps = List<Step> where it.size <= 12
+
+// The latest code that was handed out under a name, and how many orchards its holder has recorded.
+data Holder { id: Text, invitation: scenarios.Reply? = none, orchard_count: Int = 0 }
+
+// Whoever gets in sees just the orchards that they have recorded, and then adds one.
+fn use_code(edit holder: Holder, name: Str) {
+  if accept(holder.invitation.take() else return, name).status() != 204 { return }
+  grower = log_in(name)
+  expect grower.get("/orchards").int_at("items.size") == holder.orchard_count
+  _ = add_orchard(grower, [])
+  holder.orchard_count += 1
+}
+
+test "an invitation opens nobody's orchards, and a reset opens its owner's" (steps: Steps) {
+  set_time_limit(5m)
+  with_server(() => {
+    _ = add_orchard(new_person("ann", :grower), [])
+    var holders = [Holder { id: id_of("ann"), orchard_count: 1 }, Holder { id: "nobody" }]
+    for step in steps + [Step.invite(:ann), :invite(:bo), :use_code(:ann), :use_code(:bo)] {
+      meg = log_in("meg")
+      match step {
+        :invite(who) => {
+          sent = meg.post("/people", json.object().put("name", who.name).finish())
+          if sent.status() == 201 {
+            holders[Int(who)] = Holder { id: sent.text_at("id"), invitation: sent }
+          }
+        }
+        :reset(who) => {
+          sent = meg.post("/people/{holders[Int(who)].id}/reset", "")
+          if sent.status() == 201 { holders[Int(who)].invitation = sent }
+        }
+        :use_code(who) => use_code(edit holders[Int(who)], who.name)
+        :disable(who) | :enable(who) => {
+          body = json.object().put("role", "grower").put("disabled", step is :disable(_)).finish()
+          _ = meg.put("/people/{holders[Int(who)].id}", body)
+        }
+        :week_passes => wait(day * 8)
+      }
+    }
+  })
+}
