@@ -34,20 +34,29 @@ fn list(_: Manager, wanted: Wanted) -> Page<Person> {
 data Invitee is Json { name: Text }
 data Invitation is Json { id: Text }
 
+// A name that's still waiting for its code to be used can be invited again, and keeps its account.
+// After a reset that account may have orchards, which mustn't pass to a newcomer of the same name.
 fn invite(manager: Manager, request: Request, invitee: Invitee) -> Response {
-  database.write(
-    request,
-    manager,
-    (state, tx) => invitation(edit state, edit tx, manager, invitee.name),
-  )
+  database.write(request, manager, (state, tx) => {
+    (id, response) = invitation(edit state, edit tx, manager, invitee.name)
+    if state.orchards.count_by(it => it.grower, id) > 0 {
+      fail error.conflict(
+        "a grower has that name, and a reset gives them a new code",
+        code: "taken",
+      )
+    }
+
+    response
+  })
 }
 
-fn invitation(edit state: State, edit tx: Tx, manager: Manager, name: Str) -> Response {
+// Returns the invited account's id, and the response that hands over its code.
+fn invitation(edit state: State, edit tx: Tx, manager: Manager, name: Str) -> (Text, Response) {
   code = auth.new_token()
   member = password_reset.invite_by_hand(edit tx, name, code, members.as_staff(manager), database)
   state.inviters.put(member.id, tx.user_id)
   tx.mark_response_secret()
-  Created(Invitation { id: member.id }).respond().with_token("code", code)
+  (member.id, Created(Invitation { id: member.id }).respond().with_token("code", code))
 }
 
 data Access is Json { role: Role, disabled: Bool }
@@ -80,6 +89,6 @@ fn reset(manager: Manager, request: Request, id: Str) -> Response {
     member = error.found(tx.members.get(id))
     members.set_role(edit tx, id, Role.grower.rank, permission, database)
     members.set_password(edit tx, id, members.no_password(), permission, database)
-    invitation(edit state, edit tx, manager, member.name)
+    invitation(edit state, edit tx, manager, member.name).1
   })
 }
