@@ -1,38 +1,11 @@
-// Runs the built server on real sockets and files, with the largest rulebook that it allows. It
-// starts in an empty folder, with the program's path in PROGRAM and its address in URL.
-import clock
+// Runs the built server on real sockets and files, with the largest rulebook that it allows.
 import exec
 import json
-import settings
 import unix
 import web
+import ./driver { add_orchard, buyer_count, code, release, send, spray, start, wait_for_notice }
 
 const product_count = 1_000
-const buyer_count = 100
-
-// Starts the server, and waits until it says that it's ready.
-fn start() -> exec.Child {
-  program = settings.program("PROGRAM") else panic("PROGRAM isn't set")
-  options = exec.Start {
-    env: [
-      exec.Variable { name: "MANAGER_NAME", value: "meg" },
-      exec.Variable { name: "MANAGER_PASSWORD", value: "a long password" },
-    ],
-    output: :pipe,
-    overrides: exec.any_environment(),
-  }
-
-  :started(server) = exec.start(program, options) else panic("the server didn't start")
-  if Exec.stream(server, :output)?.next() is none { panic("the server didn't start") }
-  server
-}
-
-fn send(api: web.Client, method: Str, path: Url, body: Str) -> json.Doc {
-  json.parse(api.request(path, web.Request { method, body: :bytes("application/json", body) }).body)
-}
-
-// The longest code there may be.
-fn code(number: Int) -> Text { number.zero_pad(64) }
 
 fn draft_products(api: web.Client) {
   for product in 0..product_count {
@@ -53,43 +26,14 @@ fn draft_buyer(api: web.Client, buyer: Int, max_applications: Int) {
   _ = send(api, "PUT", "/draft/buyers/{code(buyer)}", body)
 }
 
-// Returns how many orchards the preview said would be shut out.
-fn release(api: web.Client) -> Int {
-  preview = json.parse(api.get("/draft/preview").body)
-  body = json.object().put("fingerprint", preview.at("fingerprint").text()).finish()
-  _ = send(api, "POST", "/editions", body)
-  preview.at("orchards_shut_out").int()
-}
-
-// Adds an orchard that's meant for every buyer and has been sprayed once, and returns its id.
-fn add_orchard(api: web.Client) -> Text {
-  buyers = List.filled_by(buyer_count, code)
-  plan = json.object().put("name", "East").put("buyers", buyers).put("harvest_date", "2999-06-30")
-  id = send(api, "POST", "/orchards", plan.finish()).at("id").text()
-  treatment = json.object().put("product", code(0)).put("applied_on", "2020-01-01").finish()
-  _ = send(api, "POST", "/orchards/{id}/treatments", treatment)
-  id
-}
-
-fn wait_for_notice(api: web.Client) {
-  for _ in 0..300 {
-    if json.parse(api.get("/notices").body).at("items").items().count() == 1 { return }
-    _ = clock.Timer.sleep(100ms)
-  }
-
-  panic("the notice never came")
-}
-
 fn main() {
-  url = settings.url("URL") else panic("URL isn't set")
-  var api = web.Client { site: web.site(url) }, server = start()
-  login = send(api, "POST", "/login", `{"name":"meg","password":"a long password"}`)
-  api.auth = web.bearer_from_secret(login.at("token").text(), url)
-
+  var server = start()
+  api = driver.manager()
   draft_products(api)
   for buyer in 0..buyer_count { draft_buyer(api, buyer, max_applications: 3) }
   _ = release(api)
   orchard = add_orchard(api)
+  spray(api, orchard, code(0))
   draft_buyer(api, buyer_count - 1, max_applications: 0)
   if release(api) != 1 { panic("the preview missed the orchard") }
 

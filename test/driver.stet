@@ -1,0 +1,71 @@
+// What the scripts share. Each starts in an empty folder, with the built program's path in PROGRAM
+// and its address in URL.
+import clock
+import exec
+import json
+import settings
+import web
+
+pub const buyer_count = 100
+
+// Starts the server, and waits until it says that it's ready.
+pub fn start() -> exec.Child {
+  program = settings.program("PROGRAM") else panic("PROGRAM isn't set")
+  options = exec.Start {
+    env: [
+      exec.Variable { name: "MANAGER_NAME", value: "meg" },
+      exec.Variable { name: "MANAGER_PASSWORD", value: "a long password" },
+    ],
+    output: :pipe,
+    overrides: exec.any_environment(),
+  }
+
+  :started(server) = exec.start(program, options) else panic("the server didn't start")
+  if Exec.stream(server, :output)?.next() is none { panic("the server didn't start") }
+  server
+}
+
+pub fn send(api: web.Client, method: Str, path: Url, body: Str) -> json.Doc {
+  json.parse(api.request(path, web.Request { method, body: :bytes("application/json", body) }).body)
+}
+
+// The longest code there may be.
+pub fn code(number: Int) -> Text { number.zero_pad(64) }
+
+// A client who is signed in as the first manager.
+pub fn manager() -> web.Client {
+  url = settings.url("URL") else panic("URL isn't set")
+  var api = web.Client { site: web.site(url) }
+  login = send(api, "POST", "/login", `{"name":"meg","password":"a long password"}`)
+  api.auth = web.bearer_from_secret(login.at("token").text(), url)
+  api
+}
+
+// Adds an orchard that's meant for every buyer, and returns its id.
+pub fn add_orchard(api: web.Client) -> Text {
+  buyers = List.filled_by(buyer_count, code)
+  plan = json.object().put("name", "East").put("buyers", buyers).put("harvest_date", "2999-06-30")
+  send(api, "POST", "/orchards", plan.finish()).at("id").text()
+}
+
+pub fn spray(api: web.Client, orchard: Str, product: Str) {
+  treatment = json.object().put("product", product).put("applied_on", "2020-01-01").finish()
+  _ = send(api, "POST", "/orchards/{orchard}/treatments", treatment)
+}
+
+// Returns how many orchards the preview said would be shut out.
+pub fn release(api: web.Client) -> Int {
+  preview = json.parse(api.get("/draft/preview").body)
+  body = json.object().put("fingerprint", preview.at("fingerprint").text()).finish()
+  _ = send(api, "POST", "/editions", body)
+  preview.at("orchards_shut_out").int()
+}
+
+pub fn wait_for_notice(api: web.Client) {
+  for _ in 0..300 {
+    if json.parse(api.get("/notices").body).at("items").items().count() == 1 { return }
+    _ = clock.Timer.sleep(100ms)
+  }
+
+  panic("the notice never came")
+}
