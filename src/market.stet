@@ -10,6 +10,11 @@ pub type Standing = open | pick_later(Delay) | shut_out(Refusal)
 pub Standing is Json { tag = :member("status") }
 
 pub data Delay { earliest_harvest: time.Date }
+
+// Guides, previews and notices have a refusal for each buyer, so a grower's records mustn't be able
+// to make one long.
+pub const max_objections = 20
+
 pub data Refusal { objections: List<Objection> }
 
 // A reason to refuse the fruit that no waiting will cure.
@@ -57,6 +62,7 @@ pub spec fn is_standing(shown: Standing, rules: Rulebook, crop: Crop, buyer: Cod
         and not meaning.can_sell_on(rules, crop, buyer, first_day - 1)
     }
     :shut_out(refusal) => not meaning.is_within_limits(rules, crop, buyer)
+      and refusal.objections.size <= max_objections
       and every objection: Objection {
         refusal.objections.has(objection) == applies(objection, rules, crop, buyer)
       }
