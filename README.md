@@ -75,7 +75,7 @@ A list is `{"items": […], "next": …}`. Pass `next` as `?from=`, and a `limit
 |-|-|
 | A product in a guide, today | `permitted`, `no_rule`, `none_left`, `too_late` |
 | A recorded treatment | `permitted`, `no_rule`, `over_limit`, `too_late`, `earlier_season`, `voided` |
-| An orchard with a buyer | `open`, `pick_later` with the `earliest_harvest`, `shut_out` with the `objections` |
+| An orchard with a buyer | `open`, `pick_later` with the `earliest_harvest`, `shut_out` with up to 20 `objections`, and `has_more` if there are others |
 | A revision's `effect` on that | `shut_out`, `delayed`, `eased`, `unchanged` |
 
 ## What's proved, and what isn't
@@ -86,7 +86,7 @@ Each of the rules in NOTES.md is below, with where its proof stops. The proofs h
 - A guide, a treatment's status, a preview and a notice each use the orchard's stored plan, and every unvoided treatment of that orchard once, with no others. The first two use the current edition.
 - A guide lists each of the edition's products. Its remaining applications and last permitted day come from the strictest limits among the intended buyers, and are no stricter than those. Products that share an active ingredient count together.
 - A guide has the count and the strictest limit of every ingredient in those products, and the fruit's standing with every intended or listed buyer.
-- Fruit is shut out just when its buyer isn't listed, or a treatment this season has no rule or is over a limit, and the objections given are true and complete. A later picking date is the first on which all of the buyer's waits have run out.
+- Fruit is shut out just when its buyer isn't listed, or a treatment this season has no rule or is over a limit, and the objections given are true. They're complete unless there are over 20, and then the reply says so. A later picking date is the first on which all of the buyer's waits have run out.
 - Neither a product nor a recorded treatment is shown as permitted unless every intended buyer has a rule for each of its ingredients. Unless it's voided or in a closed season, it's permitted just when it's within all of those rules, and otherwise its status gives the true reason.
 
 Only tested: that a plan, a treatment or a drafted limit is saved as it was sent, that a list's pages leave nothing out, and closing and reopening seasons.
@@ -121,4 +121,4 @@ Only tested: that another grower learns nothing from a count, a cursor or a refu
 - src/rulebook.stet, crop, assessment, guide, market, impact and changes do the calculations, in that order, with no server.
 - src/state.stet and records.stet have the stored data, and access.stet says who may do what. Most other modules each have one group of routes.
 - Four files only define terms for the claims: meaning.stet for the buyers' requirements, on_record.stet for what the stored rows say, changes_meaning.stet for what a notice lists, and release_rules.stet for what every change has to do about releases.
-- The .tests files are beside what they test, and test/run.stet runs the built server.
+- The .tests files are beside what they test. The scripts in test/ run the built server, and so do those in slow/, which the gate leaves to `slow/run.sh`.

@@ -53,16 +53,8 @@ pub fn between(before: Rulebook, after: Rulebook, crop: Crop) -> Changes? {
   }
 
   if impact.of(before, after, crop) is some(Impact { markets, other_buyers }) {
-    prove every change in markets {
-      market.agree(change.before, change.after)
-        == market.is_unmoved(before, after, crop, change.buyer)
-    } by {
-      market.same_standing_is_unmoved(
-        change.before, change.after, before, after, crop, change.buyer,
-      )
-    }
-
-    changes.markets = markets.filter(change => not change.before.says_the_same(change.after))
+    (was, now) = (Assessment(before, crop), Assessment(after, crop))
+    changes.markets = markets.filter(change => market.has_moved(was, now, change.buyer))
     if changes.markets.any(change => change.after is not :open) {
       changes.other_buyers = other_buyers
     }

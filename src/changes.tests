@@ -73,3 +73,14 @@ test "a correction that touches none of a crop's limits gives no notice" {
   expect between(samples.rules(), corrected, crop_for(["pacific"])) is none
   expect between(samples.rules(), corrected, crop_for([])) is none
 }
+
+test "a change to objections that a refusal has no room for is still reported" {
+  var fruit = crop_for(["nordic"], [("cuprox", "2027-01-05"), ("cuprox", "2027-01-06")])
+  for i in 0..30 {
+    fruit.sprays.push(crop.Spray { product: "brew-{i}", on: fruit.harvest_date })
+  }
+
+  changes = try between(samples.rules(), revised(1, 7), fruit)
+  expect changes.markets is [MarketChange { buyer: "nordic", effect: :unchanged, .. }]
+  expect between(samples.rules(), revised(2, 7), fruit) is none
+}

@@ -15,7 +15,8 @@ pub data Delay { earliest_harvest: time.Date }
 // to make one long.
 pub const max_objections = 20
 
-pub data Refusal { objections: List<Objection> }
+pub data Refusal { objections: List<Objection>, has_more: Bool = false }
+pub Refusal is Json { omits_defaults = true }
 
 // A reason to refuse the fruit that no waiting will cure.
 pub type Objection =
@@ -30,28 +31,7 @@ pub data UnlistedProduct { product: Code }
 pub data NoRule { ingredient: Code }
 pub data OverLimit { ingredient: Code, applications: Int, max_applications: Int }
 
-// Unlike `==`, this ignores the order of the objections, which follows that of a product's
-// ingredients.
-pub fn Standing.says_the_same(self, other: Standing) -> Bool {
-  claim result == agree(self, other)
-
-  if self == other { return true }
-  self is :shut_out(mine)
-    and other is :shut_out(theirs)
-    and Set.of(mine.objections) == Set.of(theirs.objections)
-}
-
-pub spec fn agree(one: Standing, other: Standing) -> Bool {
-  if one is :shut_out(first) and other is :shut_out(second) {
-    every objection: Objection {
-      first.objections.has(objection) == second.objections.has(objection)
-    }
-  } else {
-    one == other
-  }
-}
-
-// `shown` is the whole truth about whether, and when, the buyer would take the fruit.
+// `shown` is the truth about whether, and when, the buyer would take the fruit.
 pub spec fn is_standing(shown: Standing, rules: Rulebook, crop: Crop, buyer: Code) -> Bool {
   match shown {
     :open => meaning.can_sell(rules, crop, buyer)
@@ -61,12 +41,26 @@ pub spec fn is_standing(shown: Standing, rules: Rulebook, crop: Crop, buyer: Cod
         and meaning.can_sell_on(rules, crop, buyer, first_day)
         and not meaning.can_sell_on(rules, crop, buyer, first_day - 1)
     }
-    :shut_out(refusal) => not meaning.is_within_limits(rules, crop, buyer)
-      and refusal.objections.size <= max_objections
-      and every objection: Objection {
-        refusal.objections.has(objection) == applies(objection, rules, crop, buyer)
-      }
+    :shut_out(refusal) =>
+      not meaning.is_within_limits(rules, crop, buyer) and is_refusal(refusal, rules, crop, buyer)
   }
+}
+
+// It has as many of the buyer's objections as fit, and says whether that leaves any out.
+spec fn is_refusal(shown: Refusal, rules: Rulebook, crop: Crop, buyer: Code) -> Bool {
+  Refusal { objections, has_more } = shown
+  leaves_one_out = any objection: Objection {
+    applies(objection, rules, crop, buyer) and not objections.has(objection)
+  }
+
+  are_true(objections, rules, crop, buyer)
+    and has_more == leaves_one_out
+    and if has_more { objections.size == max_objections } else { objections.size <= max_objections }
+}
+
+spec fn are_true(objections: [Objection], rules: Rulebook, crop: Crop, buyer: Code) -> Bool {
+  objections.all_distinct(objection => objection)
+    and every objection in objections { applies(objection, rules, crop, buyer) }
 }
 
 // The buyer has this objection, and its numbers are right. One who isn't listed has no others.
@@ -96,24 +90,48 @@ pub fn standing(assessment: Assessment, buyer: Code) -> Standing {
   claim (result is :open) == meaning.can_sell(rules, crop, buyer)
   claim (result is :shut_out(_)) == not meaning.is_within_limits(rules, crop, buyer)
 
-  objections = objections_of(assessment, buyer)
-  if not objections.is_empty() { return :shut_out(Refusal { objections }) }
+  found = objections_of(assessment, buyer, at_most: max_objections + 1)
+  if not found.is_empty() {
+    has_more = found.size > max_objections
+    return :shut_out(Refusal { objections: found.first_items(max_objections), has_more })
+  }
+
   ready = first_day_ready(assessment, buyer)
   if ready == assessment.crop.harvest_date.day_number() { return :open }
   :pick_later(Delay { earliest_harvest: time.Date.from_day_number(ready) })
 }
 
-fn objections_of(assessment: Assessment, buyer: Code) -> List<Objection> {
-  claim result.is_empty() == meaning.is_within_limits(assessment.rules, assessment.crop, buyer)
-  claim every objection: Objection {
-    result.has(objection) == applies(objection, assessment.rules, assessment.crop, buyer)
+fn objections_of(assessment: Assessment, buyer: Code, at_most: Int? = none) -> List<Objection> {
+  spec rules = assessment.rules
+  spec crop = assessment.crop
+  require (at_most else 1) > 0
+  claim result.is_empty() == meaning.is_within_limits(rules, crop, buyer)
+  claim are_true(result, rules, crop, buyer) and result.size <= (at_most else result.size)
+  claim result.size == at_most or every objection: Objection {
+    result.has(objection) == applies(objection, rules, crop, buyer)
   }
 
   limits = (assessment.rules.buyers.get(buyer) else return [:unlisted_buyer]).limits
-  var objections = assessment.unlisted_products.map(
-    product => Objection.unlisted_product(UnlistedProduct { product })
-  )
+  var objections = List<Objection>()
+  for product in assessment.unlisted_products {
+    invariant are_true(objections, rules, crop, buyer)
+    invariant at_most is none or objections.size < (at_most else 0)
+    invariant objections.is_empty()
+      == every code in assessment.unlisted_products { _rest.has(code) }
+    invariant every objection: Objection {
+      objections.has(objection)
+        == (objection is :unlisted_product(UnlistedProduct { product: code })
+          and assessment.unlisted_products.has(code)
+          and not _rest.has(code))
+    }
+
+    objections.push(:unlisted_product(UnlistedProduct { product }))
+    if objections.size == at_most { return objections }
+  }
+
   for ingredient, applications in assessment.counts {
+    invariant are_true(objections, rules, crop, buyer)
+    invariant at_most is none or objections.size < (at_most else 0)
     invariant objections.is_empty()
       == (assessment.unlisted_products.is_empty() and every code, count in assessment.counts {
         _rest.has(code) or count <= (limits.get(code)?.max_applications else 0)
@@ -121,7 +139,7 @@ fn objections_of(assessment: Assessment, buyer: Code) -> List<Objection> {
 
     invariant every objection: Objection {
       objections.has(objection)
-        == (applies(objection, assessment.rules, assessment.crop, buyer) and match objection {
+        == (applies(objection, rules, crop, buyer) and match objection {
           :no_rule(NoRule { ingredient }) | :over_limit(OverLimit { ingredient, .. }) =>
             not _rest.has(ingredient)
           :unlisted_buyer | :unlisted_product(_) => true
@@ -138,6 +156,8 @@ fn objections_of(assessment: Assessment, buyer: Code) -> List<Objection> {
         :over_limit(OverLimit { ingredient, applications, max_applications })
       }
     )
+
+    if objections.size == at_most { return objections }
   }
 
   objections
@@ -195,6 +215,25 @@ pub spec fn is_unmoved(before: Rulebook, after: Rulebook, crop: Crop, buyer: Cod
     }
 }
 
+// This compares all of the buyer's objections, in any order, and not just those that a refusal
+// shows.
+pub fn has_moved(was: Assessment, now: Assessment, buyer: Code) -> Bool {
+  claim if was.crop == now.crop { result != is_unmoved(was.rules, now.rules, now.crop, buyer) }
+
+  (before, after) = (standing(was, buyer), standing(now, buyer))
+  if before is :shut_out(_) and after is :shut_out(_) {
+    return Set.of(objections_of(was, buyer)) != Set.of(objections_of(now, buyer))
+  }
+
+  prove if was.crop == now.crop {
+    (before == after) == is_unmoved(was.rules, now.rules, now.crop, buyer)
+  } by {
+    same_standing_is_unmoved(before, after, was.rules, now.rules, now.crop, buyer)
+  }
+
+  before != after
+}
+
 pub proof fn same_standing_is_unmoved(
   was: Standing,
   now: Standing,
@@ -204,5 +243,6 @@ pub proof fn same_standing_is_unmoved(
   buyer: Code,
 ) {
   require is_standing(was, before, crop, buyer), is_standing(now, after, crop, buyer)
-  claim agree(was, now) == is_unmoved(before, after, crop, buyer)
+  require was is not :shut_out(_) or now is not :shut_out(_)
+  claim (was == now) == is_unmoved(before, after, crop, buyer)
 }

@@ -55,3 +55,15 @@ test "a wait can run past the last date that may be entered" {
   expect json.encode(standing_of(fruit, "nordic"))
     == `{"status":"pick_later","earliest_harvest":"3000-01-07"}`
 }
+
+test "a refusal has the first 20 objections, of whatever kinds, and says if there are more" {
+  (unlisted, with_no_rule) = (each(0, 18, 19, 20, 21, 500), each(false, true))
+  var sprays = List.filled_by(unlisted, i => (Code("brew-{i}"), "2027-01-01"[..]))
+  sprays.push(("duo", "2027-01-01"))
+  if with_no_rule { sprays.push(("spino", "2027-01-01")) }
+
+  shown = standing_of(crop_for([], sprays), "pacific")
+  :shut_out(refusal) = shown else panic("Pacific bans mancozeb")
+  expect refusal.objections.size == min(sprays.size, 20)
+  expect json.encode(shown).contains(`"has_more":true`) == (sprays.size > 20)
+}
