@@ -32,6 +32,11 @@ pub data Affected is Json {
   other_buyers: List<Alternative>,
 }
 
+// The most bytes of JSON that a reply's lines may have. The largest line has under a tenth of this.
+const max_page_size = 8 << 20
+
+fn Affected.json_size(self) -> Int { json.encode(self).size }
+
 fn show(staff: Technical, request: Request) -> Preview {
   database.read(request, state => build(state, access.viewer_for(staff.caller)))
 }
@@ -44,6 +49,11 @@ pub fn build(state: State, staff: Viewer) -> Preview {
       and result.orchards_delayed == total_with(result.orchards, :delayed)
       and result.edition == state.editions.count_in(:all) + 1
       and result.fingerprint == fingerprint_of(result.edition, state.draft(), result.orchards)
+  }
+
+  // No amount of growers' records makes a reply too large to build.
+  claim if succeeds and result.orchards.size > 1 {
+    result.orchards.sum(line => line.json_size()) <= max_page_size
   }
 
   (edition, draft) = (state.current_edition() + 1, state.draft())
