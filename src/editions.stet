@@ -73,14 +73,11 @@ spec fn KnownFingerprint.is_safe(self, state: State, true_fingerprint: Str) -> B
 
 fn fingerprint_now(state: State, staff: Viewer) -> KnownFingerprint {
   // `publish` trusts that these two belong together.
-  claim if preview.build(state, staff) returns shown {
-    succeeds and result.revision == state.revision and result.fingerprint == shown.fingerprint
+  claim if preview.fingerprint(state, staff) returns shown {
+    succeeds and result.revision == state.revision and result.fingerprint == shown
   }
 
-  KnownFingerprint {
-    revision: state.revision,
-    fingerprint: preview.build(state, staff).fingerprint,
-  }
+  KnownFingerprint { revision: state.revision, fingerprint: preview.fingerprint(state, staff) }
 }
 
 fn publish(edit state: State, tx: Tx, body: Release, earlier: KnownFingerprint) -> Heading {
@@ -93,11 +90,10 @@ fn publish(edit state: State, tx: Tx, body: Release, earlier: KnownFingerprint) 
 
   // A manager's release of a new draft succeeds just when it quotes the preview as it is now.
   claim if tx.role >= Role.manager.rank
-      and preview.build(old state, access.writer_for(tx)) returns shown
-      and earlier.is_safe(old state, shown.fingerprint) {
+      and preview.fingerprint(old state, access.writer_for(tx)) returns shown
+      and earlier.is_safe(old state, shown) {
     succeeds
-      == (body.fingerprint == shown.fingerprint
-        and (old state).draft() != (old state).current_rules().value)
+      == (body.fingerprint == shown and (old state).draft() != (old state).current_rules().value)
   }
 
   access.check_role(tx, :manager)

@@ -14,13 +14,33 @@ import ./state { database, State }
 
 pub fn add_routes(edit router: http.Router<Text>) { router.read("GET /draft/preview", show) }
 
-// `fingerprint` changes whenever the draft or anything shown here does. A release has to quote it.
-pub data Preview is Json {
+// One page of a preview, which is usually all of it. The totals are of this page's orchards. Only
+// the last page has a `fingerprint`, which a release has to quote. That changes whenever the draft
+// or anything on any of the pages does.
+pub data Preview {
   edition: Int,
-  fingerprint: Text,
+  fingerprint: Text?,
   orchards_shut_out: Int,
   orchards_delayed: Int,
   orchards: List<Affected>,
+  next: Place?,
+}
+
+pub Preview is Json { writes_null = true }
+
+// Where a page ended. It carries a fingerprint of the pages so far, so that the last one's is of
+// what the manager was really shown, even if the records changed between two pages.
+pub data Place { fingerprint: Text, orchard: Text }
+
+pub Place is Shown {
+  fn text(self) -> Text { "{@fingerprint}-{@orchard}" }
+}
+
+pub Place is FromText {
+  fn read(text: Str) -> Place? {
+    (fingerprint, orchard) = text.cut('-')
+    Place { fingerprint, orchard: try orchard }
+  }
 }
 
 pub data Affected is Json {
@@ -32,24 +52,55 @@ pub data Affected is Json {
   other_buyers: List<Alternative>,
 }
 
-// The most bytes of JSON that a reply's lines may have. The largest line has under a tenth of this.
+// The most bytes of JSON that a page's lines may have. The largest line has under a tenth of this.
 const max_page_size = 8 << 20
 
 fn Affected.json_size(self) -> Int { json.encode(self).size }
 
-fn show(staff: Technical, request: Request) -> Preview {
-  database.read(request, state => build(state, access.viewer_for(staff.caller)))
+// `from` is the previous page's `next`.
+data Wanted is http.Query { from: Place? = none }
+
+fn show(staff: Technical, request: Request, wanted: Wanted) -> Preview {
+  database.read(request, state => build(state, access.viewer_for(staff.caller), wanted.from))
 }
 
-pub fn build(state: State, staff: Viewer) -> Preview {
+// The fingerprint that someone would get who read all of the pages now.
+pub fn fingerprint(state: State, staff: Viewer) -> Text {
   claim if staff.is_staff { succeeds }
   claim if succeeds {
-    are_affected(result.orchards, state, state.current_rules(), state.draft())
-      and result.orchards_shut_out == total_with(result.orchards, :shut_out)
-      and result.orchards_delayed == total_with(result.orchards, :delayed)
-      and result.edition == state.editions.count_in(:all) + 1
-      and result.fingerprint == fingerprint_of(result.edition, state.draft(), result.orchards)
+    any reading: Reading {
+      reading.is_from_the_start(state) and reading.pages.last()?.fingerprint == some(result)
+    }
   }
+
+  var page = build(state, staff, none)
+  spec var reading = Reading { pages: [page] }
+  while page.next is some(place) {
+    invariant reading.is_from_the_start(state) and identical(reading.pages.last(), some(page))
+
+    page = build(state, staff, place)
+    spec reading = Reading { pages: reading.pages + [page] }
+  }
+
+  page.fingerprint else panic("the last page has a fingerprint")
+}
+
+spec data Reading { pages: List<Preview> }
+
+// It begins with the first page, and each of the others goes on from the one before.
+spec fn Reading.is_from_the_start(self, state: State) -> Bool {
+  every at, page in @pages {
+    if at == 0 {
+      is_page(page, state, none)
+    } else {
+      @pages[at - 1].next is some(place) and is_page(page, state, place)
+    }
+  }
+}
+
+fn build(state: State, staff: Viewer, from: Place?) -> Preview {
+  claim if staff.is_staff { succeeds }
+  claim if succeeds { is_page(result, state, from) }
 
   // No amount of growers' records makes a reply too large to build.
   claim if succeeds and result.orchards.size > 1 {
@@ -57,27 +108,59 @@ pub fn build(state: State, staff: Viewer) -> Preview {
   }
 
   (edition, draft) = (state.current_edition() + 1, state.draft())
-  orchards = find_affected(state, staff, state.current_rules(), draft)
+  (orchards, cut_at) = find_affected(state, staff, state.current_rules(), draft, from?.orchard)
+  so_far = fingerprint_of(edition, draft, orchards, earlier_pages: from?.fingerprint else "")
   Preview {
     edition,
-    fingerprint: fingerprint_of(edition, draft, orchards),
+    fingerprint: if cut_at is none { so_far } else { none },
     orchards_shut_out: count_with(orchards, :shut_out),
     orchards_delayed: count_with(orchards, :delayed),
     orchards,
+    next: cut_at.map(orchard => Place { fingerprint: so_far, orchard }),
   }
 }
 
-// Each stored orchard that isn't clear has one true line, and there are no others.
-spec fn are_affected(lines: [Affected], state: State, current: Rulebook, draft: Rulebook) -> Bool {
+spec fn is_page(page: Preview, state: State, from: Place?) -> Bool {
+  Preview { edition, orchards, next, .. } = page
+  so_far = fingerprint_of(edition, state.draft(), orchards, from?.fingerprint else "")
+  are_affected(orchards, state, state.current_rules(), state.draft(), from?.orchard, next?.orchard)
+    and page.orchards_shut_out == total_with(orchards, :shut_out)
+    and page.orchards_delayed == total_with(orchards, :delayed)
+    and edition == state.editions.count_in(:all) + 1
+    and if next is some(place) {
+      page.fingerprint is none and place.fingerprint == so_far
+    } else {
+      page.fingerprint == some(so_far)
+    }
+}
+
+// Each stored orchard in the range that isn't clear has one true line, and there are no others. A
+// range that ends early ends with a line, so each page gets further.
+spec fn are_affected(
+  lines: [Affected],
+  state: State,
+  current: Rulebook,
+  draft: Rulebook,
+  after: Text?,
+  through: Text?,
+) -> Bool {
   misses_none = every id: Text {
-    if state.orchards.row(id) is not none {
+    if state.orchards.row(id) is not none and is_between(id, after, through) {
       is_clear(id, state, current, draft) or any line in lines { line.orchard == id }
     }
   }
 
   misses_none
+    and (through is none or lines.last()?.orchard == through)
     and lines.all_distinct(line => line.orchard)
-    and every line in lines { is_true(line, state, current, draft) }
+    and every line in lines {
+      is_between(line.orchard, after, through) and is_true(line, state, current, draft)
+    }
+}
+
+spec fn is_between(id: Str, after: Text?, through: Text?) -> Bool {
+  (if after is some(start) { start < id } else { true })
+    and if through is some(end) { id <= end } else { true }
 }
 
 spec fn is_clear(id: Str, state: State, current: Rulebook, draft: Rulebook) -> Bool {
@@ -101,32 +184,56 @@ spec fn is_true(line: Affected, state: State, current: Rulebook, draft: Rulebook
     }
 }
 
+// Returns a page of lines, and the last one's orchard if there are more to come.
 fn find_affected(
   state: State,
   staff: Viewer,
   current: Rulebook,
   draft: Rulebook,
-) -> List<Affected> {
+  after: Text?,
+) -> (List<Affected>, Text?) {
   claim if staff.is_staff { succeeds }
-  claim if succeeds { are_affected(result, state, current, draft) }
+  claim if succeeds {
+    are_affected(result.0, state, current, draft, after, result.1)
+  }
 
-  var lines = List<Affected>()
-  for row in state.orchards.all() {
+  claim if succeeds and result.0.size > 1 {
+    result.0.sum(line => line.json_size()) <= max_page_size
+  }
+
+  var rows = state.orchards.all()
+  if after is some(id) { rows = rows.after(id) }
+
+  var lines = List<Affected>(), size = 0
+  for row in take rows {
     invariant every id: Text {
-      if state.orchards.row(id) is not none and _rest.rows_left().get(id) is none {
+      if state.orchards.row(id) is not none
+          and is_between(id, after, none)
+          and _rest.rows_left().get(id) is none {
         is_clear(id, state, current, draft) or any line in lines { line.orchard == id }
       }
     }
 
     invariant lines.all_distinct(line => line.orchard)
     invariant every line in lines {
-      _rest.rows_left().get(line.orchard) is none and is_true(line, state, current, draft)
+      is_between(line.orchard, after, lines.last()?.orchard)
+        and is_true(line, state, current, draft)
     }
 
-    lines.push(line_for(row.key(), state, staff, current, draft) else continue)
+    invariant every id: Text {
+      if _rest.rows_left().get(id) is not none and lines.last() is some(last) { last.orchard < id }
+    }
+
+    invariant size == lines.sum(line => line.json_size())
+    invariant lines.size <= 1 or size <= max_page_size
+
+    line = line_for(row.key(), state, staff, current, draft) else continue
+    size += line.json_size()
+    if size > max_page_size and lines.last()?.orchard is some(last) { return (lines, last) }
+    lines.push(line)
   }
 
-  lines
+  (lines, none)
 }
 
 fn line_for(id: Str, state: State, staff: Viewer, current: Rulebook, draft: Rulebook) -> Affected? {
@@ -151,8 +258,14 @@ fn line_for(id: Str, state: State, staff: Viewer, current: Rulebook, draft: Rule
   }
 }
 
-fn fingerprint_of(edition: Int, draft: Rulebook, orchards: [Affected]) -> Text {
+fn fingerprint_of(
+  edition: Int,
+  draft: Rulebook,
+  orchards: [Affected],
+  earlier_pages: Str = "",
+) -> Text {
   var hash = sha256.Sha256.new()
+  hash.add(earlier_pages)
   hash.add("{edition}")
   hash.add(json.encode(draft))
   for affected in orchards { hash.add(json.encode(affected)) }

@@ -1,8 +1,9 @@
 import tasks
-import server/scenarios
+import server/scenarios { TestClient }
 import ./samples { crop_for, day, revised }
 import ./scenes {
-  add_orchard, approval, draft_limit, first_edition, new_person, spray, with_server,
+  add_orchard, approval, draft_limit, first_edition, log_in, new_person, plan, release, spray,
+  with_server,
 }
 
 with scenarios
@@ -102,5 +103,47 @@ test "a treatment that races a release is never shut out unseen" {
 
     expect (replies[0].text_at("status"), replies[1].status()) is ("permitted", 409)
       | ("over_limit", 201)
+  })
+}
+
+// Returns the paths of enough of Ann's orchards to need two pages. Each is meant for 100 buyers,
+// who all object to 20 products.
+fn fill_a_page(meg: TestClient, ann: TestClient) -> List<Text> {
+  buyers = List.filled_by(100, i => "buyer-{i}")
+  for buyer in buyers {
+    _ = meg.put("/draft/buyers/{buyer}", `{"name":"Buyer","limits":{}}`)
+  }
+
+  expect release(meg).status() == 201
+
+  var orchards = List<Text>()
+  for _ in 0..25 {
+    orchard = add_orchard(ann, buyers)
+    for product in 0..20 { _ = spray(ann, orchard, product.zero_pad(64)) }
+    orchards.push(orchard)
+  }
+
+  expect meg.delete("/draft/buyers/buyer-0").status() == 204
+  orchards
+}
+
+test "a long preview comes in pages, and a release needs all of them as they are now" {
+  set_time_limit(5m)
+  with_server(() => {
+    (meg, ann) = (log_in("meg"), new_person("ann", :grower))
+    orchards = fill_a_page(meg, ann)
+    first = meg.get("/draft/preview")
+    expect first.json_at("fingerprint") == "null"
+
+    // This changes a line that has been shown, before the last page is asked for.
+    expect ann.put(orchards[0], plan(["buyer-0"])).status() == 200
+    last = meg.get("/draft/preview?from={first.text_at("next")}")
+    shown = first.int_at("orchards.size")
+    expect shown + last.int_at("orchards.size") == orchards.size and last.json_at("next") == "null"
+    expect "/orchards/{last.text_at("orchards.0.orchard")}" == orchards[shown]
+    expect meg.post("/editions", approval(last)).text_at("error") == "stale_preview"
+
+    again = meg.get("/draft/preview?from={meg.get("/draft/preview").text_at("next")}")
+    expect meg.post("/editions", approval(again)).status() == 201
   })
 }

@@ -53,12 +53,21 @@ pub fn spray(api: web.Client, orchard: Str, product: Str) {
   _ = send(api, "POST", "/orchards/{orchard}/treatments", treatment)
 }
 
-// Returns how many orchards the preview said would be shut out.
+// Reads every page of the preview, and returns how many orchards it said would be shut out.
 pub fn release(api: web.Client) -> Int {
-  preview = json.parse(api.get("/draft/preview").body)
-  body = json.object().put("fingerprint", preview.at("fingerprint").text()).finish()
-  _ = send(api, "POST", "/editions", body)
-  preview.at("orchards_shut_out").int()
+  var from = "", shut_out = 0
+  loop {
+    page = json.parse(api.get("/draft/preview?from={from}").body)
+    shut_out += page.at("orchards_shut_out").int()
+    if page.at("next").opt_text() is some(next) {
+      from = next
+      continue
+    }
+
+    body = json.object().put("fingerprint", page.at("fingerprint").text()).finish()
+    _ = send(api, "POST", "/editions", body)
+    return shut_out
+  }
 }
 
 pub fn wait_for_notice(api: web.Client) {
