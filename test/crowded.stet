@@ -1,10 +1,22 @@
 // Runs the built server with a grower who has as many orchards as they may, each refused by every
-// buyer for more reasons than a refusal shows.
+// buyer for more reasons than a refusal shows. Treatments keep coming in during the release.
+import clock
 import exec
 import tasks
+import web
 import ./driver { add_orchard, buyer_count, code, release, send, spray }
 
 const orchard_count = 1_000
+
+// An orchard with no buyers is in no preview, so these treatments don't make one stale.
+fn keep_recording(api: web.Client) {
+  plan = `{"name":"West","buyers":[],"harvest_date":"2999-06-30"}`
+  orchard = send(api, "POST", "/orchards", plan).at("id").text()
+  while not tasks.is_canceled() {
+    spray(api, orchard, "cuprox")
+    _ = clock.Timer.sleep(200ms)
+  }
+}
 
 fn main() {
   server = driver.start()
@@ -14,12 +26,20 @@ fn main() {
   }
 
   _ = release(api)
-  tasks.each_index(orchard_count, max_tasks: 8, _ => {
+
+  // `keep_recording` adds the last.
+  tasks.each_index(orchard_count - 1, max_tasks: 8, _ => {
     orchard = add_orchard(api)
     for product in 0..21 { spray(api, orchard, code(product)) }
   })
 
   _ = send(api, "PUT", "/draft/products/cuprox", `{"name":"Cuprox","ingredients":["copper"]}`)
-  _ = release(api)
+  _ = tasks.race(
+    () => release(api) catch e { panic("the release failed: {e}") },
+    () => keep_recording(api) catch e {
+      if not tasks.is_canceled() { panic("a write failed: {e}") }
+    },
+  )
+
   _ = exec.stop(server, :kill, 0s)
 }

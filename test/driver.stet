@@ -26,7 +26,9 @@ pub fn start() -> exec.Child {
 }
 
 pub fn send(api: web.Client, method: Str, path: Url, body: Str) -> json.Doc {
-  json.parse(api.request(path, web.Request { method, body: :bytes("application/json", body) }).body)
+  // A large release takes longer than the usual limit, and other writes wait for it.
+  request = web.Request { method, body: :bytes("application/json", body), timeout: 5m }
+  json.parse(api.request(path, request).body)
 }
 
 // The longest code there may be.
