@@ -36,6 +36,7 @@ The spec leaves these open. Each says what the service does today.
 - A closed season's treatments no longer count or need a rule, but their waiting times still run.
 - A preview lists every orchard with an intended market that isn't open, before or after, even if its harvest date has passed. Its two totals count only the orchards that the revision makes worse.
 - A release is refused if the draft, or anything that any page of its preview showed, has changed since.
+- A preview's page or a release may take up to five minutes. If a record is saved during a release, other writes wait while it checks the preview again, which is about a second for a million treatments.
 - A notice lists each change to a product's allowance, to an ingredient's strictest limit, to the ingredients of a product that counts toward one of those limits, and to the fruit's standing with an intended buyer. That includes a change to objections beyond the 20 that are shown.
 - Notices are written in the seconds after a release, from each orchard's records at that time.
 - An invitation lasts a week, and works only while whoever made it is a manager. Anyone who is invited or reset is a grower until they have accepted and been given another role.

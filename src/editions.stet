@@ -16,7 +16,7 @@ import ./state { database, Edition, Remark, State }
 pub fn add_routes(edit router: http.Router<Text>) {
   router.read("GET /editions", list)
   router.read("GET /editions/:number", show)
-  router.write("POST /editions", release)
+  router.with(preview.slow, group => group.write("POST /editions", release))
 }
 
 data Heading is Json { number: Int, note: Text, released_at: Moment, released_by: Text }

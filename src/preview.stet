@@ -12,7 +12,13 @@ import ./on_record
 import ./rulebook { Rulebook }
 import ./state { database, State }
 
-pub fn add_routes(edit router: http.Router<Text>) { router.read("GET /draft/preview", show) }
+// For a route that reads every orchard. A time limit of its own also lifts the limit of a second on
+// the route's change to the store.
+pub const slow = http.Options { time_limit: 5m }
+
+pub fn add_routes(edit router: http.Router<Text>) {
+  router.with(slow, group => group.read("GET /draft/preview", show))
+}
 
 // One page of a preview, which is usually all of it. The totals are of this page's orchards. Only
 // the last page has a `fingerprint`, which a release has to quote. That changes whenever the draft
