@@ -1,4 +1,5 @@
 import server/scenarios
+import ./samples
 import ./scenes { add_orchard, first_edition, new_person, plan, release, spray, with_server }
 
 with scenarios
@@ -79,5 +80,23 @@ test "a season can't be closed until the day after its picking" {
     expect ann.post(path, closing("2027-03-01")).text_at("error") == "not_picked"
     expect ann.post(path, closing("2027-02-28", "2027-02-28")).text_at("error") == "season_closed"
     expect ann.post(path, closing("2027-02-28")).int_at("past_seasons.size") == 1
+  })
+}
+
+test "an orchard's history stops growing at 200 seasons, and can still be corrected" {
+  set_time_limit(2m)
+  with_server(() => {
+    ann = new_person("ann", :grower)
+    orchard = add_orchard(ann, [])
+    dates =
+      List.filled_by(202, i => "{samples.day("2020-01-01").plus_days(i) else panic("a date")}")
+    expect ann.put(orchard, plan([], dates[0])).status() == 200
+    for i in 0..=200 {
+      closed = ann.post("{orchard}/seasons", closing(dates[i], dates[i + 1]))
+      expect closed.status() == if i < 200 { 200 } else { 409 }
+    }
+
+    expect ann.put(orchard, plan([], "2027-06-30")).status() == 200
+    expect ann.delete("{orchard}/seasons/{dates[199]}").status() == 200
   })
 }
