@@ -42,4 +42,4 @@ The spec leaves these open. Each says what the service does today.
 - An invitation lasts a week, and works only while whoever made it is a manager. Anyone who is invited or reset is a grower until they have accepted and been given another role.
 - A name whose code hasn't been used can be invited again, which ends that code. If its account has orchards, only a reset gives it a new one.
 - Managers can't change their own role, or disable or reset themselves.
-- There may be 1,000 products of 8 ingredients each, 100 buyers of 1,000 limits each, 1,000 orchards for a grower and 10,000 treatments for an orchard. A limit's two numbers go up to 999.
+- There may be 1,000 products of 8 ingredients each, 100 buyers of 1,000 limits each, 1,000 orchards for a grower, and 10,000 treatments and 200 closed seasons for an orchard. A limit's two numbers go up to 999.

@@ -114,7 +114,7 @@ Only tested: that the job runs to its end, through each single crash or fault th
 
 Only tested: that another grower learns nothing from a count, a cursor or a refusal, by playing scenes with and without a record and comparing the replies. Accounts and roles are only tested too. The generated access tests leave out `POST /accept` and `POST /password`, which have scenes of their own.
 
-**Checked on every change,** which saves nothing if it fails: a released product stays listed, and the numbers of products, buyers, orchards and treatments stay within their limits.
+**Checked on every change,** which saves nothing if it fails: a released product stays listed, and the numbers of products, buyers, orchards, treatments and closed seasons stay within their limits.
 
 ## Where things are
 

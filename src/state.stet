@@ -220,6 +220,23 @@ fn guard_requests(before: State, after: State, edit tx: Tx) {
     }),
     message: "The orchard has too many treatments.",
   )
+
+  tx.guard_rule(
+    "an orchard closes at most 200 seasons",
+    limits_seasons(before, after, access.writer_for(tx)),
+    message: "The orchard has too many closed seasons.",
+  )
+}
+
+// An orchard that was saved with more can still be changed.
+fn limits_seasons(before: State, after: State, writer: access.Viewer) -> Bool {
+  after.orchards.all_changes(before.orchards, (_, old_row, new_row) => {
+    season_count(new_row, writer) <= max(season_count(old_row, writer), 200)
+  })
+}
+
+fn season_count(row: Private<Orchard>?, writer: access.Viewer) -> Int {
+  writer.open(row else return 0)?.past_seasons.size else 0
 }
 
 fn may_release(before: State, after: State, role: Int) -> Bool {

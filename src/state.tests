@@ -14,8 +14,11 @@ fn edition_of(state: State) -> Edition {
   }
 }
 
-fn orchard_of(grower: Str) -> Private<Orchard> {
-  Private(grower, Orchard { name: "Block", buyers: [], harvest_date: day("2027-06-30") })
+fn orchard_of(grower: Str, season_count: Size = 0) -> Private<Orchard> {
+  harvest_date = day("2027-06-30")
+  season = records.Season { buyers: [], harvest_date, last_picked: harvest_date }
+  past_seasons = List.filled(season_count, season)
+  Private(grower, Orchard { name: "Block", buyers: [], harvest_date, past_seasons })
 }
 
 fn treatment_of(
@@ -104,6 +107,22 @@ test "a grower has at most 1,000 orchards" {
   expect (total == 1_000) == is_allowed("ann", :grower, state => {
     for i in 1..total { state.orchards.put("{i}", orchard_of("ann")) }
   })
+}
+
+test "an orchard closes at most 200 seasons" {
+  (id, total) = (each("east", "west"), each(200, 201))
+  expect (total == 200)
+    == is_allowed("ann", :grower, state => state.orchards.put(id, orchard_of("ann", total)))
+}
+
+test "an orchard that was saved with more seasons can be changed, but can't close another" {
+  var before = sample()
+  before.orchards.put("east", orchard_of("ann", 300))
+  total = each(299, 301)
+  var after = copy before, tx = saved_state.fake_tx("ann", Moment.epoch(), Role.grower.rank)
+  after.orchards.put("east", orchard_of("ann", total))
+  saved_state.run_rules(before, after, edit tx)
+  expect (tx.broken_rule is none) == (total == 299)
 }
 
 fn may_put_treatment(user_id: Str, id: Str, row: Private<Treatment>) -> Bool {
