@@ -99,7 +99,7 @@ Only tested: that a plan, a treatment or a drafted limit is saved as it was sent
 - A manager's release of a changed draft goes ahead just when it quotes the fingerprint of all of the preview's pages, as the release works them out at that moment. This takes on trust that a fingerprint worked out just before, at the same revision of the data, is still right. It's proved separately that every change to what a preview reads moves the revision.
 - No route or job releases anything but the draft, as the next edition and for a manager, or changes a released edition. None lets a grower edit the draft.
 
-Only tested: that a different draft or page gives a different fingerprint, that a release breaks the pages where the manager's preview did, and that the largest orchard or 1,000 refused ones can't stop a release, even while treatments come in. Nothing can show that the manager read the preview, and a second route that released editions would need its own check of the fingerprint.
+Only tested: that a different draft or page gives a different fingerprint, that a release breaks the pages where the manager's preview did, and that the largest orchard or 1,000 refused ones can't stop a release, even while treatments come in. Nothing can show that the manager read the preview. A second route that released editions is refused if it queues its notices with `notices.schedule`, but one that wrote the queue itself could skip the fingerprint.
 
 **Notices (rule 6).** Proved:
 - A notice lists each change of the kinds that NOTES.md names, with true values for before and after, and lists nothing else. There's no notice just when there's no such change. It offers the other buyers just when a market that it lists isn't open. This covers the new edition's products, so it relies on the check below that none is dropped.

@@ -28,6 +28,9 @@ import ./treatments
 claim never uses private_rows.read_as except [access.Viewer.open]
 claim never uses access.notice_writer except [notices.write_next]
 
+// Every release has to queue its notices, so this sends each through the check of its fingerprint.
+claim never uses notices.schedule except [editions.publish]
+
 fn add_routes(edit router: http.Router<Text>) {
   accounts.add_routes(edit router)
   people.add_routes(edit router)
