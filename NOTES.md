@@ -5,9 +5,12 @@ The spec leaves these open. Each says what the service does today.
 - **Are limits set on products or on active ingredients?** On ingredients, as a number of applications in a season and a number of days to wait. Doses and residue levels aren't modeled.
 - **Does a buyer who says nothing about an ingredient allow it?** No. Every intended buyer needs a rule for every ingredient of a product, and fruit that has had such an ingredient is shut out of that buyer's market.
 - **What is a season?** One orchard's crop. Its grower closes it after picking, and until then every treatment counts, however old it is.
+- **Should anyone check a grower's corrections?** Nobody does. A grower can get applications back by voiding treatments, or by moving the harvest date into the past and closing the season. Staff can see both afterward.
+- **Should reopening a season keep the next one's plan?** It doesn't. A grower who reopens one to add a late record, and closes it again, has the old season's buyers until they set the new ones again.
 - **Do two products in one tank count once or twice toward an ingredient that they share?** Twice. Each recorded treatment is one application.
 - **Does a new edition apply to treatments that were already made?** Yes, from the moment of its release. That is how a revision can shut an orchard out.
-- **Which changes to a guide deserve a notice?** Those that bear on what may be sprayed, or on an intended buyer. A new name, a new product with no rule, or a change in which other buyers would take the fruit shows in the guide without one.
+- **Should every change to a preview hold up a release?** It does, even for an orchard that the revision doesn't affect, such as one that's already over a limit and is sprayed again. In a busy season a manager may have to preview several times. The alternative is to compare only the orchards that it makes worse.
+- **Which changes to a guide deserve a notice?** Those that bear on what may be sprayed, or on an intended buyer. A new name, a new product with no rule, or a change in which other buyers would take the fruit shows in the guide without one. So fruit that's already shut out can lose its last other buyer with no notice, and the preview's totals don't count that either.
 - **How do growers receive notices?** They fetch them from the service, which sends no mail.
 - **What happens when someone forgets their password?** A manager hands them a new invitation code. So a manager could use that code and act as the grower, who would find that their password no longer works. That is the one way round rule 7.
 - **Can an orchard pass to another grower?** No. Nor can it be removed, but one with no intended buyers is left out of previews and notices.
@@ -38,7 +41,7 @@ The spec leaves these open. Each says what the service does today.
 - A release is refused if the draft, or anything that any page of its preview showed, has changed since.
 - A preview's page or a release may take up to five minutes. If a record is saved during a release, other writes wait while it checks the preview again, which is about a second for a million treatments.
 - A notice lists each change to a product's allowance, to an ingredient's strictest limit, to the ingredients of a product that counts toward one of those limits, and to the fruit's standing with an intended buyer. That includes a change to objections beyond the 20 that are shown.
-- Notices are written in the seconds after a release, from each orchard's records at that time.
+- Notices are written after a release, one orchard at a time, from its records at that time. That usually takes seconds, but with the largest rulebook an orchard that's meant for every buyer takes about 0.4 s, and other writes wait for it.
 - An invitation lasts a week, and works only while whoever made it is a manager. Anyone who is invited or reset is a grower until they have accepted and been given another role.
 - A name whose code hasn't been used can be invited again, which ends that code. If its account has orchards, only a reset gives it a new one.
 - Managers can't change their own role, or disable or reset themselves.
