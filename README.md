@@ -69,7 +69,9 @@ A technician may also do what a grower may, and a manager what a technician may.
 
 A notice's `changes` has the lists `products`, `strictest_limits`, `corrected_ingredients` and `markets`, whose lines each have a `before` and an `after`, and `other_buyers`.
 
-A list is `{"items": […], "next": …}`. Pass `next` as `?from=`, and a `limit` of up to 200. A preview has `next` too, and takes `from` but no `limit`. It needs a second page only once its lines pass 8 MiB. Then each page's totals are of its own orchards, and `fingerprint` is null until the last. An error is `{"error": code, "message": …}`.
+A list is `{"items": […], "next": …}`. Pass `next` as `?from=`, and a `limit` of up to 200. An error is `{"error": code, "message": …}`.
+
+A preview has `next` too, and takes `from` but no `limit`. It needs a second page only once its lines pass 8 MiB. Then each page's totals are of its own orchards, and `fingerprint` is null until the last.
 
 | The status of | is one of |
 |-|-|
@@ -94,12 +96,12 @@ Only tested: that a plan, a treatment or a drafted limit is saved as it was sent
 **Following the guide (rule 4).** Proved: if an intended buyer would take the fruit on its harvest date, or on some later day, they still would on that day after a spray that the guide permits. That's for one spray at a time, by an up-to-date guide.
 
 **Previews and releases (rule 5).** Proved:
-- A page of a preview has one line for each orchard with an intended market that isn't open before or after, from where the last page ended to where this one does, and no others. Its lines fit in 8 MiB, unless there's only one. Only the last page has a fingerprint. A page's two totals count its orchards that have a market marked `shut_out`, and those that have one marked `delayed`.
+- A page of a preview has one line for each orchard with an intended market that isn't open before or after, from where the previous page ended to where this one does, and no others. The last page runs to the last orchard. Its lines fit in 8 MiB, unless there's only one. Only the last page has a fingerprint. A page's two totals count its orchards that have a market marked `shut_out`, and those that have one marked `delayed`.
 - A market is marked `shut_out` just when it's lost, `delayed` just when the fruit has to wait longer than it did, and `eased` just when it's regained or the fruit can go sooner. The other buyers shown are all those who would take the fruit, at once or after a wait.
 - A manager's release of a changed draft goes ahead just when it quotes the fingerprint of all of the preview's pages, as the release works them out at that moment. This takes on trust that a fingerprint worked out just before, at the same revision of the data, is still right. It's proved separately that every change to what a preview reads moves the revision.
 - No route or job releases anything but the draft, as the next edition and for a manager, or changes a released edition. None lets a grower edit the draft.
 
-Only tested: that a different draft or page gives a different fingerprint, that a release breaks the pages where the manager's preview did, and that the largest orchard or 1,000 refused ones can't stop a release, even while treatments come in. Nothing can show that the manager read the preview. A second route that released editions is refused if it queues its notices with `notices.schedule`, but one that wrote the queue itself could skip the fingerprint.
+Only tested: that a different draft or page gives a different fingerprint, that a release breaks the pages where the manager's preview did, that the largest orchard can't stop a release, and that nor can 1,000 refused ones while treatments come in. Nothing can show that the manager read the preview. A second route that released editions is refused if it queues its notices with `notices.schedule`, but one that wrote the queue itself could skip the fingerprint.
 
 **Notices (rule 6).** Proved:
 - A notice lists each change of the kinds that NOTES.md names, with true values for before and after, and lists nothing else. There's no notice just when there's no such change. It offers the other buyers just when a market that it lists isn't open. This covers the new edition's products, so it relies on the check below that none is dropped.
