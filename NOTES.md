@@ -1,48 +1,47 @@
 # Notes
 
 ## Open questions
-The spec leaves these open. Each says what the service does today.
-- **Are limits set on products or on active ingredients?** On ingredients, as a number of applications in a season and a number of days to wait. Doses and residue levels aren't modeled.
-- **Does a buyer who says nothing about an ingredient allow it?** No. Every intended buyer needs a rule for every ingredient of a product, and fruit that has had such an ingredient is shut out of that buyer's market.
-- **What is a season?** One orchard's crop. Its grower closes it after picking, and until then every treatment counts, however old it is.
-- **Should anyone check a grower's corrections?** Nobody does. A grower can get applications back by voiding treatments, or by moving the harvest date into the past and closing the season. Staff can see both afterward.
-- **Should reopening a season keep the next one's plan?** It doesn't. A grower who reopens one to add a late record, and closes it again, has the old season's buyers until they set the new ones again.
-- **Do two products in one tank count once or twice toward an ingredient that they share?** Twice. Each recorded treatment is one application.
-- **Does a new edition apply to treatments that were already made?** Yes, from the moment of its release. That is how a revision can shut an orchard out.
-- **Should every change to a preview hold up a release?** It does, even for an orchard that the revision doesn't affect, such as one that's already over a limit and is sprayed again. In a busy season a manager may have to preview several times. The alternative is to compare only the orchards that it makes worse.
-- **Which changes to a guide deserve a notice?** Those that bear on what may be sprayed, or on an intended buyer. A new name, a new product with no rule, or a change in which other buyers would take the fruit shows in the guide without one. So fruit that's already shut out can lose its last other buyer with no notice, and the preview's totals don't count that either.
-- **How do growers receive notices?** They fetch them from the service, which sends no mail.
-- **What happens when someone forgets their password?** A manager hands them a new invitation code. So a manager could use that code and act as the grower, who would find that their password no longer works. That is the one way round rule 7.
-- **Can an orchard pass to another grower?** No. Nor can it be removed, but one with no intended buyers is left out of previews and notices.
+- **Should a notice go by an orchard's records at the moment of the release?** It goes by them when it's written, which is usually seconds later. So a grower whose own record changes in between whether the edition strands their fruit is told what's true of the new records, and not what the preview showed.
 
 ## Rules that must always hold
 1. My guide always uses the strictest limit among my orchard's intended buyers.
 2. Products that share an active ingredient count together toward its seasonal limit.
 3. A treatment with no rule on record is never shown to me as permitted.
 4. If I spray as my guide permits, I lose none of my intended buyers and needn't pick later.
-5. No edition is released until a manager has been shown which fruit it would delay or shut out, and a released edition never changes.
-6. When an edition changes my guide or my markets, I get one notice of it for that orchard.
+5. No edition is released until a manager has been shown which fruit it would delay, shut out or strand, and a released edition never changes.
+6. When an edition changes my guide or my markets, I get one notice of it for that orchard. When it strands my orchard, that notice says so.
 7. No other grower sees my records, nobody else changes them, and no treatment is ever erased.
 
 ## Other rules
+- Limits are set on active ingredients, as a number of applications in a season and a number of days to wait. Doses and residue levels aren't modeled.
+- A buyer who says nothing about an ingredient doesn't allow it. Every intended buyer needs a rule for every ingredient of a product, and fruit that has had such an ingredient is shut out of that buyer's market.
+- Each recorded treatment is one application, so two products in one tank count twice toward an ingredient that they share.
+- A new edition applies to treatments that were already made, from the moment of its release.
 - Products, ingredients and buyers are named by codes of up to 64 lower-case letters, digits and hyphens.
 - There is one draft, which all staff share and which carries on from each release. The latest edit to a buyer or a product wins.
 - A limit of no applications is a ban, which a guide shows as `none_left`.
 - A released product can be corrected but not removed. A buyer can be removed, which shuts out the orchards meant for them. They can then stay in a plan, but can't be added to one.
 - A draft that's the same as the current edition can't be released.
-- An orchard with no intended buyers has no rules, so nothing is permitted.
+- An orchard can't be removed, or pass to another grower.
+- An orchard with no intended buyers has no rules, so nothing is permitted. It's left out of previews and notices.
 - A harvest date is the first day of picking. After a spray on the 1st with a wait of 7 days, fruit may be picked on the 8th.
 - A treatment is recorded even if it breaks a limit or names an unlisted product. An unlisted product counts toward no ingredient, and shuts the fruit out of every market until an edition lists it.
 - A treatment can't be dated after today or in a closed season. Dates are in the years 2000 to 2999.
 - A treatment's status follows the current edition and plan. Once an ingredient is over its limit, all of the season's treatments with it are `over_limit`.
+- A season is one orchard's crop. Its grower closes it after picking, and until then every treatment counts, however old it is.
+- Staff needn't approve a voiding or a closing, though both give applications back. They can see both afterward.
 - A season can be closed from the day after its last picking, which can't be before its harvest date. Reopening it brings back its buyers and harvest date.
 - A closed season's treatments no longer count or need a rule, but their waiting times still run.
-- A preview lists every orchard with an intended market that isn't open, before or after, even if its harvest date has passed. Its two totals count only the orchards that the revision makes worse.
-- A release is refused if the draft, or anything that any page of its preview showed, has changed since.
+- A preview lists every orchard with an intended market that isn't open, before or after, even if its harvest date has passed. Its three totals count only the orchards that the revision makes worse, and an orchard can count in several. Each page's totals count that page and all before it.
+- A revision strands an orchard if some listed buyer, intended or not, would take its fruit under the current edition, at once or after a wait, and none would under the new one.
+- A preview is stale, and its release refused, just when one of these differs from what its pages showed: the draft, the edition's number, which orchards' markets are marked `shut_out` and which `delayed`, a delayed market's new `earliest_harvest`, or which orchards are stranded. The order of an orchard's buyers or of a buyer's limits doesn't count.
 - A preview's page or a release may take up to five minutes. If a record is saved during a release, other writes wait while it checks the preview again, which is about a second for a million treatments.
 - A notice lists each change to a product's allowance, to an ingredient's strictest limit, to the ingredients of a product that counts toward one of those limits, and to the fruit's standing with an intended buyer. That includes a change to objections beyond the 20 that are shown.
+- Being stranded earns a notice even if nothing else changed. Any other change in which other buyers would take the fruit, a new name, or a new product with no rule shows in the guide without one. Notices from before stranding was reported show `stranded` as false.
+- Growers fetch their notices from the service, which sends no mail.
 - Notices are written after a release, one orchard at a time, from its records at that time. That usually takes seconds, but with the largest rulebook an orchard that's meant for every buyer takes about 0.4 s, and other writes wait for it.
 - An invitation lasts a week, and works only while whoever made it is a manager. Anyone who is invited or reset is a grower until they have accepted and been given another role.
+- Someone who forgets their password gets a new invitation code from a manager. So a manager could use that code and act as the grower, who would find that their password no longer works. That is the one way round rule 7.
 - A name whose code hasn't been used can be invited again, which ends that code. If its account has orchards, only a reset gives it a new one.
 - Managers can't change their own role, or disable or reset themselves.
 - There may be 1,000 products of 8 ingredients each, 100 buyers of 1,000 limits each, 1,000 orchards for a grower, and 10,000 treatments and 200 closed seasons for an orchard. A limit's two numbers go up to 999.
