@@ -1,4 +1,4 @@
-import server/scenarios
+import server/scenarios { start }
 import ./samples
 import ./scenes { add_orchard, first_edition, new_person, plan, release, spray, with_server }
 
@@ -98,5 +98,53 @@ test "an orchard's history stops growing at 200 seasons, and can still be correc
 
     expect ann.put(orchard, plan([], "2027-06-30")).status() == 200
     expect ann.delete("{orchard}/seasons/{dates[199]}").status() == 200
+  })
+}
+
+test "a late record in a reopened season doesn't cost the next season its buyers" {
+  with_server(() => {
+    (_, ann) = (first_edition(), new_person("ann", :grower))
+    orchard = add_orchard(ann, [])
+    picked = closing("2026-12-10", next_harvest_date: "2027-10-15")
+    expect ann.put(orchard, plan(["pacific"], "2026-12-01")).status() == 200
+    expect ann.post("{orchard}/seasons", picked).status() == 200
+    expect ann.put(orchard, plan(["nordic"], "2027-10-15")).status() == 200
+
+    reopened = ann.delete("{orchard}/seasons/2026-12-10")
+    expect reopened.json_at("buyers") == `["pacific"]`
+    expect reopened.text_at("harvest_date") == "2026-12-01"
+    expect spray(ann, orchard, "cuprox", "2026-11-01").status() == 201
+    start([])
+
+    closed = ann.post("{orchard}/seasons", picked)
+    expect closed.json_at("buyers") == `["nordic"]`
+    expect closed.json_at("past_seasons.0.buyers") == `["pacific"]`
+    guide = ann.get("{orchard}/guide")
+    expect guide.int_at(copper_left) == 2
+    expect guide.text_at("products.0.allowance.last_permitted_day") == "2027-10-08"
+  })
+}
+
+test "each reopened season gets its own buyers back, and a change stays in its season" {
+  with_server(() => {
+    (_, ann) = (first_edition(), new_person("ann", :grower))
+    orchard = add_orchard(ann, [])
+    closings = [closing("2025-12-10", "2026-12-01"), closing("2026-12-10", "2027-10-15")]
+    expect ann.put(orchard, plan(["pacific"], "2025-12-01")).status() == 200
+    expect ann.post("{orchard}/seasons", closings[0]).status() == 200
+    expect ann.put(orchard, plan(["nordic"], "2026-12-01")).status() == 200
+    expect ann.post("{orchard}/seasons", closings[1]).status() == 200
+    expect ann.put(orchard, plan(["nordic", "pacific"], "2027-10-15")).status() == 200
+
+    for last_picked in ["2026-12-10", "2025-12-10"] {
+      expect ann.delete("{orchard}/seasons/{last_picked}").status() == 200
+    }
+
+    expect ann.put(orchard, plan([], "2025-12-01")).status() == 200
+    for body in closings { expect ann.post("{orchard}/seasons", body).status() == 200 }
+    shown = ann.get(orchard)
+    expect shown.json_at("past_seasons.0.buyers") == "[]"
+    expect shown.json_at("past_seasons.1.buyers") == `["nordic"]`
+    expect shown.json_at("buyers") == `["nordic","pacific"]`
   })
 }
