@@ -148,3 +148,67 @@ test "each reopened season gets its own buyers back, and a change stays in its s
     expect shown.json_at("buyers") == `["nordic","pacific"]`
   })
 }
+
+type Intent = nobody | nordic | pacific | both
+type Step = close | reopen | intend(Intent) | drop_nordic | restart
+type Steps = List<Step> where it.size <= 16
+
+table buyers_for(intent: Intent) -> List<Text> {
+  :nobody  => []
+  :nordic  => ["nordic"]
+  :pacific => ["pacific"]
+  :both    => ["nordic", "pacific"]
+}
+
+fn picking_day(season: Int) -> Text { "{2000 + season}-06-30" }
+
+test "a season's buyers change only when its grower changes them in that season" (steps: Steps) {
+  set_time_limit(5m)
+  with_server(() => {
+    (meg, ann) = (first_edition(), new_person("ann", :grower))
+    orchard = add_orchard(ann, [])
+    expect ann.put(orchard, plan(["nordic"], picking_day(0))).status() == 200
+
+    // Each run begins with three seasons that differ, and ends by closing what it has reopened.
+    opening: List<Step> = [:close, :intend(:pacific), :close, :intend(:both)]
+    ending = steps.filter(step => step is :reopen).map(_ => Step.close)
+
+    // The buyers of every season so far, and which of them is open.
+    var seasons: List<List<Text>> = [["nordic"]], open = 0
+    for step in opening + steps + ending {
+      match step {
+        :close => {
+          body = closing(picking_day(open), picking_day(open + 1))
+          expect ann.post("{orchard}/seasons", body).status() == 200
+          if open == seasons.size - 1 { seasons.push(seasons[open]) }
+          open += 1
+        }
+        :reopen => {
+          reply = ann.delete("{orchard}/seasons/{picking_day(open - 1)}")
+          expect reply.status() == if open == 0 { 404 } else { 200 }
+          if open > 0 { open -= 1 }
+        }
+        :intend(intent) => {
+          reply = ann.put(orchard, plan(buyers_for(intent), picking_day(open)))
+          if reply.status() == 200 {
+            seasons[open] = buyers_for(intent)
+          } else {
+            expect reply.text_at("error") == "unlisted_buyer"
+          }
+        }
+        :drop_nordic => if meg.delete("/draft/buyers/nordic").status() == 204 {
+          expect release(meg).status() == 201
+        }
+        :restart => start([])
+      }
+
+      shown = ann.get(orchard)
+      expect shown.json_at("buyers") == json.encode(seasons[open])
+      expect shown.text_at("harvest_date") == picking_day(open)
+      expect shown.int_at("past_seasons.size") == open
+      for at, buyers in seasons[..open] {
+        expect shown.json_at("past_seasons.{at}.buyers") == json.encode(buyers)
+      }
+    }
+  })
+}
