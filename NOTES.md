@@ -11,6 +11,7 @@
 5. No edition is released until a manager has been shown which fruit it would delay, shut out or strand, and a released edition never changes.
 6. When an edition changes my guide or my markets, I get one notice of it for that orchard. When it strands my orchard, that notice says so.
 7. No other grower sees my records, nobody else changes them, and no treatment is ever erased.
+8. Reopening seasons and closing them again, with no change of plan between, leaves every season's buyers as they were.
 
 ## Other rules
 - Limits are set on active ingredients, as a number of applications in a season and a number of days to wait. Doses and residue levels aren't modeled.
@@ -30,7 +31,8 @@
 - A treatment's status follows the current edition and plan. Once an ingredient is over its limit, all of the season's treatments with it are `over_limit`.
 - A season is one orchard's crop. Its grower closes it after picking, and until then every treatment counts, however old it is.
 - Staff needn't approve a voiding or a closing, though both give applications back. They can see both afterward.
-- A season can be closed from the day after its last picking, which can't be before its harvest date. Reopening it brings back its buyers and harvest date.
+- A season can be closed from the day after its last picking, which can't be before its harvest date. Its first closing carries its buyers on to the next.
+- Reopening a season brings back its buyers and harvest date, and buyers that are changed then belong to it alone. Closing it again brings back the following season's buyers, even one who has since been dropped, but takes the harvest date from the request. A season that was reopened before the service kept those buyers closes as if for the first time.
 - A closed season's treatments no longer count or need a rule, but their waiting times still run.
 - A preview lists every orchard with an intended market that isn't open, before or after, even if its harvest date has passed. Its three totals count only the orchards that the revision makes worse, and an orchard can count in several. Each page's totals count that page and all before it.
 - A revision strands an orchard if some listed buyer, intended or not, would take its fruit under the current edition, at once or after a wait, and none would under the new one.

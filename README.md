@@ -91,7 +91,7 @@ Each of the rules in NOTES.md is below, with where its proof stops. The proofs h
 - Fruit is shut out just when its buyer isn't listed, or a treatment this season has no rule or is over a limit, and the objections given are true. They're complete unless there are over 20, and then the reply says so. A later picking date is the first on which all of the buyer's waits have run out.
 - Neither a product nor a recorded treatment is shown as permitted unless every intended buyer has a rule for each of its ingredients. Unless it's voided or in a closed season, it's permitted just when it's within all of those rules, and otherwise its status gives the true reason.
 
-Only tested: that a plan, a treatment or a drafted limit is saved as it was sent, that a list's pages leave nothing out, and closing and reopening seasons.
+Only tested: that a plan, a treatment or a drafted limit is saved as it was sent, and that a list's pages leave nothing out.
 
 **Following the guide (rule 4).** Proved: if an intended buyer would take the fruit on its harvest date, or on some later day, they still would on that day after a spray that the guide permits. That's for one spray at a time, by an up-to-date guide.
 
@@ -115,6 +115,8 @@ Only tested: that the job runs to its end, through each single crash or fault th
 - No route or job lets anyone but its grower change an orchard or its treatments, removes an orchard, or erases or edits a treatment except to void it.
 
 Only tested: that another grower learns nothing from a count, a cursor or a refusal, by playing scenes with and without a record and comparing the replies. Accounts and roles are only tested too. The generated access tests leave out `POST /accept` and `POST /password`, which have scenes of their own.
+
+**Seasons (rule 8).** Proved: closing or reopening a season leaves every season's buyers as they were, and a new season begins with those of the one before. Only tested: which closings and reopenings are refused, that the routes save the result, and that a change of plan reaches no other season.
 
 **Checked on every change,** which saves nothing if it fails: a released product stays listed, and the numbers of products, buyers, orchards, treatments and closed seasons stay within their limits.
 

@@ -32,7 +32,7 @@ data OrchardView is Json {
 }
 
 fn view(id: Str, grower: Str, orchard: Orchard) -> OrchardView {
-  Orchard { name, buyers, harvest_date, past_seasons } = orchard
+  Orchard { name, buyers, harvest_date, past_seasons, .. } = orchard
   OrchardView { id, grower, name, buyers, harvest_date, past_seasons }
 }
 
@@ -94,10 +94,8 @@ fn close_season(caller: SignedIn<Text>, request: Request, id: Str, closing: Clos
       )
     }
 
-    Orchard { buyers, harvest_date, .. } = orchard
-    orchard.past_seasons.push(Season { buyers, harvest_date, last_picked })
+    orchard.close_season(last_picked, next_harvest_date)
     check_open(orchard, next_harvest_date)
-    orchard.harvest_date = next_harvest_date
     save(edit state, tx, id, orchard)
   })
 }
@@ -106,10 +104,9 @@ fn close_season(caller: SignedIn<Text>, request: Request, id: Str, closing: Clos
 fn reopen_season(caller: SignedIn<Text>, request: Request, id: Str, last_picked: Day) -> Response {
   database.write(request, caller, (state, tx) => {
     var orchard = access.own_orchard(state, tx, id)
-    season = error.found(orchard.past_seasons.pop())
-    if season.last_picked != last_picked { fail error.not_found("that isn't the latest season") }
-    orchard.buyers = season.buyers
-    orchard.harvest_date = season.harvest_date
+    latest = error.found(orchard.last_season_end())
+    if latest != last_picked { fail error.not_found("that isn't the latest season") }
+    orchard.reopen_season()
     save(edit state, tx, id, orchard)
   })
 }

@@ -5,7 +5,14 @@ import ./rulebook { Code, Name }
 
 pub type Buyers = List<Code> where it.size <= 100, "must have at most 100 buyers"
 
-pub data Orchard { name: Name, buyers: Buyers, harvest_date: Day, past_seasons: List<Season> = [] }
+// While a season is reopened, `later_buyers` has the buyers of each season after it, in order.
+pub data Orchard {
+  name: Name,
+  buyers: Buyers,
+  harvest_date: Day,
+  past_seasons: List<Season> = [],
+  later_buyers: List<Buyers> = [],
+}
 
 // A season that its grower has closed, with the plan as it was then.
 pub data Season is Json { buyers: Buyers, harvest_date: Day, last_picked: Day }
@@ -14,6 +21,40 @@ pub fn Orchard.last_season_end(self) -> Day? { @past_seasons.last()?.last_picked
 
 pub fn Orchard.is_closed_on(self, day: Day) -> Bool {
   @last_season_end() is some(end) and day <= end
+}
+
+// Seasons are numbered from 0, whether they're closed, open, or waiting behind a reopened one.
+spec fn Orchard.buyers_in(self, season: Int) -> Buyers? {
+  open = @past_seasons.size
+  if season < open { return @past_seasons.get(season)?.buyers }
+  if season == open { @buyers } else { @later_buyers.get(season - open - 1) }
+}
+
+pub fn Orchard.close_season(edit self, last_picked: Day, next_harvest_date: Day) {
+  claim @past_seasons.size == (old self).past_seasons.size + 1
+  claim @last_season_end() == last_picked and @harvest_date == next_harvest_date
+
+  // Every season keeps its buyers, and one that's new carries on those of the one before.
+  claim every season: Int {
+    was = (old self).buyers_in(season)
+    is_new = was is none and season == @past_seasons.size
+    @buyers_in(season) == if is_new { some(old @buyers) } else { was }
+  }
+
+  @past_seasons.push(Season { buyers: @buyers, harvest_date: @harvest_date, last_picked })
+  if not @later_buyers.is_empty() { @buyers = @later_buyers.remove(0) }
+  @harvest_date = next_harvest_date
+}
+
+pub fn Orchard.reopen_season(edit self) {
+  require not @past_seasons.is_empty()
+  claim @past_seasons.size == (old self).past_seasons.size - 1
+  claim every season: Int { @buyers_in(season) == (old self).buyers_in(season) }
+
+  season = @past_seasons.remove(@past_seasons.size - 1)
+  @later_buyers.insert(0, @buyers)
+  @buyers = season.buyers
+  @harvest_date = season.harvest_date
 }
 
 // A treatment that was recorded by mistake is voided. It stays on record, but no longer counts.
