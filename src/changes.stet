@@ -52,7 +52,7 @@ pub fn between(before: Rulebook, after: Rulebook, crop: Crop) -> Changes? {
     other_buyers: [],
   }
 
-  if impact.of(before, after, crop) is some(Impact { markets, other_buyers }) {
+  if impact.of(before, after, crop) is some(Impact { markets, other_buyers, .. }) {
     (was, now) = (Assessment(before, crop), Assessment(after, crop))
     changes.markets = markets.filter(change => market.has_moved(was, now, change.buyer))
     if changes.markets.any(change => change.after is not :open) {

@@ -12,7 +12,8 @@ pub data MarketChange is Json { buyer: Code, effect: Effect, before: Standing, a
 pub data Alternative is Json { buyer: Code, standing: Standing }
 
 // `markets` has every intended buyer, and `other_buyers` those who would take the fruit instead.
-pub data Impact { markets: List<MarketChange>, other_buyers: List<Alternative> }
+// It's `stranded` if somebody would have taken it before, and nobody would after.
+pub data Impact { markets: List<MarketChange>, other_buyers: List<Alternative>, stranded: Bool }
 
 // Returns none if every intended buyer would take the fruit, both before and after.
 pub fn of(before: Rulebook, after: Rulebook, crop: Crop) -> Impact? {
@@ -22,10 +23,26 @@ pub fn of(before: Rulebook, after: Rulebook, crop: Crop) -> Impact? {
       and are_alternatives(impact.other_buyers, after, crop)
   }
 
+  claim (result?.stranded else false) == meaning.is_stranded(before, after, crop)
+
   (was, now) = (Assessment(before, crop), Assessment(after, crop))
   markets = crop.buyers.map(buyer => market_change(was, now, buyer))
   if markets.all(change => change.before is :open and change.after is :open) { return none }
-  Impact { markets, other_buyers: alternatives(now) }
+  other_buyers = alternatives(now)
+  is_refused_by_all =
+    other_buyers.is_empty() and markets.all(change => change.after is :shut_out(_))
+  prove is_refused_by_all == not meaning.has_a_taker(after, crop)
+  Impact { markets, other_buyers, stranded: is_refused_by_all and had_a_taker(was, markets) }
+}
+
+fn had_a_taker(was: Assessment, markets: [MarketChange]) -> Bool {
+  proved require markets.size == was.crop.buyers.size and every at, buyer in was.crop.buyers {
+    market.is_standing(markets[at].before, was.rules, was.crop, buyer)
+  }
+
+  claim result == meaning.has_a_taker(was.rules, was.crop)
+
+  markets.any(change => change.before is not :shut_out(_)) or not alternatives(was).is_empty()
 }
 
 pub spec fn are_markets(

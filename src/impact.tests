@@ -34,3 +34,21 @@ test "another buyer is offered only if they would take the fruit, and with their
   banned = try of(samples.rules(), revised(0, 0), crop_for(["nordic"], [("duo", "2027-01-05")]))
   expect banned.other_buyers.is_empty()
 }
+
+test "dropping the last buyer strands fruit, unless it has no intended buyers or had no taker" {
+  nobody = Rulebook { ..samples.rules(), buyers: Map() }
+  expect of(samples.rules(), nobody, twice_sprayed())?.stranded == true
+  expect of(samples.rules(), nobody, crop_for([], [("cuprox", "2027-01-05")])) is none
+  unlisted = crop_for(["nordic"], [("brew", "2027-01-05")])
+  expect of(samples.rules(), nobody, unlisted)?.stranded == false
+}
+
+test "a buyer who would only have taken the fruit after a wait still counts as its last" {
+  var nobody = revised(0, 0)
+  _ = nobody.buyers.swap_remove("pacific")
+  expect of(revised(0, 0), nobody, twice_sprayed())?.stranded == true
+
+  // One who is new in the same revision saves it.
+  nobody.buyers["local"] = samples.rules().buyers["pacific"]
+  expect of(revised(0, 0), nobody, twice_sprayed())?.stranded == false
+}

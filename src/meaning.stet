@@ -155,6 +155,16 @@ pub spec fn is_delayed(before: Rulebook, after: Rulebook, crop: Crop, buyer: Cod
   is_within_limits(after, crop, buyer) and loses_a_day(before, after, crop, buyer)
 }
 
+// Some listed buyer, intended or not, would take the fruit at once or after a wait.
+pub spec fn has_a_taker(rules: Rulebook, crop: Crop) -> Bool {
+  any buyer: Code { is_within_limits(rules, crop, buyer) }
+}
+
+// A crop with no intended buyers is left out.
+pub spec fn is_stranded(before: Rulebook, after: Rulebook, crop: Crop) -> Bool {
+  crop.buyers.size > 0 and has_a_taker(before, crop) and not has_a_taker(after, crop)
+}
+
 // Every intended buyer would take the fruit on its harvest date, under either rulebook.
 pub spec fn is_clear(before: Rulebook, after: Rulebook, crop: Crop) -> Bool {
   every buyer in crop.buyers {

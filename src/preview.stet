@@ -28,6 +28,7 @@ pub data Preview {
   fingerprint: Text?,
   orchards_shut_out: Int,
   orchards_delayed: Int,
+  orchards_stranded: Int,
   orchards: List<Affected>,
   next: Place?,
 }
@@ -56,6 +57,7 @@ pub data Affected is Json {
   harvest_date: Day,
   markets: List<MarketChange>,
   other_buyers: List<Alternative>,
+  stranded: Bool,
 }
 
 // The most bytes of JSON that a page's lines may have. The largest line has under a tenth of this.
@@ -121,6 +123,7 @@ fn build(state: State, staff: Viewer, from: Place?) -> Preview {
     fingerprint: if cut_at is none { so_far } else { none },
     orchards_shut_out: count_with(orchards, :shut_out),
     orchards_delayed: count_with(orchards, :delayed),
+    orchards_stranded: orchards.count(affected => affected.stranded),
     orchards,
     next: cut_at.map(orchard => Place { fingerprint: so_far, orchard }),
   }
@@ -132,6 +135,7 @@ spec fn is_page(page: Preview, state: State, from: Place?) -> Bool {
   are_affected(orchards, state, state.current_rules(), state.draft(), from?.orchard, next?.orchard)
     and page.orchards_shut_out == total_with(orchards, :shut_out)
     and page.orchards_delayed == total_with(orchards, :delayed)
+    and page.orchards_stranded == orchards.count(line => line.stranded)
     and edition == state.editions.count_in(:all) + 1
     and if next is some(place) {
       page.fingerprint is none and place.fingerprint == so_far
@@ -172,7 +176,9 @@ spec fn is_between(id: Str, after: Text?, through: Text?) -> Bool {
 spec fn is_clear(id: Str, state: State, current: Rulebook, draft: Rulebook) -> Bool {
   opaque
   any crop: Crop {
-    on_record.is_crop(crop, state, id) and meaning.is_clear(current, draft, crop)
+    on_record.is_crop(crop, state, id)
+      and meaning.is_clear(current, draft, crop)
+      and not meaning.is_stranded(current, draft, crop)
   }
 }
 
@@ -187,6 +193,7 @@ spec fn is_true(line: Affected, state: State, current: Rulebook, draft: Rulebook
         and line.harvest_date == crop.harvest_date
         and impact.are_markets(line.markets, current, draft, crop)
         and impact.are_alternatives(line.other_buyers, draft, crop)
+        and line.stranded == meaning.is_stranded(current, draft, crop)
     }
 }
 
@@ -253,7 +260,7 @@ fn line_for(id: Str, state: State, staff: Viewer, current: Rulebook, draft: Rule
   }
 
   crop = access.crop_of(state, staff, id)
-  Impact { markets, other_buyers } = try impact.of(current, draft, crop)
+  Impact { markets, other_buyers, stranded } = try impact.of(current, draft, crop)
   Affected {
     orchard: id,
     name: access.find_orchard(state, staff, id).name,
@@ -261,6 +268,7 @@ fn line_for(id: Str, state: State, staff: Viewer, current: Rulebook, draft: Rule
     harvest_date: crop.harvest_date,
     markets,
     other_buyers,
+    stranded,
   }
 }
 

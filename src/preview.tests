@@ -1,9 +1,9 @@
 import tasks
-import server/scenarios { TestClient }
+import server/scenarios { Reply, TestClient }
 import ./samples { crop_for, day, revised }
 import ./scenes {
-  add_orchard, approval, draft_limit, first_edition, log_in, new_person, plan, release, spray,
-  with_server,
+  add_east, add_orchard, approval, draft_limit, draft_name, first_edition, log_in, new_person, plan,
+  release, spray, with_server,
 }
 
 with scenarios
@@ -29,9 +29,53 @@ test "a preview shows which fruit needs later picking, and which needs another b
   })
 }
 
+// The orchards that are shut out, delayed and stranded.
+fn totals(page: Reply) -> (Int, Int, Int) {
+  (
+    page.int_at("orchards_shut_out"),
+    page.int_at("orchards_delayed"),
+    page.int_at("orchards_stranded"),
+  )
+}
+
+test "fruit that's already shut out is stranded by the draft that takes its last other buyer" {
+  with_server(() => {
+    (meg, ann) = (first_edition(), new_person("ann", :grower))
+    _ = add_east(ann)
+    draft_limit(meg, "nordic", "copper", max_applications: 0, waiting_days: 7)
+    one_ban = meg.get("/draft/preview")
+    expect totals(one_ban) == (1, 0, 0) and one_ban.json_at("orchards.0.stranded") == "false"
+    expect release(meg).status() == 201
+
+    draft_limit(meg, "pacific", "copper", max_applications: 0, waiting_days: 21)
+    two_bans = meg.get("/draft/preview")
+    expect totals(two_bans) == (0, 0, 1) and two_bans.json_at("orchards.0.stranded") == "true"
+    expect two_bans.text_at("orchards.0.markets.0.effect") == "unchanged"
+    expect release(meg).status() == 201
+
+    draft_name(meg, "pacific", "Pacific Rim")
+    expect totals(meg.get("/draft/preview")) == (0, 0, 0)
+  })
+}
+
+test "an orchard can be both shut out and stranded, but a buyer who would wait saves it" {
+  with_server(() => {
+    (meg, ann) = (first_edition(), new_person("ann", :grower))
+    _ = add_east(ann)
+    draft_limit(meg, "nordic", "copper", max_applications: 0, waiting_days: 7)
+    draft_limit(meg, "pacific", "copper", max_applications: 0, waiting_days: 21)
+    expect totals(meg.get("/draft/preview")) == (1, 0, 1)
+
+    draft_limit(meg, "pacific", "copper", max_applications: 4, waiting_days: 200)
+    shown = meg.get("/draft/preview")
+    expect totals(shown) == (1, 0, 0)
+    expect shown.text_at("orchards.0.other_buyers.0.standing.earliest_harvest") == "2027-07-24"
+  })
+}
+
 test "the fingerprint changes with the edition, the draft and each part of an orchard's line" {
   (draft, fruit) = (revised(0, 7), crop_for(["nordic"], [("cuprox", "2027-01-05")]))
-  Impact { markets, other_buyers } = try impact.of(samples.rules(), draft, fruit)
+  Impact { markets, other_buyers, stranded } = try impact.of(samples.rules(), draft, fruit)
   line = Affected {
     orchard: "1",
     name: "East",
@@ -39,6 +83,7 @@ test "the fingerprint changes with the edition, the draft and each part of an or
     harvest_date: fruit.harvest_date,
     markets,
     other_buyers,
+    stranded,
   }
 
   var corrected = copy draft
@@ -59,6 +104,7 @@ test "the fingerprint changes with the edition, the draft and each part of an or
     Affected { ..line, harvest_date: day("2027-07-01") },
     Affected { ..line, markets: [] },
     Affected { ..line, other_buyers: [] },
+    Affected { ..line, stranded: true },
   ] {
     fingerprints.push(fingerprint_of(2, draft, [line, second]))
   }

@@ -4,7 +4,7 @@ import json
 import server/scenarios { Reply, TestClient, anonymous, as_user }
 import ./main
 import ./roles { Role }
-import ./rulebook { Buyer, Code, Limit }
+import ./rulebook { Buyer, Code, Limit, Name }
 import ./samples
 
 // The packhouse is two hours ahead of UTC.
@@ -66,6 +66,10 @@ pub fn first_edition() -> TestClient {
   meg
 }
 
+pub fn drafted_buyer(staff: TestClient, buyer: Code) -> Buyer {
+  json.try_decode<Buyer>(staff.get("/draft").json_at("buyers.{buyer}")) else panic("that's a buyer")
+}
+
 pub fn draft_limit(
   staff: TestClient,
   buyer: Code,
@@ -73,9 +77,13 @@ pub fn draft_limit(
   max_applications: Int,
   waiting_days: Int,
 ) {
-  var drafted = json.try_decode<Buyer>(staff.get("/draft").json_at("buyers.{buyer}"))
-    else panic("that's a buyer")
+  var drafted = drafted_buyer(staff, buyer)
   drafted.limits[ingredient] = Limit { max_applications, waiting_days }
+  expect staff.put("/draft/buyers/{buyer}", json.encode(drafted)).status() == 200
+}
+
+pub fn draft_name(staff: TestClient, buyer: Code, name: Name) {
+  drafted = Buyer { ..drafted_buyer(staff, buyer), name }
   expect staff.put("/draft/buyers/{buyer}", json.encode(drafted)).status() == 200
 }
 
@@ -91,4 +99,11 @@ pub fn add_orchard(grower: TestClient, buyers: List<Text>, name: Str = "Block") 
 pub fn spray(grower: TestClient, orchard: Str, product: Str, on: Str = "2027-03-01") -> Reply {
   body = json.object().put("product", product).put("applied_on", on).finish()
   grower.post("{orchard}/treatments", body)
+}
+
+// Adds an orchard that's meant for Nordic and has had one Cuprox, and returns its path.
+pub fn add_east(grower: TestClient) -> Text {
+  orchard = add_orchard(grower, ["nordic"], "East")
+  expect spray(grower, orchard, "cuprox", "2027-01-05").status() == 201
+  orchard
 }
