@@ -67,7 +67,7 @@ A technician may also do what a grower may, and a manager what a technician may.
 | | `PUT /people/:id` | `role`, `disabled` |
 | | `POST /people/:id/reset`, for a forgotten password | |
 
-A notice's `changes` has the lists `products`, `strictest_limits`, `corrected_ingredients` and `markets`, whose lines each have a `before` and an `after`, and `other_buyers`.
+A notice's `changes` has the lists `products`, `strictest_limits`, `corrected_ingredients` and `markets`, whose lines each have a `before` and an `after`, and `other_buyers`. It also has `stranded`, as each line of a preview does, which is true if some buyer would have taken the fruit and now none would.
 
 A list is `{"items": […], "next": …}`. Pass `next` as `?from=`, and a `limit` of up to 200. An error is `{"error": code, "message": …}`.
 

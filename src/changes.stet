@@ -27,9 +27,11 @@ pub data Changes is Json {
   corrected_ingredients: List<Correction> = [],
   markets: List<MarketChange>,
   other_buyers: List<Alternative>,
+  stranded: Bool = false,
 }
 
-// Returns none if the edition leaves the crop's products, limits and intended markets as they were.
+// Returns none if the edition leaves the crop's products, limits and intended markets as they were,
+// and doesn't strand it.
 pub fn between(before: Rulebook, after: Rulebook, crop: Crop) -> Changes? {
   claim are_changes(result, before, after, crop)
 
@@ -44,6 +46,9 @@ pub fn between(before: Rulebook, after: Rulebook, crop: Crop) -> Changes? {
     }
   }
 
+  // Nobody's fruit loses its last buyer without their being told so.
+  claim if meaning.is_stranded(before, after, crop) { result?.stranded == true }
+
   var changes = Changes {
     products: product_changes(before, after, crop),
     strictest_limits: limit_changes(before, after, crop),
@@ -52,7 +57,8 @@ pub fn between(before: Rulebook, after: Rulebook, crop: Crop) -> Changes? {
     other_buyers: [],
   }
 
-  if impact.of(before, after, crop) is some(Impact { markets, other_buyers, .. }) {
+  if impact.of(before, after, crop) is some(Impact { markets, other_buyers, stranded }) {
+    changes.stranded = stranded
     (was, now) = (Assessment(before, crop), Assessment(after, crop))
     changes.markets = markets.filter(change => market.has_moved(was, now, change.buyer))
     if changes.markets.any(change => change.after is not :open) {
@@ -73,6 +79,7 @@ fn Changes.is_empty(self) -> Bool {
     and @strictest_limits.is_empty()
     and @corrected_ingredients.is_empty()
     and @markets.is_empty()
+    and not @stranded
 }
 
 // A released product is never removed, so the later edition lists them all.

@@ -84,3 +84,9 @@ test "a change to objections that a refusal has no room for is still reported" {
   expect changes.markets is [MarketChange { buyer: "nordic", effect: :unchanged, .. }]
   expect between(samples.rules(), revised(2, 7), fruit) is none
 }
+
+test "losing another buyer gives no notice while one is left" {
+  var three = revised(0, 7)
+  three.buyers["local"] = three.buyers["pacific"]
+  expect between(three, revised(0, 7), crop_for(["nordic"], [("cuprox", "2027-01-05")])) is none
+}

@@ -5,10 +5,12 @@ part of changes
 pub spec fn are_changes(told: Changes?, before: Rulebook, after: Rulebook, crop: Crop) -> Bool {
   opaque
   listed = told else Changes { products: [], markets: [], other_buyers: [] }
-  Changes { products, strictest_limits, corrected_ingredients, markets, other_buyers } = listed
+  Changes { products, strictest_limits, corrected_ingredients, markets, other_buyers, stranded } =
+    listed
   line_count = products.size + strictest_limits.size + corrected_ingredients.size + markets.size
   needs_others = any change in markets { not meaning.can_sell(after, crop, change.buyer) }
-  (told is none) == (line_count == 0)
+  (told is none) == (line_count == 0 and not stranded)
+    and stranded == meaning.is_stranded(before, after, crop)
     and are_product_changes(products, before, after, crop)
     and are_limit_changes(strictest_limits, before, after, crop)
     and are_corrections(corrected_ingredients, before, after, crop)

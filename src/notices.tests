@@ -1,7 +1,8 @@
 import sim
 import server/scenarios { becomes_true, wait }
 import ./scenes {
-  add_orchard, approval, draft_limit, first_edition, new_person, release, spray, with_server,
+  add_east, add_orchard, approval, draft_limit, draft_name, first_edition, new_person, release,
+  spray, with_server,
 }
 
 with scenarios
@@ -48,6 +49,45 @@ test "two releases in quick succession each give a notice, and a later orchard g
     expect told.int_at("items.size") == 2
     expect told.int_at("items.0.changes.products.0.after.remaining_applications") == 2
     expect told.int_at("items.1.changes.products.0.after.remaining_applications") == 5
+  })
+}
+
+const only_stranded = `{"products":[],"strictest_limits":[],"corrected_ingredients":[],`
+  + `"markets":[],"other_buyers":[],"stranded":true}`
+
+test "being stranded earns one notice, even if nothing else changed" {
+  with_server(() => {
+    (meg, ann) = (first_edition(), new_person("ann", :grower))
+    _ = add_east(ann)
+    for buyer in ["nordic", "pacific"] {
+      draft_limit(meg, buyer, "copper", max_applications: 0, waiting_days: 7)
+      expect release(meg).status() == 201
+    }
+
+    draft_name(meg, "pacific", "Pacific Rim")
+    expect release(meg).status() == 201
+    wait(5s)
+    told = ann.get("/notices")
+    expect told.int_at("items.size") == 2
+    expect told.int_at("items.0.edition") == 3 and told.json_at("items.0.changes") == only_stranded
+    expect told.json_at("items.1.changes.stranded") == "false"
+    expect told.text_at("items.1.changes.other_buyers.0.buyer") == "pacific"
+  })
+}
+
+test "fruit that's shut out and stranded at once gets one notice of both" {
+  with_server(() => {
+    (meg, ann) = (first_edition(), new_person("ann", :grower))
+    _ = add_east(ann)
+    for buyer in ["nordic", "pacific"] {
+      draft_limit(meg, buyer, "copper", max_applications: 0, waiting_days: 7)
+    }
+
+    expect release(meg).status() == 201
+    wait(5s)
+    told = ann.get("/notices")
+    expect told.int_at("items.size") == 1 and told.json_at("items.0.changes.stranded") == "true"
+    expect told.text_at("items.0.changes.markets.0.effect") == "shut_out"
   })
 }
 
