@@ -71,7 +71,7 @@ A notice's `changes` has the lists `products`, `strictest_limits`, `corrected_in
 
 A list is `{"items": […], "next": …}`. Pass `next` as `?from=`, and a `limit` of up to 200. An error is `{"error": code, "message": …}`.
 
-A preview has `next` too, and takes `from` but no `limit`. It needs a second page only once its lines pass 8 MiB. Then each page's totals are of its own orchards, and `fingerprint` is null until the last.
+A preview has `next` too, and takes `from` but no `limit`. It needs a second page only once its lines pass 8 MiB. Then each page's totals (`orchards_shut_out`, `orchards_delayed` and `orchards_stranded`) count that page and all before it, and `fingerprint` is null until the last.
 
 | The status of | is one of |
 |-|-|

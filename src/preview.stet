@@ -20,9 +20,9 @@ pub fn add_routes(edit router: http.Router<Text>) {
   router.with(slow, group => group.read("GET /draft/preview", show))
 }
 
-// One page of a preview, which is usually all of it. The totals are of this page's orchards. Only
-// the last page has a `fingerprint`, which a release has to quote. That changes whenever the draft
-// or anything on any of the pages does.
+// One page of a preview, which is usually all of it. The totals count this page and all before
+// it. Only the last page has a `fingerprint`, which a release has to quote. That changes whenever
+// the draft or anything on any of the pages does.
 pub data Preview {
   edition: Int,
   fingerprint: Text?,
@@ -35,20 +35,34 @@ pub data Preview {
 
 pub Preview is Json { writes_null = true }
 
-// Where a page ended. It carries a fingerprint of the pages so far, so that the last one's is of
-// what the manager was really shown, even if the records changed between two pages.
-pub data Place { fingerprint: Text, orchard: Text }
+pub data Totals { shut_out: Int = 0, delayed: Int = 0, stranded: Int = 0 }
+
+// Where a page ended. It carries the fingerprint and totals of the pages so far, so that the last
+// one's are of what the manager was really shown, even if the records changed between two pages.
+pub data Place { fingerprint: Text, totals: Totals, orchard: Text }
 
 pub Place is Shown {
-  fn text(self) -> Text { "{@fingerprint}-{@orchard}" }
+  fn text(self) -> Text {
+    Totals { shut_out, delayed, stranded } = @totals
+    "{@fingerprint}-{shut_out}-{delayed}-{stranded}-{@orchard}"
+  }
 }
 
 pub Place is FromText {
   fn read(text: Str) -> Place? {
-    (fingerprint, orchard) = text.cut('-')
-    Place { fingerprint, orchard: try orchard }
+    [fingerprint, shut_out, delayed, stranded, orchard] = text.split('-').list() else return none
+    totals = Totals {
+      shut_out: try read_total(shut_out),
+      delayed: try read_total(delayed),
+      stranded: try read_total(stranded),
+    }
+
+    Place { fingerprint, totals, orchard }
   }
 }
+
+// A caller may send any number, and one that's a Size leaves room to add a page's orchards.
+fn read_total(text: Str) -> Size? { Size.of(try text.to_int()) }
 
 pub data Affected is Json {
   orchard: Text,
@@ -118,27 +132,33 @@ fn build(state: State, staff: Viewer, from: Place?) -> Preview {
   (edition, draft) = (state.current_edition() + 1, state.draft())
   (orchards, cut_at) = find_affected(state, staff, state.current_rules(), draft, from?.orchard)
   so_far = fingerprint_of(edition, draft, orchards, earlier_pages: from?.fingerprint else "")
+  totals = (from?.totals else Totals {}).plus(orchards)
   Preview {
     edition,
     fingerprint: if cut_at is none { so_far } else { none },
-    orchards_shut_out: count_with(orchards, :shut_out),
-    orchards_delayed: count_with(orchards, :delayed),
-    orchards_stranded: orchards.count(affected => affected.stranded),
+    orchards_shut_out: totals.shut_out,
+    orchards_delayed: totals.delayed,
+    orchards_stranded: totals.stranded,
     orchards,
-    next: cut_at.map(orchard => Place { fingerprint: so_far, orchard }),
+    next: cut_at.map(orchard => Place { fingerprint: so_far, totals, orchard }),
   }
 }
 
 spec fn is_page(page: Preview, state: State, from: Place?) -> Bool {
   Preview { edition, orchards, next, .. } = page
   so_far = fingerprint_of(edition, state.draft(), orchards, from?.fingerprint else "")
+  earlier = from?.totals else Totals {}
   are_affected(orchards, state, state.current_rules(), state.draft(), from?.orchard, next?.orchard)
-    and page.orchards_shut_out == total_with(orchards, :shut_out)
-    and page.orchards_delayed == total_with(orchards, :delayed)
-    and page.orchards_stranded == orchards.count(line => line.stranded)
+    and page.orchards_shut_out == earlier.shut_out + total_with(orchards, :shut_out)
+    and page.orchards_delayed == earlier.delayed + total_with(orchards, :delayed)
+    and page.orchards_stranded == earlier.stranded + orchards.count(line => line.stranded)
     and edition == state.editions.count_in(:all) + 1
     and if next is some(place) {
-      page.fingerprint is none and place.fingerprint == so_far
+      page.fingerprint is none
+        and place.fingerprint == so_far
+        and place.totals.shut_out == page.orchards_shut_out
+        and place.totals.delayed == page.orchards_delayed
+        and place.totals.stranded == page.orchards_stranded
     } else {
       page.fingerprint == some(so_far)
     }
@@ -289,6 +309,14 @@ fn fingerprint_of(
 // An orchard counts once, however many of its markets have the effect.
 spec fn total_with(lines: [Affected], effect: Effect) -> Int {
   lines.count(line => any change in line.markets { change.effect == effect })
+}
+
+fn Totals.plus(self, orchards: [Affected]) -> Totals {
+  Totals {
+    shut_out: @shut_out + count_with(orchards, :shut_out),
+    delayed: @delayed + count_with(orchards, :delayed),
+    stranded: @stranded + orchards.count(affected => affected.stranded),
+  }
 }
 
 fn count_with(orchards: [Affected], effect: Effect) -> Int {

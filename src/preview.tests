@@ -1,5 +1,6 @@
 import tasks
 import server/scenarios { Reply, TestClient }
+import ./rulebook { Limit }
 import ./samples { crop_for, day, revised }
 import ./scenes {
   add_east, add_orchard, approval, draft_limit, draft_name, first_edition, log_in, new_person, plan,
@@ -191,5 +192,74 @@ test "a long preview comes in pages, and a release needs all of them as they are
 
     again = meg.get("/draft/preview?from={meg.get("/draft/preview").text_at("next")}")
     expect meg.post("/editions", approval(again)).status() == 201
+  })
+}
+
+test "a page's `next` reads back as it was written" (counts: [Size; 3]) {
+  totals = Totals { shut_out: counts[0], delayed: counts[1], stranded: counts[2] }
+  place = Place { fingerprint: "f00d", totals, orchard: "0668a13e" }
+  expect Place.read("{place}") == place
+}
+
+test "a `from` that no page could have given is refused" {
+  with_server(() => {
+    from = each("f00d-1", "f00d-0-x-0-1", "f00d-0-0--1-1", "f00d-{Int.max_value()}-0-0-1")
+    expect log_in("meg").get("/draft/preview?from={from}").status() == 400
+  })
+}
+
+// Reads every page of the preview.
+fn pages_for(staff: TestClient) -> List<Reply> {
+  var pages: List<Reply> = [staff.get("/draft/preview")]
+  while pages.last() is some(page) and page.json_at("next") != "null" {
+    pages.push(staff.get("/draft/preview?from={page.text_at("next")}"))
+  }
+
+  pages
+}
+
+fn long_codes() -> List<Text> { List.filled_by(100, i => i.zero_pad(64)) }
+
+fn draft_every_buyer(meg: TestClient, max_applications: Int, waiting_days: Int) {
+  for buyer in long_codes() {
+    limit = json.encode(Limit { max_applications, waiting_days })
+    body = `{"name":"Buyer","limits":{"copper":` + limit + "}}"
+    expect meg.put("/draft/buyers/{buyer}", body).status() == 200
+  }
+}
+
+// Returns the paths of enough of Ann's orchards to fill three pages. Each has had one Cuprox, and
+// is meant for 100 buyers who allow that.
+fn fill_three_pages(meg: TestClient, ann: TestClient) -> List<Text> {
+  _ = meg.put("/draft/products/cuprox", `{"name":"Cuprox","ingredients":["copper"]}`)
+  draft_every_buyer(meg, max_applications: 2, waiting_days: 7)
+  expect release(meg).status() == 201
+
+  var orchards = List<Text>()
+  for _ in 0..950 {
+    orchard = add_orchard(ann, long_codes())
+    _ = spray(ann, orchard, "cuprox")
+    orchards.push(orchard)
+  }
+
+  orchards
+}
+
+test "each page's totals count that page and all before it" {
+  set_time_limit(10m)
+  with_server(() => {
+    (meg, ann) = (log_in("meg"), new_person("ann", :grower))
+    orchards = fill_three_pages(meg, ann)
+    for is_banned in [false, true] {
+      draft_every_buyer(meg, max_applications: if is_banned { 0 } else { 2 }, waiting_days: 200)
+      pages = pages_for(meg)
+      var shown = 0
+      for page in pages {
+        shown += page.int_at("orchards.size")
+        expect totals(page) == if is_banned { (shown, 0, shown) } else { (0, shown, 0) }
+      }
+
+      expect pages.size == 3 and shown == orchards.size
+    }
   })
 }

@@ -57,10 +57,9 @@ pub fn spray(api: web.Client, orchard: Str, product: Str) {
 
 // Reads every page of the preview, and returns how many orchards it said would be shut out.
 pub fn release(api: web.Client) -> Int {
-  var from = "", shut_out = 0
+  var from = ""
   loop {
     page = json.parse(api.get("/draft/preview?from={from}").body)
-    shut_out += page.at("orchards_shut_out").int()
     if page.at("next").opt_text() is some(next) {
       from = next
       continue
@@ -68,7 +67,7 @@ pub fn release(api: web.Client) -> Int {
 
     body = json.object().put("fingerprint", page.at("fingerprint").text()).finish()
     _ = send(api, "POST", "/editions", body)
-    return shut_out
+    return page.at("orchards_shut_out").int()
   }
 }
 
