@@ -123,6 +123,7 @@ Only tested: that another grower learns nothing from a count, a cursor or a refu
 ## Where things are
 
 - src/rulebook.stet, crop, assessment, guide, market, impact and changes do the calculations, in that order, with no server.
+- src/staleness.stet works out a preview's fingerprint.
 - src/state.stet and records.stet have the stored data, and access.stet says who may do what. Most other modules each have one group of routes.
 - Four files only define terms for the claims: meaning.stet for the buyers' requirements, on_record.stet for what the stored rows say, changes_meaning.stet for what a notice lists, and release_rules.stet for what every change has to do about releases.
 - The .tests files are beside what they test. The scripts in test/ run the built server, and so do those in slow/, which the gate leaves to `slow/run.sh`.

@@ -36,6 +36,9 @@ fn set_up_grower(name: Str) -> Customer {
   expect grower.post("{orchard}/seasons", closing).status() == 200
   expect spray(grower, orchard, "cuprox").status() == 201
 
+  // The tests can't make up a preview's `from`.
+  expect meg.get("/draft/preview?from=f-d-0-0-0-0").status() == 200
+
   spare = log_in(name)
   Customer {
     people: [grower],

@@ -1,7 +1,5 @@
 // What releasing the draft would do to every orchard's fruit.
-import codec
 import json { Json }
-import sha256
 import server/http { Request }
 import server/verbs { Verbs }
 import ./access { Technical, Viewer }
@@ -10,6 +8,7 @@ import ./impact { Alternative, Effect, Impact, MarketChange }
 import ./meaning
 import ./on_record
 import ./rulebook { Rulebook }
+import ./staleness { Trail }
 import ./state { database, State }
 
 // For a route that reads every orchard. A time limit of its own also lifts the limit of a second on
@@ -21,8 +20,7 @@ pub fn add_routes(edit router: http.Router<Text>) {
 }
 
 // One page of a preview, which is usually all of it. The totals count this page and all before
-// it. Only the last page has a `fingerprint`, which a release has to quote. That changes whenever
-// the draft or anything on any of the pages does.
+// it. Only the last page has a `fingerprint`, which a release has to quote.
 pub data Preview {
   edition: Int,
   fingerprint: Text?,
@@ -37,27 +35,27 @@ pub Preview is Json { writes_null = true }
 
 pub data Totals { shut_out: Int = 0, delayed: Int = 0, stranded: Int = 0 }
 
-// Where a page ended. It carries the fingerprint and totals of the pages so far, so that the last
-// one's are of what the manager was really shown, even if the records changed between two pages.
-pub data Place { fingerprint: Text, totals: Totals, orchard: Text }
+// Where a page ended. It carries the trail and totals of the pages so far, so that the last one
+// speaks for what the manager was really shown, even if the records changed between two pages.
+pub data Place { trail: Trail, totals: Totals, orchard: Text }
 
 pub Place is Shown {
   fn text(self) -> Text {
     Totals { shut_out, delayed, stranded } = @totals
-    "{@fingerprint}-{shut_out}-{delayed}-{stranded}-{@orchard}"
+    "{@trail.digest}-{@trail.draft}-{shut_out}-{delayed}-{stranded}-{@orchard}"
   }
 }
 
 pub Place is FromText {
   fn read(text: Str) -> Place? {
-    [fingerprint, shut_out, delayed, stranded, orchard] = text.split('-').list() else return none
+    [digest, draft, shut_out, delayed, stranded, orchard] = text.split('-').list() else return none
     totals = Totals {
       shut_out: try read_total(shut_out),
       delayed: try read_total(delayed),
       stranded: try read_total(stranded),
     }
 
-    Place { fingerprint, totals, orchard }
+    Place { trail: Trail { digest, draft }, totals, orchard }
   }
 }
 
@@ -131,22 +129,22 @@ fn build(state: State, staff: Viewer, from: Place?) -> Preview {
 
   (edition, draft) = (state.current_edition() + 1, state.draft())
   (orchards, cut_at) = find_affected(state, staff, state.current_rules(), draft, from?.orchard)
-  so_far = fingerprint_of(edition, draft, orchards, earlier_pages: from?.fingerprint else "")
+  trail = (from?.trail else Trail {}).with_page(edition, draft, orchards)
   totals = (from?.totals else Totals {}).plus(orchards)
   Preview {
     edition,
-    fingerprint: if cut_at is none { so_far } else { none },
+    fingerprint: if cut_at is none { trail.fingerprint() } else { none },
     orchards_shut_out: totals.shut_out,
     orchards_delayed: totals.delayed,
     orchards_stranded: totals.stranded,
     orchards,
-    next: cut_at.map(orchard => Place { fingerprint: so_far, totals, orchard }),
+    next: cut_at.map(orchard => Place { trail, totals, orchard }),
   }
 }
 
 spec fn is_page(page: Preview, state: State, from: Place?) -> Bool {
   Preview { edition, orchards, next, .. } = page
-  so_far = fingerprint_of(edition, state.draft(), orchards, from?.fingerprint else "")
+  trail = (from?.trail else Trail {}).with_page(edition, state.draft(), orchards)
   earlier = from?.totals else Totals {}
   are_affected(orchards, state, state.current_rules(), state.draft(), from?.orchard, next?.orchard)
     and page.orchards_shut_out == earlier.shut_out + total_with(orchards, :shut_out)
@@ -155,12 +153,12 @@ spec fn is_page(page: Preview, state: State, from: Place?) -> Bool {
     and edition == state.editions.count_in(:all) + 1
     and if next is some(place) {
       page.fingerprint is none
-        and place.fingerprint == so_far
+        and place.trail == trail
         and place.totals.shut_out == page.orchards_shut_out
         and place.totals.delayed == page.orchards_delayed
         and place.totals.stranded == page.orchards_stranded
     } else {
-      page.fingerprint == some(so_far)
+      page.fingerprint == some(trail.fingerprint())
     }
 }
 
@@ -290,20 +288,6 @@ fn line_for(id: Str, state: State, staff: Viewer, current: Rulebook, draft: Rule
     other_buyers,
     stranded,
   }
-}
-
-fn fingerprint_of(
-  edition: Int,
-  draft: Rulebook,
-  orchards: [Affected],
-  earlier_pages: Str = "",
-) -> Text {
-  var hash = sha256.Sha256.new()
-  hash.add(earlier_pages)
-  hash.add("{edition}")
-  hash.add(json.encode(draft))
-  for affected in orchards { hash.add(json.encode(affected)) }
-  codec.hex(hash.digest())
 }
 
 // An orchard counts once, however many of its markets have the effect.

@@ -1,7 +1,6 @@
 import tasks
 import server/scenarios { Reply, TestClient }
 import ./rulebook { Limit }
-import ./samples { crop_for, day, revised }
 import ./scenes {
   add_east, add_orchard, approval, draft_limit, draft_name, first_edition, log_in, new_person, plan,
   release, spray, with_server,
@@ -74,45 +73,6 @@ test "an orchard can be both shut out and stranded, but a buyer who would wait s
   })
 }
 
-test "the fingerprint changes with the edition, the draft and each part of an orchard's line" {
-  (draft, fruit) = (revised(0, 7), crop_for(["nordic"], [("cuprox", "2027-01-05")]))
-  Impact { markets, other_buyers, stranded } = try impact.of(samples.rules(), draft, fruit)
-  line = Affected {
-    orchard: "1",
-    name: "East",
-    grower: "ann",
-    harvest_date: fruit.harvest_date,
-    markets,
-    other_buyers,
-    stranded,
-  }
-
-  var corrected = copy draft
-  corrected.products["spino"].ingredients = ["oil"]
-
-  var fingerprints: List<Text> = [
-    fingerprint_of(2, draft, []),
-    fingerprint_of(3, draft, []),
-    fingerprint_of(2, revised(0, 8), []),
-    fingerprint_of(2, corrected, []),
-  ]
-
-  for second in [
-    line,
-    Affected { ..line, orchard: "2" },
-    Affected { ..line, name: "West" },
-    Affected { ..line, grower: "bo" },
-    Affected { ..line, harvest_date: day("2027-07-01") },
-    Affected { ..line, markets: [] },
-    Affected { ..line, other_buyers: [] },
-    Affected { ..line, stranded: true },
-  ] {
-    fingerprints.push(fingerprint_of(2, draft, [line, second]))
-  }
-
-  expect Set.of(fingerprints).size == fingerprints.size
-}
-
 test "a release is refused if the draft or its effects have changed since the preview" {
   with_server(() => {
     (meg, ann) = (first_edition(), new_person("ann", :grower))
@@ -126,7 +86,7 @@ test "a release is refused if the draft or its effects have changed since the pr
     _ = spray(ann, orchard, "cuprox")
     expect meg.post("/editions", before_spray).text_at("error") == "stale_preview"
 
-    // This one takes away Pacific, whom the manager was shown as another buyer.
+    // This one takes away Pacific, the last other buyer, so the orchard is now stranded.
     with_other_buyer = approval(meg.get("/draft/preview"))
     _ = spray(ann, orchard, "spino")
     expect meg.post("/editions", with_other_buyer).text_at("error") == "stale_preview"
@@ -135,6 +95,46 @@ test "a release is refused if the draft or its effects have changed since the pr
     latest = approval(meg.get("/draft/preview"))
     _ = spray(ann, add_orchard(ann, ["nordic"]), "spino")
     expect meg.post("/editions", latest).status() == 201
+  })
+}
+
+test "records that leave the revision's harm as it was don't hold up the release" {
+  with_server(() => {
+    (meg, ann) = (first_edition(), new_person("ann", :grower))
+    (east, west) = (add_east(ann), add_orchard(ann, ["pacific"], "West"))
+    for date in 1..=4 { _ = spray(ann, west, "cuprox", "2026-12-0{date}") }
+    draft_limit(meg, "nordic", "copper", max_applications: 0, waiting_days: 7)
+    approved = approval(meg.get("/draft/preview"))
+
+    for orchard in [west, east] {
+      expect spray(ann, orchard, "cuprox", "2027-01-08").status() == 201
+    }
+
+    expect ann.put(east, plan(["nordic"], name: "Far East")).status() == 200
+    expect meg.post("/editions", approved).status() == 201
+  })
+}
+
+type Upset = later_spray | voiding | new_orchard
+
+test "a delay that grows, ends or reaches another orchard makes a preview stale" {
+  upset = each(Upset.all)
+  with_server(() => {
+    (meg, ann) = (first_edition(), new_person("ann", :grower))
+    east = add_east(ann)
+    draft_limit(meg, "nordic", "copper", max_applications: 2, waiting_days: 200)
+    shown = meg.get("/draft/preview")
+    expect shown.text_at("orchards.0.markets.0.after.earliest_harvest") == "2027-07-24"
+
+    treatment = ann.get("{east}/treatments").text_at("items.0.id")
+    match upset {
+      :later_spray => _ = spray(ann, east, "cuprox", "2027-01-06")
+      :voiding => _ = ann.post("{east}/treatments/{treatment}/void", `{"reason":"wrong block"}`)
+      :new_orchard => _ = add_east(ann)
+    }
+
+    refusal = meg.post("/editions", approval(shown))
+    expect refusal.status() == 409 and refusal.text_at("error") == "stale_preview"
   })
 }
 
@@ -153,8 +153,8 @@ test "a treatment that races a release is never shut out unseen" {
   })
 }
 
-// Returns the paths of enough of Ann's orchards to need two pages. Each is meant for 100 buyers,
-// who all object to 20 products.
+// Returns the paths of enough of Ann's orchards to need two pages. The draft shuts out the first.
+// Each of the rest is meant for 100 buyers, who all object to 20 products.
 fn fill_a_page(meg: TestClient, ann: TestClient) -> List<Text> {
   buyers = List.filled_by(100, i => "buyer-{i}")
   for buyer in buyers {
@@ -163,7 +163,7 @@ fn fill_a_page(meg: TestClient, ann: TestClient) -> List<Text> {
 
   expect release(meg).status() == 201
 
-  var orchards = List<Text>()
+  var orchards: List<Text> = [add_orchard(ann, ["buyer-0"])]
   for _ in 0..25 {
     orchard = add_orchard(ann, buyers)
     for product in 0..20 { _ = spray(ann, orchard, product.zero_pad(64)) }
@@ -182,8 +182,8 @@ test "a long preview comes in pages, and a release needs all of them as they are
     first = meg.get("/draft/preview")
     expect first.json_at("fingerprint") == "null"
 
-    // This changes a line that has been shown, before the last page is asked for.
-    expect ann.put(orchards[0], plan(["buyer-0"])).status() == 200
+    // This saves an orchard that was shown as shut out, before the last page is asked for.
+    expect ann.put(orchards[0], plan(["buyer-1"])).status() == 200
     last = meg.get("/draft/preview?from={first.text_at("next")}")
     shown = first.int_at("orchards.size")
     expect shown + last.int_at("orchards.size") == orchards.size and last.json_at("next") == "null"
@@ -197,13 +197,13 @@ test "a long preview comes in pages, and a release needs all of them as they are
 
 test "a page's `next` reads back as it was written" (counts: [Size; 3]) {
   totals = Totals { shut_out: counts[0], delayed: counts[1], stranded: counts[2] }
-  place = Place { fingerprint: "f00d", totals, orchard: "0668a13e" }
+  place = Place { trail: Trail { digest: "f00d", draft: "d4af" }, totals, orchard: "0668a13e" }
   expect Place.read("{place}") == place
 }
 
 test "a `from` that no page could have given is refused" {
   with_server(() => {
-    from = each("f00d-1", "f00d-0-x-0-1", "f00d-0-0--1-1", "f00d-{Int.max_value()}-0-0-1")
+    from = each("f-1", "f-d-0-x-0-1", "f-d-0-0--1-1", "f-d-{Int.max_value()}-0-0-1")
     expect log_in("meg").get("/draft/preview?from={from}").status() == 400
   })
 }
@@ -261,5 +261,20 @@ test "each page's totals count that page and all before it" {
 
       expect pages.size == 3 and shown == orchards.size
     }
+  })
+}
+
+test "longer names move a preview's page breaks, but don't hold up the release" {
+  set_time_limit(10m)
+  with_server(() => {
+    (meg, ann) = (log_in("meg"), new_person("ann", :grower))
+    orchards = fill_three_pages(meg, ann)
+    draft_every_buyer(meg, max_applications: 2, waiting_days: 200)
+    pages = pages_for(meg)
+    renamed = plan(long_codes(), name: "x".repeat(200))
+    for orchard in orchards[..200] { expect ann.put(orchard, renamed).status() == 200 }
+
+    expect meg.get("/draft/preview").int_at("orchards.size") < pages[0].int_at("orchards.size")
+    expect meg.post("/editions", approval(pages[2])).status() == 201
   })
 }

@@ -1,0 +1,75 @@
+// What a release compares with the preview that the manager was shown: the draft, the edition's
+// number, and the fruit that it would delay, shut out or strand.
+import codec
+import json { Json }
+import sha256
+import time
+import ./impact { MarketChange }
+import ./preview { Affected }
+import ./rulebook { Code, Rulebook }
+
+// `digest` is of what the pages so far have shown, and `draft` of the latest one's draft and
+// number.
+pub data Trail { digest: Text = "", draft: Text = "" }
+
+// Each setback is hashed onto the one before, so it doesn't matter where the pages break. The draft
+// goes in at the start, and again for a page that was of another.
+pub fn Trail.with_page(self, edition: Int, draft: Rulebook, lines: [Affected]) -> Trail {
+  var trail = Trail { digest: @digest, draft: hash("{edition}", json.encode(in_order(draft))) }
+  if trail.draft != @draft { trail.digest = hash(trail.digest, trail.draft) }
+  for line in lines {
+    trail.digest = hash(trail.digest, json.encode(setback_of(line) else continue))
+  }
+
+  trail
+}
+
+// This isn't `digest` itself, which an earlier page's `next` may show.
+pub fn Trail.fingerprint(self) -> Text { hash(@digest, "end") }
+
+fn hash(first: Str, second: Str) -> Text {
+  var hasher = sha256.Sha256.new()
+  hasher.add(first)
+  hasher.add(second)
+  codec.hex(hasher.digest())
+}
+
+// A buyer's limits are stored in the order that they were sent, which means nothing.
+fn in_order(take draft: Rulebook) -> Rulebook {
+  for _, edit buyer in draft.buyers {
+    entries = buyer.limits.entry_list().sorted_by(entry => entry.key[..])
+    buyer.limits = Map.of(entries, entry => (entry.key, entry.value))
+  }
+
+  draft
+}
+
+// What a revision makes worse for one orchard. The markets are in the order of their buyers' codes.
+data Setback is Json { orchard: Text, markets: List<WorseMarket>, stranded: Bool }
+
+// A market with no `earliest_harvest` is shut out, and one that has it is delayed.
+data WorseMarket { buyer: Code, earliest_harvest: time.Date? }
+
+fn setback_of(line: Affected) -> Setback? {
+  claim (result is none)
+    == (not line.stranded and every change in line.markets { change.effect is :eased | :unchanged })
+
+  markets = line.markets.filter_map(change => worse_market(change))
+  if markets.is_empty() and not line.stranded { return none }
+  Setback {
+    orchard: line.orchard,
+    markets: markets.sorted_by(market => market.buyer[..]),
+    stranded: line.stranded,
+  }
+}
+
+fn worse_market(change: MarketChange) -> WorseMarket? {
+  match change.effect {
+    :shut_out => WorseMarket { buyer: change.buyer, earliest_harvest: none }
+    :delayed => {
+      :pick_later(delay) = change.after else panic("a delayed market has to wait")
+      WorseMarket { buyer: change.buyer, earliest_harvest: delay.earliest_harvest }
+    }
+    :eased | :unchanged => none
+  }
+}
