@@ -1,6 +1,8 @@
 import tasks
-import server/scenarios
-import ./scenes { draft_limit, first_edition, new_person, with_server }
+import server/scenarios { TestClient }
+import ./scenes {
+  add_east, approval, draft_limit, first_edition, new_person, plan, spray, with_server,
+}
 
 with scenarios
 
@@ -44,5 +46,91 @@ test "a product can be removed only until it has been released" {
     expect meg.delete("/draft/products/new").status() == 204
     expect meg.delete("/draft/products/new").status() == 404
     expect meg.delete("/draft/products/duo").status() == 409
+  })
+}
+
+type Block = east | west
+type Intent = nobody | nordic | pacific | both | both_reversed
+type Product = cuprox | duo | spino
+type Record = spray(Block, Product) | late_spray(Block) | void(Block) | plan(Block, Intent, Bool)
+type Records = List<Record> where it.size <= 4
+
+table buyers_for(intent: Intent) -> List<Text> {
+  :nobody        => []
+  :nordic        => ["nordic"]
+  :pacific       => ["pacific"]
+  :both          => ["nordic", "pacific"]
+  :both_reversed => ["pacific", "nordic"]
+}
+
+fn enter(ann: TestClient, orchards: [Text], record: Record) {
+  _ = match record {
+    :spray(block, product) => spray(ann, orchards[Int(block)], product.name, "2027-01-05")
+    :late_spray(block) => spray(ann, orchards[Int(block)], "cuprox", "2027-02-01")
+    :void(block) => {
+      path = "{orchards[Int(block)]}/treatments"
+      ann.post("{path}/{ann.get(path).text_at("items.0.id")}/void", `{"reason":"wrong block"}`)
+    }
+    :plan(block, intent, is_later) => {
+      harvest_date = if is_later { "2027-08-01" } else { "2027-06-30" }
+      ann.put(orchards[Int(block)], plan(buyers_for(intent), harvest_date, name: intent.name))
+    }
+  }
+}
+
+// The fruit that a preview says would be delayed, shut out or stranded.
+fn harm_in(page: scenarios.Reply) -> Set<Text> {
+  var harm = Set<Text>()
+  for line in json.parse(page.body).at("orchards").items() {
+    orchard = line.at("orchard").text()
+    if line.at("stranded").bool() { harm.add("{orchard} is stranded") }
+    for market in line.at("markets").items() {
+      (buyer, effect) = (market.at("buyer").text(), market.at("effect").text())
+      if effect == "shut_out" { harm.add("{orchard} loses {buyer}") }
+      if effect == "delayed" {
+        harm.add(
+          "{orchard} waits for {buyer} to {market.at("after").at("earliest_harvest").text()}"
+        )
+      }
+    }
+  }
+
+  harm
+}
+
+type Tightening = one_spray | ban | long_wait
+
+fn tighten(meg: TestClient, buyer: Text, tightening: Tightening) {
+  match tightening {
+    :one_spray => draft_limit(meg, buyer, "copper", max_applications: 1, waiting_days: 7)
+    :ban => draft_limit(meg, buyer, "copper", max_applications: 0, waiting_days: 7)
+    :long_wait => draft_limit(meg, buyer, "copper", max_applications: 2, waiting_days: 200)
+  }
+}
+
+test "a release is refused just when its harm isn't what the preview showed" (
+  nordic: Tightening,
+  pacific: Tightening,
+  earlier: Records,
+  later: Records,
+) {
+  set_time_limit(5m)
+  with_server(() => {
+    (meg, ann) = (first_edition(), new_person("ann", :grower))
+    orchards = [add_east(ann), add_east(ann)]
+    for record in [Record.plan(:west, :both, false)] + earlier { enter(ann, orchards, record) }
+    tighten(meg, "nordic", nordic)
+    tighten(meg, "pacific", pacific)
+
+    shown = meg.get("/draft/preview")
+    var is_stale = false
+    for record in later {
+      enter(ann, orchards, record)
+      now = meg.get("/draft/preview")
+      is_stale = harm_in(now) != harm_in(shown)
+      expect is_stale == (now.text_at("fingerprint") != shown.text_at("fingerprint"))
+    }
+
+    expect meg.post("/editions", approval(shown)).status() == if is_stale { 409 } else { 201 }
   })
 }
