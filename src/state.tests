@@ -86,6 +86,13 @@ test "only a manager releases, and only the next edition" {
   expect not is_allowed("tom", :technician, state => state.editions.put(2, edition_of(state)))
 }
 
+test "not even a manager can insert an edition and queue its notices with no preview" {
+  expect not is_allowed("meg", :manager, state => {
+    state.editions.insert(2, edition_of(state))
+    state.notice_runs.insert(2, NoticeRun { due: Moment.epoch(), last_orchard: "east" })
+  })
+}
+
 test "a released edition never changes" {
   expect not is_allowed("meg", :manager, state => state.editions.remove(1))
   expect not is_allowed("meg", :manager, state => state.editions.put(1, edition_of(State {})))
