@@ -120,6 +120,7 @@ fn publish(edit state: State, tx: Tx, body: Release, earlier: KnownFingerprint) 
     released_by: tx.user_id,
   }
 
+  state.approve(number)
   state.editions.insert(number, edition)
   notices.schedule(edit state, tx, number)
   heading(number, edition)

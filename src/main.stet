@@ -28,7 +28,9 @@ import ./treatments
 claim never uses private_rows.read_as except [access.Viewer.open]
 claim never uses access.notice_writer except [notices.write_next]
 
-// Every release has to queue its notices, so this sends each through the check of its fingerprint.
+// `State.rules` refuses an edition that hasn't been approved, so these send every release through
+// the check of its fingerprint.
+claim never uses state.State.approve except [editions.publish]
 claim never uses notices.schedule except [editions.publish]
 
 fn add_routes(edit router: http.Router<Text>) {

@@ -49,7 +49,8 @@ pub type State {
   pub notices: store.Table<(Int, Text), Private<Notice>, store.InMemory, NoticeIndexes> =
     store.Table(),
   pub notice_runs: store.Table<Int, NoticeRun, store.InMemory, RunIndexes> = store.Table(),
-  pub readonly revision: Int = 0,  // goes up with every change that could alter a preview
+  pub readonly revision: Int = 0,          // goes up with every change that could alter a preview
+  pub readonly approved_edition: Int = 0,  // the latest whose preview's fingerprint was quoted
 }
 
 pub State is store.Tables
@@ -83,6 +84,9 @@ pub fn State.current_rules(self) -> Frozen<Rulebook> {
   @rules_of(@current_edition())
 }
 
+// Lets this edition be released. main.stet keeps it for the code that has checked the fingerprint.
+pub fn State.approve(edit self, edition: Int) { @approved_edition = edition }
+
 pub State is saved_state.Stored {
   keeps_members = true
 
@@ -101,6 +105,7 @@ pub State is saved_state.Stored {
       notices: _,
       notice_runs: _,
       revision: _,
+      approved_edition: _,
     } = after
 
     writer = access.writer_for(tx)
@@ -123,6 +128,15 @@ pub State is saved_state.Stored {
       may_release(before, after, tx.role),
     )
     proved require kept_release
+
+    kept_approval = tx.keeps_rule(
+      "a release needs its preview's fingerprint",
+      after.editions.all_changes(
+        before.editions,
+        (number, _, _) => number == after.approved_edition,
+      ),
+    )
+    proved require kept_approval
 
     kept_orchard_owners = tx.keeps_rule(
       "only its grower changes an orchard",

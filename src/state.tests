@@ -40,7 +40,7 @@ fn notice_for(grower: Str, orchard_name: Str = "Block") -> Private<Notice> {
 fn sample() -> State {
   var state = State {}
   state.draft_products.put("cuprox", cuprox)
-  state.editions.put(1, edition_of(state))
+  release(edit state, 1)
   state.orchards.put("east", orchard_of("ann"))
   state.treatments.put(("east", "0"), treatment_of("ann"))
   state.notices.put((1, "east"), notice_for("ann"))
@@ -80,10 +80,15 @@ test "there are at most 100 buyers" {
   })
 }
 
+fn release(edit state: State, number: Int) {
+  state.approve(number)
+  state.editions.put(number, edition_of(state))
+}
+
 test "only a manager releases, and only the next edition" {
-  expect is_allowed("meg", :manager, state => state.editions.put(2, edition_of(state)))
-  expect not is_allowed("meg", :manager, state => state.editions.put(3, edition_of(state)))
-  expect not is_allowed("tom", :technician, state => state.editions.put(2, edition_of(state)))
+  expect is_allowed("meg", :manager, state => release(edit state, 2))
+  expect not is_allowed("meg", :manager, state => release(edit state, 3))
+  expect not is_allowed("tom", :technician, state => release(edit state, 2))
 }
 
 test "not even a manager can insert an edition and queue its notices with no preview" {
