@@ -101,7 +101,12 @@ Only tested: that a plan, a treatment or a drafted limit is saved as it was sent
 - A manager's release of a changed draft goes ahead just when it quotes the fingerprint of all of the preview's pages, as the release works them out at that moment. This takes on trust that a fingerprint worked out just before, at the same revision of the data, is still right. It's proved separately that every change to what a preview reads moves the revision.
 - No route or job releases anything but the draft, as the next edition and for a manager, or changes a released edition. None lets a grower edit the draft.
 
-Only tested: that a different draft or page gives a different fingerprint, that a release breaks the pages where the manager's preview did, that the largest orchard can't stop a release, and that nor can 1,000 refused ones while treatments come in. Nothing can show that the manager read the preview. A second route that released editions is refused if it queues its notices with `notices.schedule`, but one that wrote the queue itself could skip the fingerprint.
+Only tested: that a different draft or page gives a different fingerprint, that a release breaks the pages where the manager's preview did, that the largest orchard can't stop a release, and that nor can 1,000 refused ones while treatments come in. Nothing can show that the manager read the preview.
+
+What catches an edit that would release without a preview:
+- `stet prove` fails for any route or job that could save an edition without calling `State.approve` for it, however it queues the notices. Such a change is also refused as it's saved.
+- The compiler refuses code that reaches `State.approve` except through `editions.publish`, which is proved to check the fingerprint, or reaches that except through `editions.release`, the handler of `POST /editions`. It also refuses code that works out a fingerprint by `Trail.fingerprint` anywhere but in that handler or the preview's.
+- No proof catches an edit to those two handlers, or a route that calls `editions.release` with a fingerprint that it got from the preview's handler or hashed for itself. Scenes test the handlers as they are. Nor does one catch new code in src/state.stet that sets `approved_edition` itself.
 
 **Notices (rule 6).** Proved:
 - A notice lists each change of the kinds that NOTES.md names, with true values for before and after, and lists nothing else. There's no notice just when there's no such change. It offers the other buyers just when a market that it lists isn't open. This covers the new edition's products, so it relies on the check below that none is dropped.

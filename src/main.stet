@@ -20,6 +20,7 @@ import ./orchards
 import ./people
 import ./preview
 import ./roles { Role }
+import ./staleness
 import ./state { database }
 import ./treatments
 
@@ -32,6 +33,10 @@ claim never uses access.notice_writer except [notices.write_next]
 // the check of its fingerprint.
 claim never uses state.State.approve except [editions.publish]
 claim never uses notices.schedule except [editions.publish]
+
+// Nor can a route make up the fingerprint to check against, or work out the one to quote.
+claim never uses editions.publish except [editions.release]
+claim never uses staleness.Trail.fingerprint except [preview.show, editions.release]
 
 fn add_routes(edit router: http.Router<Text>) {
   accounts.add_routes(edit router)
