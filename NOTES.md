@@ -1,7 +1,7 @@
 # Notes
 
 ## Open questions
-- **Should a notice go by an orchard's records at the moment of the release?** It goes by them when it's written, which is usually seconds later. So a grower whose own record changes in between whether the edition strands their fruit is told what's true of the new records, and not what the preview showed.
+- **Should a notice go by an orchard's records at the moment of the release?** It goes by them when it's written, which is usually seconds later. So if a grower voids or adds a treatment in between, the notice may not say `stranded` though the preview did, or the other way round. It's true of the new records.
 
 ## Rules that must always hold
 1. My guide always uses the strictest limit among my orchard's intended buyers.

@@ -96,12 +96,14 @@ Only tested: that a plan, a treatment or a drafted limit is saved as it was sent
 **Following the guide (rule 4).** Proved: if an intended buyer would take the fruit on its harvest date, or on some later day, they still would on that day after a spray that the guide permits. That's for one spray at a time, by an up-to-date guide.
 
 **Previews and releases (rule 5).** Proved:
-- A page of a preview has one line for each orchard with an intended market that isn't open before or after, from where the previous page ended to where this one does, and no others. The last page runs to the last orchard. Its lines fit in 8 MiB, unless there's only one. Only the last page has a fingerprint. A page's two totals count its orchards that have a market marked `shut_out`, and those that have one marked `delayed`.
+- A page of a preview has one line for each orchard with an intended market that isn't open before or after, from where the previous page ended to where this one does, and no others. The last page runs to the last orchard. Its lines fit in 8 MiB, unless there's only one. Only the last page has a fingerprint.
+- A page's three totals count its orchards that have a market marked `shut_out`, those that have one marked `delayed` and those that are stranded, on top of the totals in its `from`. Its `next` carries them on.
+- A line is marked `stranded` just when some listed buyer would have taken the fruit, at once or after a wait, and none would now. No such orchard is without a line, unless it has no intended buyers.
 - A market is marked `shut_out` just when it's lost, `delayed` just when the fruit has to wait longer than it did, and `eased` just when it's regained or the fruit can go sooner. The other buyers shown are all those who would take the fruit, at once or after a wait.
 - A manager's release of a changed draft goes ahead just when it quotes the fingerprint of all of the preview's pages, as the release works them out at that moment. This takes on trust that a fingerprint worked out just before, at the same revision of the data, is still right. It's proved separately that every change to what a preview reads moves the revision.
 - No route or job releases anything but the draft, as the next edition and for a manager, or changes a released edition. None lets a grower edit the draft.
 
-Only tested: that a different draft or page gives a different fingerprint, that a release breaks the pages where the manager's preview did, that the largest orchard can't stop a release, and that nor can 1,000 refused ones while treatments come in. Nothing can show that the manager read the preview.
+Only tested: that the fingerprint changes just when NOTES.md calls a preview stale, wherever the pages break, that a page's `next` is read back as it was sent, that the largest orchard can't stop a release, and that nor can 1,000 refused ones while treatments come in. Nothing can show that the manager read the preview.
 
 What catches an edit that would release without a preview:
 - `stet prove` fails for any route or job that could save an edition without calling `State.approve` for it, however it queues the notices. Such a change is also refused as it's saved.
@@ -109,7 +111,7 @@ What catches an edit that would release without a preview:
 - No proof catches an edit to those two handlers, or a route that calls `editions.release` with a fingerprint that it got from the preview's handler or hashed for itself. Scenes test the handlers as they are. Nor does one catch new code in src/state.stet that sets `approved_edition` itself.
 
 **Notices (rule 6).** Proved:
-- A notice lists each change of the kinds that NOTES.md names, with true values for before and after, and lists nothing else. There's no notice just when there's no such change. It offers the other buyers just when a market that it lists isn't open. This covers the new edition's products, so it relies on the check below that none is dropped.
+- A notice lists each change of the kinds that NOTES.md names, with true values for before and after, and lists nothing else. It says `stranded` just when the edition strands the orchard, going by its records when the notice is written. There's no notice just when there's no such change and the orchard isn't stranded. It offers the other buyers just when a market that it lists isn't open. This covers the new edition's products, so it relies on the check below that none is dropped.
 - If there's no notice, the new edition's products are permitted on the same days as before, and the same intended buyers would take the fruit on its harvest date.
 - Every release queues every orchard, given that no id is empty. No route or job takes one off the queue without the notice that it's owed, writes a notice in any other way, changes one, or addresses one to another grower. Each step of the job takes an orchard off the queue or ends it.
 
