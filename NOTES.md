@@ -1,17 +1,19 @@
 # Notes
 
 ## Open questions
-- **Should a notice go by an orchard's records at the moment of the release?** It goes by them when it's written, which is usually seconds later. So if a grower voids or adds a treatment in between, the notice may not say `stranded` though the preview did, or the other way round. It's true of the new records.
+- **Should a picking that's recorded in a reopened season be able to hold it open?** It belongs to the season that was open when it was recorded, as the ticket says. So a grower who reopens last season and then records this season's fruit can't close last season as before (`picked_later`). They can void the picking and record it again after the closing, but not once any of it has been shipped.
 
 ## Rules that must always hold
 1. My guide always uses the strictest limit among my orchard's intended buyers.
 2. Products that share an active ingredient count together toward its seasonal limit.
 3. A treatment with no rule on record is never shown to me as permitted.
-4. If I spray as my guide permits, I lose none of my intended buyers and needn't pick later.
-5. No edition is released until a manager has been shown which fruit it would delay, shut out or strand, and a released edition never changes.
-6. When an edition changes my guide or my markets, I get one notice of it for that orchard. When it strands my orchard, that notice says so.
-7. No other grower sees my records, nobody else changes them, and no treatment is ever erased.
+4. If I spray as my guide permits, the fruit on my trees loses none of its intended buyers and needn't be picked later.
+5. No edition is released until a manager has been shown which fruit it would delay, shut out or strand, and which stored fruit would lose a buyer. A released edition never changes.
+6. When an edition changes my guide or my markets, or costs my stored fruit a buyer, I get one notice of it for that orchard. When it strands my orchard, that notice says so.
+7. No other grower sees my records, nobody else changes them, and no treatment or picking is ever erased. A shipment is the packhouse's record, and is never edited or removed.
 8. Reopening seasons and closing them again, with no change of plan between, leaves every season's buyers as they were.
+9. No bins are shipped to a buyer who wouldn't take them at that moment, and never more than were picked.
+10. A spray dated after a picking never changes who would take it.
 
 ## Other rules
 - Limits are set on active ingredients, as a number of applications in a season and a number of days to wait. Doses and residue levels aren't modeled.
@@ -24,26 +26,32 @@
 - A released product can be corrected but not removed. A buyer can be removed, which shuts out the orchards meant for them. They can then stay in a plan, but can't be added to one.
 - A draft that's the same as the current edition can't be released.
 - An orchard can't be removed, or pass to another grower.
-- An orchard with no intended buyers has no rules, so nothing is permitted. It's left out of previews and notices.
+- An orchard with no intended buyers has no rules, so nothing is permitted. It's left out of previews and notices unless one of its pickings loses a buyer, and the orchard itself is never stranded.
 - A harvest date is the first day of picking. After a spray on the 1st with a wait of 7 days, fruit may be picked on the 8th.
 - A treatment is recorded even if it breaks a limit or names an unlisted product. An unlisted product counts toward no ingredient, and shuts the fruit out of every market until an edition lists it.
-- A treatment can't be dated after today or in a closed season. Dates are in the years 2000 to 2999.
+- A treatment or a picking can't be dated after today or in a closed season. Dates are in the years 2000 to 2999.
 - A treatment's status follows the current edition and plan. Once an ingredient is over its limit, all of the season's treatments with it are `over_limit`.
 - A season is one orchard's crop. Its grower closes it after picking, and until then every treatment counts, however old it is.
 - Staff needn't approve a voiding or a closing, though both give applications back. They can see both afterward.
-- A season can be closed from the day after its last picking, which can't be before its harvest date. Its first closing carries its buyers on to the next.
+- A season can be closed from the day after its last picking, which can't be before its harvest date, or before an unvoided picking that was recorded while that season was open. That refusal, `picked_later`, comes after all the others. Its first closing carries its buyers on to the next.
 - Reopening a season brings back its buyers and harvest date, and buyers that are changed then belong to it alone. Closing it again brings back the following season's buyers, even one who has since been dropped, but takes the harvest date from the request. A season that was reopened before the service kept those buyers closes as if for the first time.
-- A closed season's treatments no longer count or need a rule, but their waiting times still run.
-- A preview lists every orchard with an intended market that isn't open, before or after, even if its harvest date has passed. Its three totals count only the orchards that the revision makes worse, and an orchard can count in several. Each page's totals count that page and all before it.
+- A closed season's treatments no longer count or need a rule, except for that season's own pickings, but their waiting times still run.
+- A picking is recorded even if nobody would take it, or it's before the harvest date. It's judged as an orchard is, by the current edition, on the treatments dated on or before its day and in the season that now holds that day. Intended buyers and the harvest date don't matter.
+- A picking can be voided, even in a closed season, until any of it has been shipped. It then has no bins left, buyers or refusals. One that has all been shipped still shows who would take it.
+- A shipment is refused first for its buyer, then for too few bins, and then for being one too many. A grower who tries to ship gets 403 for their own picking and 404 for another's.
+- A shipment is recalled just while its buyer wouldn't take the picking under the shipment's own edition, going by today's treatments and seasons. So reopening a season can recall one, and a new edition can't. A recall gives no bins back, and sends no notice.
+- Pickings and shipments are listed newest first. Recalls are listed by orchard, picking and shipment, each oldest first.
+- A preview lists every orchard with an intended market that isn't open, before or after, even if its harvest date has passed, and every orchard with a picking that loses a buyer. A line has all of its orchard's intended markets and other buyers either way. The three totals of orchards count only the orchards that the revision makes worse, and an orchard can count in several. Each page's totals count that page and all before it.
 - A revision strands an orchard if some listed buyer, intended or not, would take its fruit under the current edition, at once or after a wait, and none would under the new one.
-- A preview is stale, and its release refused, just when one of these differs from what its pages showed: the draft, the edition's number, which orchards' markets are marked `shut_out` and which `delayed`, a delayed market's new `earliest_harvest`, or which orchards are stranded. The order of an orchard's buyers or of a buyer's limits doesn't count.
+- A picking with bins left loses each buyer who would take it under the current edition but not the new one, and is stranded if it loses one and then has none. The two totals of bins add up those pickings' bins left, so stranded bins count in both.
+- A preview is stale, and its release refused, just when one of these differs from what its pages showed: the draft, the edition's number, which orchards' markets are marked `shut_out` and which `delayed`, a delayed market's new `earliest_harvest`, which pickings lose which buyers, or which orchards or pickings are stranded. Numbers of bins don't count, and nor does the order of an orchard's buyers or of a buyer's limits.
 - A preview's page or a release may take up to five minutes. If a record is saved during a release, other writes wait while it checks the preview again, which is about a second for a million treatments.
 - A notice lists each change to a product's allowance, to an ingredient's strictest limit, to the ingredients of a product that counts toward one of those limits, and to the fruit's standing with an intended buyer. That includes a change to objections beyond the 20 that are shown.
-- Being stranded earns a notice even if nothing else changed. Any other change in which other buyers would take the fruit, a new name, or a new product with no rule shows in the guide without one. Notices from before stranding was reported show `stranded` as false.
+- Being stranded, or a picking's losing a buyer, earns a notice even if nothing else changed. Any other change in which other buyers would take the fruit on the trees, a new name, or a new product with no rule shows in the guide without one. Notices from before stranding was reported show `stranded` as false, and those from before pickings were recorded list none.
 - Growers fetch their notices from the service, which sends no mail.
-- Notices are written after a release, one orchard at a time, from its records at that time. That usually takes seconds, but with the largest rulebook an orchard that's meant for every buyer takes about 0.4 s, and other writes wait for it.
+- Notices are written after a release, one orchard at a time, from its records at that time, so one can differ from the preview. That usually takes seconds, but with the largest rulebook an orchard that's meant for every buyer takes about 0.4 s, and other writes wait for it.
 - An invitation lasts a week, and works only while whoever made it is a manager. Anyone who is invited or reset is a grower until they have accepted and been given another role.
 - Someone who forgets their password gets a new invitation code from a manager. So a manager could use that code and act as the grower, who would find that their password no longer works. That is the one way round rule 7.
 - A name whose code hasn't been used can be invited again, which ends that code. If its account has orchards, only a reset gives it a new one.
 - Managers can't change their own role, or disable or reset themselves.
-- There may be 1,000 products of 8 ingredients each, 100 buyers of 1,000 limits each, 1,000 orchards for a grower, and 10,000 treatments and 200 closed seasons for an orchard. A limit's two numbers go up to 999.
+- There may be 1,000 products of 8 ingredients each, 100 buyers of 1,000 limits each, 1,000 orchards for a grower, 10,000 treatments, 1,000 pickings and 200 closed seasons for an orchard, and 100 shipments for a picking. Voided records count toward those. A limit's two numbers go up to 999.
