@@ -20,3 +20,6 @@ pub fn Crop.is_in_season(self, day: Day) -> Bool {
   end = @last_season_end else return true
   day.day_number() > end.day_number()
 }
+
+// Fruit that was picked on one day. `last_season_end` is the end of the season before that day's.
+pub data Lot { picked_on: Day, last_season_end: Day? = none }

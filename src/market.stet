@@ -18,12 +18,14 @@ pub const max_objections = 20
 pub data Refusal { objections: List<Objection>, has_more: Bool = false }
 pub Refusal is Json { omits_defaults = true }
 
-// A reason to refuse the fruit that no waiting will cure.
+// A reason to refuse the fruit that no waiting will cure. The last is only for fruit that has been
+// picked.
 pub type Objection =
   | unlisted_buyer
   | unlisted_product(UnlistedProduct)
   | no_rule(NoRule)
   | over_limit(OverLimit)
+  | picked_too_soon(Delay)
 
 pub Objection is Json { tag = :member("reason") }
 
@@ -47,7 +49,7 @@ pub spec fn is_standing(shown: Standing, rules: Rulebook, crop: Crop, buyer: Cod
 }
 
 // It has as many of the buyer's objections as fit, and says whether that leaves any out.
-spec fn is_refusal(shown: Refusal, rules: Rulebook, crop: Crop, buyer: Code) -> Bool {
+pub spec fn is_refusal(shown: Refusal, rules: Rulebook, crop: Crop, buyer: Code) -> Bool {
   Refusal { objections, has_more } = shown
   leaves_one_out = any objection: Objection {
     applies(objection, rules, crop, buyer) and not objections.has(objection)
@@ -67,7 +69,7 @@ spec fn are_true(objections: [Objection], rules: Rulebook, crop: Crop, buyer: Co
 pub spec fn applies(objection: Objection, rules: Rulebook, crop: Crop, buyer: Code) -> Bool {
   if not rules.buyers.has(buyer) { return objection is :unlisted_buyer }
   match objection {
-    :unlisted_buyer => false
+    :unlisted_buyer | :picked_too_soon(_) => false
     :unlisted_product(UnlistedProduct { product }) => not rules.products.has(product)
       and any spray in crop.sprays {
         spray.product == product and meaning.in_season(crop, spray.on)
@@ -142,7 +144,7 @@ fn objections_of(assessment: Assessment, buyer: Code, at_most: Int? = none) -> L
         == (applies(objection, rules, crop, buyer) and match objection {
           :no_rule(NoRule { ingredient }) | :over_limit(OverLimit { ingredient, .. }) =>
             not _rest.has(ingredient)
-          :unlisted_buyer | :unlisted_product(_) => true
+          :unlisted_buyer | :unlisted_product(_) | :picked_too_soon(_) => true
         })
     }
 

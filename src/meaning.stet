@@ -1,6 +1,6 @@
 // The buyers' requirements as plain definitions, for claims to use. Nothing here runs, and it calls
 // none of the code that it judges.
-import ./crop { Crop, Day, Spray }
+import ./crop { Crop, Day, Lot, Spray }
 import ./rulebook { Code, Limit, Rulebook }
 
 pub spec fn rule(rules: Rulebook, buyer: Code, ingredient: Code) -> Limit? {
@@ -170,4 +170,40 @@ pub spec fn is_clear(before: Rulebook, after: Rulebook, crop: Crop) -> Bool {
   every buyer in crop.buyers {
     can_sell(before, crop, buyer) and can_sell(after, crop, buyer)
   }
+}
+
+// The day is in the lot's season, and isn't after its picking.
+pub spec fn counts_for(lot: Lot, day: Day) -> Bool {
+  day.day_number() <= lot.picked_on.day_number()
+    and if lot.last_season_end is some(end) { end.day_number() < day.day_number() } else { true }
+}
+
+pub spec fn applications_on(lot: Lot, rules: Rulebook, sprays: [Spray], ingredient: Code) -> Int {
+  sprays.count(spray => counts_for(lot, spray.on) and contains(rules, spray.product, ingredient))
+}
+
+// The buyer's waits for the sprays up to the picking had run out by then, whatever their season.
+pub spec fn had_waited(rules: Rulebook, sprays: [Spray], lot: Lot, buyer: Code) -> Bool {
+  every spray in sprays {
+    every ingredient: Code {
+      if spray.on.day_number() <= lot.picked_on.day_number()
+          and contains(rules, spray.product, ingredient)
+          and rule(rules, buyer, ingredient) is some(limit) {
+        spray.on.day_number() + limit.waiting_days <= lot.picked_on.day_number()
+      }
+    }
+  }
+}
+
+// The buyer would take this lot from an orchard that has had these sprays.
+pub spec fn would_take(rules: Rulebook, sprays: [Spray], lot: Lot, buyer: Code) -> Bool {
+  rules.buyers.has(buyer)
+    and (every spray in sprays {
+      if counts_for(lot, spray.on) { rules.products.has(spray.product) }
+    })
+    and (every ingredient: Code {
+      applications_on(lot, rules, sprays, ingredient)
+        <= (rule(rules, buyer, ingredient)?.max_applications else 0)
+    })
+    and had_waited(rules, sprays, lot, buyer)
 }
