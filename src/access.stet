@@ -7,7 +7,7 @@ import server/saved_state { Tx }
 import server/verbs
 import ./crop { Crop, Spray }
 import ./on_record
-import ./records { Orchard }
+import ./records { Orchard, Picking }
 import ./roles { Role, technician_rank }
 import ./state { State }
 
@@ -65,6 +65,10 @@ pub fn Viewer.only_grower(self) -> Str? {
 // Another grower's orchard gets 404, as if it didn't exist.
 pub fn find_orchard(state: State, viewer: Viewer, id: Str) -> Orchard {
   error.found(viewer.open(error.found(state.orchards.get(id))))
+}
+
+pub fn find_picking(state: State, viewer: Viewer, orchard_id: Str, id: Str) -> Picking {
+  error.found(viewer.open(error.found(state.pickings.get((orchard_id, id)))))
 }
 
 pub spec fn Viewer.may_see(self, state: State, orchard_id: Str) -> Bool {

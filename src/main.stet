@@ -18,6 +18,7 @@ import ./guide_page
 import ./notices
 import ./orchards
 import ./people
+import ./pickings
 import ./preview
 import ./roles { Role }
 import ./staleness
@@ -46,6 +47,7 @@ fn add_routes(edit router: http.Router<Text>) {
   editions.add_routes(edit router)
   orchards.add_routes(edit router)
   treatments.add_routes(edit router)
+  pickings.add_routes(edit router)
   guide_page.add_routes(edit router)
   notices.add_routes(edit router)
   router.health("/healthz", () => true)

@@ -1,8 +1,8 @@
 // What the stored rows say, for claims to use. Like meaning.stet, nothing here runs, and it calls
 // none of the code that it judges.
 import server/private_rows { Private }
-import ./crop { Crop, Spray }
-import ./records { Orchard, Treatment }
+import ./crop { Crop, Day, Lot, Spray }
+import ./records { Orchard, Picking, Treatment }
 import ./rulebook { Code, Rulebook }
 import ./state { Notice, State }
 
@@ -57,6 +57,18 @@ pub spec fn is_crop(crop: Crop, state: State, id: Str) -> Bool {
     and any ids: List<Text> {
       come_from(crop.sprays, ids, state, id) and miss_none(ids, state, id)
     }
+}
+
+pub spec fn picking(state: State, orchard_id: Str, id: Str) -> Picking? {
+  row = try state.pickings.row((orchard_id, id))
+  row.read(private_rows.read_as(row.owner))
+}
+
+// The lot's season follows the last one that had ended before this day.
+pub spec fn is_lot(lot: Lot, plan: Orchard, picked_on: Day) -> Bool {
+  ended =
+    plan.past_seasons.last_where(season => season.last_picked.day_number() < picked_on.day_number())
+  lot.picked_on == picked_on and lot.last_season_end == ended?.last_picked
 }
 
 pub spec fn notice(state: State, edition: Int, orchard_id: Str) -> Notice? {

@@ -111,7 +111,13 @@ fn reopen_season(caller: SignedIn<Text>, request: Request, id: Str, last_picked:
   })
 }
 
-pub fn check_open(orchard: Orchard, day: Day) {
+// For a treatment or a picking.
+pub fn check_record_date(orchard: Orchard, day: Day, today: Day) {
+  check_open(orchard, day)
+  error.check(day <= today, "that day hasn't come yet", code: "future_date")
+}
+
+fn check_open(orchard: Orchard, day: Day) {
   if orchard.is_closed_on(day) {
     fail error.conflict("that day is in a season that has been closed", code: "season_closed")
   }

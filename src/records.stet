@@ -1,6 +1,7 @@
 // What a grower records about an orchard.
 import json { Json }
-import ./crop { Day, Spray }
+import ./crop { Day, Lot, Spray }
+import ./on_record
 import ./rulebook { Code, Name }
 
 pub type Buyers = List<Code> where it.size <= 100, "must have at most 100 buyers"
@@ -21,6 +22,15 @@ pub fn Orchard.last_season_end(self) -> Day? { @past_seasons.last()?.last_picked
 
 pub fn Orchard.is_closed_on(self, day: Day) -> Bool {
   @last_season_end() is some(end) and day <= end
+}
+
+// The fruit that was picked on this day, in whichever season holds it now.
+pub fn Orchard.lot_on(self, picked_on: Day) -> Lot {
+  claim on_record.is_lot(result, self, picked_on)
+
+  earlier =
+    @past_seasons.last_where(season => season.last_picked.day_number() < picked_on.day_number())
+  Lot { picked_on, last_season_end: earlier?.last_picked }
 }
 
 // Seasons are numbered from 0, whether they're closed, open, or waiting behind a reopened one.
@@ -62,5 +72,23 @@ pub data Treatment { product: Code, applied_on: Day, recorded_at: Moment, voided
 
 pub fn Treatment.spray(self) -> Spray { Spray { product: @product, on: @applied_on } }
 
+pub type Bins = Int where 1 <= it <= 100_000, "must be 1 to 100,000"
+
+// `season` is the number of the one that was open when it was recorded.
+pub data Picking {
+  picked_on: Day,
+  bins: Bins,
+  season: Int,
+  recorded_at: Moment,
+  voided: Voiding? = none,
+}
+
+pub fn Picking.bins_left(self) -> Int {
+  if @voided is none { @bins } else { 0 }
+}
+
 pub type Reason = Text where it.size <= 500 and not it.is_blank(), "must have 1 to 500 bytes"
 pub data Voiding is Json { at: Moment, reason: Reason }
+
+// The body of a request to void a record.
+pub data Mistake is Json { reason: Reason }

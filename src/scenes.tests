@@ -107,3 +107,32 @@ pub fn add_east(grower: TestClient) -> Text {
   expect spray(grower, orchard, "cuprox", "2027-01-05").status() == 201
   orchard
 }
+
+pub fn pick(grower: TestClient, orchard: Str, on: Str, bins: Int = 10) -> Reply {
+  grower.post("{orchard}/pickings", json.object().put("picked_on", on).put("bins", bins).finish())
+}
+
+// Returns the new picking's path.
+pub fn add_picking(grower: TestClient, orchard: Str, on: Str, bins: Int = 10) -> Text {
+  "{orchard}/pickings/{pick(grower, orchard, on, bins).text_at("id")}"
+}
+
+// Voids the treatment or picking that has this path.
+pub fn void_record(grower: TestClient, path: Str) -> Reply {
+  grower.post("{path}/void", `{"reason":"wrong block"}`)
+}
+
+pub fn close_season(grower: TestClient, orchard: Str, last_picked: Str) -> Reply {
+  body = json.object().put("last_picked", last_picked).put("next_harvest_date", "2027-12-20")
+  grower.post("{orchard}/seasons", body.finish())
+}
+
+// Adds an orchard that's meant for Nordic and had Cuprox on 2026-12-01. Returns its path, and those
+// of its pickings A, which only Nordic would take, and B, which both buyers would.
+pub fn add_picked_east(grower: TestClient) -> (Text, Text, Text) {
+  east =
+    "/orchards/{grower.post("/orchards", plan(["nordic"], "2026-12-20", "East")).text_at("id")}"
+  expect spray(grower, east, "cuprox", "2026-12-01").status() == 201
+  a = add_picking(grower, east, "2026-12-20", bins: 40)
+  (east, a, add_picking(grower, east, "2026-12-22", bins: 30))
+}

@@ -6,7 +6,7 @@ import ./access
 import ./changes { Changes }
 import ./crop { Day }
 import ./on_record
-import ./records { Orchard, Treatment }
+import ./records { Orchard, Picking, Treatment }
 import ./release_rules
 import ./roles { Role }
 import ./rulebook { Buyer, Code, Product, Rulebook }
@@ -45,6 +45,7 @@ pub type State {
   pub draft_buyers: store.Table<Code, Buyer> = store.Table(),
   pub orchards: store.Table<Text, Private<Orchard>, store.InMemory, OrchardIndexes> = store.Table(),
   pub treatments: store.Table<(Text, Text), Private<Treatment>> = store.Table(),  // orchard, id
+  pub pickings: store.Table<(Text, Text), Private<Picking>> = store.Table(),      // orchard, id
   // By edition and orchard, so an orchard can't get two notices of one edition.
   pub notices: store.Table<(Int, Text), Private<Notice>, store.InMemory, NoticeIndexes> =
     store.Table(),
@@ -102,6 +103,7 @@ pub State is saved_state.Stored {
       draft_buyers: _,
       orchards: _,
       treatments: _,
+      pickings: _,
       notices: _,
       notice_runs: _,
       revision: _,
@@ -161,6 +163,18 @@ pub State is saved_state.Stored {
       keeps_treatments(before, after, writer),
     )
     proved require kept_treatments
+
+    kept_picking_owners = tx.keeps_rule(
+      "only its grower records or voids an orchard's pickings",
+      changes_own_pickings(before, after, tx.user_id),
+    )
+    proved require kept_picking_owners
+
+    kept_pickings = tx.keeps_rule(
+      "a picking is never erased or edited, except to void it",
+      keeps_pickings(before, after, writer),
+    )
+    proved require kept_pickings
 
     kept_notices = tx.keeps_rule(
       "a notice never changes",
@@ -236,6 +250,14 @@ fn guard_requests(before: State, after: State, edit tx: Tx) {
   )
 
   tx.guard_rule(
+    "an orchard has at most 1,000 pickings",
+    after.pickings.all_changes(before.pickings, ((orchard, _), _, _) => {
+      after.pickings.count_under(orchard) <= 1_000
+    }),
+    message: "The orchard has too many pickings.",
+  )
+
+  tx.guard_rule(
     "an orchard closes at most 200 seasons",
     limits_seasons(before, after, access.writer_for(tx)),
     message: "The orchard has too many closed seasons.",
@@ -275,6 +297,20 @@ fn keeps_treatments(before: State, after: State, writer: access.Viewer) -> Bool 
     was = writer.open(old_row else return true) else return false
     now = writer.open(new_row else return false) else return false
     was == Treatment { ..now, voided: none }
+  })
+}
+
+fn changes_own_pickings(before: State, after: State, user_id: Str) -> Bool {
+  after.pickings.all_changes(before.pickings, ((orchard, _), _, row) => {
+    row?.owner == user_id and after.orchards.get(orchard)?.owner == user_id
+  })
+}
+
+fn keeps_pickings(before: State, after: State, writer: access.Viewer) -> Bool {
+  after.pickings.all_changes(before.pickings, (_, old_row, new_row) => {
+    was = writer.open(old_row else return true) else return false
+    now = writer.open(new_row else return false) else return false
+    was == Picking { ..now, voided: none }
   })
 }
 

@@ -31,6 +31,12 @@ fn treatment_of(
   Private(grower, Treatment { product, applied_on, recorded_at: Moment.epoch(), voided })
 }
 
+fn picking_of(grower: Str, bins: Int = 40, voided_for: records.Reason? = none) -> Private<Picking> {
+  voided = voided_for.map(reason => records.Voiding { at: Moment.epoch(), reason })
+  picked_on = day("2027-01-01")
+  Private(grower, Picking { picked_on, bins, season: 0, recorded_at: Moment.epoch(), voided })
+}
+
 fn notice_for(grower: Str, orchard_name: Str = "Block") -> Private<Notice> {
   changes = Changes { products: [], markets: [], other_buyers: [] }
   harvest_date = day("2027-06-30")
@@ -43,6 +49,7 @@ fn sample() -> State {
   release(edit state, 1)
   state.orchards.put("east", orchard_of("ann"))
   state.treatments.put(("east", "0"), treatment_of("ann"))
+  state.pickings.put(("east", "0"), picking_of("ann"))
   state.notices.put((1, "east"), notice_for("ann"))
   state
 }
@@ -158,6 +165,31 @@ test "an orchard has at most 10,000 treatments" {
   total = each(10_000, 10_001)
   expect (total == 10_000) == is_allowed("ann", :grower, state => {
     for i in 1..total { state.treatments.put(("east", "{i}"), treatment_of("ann")) }
+  })
+}
+
+fn may_put_picking(user_id: Str, role: Role, id: Str, row: Private<Picking>) -> Bool {
+  is_allowed(user_id, role, state => state.pickings.put(("east", id), row))
+}
+
+test "only its grower records or voids an orchard's pickings" {
+  expect may_put_picking("ann", :grower, "1", picking_of("ann"))
+  expect not may_put_picking("ann", :grower, "1", picking_of("bo"))
+  expect not may_put_picking("bo", each(Role.all), "1", picking_of(each("ann", "bo")))
+  expect not may_put_picking("meg", :manager, "0", picking_of("ann", voided_for: "mistake"))
+}
+
+test "a picking is never erased or edited, except to void it" {
+  expect may_put_picking("ann", :grower, "0", picking_of("ann", voided_for: "mistake"))
+  expect not may_put_picking("ann", :grower, "0", picking_of("ann", 41, voided_for: "mistake"))
+  expect not may_put_picking("ann", :grower, "0", picking_of("ann", 41))
+  expect not is_allowed("ann", :grower, state => state.pickings.remove(("east", "0")))
+}
+
+test "an orchard has at most 1,000 pickings" {
+  total = each(1_000, 1_001)
+  expect (total == 1_000) == is_allowed("ann", :grower, state => {
+    for i in 1..total { state.pickings.put(("east", "{i}"), picking_of("ann")) }
   })
 }
 

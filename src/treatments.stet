@@ -14,7 +14,7 @@ import ./meaning
 import ./on_record
 import ./orchards
 import ./paging { Page, Wanted }
-import ./records { Reason, Treatment, Voiding }
+import ./records { Mistake, Treatment, Voiding }
 import ./rulebook { Code, Rulebook }
 import ./state { database, State }
 
@@ -117,16 +117,13 @@ data NewTreatment is Json { product: Code, applied_on: Day }
 fn record(caller: SignedIn<Text>, request: Request, id: Str, new: NewTreatment) -> Response {
   today = calendar.today()
   database.write(request, caller, (state, tx) => {
-    orchards.check_open(access.own_orchard(state, tx, id), new.applied_on)
-    error.check(new.applied_on <= today, "that day hasn't come yet", code: "future_date")
+    orchards.check_record_date(access.own_orchard(state, tx, id), new.applied_on, today)
     treatment_id = tx.new_id()
     treatment = Treatment { product: new.product, applied_on: new.applied_on, recorded_at: tx.now }
     state.treatments.insert((id, treatment_id), Private(tx.user_id, treatment))
     Created(view_saved(state, tx, id, treatment_id, treatment)).respond()
   })
 }
-
-data Mistake is Json { reason: Reason }
 
 fn void(
   caller: SignedIn<Text>,
