@@ -71,6 +71,17 @@ pub fn find_picking(state: State, viewer: Viewer, orchard_id: Str, id: Str) -> P
   error.found(viewer.open(error.found(state.pickings.get((orchard_id, id)))))
 }
 
+// An orchard's pickings with their ids, oldest first. That includes the voided ones.
+pub fn pickings_of(state: State, viewer: Viewer, id: Str) -> List<(Text, Picking)> {
+  var found = List<(Text, Picking)>()
+  for row in state.pickings.all().under(id) {
+    picking = viewer.open(row.value()) else panic("a picking belongs to its orchard's grower")
+    found.push((row.key().1, picking))
+  }
+
+  found
+}
+
 pub spec fn Viewer.may_see(self, state: State, orchard_id: Str) -> Bool {
   state.orchards.row(orchard_id) is some(row) and (@is_staff or row.owner == @id)
 }

@@ -11,7 +11,7 @@ import ./crop { Day }
 import ./paging { Page, Wanted }
 import ./records { Buyers, Orchard, Season }
 import ./rulebook { Code, Name }
-import ./state { database, State }
+import ./state { database, max_seasons, State }
 
 pub fn add_routes(edit router: http.Router<Text>) {
   router.read("GET /orchards", list)
@@ -94,9 +94,23 @@ fn close_season(caller: SignedIn<Text>, request: Request, id: Str, closing: Clos
       )
     }
 
+    season = orchard.past_seasons.size
     orchard.close_season(last_picked, next_harvest_date)
     check_open(orchard, next_harvest_date)
+
+    // The store refuses one season too many, and that refusal comes first.
+    if season < max_seasons and was_picked_after(state, tx, id, season, last_picked) {
+      fail error.conflict("this season has a picking after that day", code: "picked_later")
+    }
+
     save(edit state, tx, id, orchard)
+  })
+}
+
+// A later season's pickings don't count, or a reopened season couldn't be closed as it was.
+fn was_picked_after(state: State, tx: Tx, id: Str, season: Int, day: Day) -> Bool {
+  access.pickings_of(state, access.writer_for(tx), id).any(((_, picking)) => {
+    picking.voided is none and picking.season == season and picking.picked_on > day
   })
 }
 

@@ -96,6 +96,9 @@ test "an orchard's history stops growing at 200 seasons, and can still be correc
       expect closed.status() == if i < 200 { 200 } else { 409 }
     }
 
+    expect scenes.pick(ann, orchard, dates[201]).status() == 201
+    expect ann.post("{orchard}/seasons", closing(dates[200])).contains("too many closed seasons")
+
     expect ann.put(orchard, plan([], "2027-06-30")).status() == 200
     expect ann.delete("{orchard}/seasons/{dates[199]}").status() == 200
   })

@@ -98,3 +98,49 @@ test "only its grower records or voids a picking, and no other grower sees it" {
     expect bo.get("{east}/pickings").status() == 404 and bo.get(a).status() == 404
   })
 }
+
+test "a picking is judged in the season that holds its day, even while one is reopened" {
+  with_server(() => {
+    (_, ann) = (first_edition(), new_person("ann", :grower))
+    (east, a, b) = add_picked_east(ann)
+    for on in ["2026-10-01", "2026-11-01"] { _ = spray(ann, east, "cuprox", on) }
+    expect ann.get(a).json_at("buyers") == "[]" and ann.get(b).json_at("buyers") == `["pacific"]`
+
+    early = close_season(ann, east, "2026-12-21")
+    expect early.status() == 409 and early.text_at("error") == "picked_later"
+    expect close_season(ann, east, "2026-12-22").status() == 200
+    expect ann.get(b).json_at("buyers") == `["pacific"]`
+    c = add_picking(ann, east, "2027-01-06")
+    expect ann.get(c).json_at("buyers") == both
+
+    expect ann.delete("{east}/seasons/2026-12-22").status() == 200
+    expect ann.get(c).json_at("buyers") == `["pacific"]`
+    expect close_season(ann, east, "2026-12-21").text_at("error") == "picked_later"
+    expect close_season(ann, east, "2026-12-22").status() == 200
+    expect ann.get(c).json_at("buyers") == both
+  })
+}
+
+test "`picked_later` comes after a closing's other refusals, and not for a voided picking" {
+  with_server(() => {
+    (_, ann) = (first_edition(), new_person("ann", :grower))
+    (east, _, b) = add_picked_east(ann)
+    expect close_season(ann, east, "2026-12-19").text_at("error") == "not_picked"
+    no_next_season = `{"last_picked":"2026-12-21","next_harvest_date":"2026-12-21"}`
+    expect ann.post("{east}/seasons", no_next_season).text_at("error") == "season_closed"
+    expect void_record(ann, b).status() == 200
+    expect close_season(ann, east, "2026-12-20").status() == 200
+  })
+}
+
+test "a picking that's recorded in a reopened season belongs to it" {
+  with_server(() => {
+    (_, ann) = (first_edition(), new_person("ann", :grower))
+    (east, _, _) = add_picked_east(ann)
+    expect close_season(ann, east, "2026-12-22").status() == 200
+    expect ann.delete("{east}/seasons/2026-12-22").status() == 200
+    _ = add_picking(ann, east, "2026-12-23")
+    expect close_season(ann, east, "2026-12-22").text_at("error") == "picked_later"
+    expect close_season(ann, east, "2026-12-23").status() == 200
+  })
+}

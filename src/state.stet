@@ -264,10 +264,12 @@ fn guard_requests(before: State, after: State, edit tx: Tx) {
   )
 }
 
+pub const max_seasons = 200
+
 // An orchard that was saved with more can still be changed.
 fn limits_seasons(before: State, after: State, writer: access.Viewer) -> Bool {
   after.orchards.all_changes(before.orchards, (_, old_row, new_row) => {
-    season_count(new_row, writer) <= max(season_count(old_row, writer), 200)
+    season_count(new_row, writer) <= max(season_count(old_row, writer), max_seasons)
   })
 }
 
