@@ -21,6 +21,7 @@ import ./people
 import ./pickings
 import ./preview
 import ./roles { Role }
+import ./shipments
 import ./staleness
 import ./state { database }
 import ./treatments
@@ -48,6 +49,7 @@ fn add_routes(edit router: http.Router<Text>) {
   orchards.add_routes(edit router)
   treatments.add_routes(edit router)
   pickings.add_routes(edit router)
+  shipments.add_routes(edit router)
   guide_page.add_routes(edit router)
   notices.add_routes(edit router)
   router.health("/healthz", () => true)

@@ -3,7 +3,8 @@ import server/access_test { Customer }
 import server/request_search
 import server/scenarios { anonymous, wait }
 import ./scenes {
-  add_orchard, draft_limit, first_edition, log_in, new_person, pick, plan, release, spray,
+  add_orchard, add_picking, draft_limit, first_edition, log_in, new_person, pick, plan, release,
+  ship, spray,
 }
 
 with scenarios
@@ -35,7 +36,8 @@ fn set_up_grower(name: Str) -> Customer {
   expect grower.delete("{orchard}/seasons/2027-02-10").status() == 200
   expect grower.post("{orchard}/seasons", closing).status() == 200
   expect spray(grower, orchard, "cuprox").status() == 201
-  expect pick(grower, orchard, "2027-02-20").status() == 201
+  expect ship(meg, add_picking(grower, orchard, "2027-02-20"), "nordic", 4).status() == 201
+  expect pick(grower, orchard, "2027-02-21").status() == 201
 
   // The tests can't make up a preview's `from`.
   expect meg.get("/draft/preview?from=f-d-0-0-0-0").status() == 200
@@ -44,7 +46,13 @@ fn set_up_grower(name: Str) -> Customer {
   Customer {
     people: [grower],
     staff: [meg],
-    staff_only: ["/people/*", "/draft/*", "POST /editions", "/editions/:number/notices"],
+    staff_only: [
+      "/people/*",
+      "/draft/*",
+      "POST /editions",
+      "/editions/:number/notices",
+      "POST /orchards/:id/pickings/:picking_id/shipments",
+    ],
     leavers: [(spare, spare.new_request("POST", "/logout", ""))],
   }
 }

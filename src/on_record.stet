@@ -2,7 +2,8 @@
 // none of the code that it judges.
 import server/private_rows { Private }
 import ./crop { Crop, Day, Lot, Spray }
-import ./records { Orchard, Picking, Treatment }
+import ./meaning
+import ./records { Orchard, Picking, Shipment, Treatment }
 import ./rulebook { Code, Rulebook }
 import ./state { Notice, State }
 
@@ -64,11 +65,32 @@ pub spec fn picking(state: State, orchard_id: Str, id: Str) -> Picking? {
   row.read(private_rows.read_as(row.owner))
 }
 
+pub spec fn bins_left(recorded: Picking) -> Int {
+  if recorded.voided is not none { return 0 }
+  recorded.bins - recorded.shipments.sum(shipment => shipment.bins)
+}
+
 // The lot's season follows the last one that had ended before this day.
-pub spec fn is_lot(lot: Lot, plan: Orchard, picked_on: Day) -> Bool {
+pub spec fn lot(plan: Orchard, picked_on: Day) -> Lot {
   ended =
     plan.past_seasons.last_where(season => season.last_picked.day_number() < picked_on.day_number())
-  lot.picked_on == picked_on and lot.last_season_end == ended?.last_picked
+  Lot { picked_on, last_season_end: ended?.last_picked }
+}
+
+// Going by the orchard's records, the buyer would take its fruit of that day under these rules.
+pub spec fn is_taker(buyer: Code, rules: Rulebook, state: State, id: Str, picked_on: Day) -> Bool {
+  plan = orchard(state, id) else return false
+  any crop: Crop {
+    is_crop(crop, state, id) and meaning.would_take(rules, crop.sprays, lot(plan, picked_on), buyer)
+  }
+}
+
+pub spec fn may_ship(shipment: Shipment, state: State, orchard_id: Str, picked_on: Day) -> Bool {
+  opaque
+  shipment.edition == state.editions.count_in(:all) and any rules: Rulebook {
+    is_edition(rules, state, shipment.edition)
+      and is_taker(shipment.buyer, rules, state, orchard_id, picked_on)
+  }
 }
 
 pub spec fn notice(state: State, edition: Int, orchard_id: Str) -> Notice? {

@@ -14,3 +14,10 @@ pub Page<T: Json> is Json { writes_null = true }
 pub fn of<T: Owned>(take page: store.Page<T>) -> Page<T> {
   Page { items: page.items, next: page.next }
 }
+
+// For a list whose items aren't a table's rows. `rest` begins where the previous page ended.
+pub fn cut<T: Owned>(take rest: List<T>, limit: PageSize, cursor_after: fn(T) -> Text) -> Page<T> {
+  next: Text? = if rest.size > limit { cursor_after(rest[limit - 1]) } else { none }
+  rest.truncate(limit)
+  Page { items: rest, next }
+}

@@ -111,6 +111,10 @@ fn void(
     _ = access.own_orchard(state, tx, id)
     var picking = access.find_picking(state, access.writer_for(tx), id, picking_id)
     if picking.voided is not none { fail error.conflict(code: "already_voided") }
+    if not picking.shipments.is_empty() {
+      fail error.conflict("some of it has been shipped", code: "shipped")
+    }
+
     picking.voided = Voiding { at: tx.now, reason: mistake.reason }
     state.pickings.put((id, picking_id), Private(tx.user_id, picking))
     http.json_of(200, view_alone(state, access.writer_for(tx), id, picking_id))

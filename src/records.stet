@@ -26,7 +26,7 @@ pub fn Orchard.is_closed_on(self, day: Day) -> Bool {
 
 // The fruit that was picked on this day, in whichever season holds it now.
 pub fn Orchard.lot_on(self, picked_on: Day) -> Lot {
-  claim on_record.is_lot(result, self, picked_on)
+  claim result == on_record.lot(self, picked_on)
 
   earlier =
     @past_seasons.last_where(season => season.last_picked.day_number() < picked_on.day_number())
@@ -74,17 +74,30 @@ pub fn Treatment.spray(self) -> Spray { Spray { product: @product, on: @applied_
 
 pub type Bins = Int where 1 <= it <= 100_000, "must be 1 to 100,000"
 
-// `season` is the number of the one that was open when it was recorded.
+// `season` is the number of the one that was open when it was recorded. `shipments` are oldest
+// first, and are the packhouse's record and not the grower's.
 pub data Picking {
   picked_on: Day,
   bins: Bins,
   season: Int,
   recorded_at: Moment,
   voided: Voiding? = none,
+  shipments: List<Shipment> = [],
+}
+
+pub data Shipment {
+  id: Text,
+  buyer: Code,
+  bins: Bins,
+  edition: Int,
+  shipped_at: Moment,
+  shipped_by: Text,
 }
 
 pub fn Picking.bins_left(self) -> Int {
-  if @voided is none { @bins } else { 0 }
+  claim result == on_record.bins_left(self)
+
+  if @voided is none { @bins - @shipments.sum(shipment => shipment.bins) } else { 0 }
 }
 
 pub type Reason = Text where it.size <= 500 and not it.is_blank(), "must have 1 to 500 bytes"

@@ -136,3 +136,7 @@ pub fn add_picked_east(grower: TestClient) -> (Text, Text, Text) {
   a = add_picking(grower, east, "2026-12-20", bins: 40)
   (east, a, add_picking(grower, east, "2026-12-22", bins: 30))
 }
+
+pub fn ship(staff: TestClient, picking: Str, buyer: Str, bins: Int) -> Reply {
+  staff.post("{picking}/shipments", json.object().put("buyer", buyer).put("bins", bins).finish())
+}

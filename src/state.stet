@@ -6,7 +6,7 @@ import ./access
 import ./changes { Changes }
 import ./crop { Day }
 import ./on_record
-import ./records { Orchard, Picking, Treatment }
+import ./records { Orchard, Picking, Shipment, Treatment }
 import ./release_rules
 import ./roles { Role }
 import ./rulebook { Buyer, Code, Product, Rulebook }
@@ -166,7 +166,7 @@ pub State is saved_state.Stored {
 
     kept_picking_owners = tx.keeps_rule(
       "only its grower records or voids an orchard's pickings",
-      changes_own_pickings(before, after, tx.user_id),
+      changes_own_pickings(before, after, writer, tx.user_id),
     )
     proved require kept_picking_owners
 
@@ -175,6 +175,18 @@ pub State is saved_state.Stored {
       keeps_pickings(before, after, writer),
     )
     proved require kept_pickings
+
+    kept_shipments = tx.keeps_rule(
+      "only staff ship, and a shipment is never edited or removed",
+      keeps_shipments(before, after, writer),
+    )
+    proved require kept_shipments
+
+    kept_bins = tx.keeps_rule(
+      "no more bins are shipped than were picked, and none of a voided picking",
+      ships_only_picked_bins(before, after, writer),
+    )
+    proved require kept_bins
 
     kept_notices = tx.keeps_rule(
       "a notice never changes",
@@ -192,6 +204,7 @@ pub State is saved_state.Stored {
       proved require release_rules.counts_revisions(before, after)
       proved require release_rules.queues_every_orchard(before, after)
       proved require release_rules.settles_notices(before, after)
+      proved require ships_only_to_takers(before, after)
     }
   }
 }
@@ -258,6 +271,14 @@ fn guard_requests(before: State, after: State, edit tx: Tx) {
   )
 
   tx.guard_rule(
+    "a picking has at most 100 shipments",
+    after.pickings.all_changes(before.pickings, (_, _, row) => {
+      shipments_in(row, access.writer_for(tx)).size <= 100
+    }),
+    message: "The picking has too many shipments.",
+  )
+
+  tx.guard_rule(
     "an orchard closes at most 200 seasons",
     limits_seasons(before, after, access.writer_for(tx)),
     message: "The orchard has too many closed seasons.",
@@ -302,18 +323,59 @@ fn keeps_treatments(before: State, after: State, writer: access.Viewer) -> Bool 
   })
 }
 
-fn changes_own_pickings(before: State, after: State, user_id: Str) -> Bool {
-  after.pickings.all_changes(before.pickings, ((orchard, _), _, row) => {
-    row?.owner == user_id and after.orchards.get(orchard)?.owner == user_id
+fn changes_own_pickings(before: State, after: State, writer: access.Viewer, user_id: Str) -> Bool {
+  after.pickings.all_changes(before.pickings, ((orchard, _), old_row, row) => {
+    (row?.owner == user_id and after.orchards.get(orchard)?.owner == user_id)
+      or differs_only_in_shipments(old_row, row, writer)
   })
+}
+
+fn differs_only_in_shipments(
+  old_row: Private<Picking>?,
+  new_row: Private<Picking>?,
+  writer: access.Viewer,
+) -> Bool {
+  was = writer.open(old_row else return false) else return false
+  now = writer.open(new_row else return false) else return false
+  old_row?.owner == new_row?.owner and was == Picking { ..now, shipments: was.shipments }
 }
 
 fn keeps_pickings(before: State, after: State, writer: access.Viewer) -> Bool {
   after.pickings.all_changes(before.pickings, (_, old_row, new_row) => {
     was = writer.open(old_row else return true) else return false
     now = writer.open(new_row else return false) else return false
-    was == Picking { ..now, voided: none }
+    was == Picking { ..now, voided: none, shipments: was.shipments }
   })
+}
+
+fn keeps_shipments(before: State, after: State, writer: access.Viewer) -> Bool {
+  after.pickings.all_changes(before.pickings, (_, old_row, new_row) => {
+    (was, now) = (shipments_in(old_row, writer), shipments_in(new_row, writer))
+    was == now or (writer.is_staff and was.size < now.size and was[..] == now[..was.size])
+  })
+}
+
+fn shipments_in(row: Private<Picking>?, writer: access.Viewer) -> List<Shipment> {
+  writer.open(row else return [])?.shipments else []
+}
+
+fn ships_only_picked_bins(before: State, after: State, writer: access.Viewer) -> Bool {
+  after.pickings.all_changes(before.pickings, (_, _, row) => {
+    picking = writer.open(row else return true) else return false
+    if picking.voided is none { picking.bins_left() >= 0 } else { picking.shipments.is_empty() }
+  })
+}
+
+// Each new shipment is under the current edition, to a buyer who would take its picking.
+spec fn ships_only_to_takers(before: State, after: State) -> Bool {
+  every key: (Text, Text) {
+    if on_record.picking(after, key.0, key.1) is some(picking) {
+      earlier = on_record.picking(before, key.0, key.1)?.shipments.size else 0
+      every at, shipment in picking.shipments {
+        at < earlier or on_record.may_ship(shipment, before, key.0, picking.picked_on)
+      }
+    }
+  }
 }
 
 fn notifies_growers(before: State, after: State) -> Bool {

@@ -31,10 +31,32 @@ fn treatment_of(
   Private(grower, Treatment { product, applied_on, recorded_at: Moment.epoch(), voided })
 }
 
-fn picking_of(grower: Str, bins: Int = 40, voided_for: records.Reason? = none) -> Private<Picking> {
+// `shipped` has each shipment's bins.
+fn picking_of(
+  grower: Str,
+  bins: Int = 40,
+  voided_for: records.Reason? = none,
+  shipped: [Int] = [],
+) -> Private<Picking> {
+  shipments = shipped.map(sent => Shipment {
+    id: "",
+    buyer: "nordic",
+    bins: sent,
+    edition: 1,
+    shipped_at: Moment.epoch(),
+    shipped_by: "tom",
+  })
+
   voided = voided_for.map(reason => records.Voiding { at: Moment.epoch(), reason })
   picked_on = day("2027-01-01")
-  Private(grower, Picking { picked_on, bins, season: 0, recorded_at: Moment.epoch(), voided })
+  Private(grower, Picking {
+    picked_on,
+    bins,
+    season: 0,
+    recorded_at: Moment.epoch(),
+    voided,
+    shipments,
+  })
 }
 
 fn notice_for(grower: Str, orchard_name: Str = "Block") -> Private<Notice> {
@@ -50,6 +72,7 @@ fn sample() -> State {
   state.orchards.put("east", orchard_of("ann"))
   state.treatments.put(("east", "0"), treatment_of("ann"))
   state.pickings.put(("east", "0"), picking_of("ann"))
+  state.pickings.put(("east", "shipped"), picking_of("ann", shipped: [10, 20]))
   state.notices.put((1, "east"), notice_for("ann"))
   state
 }
@@ -189,8 +212,31 @@ test "a picking is never erased or edited, except to void it" {
 test "an orchard has at most 1,000 pickings" {
   total = each(1_000, 1_001)
   expect (total == 1_000) == is_allowed("ann", :grower, state => {
-    for i in 1..total { state.pickings.put(("east", "{i}"), picking_of("ann")) }
+    for i in 2..total { state.pickings.put(("east", "{i}"), picking_of("ann")) }
   })
+}
+
+fn may_ship(id: Str, shipped: [Int]) -> Bool {
+  may_put_picking("tom", :technician, id, picking_of("ann", shipped: shipped))
+}
+
+test "only staff ship, and a shipment is never edited or removed" {
+  expect may_ship("shipped", [10, 20, 5])
+  expect not may_ship("shipped", [10]) and not may_ship("shipped", [10, 19, 5])
+  expect not may_put_picking("ann", :grower, each("0", "new"), picking_of("ann", shipped: [5]))
+  expect not may_put_picking("tom", :technician, "0", picking_of("tom", shipped: [5]))
+}
+
+test "no more bins are shipped than were picked, and none of a voided picking" {
+  expect may_ship("shipped", [10, 20, 10]) and not may_ship("shipped", [10, 20, 11])
+  voided = picking_of("ann", voided_for: "mistake", shipped: [10, 20])
+  expect not may_put_picking("ann", :grower, "shipped", voided)
+}
+
+test "a picking has at most 100 shipments" {
+  total = each(100, 101)
+  row = picking_of("ann", 200, shipped: List.filled(total, 1))
+  expect (total == 100) == may_put_picking("ann", :technician, "new", row)
 }
 
 test "a notice goes to its orchard's grower, and never changes" {
