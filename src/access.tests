@@ -3,13 +3,14 @@
 import server/scenarios { anonymous, wait }
 import server/two_worlds
 import ./scenes {
-  add_orchard, draft_limit, first_edition, new_person, plan, release, spray, with_server,
+  add_orchard, add_picked_east, draft_limit, first_edition, new_person, pick, plan, release, ship,
+  spray, void_record, with_server,
 }
 
 with scenarios
 
 const closing = `{"last_picked":"2027-02-10","next_harvest_date":"2028-02-01"}`
-const short_pages: List<Text> = ["/orchards?limit=1", "/notices?limit=1"]
+const short_pages: List<Text> = ["/orchards?limit=1", "/notices?limit=1", "/recalls?limit=1"]
 
 test "another grower can't tell that an orchard exists, or that it got a notice" {
   set_time_limit(5m)
@@ -52,6 +53,36 @@ test "another grower can't tell what has been recorded for an orchard" {
     _ = spray(bo, orchard, "cuprox", "2027-02-05")
     _ = bo.post("{orchard}/seasons", closing)
     _ = bo.delete("{orchard}/seasons/2027-02-10")
+
+    _ = bo.post("/password", `{"old_password":"ann password","new_password":"a new password"}`)
+    worlds.also_get(short_pages)
+  })
+}
+
+type PickingSecret = picking | voiding | shipment | recall
+
+test "another grower can't tell what has been picked, shipped or recalled" {
+  set_time_limit(5m)
+  secret = each(PickingSecret.all)
+  two_worlds.run(with_server, worlds => {
+    (meg, ann, bo) = (first_edition(), new_person("ann", :grower), new_person("bo", :grower))
+    (own, own_picking, _) = add_picked_east(bo)
+    expect ship(meg, own_picking, "nordic", 1).status() == 201
+    _ = spray(bo, own, "brew", "2026-12-15")
+    (east, a, b) = add_picked_east(ann)
+    expect ship(meg, a, "nordic", 1).status() == 201
+    _ = worlds.secretly(owner: ann, outsiders: [bo, anonymous()], () => match secret {
+      :picking => pick(ann, east, "2026-12-23")
+      :voiding => void_record(ann, b)
+      :shipment => ship(meg, b, "nordic", 30)
+      :recall => spray(ann, east, "brew", "2026-12-15")
+    })
+
+    // Ann or Meg would be refused these in one world only.
+    _ = void_record(bo, b)
+    _ = ship(bo, b, "nordic", 1)
+    _ = scenes.close_season(bo, east, "2026-12-22")
+    _ = bo.delete("{east}/seasons/2026-12-22")
 
     _ = bo.post("/password", `{"old_password":"ann password","new_password":"a new password"}`)
     worlds.also_get(short_pages)

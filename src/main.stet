@@ -20,6 +20,7 @@ import ./orchards
 import ./people
 import ./pickings
 import ./preview
+import ./recalls
 import ./roles { Role }
 import ./shipments
 import ./staleness
@@ -50,6 +51,7 @@ fn add_routes(edit router: http.Router<Text>) {
   treatments.add_routes(edit router)
   pickings.add_routes(edit router)
   shipments.add_routes(edit router)
+  recalls.add_routes(edit router)
   guide_page.add_routes(edit router)
   notices.add_routes(edit router)
   router.health("/healthz", () => true)

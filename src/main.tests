@@ -25,7 +25,7 @@ fn with_packhouse(scene: fn()) {
   })
 }
 
-// Gives a grower another orchard, with a past season and a treatment.
+// Gives a grower another orchard, with a past season, treatments, pickings and a recall.
 fn set_up_grower(name: Str) -> Customer {
   (meg, grower) = (log_in("meg"), log_in(name))
   orchard = add_orchard(grower, ["nordic", "pacific"], "{name} block")
@@ -36,8 +36,9 @@ fn set_up_grower(name: Str) -> Customer {
   expect grower.delete("{orchard}/seasons/2027-02-10").status() == 200
   expect grower.post("{orchard}/seasons", closing).status() == 200
   expect spray(grower, orchard, "cuprox").status() == 201
-  expect ship(meg, add_picking(grower, orchard, "2027-02-20"), "nordic", 4).status() == 201
+  expect ship(meg, add_picking(grower, orchard, "2027-02-20"), "pacific", 4).status() == 201
   expect pick(grower, orchard, "2027-02-21").status() == 201
+  expect spray(grower, orchard, "spino", "2027-02-15").status() == 201
 
   // The tests can't make up a preview's `from`.
   expect meg.get("/draft/preview?from=f-d-0-0-0-0").status() == 200

@@ -8,6 +8,7 @@ import server/verbs { Verbs }
 import ./access { Viewer }
 import ./on_record
 import ./paging { Page, Wanted }
+import ./recalls { ShipmentView }
 import ./records { Bins, Picking, Shipment }
 import ./rulebook { Code }
 import ./spray_log { SprayLog }
@@ -18,20 +19,6 @@ pub fn add_routes(edit router: http.Router<Text>) {
   router.write("POST /orchards/:id/pickings/:picking_id/shipments", send)
 }
 
-data ShipmentView is Json {
-  id: Text,
-  buyer: Code,
-  bins: Bins,
-  edition: Int,
-  shipped_at: Moment,
-  shipped_by: Text,
-}
-
-fn view(shipment: Shipment) -> ShipmentView {
-  Shipment { id, buyer, bins, edition, shipped_at, shipped_by } = shipment
-  ShipmentView { id, buyer, bins, edition, shipped_at, shipped_by }
-}
-
 fn list(
   caller: SignedIn<Text>,
   request: Request,
@@ -40,10 +27,11 @@ fn list(
   wanted: Wanted,
 ) -> Page<ShipmentView> {
   database.read(request, state => {
-    shipments = access.find_picking(state, access.viewer_for(caller), id, picking_id).shipments
-    end = shipments.find_where(shipment => shipment.id == wanted.from) else shipments.size
-    views = shipments[..end].reversed().map(shipment => view(shipment))
-    paging.cut(views, wanted.limit, shown => shown.id)
+    viewer = access.viewer_for(caller)
+    picking = access.find_picking(state, viewer, id, picking_id)
+    views = recalls.judge(state, viewer, id, [(picking_id, picking)])
+    end = views.find_where(shown => shown.id == wanted.from) else views.size
+    paging.cut(views[..end].reversed(), wanted.limit, shown => shown.id)
   })
 }
 
@@ -58,7 +46,8 @@ fn send(
   order: Order,
 ) -> Response {
   database.write(request, caller, (state, tx) => {
-    Created(view(add_shipment(edit state, edit tx, id, picking_id, order))).respond()
+    shipment = add_shipment(edit state, edit tx, id, picking_id, order)
+    Created(recalls.view(id, picking_id, shipment, recall: false)).respond()
   })
 }
 

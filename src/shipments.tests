@@ -18,7 +18,7 @@ test "bins go only to a buyer who would take them, and only while there are enou
     sent = ship(tom, a, "nordic", 25)
     expect sent.status() == 201 and sent.int_at("edition") == 1 and sent.int_at("bins") == 25
     expect sent.text_at("buyer") == "nordic" and sent.text_at("shipped_by") == id_of("tom")
-    expect ann.get(a).int_at("bins_left") == 15
+    expect sent.json_at("recall") == "false" and ann.get(a).int_at("bins_left") == 15
     expect ann.get("{a}/shipments").json_at("items") == "[{sent.body}]"
 
     expect is_conflict(ship(tom, a, "nordic", 16), "not_enough_bins")

@@ -1,0 +1,109 @@
+import tasks
+import server/scenarios { TestClient, start }
+import ./scenes {
+  add_picked_east, add_picking, close_season, draft_limit, first_edition, new_person, release, ship,
+  spray, void_record, with_server,
+}
+
+with scenarios
+
+// The ids of the recalled shipments, from every page.
+fn recalls_for(client: TestClient, limit: Int = 50) -> List<Text> {
+  var ids = List<Text>(), cursor = ""
+  loop {
+    page = client.get("/recalls?limit={limit}&from={cursor}")
+    for at in 0..page.int_at("items.size") { ids.push(page.text_at("items.{at}.id")) }
+    if page.json_at("next") == "null" { return ids }
+    expect page.int_at("items.size") == limit
+    cursor = page.text_at("next")
+  }
+}
+
+test "a late record recalls the shipments that it spoils, until it's voided" {
+  with_server(() => {
+    (meg, ann, bo) = (first_edition(), new_person("ann", :grower), new_person("bo", :grower))
+    (east, a, b) = add_picked_east(ann)
+    sent = ship(meg, a, "nordic", 25).text_at("id")
+    expect ship(meg, b, "nordic", 30).status() == 201
+    late = spray(ann, east, "cuprox", "2026-12-15").text_at("id")
+    expect ann.get("{a}/shipments").json_at("items.0.recall") == "true"
+    expect ann.get("{b}/shipments").json_at("items.0.recall") == "false"
+
+    shown = meg.get("/recalls")
+    expect shown.json_at("items") == ann.get("{a}/shipments").json_at("items")
+    expect a
+      == "/orchards/{shown.text_at("items.0.orchard")}/pickings/{shown.text_at("items.0.picking")}"
+    start([])
+    expect recalls_for(meg) == [sent] and recalls_for(ann) == [sent] and recalls_for(bo).is_empty()
+
+    expect void_record(ann, "{east}/treatments/{late}").status() == 200
+    expect recalls_for(meg).is_empty()
+    draft_limit(meg, "nordic", "copper", max_applications: 0, waiting_days: 7)
+    expect release(meg).status() == 201
+    expect recalls_for(meg).is_empty()
+  })
+}
+
+test "each shipment of one picking is judged by its own edition and buyer" {
+  with_server(() => {
+    (meg, ann) = (first_edition(), new_person("ann", :grower))
+    (east, _, b) = add_picked_east(ann)
+    _ = ship(meg, b, "nordic", 1)
+    draft_limit(meg, "nordic", "copper", max_applications: 1, waiting_days: 7)
+    expect release(meg).status() == 201
+    strict = ship(meg, b, "nordic", 1).text_at("id")
+    _ = ship(meg, b, "pacific", 1)
+    draft_limit(meg, "nordic", "copper", max_applications: 9, waiting_days: 7)
+    expect release(meg).status() == 201
+    _ = spray(ann, east, "cuprox", "2026-11-01")
+    expect recalls_for(ann) == [strict]
+  })
+}
+
+test "a shipment is recalled while a reopened season puts its fruit over a limit" {
+  with_server(() => {
+    (meg, ann) = (first_edition(), new_person("ann", :grower))
+    (east, _, _) = add_picked_east(ann)
+    for on in ["2026-10-01", "2026-11-01"] { _ = spray(ann, east, "cuprox", on) }
+    expect close_season(ann, east, "2026-12-22").status() == 200
+    sent = ship(meg, add_picking(ann, east, "2027-01-06"), "nordic", 1).text_at("id")
+    expect ann.delete("{east}/seasons/2026-12-22").status() == 200
+    expect recalls_for(ann) == [sent]
+    expect close_season(ann, east, "2026-12-22").status() == 200
+    expect recalls_for(ann).is_empty()
+  })
+}
+
+test "the pages have each recall once, and a grower's have only their own" {
+  with_server(() => {
+    (meg, ann, bo) = (first_edition(), new_person("ann", :grower), new_person("bo", :grower))
+    var sent = List<Text>()
+    for grower in [ann, bo, ann] {
+      (east, a, b) = add_picked_east(grower)
+      first = ship(meg, b, "pacific", 1).text_at("id")
+      _ = ship(meg, b, "nordic", 1)
+      for _ in 0..2 { sent.push(ship(meg, a, "nordic", 1).text_at("id")) }
+      sent.push(first)
+      _ = spray(grower, east, "cuprox", "2026-12-15")
+    }
+
+    for limit in [1, 2, 3, 9] {
+      expect recalls_for(meg, limit) == sent and recalls_for(bo, limit) == sent[3..6]
+      expect recalls_for(ann, limit) == sent[..3] + sent[6..]
+    }
+
+    expect meg.get("/recalls?from=nonsense").body == meg.get("/recalls").body
+  })
+}
+
+test "a shipment that races a late record is either refused or recalled" {
+  with_server(() => {
+    (meg, ann) = (first_edition(), new_person("ann", :grower))
+    (east, a, _) = add_picked_east(ann)
+    replies = simulate(only: [], () => tasks.map_index(2, i => {
+      if i == 0 { ship(meg, a, "nordic", 25) } else { spray(ann, east, "cuprox", "2026-12-15") }
+    }))
+
+    expect (replies[0].status(), recalls_for(meg).size) is (201, 1) | (409, 0)
+  })
+}
