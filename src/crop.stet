@@ -23,3 +23,6 @@ pub fn Crop.is_in_season(self, day: Day) -> Bool {
 
 // Fruit that was picked on one day. `last_season_end` is the end of the season before that day's.
 pub data Lot { picked_on: Day, last_season_end: Day? = none }
+
+// A picking that has bins left, and how many.
+pub data Stored { picking: Text, lot: Lot, bins: Int }

@@ -207,3 +207,11 @@ pub spec fn would_take(rules: Rulebook, sprays: [Spray], lot: Lot, buyer: Code) 
     })
     and had_waited(rules, sprays, lot, buyer)
 }
+
+pub spec fn loses_buyer(before: Rulebook, after: Rulebook, sprays: [Spray], lot: Lot, buyer: Code) -> Bool {
+  would_take(before, sprays, lot, buyer) and not would_take(after, sprays, lot, buyer)
+}
+
+pub spec fn keeps_its_buyers(before: Rulebook, after: Rulebook, sprays: [Spray], lot: Lot) -> Bool {
+  every buyer: Code { not loses_buyer(before, after, sprays, lot, buyer) }
+}
