@@ -5,7 +5,7 @@ import server/members
 import server/private_rows { Private }
 import server/saved_state { Tx }
 import server/verbs
-import ./crop { Crop, Spray }
+import ./crop { Crop, Spray, Stored }
 import ./on_record
 import ./records { Orchard, Picking }
 import ./roles { Role, technician_rank }
@@ -112,6 +112,22 @@ pub fn crop_of(state: State, viewer: Viewer, id: Str) -> Crop {
   prove on_record.miss_none(ids, state, id)
   Orchard { buyers, harvest_date, .. } = orchard
   Crop { buyers, harvest_date, last_season_end: orchard.last_season_end(), sprays }
+}
+
+// An orchard's pickings that have bins left, oldest first.
+pub fn stock_of(state: State, viewer: Viewer, id: Str) -> List<Stored> {
+  claim succeeds == viewer.may_see(state, id)
+  claim if succeeds { on_record.is_stock(result, state, id) }
+
+  orchard = find_orchard(state, viewer, id)
+  pickings_of(state, viewer, id).filter_map(((picking_id, picking)) => {
+    bins = picking.bins_left()
+    if bins > 0 {
+      Stored { picking: picking_id, lot: orchard.lot_on(picking.picked_on), bins }
+    } else {
+      none
+    }
+  })
 }
 
 // For a change to an orchard or its records, which not even staff may make for a grower.

@@ -57,7 +57,7 @@ pub fn between(before: Rulebook, after: Rulebook, crop: Crop) -> Changes? {
     other_buyers: [],
   }
 
-  if impact.of(before, after, crop) is some(Impact { markets, other_buyers, stranded }) {
+  if impact.of(before, after, crop) is some(Impact { markets, other_buyers, stranded, .. }) {
     changes.stranded = stranded
     (was, now) = (Assessment(before, crop), Assessment(after, crop))
     changes.markets = markets.filter(change => market.has_moved(was, now, change.buyer))

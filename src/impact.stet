@@ -1,7 +1,8 @@
-// What a revision of the rules would do to one crop's markets.
+// What a revision of the rules would do to one orchard's fruit, on the trees and in store.
 import json { Json }
 import ./assessment { Assessment }
-import ./crop { Crop }
+import ./crop { Crop, Stored }
+import ./losses { Loss }
 import ./market { Standing }
 import ./meaning
 import ./rulebook { Code, Rulebook }
@@ -12,12 +13,20 @@ pub data MarketChange is Json { buyer: Code, effect: Effect, before: Standing, a
 pub data Alternative is Json { buyer: Code, standing: Standing }
 
 // `markets` has every intended buyer, and `other_buyers` those who would take the fruit instead.
-// It's `stranded` if somebody would have taken it before, and nobody would after.
-pub data Impact { markets: List<MarketChange>, other_buyers: List<Alternative>, stranded: Bool }
+// It's `stranded` if somebody would have taken it before, and nobody would after. Those three are
+// about the fruit on the trees.
+pub data Impact {
+  markets: List<MarketChange>,
+  other_buyers: List<Alternative>,
+  stranded: Bool,
+  pickings: List<Loss>,
+}
 
-// Returns none if every intended buyer would take the fruit, both before and after.
-pub fn of(before: Rulebook, after: Rulebook, crop: Crop) -> Impact? {
-  claim (result is none) == meaning.is_clear(before, after, crop)
+// Returns none if every intended buyer would take the crop, both before and after, and no picking
+// loses a buyer.
+pub fn of(before: Rulebook, after: Rulebook, crop: Crop, stock: [Stored] = []) -> Impact? {
+  claim (result is none) == meaning.is_unharmed(before, after, crop, stock)
+  claim losses.are_losses(result?.pickings else [], before, after, crop.sprays, stock)
   claim if result is some(impact) {
     are_markets(impact.markets, before, after, crop)
       and are_alternatives(impact.other_buyers, after, crop)
@@ -27,12 +36,15 @@ pub fn of(before: Rulebook, after: Rulebook, crop: Crop) -> Impact? {
 
   (was, now) = (Assessment(before, crop), Assessment(after, crop))
   markets = crop.buyers.map(buyer => market_change(was, now, buyer))
-  if markets.all(change => change.before is :open and change.after is :open) { return none }
+  pickings = losses.of(before, after, crop.sprays, stock)
+  is_clear = markets.all(change => change.before is :open and change.after is :open)
+  if is_clear and pickings.is_empty() { return none }
   other_buyers = alternatives(now)
   is_refused_by_all =
     other_buyers.is_empty() and markets.all(change => change.after is :shut_out(_))
   prove is_refused_by_all == not meaning.has_a_taker(after, crop)
-  Impact { markets, other_buyers, stranded: is_refused_by_all and had_a_taker(was, markets) }
+  stranded = not markets.is_empty() and is_refused_by_all and had_a_taker(was, markets)
+  Impact { markets, other_buyers, stranded, pickings }
 }
 
 fn had_a_taker(was: Assessment, markets: [MarketChange]) -> Bool {

@@ -41,7 +41,7 @@ fn set_up_grower(name: Str) -> Customer {
   expect spray(grower, orchard, "spino", "2027-02-15").status() == 201
 
   // The tests can't make up a preview's `from`.
-  expect meg.get("/draft/preview?from=f-d-0-0-0-0").status() == 200
+  expect meg.get("/draft/preview?from=f-d-0-0-0-0-0-0").status() == 200
 
   spare = log_in(name)
   Customer {

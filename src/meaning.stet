@@ -1,6 +1,6 @@
 // The buyers' requirements as plain definitions, for claims to use. Nothing here runs, and it calls
 // none of the code that it judges.
-import ./crop { Crop, Day, Lot, Spray }
+import ./crop { Crop, Day, Lot, Spray, Stored }
 import ./rulebook { Code, Limit, Rulebook }
 
 pub spec fn rule(rules: Rulebook, buyer: Code, ingredient: Code) -> Limit? {
@@ -208,10 +208,22 @@ pub spec fn would_take(rules: Rulebook, sprays: [Spray], lot: Lot, buyer: Code) 
     and had_waited(rules, sprays, lot, buyer)
 }
 
-pub spec fn loses_buyer(before: Rulebook, after: Rulebook, sprays: [Spray], lot: Lot, buyer: Code) -> Bool {
+pub spec fn loses_buyer(
+  before: Rulebook,
+  after: Rulebook,
+  sprays: [Spray],
+  lot: Lot,
+  buyer: Code,
+) -> Bool {
   would_take(before, sprays, lot, buyer) and not would_take(after, sprays, lot, buyer)
 }
 
 pub spec fn keeps_its_buyers(before: Rulebook, after: Rulebook, sprays: [Spray], lot: Lot) -> Bool {
   every buyer: Code { not loses_buyer(before, after, sprays, lot, buyer) }
+}
+
+// The crop is clear, and none of the orchard's stored fruit loses a buyer.
+pub spec fn is_unharmed(before: Rulebook, after: Rulebook, crop: Crop, stock: [Stored]) -> Bool {
+  is_clear(before, after, crop)
+    and every stored in stock { keeps_its_buyers(before, after, crop.sprays, stored.lot) }
 }

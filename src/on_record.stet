@@ -1,7 +1,7 @@
 // What the stored rows say, for claims to use. Like meaning.stet, nothing here runs, and it calls
 // none of the code that it judges.
 import server/private_rows { Private }
-import ./crop { Crop, Day, Lot, Spray }
+import ./crop { Crop, Day, Lot, Spray, Stored }
 import ./meaning
 import ./records { Orchard, Picking, Shipment, Treatment }
 import ./rulebook { Code, Rulebook }
@@ -75,6 +75,24 @@ pub spec fn lot(plan: Orchard, picked_on: Day) -> Lot {
   ended =
     plan.past_seasons.last_where(season => season.last_picked.day_number() < picked_on.day_number())
   Lot { picked_on, last_season_end: ended?.last_picked }
+}
+
+// `stock` has each of the orchard's pickings that has bins left, and no others.
+pub spec fn is_stock(stock: [Stored], state: State, id: Str) -> Bool {
+  opaque
+  plan = orchard(state, id) else return false
+  misses_none = every picking_id: Text {
+    if picking(state, id, picking_id) is some(recorded) and bins_left(recorded) > 0 {
+      any stored in stock { stored.picking == picking_id }
+    }
+  }
+
+  misses_none and every stored in stock {
+    picking(state, id, stored.picking) is some(recorded)
+      and stored.lot == lot(plan, recorded.picked_on)
+      and stored.bins == bins_left(recorded)
+      and stored.bins > 0
+  }
 }
 
 // Going by the orchard's records, the buyer would take its fruit of that day under these rules.

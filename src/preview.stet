@@ -3,8 +3,9 @@ import json { Json }
 import server/http { Request }
 import server/verbs { Verbs }
 import ./access { Technical, Viewer }
-import ./crop { Crop, Day }
+import ./crop { Crop, Day, Stored }
 import ./impact { Alternative, Effect, Impact, MarketChange }
+import ./losses { Loss }
 import ./meaning
 import ./on_record
 import ./rulebook { Rulebook }
@@ -27,13 +28,21 @@ pub data Preview {
   orchards_shut_out: Int,
   orchards_delayed: Int,
   orchards_stranded: Int,
+  bins_losing_buyers: Int,
+  bins_stranded: Int,
   orchards: List<Affected>,
   next: Place?,
 }
 
 pub Preview is Json { writes_null = true }
 
-pub data Totals { shut_out: Int = 0, delayed: Int = 0, stranded: Int = 0 }
+pub data Totals {
+  shut_out: Int = 0,
+  delayed: Int = 0,
+  stranded: Int = 0,
+  bins_losing_buyers: Int = 0,
+  bins_stranded: Int = 0,
+}
 
 // Where a page ended. It carries the trail and totals of the pages so far, so that the last one
 // speaks for what the manager was really shown, even if the records changed between two pages.
@@ -41,25 +50,29 @@ pub data Place { trail: Trail, totals: Totals, orchard: Text }
 
 pub Place is Shown {
   fn text(self) -> Text {
-    Totals { shut_out, delayed, stranded } = @totals
-    "{@trail.digest}-{@trail.draft}-{shut_out}-{delayed}-{stranded}-{@orchard}"
+    Totals { shut_out, delayed, stranded, bins_losing_buyers, bins_stranded } = @totals
+    totals = "{shut_out}-{delayed}-{stranded}-{bins_losing_buyers}-{bins_stranded}"
+    "{@trail.digest}-{@trail.draft}-{totals}-{@orchard}"
   }
 }
 
 pub Place is FromText {
   fn read(text: Str) -> Place? {
-    [digest, draft, shut_out, delayed, stranded, orchard] = text.split('-').list() else return none
+    [digest, draft, shut_out, delayed, stranded, bins_losing_buyers, bins_stranded, orchard] =
+      text.split('-').list() else return none
     totals = Totals {
       shut_out: try read_total(shut_out),
       delayed: try read_total(delayed),
       stranded: try read_total(stranded),
+      bins_losing_buyers: try read_total(bins_losing_buyers),
+      bins_stranded: try read_total(bins_stranded),
     }
 
     Place { trail: Trail { digest, draft }, totals, orchard }
   }
 }
 
-// A caller may send any number, and one that's a Size leaves room to add a page's orchards.
+// A caller may send any number, and one that's a Size leaves room to add a page's own.
 fn read_total(text: Str) -> Size? { Size.of(try text.to_int()) }
 
 pub data Affected is Json {
@@ -70,9 +83,11 @@ pub data Affected is Json {
   markets: List<MarketChange>,
   other_buyers: List<Alternative>,
   stranded: Bool,
+  pickings: List<Loss>,
 }
 
-// The most bytes of JSON that a page's lines may have. The largest line has under a tenth of this.
+// The most bytes of JSON that a page's lines may have. The largest line, whose 1,000 pickings each
+// lose 100 buyers, just fits.
 const max_page_size = 8 << 20
 
 fn Affected.json_size(self) -> Int { json.encode(self).size }
@@ -137,6 +152,8 @@ fn build(state: State, staff: Viewer, from: Place?) -> Preview {
     orchards_shut_out: totals.shut_out,
     orchards_delayed: totals.delayed,
     orchards_stranded: totals.stranded,
+    bins_losing_buyers: totals.bins_losing_buyers,
+    bins_stranded: totals.bins_stranded,
     orchards,
     next: cut_at.map(orchard => Place { trail, totals, orchard }),
   }
@@ -150,6 +167,15 @@ spec fn is_page(page: Preview, state: State, from: Place?) -> Bool {
     and page.orchards_shut_out == earlier.shut_out + total_with(orchards, :shut_out)
     and page.orchards_delayed == earlier.delayed + total_with(orchards, :delayed)
     and page.orchards_stranded == earlier.stranded + orchards.count(line => line.stranded)
+    and page.bins_losing_buyers
+      == earlier.bins_losing_buyers
+        + orchards.sum(line => line.pickings.sum(loss => loss.bins_left))
+    and page.bins_stranded
+      == earlier.bins_stranded + orchards.sum(line => line.pickings.sum(loss => if loss.stranded {
+        loss.bins_left
+      } else {
+        0
+      }))
     and edition == state.editions.count_in(:all) + 1
     and if next is some(place) {
       page.fingerprint is none
@@ -157,6 +183,8 @@ spec fn is_page(page: Preview, state: State, from: Place?) -> Bool {
         and place.totals.shut_out == page.orchards_shut_out
         and place.totals.delayed == page.orchards_delayed
         and place.totals.stranded == page.orchards_stranded
+        and place.totals.bins_losing_buyers == page.bins_losing_buyers
+        and place.totals.bins_stranded == page.bins_stranded
     } else {
       page.fingerprint == some(trail.fingerprint())
     }
@@ -195,8 +223,10 @@ spec fn is_clear(id: Str, state: State, current: Rulebook, draft: Rulebook) -> B
   opaque
   any crop: Crop {
     on_record.is_crop(crop, state, id)
-      and meaning.is_clear(current, draft, crop)
       and not meaning.is_stranded(current, draft, crop)
+      and any stock: List<Stored> {
+        on_record.is_stock(stock, state, id) and meaning.is_unharmed(current, draft, crop, stock)
+      }
   }
 }
 
@@ -207,11 +237,15 @@ spec fn is_true(line: Affected, state: State, current: Rulebook, draft: Rulebook
     and state.orchards.row(line.orchard)?.owner == line.grower
     and any crop: Crop {
       on_record.is_crop(crop, state, line.orchard)
-        and not meaning.is_clear(current, draft, crop)
         and line.harvest_date == crop.harvest_date
         and impact.are_markets(line.markets, current, draft, crop)
         and impact.are_alternatives(line.other_buyers, draft, crop)
         and line.stranded == meaning.is_stranded(current, draft, crop)
+        and any stock: List<Stored> {
+          on_record.is_stock(stock, state, line.orchard)
+            and not meaning.is_unharmed(current, draft, crop, stock)
+            and losses.are_losses(line.pickings, current, draft, crop.sprays, stock)
+        }
     }
 }
 
@@ -277,8 +311,8 @@ fn line_for(id: Str, state: State, staff: Viewer, current: Rulebook, draft: Rule
     }
   }
 
-  crop = access.crop_of(state, staff, id)
-  Impact { markets, other_buyers, stranded } = try impact.of(current, draft, crop)
+  (crop, stock) = (access.crop_of(state, staff, id), access.stock_of(state, staff, id))
+  Impact { markets, other_buyers, stranded, pickings } = try impact.of(current, draft, crop, stock)
   Affected {
     orchard: id,
     name: access.find_orchard(state, staff, id).name,
@@ -287,6 +321,7 @@ fn line_for(id: Str, state: State, staff: Viewer, current: Rulebook, draft: Rule
     markets,
     other_buyers,
     stranded,
+    pickings,
   }
 }
 
@@ -300,6 +335,14 @@ fn Totals.plus(self, orchards: [Affected]) -> Totals {
     shut_out: @shut_out + count_with(orchards, :shut_out),
     delayed: @delayed + count_with(orchards, :delayed),
     stranded: @stranded + orchards.count(affected => affected.stranded),
+    bins_losing_buyers: @bins_losing_buyers
+      + orchards.sum(affected => affected.pickings.sum(loss => loss.bins_left)),
+    bins_stranded: @bins_stranded
+      + orchards.sum(affected => affected.pickings.sum(loss => if loss.stranded {
+        loss.bins_left
+      } else {
+        0
+      })),
   }
 }
 

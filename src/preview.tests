@@ -2,8 +2,8 @@ import tasks
 import server/scenarios { Reply, TestClient }
 import ./rulebook { Limit }
 import ./scenes {
-  add_east, add_orchard, approval, draft_limit, draft_name, first_edition, log_in, new_person, plan,
-  release, spray, with_server,
+  add_east, add_orchard, add_picked_east, add_picking, approval, draft_limit, draft_name,
+  first_edition, log_in, new_person, plan, release, ship, spray, with_server,
 }
 
 with scenarios
@@ -70,6 +70,50 @@ test "an orchard can be both shut out and stranded, but a buyer who would wait s
     shown = meg.get("/draft/preview")
     expect totals(shown) == (1, 0, 0)
     expect shown.text_at("orchards.0.other_buyers.0.standing.earliest_harvest") == "2027-07-24"
+  })
+}
+
+// The bins that lose a buyer, and those that are stranded.
+fn bins(page: Reply) -> (Int, Int) {
+  (page.int_at("bins_losing_buyers"), page.int_at("bins_stranded"))
+}
+
+test "a preview shows the stored fruit that would lose a buyer, even if the trees are clear" {
+  with_server(() => {
+    (meg, ann) = (first_edition(), new_person("ann", :grower))
+    (east, a, b) = add_picked_east(ann)
+    expect ship(meg, a, "nordic", 25).status() == 201
+    expect scenes.close_season(ann, east, "2026-12-22").status() == 200
+    expect meg.get("/draft/preview").int_at("orchards.size") == 0
+
+    draft_limit(meg, "nordic", "copper", max_applications: 0, waiting_days: 7)
+    shown = meg.get("/draft/preview")
+    expect totals(shown) == (0, 0, 0) and bins(shown) == (45, 15)
+    expect shown.json_at("orchards.0.pickings")
+      == "[{scenes.loss(a, 15, "nordic", stranded: true)},{scenes.loss(b, 30, "nordic", stranded: false)}]"
+    expect shown.text_at("orchards.0.markets.0.effect") == "unchanged"
+    expect shown.json_at("orchards.0.stranded") == "false"
+
+    expect ship(meg, a, "nordic", 15).status() == 201
+    expect scenes.void_record(ann, b).status() == 200
+    expect meg.get("/draft/preview").int_at("orchards.size") == 0
+  })
+}
+
+test "an orchard with no intended buyers has a line for its pickings, but isn't itself stranded" {
+  with_server(() => {
+    (meg, ann) = (first_edition(), new_person("ann", :grower))
+    (east, _, b) = add_picked_east(ann)
+    expect ann.put(east, plan([], "2026-12-20")).status() == 200
+    draft_limit(meg, "pacific", "copper", max_applications: 4, waiting_days: 22)
+    shown = meg.get("/draft/preview")
+    expect totals(shown) == (0, 0, 0) and bins(shown) == (30, 0)
+    expect shown.json_at("orchards.0.pickings")
+      == "[{scenes.loss(b, 30, "pacific", stranded: false)}]"
+
+    for buyer in ["nordic", "pacific"] { _ = meg.delete("/draft/buyers/{buyer}") }
+    nobody = meg.get("/draft/preview")
+    expect totals(nobody) == (0, 0, 0) and bins(nobody) == (70, 70)
   })
 }
 
@@ -195,15 +239,28 @@ test "a long preview comes in pages, and a release needs all of them as they are
   })
 }
 
-test "a page's `next` reads back as it was written" (counts: [Size; 3]) {
-  totals = Totals { shut_out: counts[0], delayed: counts[1], stranded: counts[2] }
+test "a page's `next` reads back as it was written" (counts: [Size; 5]) {
+  totals = Totals {
+    shut_out: counts[0],
+    delayed: counts[1],
+    stranded: counts[2],
+    bins_losing_buyers: counts[3],
+    bins_stranded: counts[4],
+  }
+
   place = Place { trail: Trail { digest: "f00d", draft: "d4af" }, totals, orchard: "0668a13e" }
   expect Place.read("{place}") == place
 }
 
 test "a `from` that no page could have given is refused" {
   with_server(() => {
-    from = each("f-1", "f-d-0-x-0-1", "f-d-0-0--1-1", "f-d-{Int.max_value()}-0-0-1")
+    from = each(
+      "f-1",
+      "f-d-0-x-0-0-0-1",
+      "f-d-0-0--1-0-0-1",
+      "f-d-{Int.max_value()}-0-0-0-0-1",
+      "f-d-0-0-0-0-{Int.max_value()}-1",
+    )
     expect log_in("meg").get("/draft/preview?from={from}").status() == 400
   })
 }
@@ -260,6 +317,30 @@ test "each page's totals count that page and all before it" {
       }
 
       expect pages.size == 3 and shown == orchards.size
+    }
+  })
+}
+
+test "each page's totals of bins count that page and all before it" {
+  set_time_limit(10m)
+  with_server(() => {
+    (meg, ann) = (log_in("meg"), new_person("ann", :grower))
+    orchards = fill_a_page(meg, ann)
+    for at, orchard in orchards { _ = add_picking(ann, orchard, "2027-02-01", bins: at + 1) }
+    for is_stranded in [false, true] {
+      if is_stranded {
+        for i in 1..100 { _ = meg.delete("/draft/buyers/buyer-{i}") }
+      }
+
+      pages = pages_for(meg)
+      var shown = 0
+      for page in pages {
+        shown += page.int_at("orchards.size")
+        so_far = shown * (shown + 1) / 2
+        expect bins(page) == (so_far, if is_stranded { so_far } else { 0 })
+      }
+
+      expect shown == orchards.size and (is_stranded or pages.size == 2)
     }
   })
 }

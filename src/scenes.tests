@@ -140,3 +140,14 @@ pub fn add_picked_east(grower: TestClient) -> (Text, Text, Text) {
 pub fn ship(staff: TestClient, picking: Str, buyer: Str, bins: Int) -> Reply {
   staff.post("{picking}/shipments", json.object().put("buyer", buyer).put("bins", bins).finish())
 }
+
+// The JSON by which a preview or a notice says that the picking at this path loses one buyer.
+pub fn loss(picking: Str, bins_left: Int, buyer: Text, stranded: Bool) -> Text {
+  lost_buyers: List<Text> = [buyer]
+  json.object()
+    .put("picking", picking.cut_last('/').1 else panic("that's a path"))
+    .put("bins_left", bins_left)
+    .put("lost_buyers", lost_buyers)
+    .put("stranded", stranded)
+    .finish()
+}

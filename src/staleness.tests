@@ -25,6 +25,7 @@ fn line(markets: List<MarketChange>, orchard: Str = "1", stranded: Bool = false)
     markets,
     other_buyers: [],
     stranded,
+    pickings: [],
   }
 }
 
