@@ -1,7 +1,8 @@
 import tasks
 import server/scenarios { TestClient }
 import ./scenes {
-  add_east, approval, draft_limit, first_edition, new_person, plan, spray, with_server,
+  add_east, approval, draft_limit, first_edition, new_person, pick, plan, ship, spray, void_record,
+  with_server,
 }
 
 with scenarios
@@ -52,7 +53,16 @@ test "a product can be removed only until it has been released" {
 type Block = east | west
 type Intent = nobody | nordic | pacific | both | both_reversed
 type Product = cuprox | duo | spino
-type Record = spray(Block, Product) | late_spray(Block) | void(Block) | plan(Block, Intent, Bool)
+
+type Record =
+  | spray(Block, Product)
+  | late_spray(Block)
+  | void(Block)
+  | plan(Block, Intent, Bool)
+  | pick(Block, Bool)
+  | ship(Block, Bool)
+  | void_picking(Block)
+
 type Records = List<Record> where it.size <= 4
 
 table buyers_for(intent: Intent) -> List<Text> {
@@ -63,7 +73,7 @@ table buyers_for(intent: Intent) -> List<Text> {
   :both_reversed => ["pacific", "nordic"]
 }
 
-fn enter(ann: TestClient, orchards: [Text], record: Record) {
+fn enter(meg: TestClient, ann: TestClient, orchards: [Text], record: Record) {
   _ = match record {
     :spray(block, product) => spray(ann, orchards[Int(block)], product.name, "2027-01-05")
     :late_spray(block) => spray(ann, orchards[Int(block)], "cuprox", "2027-02-01")
@@ -75,15 +85,36 @@ fn enter(ann: TestClient, orchards: [Text], record: Record) {
       harvest_date = if is_later { "2027-08-01" } else { "2027-06-30" }
       ann.put(orchards[Int(block)], plan(buyers_for(intent), harvest_date, name: intent.name))
     }
+    :pick(block, is_later) =>
+      pick(ann, orchards[Int(block)], if is_later { "2027-03-01" } else { "2027-01-20" })
+    :ship(block, is_all) => ship(
+      meg,
+      newest_picking(ann, orchards[Int(block)]) else return,
+      "nordic",
+      if is_all { 10 } else { 5 },
+    )
+    :void_picking(block) => void_record(ann, newest_picking(ann, orchards[Int(block)]) else return)
   }
 }
 
-// The fruit that a preview says would be delayed, shut out or stranded.
+fn newest_picking(ann: TestClient, orchard: Str) -> Text? {
+  page = ann.get("{orchard}/pickings")
+  if page.int_at("items.size") == 0 { return none }
+  "{orchard}/pickings/{page.text_at("items.0.id")}"
+}
+
+// The fruit that a preview says would be delayed, shut out or stranded, or would lose a buyer.
 fn harm_in(page: scenarios.Reply) -> Set<Text> {
   var harm = Set<Text>()
   for line in json.parse(page.body).at("orchards").items() {
     orchard = line.at("orchard").text()
     if line.at("stranded").bool() { harm.add("{orchard} is stranded") }
+    for loss in line.at("pickings").items() {
+      picking = loss.at("picking").text()
+      if loss.at("stranded").bool() { harm.add("{picking} is stranded") }
+      for buyer in loss.at("lost_buyers").items() { harm.add("{picking} loses {buyer.text()}") }
+    }
+
     for market in line.at("markets").items() {
       (buyer, effect) = (market.at("buyer").text(), market.at("effect").text())
       if effect == "shut_out" { harm.add("{orchard} loses {buyer}") }
@@ -118,14 +149,14 @@ test "a release is refused just when its harm isn't what the preview showed" (
   with_server(() => {
     (meg, ann) = (first_edition(), new_person("ann", :grower))
     orchards = [add_east(ann), add_east(ann)]
-    for record in [Record.plan(:west, :both, false)] + earlier { enter(ann, orchards, record) }
+    for record in [Record.plan(:west, :both, false)] + earlier { enter(meg, ann, orchards, record) }
     tighten(meg, "nordic", nordic)
     tighten(meg, "pacific", pacific)
 
     shown = meg.get("/draft/preview")
     var is_stale = false
     for record in later {
-      enter(ann, orchards, record)
+      enter(meg, ann, orchards, record)
       now = meg.get("/draft/preview")
       is_stale = harm_in(now) != harm_in(shown)
       expect is_stale == (now.text_at("fingerprint") != shown.text_at("fingerprint"))

@@ -182,6 +182,47 @@ test "a delay that grows, ends or reaches another orchard makes a preview stale"
   })
 }
 
+type Move = ship_some | ship_the_rest | void_one | pick_more
+
+test "a preview is stale once other pickings lose buyers, but not for a number of bins" {
+  move = each(Move.all)
+  with_server(() => {
+    (meg, ann) = (first_edition(), new_person("ann", :grower))
+    (east, a, b) = add_picked_east(ann)
+    expect ship(meg, a, "nordic", 25).status() == 201
+    expect scenes.close_season(ann, east, "2026-12-22").status() == 200
+    draft_limit(meg, "nordic", "copper", max_applications: 0, waiting_days: 30)
+    approved = approval(meg.get("/draft/preview"))
+    match move {
+      :ship_some => expect ship(meg, a, "nordic", 5).status() == 201
+      :ship_the_rest => expect ship(meg, a, "nordic", 15).status() == 201
+      :void_one => expect scenes.void_record(ann, b).status() == 200
+      :pick_more => _ = add_picking(ann, east, "2026-12-23")
+    }
+
+    reply = meg.post("/editions", approved)
+    if move is :ship_some {
+      expect reply.status() == 201
+    } else {
+      expect reply.status() == 409 and reply.text_at("error") == "stale_preview"
+    }
+  })
+}
+
+test "a picking that races a release never loses a buyer unseen" {
+  with_server(() => {
+    (meg, ann) = (first_edition(), new_person("ann", :grower))
+    east = add_east(ann)
+    draft_limit(meg, "nordic", "copper", max_applications: 0, waiting_days: 7)
+    approved = approval(meg.get("/draft/preview"))
+    replies = simulate(only: [], () => tasks.map_index(2, i => {
+      if i == 0 { scenes.pick(ann, east, "2027-03-01") } else { meg.post("/editions", approved) }
+    }))
+
+    expect (replies[0].int_at("buyers.size"), replies[1].status()) is (2, 409) | (1, 201)
+  })
+}
+
 test "a treatment that races a release is never shut out unseen" {
   with_server(() => {
     (meg, ann) = (first_edition(), new_person("ann", :grower))

@@ -35,7 +35,12 @@ pub spec fn counts_revisions(before: State, after: State) -> Bool {
     after.treatments.row(key) == before.treatments.row(key)
   }
 
-  if has_same_draft and has_same_editions and has_same_orchards and has_same_treatments {
+  has_same_pickings = every key: (Text, Text) {
+    after.pickings.row(key) == before.pickings.row(key)
+  }
+
+  has_same_records = has_same_orchards and has_same_treatments and has_same_pickings
+  if has_same_draft and has_same_editions and has_same_records {
     after.revision >= before.revision
   } else {
     after.revision > before.revision

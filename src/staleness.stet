@@ -1,5 +1,6 @@
 // What a release compares with the preview that the manager was shown: the draft, the edition's
-// number, and the fruit that it would delay, shut out or strand.
+// number, the fruit that it would delay, shut out or strand, and the buyers that pickings would
+// lose.
 import codec
 import json { Json }
 import sha256
@@ -45,21 +46,39 @@ fn in_order(take draft: Rulebook) -> Rulebook {
 }
 
 // What a revision makes worse for one orchard. The markets are in the order of their buyers' codes.
-data Setback is Json { orchard: Text, markets: List<WorseMarket>, stranded: Bool }
+data Setback {
+  orchard: Text,
+  markets: List<WorseMarket>,
+  stranded: Bool,
+  pickings: List<WorsePicking> = [],
+}
+
+// So a fingerprint from before there were pickings is still good.
+Setback is Json { omits_defaults = true }
+
+// It leaves out the bins, so that shipping some doesn't hold up a release.
+data WorsePicking { picking: Text, lost_buyers: List<Code>, stranded: Bool }
 
 // A market with no `earliest_harvest` is shut out, and one that has it is delayed.
 data WorseMarket { buyer: Code, earliest_harvest: time.Date? }
 
 fn setback_of(line: Affected) -> Setback? {
   claim (result is none)
-    == (not line.stranded and every change in line.markets { change.effect is :eased | :unchanged })
+    == (not line.stranded
+      and line.pickings.is_empty()
+      and every change in line.markets { change.effect is :eased | :unchanged })
 
   markets = line.markets.filter_map(change => worse_market(change))
-  if markets.is_empty() and not line.stranded { return none }
+  if markets.is_empty() and not line.stranded and line.pickings.is_empty() { return none }
   Setback {
     orchard: line.orchard,
     markets: markets.sorted_by(market => market.buyer[..]),
     stranded: line.stranded,
+    pickings: line.pickings.map(loss => WorsePicking {
+      picking: loss.picking,
+      lost_buyers: loss.lost_buyers,
+      stranded: loss.stranded,
+    }),
   }
 }
 

@@ -1,4 +1,5 @@
 import ./impact { Effect }
+import ./losses
 import ./market { Delay, Refusal, Standing }
 import ./samples { day, revised }
 
@@ -29,6 +30,15 @@ fn line(markets: List<MarketChange>, orchard: Str = "1", stranded: Bool = false)
   }
 }
 
+fn losing(
+  picking: Str,
+  lost_buyers: List<Code>,
+  stranded: Bool = false,
+  bins_left: Int = 10,
+) -> Affected {
+  Affected { ..line([]), pickings: [losses.Loss { picking, bins_left, lost_buyers, stranded }] }
+}
+
 fn of(lines: [Affected], edition: Int = 2, draft: Rulebook = samples.rules()) -> Text {
   Trail {}.with_page(edition, draft, lines).fingerprint()
 }
@@ -54,6 +64,11 @@ test "the fingerprint changes with the edition, the draft and each part of a set
     line([delayed("nordic"), lost("pacific")]),
     line([delayed("nordic")]),
     line([delayed("nordic", until: "2027-07-25")]),
+    losing("a", ["nordic"]),
+    losing("b", ["nordic"]),
+    losing("a", ["pacific"]),
+    losing("a", ["nordic", "pacific"]),
+    losing("a", ["nordic"], stranded: true),
   ] {
     fingerprints.push(of([first, second]))
   }
@@ -75,6 +90,8 @@ test "nothing else in a preview changes the fingerprint" {
   ] {
     expect of([same, line(harmless, "2")]) == of([shown])
   }
+
+  expect of([losing("a", ["nordic"], bins_left: 1)]) == of([losing("a", ["nordic"])])
 
   var resent = samples.rules()
   copper = try resent.buyers["nordic"].limits.swap_remove("copper")

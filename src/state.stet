@@ -215,6 +215,7 @@ fn State.count_revision(edit self, before: State) {
     and @current_edition() == before.current_edition()
     and @orchards.all_changes(before.orchards, (_, _, _) => false)
     and @treatments.all_changes(before.treatments, (_, _, _) => false)
+    and @pickings.all_changes(before.pickings, (_, _, _) => false)
   if not is_same { @revision += 1 }
 }
 

@@ -263,5 +263,6 @@ test "each change that could alter a preview starts a new revision" {
   expect revision_after(state => state.editions.put(2, edition_of(state))) == 1
   expect revision_after(state => state.orchards.put("west", orchard_of("ann"))) == 1
   expect revision_after(state => state.treatments.put(("east", "1"), treatment_of("ann"))) == 1
+  expect revision_after(state => state.pickings.put(("east", "1"), picking_of("ann"))) == 1
   expect revision_after(state => state.notices.put((2, "east"), notice_for("ann"))) == 0
 }
