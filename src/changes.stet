@@ -1,11 +1,12 @@
-// What a new edition changes for one crop, which is all that its grower is told.
+// What a new edition changes for one orchard, which is all that its grower is told.
 part changes_meaning
 
 import json { Json }
 import ./assessment { Assessment }
-import ./crop { Crop, Day }
+import ./crop { Crop, Day, Stored }
 import ./guide { Allowance }
 import ./impact { Alternative, Impact, MarketChange }
+import ./losses { Loss }
 import ./market
 import ./meaning
 import ./rulebook { Code, Limit, Rulebook }
@@ -28,12 +29,13 @@ pub data Changes is Json {
   markets: List<MarketChange>,
   other_buyers: List<Alternative>,
   stranded: Bool = false,
+  pickings: List<Loss> = [],
 }
 
 // Returns none if the edition leaves the crop's products, limits and intended markets as they were,
-// and doesn't strand it.
-pub fn between(before: Rulebook, after: Rulebook, crop: Crop) -> Changes? {
-  claim are_changes(result, before, after, crop)
+// doesn't strand it, and costs no picking a buyer.
+pub fn between(before: Rulebook, after: Rulebook, crop: Crop, stock: [Stored] = []) -> Changes? {
+  claim are_changes(result, before, after, crop, stock)
 
   // A grower who hears nothing can go on with the old guide, and still has their buyers.
   claim if result is none {
@@ -43,6 +45,12 @@ pub fn between(before: Rulebook, after: Rulebook, crop: Crop) -> Changes? {
   claim if result is none {
     every buyer in crop.buyers {
       meaning.can_sell(before, crop, buyer) == meaning.can_sell(after, crop, buyer)
+    }
+  }
+
+  claim if result is none {
+    every stored in stock {
+      meaning.keeps_its_buyers(before, after, crop.sprays, stored.lot)
     }
   }
 
@@ -57,8 +65,10 @@ pub fn between(before: Rulebook, after: Rulebook, crop: Crop) -> Changes? {
     other_buyers: [],
   }
 
-  if impact.of(before, after, crop) is some(Impact { markets, other_buyers, stranded, .. }) {
+  if impact.of(before, after, crop, stock)
+      is some(Impact { markets, other_buyers, stranded, pickings }) {
     changes.stranded = stranded
+    changes.pickings = pickings
     (was, now) = (Assessment(before, crop), Assessment(after, crop))
     changes.markets = markets.filter(change => market.has_moved(was, now, change.buyer))
     if changes.markets.any(change => change.after is not :open) {
@@ -80,6 +90,7 @@ fn Changes.is_empty(self) -> Bool {
     and @corrected_ingredients.is_empty()
     and @markets.is_empty()
     and not @stranded
+    and @pickings.is_empty()
 }
 
 // A released product is never removed, so the later edition lists them all.

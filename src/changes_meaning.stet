@@ -1,13 +1,32 @@
 // What a notice has to list, for the claims in changes.stet. Nothing here runs.
 part of changes
 
-// `told` lists all that changed for the crop and nothing else, and is none just when nothing did.
-pub spec fn are_changes(told: Changes?, before: Rulebook, after: Rulebook, crop: Crop) -> Bool {
+// `told` lists all that changed for the orchard and nothing else, and is none just when nothing
+// did.
+pub spec fn are_changes(
+  told: Changes?,
+  before: Rulebook,
+  after: Rulebook,
+  crop: Crop,
+  stock: [Stored],
+) -> Bool {
   opaque
   listed = told else Changes { products: [], markets: [], other_buyers: [] }
-  Changes { products, strictest_limits, corrected_ingredients, markets, other_buyers, stranded } =
-    listed
-  line_count = products.size + strictest_limits.size + corrected_ingredients.size + markets.size
+  Changes {
+    products,
+    strictest_limits,
+    corrected_ingredients,
+    markets,
+    other_buyers,
+    stranded,
+    pickings,
+  } = listed
+
+  line_count = products.size
+    + strictest_limits.size
+    + corrected_ingredients.size
+    + markets.size
+    + pickings.size
   needs_others = any change in markets { not meaning.can_sell(after, crop, change.buyer) }
   (told is none) == (line_count == 0 and not stranded)
     and stranded == meaning.is_stranded(before, after, crop)
@@ -15,6 +34,7 @@ pub spec fn are_changes(told: Changes?, before: Rulebook, after: Rulebook, crop:
     and are_limit_changes(strictest_limits, before, after, crop)
     and are_corrections(corrected_ingredients, before, after, crop)
     and are_market_changes(markets, before, after, crop)
+    and losses.are_losses(pickings, before, after, crop.sprays, stock)
     and if needs_others {
       impact.are_alternatives(other_buyers, after, crop)
     } else {

@@ -1,8 +1,8 @@
 import sim
 import server/scenarios { becomes_true, wait }
 import ./scenes {
-  add_east, add_orchard, approval, draft_limit, draft_name, first_edition, new_person, release,
-  spray, with_server,
+  add_east, add_orchard, add_picked_east, approval, draft_limit, draft_name, first_edition, loss,
+  new_person, plan, release, ship, spray, with_server,
 }
 
 with scenarios
@@ -53,7 +53,7 @@ test "two releases in quick succession each give a notice, and a later orchard g
 }
 
 const only_stranded = `{"products":[],"strictest_limits":[],"corrected_ingredients":[],`
-  + `"markets":[],"other_buyers":[],"stranded":true}`
+  + `"markets":[],"other_buyers":[],"stranded":true,"pickings":[]}`
 
 test "being stranded earns one notice, even if nothing else changed" {
   with_server(() => {
@@ -88,6 +88,43 @@ test "fruit that's shut out and stranded at once gets one notice of both" {
     told = ann.get("/notices")
     expect told.int_at("items.size") == 1 and told.json_at("items.0.changes.stranded") == "true"
     expect told.text_at("items.0.changes.markets.0.effect") == "shut_out"
+  })
+}
+
+test "stored fruit that loses a buyer earns one notice, with the bins that are left" {
+  with_server(() => {
+    (meg, ann) = (first_edition(), new_person("ann", :grower))
+    (east, a, b) = add_picked_east(ann)
+    expect ship(meg, a, "nordic", 25).status() == 201
+    expect scenes.close_season(ann, east, "2026-12-22").status() == 200
+    draft_limit(meg, "nordic", "copper", max_applications: 0, waiting_days: 7)
+    expect release(meg).status() == 201
+    wait(5s)
+    told = ann.get("/notices")
+    expect told.int_at("items.size") == 1 and told.json_at("items.0.changes.stranded") == "false"
+    expect told.json_at("items.0.changes.pickings")
+      == "[{loss(a, 15, "nordic", stranded: true)},{loss(b, 30, "nordic", stranded: false)}]"
+  })
+}
+
+test "an orchard with no intended buyers is told of a picking's loss, but not of a gain" {
+  with_server(() => {
+    (meg, ann) = (first_edition(), new_person("ann", :grower))
+    (east, _, b) = add_picked_east(ann)
+    expect ann.put(east, plan([], "2026-12-20")).status() == 200
+    for waiting_days in [22, 0] {
+      draft_limit(meg, "pacific", "copper", max_applications: 4, waiting_days)
+      expect release(meg).status() == 201
+    }
+
+    wait(5s)
+    told = ann.get("/notices")
+    expect told.int_at("items.size") == 1 and told.int_at("items.0.edition") == 2
+    expect told.json_at("items.0.changes")
+      == `{"products":[],"strictest_limits":[],"corrected_ingredients":[],"markets":[],`
+        + `"other_buyers":[],"stranded":false,"pickings":[`
+        + loss(b, 30, "pacific", stranded: false)
+        + "]}"
   })
 }
 

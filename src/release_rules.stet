@@ -1,7 +1,7 @@
 // What every change has to do about releases and their notices. `State.rules` has these proved for
 // each route and job. They never run, since they read whole tables.
 import ./changes
-import ./crop { Crop }
+import ./crop { Crop, Stored }
 import ./on_record
 import ./rulebook { Code, Rulebook }
 import ./state { Notice, State }
@@ -94,8 +94,10 @@ pub spec fn is_owed(notice: Notice?, state: State, edition: Int, id: Str) -> Boo
   has_true_heading and any crop: Crop {
     on_record.is_crop(crop, state, id) and any was: Rulebook {
       on_record.is_edition(was, state, edition - 1) and any now: Rulebook {
-        on_record.is_edition(now, state, edition)
-          and changes.are_changes(notice?.changes, was, now, crop)
+        on_record.is_edition(now, state, edition) and any stock: List<Stored> {
+          on_record.is_stock(stock, state, id)
+            and changes.are_changes(notice?.changes, was, now, crop, stock)
+        }
       }
     }
   }
