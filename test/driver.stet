@@ -7,6 +7,7 @@ import settings
 import web
 
 pub const buyer_count = 100
+pub const product_count = 1_000
 
 // Starts the server, and waits until it says that it's ready.
 pub fn start() -> exec.Child {
@@ -41,6 +42,25 @@ pub fn manager() -> web.Client {
   login = send(api, "POST", "/login", `{"name":"meg","password":"a long password"}`)
   api.auth = web.bearer_from_secret(login.at("token").text(), url)
   api
+}
+
+pub fn draft_products(api: web.Client) {
+  for product in 0..product_count {
+    ingredients = List.filled_by(8, i => code((product + i) % product_count))
+    body = json.object().put("name", "Spray").put("ingredients", ingredients).finish()
+    _ = send(api, "PUT", "/draft/products/{code(product)}", body)
+  }
+}
+
+pub fn draft_buyer(api: web.Client, buyer: Int, max_applications: Int) {
+  var limits = json.object()
+  for ingredient in 0..product_count {
+    limit = json.object().put("max_applications", max_applications).put("waiting_days", 7)
+    limits = limits.object(code(ingredient), limit)
+  }
+
+  body = json.object().put("name", "Buyer").object("limits", limits).finish()
+  _ = send(api, "PUT", "/draft/buyers/{code(buyer)}", body)
 }
 
 // Adds an orchard that's meant for every buyer, and returns its id.

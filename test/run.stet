@@ -2,28 +2,9 @@
 import exec
 import json
 import unix
-import web
-import ./driver { add_orchard, buyer_count, code, release, send, spray, start, wait_for_notice }
-
-const product_count = 1_000
-
-fn draft_products(api: web.Client) {
-  for product in 0..product_count {
-    ingredients = List.filled_by(8, i => code((product + i) % product_count))
-    body = json.object().put("name", "Spray").put("ingredients", ingredients).finish()
-    _ = send(api, "PUT", "/draft/products/{code(product)}", body)
-  }
-}
-
-fn draft_buyer(api: web.Client, buyer: Int, max_applications: Int) {
-  var limits = json.object()
-  for ingredient in 0..product_count {
-    limit = json.object().put("max_applications", max_applications).put("waiting_days", 7)
-    limits = limits.object(code(ingredient), limit)
-  }
-
-  body = json.object().put("name", "Buyer").object("limits", limits).finish()
-  _ = send(api, "PUT", "/draft/buyers/{code(buyer)}", body)
+import ./driver {
+  add_orchard, buyer_count, code, draft_buyer, draft_products, release, send, spray, start,
+  wait_for_notice,
 }
 
 fn main() {
