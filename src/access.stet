@@ -73,8 +73,22 @@ pub fn find_picking(state: State, viewer: Viewer, orchard_id: Str, id: Str) -> P
 
 // An orchard's pickings with their ids, oldest first. That includes the voided ones.
 pub fn pickings_of(state: State, viewer: Viewer, id: Str) -> List<(Text, Picking)> {
+  claim on_record.are_pickings(result, state, id)
+
   var found = List<(Text, Picking)>()
   for row in state.pickings.all().under(id) {
+    invariant found.all_distinct(entry => entry.0)
+    invariant every entry in found {
+      on_record.picking(state, id, entry.0) == entry.1
+        and _rest.rows_left().get((id, entry.0)) is none
+    }
+
+    invariant every other: Text {
+      on_record.picking(state, id, other) is none
+        or _rest.rows_left().get((id, other)) is not none
+        or any entry in found { entry.0 == other }
+    }
+
     picking = viewer.open(row.value()) else panic("a picking belongs to its orchard's grower")
     found.push((row.key().1, picking))
   }

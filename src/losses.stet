@@ -29,10 +29,11 @@ fn loss_of(stored: Stored, was: SprayLog, now: SprayLog) -> Loss? {
   takers = now.takers(stored.lot)
   lost_buyers = was.takers(stored.lot).filter(buyer => not takers.has(buyer))
   if lost_buyers.is_empty() { return none }
+  prove takers.is_empty() or takers.has(takers[0])
   Loss { picking: stored.picking, bins_left: stored.bins, lost_buyers, stranded: takers.is_empty() }
 }
 
-// Each picking that loses a buyer has a true entry, and there are no others.
+// Each picking that loses a buyer has one true entry, and there are no others.
 pub spec fn are_losses(
   losses: [Loss],
   before: Rulebook,
@@ -45,7 +46,13 @@ pub spec fn are_losses(
       or any loss in losses { is_true(loss, before, after, sprays, stored) }
   }
 
-  misses_none and every loss in losses {
+  has_each_once = if stock.all_distinct(stored => stored.picking) {
+    losses.all_distinct(loss => loss.picking)
+  } else {
+    true
+  }
+
+  misses_none and has_each_once and every loss in losses {
     any stored in stock { is_true(loss, before, after, sprays, stored) }
   }
 }

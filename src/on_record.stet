@@ -65,6 +65,14 @@ pub spec fn picking(state: State, orchard_id: Str, id: Str) -> Picking? {
   row.read(private_rows.read_as(row.owner))
 }
 
+pub spec fn are_pickings(entries: [(Text, Picking)], state: State, orchard_id: Str) -> Bool {
+  entries.all_distinct(entry => entry.0)
+    and (every entry in entries { picking(state, orchard_id, entry.0) == entry.1 })
+    and every id: Text {
+      picking(state, orchard_id, id) is none or any entry in entries { entry.0 == id }
+    }
+}
+
 pub spec fn bins_left(recorded: Picking) -> Int {
   if recorded.voided is not none { return 0 }
   recorded.bins - recorded.shipments.sum(shipment => shipment.bins)
@@ -77,7 +85,7 @@ pub spec fn lot(plan: Orchard, picked_on: Day) -> Lot {
   Lot { picked_on, last_season_end: ended?.last_picked }
 }
 
-// `stock` has each of the orchard's pickings that has bins left, and no others.
+// `stock` has each of the orchard's pickings that has bins left, once, and no others.
 pub spec fn is_stock(stock: [Stored], state: State, id: Str) -> Bool {
   opaque
   plan = orchard(state, id) else return false
@@ -87,7 +95,7 @@ pub spec fn is_stock(stock: [Stored], state: State, id: Str) -> Bool {
     }
   }
 
-  misses_none and every stored in stock {
+  misses_none and stock.all_distinct(stored => stored.picking) and every stored in stock {
     picking(state, id, stored.picking) is some(recorded)
       and stored.lot == lot(plan, recorded.picked_on)
       and stored.bins == bins_left(recorded)

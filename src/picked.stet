@@ -14,6 +14,12 @@ pub fn refusals(rules: Rulebook, sprays: [Spray], lot: Lot) -> List<BuyerRefusal
   claim are_refusals(result, rules, sprays, lot)
 
   crop = as_picked(sprays, lot)
+  prove every buyer: Code {
+    meaning.can_sell(rules, crop, buyer) == meaning.would_take(rules, sprays, lot, buyer)
+  } by {
+    is_judged_as_an_orchard(rules, sprays, lot, crop, buyer)
+  }
+
   assessment = Assessment(rules, crop)
   rules.buyers.keys().filter_map(buyer => refusal_by(buyer, assessment))
 }
@@ -72,6 +78,22 @@ fn as_picked(sprays: [Spray], lot: Lot) -> Crop {
     harvest_date: lot.picked_on,
     last_season_end: lot.last_season_end,
     sprays: sprays.filter(spray => spray.on.day_number() <= lot.picked_on.day_number()),
+  }
+}
+
+proof fn is_judged_as_an_orchard(
+  rules: Rulebook,
+  sprays: [Spray],
+  lot: Lot,
+  crop: Crop,
+  buyer: Code,
+) {
+  require is_as_picked(crop, sprays, lot)
+  claim meaning.can_sell(rules, crop, buyer) == meaning.would_take(rules, sprays, lot, buyer)
+
+  prove every ingredient: Code {
+    meaning.applications(rules, crop, ingredient)
+      == meaning.applications_on(lot, rules, sprays, ingredient)
   }
 }
 

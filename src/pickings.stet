@@ -7,6 +7,7 @@ import server/verbs { Verbs }
 import ./access { Viewer }
 import ./calendar
 import ./crop { Crop, Day, Lot, Spray }
+import ./meaning
 import ./on_record
 import ./orchards
 import ./paging { Page, Wanted }
@@ -35,7 +36,50 @@ data PickingView is Json {
   voided: Voiding?,
 }
 
+spec fn shows(
+  shown: PickingView,
+  picking: Picking,
+  rules: Rulebook,
+  sprays: [Spray],
+  lot: Lot,
+) -> Bool {
+  opaque
+  shown.picked_on == picking.picked_on
+    and shown.bins == picking.bins
+    and shown.bins_left == on_record.bins_left(picking)
+    and shown.recorded_at == picking.recorded_at
+    and shown.voided == picking.voided
+    and every buyer: Code {
+      shown.buyers.has(buyer)
+        == (picking.voided is none and meaning.would_take(rules, sprays, lot, buyer))
+    }
+}
+
+// `shown` is one of the orchard's stored pickings, judged on the orchard's stored records.
+spec fn is_on_record(shown: PickingView, state: State, rules: Rulebook, orchard_id: Str) -> Bool {
+  opaque
+  picking = on_record.picking(state, orchard_id, shown.id) else return false
+  plan = on_record.orchard(state, orchard_id) else return false
+  lot = on_record.lot(plan, picking.picked_on)
+  any crop: Crop {
+    on_record.is_crop(crop, state, orchard_id)
+      and shows(shown, picking, rules, crop.sprays, lot)
+      and if shown.refusals is some(refusals) {
+        if picking.voided is none {
+          picked.are_refusals(refusals, rules, crop.sprays, lot)
+        } else {
+          refusals.size == 0
+        }
+      } else {
+        true
+      }
+  }
+}
+
 fn view(log: SprayLog, orchard: Orchard, id: Str, picking: Picking) -> PickingView {
+  claim result.id == id and result.refusals is none
+  claim shows(result, picking, log.rules, log.sprays, on_record.lot(orchard, picking.picked_on))
+
   Picking { picked_on, bins, recorded_at, voided, .. } = picking
   buyers: List<Code> = if voided is none { log.takers(orchard.lot_on(picked_on)) } else { [] }
   PickingView { id, picked_on, bins, bins_left: picking.bins_left(), buyers, recorded_at, voided }
@@ -46,35 +90,55 @@ fn list(caller: SignedIn<Text>, request: Request, id: Str, wanted: Wanted) -> Pa
 }
 
 fn page_of(state: State, viewer: Viewer, id: Str, wanted: Wanted) -> Page<PickingView> {
+  claim succeeds == viewer.may_see(state, id)
+  claim if succeeds {
+    every item in result.items { is_on_record(item, state, state.current_rules(), id) }
+  }
+
   (rules, crop) = (state.current_rules(), access.crop_of(state, viewer, id))
   (log, orchard) = (SprayLog(rules, crop.sprays), access.find_orchard(state, viewer, id))
   rows = state.pickings.all().under(id).reversed()
-  page = rows.page(
-    wanted.from,
-    wanted.limit,
-    (key, stored) => view_stored(log, orchard, viewer, key.1, stored),
-  )
-  paging.of(page)
-}
+  ids = rows.page<Text>(wanted.from, wanted.limit, (key, _) => key.1)
+  var items = List<PickingView>()
+  for picking_id in ids.items {
+    invariant every item in items {
+      on_record.picking(state, id, item.id) is some(picking)
+        and item.refusals is none
+        and shows(item, picking, rules, crop.sprays, on_record.lot(orchard, picking.picked_on))
+    }
 
-fn view_stored(
-  log: SprayLog,
-  orchard: Orchard,
-  viewer: Viewer,
-  id: Str,
-  stored: Private<Picking>,
-) -> PickingView? {
-  view(log, orchard, id, try viewer.open(stored))
+    stored = state.pickings.get((id, picking_id)) else panic("a page has only stored keys")
+    picking = viewer.open(stored) else panic("a picking belongs to its orchard's grower")
+    items.push(view(log, orchard, picking_id, picking))
+  }
+
+  Page { items, next: ids.next }
 }
 
 fn show(caller: SignedIn<Text>, request: Request, id: Str, picking_id: Str) -> PickingView {
-  database.read(request, state => view_alone(state, access.viewer_for(caller), id, picking_id))
+  database.read(request, state => {
+    viewer = access.viewer_for(caller)
+    view_alone(state, viewer, id, picking_id, access.find_picking(state, viewer, id, picking_id))
+  })
 }
 
-fn view_alone(state: State, viewer: Viewer, orchard_id: Str, id: Str) -> PickingView {
+fn view_alone(
+  state: State,
+  viewer: Viewer,
+  orchard_id: Str,
+  id: Str,
+  picking: Picking,
+) -> PickingView {
+  proved require on_record.picking(state, orchard_id, id) == picking
+  claim if succeeds {
+    viewer.may_see(state, orchard_id)
+      and result.id == id
+      and result.refusals is not none
+      and is_on_record(result, state, state.current_rules(), orchard_id)
+  }
+
   (rules, crop) = (state.current_rules(), access.crop_of(state, viewer, orchard_id))
   orchard = access.find_orchard(state, viewer, orchard_id)
-  picking = access.find_picking(state, viewer, orchard_id, id)
   refusals: List<BuyerRefusal> = if picking.voided is none {
     picked.refusals(rules, crop.sprays, orchard.lot_on(picking.picked_on))
   } else {
@@ -96,7 +160,7 @@ fn record(caller: SignedIn<Text>, request: Request, id: Str, new: NewPicking) ->
     picking_id = tx.new_id()
     picking = Picking { picked_on, bins, season: orchard.past_seasons.size, recorded_at: tx.now }
     state.pickings.insert((id, picking_id), Private(tx.user_id, picking))
-    Created(view_alone(state, access.writer_for(tx), id, picking_id)).respond()
+    Created(view_alone(state, access.writer_for(tx), id, picking_id, picking)).respond()
   })
 }
 
@@ -117,6 +181,6 @@ fn void(
 
     picking.voided = Voiding { at: tx.now, reason: mistake.reason }
     state.pickings.put((id, picking_id), Private(tx.user_id, picking))
-    http.json_of(200, view_alone(state, access.writer_for(tx), id, picking_id))
+    http.json_of(200, view_alone(state, access.writer_for(tx), id, picking_id, picking))
   })
 }

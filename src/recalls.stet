@@ -3,11 +3,13 @@ import json { Json }
 import server/http { Request, SignedIn }
 import server/verbs { Verbs }
 import ./access { Viewer }
+import ./crop { Crop, Lot, Spray }
+import ./meaning
 import ./on_record
 import ./paging { Page, Wanted }
 import ./preview
-import ./records { Bins, Picking, Shipment }
-import ./rulebook { Code }
+import ./records { Bins, Orchard, Picking, Shipment }
+import ./rulebook { Code, Rulebook }
 import ./spray_log { SprayLog }
 import ./state { database, State }
 
@@ -32,6 +34,40 @@ pub fn view(orchard: Str, picking: Str, shipment: Shipment, recall: Bool) -> Shi
   ShipmentView { id, orchard, picking, buyer, bins, edition, shipped_at, shipped_by, recall }
 }
 
+// `shown` is this shipment, and is recalled just if its buyer wouldn't take the lot under the
+// shipment's own edition.
+spec fn shows(
+  shown: ShipmentView,
+  sent: Shipment,
+  state: State,
+  sprays: [Spray],
+  lot: Lot,
+) -> Bool {
+  opaque
+  ShipmentView { id, buyer, bins, edition, shipped_at, shipped_by, .. } = shown
+  sent == Shipment { id, buyer, bins, edition, shipped_at, shipped_by } and any rules: Rulebook {
+    on_record.is_edition(rules, state, edition)
+      and shown.recall == not meaning.would_take(rules, sprays, lot, buyer)
+  }
+}
+
+// `shown` is one of this picking's shipments.
+spec fn is_from(
+  shown: ShipmentView,
+  entry: (Text, Picking),
+  state: State,
+  sprays: [Spray],
+  plan: Orchard,
+) -> Bool {
+  shown.picking == entry.0 and any sent in entry.1.shipments {
+    shows(shown, sent, state, sprays, on_record.lot(plan, entry.1.picked_on))
+  }
+}
+
+spec fn is_among(views: [ShipmentView], picking_id: Str, sent: Shipment) -> Bool {
+  any shown in views { shown.picking == picking_id and shown.id == sent.id }
+}
+
 // The shipments of these pickings of one orchard, by picking and oldest first. It takes one edition
 // at a time, since reading one is slow and keeping them all could take too much memory.
 pub fn judge(
@@ -40,27 +76,109 @@ pub fn judge(
   orchard_id: Str,
   pickings: [(Text, Picking)],
 ) -> List<ShipmentView> {
-  editions =
-    Set.of(pickings.flat_map(((_, picking)) => picking.shipments.map(sent => sent.edition)))
+  claim if succeeds {
+    every entry in pickings {
+      every sent in entry.1.shipments { is_among(result, entry.0, sent) }
+    }
+  }
+
+  claim if succeeds and result.size > 0 {
+    viewer.may_see(state, orchard_id)
+      and on_record.orchard(state, orchard_id) is some(plan)
+      and any crop: Crop {
+        on_record.is_crop(crop, state, orchard_id) and every shown in result {
+          shown.orchard == orchard_id
+            and any entry in pickings { is_from(shown, entry, state, crop.sprays, plan) }
+        }
+      }
+  }
+
+  editions = editions_of(pickings)
   if editions.is_empty() { return [] }
 
   crop = access.crop_of(state, viewer, orchard_id)
   orchard = access.find_orchard(state, viewer, orchard_id)
   var views = List<ShipmentView>()
-  for edition in editions {
-    rules = state.rules_of(edition)
-    log = SprayLog(rules, crop.sprays)
-    for (id, picking) in pickings {
-      shipments = picking.shipments.filter(sent => sent.edition == edition)
-      if shipments.is_empty() { continue }
-      takers = log.takers(orchard.lot_on(picking.picked_on))
-      views.append(
-        shipments.map(sent => view(orchard_id, id, sent, recall: not takers.has(sent.buyer)))
-      )
+  for done, edition in editions {
+    invariant every entry in pickings {
+      every sent in entry.1.shipments {
+        not editions[..done].has(sent.edition) or is_among(views, entry.0, sent)
+      }
     }
+
+    invariant every shown in views {
+      shown.orchard == orchard_id
+        and any entry in pickings { is_from(shown, entry, state, crop.sprays, orchard) }
+    }
+
+    views.append(judge_under(state, edition, orchard_id, orchard, crop.sprays, pickings))
   }
 
   views.sort_by(shown => (shown.picking[..], shown.id[..]))
+  views
+}
+
+fn editions_of(pickings: [(Text, Picking)]) -> List<Int> {
+  claim every entry in pickings {
+    every sent in entry.1.shipments { result.has(sent.edition) }
+  }
+
+  var editions = Set<Int>()
+  for done, (_, picking) in pickings {
+    invariant every entry in pickings[..done] {
+      every sent in entry.1.shipments { editions.has(sent.edition) }
+    }
+
+    editions.extend(picking.shipments.map(sent => sent.edition))
+  }
+
+  editions.keys()
+}
+
+// Just the shipments that were made under this edition.
+fn judge_under(
+  state: State,
+  edition: Int,
+  orchard_id: Str,
+  orchard: Orchard,
+  sprays: [Spray],
+  pickings: [(Text, Picking)],
+) -> List<ShipmentView> {
+  claim every entry in pickings {
+    every sent in entry.1.shipments { sent.edition != edition or is_among(result, entry.0, sent) }
+  }
+
+  claim every shown in result {
+    shown.orchard == orchard_id
+      and any entry in pickings { is_from(shown, entry, state, sprays, orchard) }
+  }
+
+  rules = state.rules_of(edition)
+  log = SprayLog(rules, sprays)
+  var views = List<ShipmentView>()
+  for done, (id, picking) in pickings {
+    invariant every entry in pickings[..done] {
+      every sent in entry.1.shipments { sent.edition != edition or is_among(views, entry.0, sent) }
+    }
+
+    invariant every shown in views {
+      shown.orchard == orchard_id
+        and any entry in pickings { is_from(shown, entry, state, sprays, orchard) }
+    }
+
+    shipments = picking.shipments.filter(sent => sent.edition == edition)
+    if shipments.is_empty() { continue }
+    takers = log.takers(orchard.lot_on(picking.picked_on))
+    judged = shipments.map(sent => view(orchard_id, id, sent, recall: not takers.has(sent.buyer)))
+    prove every at, shown in judged {
+      shows(shown, shipments[at], state, sprays, on_record.lot(orchard, picking.picked_on))
+    }
+
+    prove every shown in judged { is_from(shown, pickings[done], state, sprays, orchard) }
+    prove every sent in shipments { is_among(judged, id, sent) }
+    views.append(judged)
+  }
+
   views
 }
 

@@ -58,6 +58,12 @@ fn add_shipment(
   picking_id: Str,
   order: Order,
 ) -> Shipment {
+  claim if succeeds {
+    result.buyer == order.buyer
+      and result.bins == order.bins
+      and on_record.picking(state, orchard_id, picking_id)?.shipments.last() == result
+  }
+
   staff = access.writer_for(tx)
   var picking = access.find_picking(state, staff, orchard_id, picking_id)
   access.check_role(tx, :technician)
@@ -78,14 +84,22 @@ fn add_shipment(
     shipped_by: tx.user_id,
   }
 
+  prove on_record.may_ship(shipment, state, orchard_id, picking.picked_on)
   picking.shipments.push(shipment)
   key = (orchard_id, picking_id)
   grower = (state.pickings.get(key) else panic("it was just found")).owner
+  spec saved = picking
   state.pickings.put(key, Private(grower, picking))
+  prove identical(on_record.picking(state, orchard_id, picking_id), some(saved))
   shipment
 }
 
 fn is_taker(buyer: Code, state: State, staff: Viewer, orchard_id: Str, picking: Picking) -> Bool {
+  claim if succeeds and result {
+    picking.voided is none
+      and on_record.is_taker(buyer, state.current_rules(), state, orchard_id, picking.picked_on)
+  }
+
   if picking.voided is not none { return false }
   (rules, crop) = (state.current_rules(), access.crop_of(state, staff, orchard_id))
   lot = access.find_orchard(state, staff, orchard_id).lot_on(picking.picked_on)

@@ -41,14 +41,45 @@ pub fn SprayLog.takers(self, lot: Lot) -> List<Code> {
 
   if usage_of(@unlisted, lot).applications > 0 { return [] }
   usages = @tracks.map(track => usage_of(track.days, lot))
+  prove every spray in @sprays {
+    if meaning.counts_for(lot, spray.on) { @rules.products.has(spray.product) }
+  }
+
+  prove every terms in @terms {
+    allow_every(terms.limits, usages) == meaning.would_take(@rules, @sprays, lot, terms.buyer)
+  } by {
+    limits_decide(terms, @tracks, usages, @rules, @sprays, lot)
+  }
+
   @terms.filter_map(terms => if allow_all(terms.limits, usages) { terms.buyer } else { none })
 }
 
+spec fn is_usage(usage: Usage, days: [DayNumber], lot: Lot) -> Bool {
+  picked_on = lot.picked_on.day_number()
+  usage.applications == days.count(day => is_counted(day, lot))
+    and if usage.days_since is some(since) {
+      since >= 0
+        and (any day in days { day + since == picked_on })
+        and every day in days { day > picked_on or day + since <= picked_on }
+    } else {
+      every day in days { day > picked_on }
+    }
+}
+
+spec fn is_counted(day: DayNumber, lot: Lot) -> Bool {
+  day <= lot.picked_on.day_number()
+    and if lot.last_season_end is some(end) { end.day_number() < day } else { true }
+}
+
 fn usage_of(days: [DayNumber], lot: Lot) -> Usage {
+  claim is_usage(result, days, lot)
+
   picked_on = lot.picked_on.day_number()
   season_end = lot.last_season_end?.day_number() else Int.min_value()
   var applications = 0, days_since: Int? = none
-  for day in days {
+  for done, day in days {
+    invariant is_usage(Usage { applications, days_since }, days[..done], lot)
+
     if day > picked_on { continue }
     if day > season_end { applications += 1 }
     days_since = min(days_since else (picked_on - day), picked_on - day)
@@ -57,9 +88,13 @@ fn usage_of(days: [DayNumber], lot: Lot) -> Usage {
   Usage { applications, days_since }
 }
 
+spec fn allow_every(limits: [Limit?], usages: [Usage]) -> Bool {
+  limits.size == usages.size and every at, limit in limits { allows(limit, usages[at]) }
+}
+
 fn allow_all(limits: [Limit?], usages: [Usage]) -> Bool {
   require limits.size == usages.size
-  claim result == every at, limit in limits { allows(limit, usages[at]) }
+  claim result == allow_every(limits, usages)
 
   for at, limit in limits {
     if not allows(limit, usages[at]) { return false }
@@ -104,9 +139,20 @@ fn find_tracks(rules: Rulebook, sprays: [Spray]) -> List<Track> {
   claim are_tracks(result, rules, sprays)
 
   var found = Map<Code, List<DayNumber>>()
-  for spray in sprays {
+  for done, spray in sprays {
+    invariant every code: Code {
+      (found.get(code) else []) == days_with(code, rules, sprays[..done])
+    }
+
     product = rules.products.get(spray.product) else continue
+    spec earlier = found
     for at, ingredient in product.ingredients {
+      invariant every code: Code {
+        was = earlier.get(code) else []
+        (found.get(code) else [])
+          == if product.ingredients[..at].has(code) { was + [spray.on.day_number()] } else { was }
+      }
+
       is_repeat = product.ingredients[..at].has(ingredient)
       if not is_repeat {
         found.get_or_insert(ingredient, []).push(spray.on.day_number())
@@ -132,4 +178,88 @@ fn find_terms(rules: Rulebook, tracks: [Track]) -> List<Terms> {
     listed = rules.buyers[buyer]
     Terms { buyer, limits: tracks.map(track => listed.limits.get(track.ingredient)) }
   })
+}
+
+// The buyer's rule for one ingredient lets them take the lot.
+spec fn is_met(ingredient: Code, rules: Rulebook, sprays: [Spray], lot: Lot, buyer: Code) -> Bool {
+  rule = meaning.rule(rules, buyer, ingredient)
+  meaning.applications_on(lot, rules, sprays, ingredient) <= (rule?.max_applications else 0)
+    and every spray in sprays {
+      if spray.on.day_number() <= lot.picked_on.day_number()
+          and meaning.contains(rules, spray.product, ingredient)
+          and rule is some(limit) {
+        spray.on.day_number() + limit.waiting_days <= lot.picked_on.day_number()
+      }
+    }
+}
+
+proof fn days_count_the_sprays(ingredient: Code, rules: Rulebook, sprays: [Spray], lot: Lot) {
+  claim days_with(ingredient, rules, sprays).count(day => is_counted(day, lot))
+    == meaning.applications_on(lot, rules, sprays, ingredient)
+
+  if sprays.size > 0 {
+    days_count_the_sprays(ingredient, rules, sprays[..sprays.size - 1], lot)
+  }
+}
+
+proof fn usage_decides(
+  usage: Usage,
+  ingredient: Code,
+  rules: Rulebook,
+  sprays: [Spray],
+  lot: Lot,
+  buyer: Code,
+) {
+  require is_usage(usage, days_with(ingredient, rules, sprays), lot)
+  claim allows(meaning.rule(rules, buyer, ingredient), usage)
+    == is_met(ingredient, rules, sprays, lot, buyer)
+
+  days_count_the_sprays(ingredient, rules, sprays, lot)
+}
+
+proof fn limits_decide(
+  terms: Terms,
+  tracks: [Track],
+  usages: [Usage],
+  rules: Rulebook,
+  sprays: [Spray],
+  lot: Lot,
+) {
+  require are_tracks(tracks, rules, sprays), rules.buyers.has(terms.buyer)
+  require terms.limits.size == tracks.size, usages.size == tracks.size
+  require every at, track in tracks {
+    terms.limits[at] == meaning.rule(rules, terms.buyer, track.ingredient)
+      and is_usage(usages[at], track.days, lot)
+  }
+
+  require every spray in sprays {
+    if meaning.counts_for(lot, spray.on) { rules.products.has(spray.product) }
+  }
+
+  claim allow_every(terms.limits, usages) == meaning.would_take(rules, sprays, lot, terms.buyer)
+
+  prove every at, track in tracks {
+    allows(terms.limits[at], usages[at])
+      == is_met(track.ingredient, rules, sprays, lot, terms.buyer)
+  } by {
+    usage_decides(usages[at], track.ingredient, rules, sprays, lot, terms.buyer)
+  }
+
+  prove every ingredient: Code {
+    if days_with(ingredient, rules, sprays).size == 0 {
+      is_met(ingredient, rules, sprays, lot, terms.buyer)
+    }
+  } by {
+    usage_decides(
+      Usage { applications: 0, days_since: none },
+      ingredient,
+      rules,
+      sprays,
+      lot,
+      terms.buyer,
+    )
+  }
+
+  prove allow_every(terms.limits, usages)
+    == every ingredient: Code { is_met(ingredient, rules, sprays, lot, terms.buyer) }
 }
