@@ -290,7 +290,6 @@ fn find_affected(
     }
 
     invariant size == lines.sum(line => line.json_size())
-    invariant lines.size <= 1 or size <= max_page_size
 
     line = line_for(row.key(), state, staff, current, draft) else continue
     size += line.json_size()

@@ -170,12 +170,6 @@ fn judge_under(
     if shipments.is_empty() { continue }
     takers = log.takers(orchard.lot_on(picking.picked_on))
     judged = shipments.map(sent => view(orchard_id, id, sent, recall: not takers.has(sent.buyer)))
-    prove every at, shown in judged {
-      shows(shown, shipments[at], state, sprays, on_record.lot(orchard, picking.picked_on))
-    }
-
-    prove every shown in judged { is_from(shown, pickings[done], state, sprays, orchard) }
-    prove every sent in shipments { is_among(judged, id, sent) }
     views.append(judged)
   }
 

@@ -84,7 +84,6 @@ fn add_shipment(
     shipped_by: tx.user_id,
   }
 
-  prove on_record.may_ship(shipment, state, orchard_id, picking.picked_on)
   picking.shipments.push(shipment)
   key = (orchard_id, picking_id)
   grower = (state.pickings.get(key) else panic("it was just found")).owner

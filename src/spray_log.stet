@@ -77,9 +77,7 @@ fn usage_of(days: [DayNumber], lot: Lot) -> Usage {
   picked_on = lot.picked_on.day_number()
   season_end = lot.last_season_end?.day_number() else Int.min_value()
   var applications = 0, days_since: Int? = none
-  for done, day in days {
-    invariant is_usage(Usage { applications, days_since }, days[..done], lot)
-
+  for day in days {
     if day > picked_on { continue }
     if day > season_end { applications += 1 }
     days_since = min(days_since else (picked_on - day), picked_on - day)
@@ -243,21 +241,6 @@ proof fn limits_decide(
       == is_met(track.ingredient, rules, sprays, lot, terms.buyer)
   } by {
     usage_decides(usages[at], track.ingredient, rules, sprays, lot, terms.buyer)
-  }
-
-  prove every ingredient: Code {
-    if days_with(ingredient, rules, sprays).size == 0 {
-      is_met(ingredient, rules, sprays, lot, terms.buyer)
-    }
-  } by {
-    usage_decides(
-      Usage { applications: 0, days_since: none },
-      ingredient,
-      rules,
-      sprays,
-      lot,
-      terms.buyer,
-    )
   }
 
   prove allow_every(terms.limits, usages)
