@@ -45,11 +45,11 @@
 - A revision strands an orchard if some listed buyer, intended or not, would take its fruit under the current edition, at once or after a wait, and none would under the new one.
 - A picking with bins left loses each buyer who would take it under the current edition but not the new one, and is stranded if it loses one and then has none. The two totals of bins add up those pickings' bins left, so stranded bins count in both.
 - A preview is stale, and its release refused, just when one of these differs from what its pages showed: the draft, the edition's number, which orchards' markets are marked `shut_out` and which `delayed`, a delayed market's new `earliest_harvest`, which pickings lose which buyers, or which orchards or pickings are stranded. Numbers of bins don't count, and nor does the order of an orchard's buyers or of a buyer's limits.
-- A preview's page or a release may take up to five minutes. If a record is saved during a release, other writes wait while it checks the preview again, which is about a second for a million treatments.
+- A preview's page, a page of recalls or a release may take up to five minutes. If a record is saved during a release, other writes wait while it checks the preview again, which is about a second for a million treatments.
 - A notice lists each change to a product's allowance, to an ingredient's strictest limit, to the ingredients of a product that counts toward one of those limits, and to the fruit's standing with an intended buyer. That includes a change to objections beyond the 20 that are shown.
 - Being stranded, or a picking's losing a buyer, earns a notice even if nothing else changed. Any other change in which other buyers would take the fruit on the trees, a new name, or a new product with no rule shows in the guide without one. Notices from before stranding was reported show `stranded` as false, and those from before pickings were recorded list none.
 - Growers fetch their notices from the service, which sends no mail.
-- Notices are written after a release, one orchard at a time, from its records at that time, so one can differ from the preview. That usually takes seconds, but with the largest rulebook an orchard that's meant for every buyer takes about 0.4 s, and other writes wait for it.
+- Notices are written after a release, one orchard at a time, from its records at that time, so one can differ from the preview. That usually takes seconds, but with the largest rulebook an orchard that's meant for every buyer takes about 0.4 s, and other writes wait for it. With 1,000 pickings and 10,000 treatments too, it takes about a second, or five if those have 8,000 different ingredients.
 - An invitation lasts a week, and works only while whoever made it is a manager. Anyone who is invited or reset is a grower until they have accepted and been given another role.
 - Someone who forgets their password gets a new invitation code from a manager. So a manager could use that code and act as the grower, who would find that their password no longer works. That is the one way round rule 7.
 - A name whose code hasn't been used can be invited again, which ends that code. If its account has orchards, only a reset gives it a new one.

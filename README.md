@@ -1,6 +1,6 @@
 # Orchard Spray Guide Editions
 
-An HTTP service for one citrus packhouse. Technical staff draft each buyer's limits on sprays, and growers record their orchards' treatments, intended buyers and harvest dates. Each orchard gets a guide with its remaining applications and last permitted days. Before releasing the draft as a new edition, a manager sees which fruit would need later picking or another buyer, and afterward each grower gets a notice of what changed for their own orchards.
+An HTTP service for one citrus packhouse. Technical staff draft each buyer's limits on sprays, and growers record their orchards' treatments, intended buyers and harvest dates. Each orchard gets a guide with its remaining applications and last permitted days. Before releasing the draft as a new edition, a manager sees which fruit would need later picking or another buyer, and afterward each grower gets a notice of what changed for their own orchards. Growers also record their pickings, which staff can ship only to buyers who would take them.
 
 NOTES.md has the open questions, and the rules that were decided where the spec is silent.
 
@@ -42,9 +42,13 @@ api $meg POST /editions "$(echo "$preview" | jq '{fingerprint, note: "Nordic ban
 sleep 1; api $ann GET /notices
 ```
 
+## A warning for growers
+
+**A spray on the day of a picking counts against that picking, even if your guide permitted it and you sprayed after the fruit was off.** Dates can't show which came first, so wait until the next day to spray. Your guide speaks only of fruit that's picked on or after its harvest date, so an earlier picking may be inside a wait.
+
 ## Routes
 
-A technician may also do what a grower may, and a manager what a technician may. Staff can read every orchard, but only its grower can change one.
+A technician may also do what a grower may, and a manager what a technician may. Staff can read every orchard, and ship its pickings, but only its grower can change one.
 
 | Who | Route | Body |
 |-|-|-|
@@ -56,22 +60,35 @@ A technician may also do what a grower may, and a manager what a technician may.
 | | `GET`, `POST /orchards` and `GET`, `PUT /orchards/:id` | `name`, `buyers`, `harvest_date` |
 | | `GET`, `POST /orchards/:id/treatments` | `product`, `applied_on` |
 | | `POST /orchards/:id/treatments/:treatment_id/void` | `reason` |
+| | `GET`, `POST /orchards/:id/pickings` and `GET …/pickings/:picking_id` | `picked_on`, `bins` |
+| | `POST …/pickings/:picking_id/void` | `reason` |
+| | `GET …/pickings/:picking_id/shipments`, `/recalls` | |
 | | `POST /orchards/:id/seasons` closes a season | `last_picked`, `next_harvest_date` |
 | | `DELETE /orchards/:id/seasons/:last_picked` reopens the latest | |
 | | `GET /orchards/:id/guide`, `/notices`, `/editions`, `/editions/:number` | |
 | Technician | `PUT`, `DELETE /draft/products/:product` | `name`, `ingredients` |
 | | `PUT`, `DELETE /draft/buyers/:buyer` | `name`, and all of its `limits` |
+| | `POST …/pickings/:picking_id/shipments` | `buyer`, `bins` |
 | | `GET /draft`, `/draft/preview`, `/editions/:number/notices` | |
 | Manager | `POST /editions` | The preview's `fingerprint`, and an optional `note` |
 | | `GET`, `POST /people` | `name` |
 | | `PUT /people/:id` | `role`, `disabled` |
 | | `POST /people/:id/reset`, for a forgotten password | |
 
-A notice's `changes` has the lists `products`, `strictest_limits`, `corrected_ingredients` and `markets`, whose lines each have a `before` and an `after`, and `other_buyers`. It also has `stranded`, as each line of a preview does, which is true if some buyer would have taken the fruit and now none would.
+A picking shows its `bins_left`, and the `buyers` who would take it. Except in a list, it also has `refusals`, with each other listed `buyer` and their `objections`, as in a market. Where an orchard would be `pick_later`, the one objection is `picked_too_soon`, with the `earliest_harvest`. A shipment shows its `orchard`, `picking`, `edition`, `shipped_at`, `shipped_by` and `recall`. `GET /recalls` lists those whose `recall` is true: all of them for staff, and their own for a grower.
+
+| 409 | when |
+|-|-|
+| `buyer_refuses` | a shipment's buyer wouldn't take the picking now |
+| `not_enough_bins` | they would, but too few are left |
+| `shipped` | a picking can't be voided, since some of it has gone |
+| `picked_later` | a season can't be closed, since it has a picking after `last_picked` |
+
+A notice's `changes` has the lists `products`, `strictest_limits`, `corrected_ingredients` and `markets`, whose lines each have a `before` and an `after`, and `other_buyers`. It also has `stranded`, as each line of a preview does, which is true if some buyer would have taken the fruit and now none would. Those are about the fruit on the trees. For stored fruit, both have `pickings`, which lists each that loses a buyer, with `picking`, `bins_left`, `lost_buyers` and `stranded`.
 
 A list is `{"items": […], "next": …}`. Pass `next` as `?from=`, and a `limit` of up to 200. An error is `{"error": code, "message": …}`.
 
-A preview has `next` too, and takes `from` but no `limit`. It needs a second page only once its lines pass 8 MiB. Then each page's totals (`orchards_shut_out`, `orchards_delayed` and `orchards_stranded`) count that page and all before it, and `fingerprint` is null until the last.
+A preview has `next` too, and takes `from` but no `limit`. It needs a second page only once its lines pass 8 MiB. Then each page's totals (`orchards_shut_out`, `orchards_delayed`, `orchards_stranded`, `bins_losing_buyers` and `bins_stranded`) count that page and all before it, and `fingerprint` is null until the last.
 
 | The status of | is one of |
 |-|-|
@@ -93,11 +110,12 @@ Each of the rules in NOTES.md is below, with where its proof stops. The proofs h
 
 Only tested: that a plan, a treatment or a drafted limit is saved as it was sent, and that a list's pages leave nothing out.
 
-**Following the guide (rule 4).** Proved: if an intended buyer would take the fruit on its harvest date, or on some later day, they still would on that day after a spray that the guide permits. That's for one spray at a time, by an up-to-date guide.
+**Following the guide (rule 4).** Proved: if an intended buyer would take the fruit on the trees on its harvest date, or on some later day, they still would on that day after a spray that the guide permits. That's for one spray at a time, by an up-to-date guide.
 
 **Previews and releases (rule 5).** Proved:
-- A page of a preview has one line for each orchard with an intended market that isn't open before or after, from where the previous page ended to where this one does, and no others. The last page runs to the last orchard. Its lines fit in 8 MiB, unless there's only one. Only the last page has a fingerprint.
-- A page's three totals count its orchards that have a market marked `shut_out`, those that have one marked `delayed` and those that are stranded, on top of the totals in its `from`. Its `next` carries them on.
+- A page of a preview has one line for each orchard with an intended market that isn't open before or after, or a picking that loses a buyer, from where the previous page ended to where this one does, and no others. The last page runs to the last orchard. Its lines fit in 8 MiB, unless there's only one. Only the last page has a fingerprint.
+- A line's `pickings` has each of the orchard's pickings that has bins left and loses a buyer, once, and no others. Its bins left, lost buyers and `stranded` are true.
+- A page's three totals of orchards count its orchards that have a market marked `shut_out`, those that have one marked `delayed` and those that are stranded, and its two totals of bins add up its lines' pickings, all on top of the totals in its `from`. Its `next` carries them on.
 - A line is marked `stranded` just when some listed buyer would have taken the fruit, at once or after a wait, and none would now. No such orchard is without a line, unless it has no intended buyers.
 - A market is marked `shut_out` just when it's lost, `delayed` just when the fruit has to wait longer than it did, and `eased` just when it's regained or the fruit can go sooner. The other buyers shown are all those who would take the fruit, at once or after a wait.
 - A manager's release of a changed draft goes ahead just when it quotes the fingerprint of all of the preview's pages, as the release works them out at that moment. This takes on trust that a fingerprint worked out just before, at the same revision of the data, is still right. It's proved separately that every change to what a preview reads moves the revision.
@@ -111,25 +129,35 @@ What catches an edit that would release without a preview:
 - No proof catches an edit to those two handlers, or a route that calls `editions.release` with a fingerprint that it got from the preview's handler or hashed for itself. Scenes test the handlers as they are. Nor does one catch new code in src/state.stet that sets `approved_edition` itself.
 
 **Notices (rule 6).** Proved:
-- A notice lists each change of the kinds that NOTES.md names, with true values for before and after, and lists nothing else. It says `stranded` just when the edition strands the orchard, going by its records when the notice is written. There's no notice just when there's no such change and the orchard isn't stranded. It offers the other buyers just when a market that it lists isn't open. This covers the new edition's products, so it relies on the check below that none is dropped.
-- If there's no notice, the new edition's products are permitted on the same days as before, and the same intended buyers would take the fruit on its harvest date.
+- A notice lists each change of the kinds that NOTES.md names, with true values for before and after, and lists nothing else. It says `stranded` just when the edition strands the orchard, and its `pickings` are as in a preview, both going by the records when the notice is written. There's no notice just when there's no such change, the orchard isn't stranded and no picking loses a buyer. It offers the other buyers just when a market that it lists isn't open. This covers the new edition's products, so it relies on the check below that none is dropped.
+- If there's no notice, the new edition's products are permitted on the same days as before, the same intended buyers would take the fruit on its harvest date, and no stored fruit loses a buyer.
 - Every release queues every orchard, given that no id is empty. No route or job takes one off the queue without the notice that it's owed, writes a notice in any other way, changes one, or addresses one to another grower. Each step of the job takes an orchard off the queue or ends it.
 
 Only tested: that the job runs to its end, through each single crash or fault that the simulation can cause, and that growers can then fetch their notices.
 
 **Growers' records (rule 7).** Proved:
-- A grower's stored records can be opened only for that grower, for staff, or by the job that writes notices. An orchard's guide and treatments are refused to everyone else.
+- A grower's stored records can be opened only for that grower, for staff, or by the job that writes notices. An orchard's guide, treatments and pickings are refused to everyone else.
 - No route or job lets anyone but its grower change an orchard or its treatments, removes an orchard, or erases or edits a treatment except to void it.
+- None lets anyone but its grower record or void a picking, or erases or edits one except to void it or add a shipment. Only staff add a shipment, and none is edited or removed.
 
 Only tested: that another grower learns nothing from a count, a cursor or a refusal, by playing scenes with and without a record and comparing the replies. Accounts and roles are only tested too. The generated access tests leave out `POST /accept` and `POST /password`, which have scenes of their own.
 
-**Seasons (rule 8).** Proved: closing or reopening a season leaves every season's buyers as they were, and a new season begins with those of the one before. Only tested: which closings and reopenings are refused, that the routes save the result, and that a change of plan reaches no other season.
+**Seasons (rule 8).** Proved: closing or reopening a season leaves every season's buyers as they were, and a new season begins with those of the one before. Only tested: which closings and reopenings are refused, including `picked_later`, that the routes save the result, and that a change of plan reaches no other season.
 
-**Checked on every change,** which saves nothing if it fails: a released product stays listed, and the numbers of products, buyers, orchards, treatments and closed seasons stay within their limits.
+**Pickings, shipments and recalls (rules 9 and 10).** Proved:
+- A picking's `buyers` are just those who would take it, under the current edition and on the orchard's stored treatments and seasons. Its bins left are those that were picked less those that were shipped. A voided one has no bins left, buyers or refusals. Otherwise, its `refusals` have every other listed buyer, with the objections that the orchard would have drawn on the day of the picking.
+- Under any one edition, a spray dated after a picking changes no buyer's answer.
+- No route or job adds a shipment unless it names the current edition and its buyer would take the picking at that moment. None ships more bins than were picked, or leaves a voided picking with a shipment. A shipment is saved with the buyer and bins that were asked for.
+- When an orchard's shipments are judged, none is left out, and each is recalled just when its buyer wouldn't take the picking under the shipment's own edition, going by the stored treatments and seasons.
+
+Only tested: that a picking is saved as it was sent, that a shipment or a voiding which should go ahead does, and which refusal the others get. So is the way from the judged shipments to the pages of a picking's list and of `GET /recalls`, including whose orchards those cover.
+
+**Checked on every change,** which saves nothing if it fails: a released product stays listed, and the numbers of products, buyers, orchards, treatments, pickings, shipments and closed seasons stay within their limits.
 
 ## Where things are
 
 - src/rulebook.stet, crop, assessment, guide, market, impact and changes do the calculations, in that order, with no server.
+- For fruit that has been picked, src/spray_log.stet finds who would take it, picked.stet why the others wouldn't, and losses.stet what a revision would cost it.
 - src/staleness.stet works out a preview's fingerprint.
 - src/state.stet and records.stet have the stored data, and access.stet says who may do what. Most other modules each have one group of routes.
 - Four files only define terms for the claims: meaning.stet for the buyers' requirements, on_record.stet for what the stored rows say, changes_meaning.stet for what a notice lists, and release_rules.stet for what every change has to do about releases.
