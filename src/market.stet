@@ -49,7 +49,7 @@ pub spec fn is_standing(shown: Standing, rules: Rulebook, crop: Crop, buyer: Cod
 }
 
 // It has as many of the buyer's objections as fit, and says whether that leaves any out.
-pub spec fn is_refusal(shown: Refusal, rules: Rulebook, crop: Crop, buyer: Code) -> Bool {
+spec fn is_refusal(shown: Refusal, rules: Rulebook, crop: Crop, buyer: Code) -> Bool {
   Refusal { objections, has_more } = shown
   leaves_one_out = any objection: Objection {
     applies(objection, rules, crop, buyer) and not objections.has(objection)
