@@ -1,7 +1,7 @@
 # Notes
 
 ## Open questions
-- **Should a picking that's recorded in a reopened season be able to hold it open?** It belongs to the season that was open when it was recorded, as the ticket says. So a grower who reopens last season and then records this season's fruit can't close last season as before (`picked_later`). They can void the picking and record it again after the closing, but not once any of it has been shipped.
+- **Should a product that would harm some fruit be listable in one step?** The ticket gives a listing no preview, but rule 5 wants one before any fruit is delayed or loses a buyer. A listing can do that if the product was sprayed in a season that has since closed, because its waiting times then begin to count. Rule 5 is kept: just those listings are refused (`needs_preview`), and the product has to go through the draft, with whatever else is in it. A preview of the one product would save that trouble.
 
 ## Rules that must always hold
 1. My guide always uses the strictest limit among my orchard's intended buyers.
@@ -14,6 +14,8 @@
 8. Reopening seasons and closing them again, with no change of plan between, leaves every season's buyers as they were.
 9. No bins are shipped to a buyer who wouldn't take them at that moment, and never more than were picked.
 10. A spray dated after a picking never changes who would take it.
+11. Listing a product in one step releases nothing else from the draft, and loses none of our other work on it.
+12. Only a manager can list a product in one step.
 
 ## Other rules
 - Limits are set on active ingredients, as a number of applications in a season and a number of days to wait. Doses and residue levels aren't modeled.
@@ -25,6 +27,8 @@
 - A limit of no applications is a ban, which a guide shows as `none_left`.
 - A released product can be corrected but not removed. A buyer can be removed, which shuts out the orchards meant for them. They can then stay in a plan, but can't be added to one.
 - A draft that's the same as the current edition can't be released.
+- Listing a product in one step releases the current edition plus that product, which takes its place in the order of codes. It also replaces any drafted product with that code, and makes earlier previews stale.
+- A listing is refused first if the current edition has its code, then if a preview of it would mark a market `shut_out` or `delayed`, strand an orchard or show a picking that loses a buyer, and then if the draft would have too many products. Fruit that was shut out and now only has to wait doesn't hold it up.
 - An orchard can't be removed, or pass to another grower.
 - An orchard with no intended buyers has no rules, so nothing is permitted. It's left out of previews and notices unless one of its pickings loses a buyer, and the orchard itself is never stranded.
 - A harvest date is the first day of picking. After a spray on the 1st with a wait of 7 days, fruit may be picked on the 8th.
@@ -37,6 +41,7 @@
 - Reopening a season brings back its buyers and harvest date, and buyers that are changed then belong to it alone. Closing it again brings back the following season's buyers, even one who has since been dropped, but takes the harvest date from the request. A season that was reopened before the service kept those buyers closes as if for the first time.
 - A closed season's treatments no longer count or need a rule, except for that season's own pickings, but their waiting times still run.
 - A picking is recorded even if nobody would take it, or it's before the harvest date. It's judged as an orchard is, by the current edition, on the treatments dated on or before its day and in the season that now holds that day. Intended buyers and the harvest date don't matter.
+- A picking that's recorded in a reopened season belongs to that season, and so can hold it open (`picked_later`), even if it's the next season's fruit.
 - A picking can be voided, even in a closed season, until any of it has been shipped. It then has no bins left, buyers or refusals. One that has all been shipped still shows who would take it.
 - A shipment is refused first for its buyer, then for too few bins, and then for being one too many. A grower who tries to ship gets 403 for their own picking and 404 for another's.
 - A shipment is recalled just while its buyer wouldn't take the picking under the shipment's own edition, going by today's treatments and seasons. So reopening a season can recall one, and a new edition can't. A recall gives no bins back, and sends no notice.
