@@ -42,9 +42,11 @@ api $meg POST /editions "$(echo "$preview" | jq '{fingerprint, note: "Nordic ban
 sleep 1; api $ann GET /notices
 ```
 
-## A warning for growers
+## Warnings for growers
 
 **A spray on the day of a picking counts against that picking, even if your guide permitted it and you sprayed after the fruit was off.** Dates can't show which came first, so wait until the next day to spray. Your guide speaks only of fruit that's picked on or after its harvest date, so an earlier picking may be inside a wait.
+
+**If you reopen a season, close it again before you record the next season's fruit.** A picking belongs to the season that's open when you record it, and that season then can't be closed on an earlier day (`picked_later`). You can void the picking and record it again after the closing, but not once any of it has been shipped.
 
 ## Routes
 
