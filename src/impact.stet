@@ -47,6 +47,14 @@ pub fn of(before: Rulebook, after: Rulebook, crop: Crop, stock: [Stored] = []) -
   Impact { markets, other_buyers, stranded, pickings }
 }
 
+// Whether the revision would delay, shut out or strand the crop, or cost a picking a buyer.
+pub fn does_harm(before: Rulebook, after: Rulebook, crop: Crop, stock: [Stored] = []) -> Bool {
+  Impact { markets, stranded, pickings, .. } = of(before, after, crop, stock) else return false
+  stranded
+    or not pickings.is_empty()
+    or markets.any(change => change.effect is :shut_out | :delayed)
+}
+
 fn had_a_taker(was: Assessment, markets: [MarketChange]) -> Bool {
   proved require markets.size == was.crop.buyers.size and every at, buyer in was.crop.buyers {
     market.is_standing(markets[at].before, was.rules, was.crop, buyer)

@@ -1,3 +1,4 @@
+import ./crop { Lot }
 import ./samples { crop_for, revised }
 
 // The second spray is ten days before the harvest.
@@ -51,4 +52,21 @@ test "a buyer who would only have taken the fruit after a wait still counts as i
   // One who is new in the same revision saves it.
   nobody.buyers["local"] = samples.rules().buyers["pacific"]
   expect of(revised(0, 0), nobody, twice_sprayed())?.stranded == false
+}
+
+test "a revision does harm only if it makes something worse" {
+  (open, later, shut, crop) = (revised(2, 10), revised(2, 11), revised(1, 0), twice_sprayed())
+  expect does_harm(open, later, crop) and does_harm(later, shut, crop)
+  expect not does_harm(shut, later, crop) and not does_harm(later, open, crop)
+  for rules in [open, later, shut] { expect not does_harm(rules, rules, crop) }
+
+  // Nordic's market was shut already, so this only strands the fruit.
+  expect does_harm(shut, Rulebook { ..shut, buyers: Map() }, crop)
+}
+
+test "a picking's loss is harm, even if the trees are clear" {
+  crop = crop_for(["nordic"], [("cuprox", "2027-01-05")])
+  stock = [Stored { picking: "a", lot: Lot { picked_on: samples.day("2027-01-12") }, bins: 1 }]
+  expect not does_harm(revised(2, 7), revised(2, 8), crop)
+  expect does_harm(revised(2, 7), revised(2, 8), crop, stock)
 }

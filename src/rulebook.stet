@@ -49,6 +49,14 @@ pub fn Rulebook.ingredients(self) -> List<Code> {
   found.keys().sorted()
 }
 
+// Guides list products in this order, so it stays that of their codes, as in the draft.
+pub fn Rulebook.with_product(self, code: Code, product: Product) -> Rulebook {
+  var products = copy @products
+  products[code] = product
+  in_order = Map.of(products.keys().sorted(), listed => (listed, products[listed]))
+  Rulebook { products: in_order, buyers: @buyers }
+}
+
 pub fn Rulebook.limit(self, buyer: Code, ingredient: Code) -> Limit? {
   listed = try @buyers.get(buyer)
   listed.limits.get(ingredient)
