@@ -1,22 +1,26 @@
-// The routes that release the draft as an edition, and show past editions.
+// The routes that release an edition, from the draft or with one new product, and show past ones.
 import error
 import json { Json }
 import server/http { Created, Reply, Request, Response, SignedIn }
 import server/saved_state { Tx }
 import server/verbs { Verbs }
 import ./access { Manager, Viewer }
+import ./listing
 import ./notices
 import ./on_record
 import ./paging { Page, Wanted }
 import ./preview
 import ./roles { Role }
-import ./rulebook { Rulebook }
+import ./rulebook { Code, Ingredients, Name, Rulebook }
 import ./state { database, Edition, Remark, State }
 
 pub fn add_routes(edit router: http.Router<Text>) {
   router.read("GET /editions", list)
   router.read("GET /editions/:number", show)
-  router.with(preview.slow, group => group.write("POST /editions", release))
+  router.with(preview.slow, group => {
+    group.write("POST /editions", release)
+    group.write("POST /editions/products", list_product)
+  })
 }
 
 data Heading is Json { number: Int, note: Text, released_at: Moment, released_by: Text }
@@ -112,14 +116,50 @@ fn publish(edit state: State, tx: Tx, body: Release, earlier: KnownFingerprint) 
     fail error.conflict("the preview has changed, so look at it again", code: "stale_preview")
   }
 
-  number = state.current_edition() + 1
-  edition = Edition {
-    rules: Frozen.of(rules),
-    note: body.note,
-    released_at: tx.now,
-    released_by: tx.user_id,
+  save(edit state, tx, rules, body.note)
+}
+
+data Listing is Json { product: Code, name: Name, ingredients: Ingredients, note: Remark = "" }
+
+fn list_product(manager: Manager, request: Request, body: Listing) -> Response {
+  product = rulebook.Product { name: body.name, ingredients: body.ingredients }
+  database.write(request, manager, (state, tx) => {
+    Created(publish_product(edit state, tx, body.product, product, body.note)).respond()
+  })
+}
+
+// Nobody has seen a preview of this edition, so it's refused if one would have any harm to show.
+fn publish_product(
+  edit state: State,
+  tx: Tx,
+  code: Code,
+  product: rulebook.Product,
+  note: Remark,
+) -> Heading {
+  access.check_role(tx, :manager)
+  current = state.current_rules()
+  if current.products.has(code) {
+    fail error.conflict(
+      "that product is listed, so correct it in the draft",
+      code: "already_listed",
+    )
   }
 
+  rules = current.with_product(code, product)
+  if listing.harms_fruit(state, access.writer_for(tx), code, rules) {
+    fail error.conflict(
+      "it would delay fruit or cost stored fruit a buyer, so draft it and look at the preview",
+      code: "needs_preview",
+    )
+  }
+
+  state.draft_products.put(code, product)
+  save(edit state, tx, rules, note)
+}
+
+fn save(edit state: State, tx: Tx, take rules: Rulebook, note: Remark) -> Heading {
+  number = state.current_edition() + 1
+  edition = Edition { rules: Frozen.of(rules), note, released_at: tx.now, released_by: tx.user_id }
   state.approve(number)
   state.editions.insert(number, edition)
   notices.schedule(edit state, tx, number)

@@ -33,9 +33,10 @@ claim never uses private_rows.read_as except [access.Viewer.open]
 claim never uses access.notice_writer except [notices.write_next]
 
 // `State.rules` refuses an edition that hasn't been approved, so these send every release through
-// the check of its fingerprint.
-claim never uses state.State.approve except [editions.publish]
-claim never uses notices.schedule except [editions.publish]
+// the check of its fingerprint, or of a new product's harm.
+claim never uses state.State.approve except [editions.publish, editions.publish_product]
+claim never uses notices.schedule except [editions.publish, editions.publish_product]
+claim never uses editions.publish_product except [editions.list_product]
 
 // Nor can a route make up the fingerprint to check against, or work out the one to quote.
 claim never uses editions.publish except [editions.release]

@@ -51,6 +51,7 @@ fn set_up_grower(name: Str) -> Customer {
       "/people/*",
       "/draft/*",
       "POST /editions",
+      "POST /editions/products",
       "/editions/:number/notices",
       "POST /orchards/:id/pickings/:picking_id/shipments",
     ],
@@ -58,8 +59,9 @@ fn set_up_grower(name: Str) -> Customer {
   }
 }
 
-// Also shows the tests how a manager releases an edition and gives each staff role. No product has
-// oil in it, so these editions give no notices.
+// Also shows the tests how a manager releases an edition, lists a product and gives each staff
+// role. No product has oil in it, and no buyer has a rule for soap, so these editions give no
+// notices.
 fn set_up_with_staff(name: Str) -> Customer {
   customer = set_up_grower(name)
   _ = new_person("{name}-technician", :technician)
@@ -72,6 +74,8 @@ fn set_up_with_staff(name: Str) -> Customer {
     expect release(meg).status() == 201
   }
 
+  soap = "soap-{meg.get("/editions").int_at("items.0.number")}"
+  expect scenes.list_product(meg, soap, "Soap", ["soap"]).status() == 201
   wait(5s)
   draft_limit(meg, "nordic", "copper", max_applications: 0, waiting_days: 14)
   customer
@@ -88,11 +92,14 @@ fn usual_exceptions() -> List<access_test.Exception> {
   ]
 }
 
-// The next test has POST /editions. It can't be in this one, since a release changes the edition's
-// number in every guide, and this one makes sure that no number there depends on another grower.
+// The next test has the two routes that release. They can't be in this one, since a release changes
+// the edition's number in every guide, and this one makes sure that no number there depends on
+// another grower.
 test "each route keeps growers apart" {
   set_time_limit(10m)
-  access_test.run(with_packhouse, set_up_grower, usual_exceptions() + [:untested("POST /editions")])
+  exceptions =
+    usual_exceptions() + [:untested("POST /editions"), :untested("POST /editions/products")]
+  access_test.run(with_packhouse, set_up_grower, exceptions)
 }
 
 test "no grower can release an edition or give a role, and growers stay apart" {

@@ -4,7 +4,7 @@ import json
 import server/scenarios { Reply, TestClient, anonymous, as_user }
 import ./main
 import ./roles { Role }
-import ./rulebook { Buyer, Code, Limit, Name }
+import ./rulebook { Buyer, Code, Limit, Name, Rulebook }
 import ./samples
 
 // The packhouse is two hours ahead of UTC.
@@ -51,9 +51,19 @@ pub fn release(manager: TestClient) -> Reply {
   manager.post("/editions", approval(manager.get("/draft/preview")))
 }
 
-// Releases the sample rulebook as edition 1, and returns the manager.
-pub fn first_edition() -> TestClient {
-  (meg, rules) = (log_in("meg"), samples.rules())
+pub fn list_product(
+  manager: TestClient,
+  product: Str,
+  name: Str,
+  ingredients: List<Text>,
+) -> Reply {
+  body = json.object().put("product", product).put("name", name).put("ingredients", ingredients)
+  manager.post("/editions/products", body.put("note", "New label").finish())
+}
+
+// Releases the rulebook as edition 1, and returns the manager.
+pub fn first_edition(rules: Rulebook = samples.rules()) -> TestClient {
+  meg = log_in("meg")
   for code, product in rules.products {
     expect meg.put("/draft/products/{code}", json.encode(product)).status() == 200
   }

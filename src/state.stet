@@ -51,7 +51,7 @@ pub type State {
     store.Table(),
   pub notice_runs: store.Table<Int, NoticeRun, store.InMemory, RunIndexes> = store.Table(),
   pub readonly revision: Int = 0,          // goes up with every change that could alter a preview
-  pub readonly approved_edition: Int = 0,  // the latest whose preview's fingerprint was quoted
+  pub readonly approved_edition: Int = 0,  // the latest that was previewed, or found harmless
 }
 
 pub State is store.Tables
@@ -85,7 +85,8 @@ pub fn State.current_rules(self) -> Frozen<Rulebook> {
   @rules_of(@current_edition())
 }
 
-// Lets this edition be released. main.stet keeps it for the code that has checked the fingerprint.
+// Lets this edition be released. main.stet keeps it for the code that has checked the fingerprint,
+// or that a new product harms no fruit.
 pub fn State.approve(edit self, edition: Int) { @approved_edition = edition }
 
 pub State is saved_state.Stored {
@@ -132,7 +133,7 @@ pub State is saved_state.Stored {
     proved require kept_release
 
     kept_approval = tx.keeps_rule(
-      "a release needs its preview's fingerprint",
+      "a release needs its preview's fingerprint, or to be found harmless",
       after.editions.all_changes(
         before.editions,
         (number, _, _) => number == after.approved_edition,

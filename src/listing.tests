@@ -1,0 +1,218 @@
+import json
+import server/scenarios { Reply, TestClient, kill, start, wait }
+import ./rulebook { Product }
+import ./samples
+import ./scenes {
+  add_picking, approval, close_season, draft_limit, first_edition, list_product, log_in, new_person,
+  plan, release, ship, spray, with_server,
+}
+
+with scenarios
+
+const kopra = `{"product":"kopra","name":"Kopra","ingredients":["copper"]}`
+
+fn list_kopra(manager: TestClient) -> Reply { manager.post("/editions/products", kopra) }
+
+// The sample rules, with no product but Cuprox.
+fn only_cuprox() -> Rulebook {
+  var rules = samples.rules()
+  rules.products.retain((code, _) => code == "cuprox")
+  rules
+}
+
+// East is meant for Nordic, and had the unlisted Kopra before its picking A. West has no buyers and
+// no records. Returns the manager, the grower, and the paths of East and A.
+fn packhouse() -> (TestClient, TestClient, Text, Text) {
+  (meg, ann) = (first_edition(only_cuprox()), new_person("ann", :grower))
+  east = "/orchards/{ann.post("/orchards", plan(["nordic"], "2026-12-20", "East")).text_at("id")}"
+  _ = scenes.add_orchard(ann, [], "West")
+  expect spray(ann, east, "kopra", "2026-12-01").status() == 201
+  (meg, ann, east, add_picking(ann, east, "2026-12-20", bins: 40))
+}
+
+fn is_conflict(reply: Reply, code: Str) -> Bool {
+  reply.status() == 409 and reply.text_at("error") == code
+}
+
+fn expect_just_kopra_added(staff: TestClient) {
+  (first, second) = (staff.get("/editions/1"), staff.get("/editions/2"))
+  cuprox = `"cuprox":{"name":"Cuprox","ingredients":["copper"]}`
+  expect first.json_at("rules.products") == "\{{cuprox}}"
+  expect second.json_at("rules.products")
+    == "\{{cuprox}," + `"kopra":{"name":"Kopra","ingredients":["copper"]}}`
+  expect second.json_at("rules.buyers") == json.encode(only_cuprox().buyers)
+}
+
+test "fruit that had an unlisted product can be shipped once it's listed" {
+  with_server(() => {
+    (meg, _, _, a) = packhouse()
+    expect is_conflict(ship(meg, a, "nordic", 10), "buyer_refuses")
+    listed = list_product(meg, "kopra", "Kopra", ["copper"])
+    expect listed.status() == 201 and listed.int_at("number") == 2
+    expect listed.text_at("note") == "New label"
+    expect listed.body == meg.get("/editions").json_at("items.0")
+
+    sent = ship(meg, a, "nordic", 10)
+    expect sent.status() == 201 and sent.int_at("edition") == 2
+    expect meg.get(a).json_at("refusals")
+      == `[{"buyer":"pacific","objections":[{"reason":"picked_too_soon",`
+        + `"earliest_harvest":"2026-12-22"}]}]`
+
+    kill()
+    start([])
+    expect_just_kopra_added(meg)
+  })
+}
+
+test "a listing releases nothing else from the draft, and loses none of it" {
+  with_server(() => {
+    (meg, _, _, _) = packhouse()
+    draft_limit(meg, "nordic", "copper", max_applications: 0, waiting_days: 7)
+    expect meg.delete("/draft/buyers/pacific").status() == 204
+    for (code, name) in [("zinca", "Zinca"), ("kopra", "Kopra"), ("cuprox", "Cuprox Plus")] {
+      drafted = json.encode(Product { name, ingredients: ["zinc"] })
+      expect meg.put("/draft/products/{code}", drafted).status() == 200
+    }
+
+    (draft, earlier) = (meg.get("/draft").body, approval(meg.get("/draft/preview")))
+    expect list_kopra(meg).status() == 201
+    expect_just_kopra_added(meg)
+    expect meg.get("/draft").body
+      == draft.replace(`"Kopra","ingredients":["zinc"]`, `"Kopra","ingredients":["copper"]`)
+
+    expect is_conflict(meg.post("/editions", earlier), "stale_preview")
+    expect release(meg).int_at("number") == 3
+  })
+}
+
+test "a listing can make the first edition, which has no buyers" {
+  with_server(() => {
+    meg = log_in("meg")
+    expect meg.put("/draft/buyers/nordic", `{"name":"Nordic","limits":{}}`).status() == 200
+    listed = list_kopra(meg)
+    expect listed.int_at("number") == 1 and listed.text_at("note") == ""
+    expect meg.get("/editions/1").json_at("rules")
+      == `{"products":{"kopra":{"name":"Kopra","ingredients":["copper"]}},"buyers":{}}`
+    expect meg.get("/draft").text_at("buyers.nordic.name") == "Nordic"
+  })
+}
+
+test "growers get their notices of a listing, and the draft has nothing more to release" {
+  with_server(() => {
+    (meg, ann, _, _) = packhouse()
+    expect list_kopra(meg).status() == 201
+    wait(5s)
+    told = ann.get("/notices")
+    expect told.int_at("items.size") == 1 and told.text_at("items.0.orchard_name") == "East"
+    (products, market) = ("items.0.changes.products", "items.0.changes.markets.0")
+    expect told.text_at("{products}.0.product") == "cuprox"
+    expect told.int_at("{products}.0.before.remaining_applications") == 2
+    expect told.int_at("{products}.0.after.remaining_applications") == 1
+    expect told.json_at("{products}.1.before") == "null"
+    expect told.int_at("{products}.1.after.remaining_applications") == 1
+    expect told.text_at("{market}.buyer") == "nordic" and told.text_at("{market}.effect") == "eased"
+    expect told.text_at("{market}.before.status") == "shut_out"
+    expect told.text_at("{market}.after.status") == "open"
+    expect is_conflict(release(meg), "no_changes")
+  })
+}
+
+test "a listed product counts toward its ingredient's limit" {
+  with_server(() => {
+    (meg, ann, east, a) = packhouse()
+    for on in ["2026-10-01", "2026-11-01"] { expect spray(ann, east, "cuprox", on).status() == 201 }
+    expect list_kopra(meg).status() == 201
+    expect ann.get(a).json_at("refusals.0")
+      == `{"buyer":"nordic","objections":[{"reason":"over_limit","ingredient":"copper",`
+        + `"applications":3,"max_applications":2}]}`
+    guide = ann.get("{east}/guide")
+    for at in 0..2 { expect guide.text_at("products.{at}.status") == "none_left" }
+  })
+}
+
+test "a listed product isn't permitted if one of its ingredients has no rule" {
+  with_server(() => {
+    (meg, ann, east, a) = packhouse()
+    expect list_product(meg, "kopra", "Kopra", ["copper", "zinc"]).status() == 201
+    expect ann.get("{east}/guide").text_at("products.1.status") == "no_rule"
+    expect ann.get("{east}/treatments").text_at("items.0.status") == "no_rule"
+    for at in 0..2 {
+      expect ann.get(a).json_at("refusals.{at}.objections")
+        == `[{"reason":"no_rule","ingredient":"zinc"}]`
+    }
+  })
+}
+
+// Returns the reply to a request that has to leave the editions and the draft as they were.
+fn refused(meg: TestClient, send: fn() -> Reply) -> Reply {
+  (editions, draft) = (meg.get("/editions").body, meg.get("/draft").body)
+  reply = send()
+  expect meg.get("/editions").body == editions and meg.get("/draft").body == draft
+  reply
+}
+
+test "only a manager lists a product, and only one that's new and well formed" {
+  with_server(() => {
+    (meg, ann, _, _) = packhouse()
+    again = refused(meg, () => list_product(meg, "cuprox", "Cuprox", ["zinc"]))
+    expect is_conflict(again, "already_listed")
+    for caller in [new_person("tom", :technician), ann] {
+      expect refused(meg, () => list_kopra(caller)).status() == 403
+    }
+
+    for bad in [
+      kopra.replace(`"kopra"`, `"Kopra!"`),
+      kopra.replace(`"Kopra"`, `" "`),
+      kopra.replace(`"copper"`, ""),
+      kopra.replace(`"copper"`, `"Copper"`),
+      kopra.replace(`"copper"`, `"a","b","c","d","e","f","g","h","i"`),
+      kopra.replace("]}", `],"note":"` + "n".repeat(2_001) + `"}`),
+      kopra.replace("]}", `],"buyers":{}}`),
+    ] {
+      expect refused(meg, () => meg.post("/editions/products", bad)).status() == 400
+    }
+  })
+}
+
+test "a full draft has no room for a listing, unless it has that product" {
+  set_time_limit(2m)
+  with_server(() => {
+    (meg, _, _, _) = packhouse()
+    for i in 1..1_000 {
+      expect meg.put("/draft/products/p{i}", `{"name":"P","ingredients":["oil"]}`).status() == 200
+    }
+
+    expect refused(meg, () => list_kopra(meg)).status() == 409
+    expect list_product(meg, "p1", "P", ["copper"]).int_at("number") == 2
+  })
+}
+
+test "a listing that would cost stored fruit a buyer has to go through a preview" {
+  with_server(() => {
+    (meg, ann, east, _) = packhouse()
+    expect close_season(ann, east, "2026-12-20").status() == 200
+
+    // Last season's Kopra needs no rule, but once it's listed, Pacific's wait runs to the 22nd.
+    b = add_picking(ann, east, "2026-12-21")
+    expect ann.get(b).json_at("buyers") == `["nordic","pacific"]`
+    expect is_conflict(refused(meg, () => list_kopra(meg)), "needs_preview")
+
+    expect meg.put("/draft/products/kopra", kopra.replace(`"product":"kopra",`, "")).status() == 200
+    expect meg.get("/draft/preview").int_at("bins_losing_buyers") == 10
+    expect release(meg).status() == 201
+  })
+}
+
+test "a listing is refused if it would delay a harvest, but not if the wait is over by then" {
+  harvest_date = each("2026-12-21", "2026-12-22")
+  with_server(() => {
+    (meg, ann, east, _) = packhouse()
+    expect close_season(ann, east, "2026-12-20").status() == 200
+    expect ann.put(east, plan(["pacific"], harvest_date)).status() == 200
+    if harvest_date == "2026-12-21" {
+      expect is_conflict(refused(meg, () => list_kopra(meg)), "needs_preview")
+    } else {
+      expect list_kopra(meg).status() == 201
+    }
+  })
+}
