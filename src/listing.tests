@@ -1,5 +1,6 @@
 import json
-import server/scenarios { Reply, TestClient, kill, start, wait }
+import tasks
+import server/scenarios { Reply, TestClient, becomes_true, kill, start, wait }
 import ./rulebook { Product }
 import ./samples
 import ./scenes {
@@ -10,6 +11,7 @@ import ./scenes {
 with scenarios
 
 const kopra = `{"product":"kopra","name":"Kopra","ingredients":["copper"]}`
+const drafted_kopra = `{"name":"Kopra","ingredients":["copper"]}`
 
 fn list_kopra(manager: TestClient) -> Reply { manager.post("/editions/products", kopra) }
 
@@ -197,7 +199,7 @@ test "a listing that would cost stored fruit a buyer has to go through a preview
     expect ann.get(b).json_at("buyers") == `["nordic","pacific"]`
     expect is_conflict(refused(meg, () => list_kopra(meg)), "needs_preview")
 
-    expect meg.put("/draft/products/kopra", kopra.replace(`"product":"kopra",`, "")).status() == 200
+    expect meg.put("/draft/products/kopra", drafted_kopra).status() == 200
     expect meg.get("/draft/preview").int_at("bins_losing_buyers") == 10
     expect release(meg).status() == 201
   })
@@ -215,4 +217,107 @@ test "a listing is refused if it would delay a harvest, but not if the wait is o
       expect list_kopra(meg).status() == 201
     }
   })
+}
+
+test "of two listings of one product at once, one goes ahead" {
+  with_server(() => {
+    (meg, _, _, _) = packhouse()
+    replies = simulate(only: [], () => tasks.map_index(2, _ => list_kopra(meg)))
+    expect replies.count(reply => reply.status() == 201) == 1
+    expect replies.count(reply => is_conflict(reply, "already_listed")) == 1
+  })
+}
+
+test "two products that are listed at once are both kept" {
+  with_server(() => {
+    (meg, _, _, _) = packhouse()
+    replies = simulate(only: [], () => tasks.map_index(2, i => {
+      if i == 0 { list_kopra(meg) } else { list_product(meg, "zinca", "Zinca", ["zinc"]) }
+    }))
+
+    expect replies.all(reply => reply.status() == 201)
+    expect replies.map(reply => reply.int_at("number")).sorted() == [2, 3]
+    third = json.decode<Rulebook>(meg.get("/editions/3").json_at("rules"))
+    expect third.products.keys() == ["cuprox", "kopra", "zinca"]
+  })
+}
+
+test "an edit to the draft that races a listing is kept, and isn't released" {
+  with_server(() => {
+    (meg, _, _, _) = packhouse()
+    replies = simulate(only: [], () => tasks.map_index(2, i => {
+      if i == 0 { list_kopra(meg) } else { meg.delete("/draft/buyers/pacific") }
+    }))
+
+    expect replies.map(reply => reply.status()) == [201, 204]
+    expect_just_kopra_added(meg)
+    draft = json.decode<Rulebook>(meg.get("/draft").body)
+    expect draft.buyers.keys() == ["nordic"] and draft.products.has("kopra")
+  })
+}
+
+test "a picking that races a listing never loses a buyer unseen" {
+  with_server(() => {
+    (meg, ann, east, _) = packhouse()
+    expect close_season(ann, east, "2026-12-20").status() == 200
+    replies = simulate(only: [], () => tasks.map_index(2, i => {
+      if i == 0 { scenes.pick(ann, east, "2026-12-21") } else { list_kopra(meg) }
+    }))
+
+    expect (replies[0].int_at("buyers.size"), replies[1].status()) is (2, 409) | (1, 201)
+  })
+}
+
+test "through any crash, a listing reaches the edition, the draft and the notices, or none" {
+  set_time_limit(5m)
+  with_server(() => {
+    (meg, ann, _, _) = packhouse()
+    simulate(only: [:crash, :power_loss], () => {
+      _ = list_kopra(meg)
+      wait(5s)
+    })
+
+    was_saved = meg.get("/editions/2").status() == 200
+    expect meg.get("/draft").contains("kopra") == was_saved
+    expect list_kopra(meg).status() == if was_saved { 409 } else { 201 }
+    expect_just_kopra_added(meg)
+    expect becomes_true(5m, () => ann.get("/notices").int_at("items.size") == 1)
+  })
+}
+
+// Days after December 1 for a spray, and after the 21st for a picking or a harvest.
+type Offset = Int where 0 <= it <= 21
+
+test "a listing is refused just when a preview of it shows harm" (
+  sprayed: Offset,
+  picked: Offset?,
+  harvest: Offset,
+  is_for_pacific: Bool,
+  is_closed: Bool,
+) {
+  set_time_limit(5m)
+  with_server(() => {
+    (meg, ann) = (first_edition(only_cuprox()), new_person("ann", :grower))
+    east = "/orchards/{ann.post("/orchards", plan([], "2026-12-20")).text_at("id")}"
+    expect spray(ann, east, "kopra", december(sprayed)).status() == 201
+    if is_closed { expect close_season(ann, east, "2026-12-20").status() == 200 }
+    buyer = if is_for_pacific { "pacific" } else { "nordic" }
+    expect ann.put(east, plan([buyer], december(20 + harvest))).status() == 200
+    if picked is some(days) { _ = add_picking(ann, east, december(20 + days)) }
+
+    expect meg.put("/draft/products/kopra", drafted_kopra).status() == 200
+    shown = meg.get("/draft/preview")
+    totals = ["orchards_shut_out", "orchards_delayed", "orchards_stranded", "bins_losing_buyers"]
+    listed = list_kopra(meg)
+    if totals.any(total => shown.int_at(total) > 0) {
+      expect is_conflict(listed, "needs_preview")
+    } else {
+      expect listed.status() == 201
+    }
+  })
+}
+
+fn december(days_after_the_first: Int) -> Text {
+  day = samples.day("2026-12-01").plus_days(days_after_the_first) else panic("that's a date")
+  "{day}"
 }
