@@ -1,5 +1,6 @@
 // Runs the built server with a grower who has as many orchards as they may, each refused by every
-// buyer for more reasons than a refusal shows. Treatments keep coming in during the release.
+// buyer for more reasons than a refusal shows. Treatments keep coming in during a listing
+// and a release.
 import clock
 import exec
 import tasks
@@ -16,6 +17,12 @@ fn keep_recording(api: web.Client) {
     spray(api, orchard, "cuprox")
     _ = clock.Timer.sleep(200ms)
   }
+}
+
+// All of the refused orchards have had the product that's listed.
+fn list_and_release(api: web.Client) {
+  driver.list_product(api, 0)
+  _ = release(api)
 }
 
 fn main() {
@@ -35,7 +42,7 @@ fn main() {
 
   _ = send(api, "PUT", "/draft/products/cuprox", `{"name":"Cuprox","ingredients":["copper"]}`)
   _ = tasks.race(
-    () => release(api) catch e { panic("the release failed: {e}") },
+    () => list_and_release(api) catch e { panic("a release failed: {e}") },
     () => keep_recording(api) catch e {
       if not tasks.is_canceled() { panic("a write failed: {e}") }
     },

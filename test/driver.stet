@@ -44,10 +44,21 @@ pub fn manager() -> web.Client {
   api
 }
 
+fn ingredients_of(product: Int) -> List<Text> {
+  List.filled_by(8, i => code((product + i) % product_count))
+}
+
+pub fn list_product(api: web.Client, product: Int) {
+  body = json.object()
+    .put("product", code(product))
+    .put("name", "Spray")
+    .put("ingredients", ingredients_of(product))
+  _ = send(api, "POST", "/editions/products", body.finish())
+}
+
 pub fn draft_products(api: web.Client) {
   for product in 0..product_count {
-    ingredients = List.filled_by(8, i => code((product + i) % product_count))
-    body = json.object().put("name", "Spray").put("ingredients", ingredients).finish()
+    body = json.object().put("name", "Spray").put("ingredients", ingredients_of(product)).finish()
     _ = send(api, "PUT", "/draft/products/{code(product)}", body)
   }
 }

@@ -2,6 +2,7 @@
 import exec
 import json
 import unix
+import web
 import ./driver {
   add_orchard, buyer_count, code, draft_buyer, draft_products, release, send, spray, start,
   wait_for_notice,
@@ -12,7 +13,11 @@ fn main() {
   api = driver.manager()
   draft_products(api)
   for buyer in 0..buyer_count { draft_buyer(api, buyer, max_applications: 3) }
+
+  // One of the products is listed in one step.
+  _ = api.request("/draft/products/{code(0)}", web.Request { method: "DELETE" })
   _ = release(api)
+  driver.list_product(api, 0)
   orchard = add_orchard(api)
   spray(api, orchard, code(0))
   draft_buyer(api, buyer_count - 1, max_applications: 0)
