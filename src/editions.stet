@@ -10,6 +10,7 @@ import ./notices
 import ./on_record
 import ./paging { Page, Wanted }
 import ./preview
+import ./release_rules
 import ./roles { Role }
 import ./rulebook { Code, Ingredients, Name, Rulebook }
 import ./state { database, Edition, Remark, State }
@@ -136,6 +137,23 @@ fn publish_product(
   product: rulebook.Product,
   note: Remark,
 ) -> Heading {
+  // The new edition adds just this product, which is all that changes in the draft.
+  claim if succeeds {
+    result.number == (old state).current_edition() + 1
+      and state.draft_products.row(code) == product
+      and state.editions.row(result.number) is some(edition)
+      and edition.note == note
+      and release_rules.is_listing(edition.rules, old state, state, code)
+  }
+
+  // A manager's listing of a new product is refused only if it would harm some fruit.
+  claim if fails and tx.role >= Role.manager.rank {
+    current = (old state).current_rules()
+    current.products.has(code) or any id: Text {
+      release_rules.is_harmed(id, current, current.with_product(code, product), old state)
+    }
+  }
+
   access.check_role(tx, :manager)
   current = state.current_rules()
   if current.products.has(code) {
@@ -146,7 +164,7 @@ fn publish_product(
   }
 
   rules = current.with_product(code, product)
-  if listing.harms_fruit(state, access.writer_for(tx), code, rules) {
+  if listing.harms_fruit(state, access.writer_for(tx), current, rules, code) {
     fail error.conflict(
       "it would delay fruit or cost stored fruit a buyer, so draft it and look at the preview",
       code: "needs_preview",

@@ -49,6 +49,8 @@ pub fn of(before: Rulebook, after: Rulebook, crop: Crop, stock: [Stored] = []) -
 
 // Whether the revision would delay, shut out or strand the crop, or cost a picking a buyer.
 pub fn does_harm(before: Rulebook, after: Rulebook, crop: Crop, stock: [Stored] = []) -> Bool {
+  claim result != meaning.is_no_worse(before, after, crop, stock)
+
   Impact { markets, stranded, pickings, .. } = of(before, after, crop, stock) else return false
   stranded
     or not pickings.is_empty()

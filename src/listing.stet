@@ -1,21 +1,89 @@
 // Whether a new product can be released without a preview. Listing one mostly helps the fruit that
 // has had it. But a spray in a closed season needed no rule, and its waiting times now count.
 import ./access { Viewer }
+import ./crop { Crop, Stored }
 import ./impact
+import ./meaning
+import ./release_rules
 import ./rulebook { Code, Rulebook }
 import ./state { State }
 
-// `next` is the current edition plus the product. Other writers wait for this, so it only judges
-// the orchards that have had that product.
-pub fn harms_fruit(state: State, staff: Viewer, product: Code, next: Rulebook) -> Bool {
-  current = state.current_rules()
+// `next` differs from `current` only in this product.
+pub fn harms_fruit(
+  state: State,
+  staff: Viewer,
+  current: Rulebook,
+  next: Rulebook,
+  product: Code,
+) -> Bool {
+  proved require differ_only_in(product, current, next)
+  claim if staff.is_staff { succeeds }
+  claim if succeeds and not result { release_rules.harms_no_fruit(current, next, state) }
+  claim if succeeds and result {
+    any id: Text { release_rules.is_harmed(id, current, next, state) }
+  }
+
   for row in state.orchards.all() {
-    crop = access.crop_of(state, staff, row.key())
-    if not crop.sprays.any(spray => spray.product == product) { continue }
-    if impact.does_harm(current, next, crop, access.stock_of(state, staff, row.key())) {
-      return true
+    invariant every id: Text {
+      if state.orchards.row(id) is not none and _rest.rows_left().get(id) is none {
+        release_rules.is_spared(id, current, next, state)
+      }
     }
+
+    if harms_orchard(row.key(), state, staff, current, next, product) { return true }
   }
 
   false
+}
+
+// Other writers wait for this, so it only judges an orchard that has had the product.
+fn harms_orchard(
+  id: Str,
+  state: State,
+  staff: Viewer,
+  current: Rulebook,
+  next: Rulebook,
+  product: Code,
+) -> Bool {
+  proved require differ_only_in(product, current, next)
+  claim if staff.is_staff and state.orchards.row(id) is not none { succeeds }
+  claim if succeeds and not result { release_rules.is_spared(id, current, next, state) }
+  claim if succeeds and result { release_rules.is_harmed(id, current, next, state) }
+
+  (crop, stock) = (access.crop_of(state, staff, id), access.stock_of(state, staff, id))
+  if crop.sprays.any(spray => spray.product == product) {
+    return impact.does_harm(current, next, crop, stock)
+  }
+
+  proof an_unused_product_does_no_harm(product, current, next, crop, stock)
+  false
+}
+
+spec fn differ_only_in(product: Code, current: Rulebook, next: Rulebook) -> Bool {
+  identical(next.buyers, current.buyers) and every other: Code {
+    other == product or next.products.get(other) == current.products.get(other)
+  }
+}
+
+proof fn an_unused_product_does_no_harm(
+  product: Code,
+  current: Rulebook,
+  next: Rulebook,
+  crop: Crop,
+  stock: [Stored],
+) {
+  require differ_only_in(product, current, next)
+  require every spray in crop.sprays { spray.product != product }
+  claim meaning.is_no_worse(current, next, crop, stock)
+
+  prove every ingredient: Code {
+    meaning.applications(current, crop, ingredient) == meaning.applications(next, crop, ingredient)
+  }
+
+  prove every stored in stock {
+    every ingredient: Code {
+      meaning.applications_on(stored.lot, current, crop.sprays, ingredient)
+        == meaning.applications_on(stored.lot, next, crop.sprays, ingredient)
+    }
+  }
 }

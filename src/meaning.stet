@@ -1,7 +1,7 @@
 // The buyers' requirements as plain definitions, for claims to use. Nothing here runs, and it calls
 // none of the code that it judges.
 import ./crop { Crop, Day, Lot, Spray, Stored }
-import ./rulebook { Code, Limit, Rulebook }
+import ./rulebook { Code, Limit, Product, Rulebook }
 
 pub spec fn rule(rules: Rulebook, buyer: Code, ingredient: Code) -> Limit? {
   (try rules.buyers.get(buyer)).limits.get(ingredient)
@@ -226,4 +226,26 @@ pub spec fn keeps_its_buyers(before: Rulebook, after: Rulebook, sprays: [Spray],
 pub spec fn is_unharmed(before: Rulebook, after: Rulebook, crop: Crop, stock: [Stored]) -> Bool {
   is_clear(before, after, crop)
     and every stored in stock { keeps_its_buyers(before, after, crop.sprays, stored.lot) }
+}
+
+// The revision neither delays, shuts out nor strands the crop, and costs no stored fruit a buyer.
+pub spec fn is_no_worse(before: Rulebook, after: Rulebook, crop: Crop, stock: [Stored]) -> Bool {
+  not is_stranded(before, after, crop)
+    and (every buyer in crop.buyers {
+      not loses_market(before, after, crop, buyer) and not is_delayed(before, after, crop, buyer)
+    })
+    and every stored in stock { keeps_its_buyers(before, after, crop.sprays, stored.lot) }
+}
+
+// `after` has this product, and otherwise says just what `before` does.
+pub spec fn is_with_product(
+  after: Rulebook,
+  before: Rulebook,
+  code: Code,
+  product: Product,
+) -> Bool {
+  identical(after.buyers, before.buyers) and every other: Code {
+    after.products.get(other)
+      == if other == code { some(product) } else { before.products.get(other) }
+  }
 }

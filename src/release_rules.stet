@@ -2,6 +2,7 @@
 // each route and job. They never run, since they read whole tables.
 import ./changes
 import ./crop { Crop, Stored }
+import ./meaning
 import ./on_record
 import ./rulebook { Code, Rulebook }
 import ./state { Notice, State }
@@ -10,10 +11,53 @@ spec fn releases(before: State, after: State, edition: Int) -> Bool {
   before.editions.row(edition) is none and after.editions.row(edition) is not none
 }
 
-pub spec fn releases_only_the_draft(before: State, after: State) -> Bool {
+pub spec fn releases_the_draft_or_a_listing(before: State, after: State) -> Bool {
   every number: Int {
     if before.editions.row(number) is none and after.editions.row(number) is some(edition) {
       on_record.is_draft(edition.rules, before)
+        or any code: Code { is_listing(edition.rules, before, after, code) }
+    }
+  }
+}
+
+// `rules` are the current edition's with one new product, which harms no fruit. That product is in
+// the draft, whose other rows are as they were.
+pub spec fn is_listing(rules: Rulebook, before: State, after: State, code: Code) -> Bool {
+  product = after.draft_products.row(code) else return false
+  keeps_the_draft = every other: Code {
+    after.draft_buyers.row(other) == before.draft_buyers.row(other)
+      and (other == code or after.draft_products.row(other) == before.draft_products.row(other))
+  }
+
+  keeps_the_draft and any current: Rulebook {
+    on_record.is_edition(current, before, before.editions.count_in(:all))
+      and not current.products.has(code)
+      and meaning.is_with_product(rules, current, code, product)
+      and harms_no_fruit(current, rules, before)
+  }
+}
+
+pub spec fn harms_no_fruit(current: Rulebook, next: Rulebook, state: State) -> Bool {
+  every id: Text {
+    state.orchards.row(id) is none or is_spared(id, current, next, state)
+  }
+}
+
+// Going by the orchard's records, the revision leaves its fruit no worse off.
+pub spec fn is_spared(id: Str, current: Rulebook, next: Rulebook, state: State) -> Bool {
+  opaque
+  any crop: Crop {
+    on_record.is_crop(crop, state, id) and any stock: List<Stored> {
+      on_record.is_stock(stock, state, id) and meaning.is_no_worse(current, next, crop, stock)
+    }
+  }
+}
+
+pub spec fn is_harmed(id: Str, current: Rulebook, next: Rulebook, state: State) -> Bool {
+  opaque
+  any crop: Crop {
+    on_record.is_crop(crop, state, id) and any stock: List<Stored> {
+      on_record.is_stock(stock, state, id) and not meaning.is_no_worse(current, next, crop, stock)
     }
   }
 }

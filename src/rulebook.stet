@@ -51,6 +51,8 @@ pub fn Rulebook.ingredients(self) -> List<Code> {
 
 // Guides list products in this order, so it stays that of their codes, as in the draft.
 pub fn Rulebook.with_product(self, code: Code, product: Product) -> Rulebook {
+  claim meaning.is_with_product(result, self, code, product)
+
   var products = copy @products
   products[code] = product
   in_order = Map.of(products.keys().sorted(), listed => (listed, products[listed]))
