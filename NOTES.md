@@ -51,6 +51,7 @@
 - A picking with bins left loses each buyer who would take it under the current edition but not the new one, and is stranded if it loses one and then has none. The two totals of bins add up those pickings' bins left, so stranded bins count in both.
 - A preview is stale, and its release refused, just when one of these differs from what its pages showed: the draft, the edition's number, which orchards' markets are marked `shut_out` and which `delayed`, a delayed market's new `earliest_harvest`, which pickings lose which buyers, or which orchards or pickings are stranded. Numbers of bins don't count, and nor does the order of an orchard's buyers or of a buyer's limits.
 - A preview's page, a page of recalls or a release may take up to five minutes. If a record is saved during a release, other writes wait while it checks the preview again, which is about a second for a million treatments.
+- A listing may take up to five minutes too, and other writes wait while it looks for harm. With the largest rulebook, that's about a second if 400 orchards that are meant for every buyer have had the product.
 - A notice lists each change to a product's allowance, to an ingredient's strictest limit, to the ingredients of a product that counts toward one of those limits, and to the fruit's standing with an intended buyer. That includes a change to objections beyond the 20 that are shown.
 - Being stranded, or a picking's losing a buyer, earns a notice even if nothing else changed. Any other change in which other buyers would take the fruit on the trees, a new name, or a new product with no rule shows in the guide without one. Notices from before stranding was reported show `stranded` as false, and those from before pickings were recorded list none.
 - Growers fetch their notices from the service, which sends no mail.

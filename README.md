@@ -1,6 +1,6 @@
 # Orchard Spray Guide Editions
 
-An HTTP service for one citrus packhouse. Technical staff draft each buyer's limits on sprays, and growers record their orchards' treatments, intended buyers and harvest dates. Each orchard gets a guide with its remaining applications and last permitted days. Before releasing the draft as a new edition, a manager sees which fruit would need later picking or another buyer, and afterward each grower gets a notice of what changed for their own orchards. Growers also record their pickings, which staff can ship only to buyers who would take them.
+An HTTP service for one citrus packhouse. Technical staff draft each buyer's limits on sprays, and growers record their orchards' treatments, intended buyers and harvest dates. Each orchard gets a guide with its remaining applications and last permitted days. Before releasing the draft as a new edition, a manager sees which fruit would need later picking or another buyer, and afterward each grower gets a notice of what changed for their own orchards. A manager can also list one new product without releasing the draft. Growers record their pickings, which staff can ship only to buyers who would take them.
 
 NOTES.md has the open questions, and the rules that were decided where the spec is silent.
 
@@ -73,9 +73,12 @@ A technician may also do what a grower may, and a manager what a technician may.
 | | `POST …/pickings/:picking_id/shipments` | `buyer`, `bins` |
 | | `GET /draft`, `/draft/preview`, `/editions/:number/notices` | |
 | Manager | `POST /editions` | The preview's `fingerprint`, and an optional `note` |
+| | `POST /editions/products` lists a new product | `product`, `name`, `ingredients`, and an optional `note` |
 | | `GET`, `POST /people` | `name` |
 | | `PUT /people/:id` | `role`, `disabled` |
 | | `POST /people/:id/reset`, for a forgotten password | |
+
+`POST /editions/products` releases the current edition plus that product, and puts the product in the draft, whose other changes stay unreleased. It has no preview, so it's refused if it would harm any fruit. That can happen when the product was sprayed in a season that has since closed, because its waiting times count once it's listed. Then draft the product, and release it with a preview.
 
 A picking shows its `bins_left`, and the `buyers` who would take it. Except in a list, it also has `refusals`, with each other listed `buyer` and their `objections`, as in a market. Where an orchard would be `pick_later`, the one objection is `picked_too_soon`, with the `earliest_harvest`. A shipment shows its `orchard`, `picking`, `edition`, `shipped_at`, `shipped_by` and `recall`. `GET /recalls` lists those whose `recall` is true: all of them for staff, and their own for a grower.
 
@@ -85,6 +88,8 @@ A picking shows its `bins_left`, and the `buyers` who would take it. Except in a
 | `not_enough_bins` | they would, but too few are left |
 | `shipped` | a picking can't be voided, since some of it has gone |
 | `picked_later` | a season can't be closed, since it has a picking after `last_picked` |
+| `already_listed` | a product can't be listed in one step, since the current edition has its code |
+| `needs_preview` | listing it would delay some fruit, or cost stored fruit a buyer |
 
 A notice's `changes` has the lists `products`, `strictest_limits`, `corrected_ingredients` and `markets`, whose lines each have a `before` and an `after`, and `other_buyers`. It also has `stranded`, as each line of a preview does, which is true if some buyer would have taken the fruit and now none would. Those are about the fruit on the trees. For stored fruit, both have `pickings`, which lists each that loses a buyer, with `picking`, `bins_left`, `lost_buyers` and `stranded`.
 
@@ -121,14 +126,21 @@ Only tested: that a plan, a treatment or a drafted limit is saved as it was sent
 - A line is marked `stranded` just when some listed buyer would have taken the fruit, at once or after a wait, and none would now. No such orchard is without a line, unless it has no intended buyers.
 - A market is marked `shut_out` just when it's lost, `delayed` just when the fruit has to wait longer than it did, and `eased` just when it's regained or the fruit can go sooner. The other buyers shown are all those who would take the fruit, at once or after a wait.
 - A manager's release of a changed draft goes ahead just when it quotes the fingerprint of all of the preview's pages, as the release works them out at that moment. This takes on trust that a fingerprint worked out just before, at the same revision of the data, is still right. It's proved separately that every change to what a preview reads moves the revision.
-- No route or job releases anything but the draft, as the next edition and for a manager, or changes a released edition. None lets a grower edit the draft.
+- No route or job releases anything but the draft or a listing that harms no fruit (below), as the next edition and for a manager, or changes a released edition. None lets a grower edit the draft.
 
 Only tested: that the fingerprint changes just when NOTES.md calls a preview stale, wherever the pages break, that a page's `next` is read back as it was sent, that the largest orchard can't stop a release, and that nor can 1,000 refused ones while treatments come in. Nothing can show that the manager read the preview.
 
-What catches an edit that would release without a preview:
+What catches an edit that would release the draft without a preview:
 - `stet prove` fails for any route or job that could save an edition without calling `State.approve` for it, however it queues the notices. Such a change is also refused as it's saved.
-- The compiler refuses code that reaches `State.approve` except through `editions.publish`, which is proved to check the fingerprint, or reaches that except through `editions.release`, the handler of `POST /editions`. It also refuses code that works out a fingerprint by `Trail.fingerprint` anywhere but in that handler or the preview's.
-- No proof catches an edit to those two handlers, or a route that calls `editions.release` with a fingerprint that it got from the preview's handler or hashed for itself. Scenes test the handlers as they are. Nor does one catch new code in src/state.stet that sets `approved_edition` itself.
+- The compiler refuses code that reaches `State.approve` except through `editions.publish`, which is proved to check the fingerprint, or `editions.publish_product`, which is proved to release only a harmless listing. It refuses code that reaches those except through their routes' handlers, `editions.release` and `editions.list_product`. It also refuses code that works out a fingerprint by `Trail.fingerprint` anywhere but in that handler or the preview's.
+- No proof catches an edit to the release's or the preview's handler, or a route that calls `editions.release` with a fingerprint that it got from the preview's handler or hashed for itself. Scenes test the handlers as they are. Nor does one catch new code in src/state.stet that sets `approved_edition` itself.
+
+**Listing a product in one step (rules 5, 11 and 12).** Proved:
+- Only a manager's listing is saved. Its edition is the current one plus that product, whose code it didn't have. The draft then has that product, and its other products and its buyers are as they were.
+- Going by the stored records at that moment, it delays and shuts out no orchard's intended market, strands no orchard, and costs no picking with bins left a buyer.
+- Apart from the limit on the draft's size, a manager's listing is refused only if its code is listed or it would do one of those harms.
+
+Only tested: that the request's fields are checked and passed on, which refusal is given, that a refused or interrupted listing saves nothing, and the order of the edition's products.
 
 **Notices (rule 6).** Proved:
 - A notice lists each change of the kinds that NOTES.md names, with true values for before and after, and lists nothing else. It says `stranded` just when the edition strands the orchard, and its `pickings` are as in a preview, both going by the records when the notice is written. There's no notice just when there's no such change, the orchard isn't stranded and no picking loses a buyer. It offers the other buyers just when a market that it lists isn't open. This covers the new edition's products, so it relies on the check below that none is dropped.
@@ -160,7 +172,7 @@ Only tested: that a picking is saved as it was sent, that a shipment or a voidin
 
 - src/rulebook.stet, crop, assessment, guide, market, impact and changes do the calculations, in that order, with no server.
 - For fruit that has been picked, src/spray_log.stet finds who would take it, picked.stet why the others wouldn't, and losses.stet what a revision would cost it.
-- src/staleness.stet works out a preview's fingerprint.
+- src/staleness.stet works out a preview's fingerprint, and listing.stet whether a new product can do without a preview.
 - src/state.stet and records.stet have the stored data, and access.stet says who may do what. Most other modules each have one group of routes.
 - Four files only define terms for the claims: meaning.stet for the buyers' requirements, on_record.stet for what the stored rows say, changes_meaning.stet for what a notice lists, and release_rules.stet for what every change has to do about releases.
 - The .tests files are beside what they test. The scripts in test/ run the built server, and so do those in slow/, which the gate leaves to `slow/run.sh`.
