@@ -138,7 +138,7 @@ What catches an edit that would release the draft without a preview:
 **Listing a product in one step (rules 5, 11 and 12).** Proved:
 - Only a manager's listing is saved. Its edition is the current one plus that product, whose code it didn't have. The draft then has that product, and its other products and its buyers are as they were.
 - Going by the stored records at that moment, it delays and shuts out no orchard's intended market, strands no orchard, and costs no picking with bins left a buyer.
-- Apart from the limit on the draft's size, a manager's listing is refused only if its code is listed or it would do one of those harms.
+- Apart from the limit on the draft's size, a manager's well-formed listing is refused only if its code is listed or it would do one of those harms.
 
 Only tested: that the request's fields are checked and passed on, which refusal is given, that a refused or interrupted listing saves nothing, and the order of the edition's products.
 
