@@ -106,10 +106,14 @@ A preview has `next` too, and takes `from` but no `limit`. It needs a second pag
 
 ## What's proved, and what isn't
 
-Each of the rules in NOTES.md is below, with where its proof stops. The proofs hold for any rules, buyers, dates and stored rows. They say nothing of a request that panics or runs out of time or memory, and they trust the library's store and sign-in. They end at a reply's values: passing on the caller, the orchard's id and today's date, and writing the reply as JSON, are only tested.
+Each of the rules in NOTES.md is below, with where its proof stops. The proofs hold for any limits, buyers, dates and stored records. These gaps apply throughout:
+- **Rules 5 and 6 can fail for an orchard while one of its seasons is reopened.** Previews, listings and notices then go by the reopened season's plan, and count all later sprays in that season. So an edition can harm a later season's fruit without the manager or the grower being told. REVIEWS.md has examples.
+- The proofs say nothing of a request that panics or runs out of time or memory, and they trust the library's store and sign-in.
+- It's only tested that a route passes on the right caller, orchard and date, and writes its reply as JSON.
+- A write that's proved to go ahead still has to pass the checks on every change, which are listed last. That those refuse nothing else is only tested.
 
 **Guides and treatments (rules 1 to 3).** Proved:
-- A guide, a treatment's status, a preview and a notice each use the orchard's stored plan, and every unvoided treatment of that orchard once, with no others. The first two use the current edition.
+- A guide, a treatment's status, a preview and a notice each use the orchard's stored plan (its intended buyers and harvest date), and each of its unvoided treatments once, with no others. A guide and a status use the current edition.
 - A guide lists each of the edition's products. Its remaining applications and last permitted day come from the strictest limits among the intended buyers, and are no stricter than those. Products that share an active ingredient count together.
 - A guide has the count and the strictest limit of every ingredient in those products, and the fruit's standing with every intended or listed buyer.
 - Fruit is shut out just when its buyer isn't listed, or a treatment this season has no rule or is over a limit, and the objections given are true. They're complete unless there are over 20, and then the reply says so. A later picking date is the first on which all of the buyer's waits have run out.
@@ -120,32 +124,35 @@ Only tested: that a plan, a treatment or a drafted limit is saved as it was sent
 **Following the guide (rule 4).** Proved: if an intended buyer would take the fruit on the trees on its harvest date, or on some later day, they still would on that day after a spray that the guide permits. That's for one spray at a time, by an up-to-date guide.
 
 **Previews and releases (rule 5).** Proved:
-- A page of a preview has one line for each orchard with an intended market that isn't open before or after, or a picking that loses a buyer, from where the previous page ended to where this one does, and no others. The last page runs to the last orchard. Its lines fit in 8 MiB, unless there's only one. Only the last page has a fingerprint.
+- A preview has one line for each orchard that needs one, and no others. An orchard needs one if an intended market isn't open, now or under the draft, or if a picking loses a buyer.
+- Each page goes on from where the previous one ended. The last runs to the last orchard, and only it has a fingerprint. A page's lines fit in 8 MiB, unless it has just one.
 - A line's `pickings` has each of the orchard's pickings that has bins left and loses a buyer, once, and no others. Its bins left, lost buyers and `stranded` are true.
-- A page's three totals of orchards count its orchards that have a market marked `shut_out`, those that have one marked `delayed` and those that are stranded, and its two totals of bins add up its lines' pickings, all on top of the totals in its `from`. Its `next` carries them on.
-- A line is marked `stranded` just when some listed buyer would have taken the fruit, at once or after a wait, and none would now. No such orchard is without a line, unless it has no intended buyers.
-- A market is marked `shut_out` just when it's lost, `delayed` just when the fruit has to wait longer than it did, and `eased` just when it's regained or the fruit can go sooner. The other buyers shown are all those who would take the fruit, at once or after a wait.
-- A manager's release of a changed draft goes ahead just when it quotes the fingerprint of all of the preview's pages, as the release works them out at that moment. This takes on trust that a fingerprint worked out just before, at the same revision of the data, is still right. It's proved separately that every change to what a preview reads moves the revision.
-- No route or job releases anything but the draft or a listing that harms no fruit (below), as the next edition and for a manager, or changes a released edition. None lets a grower edit the draft.
+- The totals count the orchards that the draft would shut out of a market, delay or strand, and the bins that it would cost a buyer or strand. Each page adds its own lines to the totals of the pages before.
+- An orchard with intended buyers has a line marked `stranded` just when some listed buyer would take its fruit now, at once or after a wait, and none would under the draft. An orchard with no intended buyers is never marked so, though its pickings can be.
+- A market is marked `shut_out` just when it's lost, `delayed` just when the fruit has to wait longer than it did, and `eased` just when it's regained or the fruit can go sooner. A line's other buyers are all those who aren't intended and would take the fruit under the draft, at once or after a wait.
+- A manager's release of a changed draft goes ahead just when it quotes the fingerprint that the whole preview has at that moment. A release works that out just before it saves, and again if any draft, edition or orchard's record has changed since. It's proved that no such change is missed, and taken on trust that the fingerprint is otherwise the same.
+- Only a manager releases an edition. It's always the next in number, and is either the draft or a listing (below). A released edition never changes, and no grower can edit the draft.
 
-Only tested: that the fingerprint changes just when NOTES.md calls a preview stale, wherever the pages break, that a page's `next` is read back as it was sent, that the largest orchard can't stop a release, and that nor can 1,000 refused ones while treatments come in. Nothing can show that the manager read the preview.
+Only tested: that the fingerprint changes just when NOTES.md calls a preview stale, and that a page's `next` is read back as it was sent. So is a release with the largest orchard, or with 1,000 refused orchards while treatments come in. Nothing can show that the manager read the preview.
 
 What catches an edit that would release the draft without a preview:
 - `stet prove` fails for any route or job that could save an edition without calling `State.approve` for it, however it queues the notices. Such a change is also refused as it's saved.
-- The compiler refuses code that reaches `State.approve` except through `editions.publish`, which is proved to check the fingerprint, or `editions.publish_product`, which is proved to release only a harmless listing. It refuses code that reaches those except through their routes' handlers, `editions.release` and `editions.list_product`. It also refuses code that works out a fingerprint by `Trail.fingerprint` anywhere but in that handler or the preview's.
+- The compiler refuses code that reaches `State.approve` except through `editions.publish`, which is proved to check the fingerprint, or `editions.publish_product`, which is proved to release only a harmless listing. It refuses code that reaches those except through their routes' handlers, `editions.release` and `editions.list_product`. It also refuses code that works out a fingerprint by `Trail.fingerprint` anywhere but in the release's handler or the preview's.
 - No proof catches an edit to the release's or the preview's handler, or a route that calls `editions.release` with a fingerprint that it got from the preview's handler or hashed for itself. Scenes test the handlers as they are. Nor does one catch new code in src/state.stet that sets `approved_edition` itself.
 
 **Listing a product in one step (rules 5, 11 and 12).** Proved:
 - Only a manager's listing is saved. Its edition is the current one plus that product, whose code it didn't have. The draft then has that product, and its other products and its buyers are as they were.
 - Going by the stored records at that moment, it delays and shuts out no orchard's intended market, strands no orchard, and costs no picking with bins left a buyer.
-- Apart from the limit on the draft's size, a manager's well-formed listing is refused only if its code is listed or it would do one of those harms.
+- A manager's well-formed listing goes ahead unless its code is listed or it would do one of those harms. The checks on every change also refuse one that would overfill the draft.
 
 Only tested: that the request's fields are checked and passed on, which refusal is given, that a refused or interrupted listing saves nothing, and the order of the edition's products.
 
 **Notices (rule 6).** Proved:
-- A notice lists each change of the kinds that NOTES.md names, with true values for before and after, and lists nothing else. It says `stranded` just when the edition strands the orchard, and its `pickings` are as in a preview, both going by the records when the notice is written. There's no notice just when there's no such change, the orchard isn't stranded and no picking loses a buyer. It offers the other buyers just when a market that it lists isn't open. This covers the new edition's products, so it relies on the check below that none is dropped.
+- Going by its records when the notice is written, an orchard gets one just when the edition makes a change of a kind that NOTES.md names, strands it, or costs a picking a buyer.
+- A notice lists each such change, with true values for before and after, and nothing else. Its `stranded` and `pickings` are as in a preview. It offers the other buyers just when a market that it lists isn't open. It compares only the new edition's products, and relies on the check below that none is ever dropped.
 - If there's no notice, the new edition's products are permitted on the same days as before, the same intended buyers would take the fruit on its harvest date, and no stored fruit loses a buyer.
-- Every release queues every orchard, given that no id is empty. No route or job takes one off the queue without the notice that it's owed, writes a notice in any other way, changes one, or addresses one to another grower. Each step of the job takes an orchard off the queue or ends it.
+- Every release or listing queues every orchard for the job that writes notices, given that no id is empty. Each step of that job takes an orchard off the queue, or ends the job.
+- No orchard leaves the queue without the notice that it's owed. No notice is written in any other way, changed, or addressed to another grower.
 
 Only tested: that the job runs to its end, through each single crash or fault that the simulation can cause, and that growers can then fetch their notices.
 
@@ -154,7 +161,7 @@ Only tested: that the job runs to its end, through each single crash or fault th
 - No route or job lets anyone but its grower change an orchard or its treatments, removes an orchard, or erases or edits a treatment except to void it.
 - None lets anyone but its grower record or void a picking, or erases or edits one except to void it or add a shipment. Only staff add a shipment, and none is edited or removed.
 
-Only tested: that another grower learns nothing from a count, a cursor or a refusal, by playing scenes with and without a record and comparing the replies. Accounts and roles are only tested too. The generated access tests leave out `POST /accept` and `POST /password`, which have scenes of their own.
+Only tested: that another grower learns nothing from a count, a cursor or a refusal, by playing scenes with and without a record and comparing the replies. Accounts and roles are only tested too, and a manager who resets a grower's password can sign in as that grower. The generated access tests leave out `POST /accept` and `POST /password`, which have scenes of their own.
 
 **Seasons (rule 8).** Proved: closing or reopening a season leaves every season's buyers as they were, and a new season begins with those of the one before. Only tested: which closings and reopenings are refused, including `picked_later`, that the routes save the result, and that a change of plan reaches no other season.
 
@@ -162,11 +169,11 @@ Only tested: that another grower learns nothing from a count, a cursor or a refu
 - A picking's `buyers` are just those who would take it, under the current edition and on the orchard's stored treatments and seasons. Its bins left are those that were picked less those that were shipped. A voided one has no bins left, buyers or refusals. Otherwise, its `refusals` have every other listed buyer, with the objections that the orchard would have drawn on the day of the picking.
 - Under any one edition, a spray dated after a picking changes no buyer's answer.
 - No route or job adds a shipment unless it names the current edition and its buyer would take the picking at that moment. None ships more bins than were picked, or leaves a voided picking with a shipment. A shipment is saved with the buyer and bins that were asked for.
-- When an orchard's shipments are judged, none is left out, and each is recalled just when its buyer wouldn't take the picking under the shipment's own edition, going by the stored treatments and seasons.
+- When a picking is checked for recalls, each of its shipments is judged, and is recalled just when its buyer wouldn't take the picking under the shipment's own edition, going by the stored treatments and seasons.
 
-Only tested: that a picking is saved as it was sent, that a shipment or a voiding which should go ahead does, and which refusal the others get. So is the way from the judged shipments to the pages of a picking's list and of `GET /recalls`, including whose orchards those cover.
+Only tested: that a picking is saved as it was sent, that a shipment or a voiding which should go ahead does, and which refusal the others get. It's also only tested that `GET /recalls` checks every picking of every orchard that the caller may see, and that its pages, and those of a picking's shipments, leave nothing out.
 
-**Checked on every change,** which saves nothing if it fails: a released product stays listed, and the numbers of products, buyers, orchards, treatments, pickings, shipments and closed seasons stay within their limits.
+**Checked on every change.** Nothing is saved unless a released product stays listed, and the numbers of products, buyers, orchards, treatments, pickings, shipments and closed seasons stay within their limits.
 
 ## Where things are
 
