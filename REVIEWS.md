@@ -48,3 +48,29 @@ The program does each of these as NOTES.md or README.md says, but each could hur
 I also saw the two cases that you already have: `needs_preview`, which is open in NOTES.md, and a shipped picking that holds a reopened season open, which you settled.
 
 Every edition stays in memory whole, even one that only lists a product. With the largest rulebook, 100 listings took the server from 66 MB to 1.4 GB.
+
+## 2027-01-09, a second look at the same code
+
+I read the code, and tried the built server where the review above didn't:
+- Accounts: odd and look-alike names, a code used four times at once, namesakes, dismissed managers' codes, and repeats by someone who has been demoted.
+- Data saved by three earlier releases, after a kill and after a clean stop, with invitations, idempotency keys and notices still pending.
+- A preview of three pages, with a spray, a voiding, an edit, a listing or a restart between pages, and with a cursor that skips a page. Also each list with the other lists' cursors, and JSON that names a limit twice.
+- Notices while memory was full or the journal couldn't grow, and a clean stop during the slowest one, for an orchard with 8,000 ingredients. All came, once each.
+- Ten seasons of 1,500 orchards, with 375,000 treatments, 60,000 pickings and 42 editions.
+
+I found no new bug. The one above is still open.
+
+### For the owner to decide
+
+The program does each of these as NOTES.md or a ticket says, but each could hurt someone. Edition 1 is as above.
+
+1. **Should a preview show limits that were loosened?** A technician types Pacific's wait as 2 days instead of 21. East is meant for Pacific, with harvest on 2027-01-30, and had Cuprox on 2027-01-05. The preview has no lines and all totals 0, since it doesn't say what the draft changes. After the release, 40 bins picked on 2027-01-08 ship to Pacific. Putting 21 back shows nothing either, and recalls nothing.
+2. **Should one technician's edit undo another's unseen?** One bans copper for Nordic. Another adds a zinc limit to the copy of Nordic that they read earlier, and gets 200. The ban is gone, and the preview has no lines, even with copper on an orchard that's meant for Nordic.
+3. **Should there be a way to correct a picking that has been shipped?** East had Cuprox on 2026-12-01. Fruit picked on 2026-12-20 is recorded as 2026-12-22, and goes to Pacific. Voiding the picking is 409 `shipped`. Recording it again with the true date shows that Pacific wouldn't take it, but `GET /recalls` stays empty, and there are 40 more bins to ship.
+4. **Should there be a way to correct a shipment?** One of 20 bins that's sent twice takes all 40, for good. An `Idempotency-Key` header prevents that, but README.md doesn't mention it.
+5. **Should staff be able to write off bins that were culled or juiced?** If 37 of a picking's 40 bins are shipped, the other 3 count as stored fruit forever. Three such bins from 2021 gave a preview `bins_stranded` 3, and another three made a listing 409 `needs_preview`. With 3 left of each 100 over the ten seasons, one buyer's bans gave `bins_losing_buyers` 182,365, which would hide a real loss.
+6. **Should undoing a mistaken closing forget the next season's buyers?** East is meant for Pacific. Its grower closes the season by mistake, reopens it, and changes the buyers to Nordic. After the real closing, East is meant for Pacific again, and its guide permits four copper sprays where Nordic allows two. Nothing shows those waiting buyers until the closing's reply.
+7. **Who keeps an orchard's records once its grower has left?** With the grower disabled, a manager gets 403 for recording a spray that has come to light, and for voiding the picking. Its 40 bins can still be shipped.
+8. **Can two crops be on the trees at once?** A spray counts toward just one season. East had Cuprox twice in October, and its season was closed on 2026-10-31. Its guide gives the next crop both of Nordic's applications, even if that fruit had already set.
+
+`GET /recalls` gets slower every year, even when it's empty. For staff it took 0.2 s after the first of the ten seasons, and 16 s after the last.
