@@ -118,6 +118,15 @@ pub fn add_east(grower: TestClient) -> Text {
   orchard
 }
 
+// Adds an orchard that's meant for Nordic and has had these products on these days, and returns its
+// path.
+pub fn add_sprayed_east(grower: TestClient, harvest_date: Str, sprays: [(Str, Str)]) -> Text {
+  east =
+    "/orchards/{grower.post("/orchards", plan(["nordic"], harvest_date, "East")).text_at("id")}"
+  for (product, on) in sprays { expect spray(grower, east, product, on).status() == 201 }
+  east
+}
+
 pub fn pick(grower: TestClient, orchard: Str, on: Str, bins: Int = 10) -> Reply {
   grower.post("{orchard}/pickings", json.object().put("picked_on", on).put("bins", bins).finish())
 }
@@ -132,17 +141,20 @@ pub fn void_record(grower: TestClient, path: Str) -> Reply {
   grower.post("{path}/void", `{"reason":"wrong block"}`)
 }
 
-pub fn close_season(grower: TestClient, orchard: Str, last_picked: Str) -> Reply {
-  body = json.object().put("last_picked", last_picked).put("next_harvest_date", "2027-12-20")
+pub fn close_season(
+  grower: TestClient,
+  orchard: Str,
+  last_picked: Str,
+  next_harvest_date: Str = "2027-12-20",
+) -> Reply {
+  body = json.object().put("last_picked", last_picked).put("next_harvest_date", next_harvest_date)
   grower.post("{orchard}/seasons", body.finish())
 }
 
 // Adds an orchard that's meant for Nordic and had Cuprox on 2026-12-01. Returns its path, and those
 // of its pickings A, which only Nordic would take, and B, which both buyers would.
 pub fn add_picked_east(grower: TestClient) -> (Text, Text, Text) {
-  east =
-    "/orchards/{grower.post("/orchards", plan(["nordic"], "2026-12-20", "East")).text_at("id")}"
-  expect spray(grower, east, "cuprox", "2026-12-01").status() == 201
+  east = add_sprayed_east(grower, "2026-12-20", [("cuprox", "2026-12-01")])
   a = add_picking(grower, east, "2026-12-20", bins: 40)
   (east, a, add_picking(grower, east, "2026-12-22", bins: 30))
 }

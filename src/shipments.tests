@@ -1,8 +1,8 @@
 import tasks
 import server/scenarios
 import ./scenes {
-  add_picked_east, add_picking, draft_limit, first_edition, id_of, new_person, release, ship, spray,
-  void_record, with_server,
+  add_picked_east, add_picking, add_sprayed_east, close_season, draft_limit, first_edition, id_of,
+  new_person, release, ship, spray, void_record, with_server,
 }
 
 with scenarios
@@ -113,5 +113,51 @@ test "a picking has up to 100 shipments, and the pages list each once, newest fi
         cursor = page.text_at("next")
       }
     }
+  })
+}
+
+// Both buyers refuse the picking as too soon, with these earliest dates.
+fn expect_too_soon(picking: scenarios.Reply, dates: [Str]) {
+  for at, date in dates {
+    expect picking.json_at("refusals.{at}.objections")
+      == `[{"reason":"picked_too_soon","earliest_harvest":"` + date + `"}]`
+  }
+}
+
+fn expect_standings(guide: scenarios.Reply, standing: Str) {
+  for at in 0..2 { expect guide.json_at("markets.{at}.standing") == standing }
+}
+
+test "last season's spray holds fruit back for 30 days, until the buyer has rules for all of it" {
+  has_zinc = each(false, true)
+  with_server(() => {
+    (meg, ann) = (first_edition(), new_person("ann", :grower))
+    east = add_sprayed_east(ann, "2026-12-01", [("brew", "2026-12-18")])
+    expect close_season(ann, east, "2026-12-19", "2027-01-10").status() == 200
+    picking = add_picking(ann, east, "2026-12-20")
+    later = `{"status":"pick_later","earliest_harvest":"2027-01-17"}`
+    expect is_conflict(ship(meg, picking, "nordic", 1), "buyer_refuses")
+    expect_too_soon(ann.get(picking), ["2027-01-17", "2027-01-17"])
+    expect_standings(ann.get("{east}/guide"), later)
+
+    if has_zinc {
+      expect scenes.list_product(meg, "brew", "Brew", ["copper", "zinc"]).status() == 201
+      expect_too_soon(ann.get(picking), ["2027-01-17", "2027-01-17"])
+      expect_standings(ann.get("{east}/guide"), later)
+    } else {
+      expect scenes.list_product(meg, "brew", "Brew", ["copper"]).status() == 201
+      expect_too_soon(ann.get(picking), ["2026-12-25", "2027-01-08"])
+      expect_standings(ann.get("{east}/guide"), `{"status":"open"}`)
+    }
+  })
+}
+
+test "fruit may be picked on the 30th day after last season's unlisted spray" {
+  with_server(() => {
+    (_, ann) = (first_edition(), new_person("ann", :grower))
+    east = add_sprayed_east(ann, "2026-11-01", [("brew", "2026-11-20")])
+    expect close_season(ann, east, "2026-11-25", "2027-11-01").status() == 200
+    expect scenes.pick(ann, east, "2026-12-20").json_at("buyers") == `["nordic","pacific"]`
+    expect scenes.pick(ann, east, "2026-12-19").json_at("buyers") == "[]"
   })
 }
