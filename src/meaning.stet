@@ -112,16 +112,24 @@ pub spec fn is_within_limits(rules: Rulebook, crop: Crop, buyer: Code) -> Bool {
     }
 }
 
-// All of the buyer's waiting times have run out by this day, whichever season they began in.
-pub spec fn has_waited(rules: Rulebook, crop: Crop, buyer: Code, day_number: Int) -> Bool {
-  every spray in crop.sprays {
-    every ingredient: Code {
-      if contains(rules, spray.product, ingredient)
-          and rule(rules, buyer, ingredient) is some(limit) {
-        spray.on.day_number() + limit.waiting_days <= day_number
+// The buyer's wait for one ingredient, which is 30 days if they have no rule for it.
+pub spec fn wait(rules: Rulebook, buyer: Code, ingredient: Code) -> Int {
+  rule(rules, buyer, ingredient)?.waiting_days else 30
+}
+
+// The buyer's waits for this spray have run out by this day. An unlisted product's is 30 days.
+pub spec fn has_worn_off(rules: Rulebook, spray: Spray, buyer: Code, day_number: Int) -> Bool {
+  (rules.products.has(spray.product) or spray.on.day_number() + 30 <= day_number)
+    and every ingredient: Code {
+      if contains(rules, spray.product, ingredient) {
+        spray.on.day_number() + wait(rules, buyer, ingredient) <= day_number
       }
     }
-  }
+}
+
+// All of the buyer's waiting times have run out by this day, whichever season they began in.
+pub spec fn has_waited(rules: Rulebook, crop: Crop, buyer: Code, day_number: Int) -> Bool {
+  every spray in crop.sprays { has_worn_off(rules, spray, buyer, day_number) }
 }
 
 // The buyer would take the fruit if it were picked on its harvest date.
@@ -185,12 +193,8 @@ pub spec fn applications_on(lot: Lot, rules: Rulebook, sprays: [Spray], ingredie
 // The buyer's waits for the sprays up to the picking had run out by then, whatever their season.
 pub spec fn had_waited(rules: Rulebook, sprays: [Spray], lot: Lot, buyer: Code) -> Bool {
   every spray in sprays {
-    every ingredient: Code {
-      if spray.on.day_number() <= lot.picked_on.day_number()
-          and contains(rules, spray.product, ingredient)
-          and rule(rules, buyer, ingredient) is some(limit) {
-        spray.on.day_number() + limit.waiting_days <= lot.picked_on.day_number()
-      }
+    if spray.on.day_number() <= lot.picked_on.day_number() {
+      has_worn_off(rules, spray, buyer, lot.picked_on.day_number())
     }
   }
 }

@@ -39,6 +39,18 @@ pub fn SprayLog.takers(self, lot: Lot) -> List<Code> {
     result.has(buyer) == meaning.would_take(@rules, @sprays, lot, buyer)
   }
 
+  // In any season, a buyer has rules for all that was sprayed in the 30 days up to the picking.
+  claim every buyer in result {
+    every spray in @sprays {
+      if 0 <= lot.picked_on.day_number() - spray.on.day_number() < 30 {
+        @rules.products.get(spray.product) is some(product)
+          and every ingredient in product.ingredients {
+            meaning.rule(@rules, buyer, ingredient) is not none
+          }
+      }
+    }
+  }
+
   if usage_of(@unlisted, lot).applications > 0 { return [] }
   usages = @tracks.map(track => usage_of(track.days, lot))
   prove every spray in @sprays {
