@@ -1,8 +1,5 @@
 # Notes
 
-## Open questions
-- **Should a product that would harm some fruit be listable in one step?** The ticket gives a listing no preview, but rule 5 wants one before any fruit is delayed or loses a buyer. A listing can do that if the product was sprayed in a season that has since closed, because its waiting times then begin to count. Rule 5 is kept: just those listings are refused (`needs_preview`), and the product has to go through the draft, with whatever else is in it. A preview of the one product would save that trouble.
-
 ## Rules that must always hold
 1. My guide always uses the strictest limit among my orchard's intended buyers.
 2. Products that share an active ingredient count together toward its seasonal limit.
@@ -16,6 +13,7 @@
 10. A spray dated after a picking never changes who would take it.
 11. Listing a product in one step releases nothing else from the draft, and loses none of our other work on it.
 12. Only a manager can list a product in one step.
+13. No bins go to a buyer if they were picked less than 30 days after a spray that the buyer has no rule for.
 
 ## Other rules
 - Limits are set on active ingredients, as a number of applications in a season and a number of days to wait. Doses and residue levels aren't modeled.
@@ -32,14 +30,14 @@
 - An orchard can't be removed, or pass to another grower.
 - An orchard with no intended buyers has no rules, so nothing is permitted. It's left out of previews and notices unless one of its pickings loses a buyer, and the orchard itself is never stranded.
 - A harvest date is the first day of picking. After a spray on the 1st with a wait of 7 days, fruit may be picked on the 8th.
-- A treatment is recorded even if it breaks a limit or names an unlisted product. An unlisted product counts toward no ingredient, and shuts the fruit out of every market until an edition lists it.
+- A treatment is recorded even if it breaks a limit or names an unlisted product. An unlisted product counts toward no ingredient, and shuts its season's fruit out of every market until an edition lists it.
 - A treatment or a picking can't be dated after today or in a closed season. Dates are in the years 2000 to 2999.
 - A treatment's status follows the current edition and plan. Once an ingredient is over its limit, all of the season's treatments with it are `over_limit`.
 - A season is one orchard's crop. Its grower closes it after picking, and until then every treatment counts, however old it is.
 - Staff needn't approve a voiding or a closing, though both give applications back. They can see both afterward.
 - A season can be closed from the day after its last picking, which can't be before its harvest date, or before an unvoided picking that was recorded while that season was open. That refusal, `picked_later`, comes after all the others. Its first closing carries its buyers on to the next.
 - Reopening a season brings back its buyers and harvest date, and buyers that are changed then belong to it alone. Closing it again brings back the following season's buyers, even one who has since been dropped, but takes the harvest date from the request. A season that was reopened before the service kept those buyers closes as if for the first time.
-- A closed season's treatments no longer count or need a rule, except for that season's own pickings, but their waiting times still run.
+- A closed season's treatments no longer count toward a limit or shut fruit out, except for that season's own pickings, but their waiting times still run. A ban is a rule, so its own wait runs, and not the 30 days for a spray with no rule.
 - A picking is recorded even if nobody would take it, or it's before the harvest date. It's judged as an orchard is, by the current edition, on the treatments dated on or before its day and in the season that now holds that day. Intended buyers and the harvest date don't matter.
 - A picking that's recorded in a reopened season belongs to that season, and so can hold it open (`picked_later`), even if it's the next season's fruit.
 - A picking can be voided, even in a closed season, until any of it has been shipped. It then has no bins left, buyers or refusals. One that has all been shipped still shows who would take it.

@@ -2,7 +2,7 @@
 
 An HTTP service for one citrus packhouse. Technical staff draft each buyer's limits on sprays, and growers record their orchards' treatments, intended buyers and harvest dates. Each orchard gets a guide with its remaining applications and last permitted days. Before releasing the draft as a new edition, a manager sees which fruit would need later picking or another buyer, and afterward each grower gets a notice of what changed for their own orchards. A manager can also list one new product without releasing the draft. Growers record their pickings, which staff can ship only to buyers who would take them.
 
-NOTES.md has the open questions, and the rules that were decided where the spec is silent.
+NOTES.md has the rules that must always hold, and those that were decided where the spec is silent.
 
 ## Running it
 
@@ -42,6 +42,10 @@ api $meg POST /editions "$(echo "$preview" | jq '{fingerprint, note: "Nordic ban
 sleep 1; api $ann GET /notices
 ```
 
+## Sprays that have no rule
+
+A treatment has no rule for a buyer if its product is unlisted, or that buyer has no rule for one of its ingredients. Within its own season, it shuts the fruit out of that buyer's market. **For later seasons, it has a wait of 30 days,** since nobody knows the true one. A longer wait for another of its ingredients still runs. The 30 days count wherever waits do: in guides' markets, previews, listings, notices, pickings, shipments and recalls.
+
 ## Warnings for growers
 
 **A spray on the day of a picking counts against that picking, even if your guide permitted it and you sprayed after the fruit was off.** Dates can't show which came first, so wait until the next day to spray. Your guide speaks only of fruit that's picked on or after its harvest date, so an earlier picking may be inside a wait.
@@ -78,7 +82,7 @@ A technician may also do what a grower may, and a manager what a technician may.
 | | `PUT /people/:id` | `role`, `disabled` |
 | | `POST /people/:id/reset`, for a forgotten password | |
 
-`POST /editions/products` releases the current edition plus that product, and puts the product in the draft, whose other changes stay unreleased. It has no preview, so it's refused if it would harm any fruit. That can happen when the product was sprayed in a season that has since closed, because its waiting times count once it's listed. Then draft the product, and release it with a preview.
+`POST /editions/products` releases the current edition plus that product, and puts the product in the draft, whose other changes stay unreleased. It has no preview, so it's refused if it would harm any fruit. That can happen when the product was sprayed in a season that has since closed, and a buyer's wait for it is longer than the 30 days that it had while it was unlisted. Then draft the product, and release it with a preview.
 
 A picking shows its `bins_left`, and the `buyers` who would take it. Except in a list, it also has `refusals`, with each other listed `buyer` and their `objections`, as in a market. Where an orchard would be `pick_later`, the one objection is `picked_too_soon`, with the `earliest_harvest`. A shipment shows its `orchard`, `picking`, `edition`, `shipped_at`, `shipped_by` and `recall`. `GET /recalls` lists those whose `recall` is true: all of them for staff, and their own for a grower.
 
@@ -116,7 +120,7 @@ Each of the rules in NOTES.md is below, with where its proof stops. The proofs h
 - A guide, a treatment's status, a preview and a notice each use the orchard's stored plan (its intended buyers and harvest date), and each of its unvoided treatments once, with no others. A guide and a status use the current edition.
 - A guide lists each of the edition's products. Its remaining applications and last permitted day come from the strictest limits among the intended buyers, and are no stricter than those. Products that share an active ingredient count together.
 - A guide has the count and the strictest limit of every ingredient in those products, and the fruit's standing with every intended or listed buyer.
-- Fruit is shut out just when its buyer isn't listed, or a treatment this season has no rule or is over a limit, and the objections given are true. They're complete unless there are over 20, and then the reply says so. A later picking date is the first on which all of the buyer's waits have run out.
+- Fruit is shut out just when its buyer isn't listed, or a treatment this season has no rule or is over a limit, and the objections given are true. They're complete unless there are over 20, and then the reply says so. A later picking date is the first on which all of the buyer's waits have run out, including the 30 days for a spray with no rule.
 - Neither a product nor a recorded treatment is shown as permitted unless every intended buyer has a rule for each of its ingredients. Unless it's voided or in a closed season, it's permitted just when it's within all of those rules, and otherwise its status gives the true reason.
 
 Only tested: that a plan, a treatment or a drafted limit is saved as it was sent, and that a list's pages leave nothing out.
@@ -165,8 +169,9 @@ Only tested: that another grower learns nothing from a count, a cursor or a refu
 
 **Seasons (rule 8).** Proved: closing or reopening a season leaves every season's buyers as they were, and a new season begins with those of the one before. Only tested: which closings and reopenings are refused, including `picked_later`, that the routes save the result, and that a change of plan reaches no other season.
 
-**Pickings, shipments and recalls (rules 9 and 10).** Proved:
+**Pickings, shipments and recalls (rules 9, 10 and 13).** Proved:
 - A picking's `buyers` are just those who would take it, under the current edition and on the orchard's stored treatments and seasons. Its bins left are those that were picked less those that were shipped. A voided one has no bins left, buyers or refusals. Otherwise, its `refusals` have every other listed buyer, with the objections that the orchard would have drawn on the day of the picking.
+- No buyer would take a picking if, in the 30 days that end with it, the orchard had a recorded spray that they have no rule for, in any season.
 - Under any one edition, a spray dated after a picking changes no buyer's answer.
 - No route or job adds a shipment unless it names the current edition and its buyer would take the picking at that moment. None ships more bins than were picked, or leaves a voided picking with a shipment. A shipment is saved with the buyer and bins that were asked for.
 - When a picking is checked for recalls, each of its shipments is judged, and is recalled just when its buyer wouldn't take the picking under the shipment's own edition, going by the stored treatments and seasons.

@@ -7,10 +7,12 @@ pub type Assessment {
   pub readonly rules: read Rulebook,
   pub readonly crop: read Crop,
   pub readonly last_applied: Map<Code, Day>,  // by ingredient, in any season
+  pub readonly last_unlisted: Day?,           // of any product that isn't in the rulebook
   pub readonly unlisted_products: Set<Code>,  // sprayed this season, and not in the rulebook
   pub readonly counts: Map<Code, Int>,        // by ingredient, this season
 }
   claim are_last_days(@last_applied, @rules, @crop.sprays)
+  claim is_last_unlisted(@last_unlisted, @rules, @crop.sprays)
   claim are_unlisted(@unlisted_products, @rules, @crop)
   claim every ingredient: Code {
     (@counts.get(ingredient) else 0) == meaning.applications(@rules, @crop, ingredient)
@@ -21,6 +23,7 @@ pub fn Assessment.new(rules: Rulebook, crop: Crop) -> Assessment {
     rules,
     crop,
     last_applied: find_last_days(rules, crop.sprays),
+    last_unlisted: find_last_unlisted(rules, crop.sprays),
     unlisted_products: find_unlisted(rules, crop),
     counts: count_applications(rules, crop),
   }
@@ -109,6 +112,28 @@ fn find_last_days(rules: Rulebook, sprays: [Spray]) -> Map<Code, Day> {
   }
 
   days
+}
+
+spec fn is_last_unlisted(day: Day?, rules: Rulebook, sprays: [Spray]) -> Bool {
+  last = day else return every spray in sprays { rules.products.has(spray.product) }
+  (any spray in sprays { spray.on == last and not rules.products.has(spray.product) })
+    and every spray in sprays {
+      rules.products.has(spray.product) or spray.on.day_number() <= last.day_number()
+    }
+}
+
+fn find_last_unlisted(rules: Rulebook, sprays: [Spray]) -> Day? {
+  claim is_last_unlisted(result, rules, sprays)
+
+  var last: Day? = none
+  for done, spray in sprays {
+    invariant is_last_unlisted(last, rules, sprays[..done])
+
+    if last is some(day) and spray.on.day_number() <= day.day_number() { continue }
+    if not rules.products.has(spray.product) { last = spray.on }
+  }
+
+  last
 }
 
 spec fn are_unlisted(products: Set<Code>, rules: Rulebook, crop: Crop) -> Bool {

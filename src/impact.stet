@@ -102,6 +102,8 @@ fn market_change(was: Assessment, now: Assessment, buyer: Code) -> MarketChange 
   claim if was.crop == now.crop { is_true(result, was.rules, now.rules, now.crop) }
 
   (before, after) = (market.standing(was, buyer), market.standing(now, buyer))
+  proof market.gives_every_day(before, was.rules, was.crop, buyer)
+  proof market.gives_every_day(after, now.rules, now.crop, buyer)
   MarketChange { buyer, effect: effect_of(before, after), before, after }
 }
 

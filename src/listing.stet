@@ -1,5 +1,5 @@
 // Whether a new product can be released without a preview. Listing one mostly helps the fruit that
-// has had it. But a spray in a closed season needed no rule, and its waiting times now count.
+// has had it. But a spray in a closed season only had to wait 30 days, and may now wait longer.
 import ./access { Viewer }
 import ./crop { Crop, Stored }
 import ./impact

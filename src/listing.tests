@@ -1,7 +1,7 @@
 import json
 import tasks
 import server/scenarios { Reply, TestClient, becomes_true, kill, start, wait }
-import ./rulebook { Product }
+import ./rulebook { Limit, Product }
 import ./samples
 import ./scenes {
   add_picking, approval, close_season, draft_limit, first_edition, list_product, log_in, new_person,
@@ -11,14 +11,25 @@ import ./scenes {
 with scenarios
 
 const kopra = `{"product":"kopra","name":"Kopra","ingredients":["copper"]}`
-const drafted_kopra = `{"name":"Kopra","ingredients":["copper"]}`
 
 fn list_kopra(manager: TestClient) -> Reply { manager.post("/editions/products", kopra) }
 
-// The sample rules, with no product but Cuprox.
+// With sulfur in it, Kopra has a longer wait for Pacific than it had while it was unlisted.
+fn list_with_sulfur(manager: TestClient) -> Reply {
+  list_product(manager, "kopra", "Kopra", ["sulfur"])
+}
+
+fn draft_kopra(staff: TestClient, ingredient: Code) {
+  drafted = json.encode(Product { name: "Kopra", ingredients: [ingredient] })
+  expect staff.put("/draft/products/kopra", drafted).status() == 200
+}
+
+// The sample rules, with no product but Cuprox, and with limits on sulfur.
 fn only_cuprox() -> Rulebook {
   var rules = samples.rules()
   rules.products.retain((code, _) => code == "cuprox")
+  rules.buyers["nordic"].limits["sulfur"] = Limit { max_applications: 2, waiting_days: 7 }
+  rules.buyers["pacific"].limits["sulfur"] = Limit { max_applications: 2, waiting_days: 40 }
   rules
 }
 
@@ -194,27 +205,28 @@ test "a listing that would cost stored fruit a buyer has to go through a preview
     (meg, ann, east, _) = packhouse()
     expect close_season(ann, east, "2026-12-20").status() == 200
 
-    // Last season's Kopra needs no rule, but once it's listed, Pacific's wait runs to the 22nd.
-    b = add_picking(ann, east, "2026-12-21")
+    // Last season's Kopra has had its 30 days, but once it's listed, Pacific's wait runs to the
+    // 10th.
+    b = add_picking(ann, east, "2027-01-09")
     expect ann.get(b).json_at("buyers") == `["nordic","pacific"]`
-    expect is_conflict(refused(meg, () => list_kopra(meg)), "needs_preview")
+    expect is_conflict(refused(meg, () => list_with_sulfur(meg)), "needs_preview")
 
-    expect meg.put("/draft/products/kopra", drafted_kopra).status() == 200
+    draft_kopra(meg, "sulfur")
     expect meg.get("/draft/preview").int_at("bins_losing_buyers") == 10
     expect release(meg).status() == 201
   })
 }
 
 test "a listing is refused if it would delay a harvest, but not if the wait is over by then" {
-  harvest_date = each("2026-12-21", "2026-12-22")
+  harvest_date = each("2027-01-09", "2027-01-10")
   with_server(() => {
     (meg, ann, east, _) = packhouse()
     expect close_season(ann, east, "2026-12-20").status() == 200
     expect ann.put(east, plan(["pacific"], harvest_date)).status() == 200
-    if harvest_date == "2026-12-21" {
-      expect is_conflict(refused(meg, () => list_kopra(meg)), "needs_preview")
+    if harvest_date == "2027-01-09" {
+      expect is_conflict(refused(meg, () => list_with_sulfur(meg)), "needs_preview")
     } else {
-      expect list_kopra(meg).status() == 201
+      expect list_with_sulfur(meg).status() == 201
     }
   })
 }
@@ -261,7 +273,7 @@ test "a picking that races a listing never loses a buyer unseen" {
     (meg, ann, east, _) = packhouse()
     expect close_season(ann, east, "2026-12-20").status() == 200
     replies = simulate(only: [], () => tasks.map_index(2, i => {
-      if i == 0 { scenes.pick(ann, east, "2026-12-21") } else { list_kopra(meg) }
+      if i == 0 { scenes.pick(ann, east, "2027-01-09") } else { list_with_sulfur(meg) }
     }))
 
     expect (replies[0].int_at("buyers.size"), replies[1].status()) is (2, 409) | (1, 201)
@@ -294,6 +306,7 @@ test "a listing is refused just when a preview of it shows harm" (
   harvest: Offset,
   is_for_pacific: Bool,
   is_closed: Bool,
+  has_sulfur: Bool,
 ) {
   set_time_limit(5m)
   with_server(() => {
@@ -305,10 +318,10 @@ test "a listing is refused just when a preview of it shows harm" (
     expect ann.put(east, plan([buyer], december(20 + harvest))).status() == 200
     if picked is some(days) { _ = add_picking(ann, east, december(20 + days)) }
 
-    expect meg.put("/draft/products/kopra", drafted_kopra).status() == 200
+    draft_kopra(meg, if has_sulfur { "sulfur" } else { "copper" })
     shown = meg.get("/draft/preview")
     totals = ["orchards_shut_out", "orchards_delayed", "orchards_stranded", "bins_losing_buyers"]
-    listed = list_kopra(meg)
+    listed = if has_sulfur { list_with_sulfur(meg) } else { list_kopra(meg) }
     if totals.any(total => shown.int_at(total) > 0) {
       expect is_conflict(listed, "needs_preview")
     } else {

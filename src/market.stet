@@ -4,7 +4,7 @@ import time
 import ./assessment { Assessment }
 import ./crop { Crop, Spray }
 import ./meaning
-import ./rulebook { Code, Rulebook }
+import ./rulebook { Code, Rulebook, wait_with_no_rule }
 
 pub type Standing = open | pick_later(Delay) | shut_out(Refusal)
 pub Standing is Json { tag = :member("status") }
@@ -45,6 +45,18 @@ pub spec fn is_standing(shown: Standing, rules: Rulebook, crop: Crop, buyer: Cod
     }
     :shut_out(refusal) =>
       not meaning.is_within_limits(rules, crop, buyer) and is_refusal(refusal, rules, crop, buyer)
+  }
+}
+
+// A wait that has run out stays so, and so a standing gives all of the days on which to pick.
+pub proof fn gives_every_day(shown: Standing, rules: Rulebook, crop: Crop, buyer: Code) {
+  require is_standing(shown, rules, crop, buyer)
+  claim every day: Int {
+    meaning.can_sell_on(rules, crop, buyer, day) == match shown {
+      :open => day >= crop.harvest_date.day_number()
+      :pick_later(delay) => day >= delay.earliest_harvest.day_number()
+      :shut_out(_) => false
+    }
   }
 }
 
@@ -173,18 +185,24 @@ fn first_day_ready(assessment: Assessment, buyer: Code) -> time.DayNumber {
     or not meaning.has_waited(assessment.rules, assessment.crop, buyer, result - 1)
 
   var ready = assessment.crop.harvest_date.day_number()
+  if assessment.last_unlisted is some(last) {
+    ready = max(ready, last.day_number() + wait_with_no_rule)
+  }
+
   for ingredient, last in assessment.last_applied {
+    invariant if assessment.last_unlisted is some(day) {
+      day.day_number() + wait_with_no_rule <= ready
+    }
+
     invariant every code, day in assessment.last_applied {
-      if not _rest.has(code) and meaning.rule(assessment.rules, buyer, code) is some(rule) {
-        day.day_number() + rule.waiting_days <= ready
-      }
+      _rest.has(code) or day.day_number() + meaning.wait(assessment.rules, buyer, code) <= ready
     }
 
     invariant ready == harvest
       or not meaning.has_waited(assessment.rules, assessment.crop, buyer, ready - 1)
 
-    limit = assessment.rules.limit(buyer, ingredient) else continue
-    ready = max(ready, last.day_number() + limit.waiting_days)
+    wait = assessment.rules.limit(buyer, ingredient)?.waiting_days else wait_with_no_rule
+    ready = max(ready, last.day_number() + wait)
   }
 
   ready

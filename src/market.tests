@@ -45,9 +45,20 @@ test "a treatment with no rule shuts fruit out" {
 }
 
 test "last season's sprays don't count, but their waits still run" {
-  var fruit = crop_for([], [("duo", "2027-06-15"), ("brew", "2027-06-15")])
+  var fruit = crop_for([], [("duo", "2027-06-15"), ("brew", "2027-06-05")])
   fruit.last_season_end = day("2027-06-20")
   expect standing_of(fruit, "pacific") == later("2027-07-06")
+}
+
+test "last season's spray waits 30 days for an ingredient with no rule, or longer for one with" {
+  var fruit = crop_for([], [("spino", "2027-06-15"), ("duo", "2027-06-10")])
+  fruit.last_season_end = day("2027-06-20")
+  expect standing_of(fruit, "pacific") == later("2027-07-15")
+  expect standing_of(fruit, "nordic") == later("2027-07-10")
+
+  var rules = samples.revised(2, waiting_days: 31)
+  _ = rules.buyers["nordic"].limits.swap_remove("mancozeb")
+  expect standing(Assessment(rules, fruit), "nordic") == later("2027-07-11")
 }
 
 test "a wait can run past the last date that may be entered" {

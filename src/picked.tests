@@ -29,7 +29,7 @@ test "a buyer who would never take the fruit gives those reasons alone" {
 }
 
 test "an earlier season's sprays don't count, but their waits still run" {
-  sprays: List<(Code, Str)> = [("brew", "2026-12-01")] + List.filled(5, ("cuprox", "2026-12-10"))
+  sprays: List<(Code, Str)> = [("brew", "2026-11-20")] + List.filled(5, ("cuprox", "2026-12-10"))
   expect refusals_on("2026-12-20", sprays, last_season_end: "2026-12-10")
     == "[{too_soon("pacific", "2026-12-31")}]"
 }

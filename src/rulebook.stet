@@ -23,6 +23,10 @@ pub type WaitingDays = Int where 0 <= it <= 999
 // long to wait before picking. With no applications, the ingredient is banned.
 pub data Limit is Json { max_applications: Applications, waiting_days: WaitingDays }
 
+// Nobody knows the true wait for an unlisted product, or an ingredient that a buyer has no rule
+// for. This only matters in later seasons, since such a spray shuts its own season's fruit out.
+pub const wait_with_no_rule = 30
+
 pub type Limits = Map<Code, Limit> where it.size <= 1_000, "must have at most 1,000 ingredients"
 
 pub data Buyer is Json { name: Name, limits: Limits }

@@ -3,7 +3,7 @@
 import time { DayNumber }
 import ./crop { Lot, Spray }
 import ./meaning
-import ./rulebook { Code, Limit, Rulebook }
+import ./rulebook { Code, Limit, Rulebook, wait_with_no_rule }
 
 // One orchard's sprays, set against one rulebook.
 pub type SprayLog {
@@ -51,12 +51,9 @@ pub fn SprayLog.takers(self, lot: Lot) -> List<Code> {
     }
   }
 
-  if usage_of(@unlisted, lot).applications > 0 { return [] }
+  if not allows(none, usage_of(@unlisted, lot)) { return [] }
   usages = @tracks.map(track => usage_of(track.days, lot))
-  prove every spray in @sprays {
-    if meaning.counts_for(lot, spray.on) { @rules.products.has(spray.product) }
-  }
-
+  prove are_unlisted_harmless(@rules, @sprays, lot)
   prove every terms in @terms {
     allow_every(terms.limits, usages) == meaning.would_take(@rules, @sprays, lot, terms.buyer)
   } by {
@@ -114,7 +111,7 @@ fn allow_all(limits: [Limit?], usages: [Usage]) -> Bool {
 }
 
 fn allows(rule: Limit?, usage: Usage) -> Bool {
-  limit = rule else return usage.applications == 0
+  limit = rule else Limit { max_applications: 0, waiting_days: wait_with_no_rule }
   if usage.days_since is some(days) and days < limit.waiting_days { return false }
   usage.applications <= limit.max_applications
 }
@@ -190,15 +187,25 @@ fn find_terms(rules: Rulebook, tracks: [Track]) -> List<Terms> {
   })
 }
 
+// Any unlisted product was sprayed after the picking, or in an earlier season and has worn off.
+spec fn are_unlisted_harmless(rules: Rulebook, sprays: [Spray], lot: Lot) -> Bool {
+  every spray in sprays {
+    if not rules.products.has(spray.product)
+        and spray.on.day_number() <= lot.picked_on.day_number() {
+      not meaning.counts_for(lot, spray.on)
+        and spray.on.day_number() + wait_with_no_rule <= lot.picked_on.day_number()
+    }
+  }
+}
+
 // The buyer's rule for one ingredient lets them take the lot.
 spec fn is_met(ingredient: Code, rules: Rulebook, sprays: [Spray], lot: Lot, buyer: Code) -> Bool {
   rule = meaning.rule(rules, buyer, ingredient)
   meaning.applications_on(lot, rules, sprays, ingredient) <= (rule?.max_applications else 0)
     and every spray in sprays {
       if spray.on.day_number() <= lot.picked_on.day_number()
-          and meaning.contains(rules, spray.product, ingredient)
-          and rule is some(limit) {
-        spray.on.day_number() + limit.waiting_days <= lot.picked_on.day_number()
+          and meaning.contains(rules, spray.product, ingredient) {
+        spray.on.day_number() + meaning.wait(rules, buyer, ingredient) <= lot.picked_on.day_number()
       }
     }
 }
@@ -242,10 +249,7 @@ proof fn limits_decide(
       and is_usage(usages[at], track.days, lot)
   }
 
-  require every spray in sprays {
-    if meaning.counts_for(lot, spray.on) { rules.products.has(spray.product) }
-  }
-
+  require are_unlisted_harmless(rules, sprays, lot)
   claim allow_every(terms.limits, usages) == meaning.would_take(rules, sprays, lot, terms.buyer)
 
   prove every at, track in tracks {
