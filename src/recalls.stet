@@ -35,7 +35,7 @@ pub fn view(orchard: Str, picking: Str, shipment: Shipment, recall: Bool) -> Shi
 }
 
 // `shown` is this shipment, and is recalled just if its buyer wouldn't take the lot under the
-// shipment's own edition.
+// limits of the shipment's own edition, given what the products are now known to contain.
 spec fn shows(
   shown: ShipmentView,
   sent: Shipment,
@@ -45,8 +45,9 @@ spec fn shows(
 ) -> Bool {
   opaque
   ShipmentView { id, buyer, bins, edition, shipped_at, shipped_by, .. } = shown
-  sent == Shipment { id, buyer, bins, edition, shipped_at, shipped_by } and any rules: Rulebook {
-    on_record.is_edition(rules, state, edition)
+  sent == Shipment { id, buyer, bins, edition, shipped_at, shipped_by } and any own: Rulebook {
+    rules = Rulebook { products: state.current_rules().products, buyers: own.buyers }
+    on_record.is_edition(own, state, edition)
       and shown.recall == not meaning.would_take(rules, sprays, lot, buyer)
   }
 }
