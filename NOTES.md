@@ -42,7 +42,7 @@
 - A picking that's recorded in a reopened season belongs to that season, and so can hold it open (`picked_later`), even if it's the next season's fruit.
 - A picking can be voided, even in a closed season, until any of it has been shipped. It then has no bins left, buyers or refusals. One that has all been shipped still shows who would take it.
 - A shipment is refused first for its buyer, then for too few bins, and then for being one too many. A grower who tries to ship gets 403 for their own picking and 404 for another's.
-- A shipment is recalled just while its buyer wouldn't take the picking under the shipment's own edition, going by today's treatments and seasons. So reopening a season can recall one, and a new edition can't. A recall gives no bins back, and sends no notice.
+- A shipment is recalled just while its buyer wouldn't take the picking under the buyers and limits of the shipment's own edition, going by the current edition's products and today's treatments and seasons. So reopening a season can recall one, and so can correcting or listing a product, but new limits can't. Nor can they lift a recall. A recall gives no bins back, and sends no notice.
 - Pickings and shipments are listed newest first. Recalls are listed by orchard, picking and shipment, each oldest first.
 - A preview lists every orchard with an intended market that isn't open, before or after, even if its harvest date has passed, and every orchard with a picking that loses a buyer. A line has all of its orchard's intended markets and other buyers either way. The three totals of orchards count only the orchards that the revision makes worse, and an orchard can count in several. Each page's totals count that page and all before it.
 - A revision strands an orchard if some listed buyer, intended or not, would take its fruit under the current edition, at once or after a wait, and none would under the new one.

@@ -52,6 +52,10 @@ A treatment has no rule for a buyer if its product is unlisted, or that buyer ha
 
 **If you reopen a season, close it again before you record the next season's fruit.** A picking belongs to the season that's open when you record it, and that season then can't be closed on an earlier day (`picked_later`). You can void the picking and record it again after the closing, but not once any of it has been shipped.
 
+## A warning for staff
+
+**Check `GET /recalls` after you release a correction to a product, since a preview doesn't show recalls.** A shipment is judged by the buyers and limits of its own edition, but by the current edition's products. So new limits recall nothing, but a corrected product can, and so can one that's listed after it was sprayed.
+
 ## Routes
 
 A technician may also do what a grower may, and a manager what a technician may. Staff can read every orchard, and ship its pickings, but only its grower can change one.
@@ -174,7 +178,7 @@ Only tested: that another grower learns nothing from a count, a cursor or a refu
 - No buyer would take a picking if, in the 30 days that end with it, the orchard had a recorded spray that they have no rule for, in any season.
 - Under any one edition, a spray dated after a picking changes no buyer's answer.
 - No route or job adds a shipment unless it names the current edition and its buyer would take the picking at that moment. None ships more bins than were picked, or leaves a voided picking with a shipment. A shipment is saved with the buyer and bins that were asked for.
-- When a picking is checked for recalls, each of its shipments is judged, and is recalled just when its buyer wouldn't take the picking under the shipment's own edition, going by the stored treatments and seasons.
+- When a picking is checked for recalls, each of its shipments is judged, and is recalled just when its buyer wouldn't take the picking under the buyers and limits of the shipment's own edition, going by the current edition's products and the stored treatments and seasons.
 
 Only tested: that a picking is saved as it was sent, that a shipment or a voiding which should go ahead does, and which refusal the others get. It's also only tested that `GET /recalls` checks every picking of every orchard that the caller may see, and that its pages, and those of a picking's shipments, leave nothing out.
 

@@ -1,4 +1,5 @@
-// Which shipments are recalled. That isn't stored, so a late record or a voiding shows at once.
+// Which shipments are recalled. That isn't stored, so a late record, a voiding or a corrected
+// product shows at once.
 import json { Json }
 import server/http { Request, SignedIn }
 import server/verbs { Verbs }
@@ -154,8 +155,8 @@ fn judge_under(
       and any entry in pickings { is_from(shown, entry, state, sprays, orchard) }
   }
 
-  rules = state.rules_of(edition)
-  log = SprayLog(rules, sprays)
+  (current, own) = (state.current_rules(), state.rules_of(edition))
+  log = SprayLog.across(products_from: current, buyers_from: own, sprays: sprays)
   var views = List<ShipmentView>()
   for done, (id, picking) in pickings {
     invariant every entry in pickings[..done] {

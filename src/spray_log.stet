@@ -7,7 +7,7 @@ import ./rulebook { Code, Limit, Rulebook, wait_with_no_rule }
 
 // One orchard's sprays, set against one rulebook.
 pub type SprayLog {
-  pub readonly rules: read Rulebook,
+  pub readonly rules: ProofOnly<Rulebook>,
   pub readonly sprays: [Spray],
   unlisted: List<DayNumber>,  // when products that aren't in the rulebook were sprayed
   tracks: List<Track>,
@@ -28,9 +28,25 @@ data Terms { buyer: Code, limits: List<Limit?> }
 data Usage { applications: Int, days_since: Int? }
 
 pub fn SprayLog.new(rules: Rulebook, sprays: [Spray]) -> SprayLog {
-  tracks = find_tracks(rules, sprays)
-  terms = find_terms(rules, tracks)
-  SprayLog { rules, sprays, unlisted: find_unlisted(rules, sprays), tracks, terms }
+  claim identical(result.rules, rules) and result.sprays == sprays
+
+  SprayLog.across(products_from: rules, buyers_from: rules, sprays: sprays)
+}
+
+// Goes by one edition's products and another's buyers, without the cost of copying either.
+pub fn SprayLog.across(
+  products_from: Rulebook,
+  buyers_from: Rulebook,
+  sprays: [Spray],
+) -> SprayLog {
+  tracks = find_tracks(products_from, sprays)
+  SprayLog {
+    rules: proof_only(Rulebook { products: products_from.products, buyers: buyers_from.buyers }),
+    sprays,
+    unlisted: find_unlisted(products_from, sprays),
+    tracks,
+    terms: find_terms(buyers_from, tracks),
+  }
 }
 
 // The buyers who would take the lot, in the rulebook's order.
