@@ -1,6 +1,7 @@
 import server/scenarios { wait }
 import ./scenes {
-  add_orchard, draft_limit, first_edition, new_person, plan, release, spray, with_server,
+  add_orchard, add_picking, draft_limit, first_edition, new_person, plan, release, ship, spray,
+  void_record, with_server,
 }
 
 with scenarios
@@ -59,5 +60,40 @@ test "a last permitted day ends at midnight at the packhouse" {
     expect ann.get("{orchard}/guide").text_at("products.0.status") == "permitted"
     wait(1h)
     expect ann.get("{orchard}/guide").text_at("products.0.status") == "too_late"
+  })
+}
+
+test "nothing is permitted on the day of a picking, unless that has been voided" {
+  with_server(() => {
+    (_, ann) = (first_edition(), new_person("ann", :grower))
+    (east, west) = (add_orchard(ann, ["nordic"]), add_orchard(ann, ["nordic"]))
+    _ = add_picking(ann, east, "2027-02-28")
+    permitted = ann.get("{east}/guide")
+    expect permitted.text_at("products.0.status") == "permitted"
+
+    picking = add_picking(ann, east, "2027-03-01")
+    page = ann.get("{east}/guide")
+    expect page.text_at("products.0.status") == "picked_today"
+    expect page.int_at("products.0.allowance.remaining_applications") == 2
+    expect page.body == permitted.body.replace("\"permitted\"", "\"picked_today\"")
+    expect ann.get("{west}/guide").body == permitted.body
+
+    expect void_record(ann, picking).status() == 200
+    expect ann.get("{east}/guide").body == permitted.body
+  })
+}
+
+test "`picked_today` replaces no other status, and lasts until midnight even if the bins have gone" {
+  with_server(() => {
+    (meg, ann) = (first_edition(), new_person("ann", :grower))
+    east = add_orchard(ann, ["nordic"])
+    expect ship(meg, add_picking(ann, east, "2027-03-01"), "nordic", 10).status() == 201
+    expect spray(ann, east, "cuprox", "2027-01-05").status() == 201
+    expect spray(ann, east, "cuprox").text_at("status") == "permitted"
+    expect ann.get("{east}/guide").text_at("products.0.status") == "none_left"
+    wait(12h)
+    expect ann.get("{east}/guide").text_at("products.2.status") == "picked_today"
+    wait(1h)
+    expect ann.get("{east}/guide").text_at("products.2.status") == "permitted"
   })
 }
