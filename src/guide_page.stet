@@ -49,6 +49,11 @@ fn for_orchard(state: State, viewer: Viewer, id: Str, today: Day) -> Guide {
     }
   }
 
+  // A permitted spray comes after all the fruit that's been picked so far, and so can't spoil it.
+  claim if succeeds and (any line in result.products { line.status is :permitted }) {
+    not on_record.was_picked_on(state, id, today)
+  }
+
   crop = access.crop_of(state, viewer, id)
   build(state.current_edition(), state.current_rules(), crop, today)
 }

@@ -73,6 +73,15 @@ pub spec fn are_pickings(entries: [(Text, Picking)], state: State, orchard_id: S
     }
 }
 
+// The orchard has a picking of this day that hasn't been voided.
+pub spec fn was_picked_on(state: State, orchard_id: Str, day: Day) -> Bool {
+  any id: Text {
+    picking(state, orchard_id, id) is some(recorded)
+      and recorded.voided is none
+      and recorded.picked_on == day
+  }
+}
+
 pub spec fn bins_left(recorded: Picking) -> Int {
   if recorded.voided is not none { return 0 }
   recorded.bins - recorded.shipments.sum(shipment => shipment.bins)
