@@ -23,6 +23,7 @@
 - Products, ingredients and buyers are named by codes of up to 64 lower-case letters, digits and hyphens.
 - There is one draft, which all staff share and which carries on from each release. The latest edit to a buyer or a product wins.
 - A limit of no applications is a ban, which a guide shows as `none_left`.
+- A picking makes that day's guide show `picked_today` even if it has no bins left, unless it's voided. It changes no allowance, notice or treatment's status.
 - A released product can be corrected but not removed. A buyer can be removed, which shuts out the orchards meant for them. They can then stay in a plan, but can't be added to one.
 - A draft that's the same as the current edition can't be released.
 - Listing a product in one step releases the current edition plus that product, which takes its place in the order of codes. It also replaces any drafted product with that code, and makes earlier previews stale.

@@ -48,7 +48,7 @@ A treatment has no rule for a buyer if its product is unlisted, or that buyer ha
 
 ## Warnings for growers
 
-**A spray on the day of a picking counts against that picking, even if your guide permitted it and you sprayed after the fruit was off.** Dates can't show which came first, so wait until the next day to spray. Your guide speaks only of fruit that's picked on or after its harvest date, so an earlier picking may be inside a wait.
+**A spray on the day of a picking counts against that picking, even if you sprayed after the fruit was off.** Dates can't show which came first, so wait until the next day to spray. Once that day's picking is recorded, your guide shows `picked_today` in place of `permitted`, but it can't warn of one that isn't recorded yet. Your guide speaks only of fruit that's picked on or after its harvest date, so an earlier picking may be inside a wait.
 
 **If you reopen a season, close it again before you record the next season's fruit.** A picking belongs to the season that's open when you record it, and that season then can't be closed on an earlier day (`picked_later`). You can void the picking and record it again after the closing, but not once any of it has been shipped.
 
@@ -107,7 +107,7 @@ A preview has `next` too, and takes `from` but no `limit`. It needs a second pag
 
 | The status of | is one of |
 |-|-|
-| A product in a guide, today | `permitted`, `no_rule`, `none_left`, `too_late` |
+| A product in a guide, today | `permitted`, `picked_today`, `no_rule`, `none_left`, `too_late` |
 | A recorded treatment | `permitted`, `no_rule`, `over_limit`, `too_late`, `earlier_season`, `voided` |
 | An orchard with a buyer | `open`, `pick_later` with the `earliest_harvest`, `shut_out` with up to 20 `objections`, and `has_more` if there are others |
 | A revision's `effect` on that | `shut_out`, `delayed`, `eased`, `unchanged` |
@@ -125,11 +125,11 @@ Each of the rules in NOTES.md is below, with where its proof stops. The proofs h
 - A guide lists each of the edition's products. Its remaining applications and last permitted day come from the strictest limits among the intended buyers, and are no stricter than those. Products that share an active ingredient count together.
 - A guide has the count and the strictest limit of every ingredient in those products, and the fruit's standing with every intended or listed buyer.
 - Fruit is shut out just when its buyer isn't listed, or a treatment this season has no rule or is over a limit, and the objections given are true. They're complete unless there are over 20, and then the reply says so. A later picking date is the first on which all of the buyer's waits have run out, including the 30 days for a spray with no rule.
-- Neither a product nor a recorded treatment is shown as permitted unless every intended buyer has a rule for each of its ingredients. Unless it's voided or in a closed season, it's permitted just when it's within all of those rules, and otherwise its status gives the true reason.
+- Neither a product nor a recorded treatment is shown as permitted unless every intended buyer has a rule for each of its ingredients. Unless it's voided or in a closed season, it's permitted just when it's within all of those rules, and otherwise its status gives the true reason. But a product that would be permitted is `picked_today` just when the orchard has an unvoided picking of that day.
 
 Only tested: that a plan, a treatment or a drafted limit is saved as it was sent, and that a list's pages leave nothing out.
 
-**Following the guide (rule 4).** Proved: if an intended buyer would take the fruit on the trees on its harvest date, or on some later day, they still would on that day after a spray that the guide permits. That's for one spray at a time, by an up-to-date guide.
+**Following the guide (rule 4).** Proved: if an intended buyer would take the fruit on the trees on its harvest date, or on some later day, they still would on that day after a spray that the guide permits. That's for one spray at a time, by an up-to-date guide. A guide permits nothing on the day of a recorded picking, unless that has been voided.
 
 **Previews and releases (rule 5).** Proved:
 - A preview has one line for each orchard that needs one, and no others. An orchard needs one if an intended market isn't open, now or under the draft, or if a picking loses a buyer.

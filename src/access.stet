@@ -5,7 +5,7 @@ import server/members
 import server/private_rows { Private }
 import server/saved_state { Tx }
 import server/verbs
-import ./crop { Crop, Spray, Stored }
+import ./crop { Crop, Day, Spray, Stored }
 import ./on_record
 import ./records { Orchard, Picking }
 import ./roles { Role, technician_rank }
@@ -94,6 +94,13 @@ pub fn pickings_of(state: State, viewer: Viewer, id: Str) -> List<(Text, Picking
   }
 
   found
+}
+
+pub fn was_picked_on(state: State, viewer: Viewer, id: Str, day: Day) -> Bool {
+  claim result == on_record.was_picked_on(state, id, day)
+
+  pickings_of(state, viewer, id)
+    .any(((_, picking)) => picking.voided is none and picking.picked_on == day)
 }
 
 pub spec fn Viewer.may_see(self, state: State, orchard_id: Str) -> Bool {

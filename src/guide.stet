@@ -94,25 +94,36 @@ fn room_for(assessment: Assessment, ingredient: Code) -> (Int, WaitingDays)? {
   (max(limit.max_applications - assessment.applications(ingredient), 0), limit.waiting_days)
 }
 
-pub type Status = permitted | no_rule | none_left | too_late
+pub type Status = permitted | picked_today | no_rule | none_left | too_late
 pub Status is Json
 
 // `shown` says whether the product may be sprayed on `day`. That leaves `too_late` for a product
 // that has rules and applications left, and still may not be.
-pub spec fn is_status(shown: Status, rules: Rulebook, crop: Crop, product: Code, day: Day) -> Bool {
+pub spec fn is_status(
+  shown: Status,
+  rules: Rulebook,
+  crop: Crop,
+  product: Code,
+  day: Day,
+  was_picked: Bool,
+) -> Bool {
   has_rules = meaning.has_rules(rules, crop, product)
-  (shown is :permitted) == meaning.may_spray(rules, crop, product, day)
+  may_spray = meaning.may_spray(rules, crop, product, day)
+  (shown is :permitted) == (may_spray and not was_picked)
+    and (shown is :picked_today) == (may_spray and was_picked)
     and (shown is :no_rule) == not has_rules
     and (shown is :none_left)
       == (has_rules and meaning.exceeds_a_limit(rules, crop, product, extra: 1))
 }
 
-pub fn status(assessment: Assessment, product: Code, day: Day) -> Status {
-  claim is_status(result, assessment.rules, assessment.crop, product, day)
+// `was_picked` says that the orchard has a picking on `day`, which a spray would count against.
+pub fn status(assessment: Assessment, product: Code, day: Day, was_picked: Bool) -> Status {
+  claim is_status(result, assessment.rules, assessment.crop, product, day, was_picked)
 
   allowed = allowance(assessment, product) else return :no_rule
   if allowed.remaining_applications == 0 { return :none_left }
-  if day.day_number() > allowed.last_permitted_day.day_number() { :too_late } else { :permitted }
+  if day.day_number() > allowed.last_permitted_day.day_number() { return :too_late }
+  if was_picked { :picked_today } else { :permitted }
 }
 
 pub type Verdict = permitted | no_rule | over_limit | too_late | earlier_season

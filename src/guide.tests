@@ -7,9 +7,9 @@ fn summary(fruit: Crop, product: Code) -> Text {
   "{allowed.remaining_applications} until {allowed.last_permitted_day}"
 }
 
-fn status_on(fruit: Crop, product: Code, on: Str) -> Status {
+fn status_on(fruit: Crop, product: Code, on: Str, was_picked: Bool = false) -> Status {
   rules = samples.rules()
-  status(Assessment(rules, fruit), product, day(on))
+  status(Assessment(rules, fruit), product, day(on), was_picked)
 }
 
 test "the count and the wait each come from whichever buyer is stricter" {
@@ -50,6 +50,12 @@ test "a ban on one ingredient rules out the product, even once it has been broke
 test "the last permitted day is permitted, and the next isn't" {
   expect status_on(crop_for(["nordic"]), "cuprox", "2027-06-23") == :permitted
   expect status_on(crop_for(["nordic"]), "cuprox", "2027-06-24") == :too_late
+}
+
+test "a picking takes the place of `permitted` alone" {
+  expect status_on(crop_for(["nordic"]), "cuprox", "2027-06-23", was_picked: true) == :picked_today
+  expect status_on(crop_for(["nordic"]), "cuprox", "2027-06-24", was_picked: true) == :too_late
+  expect status_on(crop_for(["pacific"]), "spino", "2027-06-23", was_picked: true) == :no_rule
 }
 
 test "a spray on the last day of a season counts toward that season" {

@@ -44,8 +44,10 @@ fn show(caller: SignedIn<Text>, request: Request, id: Str) -> Guide {
 fn for_orchard(state: State, viewer: Viewer, id: Str, today: Day) -> Guide {
   claim succeeds == viewer.may_see(state, id)
   claim if succeeds {
+    was_picked = on_record.was_picked_on(state, id, today)
     result.edition == state.editions.count_in(:all) and any crop: Crop {
-      on_record.is_crop(crop, state, id) and is_guide(result, state.current_rules(), crop, today)
+      on_record.is_crop(crop, state, id)
+        and is_guide(result, state.current_rules(), crop, today, was_picked)
     }
   }
 
@@ -55,25 +57,32 @@ fn for_orchard(state: State, viewer: Viewer, id: Str, today: Day) -> Guide {
   }
 
   crop = access.crop_of(state, viewer, id)
-  build(state.current_edition(), state.current_rules(), crop, today)
+  was_picked = access.was_picked_on(state, viewer, id, today)
+  build(state.current_edition(), state.current_rules(), crop, today, was_picked)
 }
 
-spec fn is_guide(shown: Guide, rules: Rulebook, crop: Crop, today: Day) -> Bool {
+spec fn is_guide(shown: Guide, rules: Rulebook, crop: Crop, today: Day, was_picked: Bool) -> Bool {
   opaque
   shown.date == today
     and shown.harvest_date == crop.harvest_date
-    and are_product_lines(shown.products, rules, crop, today)
+    and are_product_lines(shown.products, rules, crop, today, was_picked)
     and are_ingredient_lines(shown.ingredients, rules, crop)
     and are_market_lines(shown.markets, rules, crop)
 }
 
 // Each of the edition's products has one line, with its true status and allowance.
-spec fn are_product_lines(lines: [ProductLine], rules: Rulebook, crop: Crop, today: Day) -> Bool {
+spec fn are_product_lines(
+  lines: [ProductLine],
+  rules: Rulebook,
+  crop: Crop,
+  today: Day,
+  was_picked: Bool,
+) -> Bool {
   lines.map(line => line.product) == rules.products.keys() and every line in lines {
     rules.products.get(line.product) is some(listed)
       and line.name == listed.name
       and line.ingredients == listed.ingredients
-      and guide.is_status(line.status, rules, crop, line.product, today)
+      and guide.is_status(line.status, rules, crop, line.product, today, was_picked)
       and guide.is_allowance(line.allowance, rules, crop, line.product)
   }
 }
@@ -104,27 +113,32 @@ spec fn are_market_lines(lines: [MarketLine], rules: Rulebook, crop: Crop) -> Bo
   }
 }
 
-fn build(edition: Int, rules: Rulebook, crop: Crop, today: Day) -> Guide {
-  claim result.edition == edition and is_guide(result, rules, crop, today)
+fn build(edition: Int, rules: Rulebook, crop: Crop, today: Day, was_picked: Bool) -> Guide {
+  claim result.edition == edition and is_guide(result, rules, crop, today, was_picked)
 
   assessment = Assessment(rules, crop)
   Guide {
     edition,
     date: today,
     harvest_date: crop.harvest_date,
-    products: rules.products.keys().map(code => product_line(assessment, code, today)),
+    products: rules.products.keys().map(code => product_line(assessment, code, today, was_picked)),
     ingredients: ingredient_lines(assessment),
     markets: market_lines(assessment),
   }
 }
 
-fn product_line(assessment: Assessment, product: Code, today: Day) -> ProductLine {
+fn product_line(
+  assessment: Assessment,
+  product: Code,
+  today: Day,
+  was_picked: Bool,
+) -> ProductLine {
   Product { name, ingredients } = assessment.rules.products[product]
   ProductLine {
     product,
     name,
     ingredients,
-    status: guide.status(assessment, product, today),
+    status: guide.status(assessment, product, today, was_picked),
     allowance: guide.allowance(assessment, product),
   }
 }

@@ -209,7 +209,7 @@ fn first_day_ready(assessment: Assessment, buyer: Code) -> time.DayNumber {
 }
 
 // A spray that the guide permits costs the grower none of their intended buyers, and no delay, even
-// where the fruit already has to wait. `guide.status` is proved to permit just what `may_spray`
+// where the fruit already has to wait. `guide.status` is proved to permit only what `may_spray`
 // does, and `standing` to give the first day for which `can_sell_on` holds.
 pub proof fn following_the_guide_is_safe(
   rules: Rulebook,
