@@ -163,6 +163,10 @@ pub fn ship(staff: TestClient, picking: Str, buyer: Str, bins: Int) -> Reply {
   staff.post("{picking}/shipments", json.object().put("buyer", buyer).put("bins", bins).finish())
 }
 
+pub fn write_off(staff: TestClient, picking: Str) -> Reply {
+  staff.post("{picking}/write-off", `{"reason":"Juiced"}`)
+}
+
 // The JSON by which a preview or a notice says that the picking at this path loses one buyer.
 pub fn loss(picking: Str, bins_left: Int, buyer: Text, stranded: Bool) -> Text {
   lost_buyers: List<Text> = [buyer]
