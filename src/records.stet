@@ -75,7 +75,7 @@ pub fn Treatment.spray(self) -> Spray { Spray { product: @product, on: @applied_
 pub type Bins = Int where 1 <= it <= 100_000, "must be 1 to 100,000"
 
 // `season` is the number of the one that was open when it was recorded. `shipments` are oldest
-// first, and are the packhouse's record and not the grower's.
+// first. They and `written_off` are the packhouse's record and not the grower's.
 pub data Picking {
   picked_on: Day,
   bins: Bins,
@@ -83,7 +83,11 @@ pub data Picking {
   recorded_at: Moment,
   voided: Voiding? = none,
   shipments: List<Shipment> = [],
+  written_off: WriteOff? = none,
 }
+
+// The bins that were left, and went to no buyer.
+pub data WriteOff is Json { bins: Bins, reason: Reason, at: Moment, by: Text }
 
 pub data Shipment {
   id: Text,

@@ -6,7 +6,7 @@ import ./access
 import ./changes { Changes }
 import ./crop { Day }
 import ./on_record
-import ./records { Orchard, Picking, Shipment, Treatment }
+import ./records { Orchard, Picking, Shipment, Treatment, WriteOff }
 import ./release_rules
 import ./roles { Role }
 import ./rulebook { Buyer, Code, Product, Rulebook }
@@ -183,9 +183,15 @@ pub State is saved_state.Stored {
     )
     proved require kept_shipments
 
+    kept_write_offs = tx.keeps_rule(
+      "only staff write bins off, and a write-off is never edited or removed",
+      keeps_write_offs(before, after, writer),
+    )
+    proved require kept_write_offs
+
     kept_bins = tx.keeps_rule(
-      "no more bins are shipped than were picked, and none of a voided picking",
-      ships_only_picked_bins(before, after, writer),
+      "no more bins are shipped and written off than were picked, and none of a voided picking",
+      uses_only_picked_bins(before, after, writer),
     )
     proved require kept_bins
 
@@ -328,25 +334,26 @@ fn keeps_treatments(before: State, after: State, writer: access.Viewer) -> Bool 
 fn changes_own_pickings(before: State, after: State, writer: access.Viewer, user_id: Str) -> Bool {
   after.pickings.all_changes(before.pickings, ((orchard, _), old_row, row) => {
     (row?.owner == user_id and after.orchards.get(orchard)?.owner == user_id)
-      or differs_only_in_shipments(old_row, row, writer)
+      or keeps_the_growers_part(old_row, row, writer)
   })
 }
 
-fn differs_only_in_shipments(
+fn keeps_the_growers_part(
   old_row: Private<Picking>?,
   new_row: Private<Picking>?,
   writer: access.Viewer,
 ) -> Bool {
   was = writer.open(old_row else return false) else return false
   now = writer.open(new_row else return false) else return false
-  old_row?.owner == new_row?.owner and was == Picking { ..now, shipments: was.shipments }
+  old_row?.owner == new_row?.owner
+    and was == Picking { ..now, shipments: was.shipments, written_off: was.written_off }
 }
 
 fn keeps_pickings(before: State, after: State, writer: access.Viewer) -> Bool {
   after.pickings.all_changes(before.pickings, (_, old_row, new_row) => {
     was = writer.open(old_row else return true) else return false
     now = writer.open(new_row else return false) else return false
-    was == Picking { ..now, voided: none, shipments: was.shipments }
+    was == Picking { ..now, voided: none, shipments: was.shipments, written_off: was.written_off }
   })
 }
 
@@ -361,10 +368,25 @@ fn shipments_in(row: Private<Picking>?, writer: access.Viewer) -> List<Shipment>
   writer.open(row else return [])?.shipments else []
 }
 
-fn ships_only_picked_bins(before: State, after: State, writer: access.Viewer) -> Bool {
+fn keeps_write_offs(before: State, after: State, writer: access.Viewer) -> Bool {
+  after.pickings.all_changes(before.pickings, (_, old_row, new_row) => {
+    (was, now) = (write_off_in(old_row, writer), write_off_in(new_row, writer))
+    was == now or (writer.is_staff and was is none)
+  })
+}
+
+fn write_off_in(row: Private<Picking>?, writer: access.Viewer) -> WriteOff? {
+  (try writer.open(try row)).written_off
+}
+
+fn uses_only_picked_bins(before: State, after: State, writer: access.Viewer) -> Bool {
   after.pickings.all_changes(before.pickings, (_, _, row) => {
     picking = writer.open(row else return true) else return false
-    if picking.voided is none { picking.bins_left() >= 0 } else { picking.shipments.is_empty() }
+    if picking.voided is not none {
+      return picking.shipments.is_empty() and picking.written_off is none
+    }
+
+    if picking.written_off is none { picking.bins_left() >= 0 } else { picking.bins_left() == 0 }
   })
 }
 

@@ -37,6 +37,7 @@ fn picking_of(
   bins: Int = 40,
   voided_for: records.Reason? = none,
   shipped: [Int] = [],
+  written_off: records.Bins? = none,
 ) -> Private<Picking> {
   shipments = shipped.map(sent => Shipment {
     id: "",
@@ -56,6 +57,12 @@ fn picking_of(
     recorded_at: Moment.epoch(),
     voided,
     shipments,
+    written_off: written_off.map(culled => WriteOff {
+      bins: culled,
+      reason: "Juiced",
+      at: Moment.epoch(),
+      by: "tom",
+    }),
   })
 }
 
@@ -73,6 +80,7 @@ fn sample() -> State {
   state.treatments.put(("east", "0"), treatment_of("ann"))
   state.pickings.put(("east", "0"), picking_of("ann"))
   state.pickings.put(("east", "shipped"), picking_of("ann", shipped: [10, 20]))
+  state.pickings.put(("east", "juiced"), picking_of("ann", written_off: 40))
   state.notices.put((1, "east"), notice_for("ann"))
   state
 }
@@ -212,7 +220,7 @@ test "a picking is never erased or edited, except to void it" {
 test "an orchard has at most 1,000 pickings" {
   total = each(1_000, 1_001)
   expect (total == 1_000) == is_allowed("ann", :grower, state => {
-    for i in 2..total { state.pickings.put(("east", "{i}"), picking_of("ann")) }
+    for i in 3..total { state.pickings.put(("east", "{i}"), picking_of("ann")) }
   })
 }
 
@@ -231,6 +239,24 @@ test "no more bins are shipped than were picked, and none of a voided picking" {
   expect may_ship("shipped", [10, 20, 10]) and not may_ship("shipped", [10, 20, 11])
   voided = picking_of("ann", voided_for: "mistake", shipped: [10, 20])
   expect not may_put_picking("ann", :grower, "shipped", voided)
+}
+
+fn may_write_off(id: Str, shipped: [Int], bins: records.Bins) -> Bool {
+  may_put_picking("tom", :technician, id, picking_of("ann", shipped: shipped, written_off: bins))
+}
+
+test "only staff write bins off, and a write-off is never edited or removed" {
+  expect may_write_off("0", [], 40)
+  expect not may_put_picking("ann", :grower, each("0", "new"), picking_of("ann", written_off: 40))
+  expect not may_write_off("juiced", [1], 39) and not may_ship("juiced", [])
+}
+
+test "a write-off takes just the bins that are left, and none of a voided picking" {
+  bins = each(9, 10, 11)
+  expect may_write_off("shipped", [10, 20], bins) == (bins == 10)
+  expect not may_write_off("juiced", [1], 40)
+  voided = picking_of("ann", voided_for: "mistake", written_off: 40)
+  expect not may_put_picking("ann", :grower, "juiced", voided)
 }
 
 test "a picking has at most 100 shipments" {
