@@ -7,13 +7,14 @@
 4. If I spray as my guide permits, the fruit on my trees loses none of its intended buyers and needn't be picked later.
 5. No edition is released until a manager has been shown which fruit it would delay, shut out or strand, and which stored fruit would lose a buyer. A released edition never changes.
 6. When an edition changes my guide or my markets, or costs my stored fruit a buyer, I get one notice of it for that orchard. When it strands my orchard, that notice says so.
-7. No other grower sees my records, nobody else changes them, and no treatment or picking is ever erased. A shipment is the packhouse's record, and is never edited or removed.
+7. No other grower sees my records, nobody else changes them, and no treatment or picking is ever erased. A shipment or a write-off is the packhouse's record, and is never edited or removed.
 8. Reopening seasons and closing them again, with no change of plan between, leaves every season's buyers as they were.
 9. No bins are shipped to a buyer who wouldn't take them at that moment, and never more than were picked.
 10. A spray dated after a picking never changes who would take it.
 11. Listing a product in one step releases nothing else from the draft, and loses none of our other work on it.
 12. Only a manager can list a product in one step.
 13. No bins go to a buyer if they were picked less than 30 days after a spray that the buyer has no rule for.
+14. Bins shipped and written off never exceed those picked, and only staff write them off.
 
 ## Other rules
 - Limits are set on active ingredients, as a number of applications in a season and a number of days to wait. Doses and residue levels aren't modeled.
@@ -41,8 +42,8 @@
 - A closed season's treatments no longer count toward a limit or shut fruit out, except for that season's own pickings, but their waiting times still run. A ban is a rule, so its own wait runs, and not the 30 days for a spray with no rule.
 - A picking is recorded even if nobody would take it, or it's before the harvest date. It's judged as an orchard is, by the current edition, on the treatments dated on or before its day and in the season that now holds that day. Intended buyers and the harvest date don't matter.
 - A picking that's recorded in a reopened season belongs to that season, and so can hold it open (`picked_later`), even if it's the next season's fruit.
-- A picking can be voided, even in a closed season, until any of it has been shipped. It then has no bins left, buyers or refusals. One that has all been shipped still shows who would take it.
-- A shipment is refused first for its buyer, then for too few bins, and then for being one too many. A grower who tries to ship gets 403 for their own picking and 404 for another's.
+- A picking can be voided, even in a closed season, until any of it has been shipped or written off. It then has no bins left, buyers or refusals. One that has all been shipped or written off still shows who would take it.
+- A shipment is refused first for its buyer, then for too few bins, and then for being one too many. A grower who tries to ship or write off gets 403 for their own picking and 404 for another's.
 - A shipment is recalled just while its buyer wouldn't take the picking under the buyers and limits of the shipment's own edition, going by the current edition's products and today's treatments and seasons. So reopening a season can recall one, and so can correcting or listing a product, but new limits can't. Nor can they lift a recall. A recall gives no bins back, and sends no notice.
 - Pickings and shipments are listed newest first. Recalls are listed by orchard, picking and shipment, each oldest first.
 - A preview lists every orchard with an intended market that isn't open, before or after, even if its harvest date has passed, and every orchard with a picking that loses a buyer. A line has all of its orchard's intended markets and other buyers either way. The three totals of orchards count only the orchards that the revision makes worse, and an orchard can count in several. Each page's totals count that page and all before it.

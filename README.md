@@ -1,6 +1,6 @@
 # Orchard Spray Guide Editions
 
-An HTTP service for one citrus packhouse. Technical staff draft each buyer's limits on sprays, and growers record their orchards' treatments, intended buyers and harvest dates. Each orchard gets a guide with its remaining applications and last permitted days. Before releasing the draft as a new edition, a manager sees which fruit would need later picking or another buyer, and afterward each grower gets a notice of what changed for their own orchards. A manager can also list one new product without releasing the draft. Growers record their pickings, which staff can ship only to buyers who would take them.
+An HTTP service for one citrus packhouse. Technical staff draft each buyer's limits on sprays, and growers record their orchards' treatments, intended buyers and harvest dates. Each orchard gets a guide with its remaining applications and last permitted days. Before releasing the draft as a new edition, a manager sees which fruit would need later picking or another buyer, and afterward each grower gets a notice of what changed for their own orchards. A manager can also list one new product without releasing the draft. Growers record their pickings, which staff can ship only to buyers who would take them, or write off.
 
 NOTES.md has the rules that must always hold, and those that were decided where the spec is silent.
 
@@ -50,7 +50,7 @@ A treatment has no rule for a buyer if its product is unlisted, or that buyer ha
 
 **A spray on the day of a picking counts against that picking, even if you sprayed after the fruit was off.** Dates can't show which came first, so wait until the next day to spray. Once that day's picking is recorded, your guide shows `picked_today` in place of `permitted`, but it can't warn of one that isn't recorded yet. Your guide speaks only of fruit that's picked on or after its harvest date, so an earlier picking may be inside a wait.
 
-**If you reopen a season, close it again before you record the next season's fruit.** A picking belongs to the season that's open when you record it, and that season then can't be closed on an earlier day (`picked_later`). You can void the picking and record it again after the closing, but not once any of it has been shipped.
+**If you reopen a season, close it again before you record the next season's fruit.** A picking belongs to the season that's open when you record it, and that season then can't be closed on an earlier day (`picked_later`). You can void the picking and record it again after the closing, but not once any of it has been shipped or written off.
 
 ## A warning for staff
 
@@ -58,7 +58,7 @@ A treatment has no rule for a buyer if its product is unlisted, or that buyer ha
 
 ## Routes
 
-A technician may also do what a grower may, and a manager what a technician may. Staff can read every orchard, and ship its pickings, but only its grower can change one.
+A technician may also do what a grower may, and a manager what a technician may. Staff can read every orchard, and ship or write off its pickings, but only its grower can change one.
 
 | Who | Route | Body |
 |-|-|-|
@@ -79,6 +79,7 @@ A technician may also do what a grower may, and a manager what a technician may.
 | Technician | `PUT`, `DELETE /draft/products/:product` | `name`, `ingredients` |
 | | `PUT`, `DELETE /draft/buyers/:buyer` | `name`, and all of its `limits` |
 | | `POST …/pickings/:picking_id/shipments` | `buyer`, `bins` |
+| | `POST …/pickings/:picking_id/write-off` | `reason` |
 | | `GET /draft`, `/draft/preview`, `/editions/:number/notices` | |
 | Manager | `POST /editions` | The preview's `fingerprint`, and an optional `note` |
 | | `POST /editions/products` lists a new product | `product`, `name`, `ingredients`, and an optional `note` |
@@ -88,13 +89,13 @@ A technician may also do what a grower may, and a manager what a technician may.
 
 `POST /editions/products` releases the current edition plus that product, and puts the product in the draft, whose other changes stay unreleased. It has no preview, so it's refused if it would harm any fruit. That can happen when the product was sprayed in a season that has since closed, and a buyer's wait for it is longer than the 30 days that it had while it was unlisted. Then draft the product, and release it with a preview.
 
-A picking shows its `bins_left`, and the `buyers` who would take it. Except in a list, it also has `refusals`, with each other listed `buyer` and their `objections`, as in a market. Where an orchard would be `pick_later`, the one objection is `picked_too_soon`, with the `earliest_harvest`. A shipment shows its `orchard`, `picking`, `edition`, `shipped_at`, `shipped_by` and `recall`. `GET /recalls` lists those whose `recall` is true: all of them for staff, and their own for a grower.
+A picking shows its `bins_left`, and the `buyers` who would take it. Except in a list, it also has `refusals`, with each other listed `buyer` and their `objections`, as in a market. Where an orchard would be `pick_later`, the one objection is `picked_too_soon`, with the `earliest_harvest`. A write-off takes all of the bins left, for good. The picking then shows `written_off`, with `bins`, `reason`, `at` and `by`, and behaves as one that has all been shipped. A shipment shows its `orchard`, `picking`, `edition`, `shipped_at`, `shipped_by` and `recall`. `GET /recalls` lists those whose `recall` is true: all of them for staff, and their own for a grower.
 
 | 409 | when |
 |-|-|
 | `buyer_refuses` | a shipment's buyer wouldn't take the picking now |
-| `not_enough_bins` | they would, but too few are left |
-| `shipped` | a picking can't be voided, since some of it has gone |
+| `not_enough_bins` | they would, but too few are left, or there are none to write off |
+| `shipped` | a picking can't be voided, since some of it has been shipped or written off |
 | `picked_later` | a season can't be closed, since it has a picking after `last_picked` |
 | `already_listed` | a product can't be listed in one step, since the current edition has its code |
 | `needs_preview` | listing it would delay some fruit, or cost stored fruit a buyer |
@@ -167,20 +168,20 @@ Only tested: that the job runs to its end, through each single crash or fault th
 **Growers' records (rule 7).** Proved:
 - A grower's stored records can be opened only for that grower, for staff, or by the job that writes notices. An orchard's guide, treatments and pickings are refused to everyone else.
 - No route or job lets anyone but its grower change an orchard or its treatments, removes an orchard, or erases or edits a treatment except to void it.
-- None lets anyone but its grower record or void a picking, or erases or edits one except to void it or add a shipment. Only staff add a shipment, and none is edited or removed.
+- None lets anyone but its grower record or void a picking, or erases or edits one except to void it or add a shipment or a write-off. Only staff add those, and none is edited or removed.
 
 Only tested: that another grower learns nothing from a count, a cursor or a refusal, by playing scenes with and without a record and comparing the replies. Accounts and roles are only tested too, and a manager who resets a grower's password can sign in as that grower. The generated access tests leave out `POST /accept` and `POST /password`, which have scenes of their own.
 
 **Seasons (rule 8).** Proved: closing or reopening a season leaves every season's buyers as they were, and a new season begins with those of the one before. Only tested: which closings and reopenings are refused, including `picked_later`, that the routes save the result, and that a change of plan reaches no other season.
 
-**Pickings, shipments and recalls (rules 9, 10 and 13).** Proved:
-- A picking's `buyers` are just those who would take it, under the current edition and on the orchard's stored treatments and seasons. Its bins left are those that were picked less those that were shipped. A voided one has no bins left, buyers or refusals. Otherwise, its `refusals` have every other listed buyer, with the objections that the orchard would have drawn on the day of the picking.
+**Pickings, shipments, write-offs and recalls (rules 9, 10, 13 and 14).** Proved:
+- A picking's `buyers` are just those who would take it, under the current edition and on the orchard's stored treatments and seasons. Its bins left are those that were picked less those that were shipped, or none after a write-off. A voided one has no bins left, buyers or refusals. Otherwise, its `refusals` have every other listed buyer, with the objections that the orchard would have drawn on the day of the picking.
 - No buyer would take a picking if, in the 30 days that end with it, the orchard had a recorded spray that they have no rule for, in any season.
 - Under any one edition, a spray dated after a picking changes no buyer's answer.
-- No route or job adds a shipment unless it names the current edition and its buyer would take the picking at that moment. None ships more bins than were picked, or leaves a voided picking with a shipment. A shipment is saved with the buyer and bins that were asked for.
+- No route or job adds a shipment unless it names the current edition and its buyer would take the picking at that moment. None ships and writes off more bins than were picked, writes off other than all the unshipped bins, or leaves a voided picking with a shipment or a write-off. A shipment is saved with the buyer and bins that were asked for.
 - When a picking is checked for recalls, each of its shipments is judged, and is recalled just when its buyer wouldn't take the picking under the buyers and limits of the shipment's own edition, going by the current edition's products and the stored treatments and seasons.
 
-Only tested: that a picking is saved as it was sent, that a shipment or a voiding which should go ahead does, and which refusal the others get. It's also only tested that `GET /recalls` checks every picking of every orchard that the caller may see, and that its pages, and those of a picking's shipments, leave nothing out.
+Only tested: that a picking or a write-off's reason is saved as it was sent, that a shipment, a write-off or a voiding which should go ahead does, and which refusal the others get. It's also only tested that `GET /recalls` checks every picking of every orchard that the caller may see, and that its pages, and those of a picking's shipments, leave nothing out.
 
 **Checked on every change.** Nothing is saved unless a released product stays listed, and the numbers of products, buyers, orchards, treatments, pickings, shipments and closed seasons stay within their limits.
 

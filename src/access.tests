@@ -4,7 +4,7 @@ import server/scenarios { anonymous, wait }
 import server/two_worlds
 import ./scenes {
   add_orchard, add_picked_east, draft_limit, first_edition, new_person, pick, plan, release, ship,
-  spray, void_record, with_server,
+  spray, void_record, with_server, write_off,
 }
 
 with scenarios
@@ -59,9 +59,9 @@ test "another grower can't tell what has been recorded for an orchard" {
   })
 }
 
-type PickingSecret = picking | voiding | shipment | recall
+type PickingSecret = picking | voiding | shipment | write_off | recall
 
-test "another grower can't tell what has been picked, shipped or recalled" {
+test "another grower can't tell what has been picked, shipped, written off or recalled" {
   set_time_limit(5m)
   secret = each(PickingSecret.all)
   two_worlds.run(with_server, worlds => {
@@ -75,12 +75,14 @@ test "another grower can't tell what has been picked, shipped or recalled" {
       :picking => pick(ann, east, "2026-12-23")
       :voiding => void_record(ann, b)
       :shipment => ship(meg, b, "nordic", 30)
+      :write_off => write_off(meg, b)
       :recall => spray(ann, east, "brew", "2026-12-15")
     })
 
     // Ann or Meg would be refused these in one world only.
     _ = void_record(bo, b)
     _ = ship(bo, b, "nordic", 1)
+    _ = write_off(bo, b)
     _ = scenes.close_season(bo, east, "2026-12-22")
     _ = bo.delete("{east}/seasons/2026-12-22")
 

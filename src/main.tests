@@ -38,6 +38,7 @@ fn set_up_grower(name: Str) -> Customer {
   expect spray(grower, orchard, "cuprox").status() == 201
   expect ship(meg, add_picking(grower, orchard, "2027-02-20"), "pacific", 4).status() == 201
   expect pick(grower, orchard, "2027-02-21").status() == 201
+  expect scenes.write_off(meg, add_picking(grower, orchard, "2027-02-22")).status() == 200
   expect spray(grower, orchard, "spino", "2027-02-15").status() == 201
 
   // The tests can't make up a preview's `from`.
@@ -54,6 +55,7 @@ fn set_up_grower(name: Str) -> Customer {
       "POST /editions/products",
       "/editions/:number/notices",
       "POST /orchards/:id/pickings/:picking_id/shipments",
+      "POST /orchards/:id/pickings/:picking_id/write-off",
     ],
     leavers: [(spare, spare.new_request("POST", "/logout", ""))],
   }

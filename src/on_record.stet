@@ -83,9 +83,8 @@ pub spec fn was_picked_on(state: State, orchard_id: Str, day: Day) -> Bool {
 }
 
 pub spec fn bins_left(recorded: Picking) -> Int {
-  if recorded.voided is not none { return 0 }
-  written_off = recorded.written_off?.bins else 0
-  recorded.bins - recorded.shipments.sum(shipment => shipment.bins) - written_off
+  if recorded.voided is not none or recorded.written_off is not none { return 0 }
+  recorded.bins - recorded.shipments.sum(shipment => shipment.bins)
 }
 
 // The lot's season follows the last one that had ended before this day.

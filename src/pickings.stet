@@ -1,4 +1,5 @@
-// The routes by which growers record what they have picked, and see who would take it.
+// The routes by which growers record what they have picked, and see who would take it, and by which
+// staff write off the bins that are left.
 import error
 import json { Json }
 import server/http { Created, Reply, Request, Response, SignedIn }
@@ -12,7 +13,7 @@ import ./on_record
 import ./orchards
 import ./paging { Page, Wanted }
 import ./picked { BuyerRefusal }
-import ./records { Bins, Mistake, Orchard, Picking, Voiding }
+import ./records { Bins, Explanation, Orchard, Picking, Voiding, WriteOff }
 import ./rulebook { Code, Rulebook }
 import ./spray_log { SprayLog }
 import ./state { database, State }
@@ -22,6 +23,7 @@ pub fn add_routes(edit router: http.Router<Text>) {
   router.read("GET /orchards/:id/pickings/:picking_id", show)
   router.write("POST /orchards/:id/pickings", record)
   router.write("POST /orchards/:id/pickings/:picking_id/void", void)
+  router.write("POST /orchards/:id/pickings/:picking_id/write-off", write_off)
 }
 
 // A list leaves out `refusals`.
@@ -34,6 +36,7 @@ data PickingView is Json {
   refusals: List<BuyerRefusal>? = none,
   recorded_at: Moment,
   voided: Voiding?,
+  written_off: WriteOff?,
 }
 
 spec fn shows(
@@ -49,6 +52,7 @@ spec fn shows(
     and shown.bins_left == on_record.bins_left(picking)
     and shown.recorded_at == picking.recorded_at
     and shown.voided == picking.voided
+    and shown.written_off == picking.written_off
     and every buyer: Code {
       shown.buyers.has(buyer)
         == (picking.voided is none and meaning.would_take(rules, sprays, lot, buyer))
@@ -80,9 +84,10 @@ fn view(log: SprayLog, orchard: Orchard, id: Str, picking: Picking) -> PickingVi
   claim result.id == id and result.refusals is none
   claim shows(result, picking, log.rules, log.sprays, on_record.lot(orchard, picking.picked_on))
 
-  Picking { picked_on, bins, recorded_at, voided, .. } = picking
+  Picking { picked_on, bins, recorded_at, voided, written_off, .. } = picking
   buyers: List<Code> = if voided is none { log.takers(orchard.lot_on(picked_on)) } else { [] }
-  PickingView { id, picked_on, bins, bins_left: picking.bins_left(), buyers, recorded_at, voided }
+  bins_left = picking.bins_left()
+  PickingView { id, picked_on, bins, bins_left, buyers, recorded_at, voided, written_off }
 }
 
 fn list(caller: SignedIn<Text>, request: Request, id: Str, wanted: Wanted) -> Page<PickingView> {
@@ -169,18 +174,42 @@ fn void(
   request: Request,
   id: Str,
   picking_id: Str,
-  mistake: Mistake,
+  why: Explanation,
 ) -> Response {
   database.write(request, caller, (state, tx) => {
     _ = access.own_orchard(state, tx, id)
     var picking = access.find_picking(state, access.writer_for(tx), id, picking_id)
     if picking.voided is not none { fail error.conflict(code: "already_voided") }
-    if not picking.shipments.is_empty() {
-      fail error.conflict("some of it has been shipped", code: "shipped")
+    if not picking.shipments.is_empty() or picking.written_off is not none {
+      fail error.conflict("some of it has been shipped or written off", code: "shipped")
     }
 
-    picking.voided = Voiding { at: tx.now, reason: mistake.reason }
+    picking.voided = Voiding { at: tx.now, reason: why.reason }
     state.pickings.put((id, picking_id), Private(tx.user_id, picking))
     http.json_of(200, view_alone(state, access.writer_for(tx), id, picking_id, picking))
+  })
+}
+
+// It's not for staff alone, since another grower has to get 404 and not 403.
+fn write_off(
+  caller: SignedIn<Text>,
+  request: Request,
+  id: Str,
+  picking_id: Str,
+  why: Explanation,
+) -> Response {
+  database.write(request, caller, (state, tx) => {
+    staff = access.writer_for(tx)
+    var picking = access.find_picking(state, staff, id, picking_id)
+    access.check_role(tx, :technician)
+    bins = picking.bins_left()
+    if bins <= 0 {
+      fail error.conflict("none of its bins are left", code: "not_enough_bins")
+    }
+
+    picking.written_off = WriteOff { bins, reason: why.reason, at: tx.now, by: tx.user_id }
+    grower = (state.pickings.get((id, picking_id)) else panic("it was just found")).owner
+    state.pickings.put((id, picking_id), Private(grower, picking))
+    http.json_of(200, view_alone(state, staff, id, picking_id, picking))
   })
 }

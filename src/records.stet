@@ -101,11 +101,12 @@ pub data Shipment {
 pub fn Picking.bins_left(self) -> Int {
   claim result == on_record.bins_left(self)
 
-  if @voided is none { @bins - @shipments.sum(shipment => shipment.bins) } else { 0 }
+  if @voided is not none or @written_off is not none { return 0 }
+  @bins - @shipments.sum(shipment => shipment.bins)
 }
 
 pub type Reason = Text where it.size <= 500 and not it.is_blank(), "must have 1 to 500 bytes"
 pub data Voiding is Json { at: Moment, reason: Reason }
 
-// The body of a request to void a record.
-pub data Mistake is Json { reason: Reason }
+// The body of a request to void a record, or to write bins off.
+pub data Explanation is Json { reason: Reason }

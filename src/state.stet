@@ -386,7 +386,8 @@ fn uses_only_picked_bins(before: State, after: State, writer: access.Viewer) -> 
       return picking.shipments.is_empty() and picking.written_off is none
     }
 
-    if picking.written_off is none { picking.bins_left() >= 0 } else { picking.bins_left() == 0 }
+    unshipped = picking.bins - picking.shipments.sum(shipment => shipment.bins)
+    if picking.written_off is some(rest) { rest.bins == unshipped } else { unshipped >= 0 }
   })
 }
 

@@ -14,7 +14,7 @@ import ./meaning
 import ./on_record
 import ./orchards
 import ./paging { Page, Wanted }
-import ./records { Mistake, Treatment, Voiding }
+import ./records { Explanation, Treatment, Voiding }
 import ./rulebook { Code, Rulebook }
 import ./state { database, State }
 
@@ -130,14 +130,14 @@ fn void(
   request: Request,
   id: Str,
   treatment_id: Str,
-  mistake: Mistake,
+  why: Explanation,
 ) -> Response {
   database.write(request, caller, (state, tx) => {
     _ = access.own_orchard(state, tx, id)
     stored = error.found(state.treatments.get((id, treatment_id)))
     var treatment = error.found(access.writer_for(tx).open(stored))
     if treatment.voided is not none { fail error.conflict(code: "already_voided") }
-    treatment.voided = Voiding { at: tx.now, reason: mistake.reason }
+    treatment.voided = Voiding { at: tx.now, reason: why.reason }
     state.treatments.put((id, treatment_id), Private(tx.user_id, treatment))
     http.json_of(200, view_saved(state, tx, id, treatment_id, treatment))
   })
