@@ -231,6 +231,23 @@ test "a listing is refused if it would delay a harvest, but not if the wait is o
   })
 }
 
+test "a listing that would cost stored fruit a buyer is still refused while a season is reopened" {
+  with_server(() => {
+    (meg, ann) = (first_edition(only_cuprox()), new_person("ann", :grower))
+    for buyer in ["nordic", "pacific"] {
+      draft_limit(meg, buyer, "zinc", max_applications: 2, waiting_days: 60)
+    }
+
+    expect release(meg).status() == 201
+    east = scenes.add_sprayed_east(ann, "2026-11-01", [("zinca", "2026-11-01")])
+    expect close_season(ann, east, "2026-11-05", "2027-11-01").status() == 200
+    expect scenes.pick(ann, east, "2026-12-20", 40).json_at("buyers") == `["nordic","pacific"]`
+    expect is_conflict(list_product(meg, "zinca", "Zinca", ["zinc"]), "needs_preview")
+    expect scenes.reopen_season(ann, east, "2026-11-05").status() == 200
+    expect is_conflict(list_product(meg, "zinca", "Zinca", ["zinc"]), "needs_preview")
+  })
+}
+
 test "of two listings of one product at once, one goes ahead" {
   with_server(() => {
     (meg, _, _, _) = packhouse()

@@ -1,9 +1,10 @@
 import tasks
-import server/scenarios { Reply, TestClient }
+import server/scenarios { Reply, TestClient, start, wait }
 import ./rulebook { Limit }
 import ./scenes {
-  add_east, add_orchard, add_picked_east, add_picking, approval, draft_limit, draft_name,
-  first_edition, log_in, new_person, plan, release, ship, spray, with_server,
+  add_east, add_orchard, add_picked_east, add_picking, add_sprayed_east, approval, close_season,
+  draft_limit, draft_name, first_edition, log_in, new_person, plan, release, reopen_season, ship,
+  spray, with_server,
 }
 
 with scenarios
@@ -235,6 +236,123 @@ test "a treatment that races a release is never shut out unseen" {
 
     expect (replies[0].text_at("status"), replies[1].status()) is ("permitted", 409)
       | ("over_limit", 201)
+  })
+}
+
+// Adds an orchard whose last season was meant for Nordic, and whose new one is meant for Pacific
+// and has had Cuprox. The draft bans that for Pacific. Returns the paths of the orchard and
+// treatment.
+fn ban_next_seasons_copper(meg: TestClient, ann: TestClient) -> (Text, Text) {
+  east = add_sprayed_east(ann, "2026-06-01", [])
+  expect close_season(ann, east, "2026-06-10", "2027-06-01").status() == 200
+  expect ann.put(east, plan(["pacific"], "2027-06-01", "East")).status() == 200
+  draft_limit(meg, "pacific", "copper", max_applications: 0, waiting_days: 21)
+  (east, "{east}/treatments/{spray(ann, east, "cuprox", "2026-12-01").text_at("id")}")
+}
+
+test "harm to the next season's fruit is previewed and told while last season is reopened" {
+  with_server(() => {
+    (meg, ann) = (first_edition(), new_person("ann", :grower))
+    (east, _) = ban_next_seasons_copper(meg, ann)
+    expect reopen_season(ann, east, "2026-06-10").status() == 200
+    start([])
+    shown = meg.get("/draft/preview")
+    expect totals(shown) == (1, 0, 0) and bins(shown) == (0, 0)
+    (line, closed) = ("orchards.0", "orchards.0.as_closed")
+    expect shown.text_at("{line}.markets.0.buyer") == "nordic"
+    expect shown.text_at("{line}.markets.0.effect") == "unchanged"
+    expect shown.text_at("{closed}.markets.0.buyer") == "pacific"
+    expect shown.text_at("{closed}.markets.0.effect") == "shut_out"
+    expect shown.text_at("{closed}.other_buyers.0.buyer") == "nordic"
+
+    expect meg.post("/editions", approval(shown)).status() == 201
+    wait(5s)
+    told = ann.get("/notices")
+    expect told.int_at("items.size") == 1
+      and told.json_at("items.0.changes")
+        == `{"products":[],"strictest_limits":[],"corrected_ingredients":[],"markets":[],`
+          + `"other_buyers":[],"stranded":false,"pickings":[]}`
+    market = "items.0.as_closed.markets.0"
+    expect told.text_at("{market}.buyer") == "pacific"
+    expect told.text_at("{market}.before.status") == "open"
+    expect told.text_at("{market}.after.status") == "shut_out"
+
+    expect close_season(ann, east, "2026-06-10", "2027-06-01").status() == 200
+    wait(5s)
+    start([])
+    expect ann.get("/notices").body == told.body
+  })
+}
+
+test "a preview is stale once the harm as closed has changed" {
+  with_server(() => {
+    (meg, ann) = (first_edition(), new_person("ann", :grower))
+    (east, treatment) = ban_next_seasons_copper(meg, ann)
+    expect reopen_season(ann, east, "2026-06-10").status() == 200
+    approved = approval(meg.get("/draft/preview"))
+    expect scenes.void_record(ann, treatment).status() == 200
+    refusal = meg.post("/editions", approved)
+    expect refusal.status() == 409 and refusal.text_at("error") == "stale_preview"
+  })
+}
+
+test "`as_closed` is null with no reopening, or once the season is closed again" {
+  was_reopened = each(false, true)
+  with_server(() => {
+    (meg, ann) = (first_edition(), new_person("ann", :grower))
+    (east, _) = ban_next_seasons_copper(meg, ann)
+    if was_reopened {
+      expect reopen_season(ann, east, "2026-06-10").status() == 200
+      expect close_season(ann, east, "2026-06-10", "2027-06-01").status() == 200
+    }
+
+    expect meg.get("/draft/preview").json_at("orchards.0.as_closed") == "null"
+    expect release(meg).status() == 201
+    wait(5s)
+    expect ann.get("/notices").json_at("items.0.as_closed") == "null"
+  })
+}
+
+// Adds an orchard that had Cuprox on these days last season, and once more before 40 bins were
+// picked in the next. Then reopens last season, and returns the picking's path.
+fn pick_and_reopen(ann: TestClient, last_seasons_days: [Str]) -> Text {
+  east = add_sprayed_east(ann, "2026-06-01", last_seasons_days.map(on => ("cuprox"[..], on)))
+  expect close_season(ann, east, "2026-06-10", "2026-12-20").status() == 200
+  expect spray(ann, east, "cuprox", "2026-12-01").status() == 201
+  picking = add_picking(ann, east, "2026-12-20", bins: 40)
+  expect reopen_season(ann, east, "2026-06-10").status() == 200
+  picking
+}
+
+test "stored fruit's loss is previewed and told while a reopened season puts it over a limit" {
+  with_server(() => {
+    (meg, ann) = (first_edition(), new_person("ann", :grower))
+    picking = pick_and_reopen(ann, ["2026-02-01", "2026-03-01"])
+    draft_limit(meg, "nordic", "copper", max_applications: 2, waiting_days: 30)
+    (shown, lost) =
+      (meg.get("/draft/preview"), "[{scenes.loss(picking, 40, "nordic", stranded: true)}]")
+    expect totals(shown) == (0, 1, 0) and bins(shown) == (40, 40)
+    expect shown.json_at("orchards.0.pickings") == "[]"
+    expect shown.json_at("orchards.0.as_closed.pickings") == lost
+
+    // A shipment goes by the orchard as it stands.
+    expect ship(meg, picking, "nordic", 1).text_at("error") == "buyer_refuses"
+    expect release(meg).status() == 201
+    wait(5s)
+    told = ann.get("/notices")
+    expect told.int_at("items.size") == 1 and told.json_at("items.0.changes.pickings") == "[]"
+    expect told.json_at("items.0.as_closed.pickings") == lost
+  })
+}
+
+test "an orchard or a picking that's harmed in both ways counts once" {
+  with_server(() => {
+    (meg, ann) = (first_edition(), new_person("ann", :grower))
+    _ = pick_and_reopen(ann, [])
+    draft_limit(meg, "nordic", "copper", max_applications: 0, waiting_days: 7)
+    shown = meg.get("/draft/preview")
+    expect totals(shown) == (1, 0, 0) and bins(shown) == (40, 40)
+    expect shown.json_at("orchards.0.as_closed.pickings") == shown.json_at("orchards.0.pickings")
   })
 }
 

@@ -151,6 +151,10 @@ pub fn close_season(
   grower.post("{orchard}/seasons", body.finish())
 }
 
+pub fn reopen_season(grower: TestClient, orchard: Str, last_picked: Str) -> Reply {
+  grower.delete("{orchard}/seasons/{last_picked}")
+}
+
 // Adds an orchard that's meant for Nordic and had Cuprox on 2026-12-01. Returns its path, and those
 // of its pickings A, which only Nordic would take, and B, which both buyers would.
 pub fn add_picked_east(grower: TestClient) -> (Text, Text, Text) {
