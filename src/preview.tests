@@ -356,6 +356,110 @@ test "an orchard or a picking that's harmed in both ways counts once" {
   })
 }
 
+type Intent = nobody | nordic | pacific | both
+
+table buyers_for(intent: Intent) -> List<Text> {
+  :nobody  => []
+  :nordic  => ["nordic"]
+  :pacific => ["pacific"]
+  :both    => ["nordic", "pacific"]
+}
+
+// Two seasons have closed, and a third is being picked.
+const spray_days: List<Text> = ["2025-03-01", "2026-03-01", "2026-06-09", "2026-12-01"]
+const harvests: List<Text> = ["2025-06-01", "2026-06-01", "2026-12-20"]
+
+type SprayDay = Int where 0 <= it < 4
+type SprayDays = List<SprayDay> where it.size <= 4
+
+// Returns the paths of the orchard and its two pickings, of last season and this.
+fn add_third_season(ann: TestClient, sprayed: SprayDays, intent: Intent) -> List<Text> {
+  east = add_sprayed_east(ann, harvests[0], sprayed.map(at => ("cuprox"[..], spray_days[at][..])))
+  expect close_season(ann, east, "2025-06-10", harvests[1]).status() == 200
+  earlier = add_picking(ann, east, harvests[1], bins: 1)
+  expect close_season(ann, east, "2026-06-10", harvests[2]).status() == 200
+  expect ann.put(east, plan(buyers_for(intent), harvests[2])).status() == 200
+  [east, earlier, add_picking(ann, east, harvests[2], bins: 40)]
+}
+
+type Detour = reopen | close_early | intend(Intent) | restart
+type Detours = List<Detour> where it.size <= 5
+
+// Reopens last season and takes these steps, apart from any that would leave none reopened.
+fn reopen_and_wander(ann: TestClient, orchard: Str, detours: Detours) {
+  expect reopen_season(ann, orchard, "2026-06-10").status() == 200
+  var season = 1, first_end = "2025-06-10"
+  for detour in detours {
+    match detour {
+      :reopen => if season == 1 {
+        expect reopen_season(ann, orchard, first_end).status() == 200
+        season = 0
+      }
+      :close_early => if season == 0 {
+        first_end = "2025-06-02"
+        expect close_season(ann, orchard, first_end, harvests[1]).status() == 200
+        season = 1
+      }
+      :intend(intent) =>
+        expect ann.put(orchard, plan(buyers_for(intent), harvests[season])).status() == 200
+      :restart => start([])
+    }
+  }
+}
+
+// The JSON at this path in a list's one item for the orchard, or null if it has no item.
+fn part_for(reply: Reply, list: Str, orchard: Str, path: Str) -> Text {
+  found = List
+    .filled_by(reply.int_at("{list}.size"), at => "{list}.{at}")
+    .filter(item => orchard.ends_with(reply.text_at("{item}.orchard")))
+  expect found.size <= 1
+  reply.json_at("{found.first() else return "null"}{path}")
+}
+
+fn id_in(path: Str) -> Str { path.cut_last('/').1 else panic("that's a path") }
+
+test "whatever is done in reopened seasons, a draft's harm is shown and told as if they were closed" (
+  sprayed: SprayDays,
+  intent: Intent,
+  detours: Detours,
+  bans_copper: [Bool; 2],
+  lengthens_waits: Bool,
+) {
+  set_time_limit(5m)
+  with_server(() => {
+    (meg, ann) = (first_edition(), new_person("ann", :grower))
+    (east, twin) = (add_third_season(ann, sprayed, intent), add_third_season(ann, sprayed, intent))
+    for at, buyer in buyers_for(:both) {
+      waiting_days = if lengthens_waits { 200 } else { 8 }
+      draft_limit(meg, buyer, "copper", if bans_copper[at] { 0 } else { 2 }, waiting_days)
+    }
+
+    closed = meg.get("/draft/preview")
+    reopen_and_wander(ann, east[0], detours)
+    shown = meg.get("/draft/preview")
+    for total in ["orchards_shut_out", "orchards_delayed", "orchards_stranded"] {
+      expect closed.int_at(total) <= shown.int_at(total) <= closed.int_at(total) / 2 + 1
+    }
+
+    for total in ["bins_losing_buyers", "bins_stranded"] {
+      expect closed.int_at(total) <= shown.int_at(total) <= closed.int_at(total) / 2 + 41
+    }
+
+    expect part_for(shown, "orchards", east[0], ".as_closed")
+      == part_for(closed, "orchards", east[0], "").replace(`,"as_closed":null`, "")
+
+    expect meg.post("/editions", approval(shown)).status() == 201
+    wait(5s)
+    told = ann.get("/notices")
+    var twins_changes = part_for(told, "items", twin[0], ".changes")
+    for at in 1..3 {
+      twins_changes = twins_changes.replace(id_in(twin[at]), id_in(east[at]))
+    }
+
+    expect part_for(told, "items", east[0], ".as_closed") == twins_changes
+  })
+}
+
 // Returns the paths of enough of Ann's orchards to need two pages. The draft shuts out the first.
 // Each of the rest is meant for 100 buyers, who all object to 20 products.
 fn fill_a_page(meg: TestClient, ann: TestClient) -> List<Text> {
