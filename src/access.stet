@@ -7,7 +7,7 @@ import server/saved_state { Tx }
 import server/verbs
 import ./crop { Crop, Day, Spray, Stored }
 import ./on_record
-import ./records { Orchard, Picking }
+import ./records { Orchard, Picking, Way }
 import ./roles { Role, technician_rank }
 import ./state { State }
 
@@ -67,6 +67,14 @@ pub fn find_orchard(state: State, viewer: Viewer, id: Str) -> Orchard {
   error.found(viewer.open(error.found(state.orchards.get(id))))
 }
 
+// Whether the orchard has to be judged as closed too.
+pub fn is_reopened(state: State, viewer: Viewer, id: Str) -> Bool {
+  claim succeeds == viewer.may_see(state, id)
+  claim if succeeds { result == on_record.is_reopened(state, id) }
+
+  find_orchard(state, viewer, id).before_reopening is not none
+}
+
 pub fn find_picking(state: State, viewer: Viewer, orchard_id: Str, id: Str) -> Picking {
   error.found(viewer.open(error.found(state.pickings.get((orchard_id, id)))))
 }
@@ -108,11 +116,11 @@ pub spec fn Viewer.may_see(self, state: State, orchard_id: Str) -> Bool {
 }
 
 // An orchard's plan, with every treatment that hasn't been voided.
-pub fn crop_of(state: State, viewer: Viewer, id: Str) -> Crop {
+pub fn crop_of(state: State, viewer: Viewer, id: Str, way: Way) -> Crop {
   claim succeeds == viewer.may_see(state, id)
-  claim if succeeds { on_record.is_crop(result, state, id) }
+  claim if succeeds { on_record.is_crop(result, state, id, way) }
 
-  orchard = find_orchard(state, viewer, id)
+  orchard = find_orchard(state, viewer, id).seen(way)
   var sprays = List<Spray>()
   spec var ids: List<Text> = []
   for row in state.treatments.all().under(id) {
@@ -136,11 +144,11 @@ pub fn crop_of(state: State, viewer: Viewer, id: Str) -> Crop {
 }
 
 // An orchard's pickings that have bins left, oldest first.
-pub fn stock_of(state: State, viewer: Viewer, id: Str) -> List<Stored> {
+pub fn stock_of(state: State, viewer: Viewer, id: Str, way: Way) -> List<Stored> {
   claim succeeds == viewer.may_see(state, id)
-  claim if succeeds { on_record.is_stock(result, state, id) }
+  claim if succeeds { on_record.is_stock(result, state, id, way) }
 
-  orchard = find_orchard(state, viewer, id)
+  orchard = find_orchard(state, viewer, id).seen(way)
   pickings_of(state, viewer, id).filter_map(((picking_id, picking)) => {
     bins = picking.bins_left()
     if bins > 0 {

@@ -46,7 +46,7 @@ fn for_orchard(state: State, viewer: Viewer, id: Str, today: Day) -> Guide {
   claim if succeeds {
     was_picked = on_record.was_picked_on(state, id, today)
     result.edition == state.editions.count_in(:all) and any crop: Crop {
-      on_record.is_crop(crop, state, id)
+      on_record.is_crop(crop, state, id, :as_it_stands)
         and is_guide(result, state.current_rules(), crop, today, was_picked)
     }
   }
@@ -56,7 +56,7 @@ fn for_orchard(state: State, viewer: Viewer, id: Str, today: Day) -> Guide {
     not on_record.was_picked_on(state, id, today)
   }
 
-  crop = access.crop_of(state, viewer, id)
+  crop = access.crop_of(state, viewer, id, :as_it_stands)
   was_picked = access.was_picked_on(state, viewer, id, today)
   build(state.current_edition(), state.current_rules(), crop, today, was_picked)
 }

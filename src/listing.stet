@@ -4,6 +4,7 @@ import ./access { Viewer }
 import ./crop { Crop, Stored }
 import ./impact
 import ./meaning
+import ./records { Way }
 import ./release_rules
 import ./rulebook { Code, Rulebook }
 import ./state { State }
@@ -30,7 +31,12 @@ pub fn harms_fruit(
       }
     }
 
-    if harms_orchard(row.key(), state, staff, current, next, product) { return true }
+    id = row.key()
+    if harms_orchard(id, :as_it_stands, state, staff, current, next, product) { return true }
+    if access.is_reopened(state, staff, id)
+        and harms_orchard(id, :as_closed, state, staff, current, next, product) {
+      return true
+    }
   }
 
   false
@@ -39,6 +45,7 @@ pub fn harms_fruit(
 // Other writers wait for this, so it only judges an orchard that has had the product.
 fn harms_orchard(
   id: Str,
+  way: Way,
   state: State,
   staff: Viewer,
   current: Rulebook,
@@ -47,10 +54,11 @@ fn harms_orchard(
 ) -> Bool {
   proved require differ_only_in(product, current, next)
   claim if staff.is_staff and state.orchards.row(id) is not none { succeeds }
-  claim if succeeds and not result { release_rules.is_spared(id, current, next, state) }
-  claim if succeeds and result { release_rules.is_harmed(id, current, next, state) }
+  claim if succeeds {
+    release_rules.is_verdict(result, id, way, current, next, state)
+  }
 
-  (crop, stock) = (access.crop_of(state, staff, id), access.stock_of(state, staff, id))
+  (crop, stock) = (access.crop_of(state, staff, id, way), access.stock_of(state, staff, id, way))
   if crop.sprays.any(spray => spray.product == product) {
     return impact.does_harm(current, next, crop, stock)
   }

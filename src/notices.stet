@@ -64,7 +64,10 @@ pub fn write_next(edit state: State, edit tx: Tx, edition: Int) {
 fn notice_for(state: State, writer: Viewer, edition: Int, id: Str, now: Moment) -> Notice? {
   claim if succeeds { release_rules.is_owed(result, state, edition, id) }
 
-  (crop, stock) = (access.crop_of(state, writer, id), access.stock_of(state, writer, id))
+  (crop, stock) = (
+    access.crop_of(state, writer, id, :as_it_stands),
+    access.stock_of(state, writer, id, :as_it_stands),
+  )
   found = try changes.between(state.rules_of(edition - 1), state.rules_of(edition), crop, stock)
   Notice {
     orchard_name: access.find_orchard(state, writer, id).name,

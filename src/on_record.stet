@@ -3,7 +3,7 @@
 import server/private_rows { Private }
 import ./crop { Crop, Day, Lot, Spray, Stored }
 import ./meaning
-import ./records { Orchard, Picking, Shipment, Treatment }
+import ./records { ClosedPlan, Orchard, Picking, Shipment, Treatment, Way }
 import ./rulebook { Code, Rulebook }
 import ./state { Notice, State }
 
@@ -23,6 +23,22 @@ pub spec fn is_edition(rules: Rulebook, state: State, number: Int) -> Bool {
 pub spec fn orchard(state: State, id: Str) -> Orchard? {
   row = try state.orchards.row(id)
   row.read(private_rows.read_as(row.owner))
+}
+
+pub spec fn is_reopened(state: State, id: Str) -> Bool {
+  orchard(state, id) is some(plan) and plan.before_reopening is not none
+}
+
+// The plan that the orchard had when it last had no season reopened, which may be now.
+pub spec fn closed_plan(plan: Orchard) -> ClosedPlan {
+  Orchard { buyers, harvest_date, past_seasons, .. } = plan
+  plan.before_reopening else ClosedPlan { buyers, harvest_date, past_seasons }
+}
+
+pub spec fn seen(plan: Orchard, way: Way) -> Orchard {
+  if way is :as_it_stands or plan.before_reopening is none { return plan }
+  ClosedPlan { buyers, harvest_date, past_seasons } = closed_plan(plan)
+  Orchard { name: plan.name, buyers, harvest_date, past_seasons }
 }
 
 pub spec fn treatment(state: State, orchard_id: Str, id: Str) -> Treatment? {
@@ -49,9 +65,10 @@ pub spec fn miss_none(ids: [Text], state: State, orchard_id: Str) -> Bool {
 }
 
 // `crop` has the orchard's plan, and one spray for each of its treatments that hasn't been voided.
-pub spec fn is_crop(crop: Crop, state: State, id: Str) -> Bool {
+pub spec fn is_crop(crop: Crop, state: State, id: Str, way: Way) -> Bool {
   opaque
-  plan = orchard(state, id) else return false
+  row = orchard(state, id) else return false
+  plan = seen(row, way)
   crop.buyers == plan.buyers
     and crop.harvest_date == plan.harvest_date
     and crop.last_season_end == plan.past_seasons.last()?.last_picked
@@ -95,9 +112,10 @@ pub spec fn lot(plan: Orchard, picked_on: Day) -> Lot {
 }
 
 // `stock` has each of the orchard's pickings that has bins left, once, and no others.
-pub spec fn is_stock(stock: [Stored], state: State, id: Str) -> Bool {
+pub spec fn is_stock(stock: [Stored], state: State, id: Str, way: Way) -> Bool {
   opaque
-  plan = orchard(state, id) else return false
+  row = orchard(state, id) else return false
+  plan = seen(row, way)
   misses_none = every picking_id: Text {
     if picking(state, id, picking_id) is some(recorded) and bins_left(recorded) > 0 {
       any stored in stock { stored.picking == picking_id }
@@ -116,7 +134,8 @@ pub spec fn is_stock(stock: [Stored], state: State, id: Str) -> Bool {
 pub spec fn is_taker(buyer: Code, rules: Rulebook, state: State, id: Str, picked_on: Day) -> Bool {
   plan = orchard(state, id) else return false
   any crop: Crop {
-    is_crop(crop, state, id) and meaning.would_take(rules, crop.sprays, lot(plan, picked_on), buyer)
+    is_crop(crop, state, id, :as_it_stands)
+      and meaning.would_take(rules, crop.sprays, lot(plan, picked_on), buyer)
   }
 }
 

@@ -66,7 +66,7 @@ spec fn is_on_record(shown: PickingView, state: State, rules: Rulebook, orchard_
   plan = on_record.orchard(state, orchard_id) else return false
   lot = on_record.lot(plan, picking.picked_on)
   any crop: Crop {
-    on_record.is_crop(crop, state, orchard_id)
+    on_record.is_crop(crop, state, orchard_id, :as_it_stands)
       and shows(shown, picking, rules, crop.sprays, lot)
       and if shown.refusals is some(refusals) {
         if picking.voided is none {
@@ -100,7 +100,7 @@ fn page_of(state: State, viewer: Viewer, id: Str, wanted: Wanted) -> Page<Pickin
     every item in result.items { is_on_record(item, state, state.current_rules(), id) }
   }
 
-  (rules, crop) = (state.current_rules(), access.crop_of(state, viewer, id))
+  (rules, crop) = (state.current_rules(), access.crop_of(state, viewer, id, :as_it_stands))
   (log, orchard) = (SprayLog(rules, crop.sprays), access.find_orchard(state, viewer, id))
   rows = state.pickings.all().under(id).reversed()
   ids = rows.page<Text>(wanted.from, wanted.limit, (key, _) => key.1)
@@ -142,7 +142,7 @@ fn view_alone(
       and is_on_record(result, state, state.current_rules(), orchard_id)
   }
 
-  (rules, crop) = (state.current_rules(), access.crop_of(state, viewer, orchard_id))
+  (rules, crop) = (state.current_rules(), access.crop_of(state, viewer, orchard_id, :as_it_stands))
   orchard = access.find_orchard(state, viewer, orchard_id)
   refusals: List<BuyerRefusal> = if picking.voided is none {
     picked.refusals(rules, crop.sprays, orchard.lot_on(picking.picked_on))

@@ -222,10 +222,11 @@ spec fn is_between(id: Str, after: Text?, through: Text?) -> Bool {
 spec fn is_clear(id: Str, state: State, current: Rulebook, draft: Rulebook) -> Bool {
   opaque
   any crop: Crop {
-    on_record.is_crop(crop, state, id)
+    on_record.is_crop(crop, state, id, :as_it_stands)
       and not meaning.is_stranded(current, draft, crop)
       and any stock: List<Stored> {
-        on_record.is_stock(stock, state, id) and meaning.is_unharmed(current, draft, crop, stock)
+        on_record.is_stock(stock, state, id, :as_it_stands)
+          and meaning.is_unharmed(current, draft, crop, stock)
       }
   }
 }
@@ -236,13 +237,13 @@ spec fn is_true(line: Affected, state: State, current: Rulebook, draft: Rulebook
     and line.name == orchard.name
     and state.orchards.row(line.orchard)?.owner == line.grower
     and any crop: Crop {
-      on_record.is_crop(crop, state, line.orchard)
+      on_record.is_crop(crop, state, line.orchard, :as_it_stands)
         and line.harvest_date == crop.harvest_date
         and impact.are_markets(line.markets, current, draft, crop)
         and impact.are_alternatives(line.other_buyers, draft, crop)
         and line.stranded == meaning.is_stranded(current, draft, crop)
         and any stock: List<Stored> {
-          on_record.is_stock(stock, state, line.orchard)
+          on_record.is_stock(stock, state, line.orchard, :as_it_stands)
             and not meaning.is_unharmed(current, draft, crop, stock)
             and losses.are_losses(line.pickings, current, draft, crop.sprays, stock)
         }
@@ -310,7 +311,10 @@ fn line_for(id: Str, state: State, staff: Viewer, current: Rulebook, draft: Rule
     }
   }
 
-  (crop, stock) = (access.crop_of(state, staff, id), access.stock_of(state, staff, id))
+  (crop, stock) = (
+    access.crop_of(state, staff, id, :as_it_stands),
+    access.stock_of(state, staff, id, :as_it_stands),
+  )
   Impact { markets, other_buyers, stranded, pickings } = try impact.of(current, draft, crop, stock)
   Affected {
     orchard: id,

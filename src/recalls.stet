@@ -88,7 +88,7 @@ pub fn judge(
     viewer.may_see(state, orchard_id)
       and on_record.orchard(state, orchard_id) is some(plan)
       and any crop: Crop {
-        on_record.is_crop(crop, state, orchard_id) and every shown in result {
+        on_record.is_crop(crop, state, orchard_id, :as_it_stands) and every shown in result {
           shown.orchard == orchard_id
             and any entry in pickings { is_from(shown, entry, state, crop.sprays, plan) }
         }
@@ -98,7 +98,7 @@ pub fn judge(
   editions = editions_of(pickings)
   if editions.is_empty() { return [] }
 
-  crop = access.crop_of(state, viewer, orchard_id)
+  crop = access.crop_of(state, viewer, orchard_id, :as_it_stands)
   orchard = access.find_orchard(state, viewer, orchard_id)
   var views = List<ShipmentView>()
   for done, edition in editions {

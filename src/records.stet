@@ -6,13 +6,29 @@ import ./rulebook { Code, Name }
 
 pub type Buyers = List<Code> where it.size <= 100, "must have at most 100 buyers"
 
-// While a season is reopened, `later_buyers` has the buyers of each season after it, in order.
+// While a season is reopened, `later_buyers` has the buyers of each season after it, in order, and
+// `before_reopening` has the plan from before the first of the reopenings.
 pub data Orchard {
   name: Name,
   buyers: Buyers,
   harvest_date: Day,
   past_seasons: List<Season> = [],
   later_buyers: List<Buyers> = [],
+  before_reopening: ClosedPlan? = none,
+}
+
+pub data ClosedPlan { buyers: Buyers, harvest_date: Day, past_seasons: List<Season> }
+
+// An edition can harm the later seasons' fruit while an earlier one is reopened, so such an orchard
+// is judged in both of these ways.
+pub type Way = as_it_stands | as_closed
+
+pub fn Orchard.seen(take self, way: Way) -> Orchard {
+  claim result == on_record.seen(self, way)
+
+  if way is :as_it_stands { return self }
+  ClosedPlan { buyers, harvest_date, past_seasons } = @before_reopening else return self
+  Orchard { name: @name, buyers, harvest_date, past_seasons, before_reopening: none }
 }
 
 // A season that its grower has closed, with the plan as it was then.
@@ -51,15 +67,35 @@ pub fn Orchard.close_season(edit self, last_picked: Day, next_harvest_date: Day)
     @buyers_in(season) == if is_new { some(old @buyers) } else { was }
   }
 
+  // The plan as closed is kept until every reopened season has been closed again.
+  claim @before_reopening
+    == if @past_seasons.size < on_record.closed_plan(old self).past_seasons.size {
+      old @before_reopening
+    } else {
+      none
+    }
+
   @past_seasons.push(Season { buyers: @buyers, harvest_date: @harvest_date, last_picked })
   if not @later_buyers.is_empty() { @buyers = @later_buyers.remove(0) }
   @harvest_date = next_harvest_date
+  if @before_reopening is some(plan) and @past_seasons.size >= plan.past_seasons.size {
+    @before_reopening = none
+  }
 }
 
 pub fn Orchard.reopen_season(edit self) {
   require not @past_seasons.is_empty()
   claim @past_seasons.size == (old self).past_seasons.size - 1
   claim every season: Int { @buyers_in(season) == (old self).buyers_in(season) }
+  claim @before_reopening == on_record.closed_plan(old self)
+
+  if @before_reopening is none {
+    @before_reopening = ClosedPlan {
+      buyers: @buyers,
+      harvest_date: @harvest_date,
+      past_seasons: @past_seasons,
+    }
+  }
 
   season = @past_seasons.remove(@past_seasons.size - 1)
   @later_buyers.insert(0, @buyers)

@@ -4,6 +4,7 @@ import ./changes
 import ./crop { Crop, Stored }
 import ./meaning
 import ./on_record
+import ./records { Way }
 import ./rulebook { Code, Rulebook }
 import ./state { Notice, State }
 
@@ -43,21 +44,41 @@ pub spec fn harms_no_fruit(current: Rulebook, next: Rulebook, state: State) -> B
   }
 }
 
-// Going by the orchard's records, the revision leaves its fruit no worse off.
+// Going by the orchard's records, the revision leaves its fruit no worse off, either way.
 pub spec fn is_spared(id: Str, current: Rulebook, next: Rulebook, state: State) -> Bool {
+  is_verdict(false, id, :as_it_stands, current, next, state)
+    and (not on_record.is_reopened(state, id)
+      or is_verdict(false, id, :as_closed, current, next, state))
+}
+
+pub spec fn is_harmed(id: Str, current: Rulebook, next: Rulebook, state: State) -> Bool {
+  is_verdict(true, id, :as_it_stands, current, next, state)
+    or (on_record.is_reopened(state, id) and is_verdict(true, id, :as_closed, current, next, state))
+}
+
+pub spec fn is_verdict(
+  does_harm: Bool,
+  id: Str,
+  way: Way,
+  current: Rulebook,
+  next: Rulebook,
+  state: State,
+) -> Bool {
   opaque
   any crop: Crop {
-    on_record.is_crop(crop, state, id) and any stock: List<Stored> {
-      on_record.is_stock(stock, state, id) and meaning.is_no_worse(current, next, crop, stock)
+    on_record.is_crop(crop, state, id, way) and any stock: List<Stored> {
+      on_record.is_stock(stock, state, id, way)
+        and does_harm != meaning.is_no_worse(current, next, crop, stock)
     }
   }
 }
 
-pub spec fn is_harmed(id: Str, current: Rulebook, next: Rulebook, state: State) -> Bool {
-  opaque
-  any crop: Crop {
-    on_record.is_crop(crop, state, id) and any stock: List<Stored> {
-      on_record.is_stock(stock, state, id) and not meaning.is_no_worse(current, next, crop, stock)
+// While an orchard has fewer closed seasons than it had, no change alters what it is as closed.
+pub spec fn keeps_closed_plans(before: State, after: State) -> Bool {
+  every id: Text {
+    if on_record.orchard(before, id) is some(was) and on_record.orchard(after, id) is some(now) {
+      closed = on_record.closed_plan(was)
+      now.past_seasons.size >= closed.past_seasons.size or now.before_reopening == closed
     }
   }
 }
@@ -136,10 +157,10 @@ pub spec fn is_owed(notice: Notice?, state: State, edition: Int, id: Str) -> Boo
   }
 
   has_true_heading and any crop: Crop {
-    on_record.is_crop(crop, state, id) and any was: Rulebook {
+    on_record.is_crop(crop, state, id, :as_it_stands) and any was: Rulebook {
       on_record.is_edition(was, state, edition - 1) and any now: Rulebook {
         on_record.is_edition(now, state, edition) and any stock: List<Stored> {
-          on_record.is_stock(stock, state, id)
+          on_record.is_stock(stock, state, id, :as_it_stands)
             and changes.are_changes(notice?.changes, was, now, crop, stock)
         }
       }

@@ -208,6 +208,7 @@ pub State is saved_state.Stored {
     // Only the tests that break rules on purpose skip these. package.stet lets no route do so.
     if not tx.skips_proof {
       proved require release_rules.releases_the_draft_or_a_listing(before, after)
+      proved require release_rules.keeps_closed_plans(before, after)
       proved require release_rules.counts_revisions(before, after)
       proved require release_rules.queues_every_orchard(before, after)
       proved require release_rules.settles_notices(before, after)

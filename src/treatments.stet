@@ -52,7 +52,8 @@ spec fn shows(shown: TreatmentView, treatment: Treatment, rules: Rulebook, crop:
 spec fn is_on_record(shown: TreatmentView, state: State, rules: Rulebook, orchard_id: Str) -> Bool {
   treatment = on_record.treatment(state, orchard_id, shown.id) else return false
   any crop: Crop {
-    on_record.is_crop(crop, state, orchard_id) and shows(shown, treatment, rules, crop)
+    on_record.is_crop(crop, state, orchard_id, :as_it_stands)
+      and shows(shown, treatment, rules, crop)
   }
 }
 
@@ -79,7 +80,7 @@ fn page_of(state: State, viewer: Viewer, id: Str, wanted: Wanted) -> Page<Treatm
     every item in result.items { is_on_record(item, state, state.current_rules(), id) }
   }
 
-  (rules, crop) = (state.current_rules(), access.crop_of(state, viewer, id))
+  (rules, crop) = (state.current_rules(), access.crop_of(state, viewer, id, :as_it_stands))
   assessment = Assessment(rules, crop)
   rows = state.treatments.all().under(id).reversed()
   page = rows.page(
@@ -155,6 +156,7 @@ fn view_saved(
     is_on_record(result, state, state.current_rules(), orchard_id)
   }
 
-  (rules, crop) = (state.current_rules(), access.crop_of(state, access.writer_for(tx), orchard_id))
+  (rules, crop) =
+    (state.current_rules(), access.crop_of(state, access.writer_for(tx), orchard_id, :as_it_stands))
   view(Assessment(rules, crop), id, treatment)
 }
