@@ -23,9 +23,15 @@ pub data Impact {
 }
 
 // Returns none if every intended buyer would take the crop, both before and after, and no picking
-// loses a buyer.
-pub fn of(before: Rulebook, after: Rulebook, crop: Crop, stock: [Stored] = []) -> Impact? {
-  claim (result is none) == meaning.is_unharmed(before, after, crop, stock)
+// loses a buyer, unless it's wanted `even_if_clear`.
+pub fn of(
+  before: Rulebook,
+  after: Rulebook,
+  crop: Crop,
+  stock: [Stored] = [],
+  even_if_clear: Bool = false,
+) -> Impact? {
+  claim (result is none) == (meaning.is_unharmed(before, after, crop, stock) and not even_if_clear)
   claim losses.are_losses(result?.pickings else [], before, after, crop.sprays, stock)
   claim if result is some(impact) {
     are_markets(impact.markets, before, after, crop)
@@ -38,7 +44,7 @@ pub fn of(before: Rulebook, after: Rulebook, crop: Crop, stock: [Stored] = []) -
   markets = crop.buyers.map(buyer => market_change(was, now, buyer))
   pickings = losses.of(before, after, crop.sprays, stock)
   is_clear = markets.all(change => change.before is :open and change.after is :open)
-  if is_clear and pickings.is_empty() { return none }
+  if is_clear and pickings.is_empty() and not even_if_clear { return none }
   other_buyers = alternatives(now)
   is_refused_by_all =
     other_buyers.is_empty() and markets.all(change => change.after is :shut_out(_))

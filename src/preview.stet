@@ -1,4 +1,5 @@
 // What releasing the draft would do to every orchard's fruit.
+import format { Flat }
 import json { Json }
 import server/http { Request }
 import server/verbs { Verbs }
@@ -8,6 +9,7 @@ import ./impact { Alternative, Effect, Impact, MarketChange }
 import ./losses { Loss }
 import ./meaning
 import ./on_record
+import ./records { Way }
 import ./rulebook { Rulebook }
 import ./staleness { Trail }
 import ./state { database, State }
@@ -30,7 +32,7 @@ pub data Preview {
   orchards_stranded: Int,
   bins_losing_buyers: Int,
   bins_stranded: Int,
-  orchards: List<Affected>,
+  orchards: List<Line>,
   next: Place?,
 }
 
@@ -75,6 +77,7 @@ pub Place is FromText {
 // A caller may send any number, and one that's a Size leaves room to add a page's own.
 fn read_total(text: Str) -> Size? { Size.of(try text.to_int()) }
 
+// What the draft does to an orchard that's seen in one way.
 pub data Affected is Json {
   orchard: Text,
   name: Text,
@@ -86,11 +89,17 @@ pub data Affected is Json {
   pickings: List<Loss>,
 }
 
-// The most bytes of JSON that a page's lines may have. The largest line, whose 1,000 pickings each
-// lose 100 buyers, just fits.
+// `as_closed` is the line that a reopened orchard would get as closed, if it would get one.
+pub data Line { as_it_stands: Flat<Affected>, as_closed: Affected? }
+pub Line is Json { writes_null = true }
+
+fn Line.orchard(self) -> Str { @as_it_stands.value.orchard }
+
+// The most bytes of JSON that a page's lines may have, unless it has just one. An orchard whose
+// 1,000 pickings each lose 100 buyers just fits, if that's in only one way.
 const max_page_size = 8 << 20
 
-fn Affected.json_size(self) -> Int { json.encode(self).size }
+fn Line.json_size(self) -> Int { json.encode(self).size }
 
 // `from` is the previous page's `next`.
 data Wanted is http.Query { from: Place? = none }
@@ -166,16 +175,11 @@ spec fn is_page(page: Preview, state: State, from: Place?) -> Bool {
   are_affected(orchards, state, state.current_rules(), state.draft(), from?.orchard, next?.orchard)
     and page.orchards_shut_out == earlier.shut_out + total_with(orchards, :shut_out)
     and page.orchards_delayed == earlier.delayed + total_with(orchards, :delayed)
-    and page.orchards_stranded == earlier.stranded + orchards.count(line => line.stranded)
+    and page.orchards_stranded == earlier.stranded + total_stranded(orchards)
     and page.bins_losing_buyers
-      == earlier.bins_losing_buyers
-        + orchards.sum(line => line.pickings.sum(loss => loss.bins_left))
+      == earlier.bins_losing_buyers + orchards.sum(line => total_bins(line, only_stranded: false))
     and page.bins_stranded
-      == earlier.bins_stranded + orchards.sum(line => line.pickings.sum(loss => if loss.stranded {
-        loss.bins_left
-      } else {
-        0
-      }))
+      == earlier.bins_stranded + orchards.sum(line => total_bins(line, only_stranded: true))
     and edition == state.editions.count_in(:all) + 1
     and if next is some(place) {
       page.fingerprint is none
@@ -193,7 +197,7 @@ spec fn is_page(page: Preview, state: State, from: Place?) -> Bool {
 // Each stored orchard in the range that isn't clear has one true line, and there are no others. A
 // range that ends early ends with a line, so each page gets further.
 spec fn are_affected(
-  lines: [Affected],
+  lines: [Line],
   state: State,
   current: Rulebook,
   draft: Rulebook,
@@ -202,15 +206,15 @@ spec fn are_affected(
 ) -> Bool {
   misses_none = every id: Text {
     if state.orchards.row(id) is not none and is_between(id, after, through) {
-      is_clear(id, state, current, draft) or any line in lines { line.orchard == id }
+      is_clear(id, state, current, draft) or any line in lines { line.orchard() == id }
     }
   }
 
   misses_none
-    and (through is none or lines.last()?.orchard == through)
-    and lines.all_distinct(line => line.orchard)
+    and (through is none or lines.last()?.orchard() == through)
+    and lines.all_distinct(line => line.orchard())
     and every line in lines {
-      is_between(line.orchard, after, through) and is_true(line, state, current, draft)
+      is_between(line.orchard(), after, through) and is_true(line, state, current, draft)
     }
 }
 
@@ -221,31 +225,60 @@ spec fn is_between(id: Str, after: Text?, through: Text?) -> Bool {
 
 spec fn is_clear(id: Str, state: State, current: Rulebook, draft: Rulebook) -> Bool {
   opaque
+  is_clear_in(:as_it_stands, id, state, current, draft)
+    and (not on_record.is_reopened(state, id) or is_clear_in(:as_closed, id, state, current, draft))
+}
+
+spec fn is_clear_in(way: Way, id: Str, state: State, current: Rulebook, draft: Rulebook) -> Bool {
+  opaque
   any crop: Crop {
-    on_record.is_crop(crop, state, id, :as_it_stands)
+    on_record.is_crop(crop, state, id, way)
       and not meaning.is_stranded(current, draft, crop)
       and any stock: List<Stored> {
-        on_record.is_stock(stock, state, id, :as_it_stands)
+        on_record.is_stock(stock, state, id, way)
           and meaning.is_unharmed(current, draft, crop, stock)
       }
   }
 }
 
-spec fn is_true(line: Affected, state: State, current: Rulebook, draft: Rulebook) -> Bool {
+// Either way can earn the line, and it has `as_closed` just if that way does.
+spec fn is_true(line: Line, state: State, current: Rulebook, draft: Rulebook) -> Bool {
   opaque
-  on_record.orchard(state, line.orchard) is some(orchard)
-    and line.name == orchard.name
-    and state.orchards.row(line.orchard)?.owner == line.grower
+  stands = line.as_it_stands.value
+  is_reopened = on_record.is_reopened(state, stands.orchard)
+  if line.as_closed is some(closed) {
+    is_reopened
+      and closed.orchard == stands.orchard
+      and is_true_in(:as_closed, closed, state, current, draft, may_be_clear: false)
+      and is_true_in(:as_it_stands, stands, state, current, draft, may_be_clear: true)
+  } else {
+    (not is_reopened or is_clear_in(:as_closed, stands.orchard, state, current, draft))
+      and is_true_in(:as_it_stands, stands, state, current, draft, may_be_clear: false)
+  }
+}
+
+spec fn is_true_in(
+  way: Way,
+  shown: Affected,
+  state: State,
+  current: Rulebook,
+  draft: Rulebook,
+  may_be_clear: Bool,
+) -> Bool {
+  opaque
+  on_record.orchard(state, shown.orchard) is some(orchard)
+    and shown.name == orchard.name
+    and state.orchards.row(shown.orchard)?.owner == shown.grower
     and any crop: Crop {
-      on_record.is_crop(crop, state, line.orchard, :as_it_stands)
-        and line.harvest_date == crop.harvest_date
-        and impact.are_markets(line.markets, current, draft, crop)
-        and impact.are_alternatives(line.other_buyers, draft, crop)
-        and line.stranded == meaning.is_stranded(current, draft, crop)
+      on_record.is_crop(crop, state, shown.orchard, way)
+        and shown.harvest_date == crop.harvest_date
+        and impact.are_markets(shown.markets, current, draft, crop)
+        and impact.are_alternatives(shown.other_buyers, draft, crop)
+        and shown.stranded == meaning.is_stranded(current, draft, crop)
         and any stock: List<Stored> {
-          on_record.is_stock(stock, state, line.orchard, :as_it_stands)
-            and not meaning.is_unharmed(current, draft, crop, stock)
-            and losses.are_losses(line.pickings, current, draft, crop.sprays, stock)
+          on_record.is_stock(stock, state, shown.orchard, way)
+            and (may_be_clear or not meaning.is_unharmed(current, draft, crop, stock))
+            and losses.are_losses(shown.pickings, current, draft, crop.sprays, stock)
         }
     }
 }
@@ -257,7 +290,7 @@ fn find_affected(
   current: Rulebook,
   draft: Rulebook,
   after: Text?,
-) -> (List<Affected>, Text?) {
+) -> (List<Line>, Text?) {
   claim if staff.is_staff { succeeds }
   claim if succeeds {
     are_affected(result.0, state, current, draft, after, result.1)
@@ -270,52 +303,81 @@ fn find_affected(
   var rows = state.orchards.all()
   if after is some(id) { rows = rows.after(id) }
 
-  var lines = List<Affected>(), size = 0
+  var lines = List<Line>(), size = 0
   for row in take rows {
     invariant every id: Text {
       if state.orchards.row(id) is not none
           and is_between(id, after, none)
           and _rest.rows_left().get(id) is none {
-        is_clear(id, state, current, draft) or any line in lines { line.orchard == id }
+        is_clear(id, state, current, draft) or any line in lines { line.orchard() == id }
       }
     }
 
-    invariant lines.all_distinct(line => line.orchard)
+    invariant lines.all_distinct(line => line.orchard())
     invariant every line in lines {
-      is_between(line.orchard, after, lines.last()?.orchard)
+      is_between(line.orchard(), after, lines.last()?.orchard())
         and is_true(line, state, current, draft)
     }
 
     invariant every id: Text {
-      if _rest.rows_left().get(id) is not none and lines.last() is some(last) { last.orchard < id }
+      if _rest.rows_left().get(id) is not none and lines.last() is some(last) {
+        last.orchard() < id
+      }
     }
 
     invariant size == lines.sum(line => line.json_size())
 
     line = line_for(row.key(), state, staff, current, draft) else continue
     size += line.json_size()
-    if size > max_page_size and lines.last()?.orchard is some(last) { return (lines, last) }
+    if size > max_page_size and lines.last()?.orchard() is some(last) { return (lines, last) }
     lines.push(line)
   }
 
   (lines, none)
 }
 
-fn line_for(id: Str, state: State, staff: Viewer, current: Rulebook, draft: Rulebook) -> Affected? {
+fn line_for(id: Str, state: State, staff: Viewer, current: Rulebook, draft: Rulebook) -> Line? {
   claim if staff.is_staff and state.orchards.row(id) is not none { succeeds }
   claim if succeeds {
     if result is some(line) {
-      line.orchard == id and is_true(line, state, current, draft)
+      line.orchard() == id and is_true(line, state, current, draft)
     } else {
       is_clear(id, state, current, draft)
     }
   }
 
-  (crop, stock) = (
-    access.crop_of(state, staff, id, :as_it_stands),
-    access.stock_of(state, staff, id, :as_it_stands),
-  )
-  Impact { markets, other_buyers, stranded, pickings } = try impact.of(current, draft, crop, stock)
+  as_closed = if access.is_reopened(state, staff, id) {
+    judge(:as_closed, id, state, staff, current, draft, even_if_clear: false)
+  } else {
+    none
+  }
+
+  even_if_clear = as_closed is not none
+  stands = try judge(:as_it_stands, id, state, staff, current, draft, even_if_clear)
+  Line { as_it_stands: Flat(stands), as_closed }
+}
+
+fn judge(
+  way: Way,
+  id: Str,
+  state: State,
+  staff: Viewer,
+  current: Rulebook,
+  draft: Rulebook,
+  even_if_clear: Bool,
+) -> Affected? {
+  claim if staff.is_staff and state.orchards.row(id) is not none { succeeds }
+  claim if succeeds {
+    if result is some(shown) {
+      shown.orchard == id and is_true_in(way, shown, state, current, draft, even_if_clear)
+    } else {
+      not even_if_clear and is_clear_in(way, id, state, current, draft)
+    }
+  }
+
+  (crop, stock) = (access.crop_of(state, staff, id, way), access.stock_of(state, staff, id, way))
+  Impact { markets, other_buyers, stranded, pickings } =
+    try impact.of(current, draft, crop, stock, even_if_clear)
   Affected {
     orchard: id,
     name: access.find_orchard(state, staff, id).name,
@@ -328,27 +390,59 @@ fn line_for(id: Str, state: State, staff: Viewer, current: Rulebook, draft: Rule
   }
 }
 
-// An orchard counts once, however many of its markets have the effect.
-spec fn total_with(lines: [Affected], effect: Effect) -> Int {
-  lines.count(line => any change in line.markets { change.effect == effect })
+// An orchard counts once, however many of its markets have the effect, and in however many ways.
+spec fn total_with(lines: [Line], effect: Effect) -> Int {
+  lines.count(line => {
+    (any change in line.as_it_stands.value.markets { change.effect == effect })
+      or (line.as_closed is some(closed)
+        and any change in closed.markets { change.effect == effect })
+  })
 }
 
-fn Totals.plus(self, orchards: [Affected]) -> Totals {
+spec fn total_stranded(lines: [Line]) -> Int {
+  lines.count(line => line.as_it_stands.value.stranded or line.as_closed?.stranded == true)
+}
+
+// A picking's bins count as closed only if they don't as it stands.
+spec fn total_bins(line: Line, only_stranded: Bool) -> Int {
+  stands = line.as_it_stands.value.pickings.filter(loss => loss.stranded or not only_stranded)
+  stands.sum(loss => loss.bins_left)
+    + if line.as_closed is some(closed) {
+      closed.pickings.sum(loss => {
+        is_counted = any other in stands { other.picking == loss.picking }
+        if (loss.stranded or not only_stranded) and not is_counted { loss.bins_left } else { 0 }
+      })
+    } else {
+      0
+    }
+}
+
+fn Totals.plus(self, lines: [Line]) -> Totals {
   Totals {
-    shut_out: @shut_out + count_with(orchards, :shut_out),
-    delayed: @delayed + count_with(orchards, :delayed),
-    stranded: @stranded + orchards.count(affected => affected.stranded),
-    bins_losing_buyers: @bins_losing_buyers
-      + orchards.sum(affected => affected.pickings.sum(loss => loss.bins_left)),
-    bins_stranded: @bins_stranded
-      + orchards.sum(affected => affected.pickings.sum(loss => if loss.stranded {
-        loss.bins_left
-      } else {
-        0
-      })),
+    shut_out: @shut_out + lines.count(line => line.has_market(:shut_out)),
+    delayed: @delayed + lines.count(line => line.has_market(:delayed)),
+    stranded: @stranded + lines.count(line => line.either_way(shown => shown.stranded)),
+    bins_losing_buyers: @bins_losing_buyers + lines.sum(line => line.bins(only_stranded: false)),
+    bins_stranded: @bins_stranded + lines.sum(line => line.bins(only_stranded: true)),
   }
 }
 
-fn count_with(orchards: [Affected], effect: Effect) -> Int {
-  orchards.count(affected => affected.markets.any(change => change.effect == effect))
+fn Line.either_way(self, is_so: fn(Affected) -> Bool) -> Bool {
+  is_so(@as_it_stands.value) or (@as_closed is some(closed) and is_so(closed))
+}
+
+fn Line.has_market(self, effect: Effect) -> Bool {
+  @either_way(shown => shown.markets.any(change => change.effect == effect))
+}
+
+fn Line.bins(self, only_stranded: Bool) -> Int {
+  claim result == total_bins(self, only_stranded)
+
+  stands = @as_it_stands.value.pickings.filter(loss => loss.stranded or not only_stranded)
+  bins = stands.sum(loss => loss.bins_left)
+  closed = @as_closed else return bins
+  bins + closed.pickings.sum(loss => {
+    is_counted = stands.any(other => other.picking == loss.picking)
+    if (loss.stranded or not only_stranded) and not is_counted { loss.bins_left } else { 0 }
+  })
 }

@@ -356,6 +356,33 @@ test "an orchard or a picking that's harmed in both ways counts once" {
   })
 }
 
+test "an orchard that's clear as it stands has its markets in a line that it earns as closed" {
+  with_server(() => {
+    (meg, ann) = (first_edition(), new_person("ann", :grower))
+    (east, _) = ban_next_seasons_copper(meg, ann)
+    expect reopen_season(ann, east, "2026-06-10").status() == 200
+    expect ann.put(east, plan(["nordic"], "2026-12-31")).status() == 200
+    shown = meg.get("/draft/preview")
+    expect totals(shown) == (1, 0, 0)
+      and shown.json_at("orchards.0.markets")
+        == `[{"buyer":"nordic","effect":"unchanged","before":{"status":"open"},"after":{"status":"open"}}]`
+  })
+}
+
+test "a picking that loses a buyer in both ways is stranded if it is in either" {
+  with_server(() => {
+    (meg, ann) = (first_edition(), new_person("ann", :grower))
+    east = add_sprayed_east(ann, "2026-06-01", [("spino", "2026-02-01"), ("cuprox", "2026-11-01")])
+    expect close_season(ann, east, "2026-06-10").status() == 200
+    _ = add_picking(ann, east, "2026-12-20", bins: 40)
+    expect reopen_season(ann, east, "2026-06-10").status() == 200
+    draft_limit(meg, "nordic", "copper", max_applications: 0, waiting_days: 7)
+    shown = meg.get("/draft/preview")
+    expect shown.json_at("orchards.0.as_closed.pickings.0.stranded") == "false"
+    expect totals(shown) == (1, 0, 1) and bins(shown) == (40, 40)
+  })
+}
+
 type Intent = nobody | nordic | pacific | both
 
 table buyers_for(intent: Intent) -> List<Text> {

@@ -6,7 +6,7 @@ import json { Json }
 import sha256
 import time
 import ./impact { MarketChange }
-import ./preview { Affected }
+import ./preview { Affected, Line }
 import ./rulebook { Code, Rulebook }
 
 // `digest` is of what the pages so far have shown, and `draft` of the latest one's draft and
@@ -15,14 +15,20 @@ pub data Trail { digest: Text = "", draft: Text = "" }
 
 // Each setback is hashed onto the one before, so it doesn't matter where the pages break. The draft
 // goes in at the start, and again for a page that was of another.
-pub fn Trail.with_page(self, edition: Int, draft: Rulebook, lines: [Affected]) -> Trail {
+pub fn Trail.with_page(self, edition: Int, draft: Rulebook, lines: [Line]) -> Trail {
   var trail = Trail { digest: @digest, draft: hash("{edition}", json.encode(in_order(draft))) }
   if trail.draft != @draft { trail.digest = hash(trail.digest, trail.draft) }
   for line in lines {
-    trail.digest = hash(trail.digest, json.encode(setback_of(line) else continue))
+    trail.add(line.as_it_stands.value, is_as_closed: false)
+    if line.as_closed is some(closed) { trail.add(closed, is_as_closed: true) }
   }
 
   trail
+}
+
+fn Trail.add(edit self, shown: Affected, is_as_closed: Bool) {
+  setback = setback_of(shown) else return
+  @digest = hash(@digest, json.encode(Setback { ..setback, is_as_closed }))
 }
 
 // This isn't `digest` itself, which an earlier page's `next` may show.
@@ -45,15 +51,17 @@ fn in_order(take draft: Rulebook) -> Rulebook {
   draft
 }
 
-// What a revision makes worse for one orchard. The markets are in the order of their buyers' codes.
+// What a revision makes worse for one orchard, in one way. The markets are in the order of their
+// buyers' codes.
 data Setback {
   orchard: Text,
   markets: List<WorseMarket>,
   stranded: Bool,
   pickings: List<WorsePicking> = [],
+  is_as_closed: Bool = false,
 }
 
-// So a fingerprint from before there were pickings is still good.
+// So a fingerprint from before the fields with defaults is still good.
 Setback is Json { omits_defaults = true }
 
 // It leaves out the bins, so that shipping some doesn't hold up a release.

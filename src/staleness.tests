@@ -1,3 +1,4 @@
+import format
 import ./impact { Effect }
 import ./losses
 import ./market { Delay, Refusal, Standing }
@@ -39,8 +40,24 @@ fn losing(
   Affected { ..line([]), pickings: [losses.Loss { picking, bins_left, lost_buyers, stranded }] }
 }
 
+fn both(as_it_stands: Affected, as_closed: Affected? = none) -> Line {
+  Line { as_it_stands: format.Flat(as_it_stands), as_closed }
+}
+
 fn of(lines: [Affected], edition: Int = 2, draft: Rulebook = samples.rules()) -> Text {
-  Trail {}.with_page(edition, draft, lines).fingerprint()
+  Trail {}.with_page(edition, draft, lines.map(shown => both(shown))).fingerprint()
+}
+
+test "a setback changes the fingerprint in either way, and a harmless line as closed doesn't" {
+  (clear, harmed) = (line([]), line([lost("nordic")]))
+  fingerprints = [
+    both(clear),
+    both(harmed),
+    both(clear, harmed),
+    both(harmed, harmed),
+    both(harmed, clear),
+  ].map(shown => Trail {}.with_page(2, samples.rules(), [shown]).fingerprint())
+  expect Set.of(fingerprints[..4]).size == 4 and fingerprints[4] == fingerprints[1]
 }
 
 test "the fingerprint changes with the edition, the draft and each part of a setback" {
@@ -103,7 +120,7 @@ test "it doesn't matter where the pages break" (pages: List<List<Bool>>) {
   var trail = Trail {}, whole = List<Affected>()
   for marks in pages + [[]] {
     lines = marks.map(stranded => line([], "{whole.size}", stranded))
-    trail = trail.with_page(2, samples.rules(), lines)
+    trail = trail.with_page(2, samples.rules(), lines.map(shown => both(shown)))
     whole.extend(lines)
   }
 
