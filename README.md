@@ -46,6 +46,16 @@ sleep 1; api $ann GET /notices
 
 A treatment has no rule for a buyer if its product is unlisted, or that buyer has no rule for one of its ingredients. Within its own season, it shuts the fruit out of that buyer's market. **For later seasons, it has a wait of 30 days,** since nobody knows the true one. A longer wait for another of its ingredients still runs. The 30 days count wherever waits do: in guides' markets, previews, listings, notices, pickings, shipments and recalls.
 
+## While a season is reopened
+
+From a reopening until every reopened season is closed again, an orchard is judged in two ways: as it stands, and *as closed*, with the seasons, buyers and harvest date that it had just before the first of those reopenings. Both use today's treatments and pickings. Either way can earn a preview's line or the one notice, refuse a listing, or make a preview stale. Each total counts an orchard or a picking once, even if both ways harm it. Guides, shipments and recalls go by the orchard as it stands.
+
+A preview's line and a notice are about the orchard as it stands, and each also has `as_closed`. That holds the line (with no `as_closed` of its own), or the `changes`, that a reopened orchard would get as closed, and is otherwise null.
+
+There are two limits:
+- **A season that was already reopened before the service had `as_closed` is judged only as it stands.** Until it's closed again, an edition can harm a later season's fruit unseen.
+- **A mistaken closing may raise false alarms until the real one.** If a grower undoes it by reopening the season, the orchard is still judged as closed by that mistake.
+
 ## Warnings for growers
 
 **A spray on the day of a picking counts against that picking, even if you sprayed after the fruit was off.** Dates can't show which came first, so wait until the next day to spray. Once that day's picking is recorded, your guide shows `picked_today` in place of `permitted`, but it can't warn of one that isn't recorded yet. Your guide speaks only of fruit that's picked on or after its harvest date, so an earlier picking may be inside a wait.
@@ -116,7 +126,7 @@ A preview has `next` too, and takes `from` but no `limit`. It needs a second pag
 ## What's proved, and what isn't
 
 Each of the rules in NOTES.md is below, with where its proof stops. The proofs hold for any limits, buyers, dates and stored records. These gaps apply throughout:
-- **Rules 5 and 6 can fail for an orchard while one of its seasons is reopened.** Previews, listings and notices then go by the reopened season's plan, and count all later sprays in that season. So an edition can harm a later season's fruit without the manager or the grower being told. REVIEWS.md has examples.
+- Rules 5, 6 and 15 can fail for an orchard whose season was already reopened before the service had `as_closed`, until it's closed again.
 - The proofs say nothing of a request that panics or runs out of time or memory, and they trust the library's store and sign-in.
 - It's only tested that a route passes on the right caller, orchard and date, and writes its reply as JSON.
 - A write that's proved to go ahead still has to pass the checks on every change, which are listed last. That those refuse nothing else is only tested.
@@ -172,7 +182,12 @@ Only tested: that the job runs to its end, through each single crash or fault th
 
 Only tested: that another grower learns nothing from a count, a cursor or a refusal, by playing scenes with and without a record and comparing the replies. Accounts and roles are only tested too, and a manager who resets a grower's password can sign in as that grower. The generated access tests leave out `POST /accept` and `POST /password`, which have scenes of their own.
 
-**Seasons (rule 8).** Proved: closing or reopening a season leaves every season's buyers as they were, and a new season begins with those of the one before. Only tested: which closings and reopenings are refused, including `picked_later`, that the routes save the result, and that a change of plan reaches no other season.
+**Seasons (rules 8 and 15).** Proved:
+- Closing or reopening a season leaves every season's buyers as they were, and a new season begins with those of the one before.
+- No route or job reopens a season without keeping the orchard's plan as closed, or changes or drops that plan while it has fewer closed seasons than it had. The closing that makes up the number drops it.
+- What's said above of previews, listings and notices holds for a reopened orchard in both ways. It gets a line or a notice just when either way earns one, with an `as_closed` just when that way does, and any other orchard has none. A total counts an orchard or a picking once if either way harms it.
+
+Only tested: which closings and reopenings are refused, including `picked_later`, that the routes save the result, and that a change of plan reaches no other season.
 
 **Pickings, shipments, write-offs and recalls (rules 9, 10, 13 and 14).** Proved:
 - A picking's `buyers` are just those who would take it, under the current edition and on the orchard's stored treatments and seasons. Its bins left are those that were picked less those that were shipped, or none after a write-off. A voided one has no bins left, buyers or refusals. Otherwise, its `refusals` have every other listed buyer, with the objections that the orchard would have drawn on the day of the picking.

@@ -32,6 +32,8 @@ pub data Changes is Json {
   pickings: List<Loss> = [],
 }
 
+pub const nothing = Changes { products: [], markets: [], other_buyers: [] }
+
 // Returns none if the edition leaves the crop's products, limits and intended markets as they were,
 // doesn't strand it, and costs no picking a buyer.
 pub fn between(before: Rulebook, after: Rulebook, crop: Crop, stock: [Stored] = []) -> Changes? {

@@ -11,6 +11,7 @@ import ./changes { Changes }
 import ./crop { Day }
 import ./on_record
 import ./paging { Page, Wanted }
+import ./records { Way }
 import ./release_rules
 import ./state { database, Notice, NoticeRun, State }
 
@@ -64,20 +65,32 @@ pub fn write_next(edit state: State, edit tx: Tx, edition: Int) {
 fn notice_for(state: State, writer: Viewer, edition: Int, id: Str, now: Moment) -> Notice? {
   claim if succeeds { release_rules.is_owed(result, state, edition, id) }
 
-  (crop, stock) = (
-    access.crop_of(state, writer, id, :as_it_stands),
-    access.stock_of(state, writer, id, :as_it_stands),
-  )
-  found = try changes.between(state.rules_of(edition - 1), state.rules_of(edition), crop, stock)
+  found = changes_for(:as_it_stands, state, writer, edition, id)
+  as_closed = if access.is_reopened(state, writer, id) {
+    changes_for(:as_closed, state, writer, edition, id)
+  } else {
+    none
+  }
+
+  if found is none and as_closed is none { return none }
+  orchard = access.find_orchard(state, writer, id)
   Notice {
-    orchard_name: access.find_orchard(state, writer, id).name,
-    harvest_date: crop.harvest_date,
+    orchard_name: orchard.name,
+    harvest_date: orchard.harvest_date,
     issued_at: now,
-    changes: found,
+    changes: found else changes.nothing,
+    as_closed,
   }
 }
 
-data NoticeView is Json {
+fn changes_for(way: Way, state: State, writer: Viewer, edition: Int, id: Str) -> Changes? {
+  claim if succeeds { release_rules.are_told(result, way, state, edition, id) }
+
+  (crop, stock) = (access.crop_of(state, writer, id, way), access.stock_of(state, writer, id, way))
+  changes.between(state.rules_of(edition - 1), state.rules_of(edition), crop, stock)
+}
+
+data NoticeView {
   edition: Int,
   note: Text,
   orchard: Text,
@@ -85,13 +98,16 @@ data NoticeView is Json {
   harvest_date: Day,
   issued_at: Moment,
   changes: Changes,
+  as_closed: Changes?,
 }
+
+NoticeView is Json { writes_null = true }
 
 fn view(state: State, viewer: Viewer, key: (Int, Text), stored: Private<Notice>) -> NoticeView? {
   (edition, orchard) = key
-  Notice { orchard_name, harvest_date, issued_at, changes } = try viewer.open(stored)
+  Notice { orchard_name, harvest_date, issued_at, changes, as_closed } = try viewer.open(stored)
   note = (state.editions.get(edition) else panic("editions are never removed")).note
-  NoticeView { edition, note, orchard, orchard_name, harvest_date, issued_at, changes }
+  NoticeView { edition, note, orchard, orchard_name, harvest_date, issued_at, changes, as_closed }
 }
 
 fn inbox(caller: SignedIn<Text>, request: Request, wanted: Wanted) -> Page<NoticeView> {

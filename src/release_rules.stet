@@ -1,6 +1,6 @@
 // What every change has to do about releases and their notices. `State.rules` has these proved for
 // each route and job. They never run, since they read whole tables.
-import ./changes
+import ./changes { Changes }
 import ./crop { Crop, Stored }
 import ./meaning
 import ./on_record
@@ -146,22 +146,36 @@ pub spec fn settles_notices(before: State, after: State) -> Bool {
   }
 }
 
-// `notice` says what the edition changes for the orchard, and is none just when that's nothing.
+// `notice` says what the edition changes for the orchard in each way, and is none just when that's
+// nothing in either.
 pub spec fn is_owed(notice: Notice?, state: State, edition: Int, id: Str) -> Bool {
   opaque
   orchard = on_record.orchard(state, id) else return false
-  has_true_heading = if notice is some(sent) {
-    sent.orchard_name == orchard.name and sent.harvest_date == orchard.harvest_date
-  } else {
-    true
-  }
+  is_reopened = on_record.is_reopened(state, id)
+  sent = notice
+    else return are_told(none, :as_it_stands, state, edition, id)
+      and (not is_reopened or are_told(none, :as_closed, state, edition, id))
+  is_only_as_closed = sent.as_closed is not none
+    and sent.changes == changes.nothing
+    and are_told(none, :as_it_stands, state, edition, id)
+  sent.orchard_name == orchard.name
+    and sent.harvest_date == orchard.harvest_date
+    and (is_only_as_closed or are_told(sent.changes, :as_it_stands, state, edition, id))
+    and if is_reopened {
+      are_told(sent.as_closed, :as_closed, state, edition, id)
+    } else {
+      sent.as_closed is none
+    }
+}
 
-  has_true_heading and any crop: Crop {
-    on_record.is_crop(crop, state, id, :as_it_stands) and any was: Rulebook {
+pub spec fn are_told(told: Changes?, way: Way, state: State, edition: Int, id: Str) -> Bool {
+  opaque
+  any crop: Crop {
+    on_record.is_crop(crop, state, id, way) and any was: Rulebook {
       on_record.is_edition(was, state, edition - 1) and any now: Rulebook {
         on_record.is_edition(now, state, edition) and any stock: List<Stored> {
-          on_record.is_stock(stock, state, id, :as_it_stands)
-            and changes.are_changes(notice?.changes, was, now, crop, stock)
+          on_record.is_stock(stock, state, id, way)
+            and changes.are_changes(told, was, now, crop, stock)
         }
       }
     }

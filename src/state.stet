@@ -21,7 +21,15 @@ pub OrchardIndexes is store.Indexes<Text, Private<Orchard>> {
   fn add_keys(edit self, _id: Text, orchard: Private<Orchard>) { @grower.add(orchard.owner) }
 }
 
-pub data Notice { orchard_name: Text, harvest_date: Day, issued_at: Moment, changes: Changes }
+// `as_closed` has the changes that a reopened orchard would be told of as closed, if there are any.
+pub data Notice {
+  orchard_name: Text,
+  harvest_date: Day,
+  issued_at: Moment,
+  changes: Changes,
+  as_closed: Changes? = none,
+}
+
 pub data NoticeIndexes { grower: store.Index<Text> }
 
 pub NoticeIndexes is store.Indexes<(Int, Text), Private<Notice>> {
