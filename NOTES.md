@@ -57,7 +57,7 @@
 - A notice lists each change to a product's allowance, to an ingredient's strictest limit, to the ingredients of a product that counts toward one of those limits, and to the fruit's standing with an intended buyer. That includes a change to objections beyond the 20 that are shown.
 - Being stranded, or a picking's losing a buyer, earns a notice even if nothing else changed. Any other change in which other buyers would take the fruit on the trees, a new name, or a new product with no rule shows in the guide without one. Notices from before stranding was reported show `stranded` as false, those from before pickings were recorded list none, and those from before `as_closed` show it as null.
 - Growers fetch their notices from the service, which sends no mail.
-- Notices are written after a release, one orchard at a time, from its records at that time, so one can differ from the preview. That usually takes seconds, but with the largest rulebook an orchard that's meant for every buyer takes about 0.4 s, and other writes wait for it. With 1,000 pickings and 10,000 treatments too, it takes about a second, or five if those have 8,000 different ingredients.
+- Notices are written after a release, one orchard at a time, from its records at that time, so one can differ from the preview. That usually takes seconds, but with the largest rulebook an orchard that's meant for every buyer takes about 0.4 s, and other writes wait for it. With 1,000 pickings and 10,000 treatments too, it takes about a second, or five if those have 8,000 different ingredients. A reopened orchard takes twice as long.
 - An invitation lasts a week, and works only while whoever made it is a manager. Anyone who is invited or reset is a grower until they have accepted and been given another role.
 - Someone who forgets their password gets a new invitation code from a manager. So a manager could use that code and act as the grower, who would find that their password no longer works. That is the one way round rule 7.
 - A name whose code hasn't been used can be invited again, which ends that code. If its account has orchards, only a reset gives it a new one.

@@ -1,6 +1,6 @@
 // Runs the built server with the largest rulebook, and an orchard that has all the pickings,
-// shipments and treatments that it may. Every picking loses every buyer, and every shipment is
-// recalled.
+// shipments and treatments that it may. Every picking loses every buyer, both as the orchard stands
+// and as closed, and every shipment is recalled.
 import exec
 import json
 import tasks
@@ -26,6 +26,16 @@ fn pick_and_ship(api: web.Client, orchard: Str, number: Int) -> Text {
   }
 
   id
+}
+
+// That season is before all of the records, so reopening it changes no buyer's answer.
+fn close_and_reopen(api: web.Client, orchard: Str) {
+  buyers = List.filled_by(buyer_count, code)
+  plan = json.object().put("name", "East").put("buyers", buyers).put("harvest_date", "2019-06-01")
+  _ = send(api, "PUT", "/orchards/{orchard}", plan.finish())
+  closing = `{"last_picked":"2019-06-10","next_harvest_date":"2999-06-30"}`
+  _ = send(api, "POST", "/orchards/{orchard}/seasons", closing)
+  _ = send(api, "DELETE", "/orchards/{orchard}/seasons/2019-06-10", "")
 }
 
 fn timed_get(api: web.Client, path: Url) -> json.Doc {
@@ -56,12 +66,14 @@ fn main() {
   for buyer in 0..buyer_count { draft_buyer(api, buyer, max_applications: 999) }
   _ = release(api)
   orchard = add_orchard(api)
+  close_and_reopen(api, orchard)
   pickings =
     tasks.map_index(picking_count, max_tasks: 8, number => pick_and_ship(api, orchard, number))
   for number in 1..treatment_count { spray(api, orchard, code(number % product_count)) }
 
   if count_pickings(api, orchard) != picking_count { panic("the list missed some pickings") }
   _ = timed_get(api, "/orchards/{orchard}/pickings/{pickings[0]}")
+  _ = timed_get(api, "/orchards/{orchard}/guide")
   expect_items(timed_get(api, "/recalls"), 0)
 
   for buyer in 0..buyer_count { draft_buyer(api, buyer, max_applications: 0) }
@@ -72,9 +84,18 @@ fn main() {
 
   _ = release(api)
   wait_for_notice(api)
-  changes =
-    timed_get(api, "/notices").at("items").item(0).at("changes").at("pickings").items().count()
-  if changes != picking_count { panic("the notice missed some pickings") }
+  told = timed_get(api, "/notices")
+  for way in ["changes", "as_closed"] {
+    losses = told.at("items").item(0).at(way).at("pickings").items().count()
+    if losses != picking_count { panic("the notice missed some pickings") }
+  }
+
+  _ = send(
+    api,
+    "POST",
+    "/orchards/{orchard}/pickings/{pickings[0]}/write-off",
+    `{"reason":"Juiced"}`,
+  )
 
   spray(api, orchard, "brew")
   expect_items(timed_get(api, "/recalls?limit=200"), 200)
