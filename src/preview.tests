@@ -296,6 +296,39 @@ test "a preview is stale once the harm as closed has changed" {
   })
 }
 
+test "a reopening or a closing that races a release never costs the grower their notice" {
+  is_closing = each(false, true)
+  with_server(() => {
+    (meg, ann) = (first_edition(), new_person("ann", :grower))
+    (east, _) = ban_next_seasons_copper(meg, ann)
+    if is_closing {
+      expect reopen_season(ann, east, "2026-06-10").status() == 200
+    }
+
+    approved = approval(meg.get("/draft/preview"))
+    replies = simulate(only: [], () => tasks.map_index(2, i => {
+      if i == 0 { return meg.post("/editions", approved) }
+      if is_closing {
+        close_season(ann, east, "2026-06-10", "2027-06-01")
+      } else {
+        reopen_season(ann, east, "2026-06-10")
+      }
+    }))
+
+    expect replies[1].status() == 200
+    if replies[0].status() != 201 {
+      expect replies[0].text_at("error") == "stale_preview"
+      expect totals(meg.get("/draft/preview")) == (1, 0, 0) and release(meg).status() == 201
+    }
+
+    wait(5s)
+    told = ann.get("/notices")
+    way = if told.json_at("items.0.as_closed") == "null" { "changes" } else { "as_closed" }
+    expect told.int_at("items.size") == 1
+    expect told.text_at("items.0.{way}.markets.0.effect") == "shut_out"
+  })
+}
+
 test "`as_closed` is null with no reopening, or once the season is closed again" {
   was_reopened = each(false, true)
   with_server(() => {
