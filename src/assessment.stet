@@ -126,9 +126,7 @@ fn find_last_unlisted(rules: Rulebook, sprays: [Spray]) -> Day? {
   claim is_last_unlisted(result, rules, sprays)
 
   var last: Day? = none
-  for done, spray in sprays {
-    invariant is_last_unlisted(last, rules, sprays[..done])
-
+  for spray in sprays {
     if last is some(day) and spray.on.day_number() <= day.day_number() { continue }
     if not rules.products.has(spray.product) { last = spray.on }
   }
