@@ -1,5 +1,8 @@
 # Notes
 
+## Open questions
+- **Should a season between two reopenings be judged too?** The ticket gives just two ways, so rule 15 has a gap. A grower closes this season by mistake, undoes that, and then reopens last season to add a late record. The orchard now stands in last season, and as closed it's in next season, so this season's fruit on the trees is in neither. A ban that gave `orchards_shut_out` 1 before the second reopening gives 0 after it. Closing the gap would take a third way in each line and notice, or refusing the second reopening.
+
 ## Rules that must always hold
 1. My guide always uses the strictest limit among my orchard's intended buyers.
 2. Products that share an active ingredient count together toward its seasonal limit.

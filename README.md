@@ -2,7 +2,7 @@
 
 An HTTP service for one citrus packhouse. Technical staff draft each buyer's limits on sprays, and growers record their orchards' treatments, intended buyers and harvest dates. Each orchard gets a guide with its remaining applications and last permitted days. Before releasing the draft as a new edition, a manager sees which fruit would need later picking or another buyer, and afterward each grower gets a notice of what changed for their own orchards. A manager can also list one new product without releasing the draft. Growers record their pickings, which staff can ship only to buyers who would take them, or write off.
 
-NOTES.md has the rules that must always hold, and those that were decided where the spec is silent.
+NOTES.md has an open question, the rules that must always hold, and those that were decided where the spec is silent.
 
 ## Running it
 
@@ -52,9 +52,10 @@ From a reopening until every reopened season is closed again, an orchard is judg
 
 A preview's line and a notice are about the orchard as it stands, and each also has `as_closed`. That holds the line (with no `as_closed` of its own), or the `changes`, that a reopened orchard would get as closed, and is otherwise null.
 
-There are two limits:
+There are three limits:
 - **A season that was already reopened before the service had `as_closed` is judged only as it stands.** Until it's closed again, an edition can harm a later season's fruit unseen.
 - **A mistaken closing may raise false alarms until the real one.** If a grower undoes it by reopening the season, the orchard is still judged as closed by that mistake.
+- **With two or more seasons reopened, a reopened season after the open one isn't judged on its own plan.** That matters if it still has fruit on the trees, as after a mistaken closing. So close the earlier season again as soon as its late record is in.
 
 ## Warnings for growers
 
@@ -126,7 +127,7 @@ A preview has `next` too, and takes `from` but no `limit`. It needs a second pag
 ## What's proved, and what isn't
 
 Each of the rules in NOTES.md is below, with where its proof stops. The proofs hold for any limits, buyers, dates and stored records. These gaps apply throughout:
-- Rules 5, 6 and 15 can fail for an orchard whose season was already reopened before the service had `as_closed`, until it's closed again.
+- Rules 5, 6 and 15 can fail for an orchard whose season was already reopened before the service had `as_closed`, until it's closed again. They also cover only the two ways, and not a season that lies between them.
 - The proofs say nothing of a request that panics or runs out of time or memory, and they trust the library's store and sign-in.
 - It's only tested that a route passes on the right caller, orchard and date, and writes its reply as JSON.
 - A write that's proved to go ahead still has to pass the checks on every change, which are listed last. That those refuse nothing else is only tested.
