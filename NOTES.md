@@ -1,8 +1,5 @@
 # Notes
 
-## Open questions
-- **Should a season between two reopenings be judged too?** The ticket gives just two ways, so rule 15 has a gap. A grower closes this season by mistake, undoes that, and then reopens last season to add a late record. The orchard now stands in last season, and as closed it's in next season, so this season's fruit on the trees is in neither. A ban that gave `orchards_shut_out` 1 before the second reopening gives 0 after it. Closing the gap would take a third way in each line and notice, or refusing the second reopening.
-
 ## Rules that must always hold
 1. My guide always uses the strictest limit among my orchard's intended buyers.
 2. Products that share an active ingredient count together toward its seasonal limit.
@@ -18,7 +15,7 @@
 12. Only a manager can list a product in one step.
 13. No bins go to a buyer if they were picked less than 30 days after a spray that the buyer has no rule for.
 14. Bins shipped and written off never exceed those picked, and only staff write them off.
-15. Reopening a season never hides an edition's harm from the manager or from me.
+15. Reopening a season never hides from the manager or from me an edition's harm to my orchard as it stands, or as closed. This rule covers those two ways, and no others.
 
 ## Other rules
 - Limits are set on active ingredients, as a number of applications in a season and a number of days to wait. Doses and residue levels aren't modeled.

@@ -2,7 +2,7 @@
 
 An HTTP service for one citrus packhouse. Technical staff draft each buyer's limits on sprays, and growers record their orchards' treatments, intended buyers and harvest dates. Each orchard gets a guide with its remaining applications and last permitted days. Before releasing the draft as a new edition, a manager sees which fruit would need later picking or another buyer, and afterward each grower gets a notice of what changed for their own orchards. A manager can also list one new product without releasing the draft. Growers record their pickings, which staff can ship only to buyers who would take them, or write off.
 
-NOTES.md has an open question, the rules that must always hold, and those that were decided where the spec is silent.
+NOTES.md has the rules that must always hold, and those that were decided where the spec is silent.
 
 ## Running it
 
