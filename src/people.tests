@@ -103,6 +103,21 @@ test "no code lets in someone who is disabled" {
   })
 }
 
+test "someone who is disabled can be reset once they're enabled, and keeps their orchards" {
+  with_server(() => {
+    (meg, ann) = (log_in("meg"), new_person("ann", :grower))
+    (orchard, path) = (add_orchard(ann, []), "/people/{id_of("ann")}")
+    expect meg.put(path, `{"role":"grower","disabled":true}`).status() == 200
+    refusal = meg.post("{path}/reset", "")
+    expect refusal.status() == 409 and refusal.text_at("error") == "taken"
+
+    expect meg.put(path, `{"role":"grower","disabled":false}`).status() == 200
+    invited = meg.post("{path}/reset", "")
+    expect invited.status() == 201 and accept(invited, "ann").status() == 204
+    expect log_in("ann").get(orchard).status() == 200
+  })
+}
+
 test "a newcomer isn't given the orchards of a namesake who is waiting to reset their password" {
   with_server(() => {
     (meg, ann) = (log_in("meg"), new_person("ann", :grower))

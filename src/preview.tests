@@ -250,6 +250,9 @@ fn ban_next_seasons_copper(meg: TestClient, ann: TestClient) -> (Text, Text) {
   (east, "{east}/treatments/{spray(ann, east, "cuprox", "2026-12-01").text_at("id")}")
 }
 
+const no_changes = `{"products":[],"strictest_limits":[],"corrected_ingredients":[],"markets":[],`
+  + `"other_buyers":[],"stranded":false,"pickings":[]}`
+
 test "harm to the next season's fruit is previewed and told while last season is reopened" {
   with_server(() => {
     (meg, ann) = (first_edition(), new_person("ann", :grower))
@@ -268,10 +271,7 @@ test "harm to the next season's fruit is previewed and told while last season is
     expect meg.post("/editions", approval(shown)).status() == 201
     wait(5s)
     told = ann.get("/notices")
-    expect told.int_at("items.size") == 1
-      and told.json_at("items.0.changes")
-        == `{"products":[],"strictest_limits":[],"corrected_ingredients":[],"markets":[],`
-          + `"other_buyers":[],"stranded":false,"pickings":[]}`
+    expect told.int_at("items.size") == 1 and told.json_at("items.0.changes") == no_changes
     market = "items.0.as_closed.markets.0"
     expect told.text_at("{market}.buyer") == "pacific"
     expect told.text_at("{market}.before.status") == "open"
@@ -293,6 +293,74 @@ test "a preview is stale once the harm as closed has changed" {
     expect scenes.void_record(ann, treatment).status() == 200
     refusal = meg.post("/editions", approved)
     expect refusal.status() == 409 and refusal.text_at("error") == "stale_preview"
+  })
+}
+
+test "a reopening makes a preview stale, until the season is closed again as before" {
+  with_server(() => {
+    (meg, ann) = (first_edition(), new_person("ann", :grower))
+    (east, _) = ban_next_seasons_copper(meg, ann)
+    approved = approval(meg.get("/draft/preview"))
+    expect reopen_season(ann, east, "2026-06-10").status() == 200
+    expect meg.get("/draft/preview").int_at("orchards_shut_out") == 1
+    refusal = meg.post("/editions", approved)
+    expect refusal.status() == 409 and refusal.text_at("error") == "stale_preview"
+
+    expect close_season(ann, east, "2026-06-10", "2027-06-01").status() == 200
+    expect meg.post("/editions", approved).status() == 201
+  })
+}
+
+// Cuprox's remaining applications before and after, by the changes at this path in the notices.
+fn cuprox_left(told: Reply, changes: Str) -> (Int, Int) {
+  cuprox = "{changes}.products.0"
+  expect told.text_at("{cuprox}.product") == "cuprox"
+  before = told.int_at("{cuprox}.before.remaining_applications")
+  (before, told.int_at("{cuprox}.after.remaining_applications"))
+}
+
+test "a mistaken closing that's undone still counts as closed, until the real one" {
+  with_server(() => {
+    (meg, ann) = (first_edition(), new_person("ann", :grower))
+    east = add_sprayed_east(ann, "2026-12-01", [("cuprox", "2026-11-01")])
+    expect close_season(ann, east, "2026-12-10", "2027-12-01").status() == 200
+    expect reopen_season(ann, east, "2026-12-10").status() == 200
+    expect ann.put(east, plan(["pacific"], "2026-12-01")).status() == 200
+    draft_limit(meg, "nordic", "copper", max_applications: 1, waiting_days: 7)
+    expect meg.get("/draft/preview").json_at("orchards") == "[]"
+    expect release(meg).status() == 201
+    wait(5s)
+    alarm = ann.get("/notices")
+    expect alarm.int_at("items.size") == 1 and alarm.json_at("items.0.changes") == no_changes
+    expect cuprox_left(alarm, "items.0.as_closed") == (2, 1)
+
+    expect close_season(ann, east, "2026-12-20", "2027-12-01").status() == 200
+    draft_limit(meg, "nordic", "copper", max_applications: 3, waiting_days: 7)
+    expect release(meg).status() == 201
+    wait(5s)
+    told = ann.get("/notices")
+    expect cuprox_left(told, "items.0.changes") == (1, 3)
+    expect told.json_at("items.0.as_closed") == "null"
+  })
+}
+
+// README.md gives this limit.
+test "a season that lies between the two ways isn't judged on its own plan" {
+  with_server(() => {
+    (meg, ann) = (first_edition(), new_person("ann", :grower))
+    east = add_sprayed_east(ann, "2025-06-01", [])
+    expect close_season(ann, east, "2025-06-10", "2026-12-20").status() == 200
+    expect ann.put(east, plan(["pacific"], "2026-12-20")).status() == 200
+    expect spray(ann, east, "cuprox", "2026-11-01").status() == 201
+    expect close_season(ann, east, "2026-12-21", "2027-12-20").status() == 200
+    expect reopen_season(ann, east, "2026-12-21").status() == 200
+    draft_limit(meg, "pacific", "copper", max_applications: 0, waiting_days: 21)
+    expect meg.get("/draft/preview").int_at("orchards_shut_out") == 1
+
+    expect reopen_season(ann, east, "2025-06-10").status() == 200
+    expect meg.get("/draft/preview").int_at("orchards_shut_out") == 0
+    expect close_season(ann, east, "2025-06-10", "2026-12-20").status() == 200
+    expect meg.get("/draft/preview").int_at("orchards_shut_out") == 1
   })
 }
 
@@ -575,6 +643,12 @@ test "a page's `next` reads back as it was written" (counts: [Size; 5]) {
   expect Place.read("{place}") == place
 }
 
+test "a page's `next` keeps its format, so that a preview can go on after an upgrade" {
+  totals = Totals { shut_out: 1, delayed: 2, stranded: 3, bins_losing_buyers: 4, bins_stranded: 5 }
+  place = Place { trail: Trail { digest: "f00d", draft: "d4af" }, totals, orchard: "0668a13e" }
+  expect "{place}" == "f00d-d4af-1-2-3-4-5-0668a13e"
+}
+
 test "a `from` that no page could have given is refused" {
   with_server(() => {
     from = each(
@@ -585,6 +659,15 @@ test "a `from` that no page could have given is refused" {
       "f-d-0-0-0-0-{Int.max_value()}-1",
     )
     expect log_in("meg").get("/draft/preview?from={from}").status() == 400
+  })
+}
+
+test "a page with no lines has the totals of the pages before it" {
+  with_server(() => {
+    page = log_in("meg").get("/draft/preview?from=f-d-1-2-3-4-5-0")
+    expect page.body.replace(page.text_at("fingerprint"), "")
+      == `{"edition":1,"fingerprint":"","orchards_shut_out":1,"orchards_delayed":2,`
+        + `"orchards_stranded":3,"bins_losing_buyers":4,"bins_stranded":5,"orchards":[],"next":null}`
   })
 }
 

@@ -62,6 +62,33 @@ test "each shipment of one picking is judged by its own edition and buyer" {
   })
 }
 
+test "a late record recalls a picking's shipment, and leaves its write-off as it was" {
+  with_server(() => {
+    (meg, ann) = (first_edition(), new_person("ann", :grower))
+    east = add_sprayed_east(ann, "2026-12-20", [])
+    picking = add_picking(ann, east, "2026-12-20", bins: 40)
+    sent = ship(meg, picking, "nordic", 25).text_at("id")
+    expect scenes.write_off(meg, picking).status() == 200
+    expect spray(ann, east, "cuprox", "2026-12-19").status() == 201
+    expect recalls_for(meg) == [sent] and meg.get("/recalls").int_at("items.0.bins") == 25
+    shown = ann.get(picking)
+    expect shown.json_at("buyers") == "[]" and shown.int_at("bins_left") == 0
+    expect shown.int_at("written_off.bins") == 15
+  })
+}
+
+test "removing a buyer recalls nothing, but a late record still recalls what went to them" {
+  with_server(() => {
+    (meg, ann) = (first_edition(), new_person("ann", :grower))
+    east = add_sprayed_east(ann, "2026-12-20", [])
+    sent = ship(meg, add_picking(ann, east, "2026-12-20", bins: 40), "nordic", 40).text_at("id")
+    expect meg.delete("/draft/buyers/nordic").status() == 204
+    expect release(meg).status() == 201 and recalls_for(meg).is_empty()
+    expect spray(ann, east, "cuprox", "2026-12-19").status() == 201
+    expect recalls_for(meg) == [sent]
+  })
+}
+
 test "a shipment is recalled while a reopened season puts its fruit over a limit" {
   with_server(() => {
     (meg, ann) = (first_edition(), new_person("ann", :grower))

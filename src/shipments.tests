@@ -94,6 +94,22 @@ test "whatever fails, an acknowledged shipment is kept and a retry doesn't send 
   })
 }
 
+test "a shipment or a write-off that's resent with its idempotency key counts once" {
+  with_server(() => {
+    (meg, ann) = (first_edition(), new_person("ann", :grower))
+    picking = add_picking(ann, add_sprayed_east(ann, "2026-12-20", []), "2026-12-20", bins: 40)
+    one_key = meg.with_header("idempotency-key", "one")
+    for _ in 0..2 { expect ship(one_key, picking, "nordic", 10).status() == 201 }
+    expect is_conflict(ship(one_key, picking, "nordic", 11), "key_reused")
+
+    another_key = meg.with_header("idempotency-key", "another")
+    (first, again) = (write_off(another_key, picking), write_off(another_key, picking))
+    expect first.status() == 200 and first.int_at("written_off.bins") == 30
+    expect again.status() == 200 and again.body == first.body
+    expect is_conflict(write_off(meg, picking), "not_enough_bins")
+  })
+}
+
 test "a picking has up to 100 shipments, and the pages list each once, newest first" {
   with_server(() => {
     (meg, ann) = (first_edition(), new_person("ann", :grower))
@@ -116,7 +132,7 @@ test "a picking has up to 100 shipments, and the pages list each once, newest fi
   })
 }
 
-// Both buyers refuse the picking as too soon, with these earliest dates.
+// Its refusals, in order, say that it was picked too soon and give these earliest dates.
 fn expect_too_soon(picking: scenarios.Reply, dates: [Str]) {
   for at, date in dates {
     expect picking.json_at("refusals.{at}.objections")
@@ -159,6 +175,22 @@ test "fruit may be picked on the 30th day after last season's unlisted spray" {
     expect close_season(ann, east, "2026-11-25", "2027-11-01").status() == 200
     expect scenes.pick(ann, east, "2026-12-20").json_at("buyers") == `["nordic","pacific"]`
     expect scenes.pick(ann, east, "2026-12-19").json_at("buyers") == "[]"
+  })
+}
+
+test "last season's spray has a ban's own wait, and 30 days only for a buyer with no rule" {
+  with_server(() => {
+    (meg, ann) = (first_edition(), new_person("ann", :grower))
+    expect meg.put("/draft/products/zinca", `{"name":"Zinca","ingredients":["zinc"]}`).status()
+      == 200
+    draft_limit(meg, "pacific", "zinc", max_applications: 0, waiting_days: 5)
+    expect release(meg).status() == 201
+    east = add_sprayed_east(ann, "2026-12-01", [("zinca", "2026-12-10")])
+    expect close_season(ann, east, "2026-12-12", "2027-12-01").status() == 200
+    picking = scenes.pick(ann, east, "2026-12-15")
+    expect picking.json_at("buyers") == `["pacific"]`
+    expect picking.text_at("refusals.0.buyer") == "nordic"
+    expect_too_soon(picking, ["2027-01-09"])
   })
 }
 

@@ -48,6 +48,12 @@ fn of(lines: [Affected], edition: Int = 2, draft: Rulebook = samples.rules()) ->
   Trail {}.with_page(edition, draft, lines.map(shown => both(shown))).fingerprint()
 }
 
+test "a fingerprint keeps its value, so that an upgrade makes no preview stale" {
+  harmed = both(line([lost("nordic"), delayed("pacific")], stranded: true), losing("a", ["nordic"]))
+  expect Trail {}.with_page(2, samples.rules(), [harmed]).fingerprint()
+    == "e458047548df73f7593d73b1e288782b614ee91179a5cebcbbf70ed8a5dcd9bf"
+}
+
 test "a setback changes the fingerprint in either way, and a harmless line as closed doesn't" {
   (clear, harmed) = (line([]), line([lost("nordic")]))
   fingerprints = [
