@@ -3,8 +3,8 @@
 import server/scenarios { anonymous, wait }
 import server/two_worlds
 import ./scenes {
-  add_orchard, add_picked_east, draft_limit, first_edition, new_person, pick, plan, release, ship,
-  spray, void_record, with_server, write_off,
+  add_orchard, add_picked_east, close_season, draft_limit, first_edition, new_person, pick, plan,
+  release, ship, spray, void_record, with_server, write_off,
 }
 
 with scenarios
@@ -83,7 +83,7 @@ test "another grower can't tell what has been picked, shipped, written off or re
     _ = void_record(bo, b)
     _ = ship(bo, b, "nordic", 1)
     _ = write_off(bo, b)
-    _ = scenes.close_season(bo, east, "2026-12-22")
+    _ = close_season(bo, east, "2026-12-22")
     _ = bo.delete("{east}/seasons/2026-12-22")
 
     _ = bo.post("/password", `{"old_password":"ann password","new_password":"a new password"}`)

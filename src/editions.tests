@@ -1,8 +1,8 @@
 import tasks
 import server/scenarios { TestClient }
 import ./scenes {
-  add_east, approval, draft_limit, first_edition, new_person, pick, plan, ship, spray, void_record,
-  with_server,
+  Intent, add_east, approval, buyers_for, draft_limit, draft_product, first_edition, is_conflict,
+  new_person, pick, plan, ship, spray, void_record, with_server,
 }
 
 with scenarios
@@ -33,7 +33,7 @@ test "a technician can't release" {
 test "a draft is released once, even by two requests at the same time" {
   with_server(() => {
     meg = first_edition()
-    expect scenes.release(meg).text_at("error") == "no_changes"
+    expect is_conflict(scenes.release(meg), "no_changes")
     draft_limit(meg, "nordic", "copper", max_applications: 1, waiting_days: 7)
     statuses = simulate(only: [], () => tasks.map_index(2, _ => scenes.release(meg).status()))
     expect statuses.has(201) and statuses.has(409)
@@ -43,7 +43,7 @@ test "a draft is released once, even by two requests at the same time" {
 test "a product can be removed only until it has been released" {
   with_server(() => {
     meg = first_edition()
-    expect meg.put("/draft/products/new", `{"name":"New","ingredients":["oil"]}`).status() == 200
+    draft_product(meg, "new", "New", ["oil"])
     expect meg.delete("/draft/products/new").status() == 204
     expect meg.delete("/draft/products/new").status() == 404
     expect meg.delete("/draft/products/duo").status() == 409
@@ -51,7 +51,6 @@ test "a product can be removed only until it has been released" {
 }
 
 type Block = east | west
-type Intent = nobody | nordic | pacific | both | both_reversed
 type Product = cuprox | duo | spino
 
 type Record =
@@ -64,14 +63,6 @@ type Record =
   | void_picking(Block)
 
 type Records = List<Record> where it.size <= 4
-
-table buyers_for(intent: Intent) -> List<Text> {
-  :nobody        => []
-  :nordic        => ["nordic"]
-  :pacific       => ["pacific"]
-  :both          => ["nordic", "pacific"]
-  :both_reversed => ["pacific", "nordic"]
-}
 
 fn enter(meg: TestClient, ann: TestClient, orchards: [Text], record: Record) {
   _ = match record {

@@ -1,11 +1,12 @@
 import json
 import tasks
 import server/scenarios { Reply, TestClient, becomes_true, kill, start, wait }
-import ./rulebook { Limit, Product }
+import ./rulebook { Limit }
 import ./samples
 import ./scenes {
-  add_picking, approval, close_season, draft_limit, first_edition, list_product, log_in, new_person,
-  plan, release, ship, spray, with_server,
+  add_orchard, add_picking, add_sprayed_east, approval, close_season, draft_limit, draft_product,
+  first_edition, is_conflict, list_product, log_in, new_person, pick, plan, release, reopen_season,
+  ship, spray, with_server,
 }
 
 with scenarios
@@ -17,11 +18,6 @@ fn list_kopra(manager: TestClient) -> Reply { manager.post("/editions/products",
 // With sulfur in it, Kopra has a longer wait for Pacific than it had while it was unlisted.
 fn list_with_sulfur(manager: TestClient) -> Reply {
   list_product(manager, "kopra", "Kopra", ["sulfur"])
-}
-
-fn draft_kopra(staff: TestClient, ingredient: Code) {
-  drafted = json.encode(Product { name: "Kopra", ingredients: [ingredient] })
-  expect staff.put("/draft/products/kopra", drafted).status() == 200
 }
 
 // The sample rules, with no product but Cuprox, and with limits on sulfur.
@@ -38,13 +34,9 @@ fn only_cuprox() -> Rulebook {
 fn packhouse() -> (TestClient, TestClient, Text, Text) {
   (meg, ann) = (first_edition(only_cuprox()), new_person("ann", :grower))
   east = "/orchards/{ann.post("/orchards", plan(["nordic"], "2026-12-20", "East")).text_at("id")}"
-  _ = scenes.add_orchard(ann, [], "West")
+  _ = add_orchard(ann, [], "West")
   expect spray(ann, east, "kopra", "2026-12-01").status() == 201
   (meg, ann, east, add_picking(ann, east, "2026-12-20", bins: 40))
-}
-
-fn is_conflict(reply: Reply, code: Str) -> Bool {
-  reply.status() == 409 and reply.text_at("error") == code
 }
 
 fn expect_just_kopra_added(staff: TestClient) {
@@ -83,8 +75,7 @@ test "a listing releases nothing else from the draft, and loses none of it" {
     draft_limit(meg, "nordic", "copper", max_applications: 0, waiting_days: 7)
     expect meg.delete("/draft/buyers/pacific").status() == 204
     for (code, name) in [("zinca", "Zinca"), ("kopra", "Kopra"), ("cuprox", "Cuprox Plus")] {
-      drafted = json.encode(Product { name, ingredients: ["zinc"] })
-      expect meg.put("/draft/products/{code}", drafted).status() == 200
+      draft_product(meg, code, name, ["zinc"])
     }
 
     (draft, earlier) = (meg.get("/draft").body, approval(meg.get("/draft/preview")))
@@ -191,9 +182,7 @@ test "a full draft has no room for a listing, unless it has that product" {
   set_time_limit(2m)
   with_server(() => {
     (meg, _, _, _) = packhouse()
-    for i in 1..1_000 {
-      expect meg.put("/draft/products/p{i}", `{"name":"P","ingredients":["oil"]}`).status() == 200
-    }
+    for i in 1..1_000 { draft_product(meg, "p{i}", "P", ["oil"]) }
 
     expect refused(meg, () => list_kopra(meg)).status() == 409
     expect list_product(meg, "p1", "P", ["copper"]).int_at("number") == 2
@@ -211,7 +200,7 @@ test "a listing that would cost stored fruit a buyer has to go through a preview
     expect ann.get(b).json_at("buyers") == `["nordic","pacific"]`
     expect is_conflict(refused(meg, () => list_with_sulfur(meg)), "needs_preview")
 
-    draft_kopra(meg, "sulfur")
+    draft_product(meg, "kopra", "Kopra", ["sulfur"])
     expect meg.get("/draft/preview").int_at("bins_losing_buyers") == 10
     expect release(meg).status() == 201
   })
@@ -239,11 +228,11 @@ test "a listing that would cost stored fruit a buyer is still refused while a se
     }
 
     expect release(meg).status() == 201
-    east = scenes.add_sprayed_east(ann, "2026-11-01", [("zinca", "2026-11-01")])
+    east = add_sprayed_east(ann, "2026-11-01", [("zinca", "2026-11-01")])
     expect close_season(ann, east, "2026-11-05", "2027-11-01").status() == 200
-    expect scenes.pick(ann, east, "2026-12-20", 40).json_at("buyers") == `["nordic","pacific"]`
+    expect pick(ann, east, "2026-12-20", 40).json_at("buyers") == `["nordic","pacific"]`
     expect is_conflict(list_product(meg, "zinca", "Zinca", ["zinc"]), "needs_preview")
-    expect scenes.reopen_season(ann, east, "2026-11-05").status() == 200
+    expect reopen_season(ann, east, "2026-11-05").status() == 200
     expect is_conflict(list_product(meg, "zinca", "Zinca", ["zinc"]), "needs_preview")
   })
 }
@@ -290,7 +279,7 @@ test "a picking that races a listing never loses a buyer unseen" {
     (meg, ann, east, _) = packhouse()
     expect close_season(ann, east, "2026-12-20").status() == 200
     replies = simulate(only: [], () => tasks.map_index(2, i => {
-      if i == 0 { scenes.pick(ann, east, "2027-01-09") } else { list_with_sulfur(meg) }
+      if i == 0 { pick(ann, east, "2027-01-09") } else { list_with_sulfur(meg) }
     }))
 
     expect (replies[0].int_at("buyers.size"), replies[1].status()) is (2, 409) | (1, 201)
@@ -335,7 +324,7 @@ test "a listing is refused just when a preview of it shows harm" (
     expect ann.put(east, plan([buyer], december(20 + harvest))).status() == 200
     if picked is some(days) { _ = add_picking(ann, east, december(20 + days)) }
 
-    draft_kopra(meg, if has_sulfur { "sulfur" } else { "copper" })
+    draft_product(meg, "kopra", "Kopra", if has_sulfur { ["sulfur"] } else { ["copper"] })
     shown = meg.get("/draft/preview")
     totals = ["orchards_shut_out", "orchards_delayed", "orchards_stranded", "bins_losing_buyers"]
     listed = if has_sulfur { list_with_sulfur(meg) } else { list_kopra(meg) }

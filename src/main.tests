@@ -3,15 +3,15 @@ import server/access_test { Customer }
 import server/request_search
 import server/scenarios { anonymous, wait }
 import ./scenes {
-  add_orchard, add_picking, draft_limit, first_edition, log_in, new_person, pick, plan, release,
-  ship, spray,
+  add_orchard, add_picking, draft_limit, first_edition, list_product, log_in, new_person, pick,
+  plan, release, ship, spray, with_server, write_off,
 }
 
 with scenarios
 
 // Editions are everyone's, so the release that gives each grower a notice happens here.
 fn with_packhouse(scene: fn()) {
-  scenes.with_server(() => {
+  with_server(() => {
     meg = first_edition()
     for name in access_test.names {
       _ = add_orchard(new_person(name, :grower), ["nordic"], "{name} home")
@@ -38,7 +38,7 @@ fn set_up_grower(name: Str) -> Customer {
   expect spray(grower, orchard, "cuprox").status() == 201
   expect ship(meg, add_picking(grower, orchard, "2027-02-20"), "pacific", 4).status() == 201
   expect pick(grower, orchard, "2027-02-21").status() == 201
-  expect scenes.write_off(meg, add_picking(grower, orchard, "2027-02-22")).status() == 200
+  expect write_off(meg, add_picking(grower, orchard, "2027-02-22")).status() == 200
   expect spray(grower, orchard, "spino", "2027-02-15").status() == 201
 
   // The tests can't make up a preview's `from`.
@@ -77,7 +77,7 @@ fn set_up_with_staff(name: Str) -> Customer {
   }
 
   soap = "soap-{meg.get("/editions").int_at("items.0.number")}"
-  expect scenes.list_product(meg, soap, "Soap", ["soap"]).status() == 201
+  expect list_product(meg, soap, "Soap", ["soap"]).status() == 201
   wait(5s)
   draft_limit(meg, "nordic", "copper", max_applications: 0, waiting_days: 14)
   customer

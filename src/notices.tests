@@ -1,8 +1,8 @@
 import sim
 import server/scenarios { becomes_true, wait }
 import ./scenes {
-  add_east, add_orchard, add_picked_east, approval, draft_limit, draft_name, first_edition, loss,
-  new_person, plan, release, ship, spray, with_server,
+  add_east, add_orchard, add_picked_east, approval, close_season, draft_limit, draft_name,
+  first_edition, loss, new_person, plan, release, ship, spray, with_server,
 }
 
 with scenarios
@@ -96,7 +96,7 @@ test "stored fruit that loses a buyer earns one notice, with the bins that are l
     (meg, ann) = (first_edition(), new_person("ann", :grower))
     (east, a, b) = add_picked_east(ann)
     expect ship(meg, a, "nordic", 25).status() == 201
-    expect scenes.close_season(ann, east, "2026-12-22").status() == 200
+    expect close_season(ann, east, "2026-12-22").status() == 200
     draft_limit(meg, "nordic", "copper", max_applications: 0, waiting_days: 7)
     expect release(meg).status() == 201
     wait(5s)

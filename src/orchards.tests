@@ -1,6 +1,9 @@
 import server/scenarios { start }
 import ./samples
-import ./scenes { add_orchard, first_edition, new_person, plan, release, spray, with_server }
+import ./scenes {
+  Intent, add_orchard, buyers_for, first_edition, is_conflict, new_person, pick, plan, release,
+  spray, with_server,
+}
 
 with scenarios
 
@@ -61,8 +64,8 @@ test "closing a season starts the counts again, and reopening it brings them bac
     expect ann.get("{orchard}/guide").int_at(copper_left) == 1
     expect ann.get("{orchard}/guide").text_at("harvest_date") == "2028-02-01"
     expect ann.get("{orchard}/treatments").text_at("items.1.status") == "earlier_season"
-    expect spray(ann, orchard, "cuprox", "2027-02-10").text_at("error") == "season_closed"
-    expect ann.put(orchard, plan([], "2027-02-10")).text_at("error") == "season_closed"
+    expect is_conflict(spray(ann, orchard, "cuprox", "2027-02-10"), "season_closed")
+    expect is_conflict(ann.put(orchard, plan([], "2027-02-10")), "season_closed")
 
     expect ann.delete("{orchard}/seasons/2027-02-09").status() == 404
     expect ann.delete("{orchard}/seasons/2027-02-10").body == open
@@ -76,9 +79,9 @@ test "a season can't be closed until the day after its picking" {
     orchard = add_orchard(ann, [])
     expect ann.put(orchard, plan([], "2027-02-28")).status() == 200
     path = "{orchard}/seasons"
-    expect ann.post(path, closing("2027-02-27")).text_at("error") == "not_picked"
-    expect ann.post(path, closing("2027-03-01")).text_at("error") == "not_picked"
-    expect ann.post(path, closing("2027-02-28", "2027-02-28")).text_at("error") == "season_closed"
+    expect is_conflict(ann.post(path, closing("2027-02-27")), "not_picked")
+    expect is_conflict(ann.post(path, closing("2027-03-01")), "not_picked")
+    expect is_conflict(ann.post(path, closing("2027-02-28", "2027-02-28")), "season_closed")
     expect ann.post(path, closing("2027-02-28")).int_at("past_seasons.size") == 1
   })
 }
@@ -96,7 +99,7 @@ test "an orchard's history stops growing at 200 seasons, and can still be correc
       expect closed.status() == if i < 200 { 200 } else { 409 }
     }
 
-    expect scenes.pick(ann, orchard, dates[201]).status() == 201
+    expect pick(ann, orchard, dates[201]).status() == 201
     expect ann.post("{orchard}/seasons", closing(dates[200])).contains("too many closed seasons")
 
     expect ann.put(orchard, plan([], "2027-06-30")).status() == 200
@@ -152,16 +155,8 @@ test "each reopened season gets its own buyers back, and a change stays in its s
   })
 }
 
-type Intent = nobody | nordic | pacific | both
 type Step = close | reopen | intend(Intent) | drop_nordic | restart
 type Steps = List<Step> where it.size <= 16
-
-table buyers_for(intent: Intent) -> List<Text> {
-  :nobody  => []
-  :nordic  => ["nordic"]
-  :pacific => ["pacific"]
-  :both    => ["nordic", "pacific"]
-}
 
 fn picking_day(season: Int) -> Text { "{2000 + season}-06-30" }
 

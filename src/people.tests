@@ -1,6 +1,6 @@
 import tasks
 import server/scenarios { anonymous, day, wait }
-import ./scenes { accept, add_orchard, id_of, log_in, new_person, with_server }
+import ./scenes { accept, add_orchard, id_of, is_conflict, log_in, new_person, with_server }
 
 with scenarios
 
@@ -108,8 +108,7 @@ test "someone who is disabled can be reset once they're enabled, and keeps their
     (meg, ann) = (log_in("meg"), new_person("ann", :grower))
     (orchard, path) = (add_orchard(ann, []), "/people/{id_of("ann")}")
     expect meg.put(path, `{"role":"grower","disabled":true}`).status() == 200
-    refusal = meg.post("{path}/reset", "")
-    expect refusal.status() == 409 and refusal.text_at("error") == "taken"
+    expect is_conflict(meg.post("{path}/reset", ""), "taken")
 
     expect meg.put(path, `{"role":"grower","disabled":false}`).status() == 200
     invited = meg.post("{path}/reset", "")

@@ -1,7 +1,7 @@
 import server/scenarios
 import ./scenes {
-  add_picked_east, add_picking, close_season, first_edition, new_person, pick, plan, spray,
-  void_record, with_server,
+  add_picked_east, add_picking, close_season, first_edition, is_conflict, new_person, pick, plan,
+  spray, void_record, with_server,
 }
 
 with scenarios
@@ -70,8 +70,7 @@ test "a picking needs 1 to 100,000 bins, and a day that has come in a season tha
     expect tomorrow.status() == 400 and tomorrow.text_at("error") == "future_date"
 
     expect close_season(ann, east, "2026-12-22").status() == 200
-    closed = pick(ann, east, "2026-12-22")
-    expect closed.status() == 409 and closed.text_at("error") == "season_closed"
+    expect is_conflict(pick(ann, east, "2026-12-22"), "season_closed")
     expect pick(ann, east, "2027-03-01").status() == 201
   })
 }
@@ -85,7 +84,7 @@ test "a voided picking stays on record, with no bins left, buyers or refusals" {
     expect voided.int_at("bins") == 40 and voided.int_at("bins_left") == 0
     expect voided.json_at("buyers") == "[]" and voided.json_at("refusals") == "[]"
     expect meg.get(a).body == voided.body
-    expect void_record(ann, a).text_at("error") == "already_voided"
+    expect is_conflict(void_record(ann, a), "already_voided")
   })
 }
 
@@ -106,8 +105,7 @@ test "a picking is judged in the season that holds its day, even while one is re
     for on in ["2026-10-01", "2026-11-01"] { _ = spray(ann, east, "cuprox", on) }
     expect ann.get(a).json_at("buyers") == "[]" and ann.get(b).json_at("buyers") == `["pacific"]`
 
-    early = close_season(ann, east, "2026-12-21")
-    expect early.status() == 409 and early.text_at("error") == "picked_later"
+    expect is_conflict(close_season(ann, east, "2026-12-21"), "picked_later")
     expect close_season(ann, east, "2026-12-22").status() == 200
     expect ann.get(b).json_at("buyers") == `["pacific"]`
     c = add_picking(ann, east, "2027-01-06")
@@ -115,7 +113,7 @@ test "a picking is judged in the season that holds its day, even while one is re
 
     expect ann.delete("{east}/seasons/2026-12-22").status() == 200
     expect ann.get(c).json_at("buyers") == `["pacific"]`
-    expect close_season(ann, east, "2026-12-21").text_at("error") == "picked_later"
+    expect is_conflict(close_season(ann, east, "2026-12-21"), "picked_later")
     expect close_season(ann, east, "2026-12-22").status() == 200
     expect ann.get(c).json_at("buyers") == both
   })
@@ -125,9 +123,9 @@ test "`picked_later` comes after a closing's other refusals, and not for a voide
   with_server(() => {
     (_, ann) = (first_edition(), new_person("ann", :grower))
     (east, _, b) = add_picked_east(ann)
-    expect close_season(ann, east, "2026-12-19").text_at("error") == "not_picked"
+    expect is_conflict(close_season(ann, east, "2026-12-19"), "not_picked")
     no_next_season = `{"last_picked":"2026-12-21","next_harvest_date":"2026-12-21"}`
-    expect ann.post("{east}/seasons", no_next_season).text_at("error") == "season_closed"
+    expect is_conflict(ann.post("{east}/seasons", no_next_season), "season_closed")
     expect void_record(ann, b).status() == 200
     expect close_season(ann, east, "2026-12-20").status() == 200
   })
@@ -140,7 +138,7 @@ test "a picking that's recorded in a reopened season belongs to it" {
     expect close_season(ann, east, "2026-12-22").status() == 200
     expect ann.delete("{east}/seasons/2026-12-22").status() == 200
     _ = add_picking(ann, east, "2026-12-23")
-    expect close_season(ann, east, "2026-12-22").text_at("error") == "picked_later"
+    expect is_conflict(close_season(ann, east, "2026-12-22"), "picked_later")
     expect close_season(ann, east, "2026-12-23").status() == 200
   })
 }

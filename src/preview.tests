@@ -2,9 +2,9 @@ import tasks
 import server/scenarios { Reply, TestClient, start, wait }
 import ./rulebook { Limit }
 import ./scenes {
-  add_east, add_orchard, add_picked_east, add_picking, add_sprayed_east, approval, close_season,
-  draft_limit, draft_name, first_edition, log_in, new_person, plan, release, reopen_season, ship,
-  spray, with_server,
+  Intent, add_east, add_orchard, add_picked_east, add_picking, add_sprayed_east, approval,
+  buyers_for, close_season, draft_limit, draft_name, first_edition, id_in, is_conflict, log_in,
+  loss, new_person, pick, plan, release, reopen_season, ship, spray, void_record, with_server,
 }
 
 with scenarios
@@ -84,19 +84,19 @@ test "a preview shows the stored fruit that would lose a buyer, even if the tree
     (meg, ann) = (first_edition(), new_person("ann", :grower))
     (east, a, b) = add_picked_east(ann)
     expect ship(meg, a, "nordic", 25).status() == 201
-    expect scenes.close_season(ann, east, "2026-12-22").status() == 200
+    expect close_season(ann, east, "2026-12-22").status() == 200
     expect meg.get("/draft/preview").int_at("orchards.size") == 0
 
     draft_limit(meg, "nordic", "copper", max_applications: 0, waiting_days: 7)
     shown = meg.get("/draft/preview")
     expect totals(shown) == (0, 0, 0) and bins(shown) == (45, 15)
     expect shown.json_at("orchards.0.pickings")
-      == "[{scenes.loss(a, 15, "nordic", stranded: true)},{scenes.loss(b, 30, "nordic", stranded: false)}]"
+      == "[{loss(a, 15, "nordic", stranded: true)},{loss(b, 30, "nordic", stranded: false)}]"
     expect shown.text_at("orchards.0.markets.0.effect") == "unchanged"
     expect shown.json_at("orchards.0.stranded") == "false"
 
     expect ship(meg, a, "nordic", 15).status() == 201
-    expect scenes.void_record(ann, b).status() == 200
+    expect void_record(ann, b).status() == 200
     expect meg.get("/draft/preview").int_at("orchards.size") == 0
   })
 }
@@ -109,8 +109,7 @@ test "an orchard with no intended buyers has a line for its pickings, but isn't 
     draft_limit(meg, "pacific", "copper", max_applications: 4, waiting_days: 22)
     shown = meg.get("/draft/preview")
     expect totals(shown) == (0, 0, 0) and bins(shown) == (30, 0)
-    expect shown.json_at("orchards.0.pickings")
-      == "[{scenes.loss(b, 30, "pacific", stranded: false)}]"
+    expect shown.json_at("orchards.0.pickings") == "[{loss(b, 30, "pacific", stranded: false)}]"
 
     for buyer in ["nordic", "pacific"] { _ = meg.delete("/draft/buyers/{buyer}") }
     nobody = meg.get("/draft/preview")
@@ -125,16 +124,16 @@ test "a release is refused if the draft or its effects have changed since the pr
     draft_limit(meg, "nordic", "copper", max_applications: 1, waiting_days: 7)
     before_ban = approval(meg.get("/draft/preview"))
     draft_limit(meg, "nordic", "copper", max_applications: 0, waiting_days: 7)
-    expect meg.post("/editions", before_ban).text_at("error") == "stale_preview"
+    expect is_conflict(meg.post("/editions", before_ban), "stale_preview")
 
     before_spray = approval(meg.get("/draft/preview"))
     _ = spray(ann, orchard, "cuprox")
-    expect meg.post("/editions", before_spray).text_at("error") == "stale_preview"
+    expect is_conflict(meg.post("/editions", before_spray), "stale_preview")
 
     // This one takes away Pacific, the last other buyer, so the orchard is now stranded.
     with_other_buyer = approval(meg.get("/draft/preview"))
     _ = spray(ann, orchard, "spino")
-    expect meg.post("/editions", with_other_buyer).text_at("error") == "stale_preview"
+    expect is_conflict(meg.post("/editions", with_other_buyer), "stale_preview")
 
     // A treatment that makes no difference doesn't hold the release up.
     latest = approval(meg.get("/draft/preview"))
@@ -178,8 +177,7 @@ test "a delay that grows, ends or reaches another orchard makes a preview stale"
       :new_orchard => _ = add_east(ann)
     }
 
-    refusal = meg.post("/editions", approval(shown))
-    expect refusal.status() == 409 and refusal.text_at("error") == "stale_preview"
+    expect is_conflict(meg.post("/editions", approval(shown)), "stale_preview")
   })
 }
 
@@ -191,13 +189,13 @@ test "a preview is stale once other pickings lose buyers, but not for a number o
     (meg, ann) = (first_edition(), new_person("ann", :grower))
     (east, a, b) = add_picked_east(ann)
     expect ship(meg, a, "nordic", 25).status() == 201
-    expect scenes.close_season(ann, east, "2026-12-22").status() == 200
+    expect close_season(ann, east, "2026-12-22").status() == 200
     draft_limit(meg, "nordic", "copper", max_applications: 0, waiting_days: 30)
     approved = approval(meg.get("/draft/preview"))
     match move {
       :ship_some => expect ship(meg, a, "nordic", 5).status() == 201
       :ship_the_rest => expect ship(meg, a, "nordic", 15).status() == 201
-      :void_one => expect scenes.void_record(ann, b).status() == 200
+      :void_one => expect void_record(ann, b).status() == 200
       :pick_more => _ = add_picking(ann, east, "2026-12-23")
     }
 
@@ -205,7 +203,7 @@ test "a preview is stale once other pickings lose buyers, but not for a number o
     if move is :ship_some {
       expect reply.status() == 201
     } else {
-      expect reply.status() == 409 and reply.text_at("error") == "stale_preview"
+      expect is_conflict(reply, "stale_preview")
     }
   })
 }
@@ -217,7 +215,7 @@ test "a picking that races a release never loses a buyer unseen" {
     draft_limit(meg, "nordic", "copper", max_applications: 0, waiting_days: 7)
     approved = approval(meg.get("/draft/preview"))
     replies = simulate(only: [], () => tasks.map_index(2, i => {
-      if i == 0 { scenes.pick(ann, east, "2027-03-01") } else { meg.post("/editions", approved) }
+      if i == 0 { pick(ann, east, "2027-03-01") } else { meg.post("/editions", approved) }
     }))
 
     expect (replies[0].int_at("buyers.size"), replies[1].status()) is (2, 409) | (1, 201)
@@ -290,9 +288,8 @@ test "a preview is stale once the harm as closed has changed" {
     (east, treatment) = ban_next_seasons_copper(meg, ann)
     expect reopen_season(ann, east, "2026-06-10").status() == 200
     approved = approval(meg.get("/draft/preview"))
-    expect scenes.void_record(ann, treatment).status() == 200
-    refusal = meg.post("/editions", approved)
-    expect refusal.status() == 409 and refusal.text_at("error") == "stale_preview"
+    expect void_record(ann, treatment).status() == 200
+    expect is_conflict(meg.post("/editions", approved), "stale_preview")
   })
 }
 
@@ -303,8 +300,7 @@ test "a reopening makes a preview stale, until the season is closed again as bef
     approved = approval(meg.get("/draft/preview"))
     expect reopen_season(ann, east, "2026-06-10").status() == 200
     expect meg.get("/draft/preview").int_at("orchards_shut_out") == 1
-    refusal = meg.post("/editions", approved)
-    expect refusal.status() == 409 and refusal.text_at("error") == "stale_preview"
+    expect is_conflict(meg.post("/editions", approved), "stale_preview")
 
     expect close_season(ann, east, "2026-06-10", "2027-06-01").status() == 200
     expect meg.post("/editions", approved).status() == 201
@@ -385,7 +381,7 @@ test "a reopening or a closing that races a release never costs the grower their
 
     expect replies[1].status() == 200
     if replies[0].status() != 201 {
-      expect replies[0].text_at("error") == "stale_preview"
+      expect is_conflict(replies[0], "stale_preview")
       expect totals(meg.get("/draft/preview")) == (1, 0, 0) and release(meg).status() == 201
     }
 
@@ -430,14 +426,13 @@ test "stored fruit's loss is previewed and told while a reopened season puts it 
     (meg, ann) = (first_edition(), new_person("ann", :grower))
     picking = pick_and_reopen(ann, ["2026-02-01", "2026-03-01"])
     draft_limit(meg, "nordic", "copper", max_applications: 2, waiting_days: 30)
-    (shown, lost) =
-      (meg.get("/draft/preview"), "[{scenes.loss(picking, 40, "nordic", stranded: true)}]")
+    (shown, lost) = (meg.get("/draft/preview"), "[{loss(picking, 40, "nordic", stranded: true)}]")
     expect totals(shown) == (0, 1, 0) and bins(shown) == (40, 40)
     expect shown.json_at("orchards.0.pickings") == "[]"
     expect shown.json_at("orchards.0.as_closed.pickings") == lost
 
     // A shipment goes by the orchard as it stands.
-    expect ship(meg, picking, "nordic", 1).text_at("error") == "buyer_refuses"
+    expect is_conflict(ship(meg, picking, "nordic", 1), "buyer_refuses")
     expect release(meg).status() == 201
     wait(5s)
     told = ann.get("/notices")
@@ -482,15 +477,6 @@ test "a picking that loses a buyer in both ways is stranded if it is in either" 
     expect shown.json_at("orchards.0.as_closed.pickings.0.stranded") == "false"
     expect totals(shown) == (1, 0, 1) and bins(shown) == (40, 40)
   })
-}
-
-type Intent = nobody | nordic | pacific | both
-
-table buyers_for(intent: Intent) -> List<Text> {
-  :nobody  => []
-  :nordic  => ["nordic"]
-  :pacific => ["pacific"]
-  :both    => ["nordic", "pacific"]
 }
 
 // Two seasons have closed, and a third is being picked.
@@ -543,8 +529,6 @@ fn part_for(reply: Reply, list: Str, orchard: Str, path: Str) -> Text {
   expect found.size <= 1
   reply.json_at("{found.first() else return "null"}{path}")
 }
-
-fn id_in(path: Str) -> Str { path.cut_last('/').1 else panic("that's a path") }
 
 test "whatever is done in reopened seasons, a draft's harm is shown and told as if they were closed" (
   sprayed: SprayDays,
@@ -623,7 +607,7 @@ test "a long preview comes in pages, and a release needs all of them as they are
     shown = first.int_at("orchards.size")
     expect shown + last.int_at("orchards.size") == orchards.size and last.json_at("next") == "null"
     expect "/orchards/{last.text_at("orchards.0.orchard")}" == orchards[shown]
-    expect meg.post("/editions", approval(last)).text_at("error") == "stale_preview"
+    expect is_conflict(meg.post("/editions", approval(last)), "stale_preview")
 
     again = meg.get("/draft/preview?from={meg.get("/draft/preview").text_at("next")}")
     expect meg.post("/editions", approval(again)).status() == 201

@@ -1,10 +1,9 @@
-import json
 import tasks
 import server/scenarios { TestClient, start }
-import ./rulebook { Ingredients, Product }
 import ./scenes {
-  add_picked_east, add_picking, add_sprayed_east, close_season, draft_limit, first_edition,
-  new_person, release, ship, spray, void_record, with_server,
+  add_picked_east, add_picking, add_sprayed_east, close_season, draft_limit, draft_product,
+  first_edition, list_product, new_person, release, ship, spray, void_record, with_server,
+  write_off,
 }
 
 with scenarios
@@ -68,7 +67,7 @@ test "a late record recalls a picking's shipment, and leaves its write-off as it
     east = add_sprayed_east(ann, "2026-12-20", [])
     picking = add_picking(ann, east, "2026-12-20", bins: 40)
     sent = ship(meg, picking, "nordic", 25).text_at("id")
-    expect scenes.write_off(meg, picking).status() == 200
+    expect write_off(meg, picking).status() == 200
     expect spray(ann, east, "cuprox", "2026-12-19").status() == 201
     expect recalls_for(meg) == [sent] and meg.get("/recalls").int_at("items.0.bins") == 25
     shown = ann.get(picking)
@@ -137,26 +136,21 @@ test "a shipment that races a late record is either refused or recalled" {
   })
 }
 
-fn draft_ingredients(staff: TestClient, product: Str, ingredients: Ingredients) {
-  drafted = json.encode(Product { name: "Spray", ingredients })
-  expect staff.put("/draft/products/{product}", drafted).status() == 200
-}
-
 test "a corrected product recalls the shipments that it spoils, but a new limit doesn't" {
   with_server(() => {
     (meg, ann) = (first_edition(), new_person("ann", :grower))
     east = add_sprayed_east(ann, "2026-12-20", [("kopra", "2026-12-01")])
-    expect scenes.list_product(meg, "kopra", "Kopra", ["copper"]).status() == 201
+    expect list_product(meg, "kopra", "Kopra", ["copper"]).status() == 201
     picking = add_picking(ann, east, "2026-12-20", bins: 40)
     sent = ship(meg, picking, "nordic", 40).text_at("id")
 
-    draft_ingredients(meg, "kopra", ["copper", "zinc"])
+    draft_product(meg, "kopra", "Kopra", ["copper", "zinc"])
     expect recalls_for(meg).is_empty() and release(meg).int_at("number") == 3
     shown = ann.get("{picking}/shipments")
     expect shown.int_at("items.0.edition") == 2 and shown.json_at("items.0.recall") == "true"
     expect recalls_for(meg) == [sent] and recalls_for(ann) == [sent]
 
-    draft_ingredients(meg, "kopra", ["copper"])
+    draft_product(meg, "kopra", "Kopra", ["copper"])
     draft_limit(meg, "nordic", "copper", max_applications: 0, waiting_days: 7)
     expect release(meg).status() == 201 and recalls_for(meg).is_empty()
   })
@@ -171,7 +165,7 @@ test "a product that's listed after a shipment is judged by the shipment's limit
     east = add_sprayed_east(ann, "2026-11-01", [("zinca", "2026-11-01")])
     expect close_season(ann, east, "2026-11-05").status() == 200
     expect ship(meg, add_picking(ann, east, "2026-12-20"), "nordic", 10).status() == 201
-    expect scenes.list_product(meg, "zinca", "Zinca", ["zinc"]).status() == 201
+    expect list_product(meg, "zinca", "Zinca", ["zinc"]).status() == 201
     expect recalls_for(meg).size == if waiting_days == 49 { 0 } else { 1 }
   })
 }

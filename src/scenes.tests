@@ -4,7 +4,7 @@ import json
 import server/scenarios { Reply, TestClient, anonymous, as_user }
 import ./main
 import ./roles { Role }
-import ./rulebook { Buyer, Code, Limit, Name, Rulebook }
+import ./rulebook { Buyer, Code, Ingredients, Limit, Name, Product, Rulebook }
 import ./samples
 
 // The packhouse is two hours ahead of UTC.
@@ -15,6 +15,13 @@ const environment = [
 ]
 
 pub fn with_server(scene: fn()) { scenarios.run(main.main, settings: environment, scene) }
+
+pub fn is_conflict(reply: Reply, code: Str) -> Bool {
+  reply.status() == 409 and reply.text_at("error") == code
+}
+
+// The id of the orchard or record that has this path.
+pub fn id_in(path: Str) -> Str { path.cut_last('/').1 else panic("that's a path") }
 
 pub fn log_in(name: Str) -> TestClient {
   as_user(name)
@@ -65,7 +72,7 @@ pub fn list_product(
 pub fn first_edition(rules: Rulebook = samples.rules()) -> TestClient {
   meg = log_in("meg")
   for code, product in rules.products {
-    expect meg.put("/draft/products/{code}", json.encode(product)).status() == 200
+    draft_product(meg, code, product.name, product.ingredients)
   }
 
   for code, buyer in rules.buyers {
@@ -74,6 +81,11 @@ pub fn first_edition(rules: Rulebook = samples.rules()) -> TestClient {
 
   expect release(meg).status() == 201
   meg
+}
+
+pub fn draft_product(staff: TestClient, product: Str, name: Name, ingredients: Ingredients) {
+  drafted = json.encode(Product { name, ingredients })
+  expect staff.put("/draft/products/{product}", drafted).status() == 200
 }
 
 pub fn drafted_buyer(staff: TestClient, buyer: Code) -> Buyer {
@@ -95,6 +107,17 @@ pub fn draft_limit(
 pub fn draft_name(staff: TestClient, buyer: Code, name: Name) {
   drafted = Buyer { ..drafted_buyer(staff, buyer), name }
   expect staff.put("/draft/buyers/{buyer}", json.encode(drafted)).status() == 200
+}
+
+// Whom an orchard is meant for, in a test that draws its plans.
+pub type Intent = nobody | nordic | pacific | both | both_reversed
+
+pub table buyers_for(intent: Intent) -> List<Text> {
+  :nobody        => []
+  :nordic        => ["nordic"]
+  :pacific       => ["pacific"]
+  :both          => ["nordic", "pacific"]
+  :both_reversed => ["pacific", "nordic"]
 }
 
 pub fn plan(buyers: List<Text>, harvest_date: Str = "2027-06-30", name: Str = "Block") -> Text {
@@ -175,7 +198,7 @@ pub fn write_off(staff: TestClient, picking: Str) -> Reply {
 pub fn loss(picking: Str, bins_left: Int, buyer: Text, stranded: Bool) -> Text {
   lost_buyers: List<Text> = [buyer]
   json.object()
-    .put("picking", picking.cut_last('/').1 else panic("that's a path"))
+    .put("picking", id_in(picking))
     .put("bins_left", bins_left)
     .put("lost_buyers", lost_buyers)
     .put("stranded", stranded)

@@ -1,15 +1,12 @@
 import tasks
 import server/scenarios { kill, start }
 import ./scenes {
-  add_picked_east, add_picking, add_sprayed_east, close_season, draft_limit, first_edition, id_of,
-  new_person, release, ship, spray, void_record, with_server, write_off,
+  add_picked_east, add_picking, add_sprayed_east, approval, close_season, draft_limit,
+  draft_product, first_edition, id_of, is_conflict, list_product, new_person, pick, release, ship,
+  void_record, with_server, write_off,
 }
 
 with scenarios
-
-fn is_conflict(reply: scenarios.Reply, code: Str) -> Bool {
-  reply.status() == 409 and reply.text_at("error") == code
-}
 
 test "bins go only to a buyer who would take them, and only while there are enough" {
   with_server(() => {
@@ -157,11 +154,11 @@ test "last season's spray holds fruit back for 30 days, until the buyer has rule
     expect_standings(ann.get("{east}/guide"), later)
 
     if has_zinc {
-      expect scenes.list_product(meg, "brew", "Brew", ["copper", "zinc"]).status() == 201
+      expect list_product(meg, "brew", "Brew", ["copper", "zinc"]).status() == 201
       expect_too_soon(ann.get(picking), ["2027-01-17", "2027-01-17"])
       expect_standings(ann.get("{east}/guide"), later)
     } else {
-      expect scenes.list_product(meg, "brew", "Brew", ["copper"]).status() == 201
+      expect list_product(meg, "brew", "Brew", ["copper"]).status() == 201
       expect_too_soon(ann.get(picking), ["2026-12-25", "2027-01-08"])
       expect_standings(ann.get("{east}/guide"), `{"status":"open"}`)
     }
@@ -173,21 +170,20 @@ test "fruit may be picked on the 30th day after last season's unlisted spray" {
     (_, ann) = (first_edition(), new_person("ann", :grower))
     east = add_sprayed_east(ann, "2026-11-01", [("brew", "2026-11-20")])
     expect close_season(ann, east, "2026-11-25", "2027-11-01").status() == 200
-    expect scenes.pick(ann, east, "2026-12-20").json_at("buyers") == `["nordic","pacific"]`
-    expect scenes.pick(ann, east, "2026-12-19").json_at("buyers") == "[]"
+    expect pick(ann, east, "2026-12-20").json_at("buyers") == `["nordic","pacific"]`
+    expect pick(ann, east, "2026-12-19").json_at("buyers") == "[]"
   })
 }
 
 test "last season's spray has a ban's own wait, and 30 days only for a buyer with no rule" {
   with_server(() => {
     (meg, ann) = (first_edition(), new_person("ann", :grower))
-    expect meg.put("/draft/products/zinca", `{"name":"Zinca","ingredients":["zinc"]}`).status()
-      == 200
+    draft_product(meg, "zinca", "Zinca", ["zinc"])
     draft_limit(meg, "pacific", "zinc", max_applications: 0, waiting_days: 5)
     expect release(meg).status() == 201
     east = add_sprayed_east(ann, "2026-12-01", [("zinca", "2026-12-10")])
     expect close_season(ann, east, "2026-12-12", "2027-12-01").status() == 200
-    picking = scenes.pick(ann, east, "2026-12-15")
+    picking = pick(ann, east, "2026-12-15")
     expect picking.json_at("buyers") == `["pacific"]`
     expect picking.text_at("refusals.0.buyer") == "nordic"
     expect_too_soon(picking, ["2027-01-09"])
@@ -222,7 +218,7 @@ test "bins that are written off stay so, and no longer count in a preview" {
 
     expect is_conflict(write_off(meg, picking), "not_enough_bins")
     expect is_conflict(ship(tom, picking, "nordic", 1), "not_enough_bins")
-    expect is_conflict(meg.post("/editions", scenes.approval(earlier)), "stale_preview")
+    expect is_conflict(meg.post("/editions", approval(earlier)), "stale_preview")
     fresh = meg.get("/draft/preview")
     expect fresh.json_at("orchards") == "[]"
     expect fresh.int_at("bins_losing_buyers") == 0 and fresh.int_at("bins_stranded") == 0
@@ -254,9 +250,9 @@ test "bins that are written off don't hold up a listing" {
     east = add_sprayed_east(ann, "2026-11-01", [("zinca", "2026-11-01")])
     expect close_season(ann, east, "2026-11-05").status() == 200
     picking = add_picking(ann, east, "2026-12-20")
-    expect is_conflict(scenes.list_product(meg, "zinca", "Zinca", ["zinc"]), "needs_preview")
+    expect is_conflict(list_product(meg, "zinca", "Zinca", ["zinc"]), "needs_preview")
     expect write_off(meg, picking).status() == 200
-    expect scenes.list_product(meg, "zinca", "Zinca", ["zinc"]).status() == 201
+    expect list_product(meg, "zinca", "Zinca", ["zinc"]).status() == 201
   })
 }
 
