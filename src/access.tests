@@ -3,13 +3,12 @@
 import server/scenarios { anonymous, wait }
 import server/two_worlds
 import ./scenes {
-  add_orchard, add_picked_east, close_season, draft_limit, first_edition, new_person, pick, plan,
-  release, ship, spray, void_record, with_server, write_off,
+  add_orchard, add_picked_east, add_treatment, close_season, draft_limit, first_edition, new_person,
+  pick, plan, release, reopen_season, ship, spray, void_record, with_server, write_off,
 }
 
 with scenarios
 
-const closing = `{"last_picked":"2027-02-10","next_harvest_date":"2028-02-01"}`
 const short_pages: List<Text> = ["/orchards?limit=1", "/notices?limit=1", "/recalls?limit=1"]
 
 test "another grower can't tell that an orchard exists, or that it got a notice" {
@@ -22,7 +21,7 @@ test "another grower can't tell that an orchard exists, or that it got a notice"
       outsiders: [bo, anonymous()],
       () => ann.post("/orchards", plan(["nordic"])),
     )
-    _ = bo.post("/orchards/{added.text_at("id")}/seasons", closing)
+    _ = close_season(bo, "/orchards/{added.text_at("id")}", "2027-02-10", "2028-02-01")
     draft_limit(meg, "nordic", "copper", max_applications: 0, waiting_days: 7)
     expect release(meg).status() == 201
     wait(5s)
@@ -40,19 +39,19 @@ test "another grower can't tell what has been recorded for an orchard" {
     _ = spray(bo, add_orchard(bo, ["nordic"]), "cuprox")
     orchard = add_orchard(ann, [])
     expect ann.put(orchard, plan(["nordic"], "2027-02-01")).status() == 200
-    treatment = "{orchard}/treatments/{spray(ann, orchard, "cuprox").text_at("id")}"
+    treatment = add_treatment(ann, orchard, "cuprox")
     _ = worlds.secretly(owner: ann, outsiders: [bo, anonymous()], () => match secret {
       :treatment => spray(ann, orchard, "duo")
-      :voiding => ann.post("{treatment}/void", `{"reason":"wrong block"}`)
+      :voiding => void_record(ann, treatment)
       :new_plan => ann.put(orchard, plan(["pacific"], name: "Hidden"))
-      :closed_season => ann.post("{orchard}/seasons", closing)
+      :closed_season => close_season(ann, orchard, "2027-02-10", "2028-02-01")
     })
 
     // Ann would be refused these in one world only.
-    _ = bo.post("{treatment}/void", `{"reason":"wrong block"}`)
+    _ = void_record(bo, treatment)
     _ = spray(bo, orchard, "cuprox", "2027-02-05")
-    _ = bo.post("{orchard}/seasons", closing)
-    _ = bo.delete("{orchard}/seasons/2027-02-10")
+    _ = close_season(bo, orchard, "2027-02-10", "2028-02-01")
+    _ = reopen_season(bo, orchard, "2027-02-10")
 
     _ = bo.post("/password", `{"old_password":"ann password","new_password":"a new password"}`)
     worlds.also_get(short_pages)
@@ -84,7 +83,7 @@ test "another grower can't tell what has been picked, shipped, written off or re
     _ = ship(bo, b, "nordic", 1)
     _ = write_off(bo, b)
     _ = close_season(bo, east, "2026-12-22")
-    _ = bo.delete("{east}/seasons/2026-12-22")
+    _ = reopen_season(bo, east, "2026-12-22")
 
     _ = bo.post("/password", `{"old_password":"ann password","new_password":"a new password"}`)
     worlds.also_get(short_pages)

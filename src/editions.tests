@@ -70,7 +70,7 @@ fn enter(meg: TestClient, ann: TestClient, orchards: [Text], record: Record) {
     :late_spray(block) => spray(ann, orchards[Int(block)], "cuprox", "2027-02-01")
     :void(block) => {
       path = "{orchards[Int(block)]}/treatments"
-      ann.post("{path}/{ann.get(path).text_at("items.0.id")}/void", `{"reason":"wrong block"}`)
+      void_record(ann, "{path}/{ann.get(path).text_at("items.0.id")}")
     }
     :plan(block, intent, is_later) => {
       harvest_date = if is_later { "2027-08-01" } else { "2027-06-30" }

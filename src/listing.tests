@@ -4,7 +4,7 @@ import server/scenarios { Reply, TestClient, becomes_true, kill, start, wait }
 import ./rulebook { Limit }
 import ./samples
 import ./scenes {
-  add_orchard, add_picking, add_sprayed_east, approval, close_season, draft_limit, draft_product,
+  add_east, add_orchard, add_picking, approval, close_season, draft_limit, draft_product,
   first_edition, is_conflict, list_product, log_in, new_person, pick, plan, release, reopen_season,
   ship, spray, with_server,
 }
@@ -33,9 +33,8 @@ fn only_cuprox() -> Rulebook {
 // no records. Returns the manager, the grower, and the paths of East and A.
 fn packhouse() -> (TestClient, TestClient, Text, Text) {
   (meg, ann) = (first_edition(only_cuprox()), new_person("ann", :grower))
-  east = "/orchards/{ann.post("/orchards", plan(["nordic"], "2026-12-20", "East")).text_at("id")}"
+  east = add_east(ann, "2026-12-20", [("kopra", "2026-12-01")])
   _ = add_orchard(ann, [], "West")
-  expect spray(ann, east, "kopra", "2026-12-01").status() == 201
   (meg, ann, east, add_picking(ann, east, "2026-12-20", bins: 40))
 }
 
@@ -228,7 +227,7 @@ test "a listing that would cost stored fruit a buyer is still refused while a se
     }
 
     expect release(meg).status() == 201
-    east = add_sprayed_east(ann, "2026-11-01", [("zinca", "2026-11-01")])
+    east = add_east(ann, "2026-11-01", [("zinca", "2026-11-01")])
     expect close_season(ann, east, "2026-11-05", "2027-11-01").status() == 200
     expect pick(ann, east, "2026-12-20", 40).json_at("buyers") == `["nordic","pacific"]`
     expect is_conflict(list_product(meg, "zinca", "Zinca", ["zinc"]), "needs_preview")
@@ -317,7 +316,7 @@ test "a listing is refused just when a preview of it shows harm" (
   set_time_limit(5m)
   with_server(() => {
     (meg, ann) = (first_edition(only_cuprox()), new_person("ann", :grower))
-    east = "/orchards/{ann.post("/orchards", plan([], "2026-12-20")).text_at("id")}"
+    east = add_orchard(ann, [], harvest_date: "2026-12-20")
     expect spray(ann, east, "kopra", december(sprayed)).status() == 201
     if is_closed { expect close_season(ann, east, "2026-12-20").status() == 200 }
     buyer = if is_for_pacific { "pacific" } else { "nordic" }

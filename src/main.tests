@@ -3,8 +3,8 @@ import server/access_test { Customer }
 import server/request_search
 import server/scenarios { anonymous, wait }
 import ./scenes {
-  add_orchard, add_picking, draft_limit, first_edition, list_product, log_in, new_person, pick,
-  plan, release, ship, spray, with_server, write_off,
+  add_orchard, add_picking, close_season, draft_limit, first_edition, list_product, log_in,
+  new_person, pick, plan, release, reopen_season, ship, spray, with_server, write_off,
 }
 
 with scenarios
@@ -31,10 +31,9 @@ fn set_up_grower(name: Str) -> Customer {
   orchard = add_orchard(grower, ["nordic", "pacific"], "{name} block")
   picked = plan(["nordic", "pacific"], "2027-02-01", "{name} block")
   expect grower.put(orchard, picked).status() == 200
-  closing = `{"last_picked":"2027-02-10","next_harvest_date":"2028-02-01"}`
-  expect grower.post("{orchard}/seasons", closing).status() == 200
-  expect grower.delete("{orchard}/seasons/2027-02-10").status() == 200
-  expect grower.post("{orchard}/seasons", closing).status() == 200
+  expect close_season(grower, orchard, "2027-02-10", "2028-02-01").status() == 200
+  expect reopen_season(grower, orchard, "2027-02-10").status() == 200
+  expect close_season(grower, orchard, "2027-02-10", "2028-02-01").status() == 200
   expect spray(grower, orchard, "cuprox").status() == 201
   expect ship(meg, add_picking(grower, orchard, "2027-02-20"), "pacific", 4).status() == 201
   expect pick(grower, orchard, "2027-02-21").status() == 201

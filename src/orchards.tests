@@ -46,10 +46,6 @@ test "staff see every orchard, growers see their own, and only its grower change
   })
 }
 
-fn closing(last_picked: Str, next_harvest_date: Str = "2028-02-01") -> Text {
-  json.object().put("last_picked", last_picked).put("next_harvest_date", next_harvest_date).finish()
-}
-
 const copper_left = "products.0.allowance.remaining_applications"
 
 test "closing a season starts the counts again, and reopening it brings them back" {
@@ -60,15 +56,15 @@ test "closing a season starts the counts again, and reopening it brings them bac
     for on in ["2027-01-05", "2027-02-11"] { _ = spray(ann, orchard, "cuprox", on) }
     expect ann.get("{orchard}/guide").int_at(copper_left) == 0
 
-    expect ann.post("{orchard}/seasons", closing("2027-02-10")).status() == 200
+    expect scenes.close_season(ann, orchard, "2027-02-10", "2028-02-01").status() == 200
     expect ann.get("{orchard}/guide").int_at(copper_left) == 1
     expect ann.get("{orchard}/guide").text_at("harvest_date") == "2028-02-01"
     expect ann.get("{orchard}/treatments").text_at("items.1.status") == "earlier_season"
     expect is_conflict(spray(ann, orchard, "cuprox", "2027-02-10"), "season_closed")
     expect is_conflict(ann.put(orchard, plan([], "2027-02-10")), "season_closed")
 
-    expect ann.delete("{orchard}/seasons/2027-02-09").status() == 404
-    expect ann.delete("{orchard}/seasons/2027-02-10").body == open
+    expect scenes.reopen_season(ann, orchard, "2027-02-09").status() == 404
+    expect scenes.reopen_season(ann, orchard, "2027-02-10").body == open
     expect ann.get("{orchard}/guide").int_at(copper_left) == 0
   })
 }
@@ -78,11 +74,13 @@ test "a season can't be closed until the day after its picking" {
     ann = new_person("ann", :grower)
     orchard = add_orchard(ann, [])
     expect ann.put(orchard, plan([], "2027-02-28")).status() == 200
-    path = "{orchard}/seasons"
-    expect is_conflict(ann.post(path, closing("2027-02-27")), "not_picked")
-    expect is_conflict(ann.post(path, closing("2027-03-01")), "not_picked")
-    expect is_conflict(ann.post(path, closing("2027-02-28", "2027-02-28")), "season_closed")
-    expect ann.post(path, closing("2027-02-28")).int_at("past_seasons.size") == 1
+    expect is_conflict(scenes.close_season(ann, orchard, "2027-02-27"), "not_picked")
+    expect is_conflict(scenes.close_season(ann, orchard, "2027-03-01"), "not_picked")
+    expect is_conflict(
+      scenes.close_season(ann, orchard, "2027-02-28", "2027-02-28"),
+      "season_closed",
+    )
+    expect scenes.close_season(ann, orchard, "2027-02-28").int_at("past_seasons.size") == 1
   })
 }
 
@@ -95,15 +93,15 @@ test "an orchard's history stops growing at 200 seasons, and can still be correc
       List.filled_by(202, i => "{samples.day("2020-01-01").plus_days(i) else panic("a date")}")
     expect ann.put(orchard, plan([], dates[0])).status() == 200
     for i in 0..=200 {
-      closed = ann.post("{orchard}/seasons", closing(dates[i], dates[i + 1]))
+      closed = scenes.close_season(ann, orchard, dates[i], dates[i + 1])
       expect closed.status() == if i < 200 { 200 } else { 409 }
     }
 
     expect pick(ann, orchard, dates[201]).status() == 201
-    expect ann.post("{orchard}/seasons", closing(dates[200])).contains("too many closed seasons")
+    expect scenes.close_season(ann, orchard, dates[200]).contains("too many closed seasons")
 
     expect ann.put(orchard, plan([], "2027-06-30")).status() == 200
-    expect ann.delete("{orchard}/seasons/{dates[199]}").status() == 200
+    expect scenes.reopen_season(ann, orchard, dates[199]).status() == 200
   })
 }
 
@@ -111,18 +109,17 @@ test "a late record in a reopened season doesn't cost the next season its buyers
   with_server(() => {
     (_, ann) = (first_edition(), new_person("ann", :grower))
     orchard = add_orchard(ann, [])
-    picked = closing("2026-12-10", next_harvest_date: "2027-10-15")
     expect ann.put(orchard, plan(["pacific"], "2026-12-01")).status() == 200
-    expect ann.post("{orchard}/seasons", picked).status() == 200
+    expect scenes.close_season(ann, orchard, "2026-12-10", "2027-10-15").status() == 200
     expect ann.put(orchard, plan(["nordic"], "2027-10-15")).status() == 200
 
-    reopened = ann.delete("{orchard}/seasons/2026-12-10")
+    reopened = scenes.reopen_season(ann, orchard, "2026-12-10")
     expect reopened.json_at("buyers") == `["pacific"]`
     expect reopened.text_at("harvest_date") == "2026-12-01"
     expect spray(ann, orchard, "cuprox", "2026-11-01").status() == 201
     start([])
 
-    closed = ann.post("{orchard}/seasons", picked)
+    closed = scenes.close_season(ann, orchard, "2026-12-10", "2027-10-15")
     expect closed.json_at("buyers") == `["nordic"]`
     expect closed.json_at("past_seasons.0.buyers") == `["pacific"]`
     guide = ann.get("{orchard}/guide")
@@ -135,19 +132,19 @@ test "each reopened season gets its own buyers back, and a change stays in its s
   with_server(() => {
     (_, ann) = (first_edition(), new_person("ann", :grower))
     orchard = add_orchard(ann, [])
-    closings = [closing("2025-12-10", "2026-12-01"), closing("2026-12-10", "2027-10-15")]
     expect ann.put(orchard, plan(["pacific"], "2025-12-01")).status() == 200
-    expect ann.post("{orchard}/seasons", closings[0]).status() == 200
+    expect scenes.close_season(ann, orchard, "2025-12-10", "2026-12-01").status() == 200
     expect ann.put(orchard, plan(["nordic"], "2026-12-01")).status() == 200
-    expect ann.post("{orchard}/seasons", closings[1]).status() == 200
+    expect scenes.close_season(ann, orchard, "2026-12-10", "2027-10-15").status() == 200
     expect ann.put(orchard, plan(["nordic", "pacific"], "2027-10-15")).status() == 200
 
     for last_picked in ["2026-12-10", "2025-12-10"] {
-      expect ann.delete("{orchard}/seasons/{last_picked}").status() == 200
+      expect scenes.reopen_season(ann, orchard, last_picked).status() == 200
     }
 
     expect ann.put(orchard, plan([], "2025-12-01")).status() == 200
-    for body in closings { expect ann.post("{orchard}/seasons", body).status() == 200 }
+    expect scenes.close_season(ann, orchard, "2025-12-10", "2026-12-01").status() == 200
+    expect scenes.close_season(ann, orchard, "2026-12-10", "2027-10-15").status() == 200
     shown = ann.get(orchard)
     expect shown.json_at("past_seasons.0.buyers") == "[]"
     expect shown.json_at("past_seasons.1.buyers") == `["nordic"]`
@@ -176,13 +173,14 @@ test "a season's buyers change only when its grower changes them in that season"
     for step in opening + steps + ending {
       match step {
         :close => {
-          body = closing(picking_day(open), picking_day(open + 1))
-          expect ann.post("{orchard}/seasons", body).status() == 200
+          expect scenes.close_season(ann, orchard, picking_day(open), picking_day(open + 1))
+              .status()
+            == 200
           if open == seasons.size - 1 { seasons.push(seasons[open]) }
           open += 1
         }
         :reopen => {
-          reply = ann.delete("{orchard}/seasons/{picking_day(open - 1)}")
+          reply = scenes.reopen_season(ann, orchard, picking_day(open - 1))
           expect reply.status() == if open == 0 { 404 } else { 200 }
           if open > 0 { open -= 1 }
         }

@@ -1,7 +1,7 @@
 import server/scenarios
 import ./scenes {
   add_picked_east, add_picking, close_season, first_edition, is_conflict, new_person, pick, plan,
-  spray, void_record, with_server,
+  reopen_season, spray, void_record, with_server,
 }
 
 with scenarios
@@ -111,7 +111,7 @@ test "a picking is judged in the season that holds its day, even while one is re
     c = add_picking(ann, east, "2027-01-06")
     expect ann.get(c).json_at("buyers") == both
 
-    expect ann.delete("{east}/seasons/2026-12-22").status() == 200
+    expect reopen_season(ann, east, "2026-12-22").status() == 200
     expect ann.get(c).json_at("buyers") == `["pacific"]`
     expect is_conflict(close_season(ann, east, "2026-12-21"), "picked_later")
     expect close_season(ann, east, "2026-12-22").status() == 200
@@ -124,8 +124,7 @@ test "`picked_later` comes after a closing's other refusals, and not for a voide
     (_, ann) = (first_edition(), new_person("ann", :grower))
     (east, _, b) = add_picked_east(ann)
     expect is_conflict(close_season(ann, east, "2026-12-19"), "not_picked")
-    no_next_season = `{"last_picked":"2026-12-21","next_harvest_date":"2026-12-21"}`
-    expect is_conflict(ann.post("{east}/seasons", no_next_season), "season_closed")
+    expect is_conflict(close_season(ann, east, "2026-12-21", "2026-12-21"), "season_closed")
     expect void_record(ann, b).status() == 200
     expect close_season(ann, east, "2026-12-20").status() == 200
   })
@@ -136,7 +135,7 @@ test "a picking that's recorded in a reopened season belongs to it" {
     (_, ann) = (first_edition(), new_person("ann", :grower))
     (east, _, _) = add_picked_east(ann)
     expect close_season(ann, east, "2026-12-22").status() == 200
-    expect ann.delete("{east}/seasons/2026-12-22").status() == 200
+    expect reopen_season(ann, east, "2026-12-22").status() == 200
     _ = add_picking(ann, east, "2026-12-23")
     expect is_conflict(close_season(ann, east, "2026-12-22"), "picked_later")
     expect close_season(ann, east, "2026-12-23").status() == 200

@@ -2,9 +2,9 @@ import tasks
 import server/scenarios { Reply, TestClient, start, wait }
 import ./rulebook { Limit }
 import ./scenes {
-  Intent, add_east, add_orchard, add_picked_east, add_picking, add_sprayed_east, approval,
-  buyers_for, close_season, draft_limit, draft_name, first_edition, id_in, is_conflict, log_in,
-  loss, new_person, pick, plan, release, reopen_season, ship, spray, void_record, with_server,
+  Intent, add_east, add_orchard, add_picked_east, add_picking, add_treatment, approval, buyers_for,
+  close_season, draft_limit, draft_name, first_edition, id_in, is_conflict, log_in, loss,
+  new_person, pick, plan, release, reopen_season, ship, spray, void_record, with_server,
 }
 
 with scenarios
@@ -173,7 +173,7 @@ test "a delay that grows, ends or reaches another orchard makes a preview stale"
     treatment = ann.get("{east}/treatments").text_at("items.0.id")
     match upset {
       :later_spray => _ = spray(ann, east, "cuprox", "2027-01-06")
-      :voiding => _ = ann.post("{east}/treatments/{treatment}/void", `{"reason":"wrong block"}`)
+      :voiding => _ = void_record(ann, "{east}/treatments/{treatment}")
       :new_orchard => _ = add_east(ann)
     }
 
@@ -241,11 +241,11 @@ test "a treatment that races a release is never shut out unseen" {
 // and has had Cuprox. The draft bans that for Pacific. Returns the paths of the orchard and
 // treatment.
 fn ban_next_seasons_copper(meg: TestClient, ann: TestClient) -> (Text, Text) {
-  east = add_sprayed_east(ann, "2026-06-01", [])
+  east = add_east(ann, "2026-06-01", [])
   expect close_season(ann, east, "2026-06-10", "2027-06-01").status() == 200
   expect ann.put(east, plan(["pacific"], "2027-06-01", "East")).status() == 200
   draft_limit(meg, "pacific", "copper", max_applications: 0, waiting_days: 21)
-  (east, "{east}/treatments/{spray(ann, east, "cuprox", "2026-12-01").text_at("id")}")
+  (east, add_treatment(ann, east, "cuprox", "2026-12-01"))
 }
 
 const no_changes = `{"products":[],"strictest_limits":[],"corrected_ingredients":[],"markets":[],`
@@ -318,7 +318,7 @@ fn cuprox_left(told: Reply, changes: Str) -> (Int, Int) {
 test "a mistaken closing that's undone still counts as closed, until the real one" {
   with_server(() => {
     (meg, ann) = (first_edition(), new_person("ann", :grower))
-    east = add_sprayed_east(ann, "2026-12-01", [("cuprox", "2026-11-01")])
+    east = add_east(ann, "2026-12-01", [("cuprox", "2026-11-01")])
     expect close_season(ann, east, "2026-12-10", "2027-12-01").status() == 200
     expect reopen_season(ann, east, "2026-12-10").status() == 200
     expect ann.put(east, plan(["pacific"], "2026-12-01")).status() == 200
@@ -344,7 +344,7 @@ test "a mistaken closing that's undone still counts as closed, until the real on
 test "a season that lies between the two ways isn't judged on its own plan" {
   with_server(() => {
     (meg, ann) = (first_edition(), new_person("ann", :grower))
-    east = add_sprayed_east(ann, "2025-06-01", [])
+    east = add_east(ann, "2025-06-01", [])
     expect close_season(ann, east, "2025-06-10", "2026-12-20").status() == 200
     expect ann.put(east, plan(["pacific"], "2026-12-20")).status() == 200
     expect spray(ann, east, "cuprox", "2026-11-01").status() == 201
@@ -413,7 +413,7 @@ test "`as_closed` is null with no reopening, or once the season is closed again"
 // Adds an orchard that had Cuprox on these days last season, and once more before 40 bins were
 // picked in the next. Then reopens last season, and returns the picking's path.
 fn pick_and_reopen(ann: TestClient, last_seasons_days: [Str]) -> Text {
-  east = add_sprayed_east(ann, "2026-06-01", last_seasons_days.map(on => ("cuprox"[..], on)))
+  east = add_east(ann, "2026-06-01", last_seasons_days.map(on => ("cuprox"[..], on)))
   expect close_season(ann, east, "2026-06-10", "2026-12-20").status() == 200
   expect spray(ann, east, "cuprox", "2026-12-01").status() == 201
   picking = add_picking(ann, east, "2026-12-20", bins: 40)
@@ -468,7 +468,7 @@ test "an orchard that's clear as it stands has its markets in a line that it ear
 test "a picking that loses a buyer in both ways is stranded if it is in either" {
   with_server(() => {
     (meg, ann) = (first_edition(), new_person("ann", :grower))
-    east = add_sprayed_east(ann, "2026-06-01", [("spino", "2026-02-01"), ("cuprox", "2026-11-01")])
+    east = add_east(ann, "2026-06-01", [("spino", "2026-02-01"), ("cuprox", "2026-11-01")])
     expect close_season(ann, east, "2026-06-10").status() == 200
     _ = add_picking(ann, east, "2026-12-20", bins: 40)
     expect reopen_season(ann, east, "2026-06-10").status() == 200
@@ -488,7 +488,7 @@ type SprayDays = List<SprayDay> where it.size <= 4
 
 // Returns the paths of the orchard and its two pickings, of last season and this.
 fn add_third_season(ann: TestClient, sprayed: SprayDays, intent: Intent) -> List<Text> {
-  east = add_sprayed_east(ann, harvests[0], sprayed.map(at => ("cuprox"[..], spray_days[at][..])))
+  east = add_east(ann, harvests[0], sprayed.map(at => ("cuprox"[..], spray_days[at][..])))
   expect close_season(ann, east, "2025-06-10", harvests[1]).status() == 200
   earlier = add_picking(ann, east, harvests[1], bins: 1)
   expect close_season(ann, east, "2026-06-10", harvests[2]).status() == 200

@@ -1,9 +1,9 @@
 import tasks
 import server/scenarios { TestClient, start }
 import ./scenes {
-  add_picked_east, add_picking, add_sprayed_east, close_season, draft_limit, draft_product,
-  first_edition, list_product, new_person, release, ship, spray, void_record, with_server,
-  write_off,
+  add_east, add_picked_east, add_picking, add_treatment, close_season, draft_limit, draft_product,
+  first_edition, list_product, new_person, release, reopen_season, ship, spray, void_record,
+  with_server, write_off,
 }
 
 with scenarios
@@ -26,7 +26,7 @@ test "a late record recalls the shipments that it spoils, until it's voided" {
     (east, a, b) = add_picked_east(ann)
     sent = ship(meg, a, "nordic", 25).text_at("id")
     expect ship(meg, b, "nordic", 30).status() == 201
-    late = spray(ann, east, "cuprox", "2026-12-15").text_at("id")
+    late = add_treatment(ann, east, "cuprox", "2026-12-15")
     expect ann.get("{a}/shipments").json_at("items.0.recall") == "true"
     expect ann.get("{b}/shipments").json_at("items.0.recall") == "false"
 
@@ -37,7 +37,7 @@ test "a late record recalls the shipments that it spoils, until it's voided" {
     start([])
     expect recalls_for(meg) == [sent] and recalls_for(ann) == [sent] and recalls_for(bo).is_empty()
 
-    expect void_record(ann, "{east}/treatments/{late}").status() == 200
+    expect void_record(ann, late).status() == 200
     expect recalls_for(meg).is_empty()
     draft_limit(meg, "nordic", "copper", max_applications: 0, waiting_days: 7)
     expect release(meg).status() == 201
@@ -64,7 +64,7 @@ test "each shipment of one picking is judged by its own edition and buyer" {
 test "a late record recalls a picking's shipment, and leaves its write-off as it was" {
   with_server(() => {
     (meg, ann) = (first_edition(), new_person("ann", :grower))
-    east = add_sprayed_east(ann, "2026-12-20", [])
+    east = add_east(ann, "2026-12-20", [])
     picking = add_picking(ann, east, "2026-12-20", bins: 40)
     sent = ship(meg, picking, "nordic", 25).text_at("id")
     expect write_off(meg, picking).status() == 200
@@ -79,7 +79,7 @@ test "a late record recalls a picking's shipment, and leaves its write-off as it
 test "removing a buyer recalls nothing, but a late record still recalls what went to them" {
   with_server(() => {
     (meg, ann) = (first_edition(), new_person("ann", :grower))
-    east = add_sprayed_east(ann, "2026-12-20", [])
+    east = add_east(ann, "2026-12-20", [])
     sent = ship(meg, add_picking(ann, east, "2026-12-20", bins: 40), "nordic", 40).text_at("id")
     expect meg.delete("/draft/buyers/nordic").status() == 204
     expect release(meg).status() == 201 and recalls_for(meg).is_empty()
@@ -95,7 +95,7 @@ test "a shipment is recalled while a reopened season puts its fruit over a limit
     for on in ["2026-10-01", "2026-11-01"] { _ = spray(ann, east, "cuprox", on) }
     expect close_season(ann, east, "2026-12-22").status() == 200
     sent = ship(meg, add_picking(ann, east, "2027-01-06"), "nordic", 1).text_at("id")
-    expect ann.delete("{east}/seasons/2026-12-22").status() == 200
+    expect reopen_season(ann, east, "2026-12-22").status() == 200
     expect recalls_for(ann) == [sent]
     expect close_season(ann, east, "2026-12-22").status() == 200
     expect recalls_for(ann).is_empty()
@@ -139,7 +139,7 @@ test "a shipment that races a late record is either refused or recalled" {
 test "a corrected product recalls the shipments that it spoils, but a new limit doesn't" {
   with_server(() => {
     (meg, ann) = (first_edition(), new_person("ann", :grower))
-    east = add_sprayed_east(ann, "2026-12-20", [("kopra", "2026-12-01")])
+    east = add_east(ann, "2026-12-20", [("kopra", "2026-12-01")])
     expect list_product(meg, "kopra", "Kopra", ["copper"]).status() == 201
     picking = add_picking(ann, east, "2026-12-20", bins: 40)
     sent = ship(meg, picking, "nordic", 40).text_at("id")
@@ -162,7 +162,7 @@ test "a product that's listed after a shipment is judged by the shipment's limit
     (meg, ann) = (first_edition(), new_person("ann", :grower))
     draft_limit(meg, "nordic", "zinc", max_applications: 2, waiting_days)
     expect release(meg).status() == 201
-    east = add_sprayed_east(ann, "2026-11-01", [("zinca", "2026-11-01")])
+    east = add_east(ann, "2026-11-01", [("zinca", "2026-11-01")])
     expect close_season(ann, east, "2026-11-05").status() == 200
     expect ship(meg, add_picking(ann, east, "2026-12-20"), "nordic", 10).status() == 201
     expect list_product(meg, "zinca", "Zinca", ["zinc"]).status() == 201

@@ -125,8 +125,13 @@ pub fn plan(buyers: List<Text>, harvest_date: Str = "2027-06-30", name: Str = "B
 }
 
 // Returns the new orchard's path.
-pub fn add_orchard(grower: TestClient, buyers: List<Text>, name: Str = "Block") -> Text {
-  "/orchards/{grower.post("/orchards", plan(buyers, name: name)).text_at("id")}"
+pub fn add_orchard(
+  grower: TestClient,
+  buyers: List<Text>,
+  name: Str = "Block",
+  harvest_date: Str = "2027-06-30",
+) -> Text {
+  "/orchards/{grower.post("/orchards", plan(buyers, harvest_date, name)).text_at("id")}"
 }
 
 pub fn spray(grower: TestClient, orchard: Str, product: Str, on: Str = "2027-03-01") -> Reply {
@@ -134,18 +139,24 @@ pub fn spray(grower: TestClient, orchard: Str, product: Str, on: Str = "2027-03-
   grower.post("{orchard}/treatments", body)
 }
 
-// Adds an orchard that's meant for Nordic and has had one Cuprox, and returns its path.
-pub fn add_east(grower: TestClient) -> Text {
-  orchard = add_orchard(grower, ["nordic"], "East")
-  expect spray(grower, orchard, "cuprox", "2027-01-05").status() == 201
-  orchard
+// Returns the new treatment's path.
+pub fn add_treatment(
+  grower: TestClient,
+  orchard: Str,
+  product: Str,
+  on: Str = "2027-03-01",
+) -> Text {
+  "{orchard}/treatments/{spray(grower, orchard, product, on).text_at("id")}"
 }
 
 // Adds an orchard that's meant for Nordic and has had these products on these days, and returns its
 // path.
-pub fn add_sprayed_east(grower: TestClient, harvest_date: Str, sprays: [(Str, Str)]) -> Text {
-  east =
-    "/orchards/{grower.post("/orchards", plan(["nordic"], harvest_date, "East")).text_at("id")}"
+pub fn add_east(
+  grower: TestClient,
+  harvest_date: Str = "2027-06-30",
+  sprays: [(Str, Str)] = [("cuprox", "2027-01-05")],
+) -> Text {
+  east = add_orchard(grower, ["nordic"], "East", harvest_date)
   for (product, on) in sprays { expect spray(grower, east, product, on).status() == 201 }
   east
 }
@@ -160,8 +171,8 @@ pub fn add_picking(grower: TestClient, orchard: Str, on: Str, bins: Int = 10) ->
 }
 
 // Voids the treatment or picking that has this path.
-pub fn void_record(grower: TestClient, path: Str) -> Reply {
-  grower.post("{path}/void", `{"reason":"wrong block"}`)
+pub fn void_record(grower: TestClient, path: Str, reason: Str = "wrong block") -> Reply {
+  grower.post("{path}/void", json.object().put("reason", reason).finish())
 }
 
 pub fn close_season(
@@ -181,7 +192,7 @@ pub fn reopen_season(grower: TestClient, orchard: Str, last_picked: Str) -> Repl
 // Adds an orchard that's meant for Nordic and had Cuprox on 2026-12-01. Returns its path, and those
 // of its pickings A, which only Nordic would take, and B, which both buyers would.
 pub fn add_picked_east(grower: TestClient) -> (Text, Text, Text) {
-  east = add_sprayed_east(grower, "2026-12-20", [("cuprox", "2026-12-01")])
+  east = add_east(grower, "2026-12-20", [("cuprox", "2026-12-01")])
   a = add_picking(grower, east, "2026-12-20", bins: 40)
   (east, a, add_picking(grower, east, "2026-12-22", bins: 30))
 }

@@ -1,9 +1,9 @@
 import tasks
 import server/scenarios { kill, start }
 import ./scenes {
-  add_picked_east, add_picking, add_sprayed_east, approval, close_season, draft_limit,
-  draft_product, first_edition, id_of, is_conflict, list_product, new_person, pick, release, ship,
-  void_record, with_server, write_off,
+  add_east, add_picked_east, add_picking, approval, close_season, draft_limit, draft_product,
+  first_edition, id_of, is_conflict, list_product, new_person, pick, release, ship, void_record,
+  with_server, write_off,
 }
 
 with scenarios
@@ -94,7 +94,7 @@ test "whatever fails, an acknowledged shipment is kept and a retry doesn't send 
 test "a shipment or a write-off that's resent with its idempotency key counts once" {
   with_server(() => {
     (meg, ann) = (first_edition(), new_person("ann", :grower))
-    picking = add_picking(ann, add_sprayed_east(ann, "2026-12-20", []), "2026-12-20", bins: 40)
+    picking = add_picking(ann, add_east(ann, "2026-12-20", []), "2026-12-20", bins: 40)
     one_key = meg.with_header("idempotency-key", "one")
     for _ in 0..2 { expect ship(one_key, picking, "nordic", 10).status() == 201 }
     expect is_conflict(ship(one_key, picking, "nordic", 11), "key_reused")
@@ -145,7 +145,7 @@ test "last season's spray holds fruit back for 30 days, until the buyer has rule
   has_zinc = each(false, true)
   with_server(() => {
     (meg, ann) = (first_edition(), new_person("ann", :grower))
-    east = add_sprayed_east(ann, "2026-12-01", [("brew", "2026-12-18")])
+    east = add_east(ann, "2026-12-01", [("brew", "2026-12-18")])
     expect close_season(ann, east, "2026-12-19", "2027-01-10").status() == 200
     picking = add_picking(ann, east, "2026-12-20")
     later = `{"status":"pick_later","earliest_harvest":"2027-01-17"}`
@@ -168,7 +168,7 @@ test "last season's spray holds fruit back for 30 days, until the buyer has rule
 test "fruit may be picked on the 30th day after last season's unlisted spray" {
   with_server(() => {
     (_, ann) = (first_edition(), new_person("ann", :grower))
-    east = add_sprayed_east(ann, "2026-11-01", [("brew", "2026-11-20")])
+    east = add_east(ann, "2026-11-01", [("brew", "2026-11-20")])
     expect close_season(ann, east, "2026-11-25", "2027-11-01").status() == 200
     expect pick(ann, east, "2026-12-20").json_at("buyers") == `["nordic","pacific"]`
     expect pick(ann, east, "2026-12-19").json_at("buyers") == "[]"
@@ -181,7 +181,7 @@ test "last season's spray has a ban's own wait, and 30 days only for a buyer wit
     draft_product(meg, "zinca", "Zinca", ["zinc"])
     draft_limit(meg, "pacific", "zinc", max_applications: 0, waiting_days: 5)
     expect release(meg).status() == 201
-    east = add_sprayed_east(ann, "2026-12-01", [("zinca", "2026-12-10")])
+    east = add_east(ann, "2026-12-01", [("zinca", "2026-12-10")])
     expect close_season(ann, east, "2026-12-12", "2027-12-01").status() == 200
     picking = pick(ann, east, "2026-12-15")
     expect picking.json_at("buyers") == `["pacific"]`
@@ -194,7 +194,7 @@ test "bins that are written off stay so, and no longer count in a preview" {
   with_server(() => {
     (meg, ann, bo) = (first_edition(), new_person("ann", :grower), new_person("bo", :grower))
     tom = new_person("tom", :technician)
-    east = add_sprayed_east(ann, "2021-06-01", [("cuprox", "2021-03-01")])
+    east = add_east(ann, "2021-06-01", [("cuprox", "2021-03-01")])
     picking = add_picking(ann, east, "2021-06-01", bins: 40)
     expect ship(tom, picking, "nordic", 37).status() == 201
     expect close_season(ann, east, "2021-06-10", "2027-06-01").status() == 200
@@ -247,7 +247,7 @@ test "bins that are written off don't hold up a listing" {
     (meg, ann) = (first_edition(), new_person("ann", :grower))
     draft_limit(meg, "nordic", "zinc", max_applications: 2, waiting_days: 60)
     expect release(meg).status() == 201
-    east = add_sprayed_east(ann, "2026-11-01", [("zinca", "2026-11-01")])
+    east = add_east(ann, "2026-11-01", [("zinca", "2026-11-01")])
     expect close_season(ann, east, "2026-11-05").status() == 200
     picking = add_picking(ann, east, "2026-12-20")
     expect is_conflict(list_product(meg, "zinca", "Zinca", ["zinc"]), "needs_preview")

@@ -1,6 +1,8 @@
 import tasks
 import server/scenarios { wait }
-import ./scenes { add_orchard, first_edition, new_person, plan, spray, with_server }
+import ./scenes {
+  add_orchard, add_treatment, first_edition, new_person, plan, spray, void_record, with_server,
+}
 
 with scenarios
 
@@ -61,11 +63,11 @@ test "a voided treatment stays on record, and no longer counts" {
   with_server(() => {
     (meg, ann) = (first_edition(), new_person("ann", :grower))
     orchard = add_orchard(ann, ["nordic"])
-    path = "{orchard}/treatments/{spray(ann, orchard, "duo").text_at("id")}/void"
+    treatment = add_treatment(ann, orchard, "duo")
     expect spray(meg, orchard, "duo").status() == 403
-    expect meg.post(path, `{"reason":"wrong block"}`).status() == 403
-    expect ann.post(path, `{"reason":"wrong block"}`).text_at("status") == "voided"
-    expect ann.post(path, `{"reason":"again"}`).status() == 409
+    expect void_record(meg, treatment).status() == 403
+    expect void_record(ann, treatment).text_at("status") == "voided"
+    expect void_record(ann, treatment, reason: "again").status() == 409
     expect spray(ann, orchard, "duo").text_at("status") == "permitted"
     expect meg.get("{orchard}/treatments").text_at("items.1.voided.reason") == "wrong block"
   })
