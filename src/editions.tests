@@ -1,8 +1,9 @@
 import tasks
 import server/scenarios { TestClient }
 import ./scenes {
-  Intent, add_east, approval, buyers_for, draft_limit, draft_product, first_edition, is_conflict,
-  new_person, pick, plan, ship, spray, void_record, with_server,
+  Intent, add_east, add_orchard, add_picked_east, add_picking, approval, buyers_for, close_season,
+  draft_limit, draft_product, first_edition, is_conflict, new_person, pick, plan, ship, spray,
+  void_record, with_server,
 }
 
 with scenarios
@@ -47,6 +48,126 @@ test "a product can be removed only until it has been released" {
     expect meg.delete("/draft/products/new").status() == 204
     expect meg.delete("/draft/products/new").status() == 404
     expect meg.delete("/draft/products/duo").status() == 409
+  })
+}
+
+test "a release is refused if the draft or its effects have changed since the preview" {
+  with_server(() => {
+    (meg, ann) = (first_edition(), new_person("ann", :grower))
+    orchard = add_orchard(ann, ["nordic"])
+    draft_limit(meg, "nordic", "copper", max_applications: 1, waiting_days: 7)
+    before_ban = approval(meg.get("/draft/preview"))
+    draft_limit(meg, "nordic", "copper", max_applications: 0, waiting_days: 7)
+    expect is_conflict(meg.post("/editions", before_ban), "stale_preview")
+
+    before_spray = approval(meg.get("/draft/preview"))
+    _ = spray(ann, orchard, "cuprox")
+    expect is_conflict(meg.post("/editions", before_spray), "stale_preview")
+
+    // This one takes away Pacific, the last other buyer, so the orchard is now stranded.
+    with_other_buyer = approval(meg.get("/draft/preview"))
+    _ = spray(ann, orchard, "spino")
+    expect is_conflict(meg.post("/editions", with_other_buyer), "stale_preview")
+
+    // A treatment that makes no difference doesn't hold the release up.
+    latest = approval(meg.get("/draft/preview"))
+    _ = spray(ann, add_orchard(ann, ["nordic"]), "spino")
+    expect meg.post("/editions", latest).status() == 201
+  })
+}
+
+test "records that leave the revision's harm as it was don't hold up the release" {
+  with_server(() => {
+    (meg, ann) = (first_edition(), new_person("ann", :grower))
+    (east, west) = (add_east(ann), add_orchard(ann, ["pacific"], "West"))
+    for date in 1..=4 { _ = spray(ann, west, "cuprox", "2026-12-0{date}") }
+    draft_limit(meg, "nordic", "copper", max_applications: 0, waiting_days: 7)
+    approved = approval(meg.get("/draft/preview"))
+
+    for orchard in [west, east] {
+      expect spray(ann, orchard, "cuprox", "2027-01-08").status() == 201
+    }
+
+    expect ann.put(east, plan(["nordic"], name: "Far East")).status() == 200
+    expect meg.post("/editions", approved).status() == 201
+  })
+}
+
+type Upset = later_spray | voiding | new_orchard
+
+test "a delay that grows, ends or reaches another orchard makes a preview stale" {
+  upset = each(Upset.all)
+  with_server(() => {
+    (meg, ann) = (first_edition(), new_person("ann", :grower))
+    east = add_east(ann)
+    draft_limit(meg, "nordic", "copper", max_applications: 2, waiting_days: 200)
+    shown = meg.get("/draft/preview")
+    expect shown.text_at("orchards.0.markets.0.after.earliest_harvest") == "2027-07-24"
+
+    treatment = ann.get("{east}/treatments").text_at("items.0.id")
+    match upset {
+      :later_spray => _ = spray(ann, east, "cuprox", "2027-01-06")
+      :voiding => _ = void_record(ann, "{east}/treatments/{treatment}")
+      :new_orchard => _ = add_east(ann)
+    }
+
+    expect is_conflict(meg.post("/editions", approval(shown)), "stale_preview")
+  })
+}
+
+type Move = ship_some | ship_the_rest | void_one | pick_more
+
+test "a preview is stale once other pickings lose buyers, but not for a number of bins" {
+  move = each(Move.all)
+  with_server(() => {
+    (meg, ann) = (first_edition(), new_person("ann", :grower))
+    (east, a, b) = add_picked_east(ann)
+    expect ship(meg, a, "nordic", 25).status() == 201
+    expect close_season(ann, east, "2026-12-22").status() == 200
+    draft_limit(meg, "nordic", "copper", max_applications: 0, waiting_days: 30)
+    approved = approval(meg.get("/draft/preview"))
+    match move {
+      :ship_some => expect ship(meg, a, "nordic", 5).status() == 201
+      :ship_the_rest => expect ship(meg, a, "nordic", 15).status() == 201
+      :void_one => expect void_record(ann, b).status() == 200
+      :pick_more => _ = add_picking(ann, east, "2026-12-23")
+    }
+
+    reply = meg.post("/editions", approved)
+    if move is :ship_some {
+      expect reply.status() == 201
+    } else {
+      expect is_conflict(reply, "stale_preview")
+    }
+  })
+}
+
+test "a picking that races a release never loses a buyer unseen" {
+  with_server(() => {
+    (meg, ann) = (first_edition(), new_person("ann", :grower))
+    east = add_east(ann)
+    draft_limit(meg, "nordic", "copper", max_applications: 0, waiting_days: 7)
+    approved = approval(meg.get("/draft/preview"))
+    replies = simulate(only: [], () => tasks.map_index(2, i => {
+      if i == 0 { pick(ann, east, "2027-03-01") } else { meg.post("/editions", approved) }
+    }))
+
+    expect (replies[0].int_at("buyers.size"), replies[1].status()) is (2, 409) | (1, 201)
+  })
+}
+
+test "a treatment that races a release is never shut out unseen" {
+  with_server(() => {
+    (meg, ann) = (first_edition(), new_person("ann", :grower))
+    orchard = add_orchard(ann, ["nordic"])
+    draft_limit(meg, "nordic", "copper", max_applications: 0, waiting_days: 7)
+    approved = approval(meg.get("/draft/preview"))
+    replies = simulate(only: [], () => tasks.map_index(2, i => {
+      if i == 0 { spray(ann, orchard, "cuprox") } else { meg.post("/editions", approved) }
+    }))
+
+    expect (replies[0].text_at("status"), replies[1].status()) is ("permitted", 409)
+      | ("over_limit", 201)
   })
 }
 

@@ -6,7 +6,7 @@ import ./samples
 import ./scenes {
   add_east, add_orchard, add_picking, approval, close_season, draft_limit, draft_product,
   first_edition, is_conflict, list_product, log_in, new_person, pick, plan, release, reopen_season,
-  ship, spray, with_server,
+  ship, spray, with_server, write_off,
 }
 
 with scenarios
@@ -233,6 +233,20 @@ test "a listing that would cost stored fruit a buyer is still refused while a se
     expect is_conflict(list_product(meg, "zinca", "Zinca", ["zinc"]), "needs_preview")
     expect reopen_season(ann, east, "2026-11-05").status() == 200
     expect is_conflict(list_product(meg, "zinca", "Zinca", ["zinc"]), "needs_preview")
+  })
+}
+
+test "bins that are written off don't hold up a listing" {
+  with_server(() => {
+    (meg, ann) = (first_edition(), new_person("ann", :grower))
+    draft_limit(meg, "nordic", "zinc", max_applications: 2, waiting_days: 60)
+    expect release(meg).status() == 201
+    east = add_east(ann, "2026-11-01", [("zinca", "2026-11-01")])
+    expect close_season(ann, east, "2026-11-05").status() == 200
+    picking = add_picking(ann, east, "2026-12-20")
+    expect is_conflict(list_product(meg, "zinca", "Zinca", ["zinc"]), "needs_preview")
+    expect write_off(meg, picking).status() == 200
+    expect list_product(meg, "zinca", "Zinca", ["zinc"]).status() == 201
   })
 }
 

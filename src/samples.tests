@@ -1,4 +1,4 @@
-// A small rulebook and crops, for the tests that need no server.
+// A small rulebook and crops for the tests. Most scenes release this rulebook as edition 1.
 import json
 import time
 import ./crop { Crop, Day, Spray }

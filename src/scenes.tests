@@ -54,6 +54,20 @@ pub fn approval(preview: Reply) -> Text {
     .finish()
 }
 
+// A preview's totals of the orchards that are shut out, delayed and stranded.
+pub fn orchard_totals(page: Reply) -> (Int, Int, Int) {
+  (
+    page.int_at("orchards_shut_out"),
+    page.int_at("orchards_delayed"),
+    page.int_at("orchards_stranded"),
+  )
+}
+
+// A preview's totals of the bins that lose a buyer, and of those that are stranded.
+pub fn bin_totals(page: Reply) -> (Int, Int) {
+  (page.int_at("bins_losing_buyers"), page.int_at("bins_stranded"))
+}
+
 pub fn release(manager: TestClient) -> Reply {
   manager.post("/editions", approval(manager.get("/draft/preview")))
 }
@@ -189,8 +203,8 @@ pub fn reopen_season(grower: TestClient, orchard: Str, last_picked: Str) -> Repl
   grower.delete("{orchard}/seasons/{last_picked}")
 }
 
-// Adds an orchard that's meant for Nordic and had Cuprox on 2026-12-01. Returns its path, and those
-// of its pickings A, which only Nordic would take, and B, which both buyers would.
+// Adds an East that had Cuprox on 2026-12-01. Returns its path, and those of its pickings A, which
+// only Nordic would take, and B, which both buyers would.
 pub fn add_picked_east(grower: TestClient) -> (Text, Text, Text) {
   east = add_east(grower, "2026-12-20", [("cuprox", "2026-12-01")])
   a = add_picking(grower, east, "2026-12-20", bins: 40)
