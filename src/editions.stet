@@ -150,7 +150,7 @@ fn publish_product(
   claim if fails and tx.role >= Role.manager.rank {
     current = (old state).current_rules()
     current.products.has(code) or any id: Text {
-      release_rules.is_harmed(id, current, current.with_product(code, product), old state)
+      release_rules.does_harm_to(id, current, current.with_product(code, product), old state)
     }
   }
 

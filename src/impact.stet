@@ -31,7 +31,8 @@ pub fn of(
   stock: [Stored] = [],
   even_if_clear: Bool = false,
 ) -> Impact? {
-  claim (result is none) == (meaning.is_unharmed(before, after, crop, stock) and not even_if_clear)
+  claim (result is none)
+    == (meaning.needs_no_line(before, after, crop, stock) and not even_if_clear)
   claim losses.are_losses(result?.pickings else [], before, after, crop.sprays, stock)
   claim if result is some(impact) {
     are_markets(impact.markets, before, after, crop)
@@ -43,8 +44,8 @@ pub fn of(
   (was, now) = (Assessment(before, crop), Assessment(after, crop))
   markets = crop.buyers.map(buyer => market_change(was, now, buyer))
   pickings = losses.of(before, after, crop.sprays, stock)
-  is_clear = markets.all(change => change.before is :open and change.after is :open)
-  if is_clear and pickings.is_empty() and not even_if_clear { return none }
+  markets_stay_open = markets.all(change => change.before is :open and change.after is :open)
+  if markets_stay_open and pickings.is_empty() and not even_if_clear { return none }
   other_buyers = alternatives(now)
   is_refused_by_all =
     other_buyers.is_empty() and markets.all(change => change.after is :shut_out(_))
@@ -55,7 +56,7 @@ pub fn of(
 
 // Whether the revision would delay, shut out or strand the crop, or cost a picking a buyer.
 pub fn does_harm(before: Rulebook, after: Rulebook, crop: Crop, stock: [Stored] = []) -> Bool {
-  claim result != meaning.is_no_worse(before, after, crop, stock)
+  claim result != meaning.does_no_harm(before, after, crop, stock)
 
   Impact { markets, stranded, pickings, .. } = of(before, after, crop, stock) else return false
   stranded

@@ -64,7 +64,7 @@ test "a revision does harm only if it makes something worse" {
   expect does_harm(shut, Rulebook { ..shut, buyers: Map() }, crop)
 }
 
-test "a picking's loss is harm, even if the trees are clear" {
+test "a picking's loss is harm, even if the trees' markets stay open" {
   crop = crop_for(["nordic"], [("cuprox", "2027-01-05")])
   stock = [Stored { picking: "a", lot: Lot { picked_on: samples.day("2027-01-12") }, bins: 1 }]
   expect not does_harm(revised(2, 7), revised(2, 8), crop)

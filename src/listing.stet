@@ -21,13 +21,13 @@ pub fn harms_fruit(
   claim if staff.is_staff { succeeds }
   claim if succeeds and not result { release_rules.harms_no_fruit(current, next, state) }
   claim if succeeds and result {
-    any id: Text { release_rules.is_harmed(id, current, next, state) }
+    any id: Text { release_rules.does_harm_to(id, current, next, state) }
   }
 
   for row in state.orchards.all() {
     invariant every id: Text {
       if state.orchards.row(id) is not none and _rest.rows_left().get(id) is none {
-        release_rules.is_spared(id, current, next, state)
+        release_rules.does_no_harm_to(id, current, next, state)
       }
     }
 
@@ -82,7 +82,7 @@ proof fn an_unused_product_does_no_harm(
 ) {
   require differ_only_in(product, current, next)
   require every spray in crop.sprays { spray.product != product }
-  claim meaning.is_no_worse(current, next, crop, stock)
+  claim meaning.does_no_harm(current, next, crop, stock)
 
   prove every ingredient: Code {
     meaning.applications(current, crop, ingredient) == meaning.applications(next, crop, ingredient)

@@ -174,7 +174,7 @@ pub spec fn is_stranded(before: Rulebook, after: Rulebook, crop: Crop) -> Bool {
 }
 
 // Every intended buyer would take the fruit on its harvest date, under either rulebook.
-pub spec fn is_clear(before: Rulebook, after: Rulebook, crop: Crop) -> Bool {
+pub spec fn markets_stay_open(before: Rulebook, after: Rulebook, crop: Crop) -> Bool {
   every buyer in crop.buyers {
     can_sell(before, crop, buyer) and can_sell(after, crop, buyer)
   }
@@ -226,14 +226,15 @@ pub spec fn keeps_its_buyers(before: Rulebook, after: Rulebook, sprays: [Spray],
   every buyer: Code { not loses_buyer(before, after, sprays, lot, buyer) }
 }
 
-// The crop is clear, and none of the orchard's stored fruit loses a buyer.
-pub spec fn is_unharmed(before: Rulebook, after: Rulebook, crop: Crop, stock: [Stored]) -> Bool {
-  is_clear(before, after, crop)
+// A preview has nothing to show of this fruit. That asks more than `does_no_harm`, since a market
+// that's eased, or was shut already, needs a line too.
+pub spec fn needs_no_line(before: Rulebook, after: Rulebook, crop: Crop, stock: [Stored]) -> Bool {
+  markets_stay_open(before, after, crop)
     and every stored in stock { keeps_its_buyers(before, after, crop.sprays, stored.lot) }
 }
 
 // The revision neither delays, shuts out nor strands the crop, and costs no stored fruit a buyer.
-pub spec fn is_no_worse(before: Rulebook, after: Rulebook, crop: Crop, stock: [Stored]) -> Bool {
+pub spec fn does_no_harm(before: Rulebook, after: Rulebook, crop: Crop, stock: [Stored]) -> Bool {
   not is_stranded(before, after, crop)
     and (every buyer in crop.buyers {
       not loses_market(before, after, crop, buyer) and not is_delayed(before, after, crop, buyer)

@@ -194,7 +194,7 @@ spec fn is_page(page: Preview, state: State, from: Place?) -> Bool {
     }
 }
 
-// Each stored orchard in the range that isn't clear has one true line, and there are no others. A
+// Each stored orchard in the range that needs a line has a true one, and there are no others. A
 // range that ends early ends with a line, so each page gets further.
 spec fn are_affected(
   lines: [Line],
@@ -206,7 +206,7 @@ spec fn are_affected(
 ) -> Bool {
   misses_none = every id: Text {
     if state.orchards.row(id) is not none and is_between(id, after, through) {
-      is_clear(id, state, current, draft) or any line in lines { line.orchard() == id }
+      needs_no_line(id, state, current, draft) or any line in lines { line.orchard() == id }
     }
   }
 
@@ -223,20 +223,27 @@ spec fn is_between(id: Str, after: Text?, through: Text?) -> Bool {
     and if through is some(end) { id <= end } else { true }
 }
 
-spec fn is_clear(id: Str, state: State, current: Rulebook, draft: Rulebook) -> Bool {
+spec fn needs_no_line(id: Str, state: State, current: Rulebook, draft: Rulebook) -> Bool {
   opaque
-  is_clear_in(:as_it_stands, id, state, current, draft)
-    and (not on_record.is_reopened(state, id) or is_clear_in(:as_closed, id, state, current, draft))
+  needs_no_line_in(:as_it_stands, id, state, current, draft)
+    and (not on_record.is_reopened(state, id)
+      or needs_no_line_in(:as_closed, id, state, current, draft))
 }
 
-spec fn is_clear_in(way: Way, id: Str, state: State, current: Rulebook, draft: Rulebook) -> Bool {
+spec fn needs_no_line_in(
+  way: Way,
+  id: Str,
+  state: State,
+  current: Rulebook,
+  draft: Rulebook,
+) -> Bool {
   opaque
   any crop: Crop {
     on_record.is_crop(crop, state, id, way)
       and not meaning.is_stranded(current, draft, crop)
       and any stock: List<Stored> {
         on_record.is_stock(stock, state, id, way)
-          and meaning.is_unharmed(current, draft, crop, stock)
+          and meaning.needs_no_line(current, draft, crop, stock)
       }
   }
 }
@@ -252,7 +259,7 @@ spec fn is_true(line: Line, state: State, current: Rulebook, draft: Rulebook) ->
       and is_true_in(:as_closed, closed, state, current, draft, may_be_clear: false)
       and is_true_in(:as_it_stands, stands, state, current, draft, may_be_clear: true)
   } else {
-    (not is_reopened or is_clear_in(:as_closed, stands.orchard, state, current, draft))
+    (not is_reopened or needs_no_line_in(:as_closed, stands.orchard, state, current, draft))
       and is_true_in(:as_it_stands, stands, state, current, draft, may_be_clear: false)
   }
 }
@@ -277,7 +284,7 @@ spec fn is_true_in(
         and shown.stranded == meaning.is_stranded(current, draft, crop)
         and any stock: List<Stored> {
           on_record.is_stock(stock, state, shown.orchard, way)
-            and (may_be_clear or not meaning.is_unharmed(current, draft, crop, stock))
+            and (may_be_clear or not meaning.needs_no_line(current, draft, crop, stock))
             and losses.are_losses(shown.pickings, current, draft, crop.sprays, stock)
         }
     }
@@ -309,7 +316,7 @@ fn find_affected(
       if state.orchards.row(id) is not none
           and is_between(id, after, none)
           and _rest.rows_left().get(id) is none {
-        is_clear(id, state, current, draft) or any line in lines { line.orchard() == id }
+        needs_no_line(id, state, current, draft) or any line in lines { line.orchard() == id }
       }
     }
 
@@ -342,7 +349,7 @@ fn line_for(id: Str, state: State, staff: Viewer, current: Rulebook, draft: Rule
     if result is some(line) {
       line.orchard() == id and is_true(line, state, current, draft)
     } else {
-      is_clear(id, state, current, draft)
+      needs_no_line(id, state, current, draft)
     }
   }
 
@@ -371,7 +378,7 @@ fn judge(
     if result is some(shown) {
       shown.orchard == id and is_true_in(way, shown, state, current, draft, even_if_clear)
     } else {
-      not even_if_clear and is_clear_in(way, id, state, current, draft)
+      not even_if_clear and needs_no_line_in(way, id, state, current, draft)
     }
   }
 

@@ -66,7 +66,7 @@ test "an orchard can be both shut out and stranded, but a buyer who would wait s
   })
 }
 
-test "a preview shows the stored fruit that would lose a buyer, even if the trees are clear" {
+test "a preview shows the stored fruit that would lose a buyer, even if the markets stay open" {
   with_server(() => {
     (meg, ann) = (first_edition(), new_person("ann", :grower))
     (east, a, b) = add_picked_east(ann)

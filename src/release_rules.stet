@@ -40,18 +40,18 @@ pub spec fn is_listing(rules: Rulebook, before: State, after: State, code: Code)
 
 pub spec fn harms_no_fruit(current: Rulebook, next: Rulebook, state: State) -> Bool {
   every id: Text {
-    state.orchards.row(id) is none or is_spared(id, current, next, state)
+    state.orchards.row(id) is none or does_no_harm_to(id, current, next, state)
   }
 }
 
 // Going by the orchard's records, the revision leaves its fruit no worse off, either way.
-pub spec fn is_spared(id: Str, current: Rulebook, next: Rulebook, state: State) -> Bool {
+pub spec fn does_no_harm_to(id: Str, current: Rulebook, next: Rulebook, state: State) -> Bool {
   is_verdict(false, id, :as_it_stands, current, next, state)
     and (not on_record.is_reopened(state, id)
       or is_verdict(false, id, :as_closed, current, next, state))
 }
 
-pub spec fn is_harmed(id: Str, current: Rulebook, next: Rulebook, state: State) -> Bool {
+pub spec fn does_harm_to(id: Str, current: Rulebook, next: Rulebook, state: State) -> Bool {
   is_verdict(true, id, :as_it_stands, current, next, state)
     or (on_record.is_reopened(state, id) and is_verdict(true, id, :as_closed, current, next, state))
 }
@@ -68,7 +68,7 @@ pub spec fn is_verdict(
   any crop: Crop {
     on_record.is_crop(crop, state, id, way) and any stock: List<Stored> {
       on_record.is_stock(stock, state, id, way)
-        and does_harm != meaning.is_no_worse(current, next, crop, stock)
+        and does_harm != meaning.does_no_harm(current, next, crop, stock)
     }
   }
 }

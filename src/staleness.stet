@@ -13,8 +13,8 @@ import ./rulebook { Code, Rulebook }
 // number.
 pub data Trail { digest: Text = "", draft: Text = "" }
 
-// Each setback is hashed onto the one before, so it doesn't matter where the pages break. The draft
-// goes in at the start, and again for a page that was of another.
+// Each line's harm is hashed onto what came before, so it doesn't matter where the pages break. The
+// draft goes in at the start, and again for a page that was of another.
 pub fn Trail.with_page(self, edition: Int, draft: Rulebook, lines: [Line]) -> Trail {
   var trail = Trail { digest: @digest, draft: hash("{edition}", json.encode(in_order(draft))) }
   if trail.draft != @draft { trail.digest = hash(trail.digest, trail.draft) }
@@ -27,8 +27,8 @@ pub fn Trail.with_page(self, edition: Int, draft: Rulebook, lines: [Line]) -> Tr
 }
 
 fn Trail.add(edit self, shown: Affected, is_as_closed: Bool) {
-  setback = setback_of(shown) else return
-  @digest = hash(@digest, json.encode(Setback { ..setback, is_as_closed }))
+  harm = harm_in(shown) else return
+  @digest = hash(@digest, json.encode(Harm { ..harm, is_as_closed }))
 }
 
 // This isn't `digest` itself, which an earlier page's `next` may show.
@@ -51,38 +51,38 @@ fn in_order(take draft: Rulebook) -> Rulebook {
   draft
 }
 
-// What a revision makes worse for one orchard, in one way. The markets are in the order of their
+// The harm that a revision does to one orchard, in one way. The markets are in the order of their
 // buyers' codes.
-data Setback {
+data Harm {
   orchard: Text,
-  markets: List<WorseMarket>,
+  markets: List<HarmedMarket>,
   stranded: Bool,
-  pickings: List<WorsePicking> = [],
+  pickings: List<HarmedPicking> = [],
   is_as_closed: Bool = false,
 }
 
 // So a fingerprint from before the fields with defaults is still good.
-Setback is Json { omits_defaults = true }
+Harm is Json { omits_defaults = true }
 
 // It leaves out the bins, so that shipping some doesn't hold up a release.
-data WorsePicking { picking: Text, lost_buyers: List<Code>, stranded: Bool }
+data HarmedPicking { picking: Text, lost_buyers: List<Code>, stranded: Bool }
 
 // A market with no `earliest_harvest` is shut out, and one that has it is delayed.
-data WorseMarket { buyer: Code, earliest_harvest: time.Date? }
+data HarmedMarket { buyer: Code, earliest_harvest: time.Date? }
 
-fn setback_of(line: Affected) -> Setback? {
+fn harm_in(line: Affected) -> Harm? {
   claim (result is none)
     == (not line.stranded
       and line.pickings.is_empty()
       and every change in line.markets { change.effect is :eased | :unchanged })
 
-  markets = line.markets.filter_map(change => worse_market(change))
+  markets = line.markets.filter_map(change => harmed_market(change))
   if markets.is_empty() and not line.stranded and line.pickings.is_empty() { return none }
-  Setback {
+  Harm {
     orchard: line.orchard,
     markets: markets.sorted_by(market => market.buyer[..]),
     stranded: line.stranded,
-    pickings: line.pickings.map(loss => WorsePicking {
+    pickings: line.pickings.map(loss => HarmedPicking {
       picking: loss.picking,
       lost_buyers: loss.lost_buyers,
       stranded: loss.stranded,
@@ -90,12 +90,12 @@ fn setback_of(line: Affected) -> Setback? {
   }
 }
 
-fn worse_market(change: MarketChange) -> WorseMarket? {
+fn harmed_market(change: MarketChange) -> HarmedMarket? {
   match change.effect {
-    :shut_out => WorseMarket { buyer: change.buyer, earliest_harvest: none }
+    :shut_out => HarmedMarket { buyer: change.buyer, earliest_harvest: none }
     :delayed => {
       :pick_later(delay) = change.after else panic("a delayed market has to wait")
-      WorseMarket { buyer: change.buyer, earliest_harvest: delay.earliest_harvest }
+      HarmedMarket { buyer: change.buyer, earliest_harvest: delay.earliest_harvest }
     }
     :eased | :unchanged => none
   }

@@ -54,19 +54,19 @@ test "a fingerprint keeps its value, so that an upgrade makes no preview stale" 
     == "e458047548df73f7593d73b1e288782b614ee91179a5cebcbbf70ed8a5dcd9bf"
 }
 
-test "a setback changes the fingerprint in either way, and a harmless line as closed doesn't" {
-  (clear, harmed) = (line([]), line([lost("nordic")]))
+test "harm changes the fingerprint in either way, and a harmless line as closed doesn't" {
+  (harmless, harmed) = (line([]), line([lost("nordic")]))
   fingerprints = [
-    both(clear),
+    both(harmless),
     both(harmed),
-    both(clear, harmed),
+    both(harmless, harmed),
     both(harmed, harmed),
-    both(harmed, clear),
+    both(harmed, harmless),
   ].map(shown => Trail {}.with_page(2, samples.rules(), [shown]).fingerprint())
   expect Set.of(fingerprints[..4]).size == 4 and fingerprints[4] == fingerprints[1]
 }
 
-test "the fingerprint changes with the edition, the draft and each part of a setback" {
+test "the fingerprint changes with the edition, the draft and each part of the harm" {
   var corrected = samples.rules(), renamed = samples.rules()
   corrected.products["spino"].ingredients = ["oil"]
   renamed.buyers["nordic"].name = "North"

@@ -224,7 +224,7 @@ test "an orchard or a picking that's harmed in both ways counts once" {
   })
 }
 
-test "an orchard that's clear as it stands has its markets in a line that it earns as closed" {
+test "a line that's earned only as closed still has the orchard's markets as it stands" {
   with_server(() => {
     (meg, ann) = (first_edition(), new_person("ann", :grower))
     (east, _) = ban_next_seasons_copper(meg, ann)
