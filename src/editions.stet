@@ -14,11 +14,12 @@ import ./release_rules
 import ./roles { Role }
 import ./rulebook { Code, Ingredients, Name, Rulebook }
 import ./state { database, Edition, Remark, State }
+import ./time_limits
 
 pub fn add_routes(edit router: http.Router<Text>) {
   router.read("GET /editions", list)
   router.read("GET /editions/:number", show)
-  router.with(preview.slow, group => {
+  router.with(time_limits.for_every_orchard, group => {
     group.write("POST /editions", release)
     group.write("POST /editions/products", list_product)
   })

@@ -7,6 +7,7 @@ import ./access { Viewer }
 import ./assessment { Assessment }
 import ./calendar
 import ./crop { Crop, Day }
+import ./facts
 import ./guide { Allowance, Status }
 import ./market { Standing }
 import ./meaning
@@ -56,8 +57,8 @@ fn for_orchard(state: State, viewer: Viewer, id: Str, today: Day) -> Guide {
     not on_record.was_picked_on(state, id, today)
   }
 
-  crop = access.crop_of(state, viewer, id, :as_it_stands)
-  was_picked = access.was_picked_on(state, viewer, id, today)
+  crop = facts.crop_of(state, viewer, id, :as_it_stands)
+  was_picked = facts.was_picked_on(state, viewer, id, today)
   build(state.current_edition(), state.current_rules(), crop, today, was_picked)
 }
 

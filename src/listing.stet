@@ -2,6 +2,7 @@
 // has had it. But a spray in a closed season only had to wait 30 days, and may now wait longer.
 import ./access { Viewer }
 import ./crop { Crop, Stored }
+import ./facts
 import ./impact
 import ./meaning
 import ./records { Way }
@@ -58,7 +59,7 @@ fn harms_orchard(
     release_rules.is_verdict(result, id, way, current, next, state)
   }
 
-  (crop, stock) = (access.crop_of(state, staff, id, way), access.stock_of(state, staff, id, way))
+  (crop, stock) = (facts.crop_of(state, staff, id, way), facts.stock_of(state, staff, id, way))
   if crop.sprays.any(spray => spray.product == product) {
     return impact.does_harm(current, next, crop, stock)
   }

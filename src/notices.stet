@@ -9,6 +9,7 @@ import server/verbs { Verbs }
 import ./access { Technical, Viewer }
 import ./changes { Changes }
 import ./crop { Day }
+import ./facts
 import ./on_record
 import ./paging { Page, Wanted }
 import ./records { Way }
@@ -86,7 +87,7 @@ fn notice_for(state: State, writer: Viewer, edition: Int, id: Str, now: Moment) 
 fn changes_for(way: Way, state: State, writer: Viewer, edition: Int, id: Str) -> Changes? {
   claim if succeeds { release_rules.are_told(result, way, state, edition, id) }
 
-  (crop, stock) = (access.crop_of(state, writer, id, way), access.stock_of(state, writer, id, way))
+  (crop, stock) = (facts.crop_of(state, writer, id, way), facts.stock_of(state, writer, id, way))
   changes.between(state.rules_of(edition - 1), state.rules_of(edition), crop, stock)
 }
 

@@ -8,6 +8,7 @@ import server/verbs { Verbs }
 import ./access { Viewer }
 import ./calendar
 import ./crop { Day }
+import ./facts
 import ./paging { Page, Wanted }
 import ./records { Buyers, Orchard, Season }
 import ./rulebook { Code, Name }
@@ -109,7 +110,7 @@ fn close_season(caller: SignedIn<Text>, request: Request, id: Str, closing: Clos
 
 // A later season's pickings don't count, or a reopened season couldn't be closed as it was.
 fn was_picked_after(state: State, tx: Tx, id: Str, season: Int, day: Day) -> Bool {
-  access.pickings_of(state, access.writer_for(tx), id).any(((_, picking)) => {
+  facts.pickings_of(state, access.writer_for(tx), id).any(((_, picking)) => {
     picking.voided is none and picking.season == season and picking.picked_on > day
   })
 }

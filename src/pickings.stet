@@ -8,6 +8,7 @@ import server/verbs { Verbs }
 import ./access { Viewer }
 import ./calendar
 import ./crop { Crop, Day, Lot, Spray }
+import ./facts
 import ./meaning
 import ./on_record
 import ./orchards
@@ -100,7 +101,7 @@ fn page_of(state: State, viewer: Viewer, id: Str, wanted: Wanted) -> Page<Pickin
     every item in result.items { is_on_record(item, state, state.current_rules(), id) }
   }
 
-  (rules, crop) = (state.current_rules(), access.crop_of(state, viewer, id, :as_it_stands))
+  (rules, crop) = (state.current_rules(), facts.crop_of(state, viewer, id, :as_it_stands))
   (log, orchard) = (SprayLog(rules, crop.sprays), access.find_orchard(state, viewer, id))
   rows = state.pickings.all().under(id).reversed()
   ids = rows.page<Text>(wanted.from, wanted.limit, (key, _) => key.1)
@@ -142,7 +143,7 @@ fn view_alone(
       and is_on_record(result, state, state.current_rules(), orchard_id)
   }
 
-  (rules, crop) = (state.current_rules(), access.crop_of(state, viewer, orchard_id, :as_it_stands))
+  (rules, crop) = (state.current_rules(), facts.crop_of(state, viewer, orchard_id, :as_it_stands))
   orchard = access.find_orchard(state, viewer, orchard_id)
   refusals: List<BuyerRefusal> = if picking.voided is none {
     picked.refusals(rules, crop.sprays, orchard.lot_on(picking.picked_on))

@@ -5,6 +5,7 @@ import server/http { Request }
 import server/verbs { Verbs }
 import ./access { Technical, Viewer }
 import ./crop { Crop, Day, Stored }
+import ./facts
 import ./impact { Alternative, Effect, Impact, MarketChange }
 import ./losses { Loss }
 import ./meaning
@@ -13,13 +14,10 @@ import ./records { Way }
 import ./rulebook { Rulebook }
 import ./staleness { Trail }
 import ./state { database, State }
-
-// For a route that reads every orchard. A time limit of its own also lifts the limit of a second on
-// the route's change to the store.
-pub const slow = http.Options { time_limit: 5m }
+import ./time_limits
 
 pub fn add_routes(edit router: http.Router<Text>) {
-  router.with(slow, group => group.read("GET /draft/preview", show))
+  router.with(time_limits.for_every_orchard, group => group.read("GET /draft/preview", show))
 }
 
 // One page of a preview, which is usually all of it. The totals count this page and all before
@@ -382,7 +380,7 @@ fn judge(
     }
   }
 
-  (crop, stock) = (access.crop_of(state, staff, id, way), access.stock_of(state, staff, id, way))
+  (crop, stock) = (facts.crop_of(state, staff, id, way), facts.stock_of(state, staff, id, way))
   Impact { markets, other_buyers, stranded, pickings } =
     try impact.of(current, draft, crop, stock, even_if_clear)
   Affected {

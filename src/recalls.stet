@@ -5,6 +5,7 @@ import server/http { Request, SignedIn }
 import server/verbs { Verbs }
 import ./access { Viewer }
 import ./crop { Crop, Lot, Spray }
+import ./facts
 import ./meaning
 import ./on_record
 import ./paging { Page, Wanted }
@@ -13,9 +14,10 @@ import ./records { Bins, Orchard, Picking, Shipment }
 import ./rulebook { Code, Rulebook }
 import ./spray_log { SprayLog }
 import ./state { database, State }
+import ./time_limits
 
 pub fn add_routes(edit router: http.Router<Text>) {
-  router.with(preview.slow, group => group.read("GET /recalls", list))
+  router.with(time_limits.for_every_orchard, group => group.read("GET /recalls", list))
 }
 
 pub data ShipmentView is Json {
@@ -98,7 +100,7 @@ pub fn judge(
   editions = editions_of(pickings)
   if editions.is_empty() { return [] }
 
-  crop = access.crop_of(state, viewer, orchard_id, :as_it_stands)
+  crop = facts.crop_of(state, viewer, orchard_id, :as_it_stands)
   orchard = access.find_orchard(state, viewer, orchard_id)
   var views = List<ShipmentView>()
   for done, edition in editions {
@@ -201,7 +203,7 @@ fn page_of(state: State, viewer: Viewer, wanted: Wanted) -> Page<ShipmentView> {
 
   var found = List<ShipmentView>()
   for id in orchards {
-    for shown in take judge(state, viewer, id, access.pickings_of(state, viewer, id)) {
+    for shown in take judge(state, viewer, id, facts.pickings_of(state, viewer, id)) {
       if shown.recall and (id[..], shown.picking[..], shown.id[..]) > last { found.push(shown) }
     }
 

@@ -6,6 +6,7 @@ import server/private_rows { Private }
 import server/saved_state { Tx }
 import server/verbs { Verbs }
 import ./access { Viewer }
+import ./facts
 import ./on_record
 import ./paging { Page, Wanted }
 import ./recalls { ShipmentView }
@@ -100,7 +101,7 @@ fn is_taker(buyer: Code, state: State, staff: Viewer, orchard_id: Str, picking: 
   }
 
   if picking.voided is not none { return false }
-  (rules, crop) = (state.current_rules(), access.crop_of(state, staff, orchard_id, :as_it_stands))
+  (rules, crop) = (state.current_rules(), facts.crop_of(state, staff, orchard_id, :as_it_stands))
   lot = access.find_orchard(state, staff, orchard_id).lot_on(picking.picked_on)
   SprayLog(rules, crop.sprays).takers(lot).has(buyer)
 }

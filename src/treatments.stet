@@ -9,6 +9,7 @@ import ./access { Viewer }
 import ./assessment { Assessment }
 import ./calendar
 import ./crop { Crop, Day, Spray }
+import ./facts
 import ./guide
 import ./meaning
 import ./on_record
@@ -80,7 +81,7 @@ fn page_of(state: State, viewer: Viewer, id: Str, wanted: Wanted) -> Page<Treatm
     every item in result.items { is_on_record(item, state, state.current_rules(), id) }
   }
 
-  (rules, crop) = (state.current_rules(), access.crop_of(state, viewer, id, :as_it_stands))
+  (rules, crop) = (state.current_rules(), facts.crop_of(state, viewer, id, :as_it_stands))
   assessment = Assessment(rules, crop)
   rows = state.treatments.all().under(id).reversed()
   page = rows.page(
@@ -157,6 +158,6 @@ fn view_saved(
   }
 
   (rules, crop) =
-    (state.current_rules(), access.crop_of(state, access.writer_for(tx), orchard_id, :as_it_stands))
+    (state.current_rules(), facts.crop_of(state, access.writer_for(tx), orchard_id, :as_it_stands))
   view(Assessment(rules, crop), id, treatment)
 }
