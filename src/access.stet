@@ -5,8 +5,7 @@ import server/members
 import server/private_rows { Private }
 import server/saved_state { Tx }
 import server/verbs
-import ./on_record
-import ./records { Orchard, Picking, Way }
+import ./records { Orchard, Picking }
 import ./roles { Role, technician_rank }
 import ./state { State }
 
@@ -64,14 +63,6 @@ pub fn Viewer.only_grower(self) -> Str? {
 // Another grower's orchard gets 404, as if it didn't exist.
 pub fn find_orchard(state: State, viewer: Viewer, id: Str) -> Orchard {
   error.found(viewer.open(error.found(state.orchards.get(id))))
-}
-
-// Whether the orchard has to be judged as closed too.
-pub fn is_reopened(state: State, viewer: Viewer, id: Str) -> Bool {
-  claim succeeds == viewer.may_see(state, id)
-  claim if succeeds { result == on_record.is_reopened(state, id) }
-
-  find_orchard(state, viewer, id).before_reopening is not none
 }
 
 pub fn find_picking(state: State, viewer: Viewer, orchard_id: Str, id: Str) -> Picking {

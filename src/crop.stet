@@ -1,4 +1,4 @@
-// The facts about one orchard's fruit that its guide depends on.
+// The facts about one orchard's fruit that the calculations depend on.
 import time
 import ./rulebook { Code }
 
@@ -26,3 +26,6 @@ pub data Lot { picked_on: Day, last_season_end: Day? = none }
 
 // A picking that has bins left, and how many.
 pub data Stored { picking: Text, lot: Lot, bins: Int }
+
+// All of an orchard's fruit, on the trees and in store.
+pub data Fruit { crop: Crop, stock: List<Stored> }

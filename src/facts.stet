@@ -1,9 +1,10 @@
 // Assembles an orchard's facts from its stored rows, for the calculations to use.
 import ./access { Viewer }
-import ./crop { Crop, Day, Spray, Stored }
+import ./crop { Crop, Day, Fruit, Spray, Stored }
 import ./on_record
-import ./records { Orchard, Picking, Way }
+import ./records { Orchard, Picking }
 import ./state { State }
+import ./ways { Way }
 
 // An orchard's pickings with their ids, oldest first. That includes the voided ones.
 pub fn pickings_of(state: State, viewer: Viewer, id: Str) -> List<(Text, Picking)> {
@@ -42,7 +43,7 @@ pub fn crop_of(state: State, viewer: Viewer, id: Str, way: Way) -> Crop {
   claim succeeds == viewer.may_see(state, id)
   claim if succeeds { on_record.is_crop(result, state, id, way) }
 
-  orchard = access.find_orchard(state, viewer, id).seen(way)
+  orchard = ways.seen(access.find_orchard(state, viewer, id), way)
   var sprays = List<Spray>()
   spec var ids: List<Text> = []
   for row in state.treatments.all().under(id) {
@@ -66,11 +67,11 @@ pub fn crop_of(state: State, viewer: Viewer, id: Str, way: Way) -> Crop {
 }
 
 // An orchard's pickings that have bins left, oldest first.
-pub fn stock_of(state: State, viewer: Viewer, id: Str, way: Way) -> List<Stored> {
+fn stock_of(state: State, viewer: Viewer, id: Str, way: Way) -> List<Stored> {
   claim succeeds == viewer.may_see(state, id)
   claim if succeeds { on_record.is_stock(result, state, id, way) }
 
-  orchard = access.find_orchard(state, viewer, id).seen(way)
+  orchard = ways.seen(access.find_orchard(state, viewer, id), way)
   pickings_of(state, viewer, id).filter_map(((picking_id, picking)) => {
     bins = picking.bins_left()
     if bins > 0 {
@@ -79,4 +80,11 @@ pub fn stock_of(state: State, viewer: Viewer, id: Str, way: Way) -> List<Stored>
       none
     }
   })
+}
+
+pub fn fruit_of(state: State, viewer: Viewer, id: Str, way: Way) -> Fruit {
+  claim succeeds == viewer.may_see(state, id)
+  claim if succeeds { on_record.is_fruit(result, state, id, way) }
+
+  Fruit { crop: crop_of(state, viewer, id, way), stock: stock_of(state, viewer, id, way) }
 }

@@ -23,16 +23,9 @@ pub data Impact {
 }
 
 // Returns none if every intended buyer would take the crop, both before and after, and no picking
-// loses a buyer, unless it's wanted `even_if_clear`.
-pub fn of(
-  before: Rulebook,
-  after: Rulebook,
-  crop: Crop,
-  stock: [Stored] = [],
-  even_if_clear: Bool = false,
-) -> Impact? {
-  claim (result is none)
-    == (meaning.needs_no_line(before, after, crop, stock) and not even_if_clear)
+// loses a buyer.
+pub fn of(before: Rulebook, after: Rulebook, crop: Crop, stock: [Stored] = []) -> Impact? {
+  claim (result is none) == meaning.needs_no_line(before, after, crop, stock)
   claim losses.are_losses(result?.pickings else [], before, after, crop.sprays, stock)
   claim if result is some(impact) {
     are_markets(impact.markets, before, after, crop)
@@ -41,17 +34,65 @@ pub fn of(
 
   claim (result?.stranded else false) == meaning.is_stranded(before, after, crop)
 
-  (was, now) = (Assessment(before, crop), Assessment(after, crop))
+  comparison = Comparison(before, after, crop, stock)
+  if comparison.needs_no_line() { none } else { comparison.into_impact() }
+}
+
+// As much of an Impact as shows whether the fruit needs a line. Most fruit doesn't, and so it's
+// spared the rest, which asks every other buyer.
+pub type Comparison {
+  pub readonly was: Assessment,
+  pub readonly now: Assessment,
+  pub readonly stock: [Stored],
+  markets: List<MarketChange>,
+  pickings: List<Loss>,
+}
+  claim identical(@was.crop, @now.crop)
+  claim are_markets(@markets, @was.rules, @now.rules, @now.crop)
+  claim losses.are_losses(@pickings, @was.rules, @now.rules, @now.crop.sprays, @stock)
+
+pub fn Comparison.new(
+  before: Rulebook,
+  after: Rulebook,
+  crop: Crop,
+  stock: [Stored],
+) -> Comparison {
+  was = Assessment(before, crop)
+  now = Assessment(after, crop)
   markets = crop.buyers.map(buyer => market_change(was, now, buyer))
-  pickings = losses.of(before, after, crop.sprays, stock)
-  markets_stay_open = markets.all(change => change.before is :open and change.after is :open)
-  if markets_stay_open and pickings.is_empty() and not even_if_clear { return none }
+  Comparison { was, now, stock, markets, pickings: losses.of(before, after, crop.sprays, stock) }
+}
+
+pub fn Comparison.needs_no_line(self) -> Bool {
+  claim result == meaning.needs_no_line(@was.rules, @now.rules, @now.crop, @stock)
+  claim if result { not meaning.is_stranded(@was.rules, @now.rules, @now.crop) }
+
+  @pickings.is_empty() and @markets.all(change => change.before is :open and change.after is :open)
+}
+
+pub fn Comparison.into_impact(take self) -> Impact {
+  claim is_impact(result, @was.rules, @now.rules, @now.crop, @stock)
+
+  Comparison { was, now, markets, pickings, .. } = take self
   other_buyers = alternatives(now)
   is_refused_by_all =
     other_buyers.is_empty() and markets.all(change => change.after is :shut_out(_))
-  prove is_refused_by_all == not meaning.has_a_taker(after, crop)
+  prove is_refused_by_all == not meaning.has_a_taker(now.rules, now.crop)
   stranded = not markets.is_empty() and is_refused_by_all and had_a_taker(was, markets)
   Impact { markets, other_buyers, stranded, pickings }
+}
+
+pub spec fn is_impact(
+  shown: Impact,
+  before: Rulebook,
+  after: Rulebook,
+  crop: Crop,
+  stock: [Stored],
+) -> Bool {
+  are_markets(shown.markets, before, after, crop)
+    and are_alternatives(shown.other_buyers, after, crop)
+    and shown.stranded == meaning.is_stranded(before, after, crop)
+    and losses.are_losses(shown.pickings, before, after, crop.sprays, stock)
 }
 
 // Whether the revision would delay, shut out or strand the crop, or cost a picking a buyer.

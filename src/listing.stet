@@ -1,14 +1,13 @@
 // Whether a new product can be released without a preview. Listing one mostly helps the fruit that
 // has had it. But a spray in a closed season only had to wait 30 days, and may now wait longer.
 import ./access { Viewer }
-import ./crop { Crop, Stored }
-import ./facts
+import ./crop { Crop, Fruit, Stored }
 import ./impact
 import ./meaning
-import ./records { Way }
 import ./release_rules
 import ./rulebook { Code, Rulebook }
 import ./state { State }
+import ./ways { Way }
 
 // `next` differs from `current` only in this product.
 pub fn harms_fruit(
@@ -32,10 +31,7 @@ pub fn harms_fruit(
       }
     }
 
-    id = row.key()
-    if harms_orchard(id, :as_it_stands, state, staff, current, next, product) { return true }
-    if access.is_reopened(state, staff, id)
-        and harms_orchard(id, :as_closed, state, staff, current, next, product) {
+    if Way.all.any(way => harms_orchard(way, row.key(), state, staff, current, next, product)) {
       return true
     }
   }
@@ -45,8 +41,8 @@ pub fn harms_fruit(
 
 // Other writers wait for this, so it only judges an orchard that has had the product.
 fn harms_orchard(
-  id: Str,
   way: Way,
+  id: Str,
   state: State,
   staff: Viewer,
   current: Rulebook,
@@ -55,11 +51,10 @@ fn harms_orchard(
 ) -> Bool {
   proved require differ_only_in(product, current, next)
   claim if staff.is_staff and state.orchards.row(id) is not none { succeeds }
-  claim if succeeds {
-    release_rules.is_verdict(result, id, way, current, next, state)
-  }
+  claim if succeeds and result { release_rules.does_harm_in(way, id, current, next, state) }
+  claim if succeeds and not result { release_rules.does_no_harm_in(way, id, current, next, state) }
 
-  (crop, stock) = (facts.crop_of(state, staff, id, way), facts.stock_of(state, staff, id, way))
+  Fruit { crop, stock } = ways.fruit_to_judge(state, staff, id, way) else return false
   if crop.sprays.any(spray => spray.product == product) {
     return impact.does_harm(current, next, crop, stock)
   }

@@ -8,13 +8,12 @@ import server/saved_state { Tx }
 import server/verbs { Verbs }
 import ./access { Technical, Viewer }
 import ./changes { Changes }
-import ./crop { Day }
-import ./facts
+import ./crop { Day, Fruit }
 import ./on_record
 import ./paging { Page, Wanted }
-import ./records { Way }
 import ./release_rules
 import ./state { database, Notice, NoticeRun, State }
+import ./ways { Way }
 
 pub fn add_routes(edit router: http.Router<Text>) {
   router.read("GET /notices", inbox)
@@ -66,20 +65,15 @@ pub fn write_next(edit state: State, edit tx: Tx, edition: Int) {
 fn notice_for(state: State, writer: Viewer, edition: Int, id: Str, now: Moment) -> Notice? {
   claim if succeeds { release_rules.is_owed(result, state, edition, id) }
 
-  found = changes_for(:as_it_stands, state, writer, edition, id)
-  as_closed = if access.is_reopened(state, writer, id) {
-    changes_for(:as_closed, state, writer, edition, id)
-  } else {
-    none
-  }
-
-  if found is none and as_closed is none { return none }
+  as_it_stands = changes_for(:as_it_stands, state, writer, edition, id)
+  as_closed = changes_for(:as_closed, state, writer, edition, id)
+  if as_it_stands is none and as_closed is none { return none }
   orchard = access.find_orchard(state, writer, id)
   Notice {
     orchard_name: orchard.name,
     harvest_date: orchard.harvest_date,
     issued_at: now,
-    changes: found else changes.nothing,
+    changes: as_it_stands else changes.nothing,
     as_closed,
   }
 }
@@ -87,7 +81,7 @@ fn notice_for(state: State, writer: Viewer, edition: Int, id: Str, now: Moment) 
 fn changes_for(way: Way, state: State, writer: Viewer, edition: Int, id: Str) -> Changes? {
   claim if succeeds { release_rules.are_told(result, way, state, edition, id) }
 
-  (crop, stock) = (facts.crop_of(state, writer, id, way), facts.stock_of(state, writer, id, way))
+  Fruit { crop, stock } = try ways.fruit_to_judge(state, writer, id, way)
   changes.between(state.rules_of(edition - 1), state.rules_of(edition), crop, stock)
 }
 

@@ -1,11 +1,12 @@
 // What the stored rows say, for claims to use. Like meaning.stet, nothing here runs, and it calls
 // none of the code that it judges.
 import server/private_rows { Private }
-import ./crop { Crop, Day, Lot, Spray, Stored }
+import ./crop { Crop, Day, Fruit, Lot, Spray, Stored }
 import ./meaning
-import ./records { ClosedPlan, Orchard, Picking, Shipment, Treatment, Way }
+import ./records { ClosedPlan, Orchard, Picking, Shipment, Treatment }
 import ./rulebook { Code, Rulebook }
 import ./state { Notice, State }
+import ./ways { Way }
 
 pub spec fn is_draft(rules: Rulebook, state: State) -> Bool {
   every code: Code {
@@ -25,8 +26,9 @@ pub spec fn orchard(state: State, id: Str) -> Orchard? {
   row.read(private_rows.read_as(row.owner))
 }
 
-pub spec fn is_reopened(state: State, id: Str) -> Bool {
-  orchard(state, id) is some(plan) and plan.before_reopening is not none
+// Every orchard is judged as it stands, and one that has a season reopened is judged as closed too.
+pub spec fn is_judged(state: State, id: Str, way: Way) -> Bool {
+  way is :as_it_stands or (orchard(state, id) is some(plan) and plan.before_reopening is not none)
 }
 
 // The plan that the orchard had when it last had no season reopened, which may be now.
@@ -128,6 +130,10 @@ pub spec fn is_stock(stock: [Stored], state: State, id: Str, way: Way) -> Bool {
       and stored.bins == bins_left(recorded)
       and stored.bins > 0
   }
+}
+
+pub spec fn is_fruit(fruit: Fruit, state: State, id: Str, way: Way) -> Bool {
+  is_crop(fruit.crop, state, id, way) and is_stock(fruit.stock, state, id, way)
 }
 
 // Going by the orchard's records, the buyer would take its fruit of that day under these rules.

@@ -4,17 +4,17 @@ import json { Json }
 import server/http { Request }
 import server/verbs { Verbs }
 import ./access { Technical, Viewer }
-import ./crop { Crop, Day, Stored }
+import ./crop { Crop, Day, Fruit }
 import ./facts
-import ./impact { Alternative, Effect, Impact, MarketChange }
+import ./impact { Alternative, Comparison, Effect, Impact, MarketChange }
 import ./losses { Loss }
 import ./meaning
 import ./on_record
-import ./records { Way }
 import ./rulebook { Rulebook }
 import ./staleness { Trail }
 import ./state { database, State }
 import ./time_limits
+import ./ways { Way }
 
 pub fn add_routes(edit router: http.Router<Text>) {
   router.with(time_limits.for_every_orchard, group => group.read("GET /draft/preview", show))
@@ -223,9 +223,7 @@ spec fn is_between(id: Str, after: Text?, through: Text?) -> Bool {
 
 spec fn needs_no_line(id: Str, state: State, current: Rulebook, draft: Rulebook) -> Bool {
   opaque
-  needs_no_line_in(:as_it_stands, id, state, current, draft)
-    and (not on_record.is_reopened(state, id)
-      or needs_no_line_in(:as_closed, id, state, current, draft))
+  every way: Way { needs_no_line_in(way, id, state, current, draft) }
 }
 
 spec fn needs_no_line_in(
@@ -236,13 +234,10 @@ spec fn needs_no_line_in(
   draft: Rulebook,
 ) -> Bool {
   opaque
-  any crop: Crop {
-    on_record.is_crop(crop, state, id, way)
-      and not meaning.is_stranded(current, draft, crop)
-      and any stock: List<Stored> {
-        on_record.is_stock(stock, state, id, way)
-          and meaning.needs_no_line(current, draft, crop, stock)
-      }
+  not on_record.is_judged(state, id, way) or any fruit: Fruit {
+    on_record.is_fruit(fruit, state, id, way)
+      and meaning.needs_no_line(current, draft, fruit.crop, fruit.stock)
+      and not meaning.is_stranded(current, draft, fruit.crop)
   }
 }
 
@@ -250,16 +245,19 @@ spec fn needs_no_line_in(
 spec fn is_true(line: Line, state: State, current: Rulebook, draft: Rulebook) -> Bool {
   opaque
   stands = line.as_it_stands.value
-  is_reopened = on_record.is_reopened(state, stands.orchard)
-  if line.as_closed is some(closed) {
-    is_reopened
-      and closed.orchard == stands.orchard
-      and is_true_in(:as_closed, closed, state, current, draft, may_be_clear: false)
-      and is_true_in(:as_it_stands, stands, state, current, draft, may_be_clear: true)
-  } else {
-    (not is_reopened or needs_no_line_in(:as_closed, stands.orchard, state, current, draft))
-      and is_true_in(:as_it_stands, stands, state, current, draft, may_be_clear: false)
-  }
+  is_true_in(:as_it_stands, stands, state, current, draft)
+    and if line.as_closed is some(closed) {
+      closed.orchard == stands.orchard
+        and is_true_in(:as_closed, closed, state, current, draft)
+        and earns_a_line(closed)
+    } else {
+      earns_a_line(stands) and needs_no_line_in(:as_closed, stands.orchard, state, current, draft)
+    }
+}
+
+spec fn earns_a_line(shown: Affected) -> Bool {
+  shown.pickings.size > 0
+    or any change in shown.markets { change.before is not :open or change.after is not :open }
 }
 
 spec fn is_true_in(
@@ -268,23 +266,19 @@ spec fn is_true_in(
   state: State,
   current: Rulebook,
   draft: Rulebook,
-  may_be_clear: Bool,
 ) -> Bool {
   opaque
-  on_record.orchard(state, shown.orchard) is some(orchard)
-    and shown.name == orchard.name
-    and state.orchards.row(shown.orchard)?.owner == shown.grower
-    and any crop: Crop {
-      on_record.is_crop(crop, state, shown.orchard, way)
-        and shown.harvest_date == crop.harvest_date
-        and impact.are_markets(shown.markets, current, draft, crop)
-        and impact.are_alternatives(shown.other_buyers, draft, crop)
-        and shown.stranded == meaning.is_stranded(current, draft, crop)
-        and any stock: List<Stored> {
-          on_record.is_stock(stock, state, shown.orchard, way)
-            and (may_be_clear or not meaning.needs_no_line(current, draft, crop, stock))
-            and losses.are_losses(shown.pickings, current, draft, crop.sprays, stock)
-        }
+  Affected { orchard: id, name, grower, harvest_date, markets, other_buyers, stranded, pickings } =
+    shown
+  told = Impact { markets, other_buyers, stranded, pickings }
+  on_record.is_judged(state, id, way)
+    and on_record.orchard(state, id) is some(orchard)
+    and name == orchard.name
+    and state.orchards.row(id)?.owner == grower
+    and any fruit: Fruit {
+      on_record.is_fruit(fruit, state, id, way)
+        and harvest_date == fruit.crop.harvest_date
+        and impact.is_impact(told, current, draft, fruit.crop, fruit.stock)
     }
 }
 
@@ -351,38 +345,37 @@ fn line_for(id: Str, state: State, staff: Viewer, current: Rulebook, draft: Rule
     }
   }
 
-  as_closed = if access.is_reopened(state, staff, id) {
-    judge(:as_closed, id, state, staff, current, draft, even_if_clear: false)
-  } else {
-    none
-  }
-
-  even_if_clear = as_closed is not none
-  stands = try judge(:as_it_stands, id, state, staff, current, draft, even_if_clear)
-  Line { as_it_stands: Flat(stands), as_closed }
+  as_closed = judge_as_closed(id, state, staff, current, draft)
+  Fruit { crop, stock } = facts.fruit_of(state, staff, id, :as_it_stands)
+  stands = Comparison(current, draft, crop, stock)
+  if stands.needs_no_line() and as_closed is none { return none }
+  Line { as_it_stands: Flat(describe(id, state, staff, crop, stands.into_impact())), as_closed }
 }
 
-fn judge(
-  way: Way,
+fn judge_as_closed(
   id: Str,
   state: State,
   staff: Viewer,
   current: Rulebook,
   draft: Rulebook,
-  even_if_clear: Bool,
 ) -> Affected? {
   claim if staff.is_staff and state.orchards.row(id) is not none { succeeds }
   claim if succeeds {
     if result is some(shown) {
-      shown.orchard == id and is_true_in(way, shown, state, current, draft, even_if_clear)
+      shown.orchard == id
+        and is_true_in(:as_closed, shown, state, current, draft)
+        and earns_a_line(shown)
     } else {
-      not even_if_clear and needs_no_line_in(way, id, state, current, draft)
+      needs_no_line_in(:as_closed, id, state, current, draft)
     }
   }
 
-  (crop, stock) = (facts.crop_of(state, staff, id, way), facts.stock_of(state, staff, id, way))
-  Impact { markets, other_buyers, stranded, pickings } =
-    try impact.of(current, draft, crop, stock, even_if_clear)
+  Fruit { crop, stock } = try ways.fruit_to_judge(state, staff, id, :as_closed)
+  describe(id, state, staff, crop, try impact.of(current, draft, crop, stock))
+}
+
+fn describe(id: Str, state: State, staff: Viewer, crop: Crop, take found: Impact) -> Affected {
+  Impact { markets, other_buyers, stranded, pickings } = take found
   Affected {
     orchard: id,
     name: access.find_orchard(state, staff, id).name,

@@ -19,18 +19,6 @@ pub data Orchard {
 
 pub data ClosedPlan { buyers: Buyers, harvest_date: Day, past_seasons: List<Season> }
 
-// An edition can harm the later seasons' fruit while an earlier one is reopened, so such an orchard
-// is judged in both of these ways.
-pub type Way = as_it_stands | as_closed
-
-pub fn Orchard.seen(take self, way: Way) -> Orchard {
-  claim result == on_record.seen(self, way)
-
-  if way is :as_it_stands { return self }
-  ClosedPlan { buyers, harvest_date, past_seasons } = @before_reopening else return self
-  Orchard { name: @name, buyers, harvest_date, past_seasons, before_reopening: none }
-}
-
 // A season that its grower has closed, with the plan as it was then.
 pub data Season is Json { buyers: Buyers, harvest_date: Day, last_picked: Day }
 

@@ -1,12 +1,12 @@
 // What every change has to do about releases and their notices. `State.rules` has these proved for
 // each route and job. They never run, since they read whole tables.
 import ./changes { Changes }
-import ./crop { Crop, Stored }
+import ./crop { Fruit }
 import ./meaning
 import ./on_record
-import ./records { Way }
 import ./rulebook { Code, Rulebook }
 import ./state { Notice, State }
+import ./ways { Way }
 
 spec fn releases(before: State, after: State, edition: Int) -> Bool {
   before.editions.row(edition) is none and after.editions.row(edition) is not none
@@ -44,32 +44,40 @@ pub spec fn harms_no_fruit(current: Rulebook, next: Rulebook, state: State) -> B
   }
 }
 
-// Going by the orchard's records, the revision leaves its fruit no worse off, either way.
 pub spec fn does_no_harm_to(id: Str, current: Rulebook, next: Rulebook, state: State) -> Bool {
-  is_verdict(false, id, :as_it_stands, current, next, state)
-    and (not on_record.is_reopened(state, id)
-      or is_verdict(false, id, :as_closed, current, next, state))
+  every way: Way { does_no_harm_in(way, id, current, next, state) }
 }
 
 pub spec fn does_harm_to(id: Str, current: Rulebook, next: Rulebook, state: State) -> Bool {
-  is_verdict(true, id, :as_it_stands, current, next, state)
-    or (on_record.is_reopened(state, id) and is_verdict(true, id, :as_closed, current, next, state))
+  any way: Way { does_harm_in(way, id, current, next, state) }
 }
 
-pub spec fn is_verdict(
-  does_harm: Bool,
-  id: Str,
+pub spec fn does_no_harm_in(
   way: Way,
+  id: Str,
   current: Rulebook,
   next: Rulebook,
   state: State,
 ) -> Bool {
   opaque
-  any crop: Crop {
-    on_record.is_crop(crop, state, id, way) and any stock: List<Stored> {
-      on_record.is_stock(stock, state, id, way)
-        and does_harm != meaning.does_no_harm(current, next, crop, stock)
-    }
+  not on_record.is_judged(state, id, way) or any fruit: Fruit {
+    on_record.is_fruit(fruit, state, id, way)
+      and meaning.does_no_harm(current, next, fruit.crop, fruit.stock)
+  }
+}
+
+// This isn't just `not does_no_harm_in`, since both have to find the fruit that's on record.
+pub spec fn does_harm_in(
+  way: Way,
+  id: Str,
+  current: Rulebook,
+  next: Rulebook,
+  state: State,
+) -> Bool {
+  opaque
+  on_record.is_judged(state, id, way) and any fruit: Fruit {
+    on_record.is_fruit(fruit, state, id, way)
+      and not meaning.does_no_harm(current, next, fruit.crop, fruit.stock)
   }
 }
 
@@ -151,32 +159,24 @@ pub spec fn settles_notices(before: State, after: State) -> Bool {
 pub spec fn is_owed(notice: Notice?, state: State, edition: Int, id: Str) -> Bool {
   opaque
   orchard = on_record.orchard(state, id) else return false
-  is_reopened = on_record.is_reopened(state, id)
-  sent = notice
-    else return are_told(none, :as_it_stands, state, edition, id)
-      and (not is_reopened or are_told(none, :as_closed, state, edition, id))
+  sent = notice else return every way: Way { are_told(none, way, state, edition, id) }
   is_only_as_closed = sent.as_closed is not none
     and sent.changes == changes.nothing
     and are_told(none, :as_it_stands, state, edition, id)
   sent.orchard_name == orchard.name
     and sent.harvest_date == orchard.harvest_date
     and (is_only_as_closed or are_told(sent.changes, :as_it_stands, state, edition, id))
-    and if is_reopened {
-      are_told(sent.as_closed, :as_closed, state, edition, id)
-    } else {
-      sent.as_closed is none
-    }
+    and are_told(sent.as_closed, :as_closed, state, edition, id)
 }
 
 pub spec fn are_told(told: Changes?, way: Way, state: State, edition: Int, id: Str) -> Bool {
   opaque
-  any crop: Crop {
-    on_record.is_crop(crop, state, id, way) and any was: Rulebook {
+  if not on_record.is_judged(state, id, way) { return told is none }
+  any fruit: Fruit {
+    on_record.is_fruit(fruit, state, id, way) and any was: Rulebook {
       on_record.is_edition(was, state, edition - 1) and any now: Rulebook {
-        on_record.is_edition(now, state, edition) and any stock: List<Stored> {
-          on_record.is_stock(stock, state, id, way)
-            and changes.are_changes(told, was, now, crop, stock)
-        }
+        on_record.is_edition(now, state, edition)
+          and changes.are_changes(told, was, now, fruit.crop, fruit.stock)
       }
     }
   }

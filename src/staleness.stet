@@ -8,6 +8,7 @@ import time
 import ./impact { MarketChange }
 import ./preview { Affected, Line }
 import ./rulebook { Code, Rulebook }
+import ./ways { Way }
 
 // `digest` is of what the pages so far have shown, and `draft` of the latest one's draft and
 // number.
@@ -19,16 +20,15 @@ pub fn Trail.with_page(self, edition: Int, draft: Rulebook, lines: [Line]) -> Tr
   var trail = Trail { digest: @digest, draft: hash("{edition}", json.encode(in_order(draft))) }
   if trail.draft != @draft { trail.digest = hash(trail.digest, trail.draft) }
   for line in lines {
-    trail.add(line.as_it_stands.value, is_as_closed: false)
-    if line.as_closed is some(closed) { trail.add(closed, is_as_closed: true) }
+    trail.add(:as_it_stands, line.as_it_stands.value)
+    if line.as_closed is some(closed) { trail.add(:as_closed, closed) }
   }
 
   trail
 }
 
-fn Trail.add(edit self, shown: Affected, is_as_closed: Bool) {
-  harm = harm_in(shown) else return
-  @digest = hash(@digest, json.encode(Harm { ..harm, is_as_closed }))
+fn Trail.add(edit self, way: Way, shown: Affected) {
+  if harm_in(way, shown) is some(harm) { @digest = hash(@digest, json.encode(harm)) }
 }
 
 // This isn't `digest` itself, which an earlier page's `next` may show.
@@ -61,7 +61,8 @@ data Harm {
   is_as_closed: Bool = false,
 }
 
-// So a fingerprint from before the fields with defaults is still good.
+// This JSON is what's hashed, so renaming or retyping a field would make every preview stale. The
+// defaults are left out so that adding one doesn't.
 Harm is Json { omits_defaults = true }
 
 // It leaves out the bins, so that shipping some doesn't hold up a release.
@@ -70,7 +71,7 @@ data HarmedPicking { picking: Text, lost_buyers: List<Code>, stranded: Bool }
 // A market with no `earliest_harvest` is shut out, and one that has it is delayed.
 data HarmedMarket { buyer: Code, earliest_harvest: time.Date? }
 
-fn harm_in(line: Affected) -> Harm? {
+fn harm_in(way: Way, line: Affected) -> Harm? {
   claim (result is none)
     == (not line.stranded
       and line.pickings.is_empty()
@@ -87,6 +88,7 @@ fn harm_in(line: Affected) -> Harm? {
       lost_buyers: loss.lost_buyers,
       stranded: loss.stranded,
     }),
+    is_as_closed: way is :as_closed,
   }
 }
 
