@@ -1,20 +1,14 @@
 // What releasing the draft would do to every orchard's fruit.
-import format { Flat }
 import json { Json }
 import server/http { Request }
 import server/verbs { Verbs }
 import ./access { Technical, Viewer }
-import ./crop { Crop, Day, Fruit }
-import ./facts
-import ./impact { Alternative, Comparison, Effect, Impact, MarketChange }
-import ./losses { Loss }
-import ./meaning
-import ./on_record
+import ./impact { Effect }
+import ./preview_line { Affected, Line }
 import ./rulebook { Rulebook }
 import ./staleness { Trail }
 import ./state { database, State }
 import ./time_limits
-import ./ways { Way }
 
 pub fn add_routes(edit router: http.Router<Text>) {
   router.with(time_limits.for_every_orchard, group => group.read("GET /draft/preview", show))
@@ -75,29 +69,11 @@ pub Place is FromText {
 // A caller may send any number, and one that's a Size leaves room to add a page's own.
 fn read_total(text: Str) -> Size? { Size.of(try text.to_int()) }
 
-// What the draft does to an orchard that's seen in one way.
-pub data Affected is Json {
-  orchard: Text,
-  name: Text,
-  grower: Text,
-  harvest_date: Day,
-  markets: List<MarketChange>,
-  other_buyers: List<Alternative>,
-  stranded: Bool,
-  pickings: List<Loss>,
-}
-
-// `as_closed` is the line that a reopened orchard would get as closed, if it would get one.
-pub data Line { as_it_stands: Flat<Affected>, as_closed: Affected? }
-pub Line is Json { writes_null = true }
-
-fn Line.orchard(self) -> Str { @as_it_stands.value.orchard }
-
 // The most bytes of JSON that a page's lines may have, unless it has just one. An orchard whose
 // 1,000 pickings each lose 100 buyers just fits, if that's in only one way.
 const max_page_size = 8 << 20
 
-fn Line.json_size(self) -> Int { json.encode(self).size }
+fn json_size(line: Line) -> Int { json.encode(line).size }
 
 // `from` is the previous page's `next`.
 data Wanted is http.Query { from: Place? = none }
@@ -146,7 +122,7 @@ fn build(state: State, staff: Viewer, from: Place?) -> Preview {
 
   // No amount of growers' records makes a reply too large to build.
   claim if succeeds and result.orchards.size > 1 {
-    result.orchards.sum(line => line.json_size()) <= max_page_size
+    result.orchards.sum(line => json_size(line)) <= max_page_size
   }
 
   (edition, draft) = (state.current_edition() + 1, state.draft())
@@ -204,7 +180,8 @@ spec fn are_affected(
 ) -> Bool {
   misses_none = every id: Text {
     if state.orchards.row(id) is not none and is_between(id, after, through) {
-      needs_no_line(id, state, current, draft) or any line in lines { line.orchard() == id }
+      preview_line.needs_no_line(id, state, current, draft)
+        or any line in lines { line.orchard() == id }
     }
   }
 
@@ -212,74 +189,14 @@ spec fn are_affected(
     and (through is none or lines.last()?.orchard() == through)
     and lines.all_distinct(line => line.orchard())
     and every line in lines {
-      is_between(line.orchard(), after, through) and is_true(line, state, current, draft)
+      is_between(line.orchard(), after, through)
+        and preview_line.is_true(line, state, current, draft)
     }
 }
 
 spec fn is_between(id: Str, after: Text?, through: Text?) -> Bool {
   (if after is some(start) { start < id } else { true })
     and if through is some(end) { id <= end } else { true }
-}
-
-spec fn needs_no_line(id: Str, state: State, current: Rulebook, draft: Rulebook) -> Bool {
-  opaque
-  every way: Way { needs_no_line_in(way, id, state, current, draft) }
-}
-
-spec fn needs_no_line_in(
-  way: Way,
-  id: Str,
-  state: State,
-  current: Rulebook,
-  draft: Rulebook,
-) -> Bool {
-  opaque
-  not on_record.is_judged(state, id, way) or any fruit: Fruit {
-    on_record.is_fruit(fruit, state, id, way)
-      and meaning.needs_no_line(current, draft, fruit.crop, fruit.stock)
-      and not meaning.is_stranded(current, draft, fruit.crop)
-  }
-}
-
-// Either way can earn the line, and it has `as_closed` just if that way does.
-spec fn is_true(line: Line, state: State, current: Rulebook, draft: Rulebook) -> Bool {
-  opaque
-  stands = line.as_it_stands.value
-  is_true_in(:as_it_stands, stands, state, current, draft)
-    and if line.as_closed is some(closed) {
-      closed.orchard == stands.orchard
-        and is_true_in(:as_closed, closed, state, current, draft)
-        and earns_a_line(closed)
-    } else {
-      earns_a_line(stands) and needs_no_line_in(:as_closed, stands.orchard, state, current, draft)
-    }
-}
-
-spec fn earns_a_line(shown: Affected) -> Bool {
-  shown.pickings.size > 0
-    or any change in shown.markets { change.before is not :open or change.after is not :open }
-}
-
-spec fn is_true_in(
-  way: Way,
-  shown: Affected,
-  state: State,
-  current: Rulebook,
-  draft: Rulebook,
-) -> Bool {
-  opaque
-  Affected { orchard: id, name, grower, harvest_date, markets, other_buyers, stranded, pickings } =
-    shown
-  told = Impact { markets, other_buyers, stranded, pickings }
-  on_record.is_judged(state, id, way)
-    and on_record.orchard(state, id) is some(orchard)
-    and name == orchard.name
-    and state.orchards.row(id)?.owner == grower
-    and any fruit: Fruit {
-      on_record.is_fruit(fruit, state, id, way)
-        and harvest_date == fruit.crop.harvest_date
-        and impact.is_impact(told, current, draft, fruit.crop, fruit.stock)
-    }
 }
 
 // Returns a page of lines, and the last one's orchard if there are more to come.
@@ -295,9 +212,7 @@ fn find_affected(
     are_affected(result.0, state, current, draft, after, result.1)
   }
 
-  claim if succeeds and result.0.size > 1 {
-    result.0.sum(line => line.json_size()) <= max_page_size
-  }
+  claim if succeeds and result.0.size > 1 { result.0.sum(line => json_size(line)) <= max_page_size }
 
   var rows = state.orchards.all()
   if after is some(id) { rows = rows.after(id) }
@@ -308,14 +223,15 @@ fn find_affected(
       if state.orchards.row(id) is not none
           and is_between(id, after, none)
           and _rest.rows_left().get(id) is none {
-        needs_no_line(id, state, current, draft) or any line in lines { line.orchard() == id }
+        preview_line.needs_no_line(id, state, current, draft)
+          or any line in lines { line.orchard() == id }
       }
     }
 
     invariant lines.all_distinct(line => line.orchard())
     invariant every line in lines {
       is_between(line.orchard(), after, lines.last()?.orchard())
-        and is_true(line, state, current, draft)
+        and preview_line.is_true(line, state, current, draft)
     }
 
     invariant every id: Text {
@@ -324,68 +240,15 @@ fn find_affected(
       }
     }
 
-    invariant size == lines.sum(line => line.json_size())
+    invariant size == lines.sum(line => json_size(line))
 
-    line = line_for(row.key(), state, staff, current, draft) else continue
-    size += line.json_size()
+    line = preview_line.line_for(row.key(), state, staff, current, draft) else continue
+    size += json_size(line)
     if size > max_page_size and lines.last()?.orchard() is some(last) { return (lines, last) }
     lines.push(line)
   }
 
   (lines, none)
-}
-
-fn line_for(id: Str, state: State, staff: Viewer, current: Rulebook, draft: Rulebook) -> Line? {
-  claim if staff.is_staff and state.orchards.row(id) is not none { succeeds }
-  claim if succeeds {
-    if result is some(line) {
-      line.orchard() == id and is_true(line, state, current, draft)
-    } else {
-      needs_no_line(id, state, current, draft)
-    }
-  }
-
-  as_closed = judge_as_closed(id, state, staff, current, draft)
-  Fruit { crop, stock } = facts.fruit_of(state, staff, id, :as_it_stands)
-  stands = Comparison(current, draft, crop, stock)
-  if stands.needs_no_line() and as_closed is none { return none }
-  Line { as_it_stands: Flat(describe(id, state, staff, crop, stands.into_impact())), as_closed }
-}
-
-fn judge_as_closed(
-  id: Str,
-  state: State,
-  staff: Viewer,
-  current: Rulebook,
-  draft: Rulebook,
-) -> Affected? {
-  claim if staff.is_staff and state.orchards.row(id) is not none { succeeds }
-  claim if succeeds {
-    if result is some(shown) {
-      shown.orchard == id
-        and is_true_in(:as_closed, shown, state, current, draft)
-        and earns_a_line(shown)
-    } else {
-      needs_no_line_in(:as_closed, id, state, current, draft)
-    }
-  }
-
-  Fruit { crop, stock } = try ways.fruit_to_judge(state, staff, id, :as_closed)
-  describe(id, state, staff, crop, try impact.of(current, draft, crop, stock))
-}
-
-fn describe(id: Str, state: State, staff: Viewer, crop: Crop, take found: Impact) -> Affected {
-  Impact { markets, other_buyers, stranded, pickings } = take found
-  Affected {
-    orchard: id,
-    name: access.find_orchard(state, staff, id).name,
-    grower: (state.orchards.get(id) else panic("a crop has an orchard")).owner,
-    harvest_date: crop.harvest_date,
-    markets,
-    other_buyers,
-    stranded,
-    pickings,
-  }
 }
 
 // An orchard counts once, however many of its markets have the effect, and in however many ways.
@@ -417,28 +280,28 @@ spec fn total_bins(line: Line, only_stranded: Bool) -> Int {
 
 fn Totals.plus(self, lines: [Line]) -> Totals {
   Totals {
-    shut_out: @shut_out + lines.count(line => line.has_market(:shut_out)),
-    delayed: @delayed + lines.count(line => line.has_market(:delayed)),
-    stranded: @stranded + lines.count(line => line.either_way(shown => shown.stranded)),
-    bins_losing_buyers: @bins_losing_buyers + lines.sum(line => line.bins(only_stranded: false)),
-    bins_stranded: @bins_stranded + lines.sum(line => line.bins(only_stranded: true)),
+    shut_out: @shut_out + lines.count(line => has_market(line, :shut_out)),
+    delayed: @delayed + lines.count(line => has_market(line, :delayed)),
+    stranded: @stranded + lines.count(line => either_way(line, shown => shown.stranded)),
+    bins_losing_buyers: @bins_losing_buyers + lines.sum(line => bins(line, only_stranded: false)),
+    bins_stranded: @bins_stranded + lines.sum(line => bins(line, only_stranded: true)),
   }
 }
 
-fn Line.either_way(self, is_so: fn(Affected) -> Bool) -> Bool {
-  is_so(@as_it_stands.value) or (@as_closed is some(closed) and is_so(closed))
+fn either_way(line: Line, is_so: fn(Affected) -> Bool) -> Bool {
+  is_so(line.as_it_stands.value) or (line.as_closed is some(closed) and is_so(closed))
 }
 
-fn Line.has_market(self, effect: Effect) -> Bool {
-  @either_way(shown => shown.markets.any(change => change.effect == effect))
+fn has_market(line: Line, effect: Effect) -> Bool {
+  either_way(line, shown => shown.markets.any(change => change.effect == effect))
 }
 
-fn Line.bins(self, only_stranded: Bool) -> Int {
-  claim result == total_bins(self, only_stranded)
+fn bins(line: Line, only_stranded: Bool) -> Int {
+  claim result == total_bins(line, only_stranded)
 
-  stands = @as_it_stands.value.pickings.filter(loss => loss.stranded or not only_stranded)
+  stands = line.as_it_stands.value.pickings.filter(loss => loss.stranded or not only_stranded)
   bins = stands.sum(loss => loss.bins_left)
-  closed = @as_closed else return bins
+  closed = line.as_closed else return bins
   bins + closed.pickings.sum(loss => {
     is_counted = stands.any(other => other.picking == loss.picking)
     if (loss.stranded or not only_stranded) and not is_counted { loss.bins_left } else { 0 }

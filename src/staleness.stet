@@ -6,7 +6,7 @@ import json { Json }
 import sha256
 import time
 import ./impact { MarketChange }
-import ./preview { Affected, Line }
+import ./preview_line { Affected, Line }
 import ./rulebook { Code, Rulebook }
 import ./ways { Way }
 
