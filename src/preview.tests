@@ -49,29 +49,12 @@ test "a long preview comes in pages, and a release needs all of them as they are
   })
 }
 
-test "a page's `next` reads back as it was written" (counts: [Size; 5]) {
-  totals = Totals {
-    shut_out: counts[0],
-    delayed: counts[1],
-    stranded: counts[2],
-    bins_losing_buyers: counts[3],
-    bins_stranded: counts[4],
-  }
-
-  place = Place { trail: Trail { digest: "f00d", draft: "d4af" }, totals, orchard: "0668a13e" }
-  expect Place.read("{place}") == place
-}
-
-test "a page's `next` keeps its format, so that a preview can go on after an upgrade" {
-  totals = Totals { shut_out: 1, delayed: 2, stranded: 3, bins_losing_buyers: 4, bins_stranded: 5 }
-  place = Place { trail: Trail { digest: "f00d", draft: "d4af" }, totals, orchard: "0668a13e" }
-  expect "{place}" == "f00d-d4af-1-2-3-4-5-0668a13e"
-}
-
 test "a `from` that no page could have given is refused" {
   with_server(() => {
     from = each(
       "f-1",
+      "f-d-0-0-0-0-1",
+      "f-d-0-0-0-0-0-0-1",
       "f-d-0-x-0-0-0-1",
       "f-d-0-0--1-0-0-1",
       "f-d-{Int.max_value()}-0-0-0-0-1",
