@@ -81,16 +81,6 @@ pub spec fn does_harm_in(
   }
 }
 
-// While an orchard has fewer closed seasons than it had, no change alters what it is as closed.
-pub spec fn keeps_closed_plans(before: State, after: State) -> Bool {
-  every id: Text {
-    if on_record.orchard(before, id) is some(was) and on_record.orchard(after, id) is some(now) {
-      closed = on_record.closed_plan(was)
-      now.past_seasons.size >= closed.past_seasons.size or now.before_reopening == closed
-    }
-  }
-}
-
 // A release trusts a fingerprint while the revision stays the same. So that never goes back, and
 // moves on with any change to a row that a preview reads.
 pub spec fn counts_revisions(before: State, after: State) -> Bool {
