@@ -84,6 +84,15 @@ pub fn own_orchard(state: State, tx: Tx, id: Str) -> Orchard {
   found
 }
 
+// For a shipment or a write-off. Returns the picking and its grower, who has to stay its owner.
+// The role is tested second, so that another grower gets 404 and not 403.
+pub fn picking_for_staff(state: State, tx: Tx, orchard_id: Str, id: Str) -> (Picking, Text) {
+  stored = error.found(state.pickings.get((orchard_id, id)))
+  picking = error.found(writer_for(tx).open(stored))
+  check_role(tx, :technician)
+  (picking, stored.owner)
+}
+
 // A manager who has been dismissed may have kept a code, so their invitations end with their role.
 pub fn use_invitation(edit state: State, tx: Tx, member_id: Str) {
   inviter = state.inviters.get(member_id) else panic("every code is saved with its inviter")

@@ -200,17 +200,14 @@ fn write_off(
   why: Explanation,
 ) -> Response {
   database.write(request, caller, (state, tx) => {
-    staff = access.writer_for(tx)
-    var picking = access.find_picking(state, staff, id, picking_id)
-    access.check_role(tx, :technician)
+    var (picking, grower) = access.picking_for_staff(state, tx, id, picking_id)
     bins = picking.bins_left()
     if bins <= 0 {
       fail error.conflict("none of its bins are left", code: "not_enough_bins")
     }
 
     picking.written_off = WriteOff { bins, reason: why.reason, at: tx.now, by: tx.user_id }
-    grower = (state.pickings.get((id, picking_id)) else panic("it was just found")).owner
     state.pickings.put((id, picking_id), Private(grower, picking))
-    http.json_of(200, view_alone(state, staff, id, picking_id, picking))
+    http.json_of(200, view_alone(state, access.writer_for(tx), id, picking_id, picking))
   })
 }

@@ -65,10 +65,8 @@ fn add_shipment(
       and on_record.picking(state, orchard_id, picking_id)?.shipments.last() == result
   }
 
-  staff = access.writer_for(tx)
-  var picking = access.find_picking(state, staff, orchard_id, picking_id)
-  access.check_role(tx, :technician)
-  if not is_taker(order.buyer, state, staff, orchard_id, picking) {
+  var (picking, grower) = access.picking_for_staff(state, tx, orchard_id, picking_id)
+  if not is_taker(order.buyer, state, access.writer_for(tx), orchard_id, picking) {
     fail error.conflict("that buyer wouldn't take this picking", code: "buyer_refuses")
   }
 
@@ -86,10 +84,8 @@ fn add_shipment(
   }
 
   picking.shipments.push(shipment)
-  key = (orchard_id, picking_id)
-  grower = (state.pickings.get(key) else panic("it was just found")).owner
   spec saved = picking
-  state.pickings.put(key, Private(grower, picking))
+  state.pickings.put((orchard_id, picking_id), Private(grower, picking))
   prove identical(on_record.picking(state, orchard_id, picking_id), some(saved))
   shipment
 }

@@ -210,7 +210,7 @@ test "only its grower records or voids an orchard's pickings" {
   expect not may_put_picking("meg", :manager, "0", picking_of("ann", voided_for: "mistake"))
 }
 
-test "a picking is never erased or edited, except to void it" {
+test "a picking is never erased, and its grower's part is never edited, except to void it" {
   expect may_put_picking("ann", :grower, "0", picking_of("ann", voided_for: "mistake"))
   expect not may_put_picking("ann", :grower, "0", picking_of("ann", 41, voided_for: "mistake"))
   expect not may_put_picking("ann", :grower, "0", picking_of("ann", 41))

@@ -10,7 +10,7 @@ fn check_pickings(before: State, after: State, edit tx: Tx) {
   proved require kept_picking_owners
 
   kept_pickings = tx.keeps_rule(
-    "a picking is never erased or edited, except to void it",
+    "a picking is never erased, and its grower's part is never edited, except to void it",
     keeps_pickings(before, after, writer),
   )
   proved require kept_pickings
@@ -34,6 +34,11 @@ fn check_pickings(before: State, after: State, edit tx: Tx) {
   proved require kept_bins
 }
 
+// The picking without the packhouse's records, which are all that staff may change.
+fn growers_part(picking: Picking) -> Picking {
+  Picking { ..picking, shipments: [], written_off: none }
+}
+
 fn changes_own_pickings(before: State, after: State, writer: access.Viewer, user_id: Str) -> Bool {
   after.pickings.all_changes(before.pickings, ((orchard, _), old_row, row) => {
     (row?.owner == user_id and after.orchards.get(orchard)?.owner == user_id)
@@ -48,15 +53,14 @@ fn keeps_the_growers_part(
 ) -> Bool {
   was = writer.open(old_row else return false) else return false
   now = writer.open(new_row else return false) else return false
-  old_row?.owner == new_row?.owner
-    and was == Picking { ..now, shipments: was.shipments, written_off: was.written_off }
+  old_row?.owner == new_row?.owner and growers_part(was) == growers_part(now)
 }
 
 fn keeps_pickings(before: State, after: State, writer: access.Viewer) -> Bool {
   after.pickings.all_changes(before.pickings, (_, old_row, new_row) => {
     was = writer.open(old_row else return true) else return false
     now = writer.open(new_row else return false) else return false
-    was == Picking { ..now, voided: none, shipments: was.shipments, written_off: was.written_off }
+    growers_part(was) == Picking { ..growers_part(now), voided: none }
   })
 }
 
