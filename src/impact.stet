@@ -38,8 +38,8 @@ pub fn of(before: Rulebook, after: Rulebook, crop: Crop, stock: [Stored] = []) -
   if comparison.needs_no_line() { none } else { comparison.into_impact() }
 }
 
-// As much of an Impact as shows whether the fruit needs a line. Most fruit doesn't, and so it's
-// spared the rest, which asks every other buyer.
+// As much of an Impact as shows whether the fruit needs a line. Most fruit doesn't, and the rest
+// of an Impact is slow to work out, since it asks every other buyer.
 pub type Comparison {
   pub readonly was: Assessment,
   pub readonly now: Assessment,

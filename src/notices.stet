@@ -29,7 +29,8 @@ pub fn schedule(edit state: State, tx: Tx, edition: Int) {
   state.notice_runs.insert(edition, NoticeRun { due: tx.now, last_orchard })
 }
 
-// This does one orchard at a time, since other writers wait for it and the largest takes a second.
+// This does one orchard at a time, since other writers wait for it. The largest takes about five
+// seconds, or twice that if it's reopened.
 pub fn write_next(edit state: State, edit tx: Tx, edition: Int) {
   claim succeeds and release_rules.settles_notices(old state, state)
 
@@ -46,12 +47,12 @@ pub fn write_next(edit state: State, edit tx: Tx, edition: Int) {
   state.notice_runs.put(edition, NoticeRun { ..run, done_through: id, due: run.due + 1ms })
   if notice is some(owed) {
     state.notices.insert((edition, id), Private(stored.owner, owed))
-    prove on_record.notice(state, edition, id) == notice
+
+    // `is_owed` is opaque, so it only carries over to the stored row if that's identical.
     prove identical(on_record.notice(state, edition, id), notice)
-    prove release_rules.is_owed(notice, old state, edition, id)
-    prove release_rules.is_owed(on_record.notice(state, edition, id), old state, edition, id)
   }
 
+  // No other orchard leaves a queue, so no other notice is owed.
   prove every number: Int {
     every other: Text {
       if release_rules.is_queued(old state, number, other)

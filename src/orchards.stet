@@ -1,4 +1,4 @@
-// The routes by which growers record their orchards, intended buyers and harvest dates.
+// The routes by which growers record their orchards, intended buyers, harvest dates and seasons.
 import error
 import json { Json }
 import server/http { Created, Reply, Request, Response, SignedIn }

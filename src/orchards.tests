@@ -173,9 +173,8 @@ test "a season's buyers change only when its grower changes them in that season"
     for step in opening + steps + ending {
       match step {
         :close => {
-          expect scenes.close_season(ann, orchard, picking_day(open), picking_day(open + 1))
-              .status()
-            == 200
+          reply = scenes.close_season(ann, orchard, picking_day(open), picking_day(open + 1))
+          expect reply.status() == 200
           if open == seasons.size - 1 { seasons.push(seasons[open]) }
           open += 1
         }

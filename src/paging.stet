@@ -1,4 +1,4 @@
-// How every list is asked for and sent.
+// How lists are asked for and sent. A preview has pages of its own.
 import json { Json }
 import server/http
 import server/store

@@ -6,6 +6,7 @@ import json { Json }
 import server/http { Request }
 import server/verbs { Verbs }
 import ./access { Technical, Viewer }
+import ./impact { Effect }
 import ./preview_cursor { Cursor }
 import ./preview_line { Line }
 import ./preview_totals { Totals }

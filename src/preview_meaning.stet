@@ -1,8 +1,6 @@
 // What a preview's pages and totals have to say, for claims to use. Nothing here runs.
 part of preview
 
-import ./impact
-
 spec data Reading { pages: List<Preview> }
 
 // It begins with the first page, and each of the others goes on from the one before.
@@ -72,7 +70,7 @@ pub spec fn are_totals(shown: Totals, earlier: Totals, lines: [Line]) -> Bool {
 }
 
 // An orchard counts once, however many of its markets have the effect, and in however many ways.
-spec fn total_with(lines: [Line], effect: impact.Effect) -> Int {
+spec fn total_with(lines: [Line], effect: Effect) -> Int {
   lines.count(line => {
     (any change in line.as_it_stands.value.markets { change.effect == effect })
       or (line.as_closed is some(closed)

@@ -1,4 +1,5 @@
-// What a grower records about an orchard.
+// What's recorded about an orchard: its plan, seasons, treatments and pickings by its grower, and
+// its shipments and write-offs by staff.
 import json { Json }
 import ./crop { Day, Lot, Spray }
 import ./on_record
