@@ -137,15 +137,15 @@ This has three limits:
 
 `stet prove` checks the proofs, which hold for any limits, buyers, dates and records. `stet test --scripts` runs the tests. The numbers below are those of the rules in [NOTES.md](NOTES.md).
 
-**Guides (rules 1 to 4).** It's proved that a guide uses just the strictest limits among the intended buyers, counts each unvoided treatment once, and counts products together if they share an ingredient. Every status and objection that it or a treatment shows is true, and nothing is permitted without a rule. One spray that an up-to-date guide permits costs the fruit on the trees no intended buyer and no delay.
+**Guides (rules 1 to 4).** It's proved that a guide uses just the strictest limits among the intended buyers, counts each unvoided treatment once, and counts products together if they share an ingredient. Every status and objection that a guide or a treatment shows is true, and nothing is permitted without a rule. A guide permits nothing on the day of an unvoided picking. One spray that an up-to-date guide permits costs the fruit on the trees no intended buyer and no delay.
 
-**Previews and releases (rule 5).** It's proved that a preview shows all the fruit that the draft would harm, and that its lines and totals are true. Only a manager releases, an edition is either the draft or a listing, and it never changes. A release of a changed draft goes ahead just when it quotes the preview's present fingerprint, which is trusted to stay the same while the data does. It's only tested that the fingerprint changes just when a preview is stale, and that the routes take it from the manager and don't supply it themselves. Nothing can show that the manager read the preview.
+**Previews and releases (rule 5).** It's proved that a preview shows all the fruit that the draft would harm, and that its lines and totals are true. In an orchard with no intended buyers, only picked fruit counts. Only a manager releases, an edition is either the draft or a listing, and it never changes. A release of a changed draft goes ahead just when it quotes the preview's present fingerprint, which is trusted to stay the same while the data does. It's only tested that the fingerprint changes just when a preview is stale, and that the routes take it from the manager and don't supply it themselves. Nothing can show that the manager read the preview.
 
 **Listings (rules 5, 11 and 12).** It's proved that only a manager lists a product, and that this changes only that product in the edition and the draft. A new product is refused just when it would harm some fruit or overfill the draft.
 
 **Notices (rule 6).** It's proved that each edition queues every orchard, given that no id is empty, and that none leaves the queue without the one notice that it's owed. A notice has every change that NOTES.md names and no others, goes to the orchard's grower, and never changes. It's only tested that the queue is worked to its end, even after a crash, and that growers can then fetch their notices.
 
-**Records (rules 7 and 14).** It's proved that a grower's records are opened only for that grower, for staff, or to write notices. Nobody else changes them, none is erased, and a treatment or a picking is edited only to void it. Only staff add shipments and write-offs, and nobody edits or removes one. It's only tested that another grower learns nothing from a count, a cursor or a refusal. Accounts and roles are only tested too, and a manager who resets a grower's password can sign in as that grower.
+**Records (rules 7 and 14).** It's proved that a grower's records are opened only for that grower, for staff, or to write notices. Only that grower changes them, none is erased, and a treatment or a picking is edited only to void it. Only staff add shipments and write-offs, and nobody edits or removes one. It's only tested that another grower learns nothing from a count, a cursor or a refusal. Accounts and roles are only tested too, and a manager who resets a grower's password can sign in as that grower.
 
 **Seasons (rules 8 and 15).** It's proved that closing and reopening leave every season's buyers as they were, and that the plan as closed is kept until the seasons are closed again. What's proved of previews, listings and notices holds in both ways, and a total counts an orchard or a picking once. Rules 5, 6 and 15 reach no further than the three limits above allow. It's only tested that the right closings and reopenings are refused, and that a change of plan reaches no other season.
 
